@@ -1,0 +1,13 @@
+// The words that the server and the page both use for the laundry room. A form shows the message
+// that follows each `where`.
+
+pub table Kind | label: Str {
+  washer       | "Washer"
+  dryer        | "Dryer"
+}
+
+// The upper limit keeps a slip of the finger from holding a machine all day.
+pub type Minutes = Int where 1 <= it <= 240, "Enter from 1 to 240 minutes."
+
+pub type MachineName = Text
+  where not it.is_blank() and it.char_count() <= 24, "Enter a name of up to 24 characters."
