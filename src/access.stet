@@ -1,6 +1,35 @@
 // Who may see and do what. Queries and mutations ask these functions, and don't test the user
 // themselves.
+import calls
 import server/backend { User }
+import server/private_rows
+import ./roles { Role }
 import ./state { Machine, State }
 
-pub fn machines(db: State, _user: User) -> Map<Text, Machine> { db.machines.all().to_map() }
+// A caller who has been let in. Only this module can make one, so a query can't skip the check.
+pub check Viewer { pub readonly id: Text, pub readonly is_superintendent: Bool }
+
+pub fn viewer(user: User) -> Viewer {
+  claim succeeds == (user.role >= Role.resident.rank())
+
+  if user.role < Role.resident.rank() {
+    fail calls.forbidden("The superintendent hasn't let you in yet.").with_code("waiting")
+  }
+
+  Viewer { id: user.id, is_superintendent: is_superintendent(user) }
+}
+
+pub fn is_superintendent(user: User) -> Bool { user.role >= Role.superintendent.rank() }
+
+// The board shows who is downstairs, so it mustn't also show whose door that leaves unattended.
+pub fn apartment(db: State, user: User, person_id: Str) -> Text? {
+  claim if result is not none {
+    db.apartments.row(person_id)?.owner == user.id or user.role >= Role.superintendent.rank()
+  }
+
+  stored = try db.apartments.get(person_id)
+  if stored.owner != user.id and not is_superintendent(user) { return none }
+  Text(try stored.read(private_rows.read_as(stored.owner)))
+}
+
+pub fn machines(db: State, _viewer: Viewer) -> Map<Text, Machine> { db.machines.all().to_map() }

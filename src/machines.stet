@@ -11,7 +11,7 @@ pub data Details { name: MachineName, usual_minutes: Minutes }
 pub data ListedMachine { key id: Text, kind: Kind, details: Details }
 
 export query list(user: User, db: State) -> List<ListedMachine> {
-  var listed = access.machines(db, user).map((id, machine) => ListedMachine {
+  var listed = access.machines(db, access.viewer(user)).map((id, machine) => ListedMachine {
     id,
     kind: machine.kind,
     details: Details { name: machine.name, usual_minutes: machine.usual_minutes },

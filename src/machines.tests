@@ -1,10 +1,11 @@
 import server/scenarios
-import ./account { joined, signed_in }
+import ./account { signed_in }
 import ./main { play }
+import ./people { resident }
 
-test "only staff can list a machine, and no two share a name" with scenarios {
+test "only the superintendent can list a machine, and no two share a name" with scenarios {
   play(() => {
-    (admin, ann) = (signed_in("admin"), joined("ann"))
+    (admin, ann) = (signed_in("admin"), resident("Ann"))
     adding = Server.machines.add(:washer, Details { name: "Washer 1", usual_minutes: 30 })
     expect ann.send(adding) fails e and e.kind is :forbidden
     _ = admin.send(adding)

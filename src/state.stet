@@ -1,6 +1,7 @@
 // What the server saves, and the rules that it follows. Rows are held in memory, and each change is
 // synced to a log on disk before the reply is sent.
 import server/members
+import server/private_rows { Private }
 import server/saved_state
 import server/store
 import ../share/laundry { Kind, MachineName, Minutes }
@@ -10,13 +11,16 @@ import ./roles { Role }
 pub type UserName = Text
   where not it.is_blank() and it.char_count() <= 100, "Enter a name of up to 100 characters."
 
+pub type Apartment = Text
+  where not it.is_blank() and it.char_count() <= 20, "Enter an apartment, such as 4B."
+
 pub data Machine { name: MachineName, kind: Kind, usual_minutes: Minutes }
 
-// Every user may see all of these rows. In a table that would hurt to leak, make them private.
 pub type State {
   // By user id. Show these to others, and not email addresses.
   pub names: store.Table<Text, UserName> = store.Table(),
-  pub machines: store.Table<Text, Machine> = store.Table(),  // by id
+  pub apartments: store.Table<Text, Private<Text>> = store.Table(),  // by user id
+  pub machines: store.Table<Text, Machine> = store.Table(),          // by id
 }
 
 pub State is store.Tables
@@ -28,33 +32,34 @@ pub const store_options: saved_state.Options = saved_state.Options {
   members: members.Options {
     token_transport: :cookie,
     names: :confirmed_emails,
-    // So that an admin who leaves can be removed by another. Any admin can then demote or disable
-    // the rest, so say that in your README.
-    top_role: Role.admin.rank(),
+    // So that a superintendent who leaves can be removed by another.
+    top_role: Role.superintendent.rank(),
   },
 }
 
 pub State is saved_state.Stored {
   keeps_members = true
   keeps_jobs = true
-  staff_role = Role.staff.rank()  // The lowest rank for an export that takes `Staff`.
+  staff_role = Role.superintendent.rank()  // The lowest rank for an export that takes `Staff`.
 
   // This runs after every change, whichever mutation, job or sign-up made it. If a rule is broken,
   // nothing is saved. To add a rule, copy one of these, and test it in state.tests.
   fn rules(before: State, after: State, edit tx: saved_state.Tx) {
     // A new table won't compile until it's listed here. Give it a rule, or write `name: _`.
-    State { names, machines } = after
+    State { names, apartments, machines } = after
+    is_superintendent = tx.role >= Role.superintendent.rank()
 
-    only_own_name = names.all_changes(before.names, (member_id, _, _) => member_id == tx.user_id)
+    only_own_details = names.all_changes(before.names, (id, _, _) => id == tx.user_id)
+      and apartments.all_changes(before.apartments, (id, _, _) => id == tx.user_id)
     tx.guard_rule(
-      "only staff can set someone else's name",
-      only_own_name or tx.role >= Role.staff.rank(),
+      "only the superintendent can set someone else's details",
+      only_own_details or is_superintendent,
     )
 
     machines_stay = machines.all_changes(before.machines, (_, _, _) => false)
     kept_machines = tx.keeps_rule(
-      "only staff can change the machines",
-      machines_stay or tx.role >= Role.staff.rank(),
+      "only the superintendent can change the machines",
+      machines_stay or is_superintendent,
     )
     proved require kept_machines
   }

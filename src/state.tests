@@ -12,13 +12,14 @@ fn is_allowed(user_id: Str, role: Int = 0, make_edit: fn(edit State)) -> Bool {
   tx.broken_rule is none  // It's an Error, whose text() is the rule's message, or else its name.
 }
 
-test "only staff can set someone else's name" {
+test "only the superintendent can set someone else's details" {
   expect is_allowed("ann", current => current.names.put("ann", "Ann"))
   expect not is_allowed("bo", current => current.names.put("ann", "Ann"))
-  expect is_allowed("bo", Role.staff.rank(), current => current.names.put("ann", "Ann"))
+  expect not is_allowed("bo", current => current.apartments.put("ann", Private("ann", "4B")))
+  expect is_allowed("bo", Role.superintendent.rank(), current => current.names.put("ann", "Ann"))
 }
 
-test "only staff can change the machines" {
-  expect is_allowed("sam", Role.staff.rank(), current => current.machines.remove("w1"))
+test "only the superintendent can change the machines" {
+  expect is_allowed("sam", Role.superintendent.rank(), current => current.machines.remove("w1"))
   expect not is_allowed("ann", current => current.machines.remove("w1"))
 }

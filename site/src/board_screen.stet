@@ -1,14 +1,11 @@
 // The board, which is the first screen.
 import ../../src/machines
-import ./layout { Layout }
+import ./layout { Shell }
 
-view BoardScreen() at "/" in Layout {
+view BoardScreen() at "/" in Shell {
   live listed = await Server.machines.list()
 
-  <header>
-    <h1>"The laundry room"</h1>
-    <button on.click={Server.sign_out("/")}>"Sign out"</button>
-  </header>
+  <h1>"The laundry room"</h1>
   <ul class="list">
     for machine in @listed { <li>{machine.details.name}</li> }
   </ul>
