@@ -11,3 +11,5 @@ pub type Minutes = Int where 1 <= it <= 240, "Enter from 1 to 240 minutes."
 
 pub type MachineName = Text
   where not it.is_blank() and it.char_count() <= 24, "Enter a name of up to 24 characters."
+
+pub type Note = Text where it.char_count() <= 120, "Keep it to 120 characters."

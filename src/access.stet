@@ -1,7 +1,8 @@
 // Who may see and do what. Queries and mutations ask these functions, and don't test the user
 // themselves.
 import calls
-import server/backend { User }
+import extra/text_order
+import server/backend { Staff, User }
 import server/private_rows
 import ./roles { Role }
 import ./state { Machine, State }
@@ -19,6 +20,8 @@ pub fn viewer(user: User) -> Viewer {
   Viewer { id: user.id, is_superintendent: is_superintendent(user) }
 }
 
+pub fn superintendent(staff: Staff) -> Viewer { viewer(User.of_staff(staff)) }
+
 pub fn is_superintendent(user: User) -> Bool { user.role >= Role.superintendent.rank() }
 
 // The board shows who is downstairs, so it mustn't also show whose door that leaves unattended.
@@ -32,4 +35,13 @@ pub fn apartment(db: State, user: User, person_id: Str) -> Text? {
   Text(try stored.read(private_rows.read_as(stored.owner)))
 }
 
-pub fn machines(db: State, _viewer: Viewer) -> Map<Text, Machine> { db.machines.all().to_map() }
+// Gives each machine with its id: the washers and then the dryers, each in the order of their
+// names.
+pub fn machines(db: State, _viewer: Viewer) -> List<(Text, Machine)> {
+  rows = db.machines.all().to_list()
+  rows.sorted_by(((_, it)) => (Int(it.kind), text_order.sort_key(it.name)))
+}
+
+pub fn machine(db: State, _viewer: Viewer, id: Str) -> Machine {
+  db.machines.get(id) else fail calls.not_found("That machine has been removed.")
+}

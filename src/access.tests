@@ -3,7 +3,7 @@ import server/scenarios { anonymous }
 import server/two_worlds
 import ./account { joined, signed_in }
 import ./main { play }
-import ./people { invited, resident }
+import ./people { id_of, invited, resident }
 
 // This fails if a user can see or change what's another's, or use what's only for the
 // superintendent. It finds each export by itself, and what's meant to be shared is listed here.
@@ -12,7 +12,7 @@ test "each route keeps users apart" with scenarios {
   access_test.run(play, set_up_users, [
     :shared("/_calls/account/join"),
     :shared("/_calls/reset/*"),
-    :shared("/_calls/machines/list"),
+    :shared("/_calls/board/*"),
   ])
 }
 
@@ -40,15 +40,18 @@ const not_until_let_in =
 fn set_up_users(name: Str) -> Customer {
   (user, signed_out, admin) = (resident(name), resident("old-{name}"), signed_in("admin"))
   expect signed_out.post("/_calls/sign_out", "").status() == 204
+  newcomer = joined("new-{name}")
   (leaver, leaver_id) = invited("left-{name}", :superintendent)
   admin.send(Server.people.set_disabled(leaver_id, true))
+  admin.send(Server.people.invite("gone-{name}", "1A", "gone-{name}@example.com"))
+  admin.send(Server.people.withdraw(id_of(admin, "gone-{name}")))
   Customer {
     people: [user],
     staff: [copy admin],  // They may see every user's data.
-    staff_only: ["/_calls/people/*", "/_calls/machines/add"],
+    staff_only: ["/_calls/people/*", "/_calls/machines/*"],
     refused: [
       (signed_out, "/_calls/account/me"),
-      (joined("new-{name}"), not_until_let_in),
+      (newcomer, not_until_let_in),
       (leaver, not_until_let_in),
     ],
   }

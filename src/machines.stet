@@ -1,24 +1,30 @@
 // The superintendent's list of machines.
-import calls
+import calls { Edit, Seen }
+import fields
 import unicode
-import extra/text_order
-import server/backend { Staff, Tx, User }
-import ../share/laundry { Kind, MachineName, Minutes }
+import server/backend { Now, Staff, Tx }
+import ../share/laundry { Kind, MachineName, Minutes, Note }
 import ./access
-import ./state { Machine, State }
+import ./state { Fault, Machine, State }
 
 pub data Details { name: MachineName, usual_minutes: Minutes }
-pub data ListedMachine { key id: Text, kind: Kind, details: Details }
 
-export query list(user: User, db: State) -> List<ListedMachine> {
-  var listed = access.machines(db, access.viewer(user)).map((id, machine) => ListedMachine {
+// `fault` is the note on a machine that's out of order.
+pub data ListedMachine { key id: Text, kind: Kind, details: Details, fault: Text? }
+
+pub ListedMachine is fields.Fields
+
+fn details_of(machine: Machine) -> Details {
+  Details { name: machine.name, usual_minutes: machine.usual_minutes }
+}
+
+export query list(staff: Staff, db: State) -> List<ListedMachine> {
+  access.machines(db, access.superintendent(staff)).map(((id, machine)) => ListedMachine {
     id,
     kind: machine.kind,
-    details: Details { name: machine.name, usual_minutes: machine.usual_minutes },
+    details: details_of(machine),
+    fault: machine.fault?.note,
   })
-
-  text_order.sort_by(edit listed, machine => machine.details.name)
-  listed
 }
 
 export mutation add(_: Staff, edit db: State, edit tx: Tx, kind: Kind, details: Details) -> Text {
@@ -26,6 +32,31 @@ export mutation add(_: Staff, edit db: State, edit tx: Tx, kind: Kind, details: 
   check_name_is_free(db, details.name, id)
   db.machines.insert(id, Machine { name: details.name, kind, usual_minutes: details.usual_minutes })
   id
+}
+
+export mutation update(staff: Staff, edit db: State, id: Text, change: Edit<Details>) -> Details {
+  saved = access.machine(db, access.superintendent(staff), id)
+  details = change.over(details_of(saved))
+  check_name_is_free(db, details.name, id)
+  db.machines.put(id, Machine { ..saved, name: details.name, usual_minutes: details.usual_minutes })
+  details
+}
+
+export mutation mark_out_of_order(staff: Staff, now: Now, edit db: State, id: Text, note: Note) {
+  saved = access.machine(db, access.superintendent(staff), id)
+  fault = Fault { note, since: saved.fault?.since else now }
+  db.machines.put(id, Machine { ..saved, fault })
+}
+
+export mutation mark_working(staff: Staff, edit db: State, id: Text) {
+  saved = access.machine(db, access.superintendent(staff), id)
+  db.machines.put(id, Machine { ..saved, fault: none })
+}
+
+export mutation remove(staff: Staff, edit db: State, id: Text, seen: Seen<Details>) {
+  saved = access.machine(db, access.superintendent(staff), id)
+  seen.check_unchanged(details_of(saved))
+  db.machines.remove(id)
 }
 
 // Residents tell machines apart by name alone.

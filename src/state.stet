@@ -4,7 +4,7 @@ import server/members
 import server/private_rows { Private }
 import server/saved_state
 import server/store
-import ../share/laundry { Kind, MachineName, Minutes }
+import ../share/laundry { Kind, MachineName, Minutes, Note }
 import ./roles { Role }
 
 // A form shows the message that follows each `where`.
@@ -14,7 +14,9 @@ pub type UserName = Text
 pub type Apartment = Text
   where not it.is_blank() and it.char_count() <= 20, "Enter an apartment, such as 4B."
 
-pub data Machine { name: MachineName, kind: Kind, usual_minutes: Minutes }
+// A machine is out of order while it has a fault.
+pub data Machine { name: MachineName, kind: Kind, usual_minutes: Minutes, fault: Fault? = none }
+pub data Fault { note: Note, since: Moment }
 
 pub type State {
   // By user id. Show these to others, and not email addresses.

@@ -1,12 +1,12 @@
 // The board, which is the first screen.
-import ../../src/machines
+import ../../src/board
 import ./layout { Shell }
 
 view BoardScreen() at "/" in Shell {
-  live listed = await Server.machines.list()
+  live shown = await Server.board.current()
 
   <h1>"The laundry room"</h1>
   <ul class="list">
-    for machine in @listed { <li>{machine.details.name}</li> }
+    for machine in @shown.machines { <li>{machine.name}</li> }
   </ul>
 }

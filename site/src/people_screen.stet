@@ -5,7 +5,7 @@ import widgets/dialog
 import widgets/menus { Menu, MenuItem }
 import widgets/toasts
 import ../../src/people { Person }
-import ./layout { Field, Shell }
+import ./layout { Field, FormButtons, Shell }
 
 view PeopleScreen() at "/people" in Shell {
   live everyone = await Server.people.list()
@@ -125,10 +125,7 @@ view InviteDialog(on.close) {
       <Field label="Their name" name="name" required autocomplete="off"/>
       <Field label="Their apartment" name="apartment" required autocomplete="off"/>
       <Field label="Their email" name="email" type="email" required autocomplete="off"/>
-      <footer>
-        <button type="button" on.click={on.close()}>"Cancel"</button>
-        <button class="primary">"Invite"</button>
-      </footer>
+      <FormButtons accept="Invite" on.cancel={on.close()}/>
     </form>
   </dialog.Dialog>
 }
