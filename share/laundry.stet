@@ -13,3 +13,11 @@ pub type MachineName = Text
   where not it.is_blank() and it.char_count() <= 24, "Enter a name of up to 24 characters."
 
 pub type Note = Text where it.char_count() <= 120, "Keep it to 120 characters."
+
+// Where a load was put when it came out of its machine.
+pub type Spot = Text
+  where not it.is_blank() and it.char_count() <= 60, "Say where it is, in up to 60 characters."
+
+// What an owner says about their load. `may_move` lets neighbors move it once it has finished, and
+// `dry_minutes` is how long a wash will need in a dryer, or none if it isn't to go in one.
+pub data Terms { may_move: Bool, dry_minutes: Minutes?, note: Note }

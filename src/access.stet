@@ -5,7 +5,7 @@ import extra/text_order
 import server/backend { Staff, User }
 import server/private_rows
 import ./roles { Role }
-import ./state { Machine, State }
+import ./state { Load, Machine, State }
 
 // A caller who has been let in. Only this module can make one, so a query can't skip the check.
 pub check Viewer { pub readonly id: Text, pub readonly is_superintendent: Bool }
@@ -45,3 +45,5 @@ pub fn machines(db: State, _viewer: Viewer) -> List<(Text, Machine)> {
 pub fn machine(db: State, _viewer: Viewer, id: Str) -> Machine {
   db.machines.get(id) else fail calls.not_found("That machine has been removed.")
 }
+
+pub fn loads(db: State, _viewer: Viewer) -> List<(Text, Load)> { db.loads.all().to_list() }

@@ -2,6 +2,8 @@ import server/access_test { Customer }
 import server/scenarios { anonymous }
 import server/two_worlds
 import ./account { joined, signed_in }
+import ./loads { start_load }
+import ./machines { Details }
 import ./main { play }
 import ./people { id_of, invited, resident }
 
@@ -13,6 +15,7 @@ test "each route keeps users apart" with scenarios {
     :shared("/_calls/account/join"),
     :shared("/_calls/reset/*"),
     :shared("/_calls/board/*"),
+    :shared("/_calls/loads/check_in"),
   ])
 }
 
@@ -45,6 +48,12 @@ fn set_up_users(name: Str) -> Customer {
   admin.send(Server.people.set_disabled(leaver_id, true))
   admin.send(Server.people.invite("gone-{name}", "1A", "gone-{name}@example.com"))
   admin.send(Server.people.withdraw(id_of(admin, "gone-{name}")))
+  washer = admin.send(Server.machines.add(:washer, Details {
+    name: "Washer {name.size}",
+    usual_minutes: 30,
+  }))
+
+  _ = start_load(user, washer, 30)
   Customer {
     people: [user],
     staff: [copy admin],  // They may see every user's data.

@@ -1,22 +1,71 @@
 // What a resident sees of the laundry room.
-import server/backend { User }
-import ../share/laundry { Kind, Minutes }
-import ./access
-import ./state { State }
+import server/backend { Now, User }
+import ../share/laundry { Kind, Minutes, Terms }
+import ./access { Viewer }
+import ./account
+import ./state { Load, Machine, State }
+
+// `now` is the server's time, so that a phone whose clock is wrong still counts down correctly.
+// The loads are in the order that they finish.
+pub data Board { now: Moment, machines: List<ShownMachine>, loads: List<ShownLoad> }
 
 // `fault` is the note on a machine that's out of order.
 pub data ShownMachine { key id: Text, name: Text, kind: Kind, usual_minutes: Minutes, fault: Text? }
 
-pub data Board { machines: List<ShownMachine> }
+// A load is stuck if its machine was marked out of order before it finished.
+pub type Stage = running | finished | stuck | set_aside
 
-export query current(user: User, db: State) -> Board {
-  machines = access.machines(db, access.viewer(user)).map(((id, machine)) => ShownMachine {
+pub data ShownLoad {
+  key id: Text,
+  owner: Text,
+  is_mine: Bool,
+  terms: Terms,
+  kind: Kind,
+  started: Moment,
+  ends: Moment,
+  stage: Stage,
+  machine_id: Text?,
+  place: Text,   // Its machine's name, or the spot where it was set aside.
+  mover: Text?,  // Who set it aside.
+}
+
+export query current(user: User, now: Now, db: State) -> Board {
+  viewer = access.viewer(user)
+  machines = access.machines(db, viewer).map(((id, machine)) => shown_machine(id, machine))
+  loads = access.loads(db, viewer).map(((id, load)) => shown_load(db, viewer, now, id, load))
+  Board { now, machines, loads: loads.sorted_by(load => load.ends) }
+}
+
+fn shown_machine(id: Str, machine: Machine) -> ShownMachine {
+  Machine { name, kind, usual_minutes, fault } = machine
+  ShownMachine { id, name, kind, usual_minutes, fault: fault?.note }
+}
+
+fn shown_load(db: State, viewer: Viewer, now: Moment, id: Str, load: Load) -> ShownLoad {
+  ShownLoad {
     id,
-    name: machine.name,
-    kind: machine.kind,
-    usual_minutes: machine.usual_minutes,
-    fault: machine.fault?.note,
-  })
+    owner: account.name_of(db, load.owner_id),
+    is_mine: load.owner_id == viewer.id,
+    terms: load.terms,
+    kind: load.cycle.kind,
+    started: load.cycle.started,
+    ends: load.cycle.ends,
+    stage: stage_of(db, load, now),
+    machine_id: if load.place is :machine(machine_id) { some(machine_id) } else { none },
+    place: db.name_of_place(load.place),
+    mover: if load.place is :aside(aside) {
+      some(account.name_of(db, aside.mover_id))
+    } else {
+      none
+    },
+  }
+}
 
-  Board { machines }
+pub fn stage_of(db: State, load: Load, now: Moment) -> Stage {
+  :machine(machine_id) = load.place else return :set_aside
+  if db.machines.get(machine_id)?.fault is some(fault) and fault.since < load.cycle.ends {
+    return :stuck
+  }
+
+  if now < load.cycle.ends { :running } else { :finished }
 }

@@ -56,6 +56,10 @@ export mutation mark_working(staff: Staff, edit db: State, id: Text) {
 export mutation remove(staff: Staff, edit db: State, id: Text, seen: Seen<Details>) {
   saved = access.machine(db, access.superintendent(staff), id)
   seen.check_unchanged(details_of(saved))
+  if db.load_count(id) > 0 {
+    fail calls.invalid("{saved.name} has a load in it. Move that first.")
+  }
+
   db.machines.remove(id)
 }
 

@@ -4,7 +4,7 @@ import server/members
 import server/private_rows { Private }
 import server/saved_state
 import server/store
-import ../share/laundry { Kind, MachineName, Minutes, Note }
+import ../share/laundry { Kind, MachineName, Minutes, Note, Spot, Terms }
 import ./roles { Role }
 
 // A form shows the message that follows each `where`.
@@ -18,14 +18,44 @@ pub type Apartment = Text
 pub data Machine { name: MachineName, kind: Kind, usual_minutes: Minutes, fault: Fault? = none }
 pub data Fault { note: Note, since: Moment }
 
+// A load is saved from when it's checked in until it's collected. `cycle` is its latest run.
+pub data Load { owner_id: Text, terms: Terms, cycle: Cycle, place: Place }
+pub data Cycle { kind: Kind, started: Moment, ends: Moment }
+pub type Place = machine(Text) | aside(Aside)
+pub data Aside { spot: Spot, mover_id: Text, since: Moment }
+
+pub fn Cycle.new(kind: Kind, now: Moment, minutes: Minutes) -> Cycle {
+  Cycle { kind, started: now, ends: now + 1m * minutes }
+}
+
+pub data LoadIndexes { machine: store.Index<Text> }
+
+pub LoadIndexes is store.Indexes<Text, Load> {
+  fn add_keys(edit self, _id: Text, load: Load) {
+    if load.place is :machine(machine_id) { @machine.add(machine_id) }
+  }
+}
+
 pub type State {
   // By user id. Show these to others, and not email addresses.
   pub names: store.Table<Text, UserName> = store.Table(),
-  pub apartments: store.Table<Text, Private<Text>> = store.Table(),  // by user id
-  pub machines: store.Table<Text, Machine> = store.Table(),          // by id
+  pub apartments: store.Table<Text, Private<Text>> = store.Table(),                 // by user id
+  pub machines: store.Table<Text, Machine> = store.Table(),                         // by id
+  pub loads: store.Table<Text, Load, store.InMemory, LoadIndexes> = store.Table(),  // by id
 }
 
 pub State is store.Tables
+
+pub fn State.load_count(self, machine_id: Str) -> Int {
+  @loads.count_by(it => it.machine, machine_id)
+}
+
+pub fn State.name_of_place(self, place: Place) -> Text {
+  match place {
+    :machine(id) => @machines.get(id)?.name else panic("a machine with a load isn't removed")
+    :aside(aside) => aside.spot
+  }
+}
 
 pub const database = saved_state.Database<State>.new()
 
@@ -48,7 +78,7 @@ pub State is saved_state.Stored {
   // nothing is saved. To add a rule, copy one of these, and test it in state.tests.
   fn rules(before: State, after: State, edit tx: saved_state.Tx) {
     // A new table won't compile until it's listed here. Give it a rule, or write `name: _`.
-    State { names, apartments, machines } = after
+    State { names, apartments, machines, loads } = after
     is_superintendent = tx.role >= Role.superintendent.rank()
 
     only_own_details = names.all_changes(before.names, (id, _, _) => id == tx.user_id)
@@ -64,5 +94,50 @@ pub State is saved_state.Stored {
       machines_stay or is_superintendent,
     )
     proved require kept_machines
+
+    owners_stay = loads.all_changes(before.loads, (_, old_load, new_load) => {
+      load = new_load else return true
+      if old_load is some(previous) { return load.owner_id == previous.owner_id }
+      load.owner_id == tx.user_id and tx.role >= Role.resident.rank()
+    })
+
+    kept_owners = tx.keeps_rule("a load belongs to the resident who checked it in", owners_stay)
+    proved require kept_owners
+
+    machines_work = loads.all_new_values(
+      before.loads,
+      load => load.place,
+      place => {
+        :machine(id) = place else return true
+        machines.get(id) is some(machine) and machine.fault is none
+      },
+    )
+
+    kept_working = tx.keeps_rule("a load only goes into a machine that works", machines_work)
+    proved require kept_working
+  }
+
+  // These are also tested on all the rows that a new release starts with.
+  fn invariants(before: State, after: State, edit checks: saved_state.Checks) {
+    State { machines, loads, .. } = after
+
+    is_alone = loads.all_new_values(
+      before.loads,
+      load => load.place,
+      place => {
+        :machine(id) = place else return true
+        after.load_count(id) <= 1
+      },
+    )
+
+    kept_alone = checks.keeps_rule("a machine holds one load", is_alone)
+    proved require kept_alone
+
+    none_stranded = machines.all_changes(before.machines, (id, _, _) => {
+      machines.has(id) or after.load_count(id) == 0
+    })
+
+    kept_in_place = checks.keeps_rule("a machine with a load in it isn't removed", none_stranded)
+    proved require kept_in_place
   }
 }

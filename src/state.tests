@@ -1,25 +1,76 @@
-// These tests break each rule in `State.rules` on purpose. The mutations never do, so nothing else
-// would notice if a rule were weakened or removed. The same works for a rule that you add.
+// These tests break each rule on purpose. The mutations never do, so nothing else would notice if
+// one were weakened.
 
-// Returns whether the rules let `user_id` make this edit, starting from a State with one
-// washer.
-fn is_allowed(user_id: Str, role: Int = 0, make_edit: fn(edit State)) -> Bool {
-  var before = State {}
-  before.machines.insert("w1", Machine { name: "Washer 1", kind: :washer, usual_minutes: 30 })
-  var after = copy before, tx = saved_state.fake_tx(user_id, Moment.epoch(), role)
+fn wash(owner_id: Str, machine_id: Str, may_move: Bool = false) -> Load {
+  Load {
+    owner_id,
+    terms: Terms { may_move, dry_minutes: 45, note: "" },
+    cycle: Cycle(:washer, Moment.epoch(), 30),
+    place: :machine(machine_id),
+  }
+}
+
+// Ann has a load in each of two washers, and lets others move the one that's called "open".
+fn sample_state() -> State {
+  var sample = State {}
+  for id in ["w1", "w2", "w3"] {
+    sample.machines.insert(id, Machine { name: "Washer", kind: :washer, usual_minutes: 30 })
+  }
+
+  dryer = Machine { name: "Dryer", kind: :dryer, usual_minutes: 45 }
+  sample.machines.insert("d1", dryer)
+  sample.machines.insert("broken", Machine {
+    ..dryer,
+    fault: Fault { note: "", since: Moment.epoch() },
+  })
+
+  sample.loads.insert("closed", wash("ann", "w1"))
+  sample.loads.insert("open", wash("ann", "w2", may_move: true))
+  sample
+}
+
+table role_of(user_id: Str) -> Role {
+  "sam" => :superintendent
+  "mal" => :waiting
+  else  => :resident
+}
+
+// Returns whether the rules let `user_id` make this edit, when the washes have had `elapsed` to
+// run.
+fn is_allowed(user_id: Str, elapsed: Duration = 30m, make_edit: fn(edit State)) -> Bool {
+  before = sample_state()
+  var after = copy before
+  var tx = saved_state.fake_tx(user_id, Moment.epoch() + elapsed, role_of(user_id).rank())
   make_edit(edit after)
   saved_state.run_rules(before, after, edit tx)
-  tx.broken_rule is none  // It's an Error, whose text() is the rule's message, or else its name.
+  tx.broken_rule is none
 }
 
 test "only the superintendent can set someone else's details" {
-  expect is_allowed("ann", current => current.names.put("ann", "Ann"))
-  expect not is_allowed("bo", current => current.names.put("ann", "Ann"))
-  expect not is_allowed("bo", current => current.apartments.put("ann", Private("ann", "4B")))
-  expect is_allowed("bo", Role.superintendent.rank(), current => current.names.put("ann", "Ann"))
+  expect is_allowed(each("ann", "sam"), db => db.names.put("ann", "Ann"))
+  expect not is_allowed("bo", db => db.names.put("ann", "Ann"))
+  expect not is_allowed("bo", db => db.apartments.put("ann", Private("ann", "4B")))
 }
 
 test "only the superintendent can change the machines" {
-  expect is_allowed("sam", Role.superintendent.rank(), current => current.machines.remove("w1"))
-  expect not is_allowed("ann", current => current.machines.remove("w1"))
+  expect is_allowed("sam", db => db.machines.remove("w3"))
+  expect not is_allowed("ann", db => db.machines.remove("w3"))
+}
+
+test "a machine holds one load" {
+  expect is_allowed("bo", db => db.loads.put("new", wash("bo", "w3")))
+  expect not is_allowed("bo", db => db.loads.put("new", wash("bo", "w1")))
+  expect not is_allowed("ann", db => db.loads.put("closed", wash("ann", "w2")))
+}
+
+test "a load goes only into a machine that's there and works, which then stays" {
+  machine_id = each("broken", "nowhere")
+  expect not is_allowed("bo", db => db.loads.put("new", wash("bo", machine_id)))
+  expect not is_allowed("sam", db => db.machines.remove("w1"))
+}
+
+test "a load belongs to the resident who checked it in" {
+  expect not is_allowed(each("bo", "sam"), db => db.loads.put("new", wash("ann", "w3")))
+  expect not is_allowed("mal", db => db.loads.put("new", wash("mal", "w3")))
+  expect not is_allowed("sam", db => db.loads.put("closed", wash("sam", "w1")))
 }
