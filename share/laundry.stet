@@ -21,3 +21,6 @@ pub type Spot = Text
 // What an owner says about their load. `may_move` lets neighbors move it once it has finished, and
 // `dry_minutes` is how long a wash will need in a dryer, or none if it isn't to go in one.
 pub data Terms { may_move: Bool, dry_minutes: Minutes?, note: Note }
+
+// What can be done to a load that has been checked in. The first three mark it moved.
+pub type LoadAction = collect | set_aside | dry | retime | change_terms

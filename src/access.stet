@@ -4,6 +4,7 @@ import calls
 import extra/text_order
 import server/backend { Staff, User }
 import server/private_rows
+import ../share/laundry { LoadAction }
 import ./roles { Role }
 import ./state { Load, Machine, State }
 
@@ -47,3 +48,50 @@ pub fn machine(db: State, _viewer: Viewer, id: Str) -> Machine {
 }
 
 pub fn loads(db: State, _viewer: Viewer) -> List<(Text, Load)> { db.loads.all().to_list() }
+
+// Returns the load if the viewer may do `action` to it. Otherwise the page shows why they may not.
+pub fn load(db: State, viewer: Viewer, now: Moment, id: Str, action: LoadAction) -> Load {
+  saved = db.loads.get(id) else fail calls.not_found("That load has already been collected.")
+  if load_refusal(viewer, now, saved, action) is some(reason) { fail calls.forbidden(reason) }
+  saved
+}
+
+// Returns why the viewer may not do `action` to this load, or none if they may. The board asks this
+// too, so it offers only what the server would allow.
+pub fn load_refusal(viewer: Viewer, now: Moment, saved: Load, action: LoadAction) -> Str? {
+  spec is_owner = viewer.id == saved.owner_id
+  spec is_in_charge = is_owner or viewer.is_superintendent
+  spec is_permitted = saved.terms.may_move and saved.cycle.ends <= now
+  claim if result is none { is_in_charge or is_permitted }
+  claim if action is :collect { (result is none) == is_in_charge }
+  claim if action is :set_aside and saved.place is :machine(_) {
+    (result is none) == (is_in_charge or is_permitted)
+  }
+
+  // Nobody else, not even the superintendent, is told that they may shrink your sweaters.
+  claim if action is :dry and result is none { is_owner or saved.terms.dry_minutes is not none }
+
+  if action is :set_aside | :retime and saved.place is :aside(_) {
+    return "That load is already out of its machine."
+  }
+
+  if action is :dry and saved.cycle.kind is :dryer {
+    return "That load has already gone in a dryer."
+  }
+
+  if viewer.id == saved.owner_id { return none }
+  if action is :change_terms { return "Only its owner can change that." }
+  if action is :dry and saved.terms.dry_minutes is none {
+    return "Its owner doesn't want that load in a dryer."
+  }
+
+  if viewer.is_superintendent { return none }
+  neighbor_refusal(action, saved.terms.may_move, has_finished: saved.cycle.ends <= now)
+}
+
+table neighbor_refusal(action: LoadAction, may_move: Bool, has_finished: Bool) -> Str? {
+  :set_aside or :dry | true  | true  => none
+  :set_aside or :dry | true  | false => "That load hasn't finished yet."
+  :set_aside or :dry | false | _     => "Its owner hasn't given permission to move that load."
+  _                  | _     | _     => "Only its owner or the superintendent can do that."
+}

@@ -1,3 +1,4 @@
+import calls { Seen }
 import server/access_test { Customer }
 import server/scenarios { anonymous }
 import server/two_worlds
@@ -48,12 +49,11 @@ fn set_up_users(name: Str) -> Customer {
   admin.send(Server.people.set_disabled(leaver_id, true))
   admin.send(Server.people.invite("gone-{name}", "1A", "gone-{name}@example.com"))
   admin.send(Server.people.withdraw(id_of(admin, "gone-{name}")))
-  washer = admin.send(Server.machines.add(:washer, Details {
-    name: "Washer {name.size}",
-    usual_minutes: 30,
-  }))
-
-  _ = start_load(user, washer, 30)
+  washer = Details { name: "Washer {name.size}", usual_minutes: 30 }
+  spare_id = admin.send(Server.machines.add(:washer, washer))
+  admin.send(Server.machines.remove(spare_id, Seen.of(washer)))
+  _ = start_load(user, admin.send(Server.machines.add(:washer, washer)), 30)
+  _ = admin.send(Server.machines.add(:dryer, Details { ..washer, name: "Dryer {name.size}" }))
   Customer {
     people: [user],
     staff: [copy admin],  // They may see every user's data.

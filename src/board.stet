@@ -1,8 +1,9 @@
 // What a resident sees of the laundry room.
 import server/backend { Now, User }
-import ../share/laundry { Kind, Minutes, Terms }
+import ../share/laundry { Kind, LoadAction, Minutes, Terms }
 import ./access { Viewer }
 import ./account
+import ./loads { Position, position_of }
 import ./state { Load, Machine, State }
 
 // `now` is the server's time, so that a phone whose clock is wrong still counts down correctly.
@@ -27,13 +28,15 @@ pub data ShownLoad {
   machine_id: Text?,
   place: Text,   // Its machine's name, or the spot where it was set aside.
   mover: Text?,  // Who set it aside.
+  position: Position,
+  actions: List<LoadAction>,  // What the viewer may do to it.
 }
 
 export query current(user: User, now: Now, db: State) -> Board {
   viewer = access.viewer(user)
   machines = access.machines(db, viewer).map(((id, machine)) => shown_machine(id, machine))
-  loads = access.loads(db, viewer).map(((id, load)) => shown_load(db, viewer, now, id, load))
-  Board { now, machines, loads: loads.sorted_by(load => load.ends) }
+  shown = access.loads(db, viewer).map(((id, load)) => shown_load(db, viewer, now, id, load))
+  Board { now, machines, loads: shown.sorted_by(load => load.ends) }
 }
 
 fn shown_machine(id: Str, machine: Machine) -> ShownMachine {
@@ -58,14 +61,15 @@ fn shown_load(db: State, viewer: Viewer, now: Moment, id: Str, load: Load) -> Sh
     } else {
       none
     },
+    position: position_of(db, id, load),
+    actions: LoadAction.all.filter(
+      action => access.load_refusal(viewer, now, load, action) is none
+    ),
   }
 }
 
 pub fn stage_of(db: State, load: Load, now: Moment) -> Stage {
-  :machine(machine_id) = load.place else return :set_aside
-  if db.machines.get(machine_id)?.fault is some(fault) and fault.since < load.cycle.ends {
-    return :stuck
-  }
-
+  if load.place is :aside(_) { return :set_aside }
+  if db.fault_at(load.place) is some(fault) and fault.since < load.cycle.ends { return :stuck }
   if now < load.cycle.ends { :running } else { :finished }
 }

@@ -1,9 +1,19 @@
 // Checking a load in, and all that happens to it until it's collected.
-import calls
-import server/backend { Tx, User }
-import ../share/laundry { Minutes, Terms }
+import calls { Edit, Seen }
+import server/backend { Now, Tx, User }
+import ../share/laundry { Minutes, Spot, Terms }
 import ./access { Viewer }
-import ./state { Cycle, Load, Machine, State }
+import ./state { Aside, Cycle, Load, Machine, State }
+
+// Where a load was when someone chose to move it. Their screen may be out of date, so the page
+// passes this in place of an id, and the move is refused if the load has gone on since.
+pub data Position { load_id: Text, place: Text, ends: Moment }
+
+pub fn position_of(db: State, load_id: Str, load: Load) -> Position {
+  Position { load_id, place: db.name_of_place(load.place), ends: load.cycle.ends }
+}
+
+const has_changed = "That load has been moved or restarted since you saw it. Have another look."
 
 export mutation check_in(
   user: User,
@@ -18,6 +28,76 @@ export mutation check_in(
   cycle = Cycle(machine.kind, tx.now, minutes)
   db.loads.insert(id, Load { owner_id: user.id, terms, cycle, place: :machine(machine_id) })
   id
+}
+
+// Takes a load out of its machine, and leaves it on the board for its owner to find.
+export mutation set_aside(user: User, now: Now, edit db: State, seen: Seen<Position>, spot: Spot) {
+  var load = load_as_seen(db, access.viewer(user), now, seen, :set_aside)
+  load.place = :aside(Aside { spot, mover_id: user.id, since: now })
+  load.cycle.ends = min(load.cycle.ends, now)
+  db.loads.put(seen.value.load_id, load)
+}
+
+export mutation dry(
+  user: User,
+  now: Now,
+  edit db: State,
+  seen: Seen<Position>,
+  dryer_id: Text,
+  minutes: Minutes,
+) {
+  viewer = access.viewer(user)
+  var load = load_as_seen(db, viewer, now, seen, :dry)
+  dryer = free_machine(db, viewer, dryer_id)
+  if dryer.kind is not :dryer { fail calls.invalid("{dryer.name} isn't a dryer.") }
+  load.place = :machine(dryer_id)
+  load.cycle = Cycle(:dryer, now, minutes)
+  db.loads.put(seen.value.load_id, load)
+}
+
+export mutation collect(user: User, now: Now, edit db: State, seen: Seen<Position>) {
+  _ = load_as_seen(db, access.viewer(user), now, seen, :collect)
+  db.loads.remove(seen.value.load_id)
+}
+
+// Corrects the time that a load has left, or gives a finished one another run.
+export mutation retime(
+  user: User,
+  now: Now,
+  edit db: State,
+  seen: Seen<Position>,
+  minutes: Minutes,
+) {
+  var load = load_as_seen(db, access.viewer(user), now, seen, :retime)
+  if db.fault_at(load.place) is not none { fail calls.invalid("That machine is out of order.") }
+  started = if now < load.cycle.ends { load.cycle.started } else { now }
+  load.cycle = Cycle { ..Cycle(load.cycle.kind, now, minutes), started }
+  db.loads.put(seen.value.load_id, load)
+}
+
+export mutation change_terms(
+  user: User,
+  now: Now,
+  edit db: State,
+  id: Text,
+  change: Edit<Terms>,
+) -> Terms {
+  var load = access.load(db, access.viewer(user), now, id, :change_terms)
+  load.terms = change.over(load.terms)
+  db.loads.put(id, load)
+  load.terms
+}
+
+fn load_as_seen(
+  db: State,
+  viewer: Viewer,
+  now: Moment,
+  seen: Seen<Position>,
+  action: laundry.LoadAction,
+) -> Load {
+  load = access.load(db, viewer, now, seen.value.load_id, action)
+  seen.check_unchanged(position_of(db, seen.value.load_id, load), message: has_changed)
+  load
 }
 
 // Changes take turns, so a machine that's free here is still free when the change is saved.

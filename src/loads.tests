@@ -1,6 +1,7 @@
 // These scenes call the server directly, as anyone could.
 import tasks
 import server/scenarios { TestClient, anonymous }
+import ../share/laundry { LoadAction }
 import ./account { joined }
 import ./board { ShownLoad }
 import ./machines { Details, furnished }
@@ -26,6 +27,15 @@ pub fn start_load(
 
 pub fn loads_seen_by(viewer: TestClient) -> List<ShownLoad> {
   viewer.send(Server.board.current()).loads
+}
+
+pub fn load_seen_by(viewer: TestClient, id: Str) -> ShownLoad {
+  copy (loads_seen_by(viewer).first_where(load => load.id == id)
+    else panic("it's not on the board"))
+}
+
+pub fn as_seen(viewer: TestClient, id: Str) -> Seen<Position> {
+  Seen.of(load_seen_by(viewer, id).position)
 }
 
 test "of four residents who claim a machine together, exactly one gets it" {
@@ -60,7 +70,7 @@ test "a finished load still holds its machine, which can't be removed" {
     scenarios.wait(31m)
     expect start_load(room.admin, room.washers[0], 30) fails e and e.message.contains("has a load")
 
-    seen = calls.Seen.of(Details { name: "Washer 1", usual_minutes: 30 })
+    seen = Seen.of(Details { name: "Washer 1", usual_minutes: 30 })
     expect room.admin.send(Server.machines.remove(room.washers[0], seen)) fails e
       and e.message == "Washer 1 has a load in it. Move that first."
   })
@@ -84,5 +94,102 @@ test "a stranger can't see the board or check a load in" {
     expect start_load(stranger, room.washers[0], 30) fails e and e.kind is :forbidden
     expect loads_seen_by(anonymous()) fails e and e.kind is :signed_out
     expect start_load(anonymous(), room.washers[0], 30) fails e and e.kind is :signed_out
+  })
+}
+
+fn attempt(caller: TestClient, action: LoadAction, load: ShownLoad, dryer_id: Str) {
+  seen = Seen.of(load.position)
+  match action {
+    :collect => caller.send(Server.loads.collect(seen))
+    :set_aside => caller.send(Server.loads.set_aside(seen, "On the table"))
+    :dry => caller.send(Server.loads.dry(seen, dryer_id, 45))
+    :retime => caller.send(Server.loads.retime(seen, 5))
+    :change_terms =>
+      _ = caller.send(Server.loads.change_terms(load.id, Edit.of(load.terms, terms())))
+  }
+}
+
+table expected_actions(caller: Str, may_move: Bool, has_finished: Bool) -> Str {
+  "owner"    | _    | _    => "collect set_aside dry retime change_terms"
+  "admin"    | _    | _    => "collect set_aside dry retime"
+  "neighbor" | true | true => "set_aside dry"
+  _          | _    | _    => ""
+}
+
+test "each person is offered just what they may do, and the server refuses the rest" {
+  set_time_limit(2m)
+  play(() => {
+    (room, ann, bo, mal) = (furnished(), resident("Ann"), resident("Bo"), joined("mal"))
+    (may_move, has_finished) = (each(false, true), each(false, true))
+    id = start_load(ann, room.washers[0], 1, may_move: may_move)
+    scenarios.wait(if has_finished { 60s } else { 58s })
+
+    (who, caller) = each(("owner", ann), ("admin", room.admin), ("neighbor", bo), ("stranger", mal))
+    expected = expected_actions(who, may_move, has_finished)
+    if who != "stranger" {
+      expect load_seen_by(caller, id).actions.map(it => it.name).join(" ") == expected
+    }
+
+    (action, load) = (LoadAction.all[each(0..LoadAction.all.size)], load_seen_by(room.admin, id))
+    if expected.contains(action.name) {
+      attempt(caller, action, load, room.dryers[0])
+    } else {
+      expect attempt(caller, action, load, room.dryers[0]) fails e and e.kind is :forbidden
+    }
+  })
+}
+
+test "permission that's taken back stops a neighbor whose screen still shows it" {
+  play(() => {
+    (room, ann, bo) = (furnished(), resident("Ann"), resident("Bo"))
+    id = start_load(ann, room.washers[0], 1, may_move: true)
+    scenarios.wait(1m)
+    seen = as_seen(bo, id)
+    _ = ann.send(Server.loads.change_terms(id, Edit.of(terms(may_move: true), terms())))
+    expect bo.send(Server.loads.set_aside(seen, "On the table")) fails e
+      and e.message == "Its owner hasn't given permission to move that load."
+  })
+}
+
+test "a load that has gone on to a dryer isn't cleared from a screen that shows it in a washer" {
+  play(() => {
+    (room, ann) = (furnished(), resident("Ann"))
+    id = start_load(ann, room.washers[0], 30)
+    seen = as_seen(room.admin, id)
+    ann.send(Server.loads.dry(seen, room.dryers[0], 45))
+    expect room.admin.send(Server.loads.collect(seen)) fails e and e.message == has_changed
+    _ = start_load(ann, room.washers[0], 30)
+  })
+}
+
+test "of two wet loads that race for one dryer, the loser stays in its washer" {
+  play(() => {
+    (room, owners) = (furnished(), [resident("Ann"), resident("Bo")])
+    moves = [0, 1].map(i => {
+      id = start_load(owners[i], room.washers[i], 30)
+      Server.loads.dry(as_seen(owners[i], id), room.dryers[0], 45)
+    })
+
+    simulate(only: [], () => {
+      replies = tasks.map_index(2, i => owners[i].post_call(moves[i]))
+      expect replies.count(reply => reply.status() == 200) == 1
+    })
+
+    places = loads_seen_by(room.admin).map(load => load.place)
+    expect places == ["Washer 1", "Dryer 1"] or places == ["Washer 2", "Dryer 1"]
+  })
+}
+
+test "a load is dried only in a dryer that works, and only if its owner wants that" {
+  play(() => {
+    (room, ann) = (furnished(), resident("Ann"))
+    seen = as_seen(ann, start_load(ann, room.washers[0], 30, may_move: true, dry_minutes: none))
+    room.admin.send(Server.machines.mark_out_of_order(room.dryers[1], ""))
+    expect ann.send(Server.loads.dry(seen, room.dryers[1], 45)) fails e
+      and e.message == "Dryer 2 is out of order."
+    expect ann.send(Server.loads.dry(seen, room.washers[1], 45)) fails e
+      and e.message == "Washer 2 isn't a dryer."
+    expect room.admin.send(Server.loads.dry(seen, room.dryers[0], 45)) fails e
+      and e.message == "Its owner doesn't want that load in a dryer."
   })
 }

@@ -57,6 +57,11 @@ pub fn State.name_of_place(self, place: Place) -> Text {
   }
 }
 
+pub fn State.fault_at(self, place: Place) -> Fault? {
+  :machine(id) = place else return none
+  @machines.get(id)?.fault
+}
+
 pub const database = saved_state.Database<State>.new()
 
 // Users sign in with an email address that they've shown is theirs. Their session is in a cookie.
@@ -104,6 +109,27 @@ pub State is saved_state.Stored {
     kept_owners = tx.keeps_rule("a load belongs to the resident who checked it in", owners_stay)
     proved require kept_owners
 
+    moves_are_allowed = loads.all_changes(before.loads, (_, old_load, new_load) => {
+      previous = old_load else return true
+      previous.owner_id == tx.user_id
+        or is_superintendent
+        or is_neighborly(previous, new_load, tx.now)
+    })
+
+    kept_moves = tx.keeps_rule(
+      "only its owner or the superintendent can move a load, unless the owner gave permission",
+      moves_are_allowed,
+    )
+    proved require kept_moves
+
+    terms_stay = loads.all_changes(before.loads, (_, old_load, new_load) => {
+      (some(previous), some(load)) = (old_load, new_load) else return true
+      previous.owner_id == tx.user_id or load.terms == previous.terms
+    })
+
+    kept_terms = tx.keeps_rule("only its owner can give or take back permission", terms_stay)
+    proved require kept_terms
+
     machines_work = loads.all_new_values(
       before.loads,
       load => load.place,
@@ -140,4 +166,13 @@ pub State is saved_state.Stored {
     kept_in_place = checks.keeps_rule("a machine with a load in it isn't removed", none_stranded)
     proved require kept_in_place
   }
+}
+
+// Whether a neighbor may make this change to a load. `new_load` is none if it's taken off the
+// board.
+fn is_neighborly(previous: Load, new_load: Load?, now: Moment) -> Bool {
+  load = new_load else return false
+  previous.terms.may_move
+    and previous.cycle.ends <= now
+    and (load.place is :aside(_) or previous.terms.dry_minutes is not none)
 }

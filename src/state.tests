@@ -10,10 +10,10 @@ fn wash(owner_id: Str, machine_id: Str, may_move: Bool = false) -> Load {
   }
 }
 
-// Ann has a load in each of two washers, and lets others move the one that's called "open".
+// Ann has a load in three washers. She lets others move "open", and "wool", which is to be hung.
 fn sample_state() -> State {
   var sample = State {}
-  for id in ["w1", "w2", "w3"] {
+  for id in ["w1", "w2", "w3", "w4"] {
     sample.machines.insert(id, Machine { name: "Washer", kind: :washer, usual_minutes: 30 })
   }
 
@@ -26,6 +26,9 @@ fn sample_state() -> State {
 
   sample.loads.insert("closed", wash("ann", "w1"))
   sample.loads.insert("open", wash("ann", "w2", may_move: true))
+  var wool = wash("ann", "w4", may_move: true)
+  wool.terms.dry_minutes = none
+  sample.loads.insert("wool", wool)
   sample
 }
 
@@ -73,4 +76,31 @@ test "a load belongs to the resident who checked it in" {
   expect not is_allowed(each("bo", "sam"), db => db.loads.put("new", wash("ann", "w3")))
   expect not is_allowed("mal", db => db.loads.put("new", wash("mal", "w3")))
   expect not is_allowed("sam", db => db.loads.put("closed", wash("sam", "w1")))
+}
+
+fn move_to(edit db: State, id: Str, place: Place) {
+  _ = db.loads.update(id, load => { load.place = place })
+}
+
+const on_table = Place.aside(Aside { spot: "On the table", mover_id: "bo", since: Moment.epoch() })
+
+test "only its owner or the superintendent can move a load, unless the owner gave permission" {
+  place = each(on_table, Place.machine("d1"))
+  expect is_allowed(each("ann", "sam"), db => move_to(edit db, "closed", place))
+  expect not is_allowed("bo", db => move_to(edit db, "closed", place))
+  expect is_allowed("bo", db => move_to(edit db, "open", place))
+}
+
+test "permission doesn't cover stopping a load, removing it, or drying one that's to be hung" {
+  expect not is_allowed("bo", elapsed: 29m, db => move_to(edit db, "open", on_table))
+  expect not is_allowed("bo", db => db.loads.remove("open"))
+  expect is_allowed("bo", db => move_to(edit db, "wool", on_table))
+  expect not is_allowed("bo", db => move_to(edit db, "wool", :machine("d1")))
+}
+
+test "only its owner can give or take back permission" {
+  opened = wash("ann", "w1", may_move: true)
+  expect is_allowed("ann", db => db.loads.put("closed", opened))
+  expect not is_allowed(each("bo", "sam"), db => db.loads.put("closed", opened))
+  expect not is_allowed("bo", db => db.loads.put("open", wash("ann", "w2")))
 }

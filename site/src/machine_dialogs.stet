@@ -14,6 +14,7 @@ pub view AddMachineDialog(listed: [ListedMachine], on.close) {
   <Dialog aria-label="Add a machine" on.close={on.close()}>
     <form
       on.submit={
+        // allow(unchecked-edit): the fields hold suggestions, and nothing that's saved is replaced.
         _ = await Server.machines.add(@kind, form)
         on.close()
       }
