@@ -1,9 +1,9 @@
-import calls { Seen }
+import calls { Edit, Seen }
 import server/access_test { Customer }
-import server/scenarios { anonymous }
+import server/scenarios { TestClient, anonymous }
 import server/two_worlds
 import ./account { joined, signed_in }
-import ./loads { start_load }
+import ./loads { as_seen, start_load, terms }
 import ./machines { Details }
 import ./main { play }
 import ./people { id_of, invited, resident }
@@ -49,11 +49,7 @@ fn set_up_users(name: Str) -> Customer {
   admin.send(Server.people.set_disabled(leaver_id, true))
   admin.send(Server.people.invite("gone-{name}", "1A", "gone-{name}@example.com"))
   admin.send(Server.people.withdraw(id_of(admin, "gone-{name}")))
-  washer = Details { name: "Washer {name.size}", usual_minutes: 30 }
-  spare_id = admin.send(Server.machines.add(:washer, washer))
-  admin.send(Server.machines.remove(spare_id, Seen.of(washer)))
-  _ = start_load(user, admin.send(Server.machines.add(:washer, washer)), 30)
-  _ = admin.send(Server.machines.add(:dryer, Details { ..washer, name: "Dryer {name.size}" }))
+  do_laundry(admin, user, name)
   Customer {
     people: [user],
     staff: [copy admin],  // They may see every user's data.
@@ -64,4 +60,18 @@ fn set_up_users(name: Str) -> Customer {
       (leaver, not_until_let_in),
     ],
   }
+}
+
+// The test can't guess which ids go together, so this shows it a request that works for each route.
+fn do_laundry(admin: TestClient, user: TestClient, name: Str) {
+  details = Details { name: "Washer {name.size}", usual_minutes: 30 }
+  washer = admin.send(Server.machines.add(:washer, details))
+  dryer = admin.send(Server.machines.add(:dryer, Details { ..details, name: "Dryer {name.size}" }))
+  id = start_load(user, washer, 30)
+  _ = user.send(Server.loads.change_terms(id, Edit.of(terms(), terms(dry_minutes: 20))))
+  user.send(Server.loads.retime(as_seen(user, id), 20))
+  user.send(Server.loads.set_aside(as_seen(user, id), "On the table"))
+  user.send(Server.loads.dry(as_seen(user, id), dryer, 45))
+  user.send(Server.loads.collect(as_seen(user, id)))
+  admin.send(Server.machines.remove(washer, Seen.of(details)))
 }
