@@ -1,0 +1,149 @@
+// Plays the wet loads forward through the dryers. The page runs this on the server's facts, so it
+// can answer "what if?" while someone is still typing their minutes.
+import ./laundry { Minutes }
+
+// What has to happen before the next load can go in a machine, from the surest to the least sure.
+pub type Handover = empty | anyone_may_empty | owner_must_empty
+
+// A machine, as the forecast sees it.
+pub data Slot { name: Text, is_broken: Bool, free_at: Moment, handover: Handover }
+
+pub data WetLoad { id: Text, washed_at: Moment, dry_minutes: Minutes, may_move: Bool }
+
+// A load's time in a dryer. `dryer` is a position in the list that was played.
+pub data Turn { load: WetLoad, dryer: Size, starts: Moment, ends: Moment, handover: Handover }
+
+// Gives each wet load a turn, in the order that the washes finish. Washes that finish together keep
+// the order that they were given in.
+pub fn play(now: Moment, dryers: [Slot], wet: [WetLoad]) -> List<Turn> {
+  // Every load gets one turn, unless no dryer works.
+  claim if dryers.all(dryer => dryer.is_broken) {
+    result.is_empty()
+  } else {
+    is_permutation(result.map(turn => turn.load), wet)
+  }
+
+  claim every turn in result { is_possible(turn, now, dryers) }
+  claim nobody_is_overtaken(result)
+  claim no_dryer_is_shared(result)
+  claim no_dryer_stands_idle(result, now, dryers)
+
+  line = wet.sorted_by(load => load.washed_at)
+  var turns = List<Turn>(), slots: List<Slot> = dryers
+  for done, load in line {
+    invariant turns.size == done and every i in 0..done { turns[i].load == line[i] }
+    invariant slots_follow(slots, turns, dryers)
+    invariant every turn in turns {
+      is_possible(turn, now, dryers) and was_soonest(turn, now, slots)
+    }
+
+    invariant nobody_is_overtaken(turns)
+    invariant no_dryer_is_shared(turns)
+    invariant no_dryer_stands_idle(turns, now, dryers)
+
+    ready = max(now, load.washed_at)
+    dryer = soonest(slots, ready) else return []
+    starts = max(ready, slots[dryer].free_at)
+    ends = starts + 1m * load.dry_minutes
+    turns.push(Turn { load, dryer, starts, ends, handover: slots[dryer].handover })
+    slots[dryer].free_at = ends
+    slots[dryer].handover = handover_after(slots[dryer].handover, load.may_move)
+  }
+
+  turns
+}
+
+// Finds the working machine that can first take a load that's ready at `ready`. Of several, it
+// chooses the one that's surest to be empty.
+pub fn soonest(slots: [Slot], ready: Moment) -> Size? {
+  claim (result is none) == slots.all(slot => slot.is_broken)
+  claim if result is some(chosen) {
+    chosen < slots.size and not slots[chosen].is_broken and every slot in slots {
+      slot.is_broken or slots[chosen].free_at <= max(ready, slot.free_at)
+    }
+  }
+
+  var best: Size? = none
+  for i, slot in slots {
+    if slot.is_broken { continue }
+    if best is some(leader) and rank(slots[leader], ready) <= rank(slot, ready) { continue }
+    best = i
+  }
+
+  best
+}
+
+fn rank(slot: Slot, ready: Moment) -> (Moment, Int) {
+  (max(ready, slot.free_at), Int(slot.handover))
+}
+
+// An owner who has to come holds up every later turn in that machine too.
+pub table handover_after(before: Handover, may_move: Bool) -> Handover {
+  :empty or :anyone_may_empty | true => :anyone_may_empty
+  _                           | _    => :owner_must_empty
+}
+
+// ## What `play` promises
+
+// A turn is in a dryer that works, after its present load and after the wash, and is long enough.
+spec fn is_possible(turn: Turn, now: Moment, dryers: [Slot]) -> Bool {
+  turn.dryer < dryers.size
+    and not dryers[turn.dryer].is_broken
+    and turn.starts >= dryers[turn.dryer].free_at
+    and turn.starts >= turn.load.washed_at
+    and turn.starts >= now
+    and turn.ends == turn.starts + 1m * turn.load.dry_minutes
+}
+
+spec fn nobody_is_overtaken(turns: [Turn]) -> Bool {
+  every j in 0..turns.size {
+    every i in 0..j {
+      turns[i].load.washed_at <= turns[j].load.washed_at and turns[i].starts <= turns[j].starts
+    }
+  }
+}
+
+spec fn no_dryer_is_shared(turns: [Turn]) -> Bool {
+  every j in 0..turns.size {
+    every i in 0..j {
+      turns[i].dryer != turns[j].dryer or turns[i].ends <= turns[j].starts
+    }
+  }
+}
+
+// While a load waits, each dryer that works is busy with its present load or with an earlier turn.
+spec fn no_dryer_stands_idle(turns: [Turn], now: Moment, dryers: [Slot]) -> Bool {
+  every j in 0..turns.size {
+    every d in 0..dryers.size {
+      is_no_sooner(dryers[d], turns[j], now)
+        or any i in 0..j { turns[i].dryer == d and turns[j].starts <= turns[i].ends }
+    }
+  }
+}
+
+spec fn is_no_sooner(slot: Slot, turn: Turn, now: Moment) -> Bool {
+  slot.is_broken
+    or turn.starts <= now
+    or turn.starts <= turn.load.washed_at
+    or turn.starts <= slot.free_at
+}
+
+// ## What its proof keeps track of
+
+spec fn was_soonest(turn: Turn, now: Moment, slots: [Slot]) -> Bool {
+  every slot in slots { is_no_sooner(slot, turn, now) }
+}
+
+// Each slot is its dryer, but isn't free until the end of its last turn so far.
+spec fn slots_follow(slots: [Slot], turns: [Turn], dryers: [Slot]) -> Bool {
+  slots.size == dryers.size
+    and every turn in turns {
+      turn.dryer < slots.size and turn.ends <= slots[turn.dryer].free_at
+    }
+    and every d in 0..dryers.size {
+      slots[d].is_broken == dryers[d].is_broken
+        and slots[d].free_at >= dryers[d].free_at
+        and (slots[d].free_at == dryers[d].free_at
+          or any i in 0..turns.size { turns[i].dryer == d and turns[i].ends == slots[d].free_at })
+    }
+}

@@ -1,0 +1,92 @@
+// Times in these tests are minutes from now.
+
+pub fn at(minutes: Int) -> Moment { Moment.epoch() + 1m * minutes }
+pub fn minute_of(moment: Moment) -> Int { (moment - Moment.epoch()) / 1m }
+
+pub fn slot(
+  name: Str,
+  free_at: Int = 0,
+  handover: Handover = :empty,
+  is_broken: Bool = false,
+) -> Slot {
+  Slot { name, is_broken, free_at: at(free_at), handover }
+}
+
+pub fn wet(id: Str, washed_at: Int, dry_minutes: Minutes, may_move: Bool = true) -> WetLoad {
+  WetLoad { id, washed_at: at(washed_at), dry_minutes, may_move }
+}
+
+fn played(dryers: [Slot], loads: [WetLoad]) -> List<Text> {
+  play(at(0), dryers, loads).map(turn => {
+    "{turn.load.id} {dryers[turn.dryer].name} {minute_of(turn.starts)}-{minute_of(turn.ends)}"
+  })
+}
+
+test "dryers go to loads in the order that their washes finish" {
+  loads = [wet("cy", 30, 20), wet("ann", 5, 60), wet("bo", 10, 30)]
+  expect played([slot("A", 25), slot("B")], loads) == ["ann B 5-65", "bo A 25-55", "cy A 55-75"]
+}
+
+test "washes that have already finished keep their order, and start no earlier than now" {
+  expect played([slot("A", -50)], [wet("bo", -5, 10), wet("ann", -20, 10)])
+    == ["ann A 0-10", "bo A 10-20"]
+}
+
+test "washes that finish together keep the order that they were given in" {
+  expect played([slot("A")], [wet("bo", 5, 10), wet("ann", 5, 10)]) == ["bo A 5-15", "ann A 15-25"]
+}
+
+test "a broken dryer is skipped, even if it's the only one that's empty" {
+  broken = slot("A", is_broken: true)
+  expect played([broken, slot("B", 40)], [wet("ann", 5, 30)]) == ["ann B 40-70"]
+  expect played([broken], [wet("ann", 5, 30)]).is_empty()
+  expect played([], [wet("ann", 5, 30)]).is_empty()
+}
+
+test "of the dryers that are ready in time, the surest is chosen" {
+  dryers = [slot("A", -30, :owner_must_empty), slot("B", -5, :anyone_may_empty), slot("C")]
+  loads = [wet("ann", 1, 30), wet("bo", 2, 30), wet("cy", 3, 30)]
+  expect played(dryers, loads) == ["ann C 1-31", "bo B 2-32", "cy A 3-33"]
+}
+
+test "once a turn hangs on an owner, so do the turns behind it" {
+  loads = [wet("a", 1, 9), wet("b", 2, 9, may_move: false), wet("c", 3, 9), wet("d", 4, 9)]
+  expect play(at(0), [slot("A")], loads).map(turn => turn.handover)
+    == [:empty, :anyone_may_empty, :owner_must_empty, :owner_must_empty]
+}
+
+// Watches the room a minute at a time, and returns when each load goes in a dryer.
+fn watched(dryers: [(i8, Bool)], loads: [(i8, Minutes)]) -> Map<Text, Int> {
+  var left = dryers.filter(((_, is_broken)) => not is_broken).map(((busy, _)) => Int(busy))
+  var line = Deque<Int>(), starts = Map<Text, Int>(), minute = -128
+  while starts.size < loads.size and not left.is_empty() {
+    for i, load in loads {
+      if load.0 == minute { line.push_back(i) }
+    }
+
+    for edit busy in left {
+      if minute < 0 { break }
+      if busy <= 0 and line.pop_front() is some(next) {
+        starts["{next}"] = minute
+        busy = loads[next].1
+      }
+
+      busy -= 1
+    }
+
+    minute += 1
+  }
+
+  starts
+}
+
+test "the forecast agrees with watching the room" (
+  dryers: List<(i8, Bool)>,
+  loads: List<(i8, Minutes)>,
+) {
+  slots = dryers.map(((busy, is_broken)) => slot("", busy, is_broken: is_broken))
+  turns = play(at(0), slots, List.filled_by(loads.size, i => wet("{i}", loads[i].0, loads[i].1)))
+  expected = watched(dryers, loads)
+  expect turns.size == expected.size
+  for turn in turns { expect expected.get(turn.load.id) == minute_of(turn.starts) }
+}
