@@ -1,19 +1,20 @@
 // What a resident sees of the laundry room.
 import server/backend { Now, User }
 import ../share/laundry { Kind, LoadAction, Minutes, Terms }
+import ../share/room { Room }
 import ./access { Viewer }
 import ./account
 import ./loads { Position, position_of }
 import ./state { Load, Machine, State }
+import ./survey { survey }
 
 // `now` is the server's time, so that a phone whose clock is wrong still counts down correctly.
 // The loads are in the order that they finish.
-pub data Board { now: Moment, machines: List<ShownMachine>, loads: List<ShownLoad> }
+pub data Board { now: Moment, machines: List<ShownMachine>, loads: List<ShownLoad>, room: Room }
 
 // `fault` is the note on a machine that's out of order.
 pub data ShownMachine { key id: Text, name: Text, kind: Kind, usual_minutes: Minutes, fault: Text? }
 
-// A load is stuck if its machine was marked out of order before it finished.
 pub type Stage = running | finished | stuck | set_aside
 
 pub data ShownLoad {
@@ -36,7 +37,7 @@ export query current(user: User, now: Now, db: State) -> Board {
   viewer = access.viewer(user)
   machines = access.machines(db, viewer).map(((id, machine)) => shown_machine(id, machine))
   shown = access.loads(db, viewer).map(((id, load)) => shown_load(db, viewer, now, id, load))
-  Board { now, machines, loads: shown.sorted_by(load => load.ends) }
+  Board { now, machines, loads: shown.sorted_by(load => load.ends), room: survey(db, viewer, now) }
 }
 
 fn shown_machine(id: Str, machine: Machine) -> ShownMachine {
@@ -68,8 +69,8 @@ fn shown_load(db: State, viewer: Viewer, now: Moment, id: Str, load: Load) -> Sh
   }
 }
 
-pub fn stage_of(db: State, load: Load, now: Moment) -> Stage {
+fn stage_of(db: State, load: Load, now: Moment) -> Stage {
   if load.place is :aside(_) { return :set_aside }
-  if db.fault_at(load.place) is some(fault) and fault.since < load.cycle.ends { return :stuck }
+  if db.is_stuck(load) { return :stuck }
   if now < load.cycle.ends { :running } else { :finished }
 }

@@ -62,6 +62,11 @@ pub fn State.fault_at(self, place: Place) -> Fault? {
   @machines.get(id)?.fault
 }
 
+// A load is stuck if its machine was marked out of order before it finished.
+pub fn State.is_stuck(self, load: Load) -> Bool {
+  @fault_at(load.place) is some(fault) and fault.since < load.cycle.ends
+}
+
 pub const database = saved_state.Database<State>.new()
 
 // Users sign in with an email address that they've shown is theirs. Their session is in a cookie.

@@ -1,0 +1,43 @@
+import ./forecast { at, minute_of, slot, wet }
+
+// The one dryer is busy until minute 20. Ann then has it until 60, and Bo until 90.
+fn busy_room() -> Room {
+  loads: List<WetLoad> = [wet("ann", 10, 40), wet("bo", 35, 30)]
+  Room { now: at(0), next_wash: none, dryers: [slot("A", 20)], wet: loads }
+}
+
+fn wait_and_ahead(minutes: Minutes) -> (Duration, Int)? {
+  busy_room().outlook(at(0), minutes).map(it => (it.wait, it.ahead))
+}
+
+test "a new wash joins the line where it finishes, and behind one that finishes with it" {
+  expect wait_and_ahead(9) == some((11m, 0))
+  expect wait_and_ahead(10) == some((50m, 1))
+  expect wait_and_ahead(30) == some((30m, 1))
+  expect wait_and_ahead(40) == some((50m, 2))
+  expect wait_and_ahead(90) == some((0m, 2))
+}
+
+test "the time to start allows for a wash that gets ahead meanwhile" {
+  expect busy_room().start_with_no_wait(at(0), 30).map(minute_of) == 60
+}
+
+test "there's no outlook if no dryer works" {
+  room = Room { ..busy_room(), dryers: [slot("A", is_broken: true)] }
+  expect room.outlook(at(0), 30) is none and room.start_with_no_wait(at(0), 30) is none
+}
+
+test "a wash that's started when advised doesn't wait, and a minute sooner it does" (
+  loads: List<(i8, Minutes)>,
+  minutes: Minutes,
+) {
+  room = Room {
+    ..busy_room(),
+    dryers: [slot("A", 20), slot("B", 50)],
+    wet: loads.map(((washed_at, dry_minutes)) => wet("load", washed_at, dry_minutes)),
+  }
+
+  advised = room.start_with_no_wait(at(0), minutes) else panic("the dryers work")
+  expect room.outlook(advised, minutes)?.wait == 0m
+  expect advised == at(0) or room.outlook(advised - 1m, minutes)?.wait != 0m
+}
