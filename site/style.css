@@ -3,8 +3,14 @@
 /* The build works out the page's colors from this one. `stet doc PAGE-PARTS.look` has the other settings, and the classes. */
 @palette { color: #1f66c9 }
 
-:root { --radius: 0.75rem }
+:root {
+  --radius: 0.75rem;
+  --good: light-dark(#13753f, #5fd68f);
+  --waiting: light-dark(#975a00, #f2b94b);
+  --bad: light-dark(#b3261e, #ff8f86);
+}
 
+.tiles { display: grid; gap: 0.625rem; margin: 0; padding: 0; list-style: none }
 .account-link { display: flex; align-items: center; gap: 0.5rem; color: inherit; text-decoration: none }
 .emblem { width: 3rem; height: 3rem; color: var(--primary-text) }
 

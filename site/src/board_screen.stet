@@ -1,12 +1,34 @@
 // The board, which is the first screen.
-import ../../src/board
+import ../../share/laundry { Kind }
+import ../../src/account
+import ../../src/board { Board }
 import ./layout { Shell }
+import ./machine_tile { MachineTile }
+import ./prompts { OpenPrompt }
 
 view BoardScreen() at "/" in Shell {
   live shown = await Server.board.current()
+  live me = await Server.account.me()
 
-  <h1>"The laundry room"</h1>
-  <ul class="list">
-    for machine in @shown.machines { <li>{machine.name}</li> }
-  </ul>
+  if @shown.machines.is_empty() {
+    <h1>"Will a dryer be free?"</h1>
+    <div class="empty">
+      <p>"No machines have been listed yet."</p>
+      if @me.is_superintendent { <a class="button primary" href="/machines">"List the machines"</a> }
+    </div>
+  } else {
+    <div class="columns">
+      for kind in Kind.all { <MachineGroup kind={kind} shown={@shown}/> }
+    </div>
+  }
+  <OpenPrompt shown={@shown}/>
+}
+
+view MachineGroup(kind: Kind, shown: Board) {
+  <div class="stack">
+    <h2>"{kind.label}s"</h2>
+    <ul class="tiles">
+      for machine in shown.machines if machine.kind == kind { <MachineTile machine={machine} shown={shown}/> }
+    </ul>
+  </div>
 }
