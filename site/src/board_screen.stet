@@ -5,6 +5,7 @@ import ../../src/board { Board }
 import ./layout { Shell }
 import ./machine_tile { MachineTile }
 import ./prompts { OpenPrompt }
+import ./uncollected { Uncollected }
 
 view BoardScreen() at "/" in Shell {
   live shown = await Server.board.current()
@@ -17,6 +18,7 @@ view BoardScreen() at "/" in Shell {
       if @me.is_superintendent { <a class="button primary" href="/machines">"List the machines"</a> }
     </div>
   } else {
+    <Uncollected shown={@shown}/>
     <div class="columns">
       for kind in Kind.all { <MachineGroup kind={kind} shown={@shown}/> }
     </div>

@@ -1,5 +1,6 @@
 // One machine on the board, with the load that's in it.
 import ../../src/board { Board, ShownLoad, ShownMachine }
+import ./load_buttons { LoadButtons }
 import ./load_parts { Permission, whose }
 import ./prompts
 import ./times { clock, time_left }
@@ -31,6 +32,7 @@ pub view MachineTile(machine: ShownMachine, shown: Board) {
         if load.stage is :running { <Permission load={load}/> }
       }
     </div>
+    if @load is some(load) and load.stage is :running { <LoadButtons load={load}/> }
     if @look is :free {
       <button aria-label="Check in to {machine.name}" on.click={prompts.open(:check_in(machine.id))}>
         "Check in"

@@ -1,17 +1,39 @@
 // The board's dialogs. They're drawn apart from the tile or row that opens them, since someone
 // else's change can take that away while a person is typing.
+import widgets/dialog { Dialog }
+import ../../share/laundry { LoadAction }
 import ../../src/board { Board }
 import ./check_in_dialog { CheckInDialog }
+import ./load_dialogs { LoadDialog }
 
-pub type Prompt = check_in(machine_id: Text)
+pub type Prompt = check_in(machine_id: Text) | load(load_id: Text, wanted: LoadAction)
 
 var current: Prompt? = none
 
 pub fn open(prompt: Prompt) { @current = prompt }
-pub fn close() { @current = none }
+fn close() { @current = none }
 
 pub view OpenPrompt(shown: Board) {
-  if @current is some(:check_in(id)) and shown.machines.first_where(it => it.id == id) is some(machine) {
-    <CheckInDialog key={id} machine={machine} shown={shown} on.close={close()}/>
+  match @current {
+    none => {}
+    some(:check_in(id)) => if shown.machines.first_where(it => it.id == id) is some(machine) {
+      <CheckInDialog key={id} machine={machine} shown={shown} on.close={close()}/>
+    } else {
+      <Gone reason="That machine has been removed."/>
+    }
+    some(:load(id, wanted)) => if shown.loads.first_where(it => it.id == id) is some(load) {
+      <LoadDialog key={id} load={load} wanted={wanted} shown={shown} on.close={close()}/>
+    } else if wanted is not :collect {
+      <Gone reason="That load has already been collected."/>
+    }
   }
+}
+
+view Gone(reason: Str) {
+  <Dialog aria-label={reason} on.close={close()}>
+    <div class="stack">
+      <p>{reason}</p>
+      <button on.click={close()}>"OK"</button>
+    </div>
+  </Dialog>
 }

@@ -1,0 +1,106 @@
+// The forms for a load that has been checked in.
+import calls
+import editing { Draft }
+import widgets/dialog { Dialog }
+import ../../share/laundry { LoadAction }
+import ../../src/board { Board, ShownLoad }
+import ../../src/loads
+import ./check_in_dialog { TermsFields }
+import ./layout { Field, FormButtons }
+import ./load_parts { title_of }
+
+pub view LoadDialog(load: ShownLoad, wanted: LoadAction, shown: Board, on.close) {
+  <Dialog aria-label={title_of(load)} on.close={on.close()}>
+    <div class="stack">
+      <hgroup>
+        <h2>{heading(wanted)}</h2>
+        <p>{title_of(load)}</p>
+      </hgroup>
+      if not load.is_mine and not load.terms.note.is_blank() { <p class="alert">"“{load.terms.note}”"</p> }
+      match wanted {
+        :collect => <CollectForm load={load} on.close={on.close()}/>
+        :set_aside => <SetAsideForm load={load} on.close={on.close()}/>
+        :dry => <DryForm load={load} shown={shown} on.close={on.close()}/>
+        :retime => <RetimeForm load={load} on.close={on.close()}/>
+        :change_terms => <TermsForm load={load} on.close={on.close()}/>
+      }
+    </div>
+  </Dialog>
+}
+
+table heading(wanted: LoadAction) -> Str {
+  :collect      => "Has it left the laundry room?"
+  :set_aside    => "Set it aside"
+  :dry          => "Move it to a dryer"
+  :retime       => "Change the time left"
+  :change_terms => "Change the details"
+}
+
+view CollectForm(load: ShownLoad, on.close) {
+  live decision = calls.deciding_on(load.position)
+
+  <form on.submit={await Server.loads.collect(@decision.seen); on.close()}>
+    <FormButtons accept="Take it off the board" on.cancel={on.close()}/>
+  </form>
+}
+
+view SetAsideForm(load: ShownLoad, on.close) {
+  live decision = calls.deciding_on(load.position)
+  var spot = ""
+
+  <form on.submit={await Server.loads.set_aside(@decision.seen, form); on.close()}>
+    <Field label="Where is it now?" name="spot" value={edit @spot} required autocomplete="off"/>
+    <div class="row">
+      usual_spots: List<Text> = ["In its basket", "On the folding table", "On top of {load.place}"]
+      for usual in usual_spots {
+        <button type="button" class="small" on.click={@spot = usual}>{usual}</button>
+      }
+    </div>
+    <FormButtons accept="Mark it moved" on.cancel={on.close()}/>
+  </form>
+}
+
+view DryForm(load: ShownLoad, shown: Board, on.close) {
+  live decision = calls.deciding_on(load.position)
+  live free = shown.machines.filter(machine => {
+    machine.kind is :dryer and machine.fault is none and shown.loads.all(it => it.machine_id != machine.id)
+  })
+
+  // The choice stays put if that dryer is taken meanwhile, so the load is never saved in another.
+  var dryer_id: Text = @free.first()?.id else ""
+
+  <form on.submit={await Server.loads.dry(@decision.seen, @dryer_id, form); on.close()}>
+    if @free.is_empty() { <p class="alert warning">"No dryer is empty right now."</p> }
+    <div class="row" role="group" aria-label="Dryer">
+      for dryer in shown.machines if dryer.id == @dryer_id or @free.has(dryer) {
+        <button type="button" aria-pressed={dryer.id == @dryer_id} on.click={@dryer_id = dryer.id}>
+          {dryer.name}
+        </button>
+      }
+    </div>
+    if @dryer_id.is_empty() {
+      <footer><button type="button" on.click={on.close()}>"Cancel"</button></footer>
+    } else {
+      <Field label="Minutes on the dryer" name="minutes" inputmode="numeric" value={load.terms.dry_minutes} required/>
+      <FormButtons accept="Start the timer" on.cancel={on.close()}/>
+    }
+  </form>
+}
+
+view RetimeForm(load: ShownLoad, on.close) {
+  live decision = calls.deciding_on(load.position)
+
+  <form on.submit={await Server.loads.retime(@decision.seen, form); on.close()}>
+    <Field label="Minutes left on the machine" name="minutes" inputmode="numeric" required/>
+    <FormButtons accept="Save" on.cancel={on.close()}/>
+  </form>
+}
+
+view TermsForm(load: ShownLoad, on.close) {
+  var terms = Draft.of(load.terms)
+
+  <form edits={edit @terms} key={load.id} on.submit={await Server.loads.change_terms(load.id, form); on.close()}>
+    <TermsFields kind={load.kind} terms={edit @terms}/>
+    <FormButtons accept="Save" on.cancel={on.close()}/>
+  </form>
+}

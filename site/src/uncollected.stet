@@ -1,0 +1,42 @@
+// The finished loads that nobody has collected.
+import ../../src/board { Board, ShownLoad }
+import ./load_buttons { LoadButtons }
+import ./load_parts { Permission, title_of }
+import ./times { time_ago }
+
+pub view Uncollected(shown: Board) {
+  // Those that are holding up a machine come first, and then those that have waited longest.
+  live waiting = shown.loads
+    .filter(load => load.stage is not :running)
+    .sorted_by(load => (load.stage is :set_aside, load.ends))
+
+  if not @waiting.is_empty() {
+    <div class="card stack attention" role="region" aria-label="Waiting to be collected">
+      <h2>"Waiting to be collected"</h2>
+      <ul class="list">
+        for load in @waiting { <UncollectedRow load={load} shown={shown}/> }
+      </ul>
+    </div>
+  }
+}
+
+view UncollectedRow(load: ShownLoad, shown: Board) {
+  <li class="uncollected">
+    <div class="about">
+      <strong>{title_of(load)}</strong>
+      <small>{story(load, shown.now)}</small>
+      if not load.terms.note.is_blank() { <small>"“{load.terms.note}”"</small> }
+    </div>
+    <div class="row">
+      if load.stage is not :set_aside { <Permission load={load}/> }
+      <LoadButtons load={load}/>
+    </div>
+  </li>
+}
+
+fn story(load: ShownLoad, now: Moment) -> Text {
+  if load.stage is :stuck { return "The machine went out of order before it finished" }
+  verb = if load.kind is :washer { "Washed" } else { "Dried" }
+  ending: Text = "{verb} {time_ago(now - load.ends)}"
+  if load.mover is some(mover) { "{ending}, and moved by {mover}" } else { ending }
+}
