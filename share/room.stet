@@ -13,6 +13,11 @@ pub data Outlook { turn: Turn, dryer: Text, wait: Duration, ahead: Int }
 
 pub fn Room.turns(self) -> List<Turn> { forecast.play(@now, @dryers, @wet) }
 
+// This goes by the clock's minutes, so that it agrees with the two times that are shown beside it.
+pub fn Room.wait_before(self, turn: Turn) -> Duration {
+  turn.starts.round_down(1m) - max(@now, turn.load.washed_at).round_down(1m)
+}
+
 // Returns none if no dryer works. The wash goes behind any that finish at the same moment.
 pub fn Room.outlook(self, starts: Moment, minutes: Minutes) -> Outlook? {
   // How long it dries makes no difference to when its own turn comes.
@@ -20,7 +25,7 @@ pub fn Room.outlook(self, starts: Moment, minutes: Minutes) -> Outlook? {
   turns = forecast.play(@now, @dryers, @wet + [trial])
   ahead = try turns.find_where(turn => turn.load.id == trial.id)
   turn = turns[ahead]
-  Outlook { turn, dryer: @dryers[turn.dryer].name, wait: turn.starts - trial.washed_at, ahead }
+  Outlook { turn, dryer: @dryers[turn.dryer].name, wait: @wait_before(turn), ahead }
 }
 
 // The first time, from `earliest` on, to start a wash that can go straight into a dryer. Putting it

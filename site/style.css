@@ -10,6 +10,7 @@
   --bad: light-dark(#b3261e, #ff8f86);
 }
 
+.machines { margin-top: 0.75rem }
 .tiles { display: grid; gap: 0.625rem; margin: 0; padding: 0; list-style: none }
 .account-link { display: flex; align-items: center; gap: 0.5rem; color: inherit; text-decoration: none }
 .emblem { width: 3rem; height: 3rem; color: var(--primary-text) }
@@ -19,6 +20,8 @@
   border-color: light-dark(#ecc569, #6b5316);
   background: light-dark(#fffaeb, #261f0d);
 }
+
+.attention button:not(.ghost, [role=menuitem]) { border: 1px solid var(--border); background: var(--card) }
 
 .sign-in { width: 100%; max-width: 24rem; margin-inline: auto }
 .signed-out { visibility: hidden }

@@ -203,3 +203,98 @@ test "the superintendent clears a load, and a neighbor who was moving it is told
     expect becomes_true(2s, () => tab.is_visible("That load has already been collected."))
   })
 }
+
+// ## The forecast
+
+fn answer(tab: BrowserTab) -> List<Text> { tab.texts(css(".verdict, .reason")) }
+
+test "the answer is Yes, and only Probably if an owner has to come" {
+  play(() => {
+    (room, ann) = (furnished(), resident("Ann"))
+    tab = ann.open_tab("/")
+    _ = start_load(ann, room.dryers[0], 10)
+    wait(1s)
+    expect answer(tab) == ["Yes", "Dryer 2 is empty, and no wash ahead of yours needs it."]
+
+    _ = start_load(ann, room.dryers[1], 20, may_move: true)
+    wait(1s)
+    expect answer(tab) == ["Yes", "Dryer 2 will be done in time, and you may empty it."]
+
+    room.admin.send(Server.machines.mark_out_of_order(room.dryers[1], ""))
+    wait(1s)
+    expect answer(tab)
+      == ["Probably", "Dryer 1 will be done in time, but an owner has to come and empty it."]
+
+    room.admin.send(Server.machines.mark_out_of_order(room.dryers[0], ""))
+    wait(1s)
+    expect answer(tab)[0] == "No dryer is working"
+  })
+}
+
+test "an empty dryer isn't promised when wet loads will reach it first" {
+  play(() => {
+    (room, ann, bo) = (furnished(), resident("Ann"), resident("Bo"))
+    _ = start_load(ann, room.washers[0], 20, dry_minutes: 60)
+    _ = start_load(bo, room.washers[1], 10, dry_minutes: 45)
+    _ = start_load(bo, room.dryers[0], 40)
+    tab = ann.open_tab("/")
+    expect answer(tab)
+      == ["Not until 9:55 AM", "Start at 9:25 AM to skip the wait, if nobody starts before you."]
+    expect tab.texts(css(".journey li"))
+      == ["Washer 3 Now to 9:30 AM", "25 min wait 2 loads ahead", "Dryer 2 From 9:55 AM"]
+    expect tab.texts(css(".turn > div")) == [
+      "Bo's load · Washer 2 Wash ends at 9:10 AM",
+      "Dryer 2 at 9:10 AM",
+      "Your load · Washer 1 Wash ends at 9:20 AM",
+      "Dryer 1 at 9:40 AM 20 min wait",
+    ]
+
+    // The chart covers 100 minutes, so each percent is a minute.
+    expect tab.texts(css(".track")) == ["In use You", "Bo"]
+    expect tab.attribute(css(".bar", text: "In use"), "style") == "left: 0%; width: 40%;"
+    expect tab.attribute(css(".bar", text: "You"), "style") == "left: 40%; width: 60%;"
+    expect tab.attribute(css(".bar", text: "Bo"), "style") == "left: 10%; width: 45%;"
+    expect tab.attribute(css(".axis span", text: "10:00 AM"), "style") == "left: 60%;"
+
+    tab.click("Start a wash")
+    expect tab.is_visible(
+      "Dryer 2 should be free at 9:55 AM, 25 min after this wash ends, if it's emptied on time."
+    )
+    tab.type("Minutes on the machine", "5")
+    expect tab.is_visible("Dryer 2 should be free at 9:05 AM, when this wash ends.")
+  })
+}
+
+test "if no washer is free, the answer is for the next one" {
+  play(() => {
+    (room, ann) = (furnished(washers: 1), resident("Ann"))
+    _ = start_load(ann, room.washers[0], 15)
+    tab = ann.open_tab("/")
+    expect answer(tab)[1].starts_with("No washer is free until 9:15 AM.")
+      and not tab.is_visible("Start a wash")
+    expect tab.texts(css(".journey li"))[0] == "Washer 1 9:15 AM to 9:45 AM"
+
+    come_back_after(tab, 20m)
+    expect answer(tab)[1].starts_with("The load in Washer 1 has to be collected first.")
+    room.admin.send(Server.machines.mark_out_of_order(room.washers[0], ""))
+    wait(1s)
+    expect answer(tab)[0] == "No washer is working"
+  })
+}
+
+test "someone who checks in to a dryer is reminded of the washes that are waiting" {
+  play(() => {
+    (room, ann, bo) = (furnished(), resident("Ann"), resident("Bo"))
+    _ = start_load(ann, room.washers[0], 1)
+    _ = start_load(bo, room.washers[1], 2)
+    _ = start_load(bo, room.washers[2], 30)
+    wait(2m)
+    tab = ann.open_tab("/")
+    tab.click("Check in to Dryer 2")
+    expect tab.is_visible("Neighbors have 1 wet load already waiting for a dryer.")
+    tab.click("Move that one instead")
+    tab.click("Start the timer")
+    expect tiles(tab)[0] == "Washer 1 Free"
+      and tiles(tab)[4].starts_with("Dryer 2 45 min left Your load")
+  })
+}

@@ -2,6 +2,8 @@
 import ../../share/laundry { Kind }
 import ../../src/account
 import ../../src/board { Board }
+import ./answer { Answer }
+import ./dryer_line { DryerLine }
 import ./layout { Shell }
 import ./machine_tile { MachineTile }
 import ./prompts { OpenPrompt }
@@ -18,10 +20,12 @@ view BoardScreen() at "/" in Shell {
       if @me.is_superintendent { <a class="button primary" href="/machines">"List the machines"</a> }
     </div>
   } else {
+    <Answer room={@shown.room}/>
     <Uncollected shown={@shown}/>
-    <div class="columns">
+    <div class="columns machines">
       for kind in Kind.all { <MachineGroup kind={kind} shown={@shown}/> }
     </div>
+    if not @shown.room.dryers.is_empty() { <DryerLine shown={@shown}/> }
   }
   <OpenPrompt shown={@shown}/>
 }

@@ -4,7 +4,10 @@ import widgets/dialog { Dialog }
 import ../../share/laundry { Kind, Minutes, Terms }
 import ../../src/board { Board, ShownMachine }
 import ../../src/loads
+import ./answer { ShortAnswer }
 import ./layout { Field, FormButtons }
+import ./load_parts { title_of }
+import ./prompts
 
 pub view CheckInDialog(machine: ShownMachine, shown: Board, on.close) {
   var minutes: Minutes? = machine.usual_minutes
@@ -20,11 +23,31 @@ pub view CheckInDialog(machine: ShownMachine, shown: Board, on.close) {
       }
     >
       <h2>"Check in to {machine.name}"</h2>
+      if machine.kind is :dryer { <WetLoadReminders dryer_id={machine.id} shown={shown}/> }
       <Field label="Minutes on the machine" name="minutes" inputmode="numeric" value={edit @minutes} required/>
       <TermsFields kind={machine.kind} terms={edit @terms}/>
+      if @terms.dry_minutes.is_on() and @minutes is some(minutes) { <ShortAnswer room={shown.room} minutes={minutes}/> }
       <FormButtons accept="Start the timer" on.cancel={on.close()}/>
     </form>
   </Dialog>
+}
+
+// Checking in your own wash as a new load would leave it holding its washer and its place in line.
+view WetLoadReminders(dryer_id: Str, shown: Board) {
+  live washed = shown.loads.filter(load => load.ends <= shown.now and shown.room.wet.any(it => it.id == load.id))
+  live others = @washed.count(load => not load.is_mine)
+
+  for load in @washed if load.is_mine {
+    <p class="alert">
+      <span>
+        "{title_of(load)} is waiting for a dryer. "
+        <button type="button" class="link" on.click={prompts.open(:load(load.id, :dry, dryer_id))}>"Move that one instead"</button>
+      </span>
+    </p>
+  }
+  if @others > 0 {
+    <p class="alert warning">"Neighbors have {@others.with_noun("wet load", "wet loads")} already waiting for a dryer."</p>
+  }
 }
 
 // Permission starts out withheld, since it's the owner's to give.

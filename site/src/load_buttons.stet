@@ -21,7 +21,7 @@ pub view LoadButtons(load: ShownLoad) {
         if choice is :collect and load.is_mine {
           await Server.loads.collect(@decision.seen)
         } else {
-          prompts.open(:load(load.id, choice))
+          prompts.open(:load(load.id, choice, none))
         }
       }
     >
@@ -32,7 +32,7 @@ pub view LoadButtons(load: ShownLoad) {
     <Menu class="ghost icon" aria-label="More: {title_of(load)}">
       view label() { <Icon name={icons.ellipsis}/> }
       for choice in @others {
-        <MenuItem on.click={prompts.open(:load(load.id, choice))}>{label_of(choice)}</MenuItem>
+        <MenuItem on.click={prompts.open(:load(load.id, choice, none))}>{label_of(choice)}</MenuItem>
       }
     </Menu>
   }

@@ -9,7 +9,7 @@ import ./check_in_dialog { TermsFields }
 import ./layout { Field, FormButtons }
 import ./load_parts { title_of }
 
-pub view LoadDialog(load: ShownLoad, wanted: LoadAction, shown: Board, on.close) {
+pub view LoadDialog(load: ShownLoad, wanted: LoadAction, dryer_id: Text?, shown: Board, on.close) {
   <Dialog aria-label={title_of(load)} on.close={on.close()}>
     <div class="stack">
       <hgroup>
@@ -20,7 +20,7 @@ pub view LoadDialog(load: ShownLoad, wanted: LoadAction, shown: Board, on.close)
       match wanted {
         :collect => <CollectForm load={load} on.close={on.close()}/>
         :set_aside => <SetAsideForm load={load} on.close={on.close()}/>
-        :dry => <DryForm load={load} shown={shown} on.close={on.close()}/>
+        :dry => <DryForm load={load} first_choice={dryer_id} shown={shown} on.close={on.close()}/>
         :retime => <RetimeForm load={load} on.close={on.close()}/>
         :change_terms => <TermsForm load={load} on.close={on.close()}/>
       }
@@ -60,22 +60,23 @@ view SetAsideForm(load: ShownLoad, on.close) {
   </form>
 }
 
-view DryForm(load: ShownLoad, shown: Board, on.close) {
+view DryForm(load: ShownLoad, first_choice: Text?, shown: Board, on.close) {
   live decision = calls.deciding_on(load.position)
   live free = shown.machines.filter(machine => {
     machine.kind is :dryer and machine.fault is none and shown.loads.all(it => it.machine_id != machine.id)
   })
 
   // The choice stays put if that dryer is taken meanwhile, so the load is never saved in another.
-  var dryer_id: Text = @free.first()?.id else ""
+  var dryer_id: Text = first_choice else @free.first()?.id else ""
 
   <form on.submit={await Server.loads.dry(@decision.seen, @dryer_id, form); on.close()}>
     if @free.is_empty() { <p class="alert warning">"No dryer is empty right now."</p> }
-    <div class="row" role="group" aria-label="Dryer">
+    <div class="row" role="radiogroup" aria-label="Dryer">
       for dryer in shown.machines if dryer.id == @dryer_id or @free.has(dryer) {
-        <button type="button" aria-pressed={dryer.id == @dryer_id} on.click={@dryer_id = dryer.id}>
+        <label>
+          <input type="radio" checked={dryer.id == @dryer_id} on.change={@dryer_id = dryer.id}/>
           {dryer.name}
-        </button>
+        </label>
       }
     </div>
     if @dryer_id.is_empty() {

@@ -2,7 +2,7 @@
   display: flex;
   align-items: center;
   gap: 0.25rem;
-  min-height: 6.5rem;
+  min-height: 7.25rem;
   padding: 0.75rem;
   border: 1px solid var(--border);
   border-radius: var(--radius);

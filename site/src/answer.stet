@@ -1,0 +1,101 @@
+// The answer to the question in the app's name.
+import icons { Icon }
+import ../../share/laundry { Minutes }
+import ../../share/room { NextWash, Outlook, Room }
+import ./prompts
+import ./times { clock, time_left }
+
+pub view Answer(room: Room) {
+  <div class="card answer">
+    if room.next_wash is some(wash) and room.outlook(wash.starts, wash.minutes) is some(outlook) {
+      <Verdict tone={tone_of(outlook)} verdict={verdict_on(outlook)} reason={advice(room, wash, outlook)}>
+        if wash.washer.handover is :empty {
+          <button class="primary" on.click={prompts.open(:check_in(wash.washer_id))}>
+            "Start a wash"
+          </button>
+        }
+      </Verdict>
+      <Journey wash={wash} outlook={outlook} now={room.now}/>
+    } else if room.next_wash is none {
+      <Verdict tone="danger" verdict="No washer is working" reason="A wash can't be started for now."/>
+    } else {
+      <Verdict tone="danger" verdict="No dryer is working" reason="You'd have to hang your wash to dry."/>
+    }
+  </div>
+}
+
+view Verdict(tone: Literal, verdict: Str, reason: Str, children: view()) {
+  <div class="summary">
+    <h1>"Will a dryer be free for your next wash?"</h1>
+    <p class="verdict {tone}">{verdict}</p>
+    <p class="reason">{reason}</p>
+    children()
+  </div>
+}
+
+view Journey(wash: NextWash, outlook: Outlook, now: Moment) {
+  <ol class="journey">
+    <li>
+      <Icon name={icons.droplets}/>
+      <strong>{wash.washer.name}</strong>
+      start = if wash.starts > now { clock(wash.starts) } else { "Now" }
+      <small>"{start} to {clock(outlook.turn.load.washed_at)}"</small>
+    </li>
+    <li>
+      <Icon name={icons.hourglass}/>
+      <strong>if outlook.wait > 0s { "{time_left(outlook.wait)} wait" } else { "No wait" }</strong>
+      <small>"{outlook.ahead.with_noun("load", "loads")} ahead"</small>
+    </li>
+    <li>
+      <Icon name={icons.wind}/>
+      <strong>{outlook.dryer}</strong>
+      <small>"From {clock(outlook.turn.starts)}"</small>
+    </li>
+  </ol>
+}
+
+// The same answer in one line, for the wash that someone is checking in.
+pub view ShortAnswer(room: Room, minutes: Minutes) {
+  if room.outlook(room.now, minutes) is some(outlook) {
+    <p class="alert {tone_of(outlook)}" role="status">
+      "{outlook.dryer} should be free at {clock(outlook.turn.starts)}, "
+      if outlook.wait > 0s { "{time_left(outlook.wait)} after" } else { "when" }
+      " this wash ends"
+      if hangs_on_an_owner(outlook) { ", if it's emptied on time." } else { "." }
+    </p>
+  } else {
+    <p class="alert danger" role="status">"No dryer is working."</p>
+  }
+}
+
+fn hangs_on_an_owner(outlook: Outlook) -> Bool { outlook.turn.handover is :owner_must_empty }
+
+fn tone_of(outlook: Outlook) -> Literal { if outlook.wait > 0s { "warning" } else { "success" } }
+
+fn verdict_on(outlook: Outlook) -> Text {
+  if outlook.wait > 0s { return "Not until {clock(outlook.turn.starts)}" }
+  if hangs_on_an_owner(outlook) { "Probably" } else { "Yes" }
+}
+
+fn advice(room: Room, wash: NextWash, outlook: Outlook) -> Text {
+  about_washer: Text = match wash.washer.handover {
+    _ if wash.starts > room.now => "No washer is free until {clock(wash.starts)}. "
+    :empty => ""
+    :anyone_may_empty => "You'd have to empty {wash.washer.name} first. "
+    :owner_must_empty => "The load in {wash.washer.name} has to be collected first. "
+  }
+
+  about_washer + dryer_advice(room, wash, outlook)
+}
+
+fn dryer_advice(room: Room, wash: NextWash, outlook: Outlook) -> Text {
+  if outlook.wait > 0s and room.start_with_no_wait(wash.starts, wash.minutes) is some(later) {
+    return "Start at {clock(later)} to skip the wait, if nobody starts before you."
+  }
+
+  match outlook.turn.handover {
+    :empty => "{outlook.dryer} is empty, and no wash ahead of yours needs it."
+    :anyone_may_empty => "{outlook.dryer} will be done in time, and you may empty it."
+    :owner_must_empty => "{outlook.dryer} will be done in time, but an owner has to come and empty it."
+  }
+}

@@ -1,0 +1,105 @@
+// The wet loads played forward through the dryers, as a chart and as a list.
+import ../../share/forecast { Slot, Turn }
+import ../../src/board { Board, ShownLoad }
+import ./load_parts { title_of }
+import ./times { clock, time_left }
+
+// The stretch of time that the chart covers.
+data Span { from: Moment, to: Moment }
+
+fn Span.percent_at(self, moment: Moment) -> F64 {
+  (100.0 * (moment - @from).float_seconds() / (@to - @from).float_seconds()).round_to(1)
+}
+
+// At most four round times to label, none so near an edge that it would be cut off.
+fn Span.ticks(self) -> List<Moment> {
+  (step, margin) = (((@to - @from) / 4).round_up(30m), (@to - @from) / 10)
+  first = (@from + margin).round_up(30m)
+  List.filled_by(4, i => first + step * i).filter(tick => tick <= @to - margin)
+}
+
+pub view DryerLine(shown: Board) {
+  live turns = shown.room.turns()
+
+  <section>
+    <hgroup>
+      <h2>"The line for the dryers"</h2>
+      <p>"In the order that washes finish. It's a forecast, and doesn't reserve a dryer."</p>
+    </hgroup>
+    <Chart shown={shown} turns={@turns}/>
+    if shown.room.wet.is_empty() {
+      <p class="muted">"No wet loads are waiting for a dryer."</p>
+    } else if @turns.is_empty() {
+      <p class="muted">"No dryer is working, so the wet loads have nowhere to go."</p>
+    }
+    <ol class="list">
+      for i, turn in @turns key turn.load.id {
+        load = load_for(turn, shown) else continue
+        <TurnRow number={i + 1} turn={turn} load={load} shown={shown}/>
+      }
+    </ol>
+  </section>
+}
+
+fn load_for(turn: Turn, shown: Board) -> ShownLoad? { shown.loads.first_where(load => load.id == turn.load.id) }
+
+view TurnRow(number: Int, turn: Turn, load: ShownLoad, shown: Board) {
+  live wait = shown.room.wait_before(turn)
+  live dryer = shown.room.dryers[turn.dryer]
+
+  <li class="turn" class.mine={load.is_mine}>
+    <span class="place" aria-hidden="true">{number}</span>
+    <div>
+      {title_of(load)}
+      <small>"Wash {if load.ends > shown.now { "ends" } else { "ended" }} at {clock(load.ends)}"</small>
+    </div>
+    <div class="when">
+      <strong>
+        if turn.starts > shown.now {
+          "{@dryer.name} at {clock(turn.starts)}"
+        } else if turn.handover is :empty {
+          "{@dryer.name} now"
+        } else {
+          "{@dryer.name}, once emptied"
+        }
+      </strong>
+      if @wait > 0s { <small>"{time_left(@wait)} wait"</small> }
+    </div>
+  </li>
+}
+
+view Chart(shown: Board, turns: [Turn]) {
+  live endings = turns.map(turn => turn.ends) + shown.room.dryers.map(dryer => dryer.free_at)
+  live span = Span { from: shown.now, to: max(shown.now + 90m, @endings.max() else shown.now) }
+
+  <div class="card chart" role="img" aria-label="When each dryer will be busy">
+    for i, dryer in shown.room.dryers key i {
+      <span class="name">{dryer.name}</span>
+      <Track dryer={dryer} turns={turns.filter(turn => turn.dryer == i)} span={@span} shown={shown}/>
+    }
+    <div class="axis">
+      for tick in @span.ticks() key tick.ms() { <span style.left="{@span.percent_at(tick)}%">{clock(tick)}</span> }
+    </div>
+  </div>
+}
+
+view Track(dryer: Slot, turns: [Turn], span: Span, shown: Board) {
+  <div class="track" class.broken={dryer.is_broken}>
+    if dryer.is_broken {
+      "Out of order"
+    } else if dryer.free_at > span.from {
+      <Bar class="bar drying" span={span} from={span.from} to={dryer.free_at} label="In use"/>
+    } else if dryer.handover is not :empty {
+      <span class="unemptied">"To be emptied"</span>
+    }
+    for turn in turns key turn.load.id {
+      load = load_for(turn, shown) else continue
+      label = if load.is_mine { "You" } else { load.owner }
+      <Bar class="bar" class.mine={load.is_mine} span={span} from={turn.starts} to={turn.ends} label={label}/>
+    }
+  </div>
+}
+
+view Bar(span: Span, from: Moment, to: Moment, label: Str, ...div) {
+  <div style.left="{span.percent_at(from)}%" style.width="{span.percent_at(span.from + (to - from))}%" ...>{label}</div>
+}
