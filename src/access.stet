@@ -6,7 +6,7 @@ import server/backend { Staff, User }
 import server/private_rows
 import ../share/laundry { LoadAction }
 import ./roles { Role }
-import ./state { Load, Machine, State }
+import ./state { Load, Machine, Notice, State }
 
 // A caller who has been let in. Only this module can make one, so a query can't skip the check.
 pub check Viewer { pub readonly id: Text, pub readonly is_superintendent: Bool }
@@ -34,6 +34,14 @@ pub fn apartment(db: State, user: User, person_id: Str) -> Text? {
   stored = try db.apartments.get(person_id)
   if stored.owner != user.id and not is_superintendent(user) { return none }
   Text(try stored.read(private_rows.read_as(stored.owner)))
+}
+
+// Gives the viewer's own notices with their ids, newest first. They'd tell anyone else their
+// habits.
+pub fn notices(db: State, viewer: Viewer) -> List<(Text, Notice)> {
+  reader = private_rows.read_as(viewer.id)
+  rows = db.notices.all().under(viewer.id).reversed().to_list()
+  rows.filter_map(((key, stored)) => (key.1, copy try stored.read(reader)))
 }
 
 // Gives each machine with its id: the washers and then the dryers, each in the order of their

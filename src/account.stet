@@ -17,10 +17,18 @@ pub fn save_details(edit db: State, user_id: Str, name: UserName, apartment: Str
   db.apartments.put(user_id, Private(user_id, Text(apartment)))
 }
 
-pub data Me { name: Text, is_superintendent: Bool }
+pub data Me { name: Text, is_superintendent: Bool, wants_mail: Bool }
 
 export query me(user: User, db: State) -> Me {
-  Me { name: name_of(db, user.id), is_superintendent: access.is_superintendent(user) }
+  Me {
+    name: name_of(db, user.id),
+    is_superintendent: access.is_superintendent(user),
+    wants_mail: db.wants_mail.get(user.id) else true,
+  }
+}
+
+export mutation set_wants_mail(user: User, edit db: State, wants_mail: Bool) {
+  db.wants_mail.put(user.id, wants_mail)
 }
 
 // The page calls this twice: the first call mails a code, and the second brings it. Without that, a

@@ -1,8 +1,10 @@
 // Checking a load in, and all that happens to it until it's collected.
 import calls { Edit, Seen }
 import server/backend { Now, Tx, User }
-import ../share/laundry { Minutes, Spot, Terms }
+import ../share/laundry { LoadAction, Minutes, Spot, Terms }
 import ./access { Viewer }
+import ./account
+import ./notices
 import ./state { Aside, Cycle, Load, Machine, State }
 
 // Where a load was when someone chose to move it. Their screen may be out of date, so the page
@@ -26,53 +28,64 @@ export mutation check_in(
   machine = free_machine(db, access.viewer(user), machine_id)
   id = tx.new_id()
   cycle = Cycle(machine.kind, tx.now, minutes)
-  db.loads.insert(id, Load { owner_id: user.id, terms, cycle, place: :machine(machine_id) })
+  save_running(edit db, id, Load { owner_id: user.id, terms, cycle, place: :machine(machine_id) })
   id
 }
 
 // Takes a load out of its machine, and leaves it on the board for its owner to find.
-export mutation set_aside(user: User, now: Now, edit db: State, seen: Seen<Position>, spot: Spot) {
-  var load = load_as_seen(db, access.viewer(user), now, seen, :set_aside)
-  load.place = :aside(Aside { spot, mover_id: user.id, since: now })
-  load.cycle.ends = min(load.cycle.ends, now)
+export mutation set_aside(
+  user: User,
+  edit db: State,
+  edit tx: Tx,
+  seen: Seen<Position>,
+  spot: Spot,
+) {
+  var load = load_as_seen(db, access.viewer(user), tx.now, seen, :set_aside)
+  machine = db.name_of_place(load.place)
+  load.place = :aside(Aside { spot, mover_id: user.id, since: tx.now })
+  load.cycle.ends = min(load.cycle.ends, tx.now)
   db.loads.put(seen.value.load_id, load)
+  tell_owner(edit db, edit tx, load, "took your load out of {machine}. Where it is: {spot}")
 }
 
 export mutation dry(
   user: User,
-  now: Now,
   edit db: State,
+  edit tx: Tx,
   seen: Seen<Position>,
   dryer_id: Text,
   minutes: Minutes,
 ) {
   viewer = access.viewer(user)
-  var load = load_as_seen(db, viewer, now, seen, :dry)
+  var load = load_as_seen(db, viewer, tx.now, seen, :dry)
   dryer = free_machine(db, viewer, dryer_id)
   if dryer.kind is not :dryer { fail calls.invalid("{dryer.name} isn't a dryer.") }
   load.place = :machine(dryer_id)
-  load.cycle = Cycle(:dryer, now, minutes)
-  db.loads.put(seen.value.load_id, load)
+  load.cycle = Cycle(:dryer, tx.now, minutes)
+  save_running(edit db, seen.value.load_id, load)
+  tell_owner(edit db, edit tx, load, "moved your load to {dryer.name}, for {in_words(minutes)}.")
 }
 
-export mutation collect(user: User, now: Now, edit db: State, seen: Seen<Position>) {
-  _ = load_as_seen(db, access.viewer(user), now, seen, :collect)
+export mutation collect(user: User, edit db: State, edit tx: Tx, seen: Seen<Position>) {
+  load = load_as_seen(db, access.viewer(user), tx.now, seen, :collect)
   db.loads.remove(seen.value.load_id)
+  tell_owner(edit db, edit tx, load, "marked your load as collected.")
 }
 
 // Corrects the time that a load has left, or gives a finished one another run.
 export mutation retime(
   user: User,
-  now: Now,
   edit db: State,
+  edit tx: Tx,
   seen: Seen<Position>,
   minutes: Minutes,
 ) {
-  var load = load_as_seen(db, access.viewer(user), now, seen, :retime)
+  var load = load_as_seen(db, access.viewer(user), tx.now, seen, :retime)
   if db.fault_at(load.place) is not none { fail calls.invalid("That machine is out of order.") }
-  started = if now < load.cycle.ends { load.cycle.started } else { now }
-  load.cycle = Cycle { ..Cycle(load.cycle.kind, now, minutes), started }
-  db.loads.put(seen.value.load_id, load)
+  started = if tx.now < load.cycle.ends { load.cycle.started } else { tx.now }
+  load.cycle = Cycle { ..Cycle(load.cycle.kind, tx.now, minutes), started }
+  save_running(edit db, seen.value.load_id, load)
+  tell_owner(edit db, edit tx, load, "gave your load {in_words(minutes)} to run.")
 }
 
 export mutation change_terms(
@@ -88,12 +101,26 @@ export mutation change_terms(
   load.terms
 }
 
+fn save_running(edit db: State, id: Str, load: Load) {
+  db.loads.put(id, load)
+  db.timers.put(id, load.cycle.ends)
+}
+
+// `deed` follows the name of whoever is making this change.
+fn tell_owner(edit db: State, edit tx: Tx, load: Load, deed: Str) {
+  if load.owner_id == tx.user_id { return }
+  news: Text = "{account.name_of(db, tx.user_id)} {deed}"
+  notices.tell(edit db, edit tx, load.owner_id, news)
+}
+
+fn in_words(minutes: Int) -> Text { minutes.with_noun("minute", "minutes") }
+
 fn load_as_seen(
   db: State,
   viewer: Viewer,
   now: Moment,
   seen: Seen<Position>,
-  action: laundry.LoadAction,
+  action: LoadAction,
 ) -> Load {
   load = access.load(db, viewer, now, seen.value.load_id, action)
   seen.check_unchanged(position_of(db, seen.value.load_id, load), message: has_changed)

@@ -2,9 +2,10 @@
 import calls { Edit, Seen }
 import fields
 import unicode
-import server/backend { Now, Staff, Tx }
+import server/backend { Staff, Tx }
 import ../share/laundry { Kind, MachineName, Minutes, Note }
 import ./access
+import ./notices
 import ./state { Fault, Machine, State }
 
 pub data Details { name: MachineName, usual_minutes: Minutes }
@@ -42,10 +43,15 @@ export mutation update(staff: Staff, edit db: State, id: Text, change: Edit<Deta
   details
 }
 
-export mutation mark_out_of_order(staff: Staff, now: Now, edit db: State, id: Text, note: Note) {
+export mutation mark_out_of_order(staff: Staff, edit db: State, edit tx: Tx, id: Text, note: Note) {
   saved = access.machine(db, access.superintendent(staff), id)
-  fault = Fault { note, since: saved.fault?.since else now }
+  fault = Fault { note, since: saved.fault?.since else tx.now }
   db.machines.put(id, Machine { ..saved, fault })
+  if saved.fault is none
+      and db.loads.all_with_key(it => it.machine, id).values().first() is some(load) {
+    news: Text = "{saved.name} was marked out of order with your load in it."
+    notices.tell(edit db, edit tx, load.owner_id, news)
+  }
 }
 
 export mutation mark_working(staff: Staff, edit db: State, id: Text) {

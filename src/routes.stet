@@ -6,9 +6,12 @@ import ./account_mail
 import ./board
 import ./loads
 import ./machines
+import ./notice_mail
+import ./notices
 import ./people
 import ./reset
 import ./state { database }
+import ./timers
 
 // To keep one user from filling the server, add `calls_per_tenant` (`stet doc OVERLOAD`).
 pub fn config() -> http.Config {
@@ -23,11 +26,14 @@ pub fn add(edit router: backend.Router) {
   board.add_routes(edit router)
   loads.add_routes(edit router)
   machines.add_routes(edit router)
+  notices.add_routes(edit router)
   people.add_routes(edit router)
   reset.add_routes(edit router)
   backend.add_sign_out(edit router, database)
   router.background(() => account_mail.send_codes(database))
   router.background(() => account_mail.send_links(database))
+  router.background(() => timers.ring_when_due())
+  router.background(() => notice_mail.send_letters())
 }
 
 // Says who sent each request.

@@ -36,12 +36,24 @@ pub LoadIndexes is store.Indexes<Text, Load> {
   }
 }
 
+pub data TimerIndexes { rings: store.Due }
+
+pub TimerIndexes is store.Indexes<Text, Moment> {
+  fn add_keys(edit self, _load_id: Text, ends: Moment) { @rings.add(ends) }
+}
+
+pub data Notice { at: Moment, text: Text }
+
 pub type State {
   // By user id. Show these to others, and not email addresses.
   pub names: store.Table<Text, UserName> = store.Table(),
-  pub apartments: store.Table<Text, Private<Text>> = store.Table(),                 // by user id
-  pub machines: store.Table<Text, Machine> = store.Table(),                         // by id
+  pub apartments: store.Table<Text, Private<Text>> = store.Table(),  // by user id
+  pub wants_mail: store.Table<Text, Bool> = store.Table(),  // by user id, and true if missing
+  pub machines: store.Table<Text, Machine> = store.Table(),  // by id
   pub loads: store.Table<Text, Load, store.InMemory, LoadIndexes> = store.Table(),  // by id
+  // by load id
+  pub timers: store.Table<Text, Moment, store.InMemory, TimerIndexes> = store.Table(),
+  pub notices: store.Table<(Text, Text), Private<Notice>> = store.Table(),  // by user id and id
 }
 
 pub State is store.Tables
@@ -88,11 +100,12 @@ pub State is saved_state.Stored {
   // nothing is saved. To add a rule, copy one of these, and test it in state.tests.
   fn rules(before: State, after: State, edit tx: saved_state.Tx) {
     // A new table won't compile until it's listed here. Give it a rule, or write `name: _`.
-    State { names, apartments, machines, loads } = after
+    State { names, apartments, wants_mail, machines, loads, timers: _, notices: _ } = after
     is_superintendent = tx.role >= Role.superintendent.rank()
 
     only_own_details = names.all_changes(before.names, (id, _, _) => id == tx.user_id)
       and apartments.all_changes(before.apartments, (id, _, _) => id == tx.user_id)
+      and wants_mail.all_changes(before.wants_mail, (id, _, _) => id == tx.user_id)
     tx.guard_rule(
       "only the superintendent can set someone else's details",
       only_own_details or is_superintendent,

@@ -52,6 +52,7 @@ fn is_allowed(user_id: Str, elapsed: Duration = 30m, make_edit: fn(edit State)) 
 test "only the superintendent can set someone else's details" {
   expect is_allowed(each("ann", "sam"), db => db.names.put("ann", "Ann"))
   expect not is_allowed("bo", db => db.names.put("ann", "Ann"))
+  expect not is_allowed("bo", db => db.wants_mail.put("ann", false))
   expect not is_allowed("bo", db => db.apartments.put("ann", Private("ann", "4B")))
 }
 

@@ -8,7 +8,11 @@ import ./times { clock, time_left }
 pub view Answer(room: Room) {
   <div class="card answer">
     if room.next_wash is some(wash) and room.outlook(wash.starts, wash.minutes) is some(outlook) {
-      <Verdict tone={tone_of(outlook)} verdict={verdict_on(outlook)} reason={advice(room, wash, outlook)}>
+      <Verdict
+        tone={tone_of(outlook)}
+        verdict={verdict_on(outlook)}
+        reason={advice(room, wash, outlook)}
+      >
         if wash.washer.handover is :empty {
           <button class="primary" on.click={prompts.open(:check_in(wash.washer_id))}>
             "Start a wash"
@@ -17,9 +21,17 @@ pub view Answer(room: Room) {
       </Verdict>
       <Journey wash={wash} outlook={outlook} now={room.now}/>
     } else if room.next_wash is none {
-      <Verdict tone="danger" verdict="No washer is working" reason="A wash can't be started for now."/>
+      <Verdict
+        tone="danger"
+        verdict="No washer is working"
+        reason="A wash can't be started for now."
+      />
     } else {
-      <Verdict tone="danger" verdict="No dryer is working" reason="You'd have to hang your wash to dry."/>
+      <Verdict
+        tone="danger"
+        verdict="No dryer is working"
+        reason="You'd have to hang your wash to dry."
+      />
     }
   </div>
 }
@@ -43,7 +55,9 @@ view Journey(wash: NextWash, outlook: Outlook, now: Moment) {
     </li>
     <li>
       <Icon name={icons.hourglass}/>
-      <strong>if outlook.wait > 0s { "{time_left(outlook.wait)} wait" } else { "No wait" }</strong>
+      <strong>
+        if outlook.wait > 0s { "{time_left(outlook.wait)} wait" } else { "No wait" }
+      </strong>
       <small>"{outlook.ahead.with_noun("load", "loads")} ahead"</small>
     </li>
     <li>
@@ -70,7 +84,9 @@ pub view ShortAnswer(room: Room, minutes: Minutes) {
 
 fn hangs_on_an_owner(outlook: Outlook) -> Bool { outlook.turn.handover is :owner_must_empty }
 
-fn tone_of(outlook: Outlook) -> Literal { if outlook.wait > 0s { "warning" } else { "success" } }
+fn tone_of(outlook: Outlook) -> Literal {
+  if outlook.wait > 0s { "warning" } else { "success" }
+}
 
 fn verdict_on(outlook: Outlook) -> Text {
   if outlook.wait > 0s { return "Not until {clock(outlook.turn.starts)}" }
@@ -96,6 +112,7 @@ fn dryer_advice(room: Room, wash: NextWash, outlook: Outlook) -> Text {
   match outlook.turn.handover {
     :empty => "{outlook.dryer} is empty, and no wash ahead of yours needs it."
     :anyone_may_empty => "{outlook.dryer} will be done in time, and you may empty it."
-    :owner_must_empty => "{outlook.dryer} will be done in time, but an owner has to come and empty it."
+    :owner_must_empty =>
+      "{outlook.dryer} will be done in time, but an owner has to come and empty it."
   }
 }

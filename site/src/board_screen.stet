@@ -17,7 +17,9 @@ view BoardScreen() at "/" in Shell {
     <h1>"Will a dryer be free?"</h1>
     <div class="empty">
       <p>"No machines have been listed yet."</p>
-      if @me.is_superintendent { <a class="button primary" href="/machines">"List the machines"</a> }
+      if @me.is_superintendent {
+        <a class="button primary" href="/machines">"List the machines"</a>
+      }
     </div>
   } else {
     <Answer room={@shown.room}/>
@@ -34,7 +36,9 @@ view MachineGroup(kind: Kind, shown: Board) {
   <div class="stack">
     <h2>"{kind.label}s"</h2>
     <ul class="tiles">
-      for machine in shown.machines if machine.kind == kind { <MachineTile machine={machine} shown={shown}/> }
+      for machine in shown.machines if machine.kind == kind {
+        <MachineTile machine={machine} shown={shown}/>
+      }
     </ul>
   </div>
 }

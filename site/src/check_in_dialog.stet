@@ -24,9 +24,17 @@ pub view CheckInDialog(machine: ShownMachine, shown: Board, on.close) {
     >
       <h2>"Check in to {machine.name}"</h2>
       if machine.kind is :dryer { <WetLoadReminders dryer_id={machine.id} shown={shown}/> }
-      <Field label="Minutes on the machine" name="minutes" inputmode="numeric" value={edit @minutes} required/>
+      <Field
+        label="Minutes on the machine"
+        name="minutes"
+        inputmode="numeric"
+        value={edit @minutes}
+        required
+      />
       <TermsFields kind={machine.kind} terms={edit @terms}/>
-      if @terms.dry_minutes.is_on() and @minutes is some(minutes) { <ShortAnswer room={shown.room} minutes={minutes}/> }
+      if @terms.dry_minutes.is_on() and @minutes is some(minutes) {
+        <ShortAnswer room={shown.room} minutes={minutes}/>
+      }
       <FormButtons accept="Start the timer" on.cancel={on.close()}/>
     </form>
   </Dialog>
@@ -34,38 +42,61 @@ pub view CheckInDialog(machine: ShownMachine, shown: Board, on.close) {
 
 // Checking in your own wash as a new load would leave it holding its washer and its place in line.
 view WetLoadReminders(dryer_id: Str, shown: Board) {
-  live washed = shown.loads.filter(load => load.ends <= shown.now and shown.room.wet.any(it => it.id == load.id))
+  live washed = shown.loads.filter(
+    load => load.ends <= shown.now and shown.room.wet.any(it => it.id == load.id)
+  )
   live others = @washed.count(load => not load.is_mine)
 
   for load in @washed if load.is_mine {
     <p class="alert">
       <span>
         "{title_of(load)} is waiting for a dryer. "
-        <button type="button" class="link" on.click={prompts.open(:load(load.id, :dry, dryer_id))}>"Move that one instead"</button>
+        <button type="button" class="link" on.click={prompts.open(:load(load.id, :dry, dryer_id))}>
+          "Move that one instead"
+        </button>
       </span>
     </p>
   }
   if @others > 0 {
-    <p class="alert warning">"Neighbors have {@others.with_noun("wet load", "wet loads")} already waiting for a dryer."</p>
+    <p class="alert warning">
+      "Neighbors have {@others.with_noun("wet load", "wet loads")} already waiting for a dryer."
+    </p>
   }
 }
 
 // Permission starts out withheld, since it's the owner's to give.
 fn usual_terms(kind: Kind, shown: Board) -> Terms {
   dryer = shown.machines.first_where(machine => machine.kind is :dryer)
-  Terms { may_move: false, dry_minutes: if kind is :washer { dryer?.usual_minutes } else { none }, note: "" }
+  Terms {
+    may_move: false,
+    dry_minutes: if kind is :washer { dryer?.usual_minutes } else { none },
+    note: "",
+  }
 }
 
 pub view TermsFields(kind: Kind, edit terms: Draft<Terms>) {
   if kind is :washer {
-    <label><input type="checkbox" role="switch" checked={edit @terms.dry_minutes}/>"It will need a dryer"</label>
+    <label>
+      <input type="checkbox" role="switch" checked={edit @terms.dry_minutes}/>"It will need a dryer"
+    </label>
     if @terms.dry_minutes.is_on() {
-      <Field label="Minutes in the dryer" inputmode="numeric" value={edit @terms.dry_minutes} required/>
+      <Field
+        label="Minutes in the dryer"
+        inputmode="numeric"
+        value={edit @terms.dry_minutes}
+        required
+      />
     }
   }
   <div>
-    <label><input type="checkbox" role="switch" checked={edit @terms.may_move}/>"Others may move it"</label>
+    <label>
+      <input type="checkbox" role="switch" checked={edit @terms.may_move}/>"Others may move it"
+    </label>
     <small class="muted">"Only once it has finished, and the board will say where it went."</small>
   </div>
-  <Field label="A note for neighbors" placeholder="Optional, such as “Use the blue basket”" value={edit @terms.note}/>
+  <Field
+    label="A note for neighbors"
+    placeholder="Optional, such as “Use the blue basket”"
+    value={edit @terms.note}
+  />
 }

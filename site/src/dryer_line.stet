@@ -41,7 +41,9 @@ pub view DryerLine(shown: Board) {
   </section>
 }
 
-fn load_for(turn: Turn, shown: Board) -> ShownLoad? { shown.loads.first_where(load => load.id == turn.load.id) }
+fn load_for(turn: Turn, shown: Board) -> ShownLoad? {
+  shown.loads.first_where(load => load.id == turn.load.id)
+}
 
 view TurnRow(number: Int, turn: Turn, load: ShownLoad, shown: Board) {
   live wait = shown.room.wait_before(turn)
@@ -51,7 +53,9 @@ view TurnRow(number: Int, turn: Turn, load: ShownLoad, shown: Board) {
     <span class="place" aria-hidden="true">{number}</span>
     <div>
       {title_of(load)}
-      <small>"Wash {if load.ends > shown.now { "ends" } else { "ended" }} at {clock(load.ends)}"</small>
+      <small>
+        "Wash {if load.ends > shown.now { "ends" } else { "ended" }} at {clock(load.ends)}"
+      </small>
     </div>
     <div class="when">
       <strong>
@@ -75,10 +79,17 @@ view Chart(shown: Board, turns: [Turn]) {
   <div class="card chart" role="img" aria-label="When each dryer will be busy">
     for i, dryer in shown.room.dryers key i {
       <span class="name">{dryer.name}</span>
-      <Track dryer={dryer} turns={turns.filter(turn => turn.dryer == i)} span={@span} shown={shown}/>
+      <Track
+        dryer={dryer}
+        turns={turns.filter(turn => turn.dryer == i)}
+        span={@span}
+        shown={shown}
+      />
     }
     <div class="axis">
-      for tick in @span.ticks() key tick.ms() { <span style.left="{@span.percent_at(tick)}%">{clock(tick)}</span> }
+      for tick in @span.ticks() key tick.ms() {
+        <span style.left="{@span.percent_at(tick)}%">{clock(tick)}</span>
+      }
     </div>
   </div>
 }
@@ -95,11 +106,24 @@ view Track(dryer: Slot, turns: [Turn], span: Span, shown: Board) {
     for turn in turns key turn.load.id {
       load = load_for(turn, shown) else continue
       label = if load.is_mine { "You" } else { load.owner }
-      <Bar class="bar" class.mine={load.is_mine} span={span} from={turn.starts} to={turn.ends} label={label}/>
+      <Bar
+        class="bar"
+        class.mine={load.is_mine}
+        span={span}
+        from={turn.starts}
+        to={turn.ends}
+        label={label}
+      />
     }
   </div>
 }
 
 view Bar(span: Span, from: Moment, to: Moment, label: Str, ...div) {
-  <div style.left="{span.percent_at(from)}%" style.width="{span.percent_at(span.from + (to - from))}%" ...>{label}</div>
+  <div
+    style.left="{span.percent_at(from)}%"
+    style.width="{span.percent_at(span.from + (to - from))}%"
+    ...
+  >
+    {label}
+  </div>
 }

@@ -37,6 +37,7 @@ pub view Shell(children: view()) in Layout {
       <a class="brand" href="/"><Icon name={icons.washing_machine}/>"Laundry room"</a>
       <nav>
         <NavLink section="" href="/"><Icon name={icons.layout_grid}/>"Board"</NavLink>
+        <NavLink section="updates" href="/updates"><Icon name={icons.bell}/>"Updates"</NavLink>
         if @me.is_superintendent {
           <NavLink section="machines" href="/machines">
             <Icon name={icons.wrench}/>"Machines"

@@ -32,7 +32,9 @@ pub view LoadButtons(load: ShownLoad) {
     <Menu class="ghost icon" aria-label="More: {title_of(load)}">
       view label() { <Icon name={icons.ellipsis}/> }
       for choice in @others {
-        <MenuItem on.click={prompts.open(:load(load.id, choice, none))}>{label_of(choice)}</MenuItem>
+        <MenuItem on.click={prompts.open(:load(load.id, choice, none))}>
+          {label_of(choice)}
+        </MenuItem>
       }
     </Menu>
   }

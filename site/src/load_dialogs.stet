@@ -16,7 +16,9 @@ pub view LoadDialog(load: ShownLoad, wanted: LoadAction, dryer_id: Text?, shown:
         <h2>{heading(wanted)}</h2>
         <p>{title_of(load)}</p>
       </hgroup>
-      if not load.is_mine and not load.terms.note.is_blank() { <p class="alert">"“{load.terms.note}”"</p> }
+      if not load.is_mine and not load.terms.note.is_blank() {
+        <p class="alert">"“{load.terms.note}”"</p>
+      }
       match wanted {
         :collect => <CollectForm load={load} on.close={on.close()}/>
         :set_aside => <SetAsideForm load={load} on.close={on.close()}/>
@@ -39,7 +41,12 @@ table heading(wanted: LoadAction) -> Str {
 view CollectForm(load: ShownLoad, on.close) {
   live decision = calls.deciding_on(load.position)
 
-  <form on.submit={await Server.loads.collect(@decision.seen); on.close()}>
+  <form
+    on.submit={
+      await Server.loads.collect(@decision.seen)
+      on.close()
+    }
+  >
     <FormButtons accept="Take it off the board" on.cancel={on.close()}/>
   </form>
 }
@@ -48,7 +55,12 @@ view SetAsideForm(load: ShownLoad, on.close) {
   live decision = calls.deciding_on(load.position)
   var spot = ""
 
-  <form on.submit={await Server.loads.set_aside(@decision.seen, form); on.close()}>
+  <form
+    on.submit={
+      await Server.loads.set_aside(@decision.seen, form)
+      on.close()
+    }
+  >
     <Field label="Where is it now?" name="spot" value={edit @spot} required autocomplete="off"/>
     <div class="row">
       usual_spots: List<Text> = ["In its basket", "On the folding table", "On top of {load.place}"]
@@ -63,13 +75,20 @@ view SetAsideForm(load: ShownLoad, on.close) {
 view DryForm(load: ShownLoad, first_choice: Text?, shown: Board, on.close) {
   live decision = calls.deciding_on(load.position)
   live free = shown.machines.filter(machine => {
-    machine.kind is :dryer and machine.fault is none and shown.loads.all(it => it.machine_id != machine.id)
+    machine.kind is :dryer
+      and machine.fault is none
+      and shown.loads.all(it => it.machine_id != machine.id)
   })
 
   // The choice stays put if that dryer is taken meanwhile, so the load is never saved in another.
   var dryer_id: Text = first_choice else @free.first()?.id else ""
 
-  <form on.submit={await Server.loads.dry(@decision.seen, @dryer_id, form); on.close()}>
+  <form
+    on.submit={
+      await Server.loads.dry(@decision.seen, @dryer_id, form)
+      on.close()
+    }
+  >
     if @free.is_empty() { <p class="alert warning">"No dryer is empty right now."</p> }
     <div class="row" role="radiogroup" aria-label="Dryer">
       for dryer in shown.machines if dryer.id == @dryer_id or @free.has(dryer) {
@@ -82,7 +101,13 @@ view DryForm(load: ShownLoad, first_choice: Text?, shown: Board, on.close) {
     if @dryer_id.is_empty() {
       <footer><button type="button" on.click={on.close()}>"Cancel"</button></footer>
     } else {
-      <Field label="Minutes on the dryer" name="minutes" inputmode="numeric" value={load.terms.dry_minutes} required/>
+      <Field
+        label="Minutes on the dryer"
+        name="minutes"
+        inputmode="numeric"
+        value={load.terms.dry_minutes}
+        required
+      />
       <FormButtons accept="Start the timer" on.cancel={on.close()}/>
     }
   </form>
@@ -91,7 +116,12 @@ view DryForm(load: ShownLoad, first_choice: Text?, shown: Board, on.close) {
 view RetimeForm(load: ShownLoad, on.close) {
   live decision = calls.deciding_on(load.position)
 
-  <form on.submit={await Server.loads.retime(@decision.seen, form); on.close()}>
+  <form
+    on.submit={
+      await Server.loads.retime(@decision.seen, form)
+      on.close()
+    }
+  >
     <Field label="Minutes left on the machine" name="minutes" inputmode="numeric" required/>
     <FormButtons accept="Save" on.cancel={on.close()}/>
   </form>
@@ -100,7 +130,14 @@ view RetimeForm(load: ShownLoad, on.close) {
 view TermsForm(load: ShownLoad, on.close) {
   var terms = Draft.of(load.terms)
 
-  <form edits={edit @terms} key={load.id} on.submit={await Server.loads.change_terms(load.id, form); on.close()}>
+  <form
+    edits={edit @terms}
+    key={load.id}
+    on.submit={
+      await Server.loads.change_terms(load.id, form)
+      on.close()
+    }
+  >
     <TermsFields kind={load.kind} terms={edit @terms}/>
     <FormButtons accept="Save" on.cancel={on.close()}/>
   </form>

@@ -1,7 +1,9 @@
 // The ways that the board describes a load.
 import ../../src/board { ShownLoad }
 
-pub fn whose(load: ShownLoad) -> Text { if load.is_mine { "Your" } else { "{load.owner}'s" } }
+pub fn whose(load: ShownLoad) -> Text {
+  if load.is_mine { "Your" } else { "{load.owner}'s" }
+}
 
 pub fn title_of(load: ShownLoad) -> Text { "{whose(load)} load · {load.place}" }
 

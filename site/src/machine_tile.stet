@@ -34,7 +34,10 @@ pub view MachineTile(machine: ShownMachine, shown: Board) {
     </div>
     if @load is some(load) and load.stage is :running { <LoadButtons load={load}/> }
     if @look is :free {
-      <button aria-label="Check in to {machine.name}" on.click={prompts.open(:check_in(machine.id))}>
+      <button
+        aria-label="Check in to {machine.name}"
+        on.click={prompts.open(:check_in(machine.id))}
+      >
         "Check in"
       </button>
     }
@@ -48,7 +51,11 @@ fn look_of(machine: ShownMachine, load: ShownLoad?) -> Look {
 }
 
 fn percent_done(load: ShownLoad, now: Moment) -> Int {
-  if now >= load.ends { 100 } else { max(0, (now - load.started) * 100 / max(1m, load.ends - load.started)) }
+  if now >= load.ends {
+    100
+  } else {
+    max(0, (now - load.started) * 100 / max(1m, load.ends - load.started))
+  }
 }
 
 // A front-loader, whose door is ringed as far as its cycle has run.
@@ -59,6 +66,14 @@ view Drawing(percent: Int) {
     <circle class="lamp" cx="46" cy="8" r="2.5"/>
     <circle class="door" cx="28" cy="39" r="17"/>
     <path class="clothes" d="M16 39q6 -6 12 0t12 0a12 12 0 0 1 -24 0"/>
-    <circle class="ring" cx="28" cy="39" r="17" pathLength="100" stroke-dasharray="{percent} 100" transform="rotate(-90 28 39)"/>
+    <circle
+      class="ring"
+      cx="28"
+      cy="39"
+      r="17"
+      pathLength="100"
+      stroke-dasharray="{percent} 100"
+      transform="rotate(-90 28 39)"
+    />
   </svg>
 }

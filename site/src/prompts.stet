@@ -7,7 +7,9 @@ import ./check_in_dialog { CheckInDialog }
 import ./load_dialogs { LoadDialog }
 
 // `dryer_id` is for someone who has already chosen the dryer to move a load to.
-pub type Prompt = check_in(machine_id: Text) | load(load_id: Text, wanted: LoadAction, dryer_id: Text?)
+pub type Prompt =
+  | check_in(machine_id: Text)
+  | load(load_id: Text, wanted: LoadAction, dryer_id: Text?)
 
 var current: Prompt? = none
 
@@ -22,8 +24,16 @@ pub view OpenPrompt(shown: Board) {
     } else {
       <Gone reason="That machine has been removed."/>
     }
-    some(:load(id, wanted, dryer_id)) => if shown.loads.first_where(it => it.id == id) is some(load) {
-      <LoadDialog key={id} load={load} wanted={wanted} dryer_id={dryer_id} shown={shown} on.close={close()}/>
+    some(:load(id, wanted, dryer_id)) => if shown.loads.first_where(it => it.id == id)
+        is some(load) {
+      <LoadDialog
+        key={id}
+        load={load}
+        wanted={wanted}
+        dryer_id={dryer_id}
+        shown={shown}
+        on.close={close()}
+      />
     } else if wanted is not :collect {
       <Gone reason="That load has already been collected."/>
     }

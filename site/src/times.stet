@@ -19,5 +19,10 @@ fn in_words(minutes: Int) -> Text {
   }
 }
 
-expect time_left(1s) == "1 min" and time_left(59m + 1s) == "1 hr" and time_left(75m) == "1 hr 15 min"
-expect time_ago(59s) == "just now" and time_ago(119s) == "1 min ago" and time_ago(50h) == "2 days ago"
+expect time_left(1s) == "1 min"
+  and time_left(59m + 1s) == "1 hr"
+  and time_left(75m) == "1 hr 15 min"
+
+expect time_ago(59s) == "just now"
+  and time_ago(119s) == "1 min ago"
+  and time_ago(50h) == "2 days ago"

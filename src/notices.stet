@@ -1,0 +1,26 @@
+// Telling people what has happened to their laundry, on the page and by mail.
+import server/backend { Tx, User }
+import server/jobs { Queue }
+import server/private_rows { Private }
+import ./access
+import ./notice_mail { Letter, Letters }
+import ./state { Notice, State }
+
+const kept_for_each_person = 30
+
+pub data ShownNotice { key id: Text, at: Moment, text: Text }
+
+export query mine(user: User, db: State) -> List<ShownNotice> {
+  access.notices(db, access.viewer(user))
+    .map(((id, it)) => ShownNotice { id, at: it.at, text: it.text })
+}
+
+pub fn tell(edit db: State, edit tx: Tx, person_id: Str, text: Str) {
+  db.notices.insert((person_id, tx.new_id()), Private(person_id, Notice { at: tx.now, text }))
+  keys = db.notices.all().under(person_id).keys()
+  if keys.size > kept_for_each_person { db.notices.remove(keys[0]) }
+
+  member = tx.members.get(person_id) else return
+  if member.disabled or db.wants_mail.get(person_id) == false { return }
+  Letters {}.add(edit tx, person_id, Letter { to: member.name, text, written: tx.now })
+}

@@ -1,0 +1,88 @@
+import test_tabs { css }
+import server/scenarios { Checkpoint, TestClient, checkpoint, kill, last_as_reply, start, wait }
+import ./loads { as_seen, start_load }
+import ./machines { furnished }
+import ./main { play }
+import ./people { invited, resident }
+
+with scenarios
+
+pub fn told(person: TestClient) -> List<Text> {
+  person.send(Server.notices.mine()).map(it => it.text)
+}
+
+fn mail_count(since: Checkpoint) -> Int { since.outgoing_calls("MAIL ann@example.com").size }
+
+test "an owner is told once that their load has finished, even across a restart" {
+  play(() => {
+    (room, ann, bo) = (furnished(), resident("Ann"), resident("Bo"))
+    id = start_load(ann, room.washers[0], 5)
+    ann.send(Server.loads.retime(as_seen(ann, id), 10))
+    since = checkpoint()
+    wait(9m)
+    expect told(ann).is_empty()
+    kill()
+    wait(2m)
+    start([])
+    wait(5m)
+    expect told(ann) == ["Your load in Washer 1 has finished."] and told(bo).is_empty()
+    expect mail_count(since) == 1
+    expect last_as_reply(since.outgoing_calls("MAIL ann@example.com"))
+      .contains("Washer 1 has finished.")
+  })
+}
+
+test "an owner is told what others do to their load, and not what they do themselves"
+    with test_tabs {
+  play(() => {
+    (room, ann, bo) = (furnished(), resident("Ann"), resident("Bo"))
+    own = start_load(ann, room.washers[1], 1)
+    ann.send(Server.loads.set_aside(as_seen(ann, own), "In my basket"))
+    id = start_load(ann, room.washers[0], 1, may_move: true)
+    wait(2m)
+    bo.send(Server.loads.set_aside(as_seen(bo, id), "On the table"))
+    bo.send(Server.loads.dry(as_seen(bo, id), room.dryers[1], 2))
+    wait(3m)
+    room.admin.send(Server.loads.retime(as_seen(bo, id), 1))
+    room.admin.send(Server.machines.mark_out_of_order(room.dryers[1], ""))
+    wait(2m)
+    room.admin.send(Server.loads.collect(as_seen(bo, id)))
+    expect ann.open_tab("/updates").texts(css("li p")) == [
+      "Superintendent marked your load as collected.",
+      "Dryer 2 was marked out of order with your load in it.",
+      "Superintendent gave your load 1 minute to run.",
+      "Your load in Dryer 2 has finished.",
+      "Bo moved your load to Dryer 2, for 2 minutes.",
+      "Bo took your load out of Washer 1. Where it is: On the table",
+      "Your load in Washer 1 has finished.",
+    ]
+  })
+}
+
+test "no mail goes to someone who has turned it off, or has left" with test_tabs {
+  play(() => {
+    (room, (ann, ann_id)) = (furnished(), invited("Ann"))
+    _ = start_load(ann, room.washers[0], 1)
+    if each(true, false) {
+      ann.open_tab("/updates").click("Email these to me")
+    } else {
+      room.admin.send(Server.people.set_disabled(ann_id, true))
+    }
+
+    since = checkpoint()
+    wait(2m)
+    expect mail_count(since) == 0
+  })
+}
+
+test "only the latest thirty notices are kept" {
+  play(() => {
+    (room, ann) = (furnished(), resident("Ann"))
+    id = start_load(ann, room.washers[0], 30)
+    for minutes in 1..=32 {
+      room.admin.send(Server.loads.retime(as_seen(ann, id), minutes))
+    }
+
+    expect told(ann).size == 30 and told(ann)[29].contains(" 3 minutes")
+  })
+}

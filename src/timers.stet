@@ -1,0 +1,21 @@
+// Tells an owner when their load's time is up.
+import server/backend { Tx }
+import server/jobs
+import ./notices
+import ./state { database, State }
+
+pub fn ring_when_due() {
+  jobs.when_due(database, db => db.timers.times(it => it.rings), ring)
+}
+
+fn ring(edit db: State, edit tx: Tx, load_id: Str) {
+  db.timers.remove(load_id)
+  load = db.loads.get(load_id) else return
+  if load.place is :aside(_) or db.is_stuck(load) { return }
+  notices.tell(
+    edit db,
+    edit tx,
+    load.owner_id,
+    "Your load in {db.name_of_place(load.place)} has finished.",
+  )
+}
