@@ -28,7 +28,8 @@ export mutation check_in(
   machine = free_machine(db, access.viewer(user), machine_id)
   id = tx.new_id()
   cycle = Cycle(machine.kind, tx.now, minutes)
-  save_running(edit db, id, Load { owner_id: user.id, terms, cycle, place: :machine(machine_id) })
+  db.loads.insert(id, Load { owner_id: user.id, terms, cycle, place: :machine(machine_id) })
+  db.timers.put(id, cycle.ends)
   id
 }
 
