@@ -57,9 +57,13 @@ pub fn machine(db: State, _viewer: Viewer, id: Str) -> Machine {
 
 pub fn loads(db: State, _viewer: Viewer) -> List<(Text, Load)> { db.loads.all().to_list() }
 
+fn find_load(db: State, id: Str) -> Load {
+  db.loads.get(id) else fail calls.not_found("That load has already been collected.")
+}
+
 // Returns the load if the viewer may do `action` to it. Otherwise the page shows why they may not.
 pub fn load(db: State, viewer: Viewer, now: Moment, id: Str, action: LoadAction) -> Load {
-  saved = db.loads.get(id) else fail calls.not_found("That load has already been collected.")
+  saved = find_load(db, id)
   if load_refusal(viewer, now, saved, action) is some(reason) { fail calls.forbidden(reason) }
   saved
 }
@@ -102,4 +106,18 @@ table neighbor_refusal(action: LoadAction, may_move: Bool, has_finished: Bool) -
   :set_aside or :dry | true  | false => "That load hasn't finished yet."
   :set_aside or :dry | false | _     => "Its owner hasn't given permission to move that load."
   _                  | _     | _     => "Only its owner or the superintendent can do that."
+}
+
+pub fn load_to_nudge(db: State, viewer: Viewer, now: Moment, id: Str) -> Load {
+  saved = find_load(db, id)
+  if nudge_refusal(db, viewer, now, id, saved) is some(reason) { fail calls.invalid(reason) }
+  saved
+}
+
+pub fn nudge_refusal(db: State, viewer: Viewer, now: Moment, id: Str, saved: Load) -> Str? {
+  if saved.owner_id == viewer.id { return "That's your own load." }
+  if saved.place is :aside(_) { return "That load is already out of its machine." }
+  if now < saved.cycle.ends { return "That load hasn't finished yet." }
+  if db.is_nudged(id, saved) { return "Its owner has already been nudged." }
+  none
 }

@@ -1,11 +1,12 @@
 import calls { Edit, Seen }
 import server/access_test { Customer }
-import server/scenarios { TestClient, anonymous }
+import server/scenarios { TestClient, anonymous, wait }
 import server/two_worlds
 import ./account { joined, signed_in }
 import ./loads { as_seen, start_load, terms }
 import ./machines { Details }
 import ./main { play }
+import ./nudges
 import ./people { id_of, invited, resident }
 
 // This fails if a user can see or change what's another's, or use what's only for the
@@ -17,6 +18,7 @@ test "each route keeps users apart" with scenarios {
     :shared("/_calls/reset/*"),
     :shared("/_calls/board/*"),
     :shared("/_calls/loads/check_in"),
+    :shared("/_calls/nudges/send"),
   ])
 }
 
@@ -69,8 +71,10 @@ fn do_laundry(admin: TestClient, user: TestClient, name: Str) {
   dryer = admin.send(Server.machines.add(:dryer, Details { ..details, name: "Dryer {name.size}" }))
   id = start_load(user, washer, 30)
   _ = user.send(Server.loads.change_terms(id, Edit.of(terms(), terms(dry_minutes: 20))))
-  user.send(Server.loads.retime(as_seen(user, id), 20))
-  user.send(Server.loads.set_aside(as_seen(user, id), "On the table"))
+  user.send(Server.loads.retime(as_seen(user, id), 1))
+  wait(1m)
+  admin.send(Server.nudges.send(id))
+  admin.send(Server.loads.set_aside(as_seen(user, id), "In the basket of {name}"))
   user.send(Server.loads.dry(as_seen(user, id), dryer, 45))
   user.send(Server.loads.collect(as_seen(user, id)))
   admin.send(Server.machines.remove(washer, Seen.of(details)))

@@ -31,6 +31,8 @@ pub data ShownLoad {
   mover: Text?,  // Who set it aside.
   position: Position,
   actions: List<LoadAction>,  // What the viewer may do to it.
+  may_nudge: Bool,
+  is_nudged: Bool,
 }
 
 export query current(user: User, now: Now, db: State) -> Board {
@@ -66,6 +68,8 @@ fn shown_load(db: State, viewer: Viewer, now: Moment, id: Str, load: Load) -> Sh
     actions: LoadAction.all.filter(
       action => access.load_refusal(viewer, now, load, action) is none
     ),
+    may_nudge: access.nudge_refusal(db, viewer, now, id, load) is none,
+    is_nudged: db.is_nudged(id, load),
   }
 }
 

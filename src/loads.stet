@@ -70,6 +70,7 @@ export mutation dry(
 export mutation collect(user: User, edit db: State, edit tx: Tx, seen: Seen<Position>) {
   load = load_as_seen(db, access.viewer(user), tx.now, seen, :collect)
   db.loads.remove(seen.value.load_id)
+  db.nudges.remove(seen.value.load_id)
   tell_owner(edit db, edit tx, load, "marked your load as collected.")
 }
 

@@ -8,6 +8,7 @@ import ./loads
 import ./machines
 import ./notice_mail
 import ./notices
+import ./nudges
 import ./people
 import ./reset
 import ./state { database }
@@ -27,6 +28,7 @@ pub fn add(edit router: backend.Router) {
   loads.add_routes(edit router)
   machines.add_routes(edit router)
   notices.add_routes(edit router)
+  nudges.add_routes(edit router)
   people.add_routes(edit router)
   reset.add_routes(edit router)
   backend.add_sign_out(edit router, database)

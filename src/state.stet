@@ -53,6 +53,7 @@ pub type State {
   pub loads: store.Table<Text, Load, store.InMemory, LoadIndexes> = store.Table(),  // by id
   // by load id
   pub timers: store.Table<Text, Moment, store.InMemory, TimerIndexes> = store.Table(),
+  pub nudges: store.Table<Text, Moment> = store.Table(),  // The latest for each load, by its id.
   pub notices: store.Table<(Text, Text), Private<Notice>> = store.Table(),  // by user id and id
 }
 
@@ -79,6 +80,10 @@ pub fn State.is_stuck(self, load: Load) -> Bool {
   @fault_at(load.place) is some(fault) and fault.since < load.cycle.ends
 }
 
+pub fn State.is_nudged(self, load_id: Str, load: Load) -> Bool {
+  load.place is :machine(_) and @nudges.get(load_id) is some(nudged) and nudged >= load.cycle.ends
+}
+
 pub const database = saved_state.Database<State>.new()
 
 // Users sign in with an email address that they've shown is theirs. Their session is in a cookie.
@@ -100,7 +105,8 @@ pub State is saved_state.Stored {
   // nothing is saved. To add a rule, copy one of these, and test it in state.tests.
   fn rules(before: State, after: State, edit tx: saved_state.Tx) {
     // A new table won't compile until it's listed here. Give it a rule, or write `name: _`.
-    State { names, apartments, wants_mail, machines, loads, timers: _, notices: _ } = after
+    State { names, apartments, wants_mail, machines, loads, timers: _, nudges: _, notices: _ } =
+      after
     is_superintendent = tx.role >= Role.superintendent.rank()
 
     only_own_details = names.all_changes(before.names, (id, _, _) => id == tx.user_id)

@@ -11,7 +11,8 @@ import ./prompts
 
 pub view CheckInDialog(machine: ShownMachine, shown: Board, on.close) {
   var minutes: Minutes? = machine.usual_minutes
-  var terms = Draft<Terms>.blank().preset((edit draft) => draft.set(usual_terms(machine.kind, shown)))
+  var terms =
+    Draft<Terms>.blank().preset((edit draft) => draft.set(usual_terms(machine.kind, shown)))
 
   <Dialog aria-label="Check in a load" on.close={on.close()}>
     <form

@@ -2,9 +2,11 @@
 import calls
 import icons { Icon }
 import widgets/menus { Menu, MenuItem }
+import widgets/toasts
 import ../../share/laundry { LoadAction }
 import ../../src/board { ShownLoad }
 import ../../src/loads
+import ../../src/nudges
 import ./load_parts { title_of }
 import ./prompts
 
@@ -52,4 +54,17 @@ table label_of(choice: LoadAction) -> Str {
   :dry          => "Move to a dryer"
   :retime       => "Change the time"
   :change_terms => "Change the details"
+}
+
+pub view NudgeButton(load: ShownLoad) {
+  <button
+    aria-label="Nudge: {title_of(load)}"
+    on.click={
+      await Server.nudges.send(load.id)
+      toasts.show("{load.owner} has been told that someone is waiting.", kind: :success)
+    }
+  >
+    <Icon name={icons.bell_ring}/>
+    "Nudge"
+  </button>
 }

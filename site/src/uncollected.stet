@@ -1,6 +1,6 @@
 // The finished loads that nobody has collected.
 import ../../src/board { Board, ShownLoad }
-import ./load_buttons { LoadButtons }
+import ./load_buttons { LoadButtons, NudgeButton }
 import ./load_parts { Permission, title_of }
 import ./times { time_ago }
 
@@ -28,7 +28,9 @@ view UncollectedRow(load: ShownLoad, shown: Board) {
       if not load.terms.note.is_blank() { <small>"“{load.terms.note}”"</small> }
     </div>
     <div class="row">
+      if load.is_nudged { <span class="badge danger">"Someone is waiting"</span> }
       if load.stage is not :set_aside { <Permission load={load}/> }
+      if load.may_nudge { <NudgeButton load={load}/> }
       <LoadButtons load={load}/>
     </div>
   </li>
