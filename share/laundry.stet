@@ -14,6 +14,9 @@ pub type MachineName = Text
 
 pub type Note = Text where it.char_count() <= 120, "Keep it to 120 characters."
 
+pub type Problem = Text
+  where not it.is_blank() and it.char_count() <= 120, "Say what's wrong, in up to 120 characters."
+
 // Where a load was put when it came out of its machine.
 pub type Spot = Text
   where not it.is_blank() and it.char_count() <= 60, "Say where it is, in up to 60 characters."

@@ -8,6 +8,7 @@ import ./machines { Details }
 import ./main { play }
 import ./nudges
 import ./people { id_of, invited, resident }
+import ./reports
 
 // This fails if a user can see or change what's another's, or use what's only for the
 // superintendent. It finds each export by itself, and what's meant to be shared is listed here.
@@ -18,6 +19,7 @@ test "each route keeps users apart" with scenarios {
     :shared("/_calls/reset/*"),
     :shared("/_calls/board/*"),
     :shared("/_calls/loads/check_in"),
+    :shared("/_calls/reports/add"),
     :shared("/_calls/nudges/send"),
   ])
 }
@@ -55,7 +57,7 @@ fn set_up_users(name: Str) -> Customer {
   Customer {
     people: [user],
     staff: [copy admin],  // They may see every user's data.
-    staff_only: ["/_calls/people/*", "/_calls/machines/*"],
+    staff_only: ["/_calls/people/*", "/_calls/machines/*", "/_calls/reports/dismiss"],
     refused: [
       (signed_out, "/_calls/account/me"),
       (newcomer, not_until_let_in),
@@ -74,8 +76,10 @@ fn do_laundry(admin: TestClient, user: TestClient, name: Str) {
   user.send(Server.loads.retime(as_seen(user, id), 1))
   wait(1m)
   admin.send(Server.nudges.send(id))
-  admin.send(Server.loads.set_aside(as_seen(user, id), "In the basket of {name}"))
+  user.send(Server.loads.set_aside(as_seen(user, id), "On the table"))
   user.send(Server.loads.dry(as_seen(user, id), dryer, 45))
+  admin.send(Server.loads.set_aside(as_seen(user, id), "In the basket of {name}"))
   user.send(Server.loads.collect(as_seen(user, id)))
+  user.send(Server.reports.add(dryer, "Squeaks"))
   admin.send(Server.machines.remove(washer, Seen.of(details)))
 }

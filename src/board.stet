@@ -12,8 +12,15 @@ import ./survey { survey }
 // The loads are in the order that they finish.
 pub data Board { now: Moment, machines: List<ShownMachine>, loads: List<ShownLoad>, room: Room }
 
-// `fault` is the note on a machine that's out of order.
-pub data ShownMachine { key id: Text, name: Text, kind: Kind, usual_minutes: Minutes, fault: Text? }
+// `fault` is the note on a machine that's out of order, and `problems` are residents' reports.
+pub data ShownMachine {
+  key id: Text,
+  name: Text,
+  kind: Kind,
+  usual_minutes: Minutes,
+  fault: Text?,
+  problems: List<Text>,
+}
 
 pub type Stage = running | finished | stuck | set_aside
 
@@ -37,14 +44,14 @@ pub data ShownLoad {
 
 export query current(user: User, now: Now, db: State) -> Board {
   viewer = access.viewer(user)
-  machines = access.machines(db, viewer).map(((id, machine)) => shown_machine(id, machine))
+  machines = access.machines(db, viewer).map(((id, machine)) => shown_machine(db, id, machine))
   shown = access.loads(db, viewer).map(((id, load)) => shown_load(db, viewer, now, id, load))
   Board { now, machines, loads: shown.sorted_by(load => load.ends), room: survey(db, viewer, now) }
 }
 
-fn shown_machine(id: Str, machine: Machine) -> ShownMachine {
+fn shown_machine(db: State, id: Str, machine: Machine) -> ShownMachine {
   Machine { name, kind, usual_minutes, fault } = machine
-  ShownMachine { id, name, kind, usual_minutes, fault: fault?.note }
+  ShownMachine { id, name, kind, usual_minutes, fault: fault?.note, problems: db.problems_with(id) }
 }
 
 fn shown_load(db: State, viewer: Viewer, now: Moment, id: Str, load: Load) -> ShownLoad {

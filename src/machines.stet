@@ -6,12 +6,19 @@ import server/backend { Staff, Tx }
 import ../share/laundry { Kind, MachineName, Minutes, Note }
 import ./access
 import ./notices
+import ./reports
 import ./state { Fault, Machine, State }
 
 pub data Details { name: MachineName, usual_minutes: Minutes }
 
-// `fault` is the note on a machine that's out of order.
-pub data ListedMachine { key id: Text, kind: Kind, details: Details, fault: Text? }
+// `fault` is the note on a machine that's out of order, and `problems` are residents' reports.
+pub data ListedMachine {
+  key id: Text,
+  kind: Kind,
+  details: Details,
+  fault: Text?,
+  problems: List<Text>,
+}
 
 pub ListedMachine is fields.Fields
 
@@ -25,6 +32,7 @@ export query list(staff: Staff, db: State) -> List<ListedMachine> {
     kind: machine.kind,
     details: details_of(machine),
     fault: machine.fault?.note,
+    problems: db.problems_with(id),
   })
 }
 
@@ -47,6 +55,7 @@ export mutation mark_out_of_order(staff: Staff, edit db: State, edit tx: Tx, id:
   saved = access.machine(db, access.superintendent(staff), id)
   fault = Fault { note, since: saved.fault?.since else tx.now }
   db.machines.put(id, Machine { ..saved, fault })
+  reports.clear(edit db, id)
   if saved.fault is none
       and db.loads.all_with_key(it => it.machine, id).values().first() is some(load) {
     news: Text = "{saved.name} was marked out of order with your load in it."
@@ -67,6 +76,7 @@ export mutation remove(staff: Staff, edit db: State, id: Text, seen: Seen<Detail
   }
 
   db.machines.remove(id)
+  reports.clear(edit db, id)
 }
 
 // Residents tell machines apart by name alone.

@@ -4,6 +4,7 @@ import server/jobs { Queue }
 import server/private_rows { Private }
 import ./access
 import ./notice_mail { Letter, Letters }
+import ./roles { Role }
 import ./state { Notice, State }
 
 const kept_for_each_person = 30
@@ -23,4 +24,10 @@ pub fn tell(edit db: State, edit tx: Tx, person_id: Str, text: Str) {
   member = tx.members.get(person_id) else return
   if member.disabled or db.wants_mail.get(person_id) == false { return }
   Letters {}.add(edit tx, person_id, Letter { to: member.name, text, written: tx.now })
+}
+
+pub fn tell_superintendents(edit db: State, edit tx: Tx, text: Str) {
+  for member in tx.members.list().items {
+    if member.role >= Role.superintendent.rank() { tell(edit db, edit tx, member.id, text) }
+  }
 }

@@ -31,6 +31,7 @@ pub data Person {
   apartment: Text,
   email: Text,
   role: Role,
+  is_newcomer: Bool,
   is_invited: Bool,
   is_disabled: Bool,
   may_change: Bool,
@@ -45,6 +46,7 @@ export query list(staff: Staff) -> List<Person> {
     apartment: access.apartment(database.state(), User.of_staff(staff), member.id) else "",
     email: member.name,
     role: roles.with_rank(member.role),
+    is_newcomer: member.role == Role.waiting.rank() and not member.disabled,
     is_invited: member.invited,
     is_disabled: member.disabled,
     may_change: member.id != staff.id,

@@ -32,6 +32,7 @@ test "a newcomer sees the board only once they've been let in" with scenarios, t
 
     office = signed_in("admin").open_tab("/people")
     expect office.is_visible("Apartment 4B · ann@example.com")
+    expect office.texts(css("nav .badge")) == ["1"]
     office.click("Let in ann@example.com")
     expect becomes_true(15s, () => newcomer.is_visible("Board"))
   })

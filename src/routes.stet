@@ -10,6 +10,7 @@ import ./notice_mail
 import ./notices
 import ./nudges
 import ./people
+import ./reports
 import ./reset
 import ./state { database }
 import ./timers
@@ -30,6 +31,7 @@ pub fn add(edit router: backend.Router) {
   notices.add_routes(edit router)
   nudges.add_routes(edit router)
   people.add_routes(edit router)
+  reports.add_routes(edit router)
   reset.add_routes(edit router)
   backend.add_sign_out(edit router, database)
   router.background(() => account_mail.send_codes(database))

@@ -4,7 +4,7 @@ import server/members
 import server/private_rows { Private }
 import server/saved_state
 import server/store
-import ../share/laundry { Kind, MachineName, Minutes, Note, Spot, Terms }
+import ../share/laundry { Kind, MachineName, Minutes, Note, Problem, Spot, Terms }
 import ./roles { Role }
 
 // A form shows the message that follows each `where`.
@@ -50,6 +50,7 @@ pub type State {
   pub apartments: store.Table<Text, Private<Text>> = store.Table(),  // by user id
   pub wants_mail: store.Table<Text, Bool> = store.Table(),  // by user id, and true if missing
   pub machines: store.Table<Text, Machine> = store.Table(),  // by id
+  pub reports: store.Table<(Text, Text), Problem> = store.Table(),  // by machine id and user id
   pub loads: store.Table<Text, Load, store.InMemory, LoadIndexes> = store.Table(),  // by id
   // by load id
   pub timers: store.Table<Text, Moment, store.InMemory, TimerIndexes> = store.Table(),
@@ -84,6 +85,10 @@ pub fn State.is_nudged(self, load_id: Str, load: Load) -> Bool {
   load.place is :machine(_) and @nudges.get(load_id) is some(nudged) and nudged >= load.cycle.ends
 }
 
+pub fn State.problems_with(self, machine_id: Str) -> List<Text> {
+  @reports.all().under(machine_id).map(row => Text(row.value()))
+}
+
 pub const database = saved_state.Database<State>.new()
 
 // Users sign in with an email address that they've shown is theirs. Their session is in a cookie.
@@ -105,8 +110,18 @@ pub State is saved_state.Stored {
   // nothing is saved. To add a rule, copy one of these, and test it in state.tests.
   fn rules(before: State, after: State, edit tx: saved_state.Tx) {
     // A new table won't compile until it's listed here. Give it a rule, or write `name: _`.
-    State { names, apartments, wants_mail, machines, loads, timers: _, nudges: _, notices: _ } =
-      after
+    State {
+      names,
+      apartments,
+      wants_mail,
+      machines,
+      loads,
+      reports: _,
+      timers: _,
+      nudges: _,
+      notices: _,
+    } = after
+
     is_superintendent = tx.role >= Role.superintendent.rank()
 
     only_own_details = names.all_changes(before.names, (id, _, _) => id == tx.user_id)

@@ -1,4 +1,5 @@
 // The board, which is the first screen.
+import icons { Icon }
 import ../../share/laundry { Kind }
 import ../../src/account
 import ../../src/board { Board }
@@ -26,6 +27,11 @@ view BoardScreen() at "/" in Shell {
     <Uncollected shown={@shown}/>
     <div class="columns machines">
       for kind in Kind.all { <MachineGroup kind={kind} shown={@shown}/> }
+    </div>
+    <div class="row">
+      <button class="ghost end" on.click={prompts.open(:report)}>
+        <Icon name={icons.wrench}/>"Report a problem"
+      </button>
     </div>
     if not @shown.room.dryers.is_empty() { <DryerLine shown={@shown}/> }
   }

@@ -5,6 +5,8 @@ import router
 import widgets/dialog
 import widgets/toasts
 import ../../src/account
+import ../../src/machines
+import ../../src/people
 import ./sign_in { SignInAgain }
 
 // Goes around every screen.
@@ -38,12 +40,7 @@ pub view Shell(children: view()) in Layout {
       <nav>
         <NavLink section="" href="/"><Icon name={icons.layout_grid}/>"Board"</NavLink>
         <NavLink section="updates" href="/updates"><Icon name={icons.bell}/>"Updates"</NavLink>
-        if @me.is_superintendent {
-          <NavLink section="machines" href="/machines">
-            <Icon name={icons.wrench}/>"Machines"
-          </NavLink>
-          <NavLink section="people" href="/people"><Icon name={icons.users}/>"People"</NavLink>
-        }
+        if @me.is_superintendent { <SuperintendentLinks/> }
       </nav>
       <div class="row">
         <a class="account-link" href="/account" aria-label="Your account">
@@ -55,6 +52,25 @@ pub view Shell(children: view()) in Layout {
     </header>
     <main class="flow">children()</main>
   </div>
+}
+
+// Each link counts what's waiting for the superintendent there.
+view SuperintendentLinks() {
+  live listed = Server.machines.list()
+  live everyone = Server.people.list()
+  live reported = @listed?.count(machine => not machine.problems.is_empty()) else 0
+  live newcomers = @everyone?.count(person => person.is_newcomer) else 0
+
+  <NavLink section="machines" href="/machines">
+    <Icon name={icons.wrench}/>
+    "Machines"
+    if @reported > 0 { <span class="badge warning">"{@reported}"</span> }
+  </NavLink>
+  <NavLink section="people" href="/people">
+    <Icon name={icons.users}/>
+    "People"
+    if @newcomers > 0 { <span class="badge warning">"{@newcomers}"</span> }
+  </NavLink>
 }
 
 // `section` is the first part of the addresses at which the link is the current one.

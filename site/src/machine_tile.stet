@@ -24,6 +24,7 @@ pub view MachineTile(machine: ShownMachine, shown: Board) {
         }
       </p>
       if machine.fault is some(note) and not note.is_blank() { <p class="muted">{note}</p> }
+      for i, problem in machine.problems key i { <p class="warning">"Reported: {problem}"</p> }
       if @load is some(load) {
         <p class="muted">
           "{whose(load)} load"

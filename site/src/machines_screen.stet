@@ -5,6 +5,7 @@ import extra/data_table
 import widgets/dialog
 import widgets/menus { Menu, MenuItem }
 import ../../src/machines { ListedMachine }
+import ../../src/reports
 import ./layout { Shell }
 import ./machine_dialogs { AddMachineDialog, EditMachineDialog, OutOfOrderDialog }
 
@@ -60,11 +61,13 @@ view Condition(machine: ListedMachine) {
     } else {
       <span class="status success">"Working"</span>
     }
+    for i, problem in machine.problems key i { <p class="warning">"Reported: {problem}"</p> }
   </div>
 }
 
 view MachineMenu(machine: ListedMachine) {
   live decision = calls.deciding_on(machine.details)
+  live dismissal = calls.deciding_on(machine.problems)
   var is_editing = false
   var is_marking = false
 
@@ -83,6 +86,11 @@ view MachineMenu(machine: ListedMachine) {
       <MenuItem on.click={@is_marking = true}>"Mark out of order"</MenuItem>
     } else {
       <MenuItem on.click={Server.machines.mark_working(machine.id)}>"Mark as working"</MenuItem>
+    }
+    if not machine.problems.is_empty() {
+      <MenuItem on.click={Server.reports.dismiss(machine.id, @dismissal.seen)}>
+        "Dismiss the reports"
+      </MenuItem>
     }
     <MenuItem on.click={@is_editing = true}>"Edit"</MenuItem>
     <MenuItem on.click={remove()}>"Remove"</MenuItem>

@@ -9,7 +9,7 @@ import ./layout { Field, FormButtons, Shell }
 
 view PeopleScreen() at "/people" in Shell {
   live everyone = await Server.people.list()
-  live newcomers = @everyone.filter(is_newcomer)
+  live newcomers = @everyone.filter(person => person.is_newcomer)
   var is_inviting = false
 
   <title>"People"</title>
@@ -28,11 +28,9 @@ view PeopleScreen() at "/people" in Shell {
       </ul>
     </div>
   }
-  <PeopleTable rows={@everyone.filter(person => not is_newcomer(person))}/>
+  <PeopleTable rows={@everyone.filter(person => not person.is_newcomer)}/>
   if @is_inviting { <InviteDialog on.close={@is_inviting = false}/> }
 }
-
-fn is_newcomer(person: Person) -> Bool { person.role is :waiting and not person.is_disabled }
 
 view NewcomerRow(person: Person) {
   <li>

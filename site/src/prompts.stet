@@ -5,9 +5,11 @@ import ../../share/laundry { LoadAction }
 import ../../src/board { Board }
 import ./check_in_dialog { CheckInDialog }
 import ./load_dialogs { LoadDialog }
+import ./report_dialog { ReportDialog }
 
 // `dryer_id` is for someone who has already chosen the dryer to move a load to.
 pub type Prompt =
+  | report
   | check_in(machine_id: Text)
   | load(load_id: Text, wanted: LoadAction, dryer_id: Text?)
 
@@ -19,6 +21,7 @@ fn close() { @current = none }
 pub view OpenPrompt(shown: Board) {
   match @current {
     none => {}
+    some(:report) => <ReportDialog machines={shown.machines} on.close={close()}/>
     some(:check_in(id)) => if shown.machines.first_where(it => it.id == id) is some(machine) {
       <CheckInDialog key={id} machine={machine} shown={shown} on.close={close()}/>
     } else {

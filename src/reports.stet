@@ -1,0 +1,36 @@
+// Residents find out first when a machine breaks. A report warns their neighbors and tells the
+// superintendent, who alone decides whether it's out of order.
+import calls { Seen }
+import server/backend { Staff, Tx, User }
+import ../share/laundry { Problem }
+import ./access
+import ./account
+import ./notices
+import ./state { State }
+
+// A second report from the same person replaces their first, and sends no more mail.
+export mutation add(user: User, edit db: State, edit tx: Tx, machine_id: Text, problem: Problem) {
+  machine = access.machine(db, access.viewer(user), machine_id)
+  if machine.fault is not none {
+    fail calls.invalid("{machine.name} is already marked out of order.")
+  }
+
+  if not db.reports.has((machine_id, user.id)) {
+    news: Text = "{account.name_of(db, user.id)} reported a problem with {machine.name}: {problem}"
+    notices.tell_superintendents(edit db, edit tx, news)
+  }
+
+  db.reports.put((machine_id, user.id), problem)
+}
+
+export mutation dismiss(_: Staff, edit db: State, machine_id: Text, seen: Seen<List<Text>>) {
+  seen.check_unchanged(
+    db.problems_with(machine_id),
+    message: "The reports have changed. Have another look.",
+  )
+  clear(edit db, machine_id)
+}
+
+pub fn clear(edit db: State, machine_id: Str) {
+  for key in db.reports.all().under(machine_id).keys() { db.reports.remove(key) }
+}

@@ -1,0 +1,49 @@
+import test_tabs { css }
+import server/scenarios { becomes_true }
+import ./account { joined }
+import ./machines { furnished }
+import ./main { play }
+import ./notices { told }
+import ./people { resident }
+
+with scenarios
+
+test "a report warns neighbors until the superintendent deals with it" with test_tabs {
+  play(() => {
+    (room, ann) = (furnished(), resident("Ann"))
+    tab = ann.open_tab("/")
+    tab.click("Report a problem")
+    tab.type("Which one?", "Dryer 2")
+    tab.type("What's wrong?", "No heat")
+    tab.click("Send the report")
+    expect tab.texts(css(".tile .about"))[4] == "Dryer 2 Free Reported: No heat"
+    expect told(room.admin) == ["Ann reported a problem with Dryer 2: No heat"]
+      and told(ann).is_empty()
+
+    office = room.admin.open_tab("/machines")
+    expect office.is_visible("Reported: No heat") and office.texts(css("nav .badge")) == ["1"]
+    office.click("Change Dryer 2")
+    if each(true, false) {
+      office.click("Dismiss the reports")
+    } else {
+      office.click("Mark out of order")
+      office.click("Mark out of order")
+    }
+
+    expect becomes_true(2s, () => not tab.is_visible("Reported: No heat"))
+  })
+}
+
+test "a report isn't dismissed unread or by a resident, and a stranger can't make one" {
+  play(() => {
+    (room, ann) = (furnished(), resident("Ann"))
+    ann.send(Server.reports.add(room.dryers[0], "Squeaks"))
+    dismissing = Server.reports.dismiss(room.dryers[0], Seen.of<List<Text>>(["Squeaks"]))
+    expect ann.send(dismissing) fails e and e.kind is :forbidden
+    ann.send(Server.reports.add(room.dryers[0], "Smokes"))
+    expect room.admin.send(dismissing) fails e and e.code == "changed_elsewhere"
+    expect told(room.admin).size == 1
+    expect joined("mal").send(Server.reports.add(room.dryers[0], "Ha")) fails e
+      and e.code == "waiting"
+  })
+}
