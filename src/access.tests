@@ -21,6 +21,7 @@ test "each route keeps users apart" with scenarios {
     :shared("/_calls/loads/check_in"),
     :shared("/_calls/reports/add"),
     :shared("/_calls/nudges/send"),
+    :shared("/_calls/usage/recent"),
   ])
 }
 

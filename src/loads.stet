@@ -6,6 +6,7 @@ import ./access { Viewer }
 import ./account
 import ./notices
 import ./state { Aside, Cycle, Load, Machine, State }
+import ./usage
 
 // Where a load was when someone chose to move it. Their screen may be out of date, so the page
 // passes this in place of an id, and the move is refused if the load has gone on since.
@@ -30,6 +31,7 @@ export mutation check_in(
   cycle = Cycle(machine.kind, tx.now, minutes)
   db.loads.insert(id, Load { owner_id: user.id, terms, cycle, place: :machine(machine_id) })
   db.timers.put(id, cycle.ends)
+  if machine.kind is :washer { usage.count_wash(edit db, tx.now) }
   id
 }
 

@@ -55,6 +55,7 @@ pub type State {
   // by load id
   pub timers: store.Table<Text, Moment, store.InMemory, TimerIndexes> = store.Table(),
   pub nudges: store.Table<Text, Moment> = store.Table(),  // The latest for each load, by its id.
+  pub washes: store.Table<Moment, Int> = store.Table(),  // How many began in each quarter hour.
   pub notices: store.Table<(Text, Text), Private<Notice>> = store.Table(),  // by user id and id
 }
 
@@ -119,6 +120,7 @@ pub State is saved_state.Stored {
       reports: _,
       timers: _,
       nudges: _,
+      washes: _,
       notices: _,
     } = after
 

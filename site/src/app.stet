@@ -8,6 +8,7 @@ import ./account_screen
 import ./board_screen
 import ./machines_screen
 import ./people_screen
+import ./quiet_screen
 import ./reset_screens
 import ./sign_in { SignInForm }
 import ./updates_screen

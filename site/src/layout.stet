@@ -40,6 +40,9 @@ pub view Shell(children: view()) in Layout {
       <nav>
         <NavLink section="" href="/"><Icon name={icons.layout_grid}/>"Board"</NavLink>
         <NavLink section="updates" href="/updates"><Icon name={icons.bell}/>"Updates"</NavLink>
+        <NavLink section="quiet-times" href="/quiet-times">
+          <Icon name={icons.calendar_clock}/>"Quiet times"
+        </NavLink>
         if @me.is_superintendent { <SuperintendentLinks/> }
       </nav>
       <div class="row">
