@@ -2,9 +2,9 @@ import calls { Edit, Seen }
 import server/access_test { Customer }
 import server/scenarios { TestClient, anonymous, wait }
 import server/two_worlds
-import ./account { joined, signed_in }
+import ./account { Profile, joined, signed_in }
 import ./loads { as_seen, start_load, terms }
-import ./machines { Details }
+import ./machines { Details, furnished }
 import ./main { play }
 import ./nudges
 import ./people { id_of, invited, resident }
@@ -22,6 +22,10 @@ test "each route keeps users apart" with scenarios {
     :shared("/_calls/reports/add"),
     :shared("/_calls/nudges/send"),
     :shared("/_calls/usage/recent"),
+    // For these the test picks a neighbor's load off the shared board, and is rightly refused.
+    // loads.tests has every kind of person try them.
+    :untested("POST /_calls/loads/collect"),
+    :untested("POST /_calls/loads/retime"),
   ])
 }
 
@@ -37,7 +41,39 @@ test "a neighbor can't tell what someone's apartment or email address is" with s
       () => admin.post_call(Server.people.invite("Ann", "4B", "ann@example.com")),
       () => admin.post_call(Server.people.invite("Ann", "7C", "amy@example.com")),
     )
+
+    try_the_rest(bo, "none")
   })
+}
+
+test "a neighbor can't tell the apartment of someone whose load is on the board" with scenarios {
+  set_time_limit(5m)
+  two_worlds.run(play, worlds => {
+    (room, ann, bo) = (furnished(washers: 1, dryers: 1), resident("ann"), resident("bo"))
+    was = ann.send(Server.account.profile())
+    _ = worlds.secretly_either(
+      owner: ann,
+      outsiders: [bo],
+      () => ann.post_call(Server.account.change_profile(Edit.of(was, Profile {
+        ..was,
+        apartment: "2A",
+      }))),
+      () => ann.post_call(Server.account.change_profile(Edit.of(was, Profile {
+        ..was,
+        apartment: "7C",
+      }))),
+    )
+
+    load_id = start_load(ann, room.washers[0], 1, may_move: true)
+    wait(1m)
+    try_the_rest(bo, load_id)
+  })
+}
+
+// Makes the calls that two_worlds can't find arguments for.
+fn try_the_rest(outsider: TestClient, id: Str) {
+  _ = outsider.post_call(Server.nudges.send(id))
+  _ = outsider.post_call(Server.reports.dismiss(id, Seen.of(List<Text>())))
 }
 
 // What a newcomer may use comes after `except`, so that a route that's added later is refused too.

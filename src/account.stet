@@ -1,5 +1,5 @@
 // Joining, signing in, and a user's own account.
-import calls
+import calls { Edit }
 import server/backend { Password, Session, User }
 import server/private_rows { Private }
 import ../share/joining { anyone_may_join }
@@ -29,6 +29,24 @@ export query me(user: User, db: State) -> Me {
 
 export mutation set_wants_mail(user: User, edit db: State, wants_mail: Bool) {
   db.wants_mail.put(user.id, wants_mail)
+}
+
+pub data Profile { name: UserName, apartment: Apartment }
+
+export query profile(user: User, db: State) -> Profile { profile_of(db, user) }
+
+export mutation change_profile(user: User, edit db: State, change: Edit<Profile>) -> Profile {
+  changed = change.over(profile_of(db, user))
+  save_details(edit db, user.id, changed.name, changed.apartment)
+  changed
+}
+
+fn profile_of(db: State, user: User) -> Profile {
+  Profile {
+    name: db.names.get(user.id) else panic("every account is given a name"),
+    apartment: access.apartment(db, user, user.id)
+      else panic("every account is given an apartment"),
+  }
 }
 
 // The page calls this twice: the first call mails a code, and the second brings it. Without that, a

@@ -81,3 +81,15 @@ test "nobody joins without the code that was mailed to their address" with scena
     expect anonymous().send(Server.account.sign_in("bo@example.com", "a-password")) fails _
   })
 }
+
+test "anyone can correct their own name and apartment" with scenarios, test_tabs {
+  play(() => {
+    (admin, ann) = (signed_in("admin"), joined("ann"))
+    tab = each(admin, ann).open_tab("/account")
+    tab.type("Name, which neighbors see", "Sam")
+    tab.type("Apartment, which only the superintendent sees", "9Z")
+    tab.click("Save")
+    expect admin.send(Server.people.list()).count(it => it.name == "Sam" and it.apartment == "9Z")
+      == 1
+  })
+}

@@ -21,7 +21,9 @@ pub fn add_first_superintendent() {
     "ADMIN_PASSWORD",
     database,
     Role.superintendent.rank(),
-    (draft, admin) => { draft.state.names.insert(admin.id, "Superintendent") },
+    (draft, admin) => {
+      account.save_details(edit draft.state, admin.id, "Superintendent", "Office")
+    },
   )
 }
 

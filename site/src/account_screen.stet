@@ -1,21 +1,53 @@
 // A user's own account.
-import ../../src/account
+import editing { Draft }
+import widgets/toasts
+import ../../src/account { Profile }
 import ./layout { Field, Shell }
 
 view AccountScreen() at "/account" in Shell {
-  var is_changed = false
+  live profile = await Server.account.profile()
 
   <title>"Your account"</title>
   <h1>"Your account"</h1>
+  <div class="columns">
+    <ProfileForm profile={@profile}/>
+    <PasswordForm/>
+  </div>
+}
+
+view ProfileForm(profile: Profile) {
+  var draft = Draft.of(profile)
+
+  <form
+    class="card"
+    edits={edit @draft}
+    key={1}
+    on.submit={
+      await Server.account.change_profile(form)
+      toasts.show("Your details have been saved.", kind: :success)
+    }
+  >
+    <h2>"Your details"</h2>
+    <Field label="Name, which neighbors see" value={edit @draft.name} required/>
+    <Field
+      label="Apartment, which only the superintendent sees"
+      value={edit @draft.apartment}
+      required
+    />
+    <footer><button class="primary">"Save"</button></footer>
+  </form>
+}
+
+view PasswordForm() {
   <form
     class="card"
     on.submit={
-      @is_changed = false
       await Server.account.change_password(form)
       form.reset()
-      @is_changed = true
+      toasts.show("Your password has been changed.", kind: :success)
     }
   >
+    <h2>"Your password"</h2>
     <Field
       label="Current password"
       name="old_password"
@@ -30,9 +62,6 @@ view AccountScreen() at "/account" in Shell {
       required
       autocomplete="new-password"
     />
-    <button class="primary">"Change password"</button>
-    <p role="status">
-      if @is_changed { "Your password has been changed." }
-    </p>
+    <footer><button>"Change password"</button></footer>
   </form>
 }
