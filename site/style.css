@@ -10,7 +10,8 @@
   --bad: light-dark(#b3261e, #ff8f86);
 }
 
-.machines { margin-top: 0.75rem }
+.shell nav .badge { background: var(--waiting); color: var(--background) }
+.machines { padding-top: 1rem }
 .tiles { display: grid; gap: 0.625rem; margin: 0; padding: 0; list-style: none }
 .account-link { display: flex; align-items: center; gap: 0.5rem; color: inherit; text-decoration: none }
 .emblem { width: 3rem; height: 3rem; color: var(--primary-text) }

@@ -298,3 +298,21 @@ test "someone who checks in to a dryer is reminded of the washes that are waitin
       and tiles(tab)[4].starts_with("Dryer 2 45 min left Your load")
   })
 }
+
+test "each resident is told when their own wash will get a dryer" {
+  play(() => {
+    (room, ann, bo) = (furnished(dryers: 1), resident("Ann"), resident("Bo"))
+    _ = start_load(ann, room.washers[0], 5)
+    _ = start_load(bo, room.washers[1], 30)
+    drying = start_load(bo, room.dryers[0], 12, may_move: true)
+    tab = ann.open_tab("/")
+    expect tab.texts(css(".yours"))
+      == ["Your load · Washer 1: Dryer 1 should be free at 9:12 AM, 7 min after this wash ends."]
+    come_back_after(tab, 6m)
+    expect tab.has_text(css(".yours"), "Dryer 1 should be free at 9:12 AM.")
+    come_back_after(tab, 6m)
+    expect tab.has_text(css(".yours"), "Dryer 1 has to be emptied first.")
+    bo.send(Server.loads.collect(as_seen(bo, drying)))
+    expect becomes_true(2s, () => tab.has_text(css(".yours"), "Dryer 1 is free now."))
+  })
+}

@@ -1,39 +1,50 @@
 // The answer to the question in the app's name.
 import icons { Icon }
+import ../../share/forecast { Turn }
 import ../../share/laundry { Minutes }
 import ../../share/room { NextWash, Outlook, Room }
+import ../../src/board { Board }
+import ./load_parts { title_of }
 import ./prompts
 import ./times { clock, time_left }
 
-pub view Answer(room: Room) {
+pub view Answer(shown: Board) {
   <div class="card answer">
-    if room.next_wash is some(wash) and room.outlook(wash.starts, wash.minutes) is some(outlook) {
-      <Verdict
-        tone={tone_of(outlook)}
-        verdict={verdict_on(outlook)}
-        reason={advice(room, wash, outlook)}
-      >
-        if wash.washer.handover is :empty {
-          <button class="primary" on.click={prompts.open(:check_in(wash.washer_id))}>
-            "Start a wash"
-          </button>
-        }
-      </Verdict>
-      <Journey wash={wash} outlook={outlook} now={room.now}/>
-    } else if room.next_wash is none {
-      <Verdict
-        tone="danger"
-        verdict="No washer is working"
-        reason="A wash can't be started for now."
-      />
-    } else {
-      <Verdict
-        tone="danger"
-        verdict="No dryer is working"
-        reason="You'd have to hang your wash to dry."
-      />
+    <NextWashAnswer room={shown.room}/>
+    for turn in shown.room.turns() key turn.load.id {
+      load = shown.loads.first_where(it => it.is_mine and it.id == turn.load.id) else continue
+      <p class="yours"><strong>"{title_of(load)}: "</strong> {turn_in_words(shown.room, turn)}</p>
     }
   </div>
+}
+
+view NextWashAnswer(room: Room) {
+  if room.next_wash is some(wash) and room.outlook(wash.starts, wash.minutes) is some(outlook) {
+    <Verdict
+      tone={tone_of(outlook)}
+      verdict={verdict_on(outlook)}
+      reason={advice(room, wash, outlook)}
+    >
+      if wash.washer.handover is :empty {
+        <button class="primary" on.click={prompts.open(:check_in(wash.washer_id))}>
+          "Start a wash"
+        </button>
+      }
+    </Verdict>
+    <Journey wash={wash} outlook={outlook} now={room.now}/>
+  } else if room.next_wash is none {
+    <Verdict
+      tone="danger"
+      verdict="No washer is working"
+      reason="A wash can't be started for now."
+    />
+  } else {
+    <Verdict
+      tone="danger"
+      verdict="No dryer is working"
+      reason="You'd have to hang your wash to dry."
+    />
+  }
 }
 
 view Verdict(tone: Literal, verdict: Str, reason: Str, children: view()) {
@@ -71,18 +82,31 @@ view Journey(wash: NextWash, outlook: Outlook, now: Moment) {
 // The same answer in one line, for the wash that someone is checking in.
 pub view ShortAnswer(room: Room, minutes: Minutes) {
   if room.outlook(room.now, minutes) is some(outlook) {
-    <p class="alert {tone_of(outlook)}" role="status">
-      "{outlook.dryer} should be free at {clock(outlook.turn.starts)}, "
-      if outlook.wait > 0s { "{time_left(outlook.wait)} after" } else { "when" }
-      " this wash ends"
-      if hangs_on_an_owner(outlook) { ", if it's emptied on time." } else { "." }
-    </p>
+    <p class="alert {tone_of(outlook)}" role="status">{turn_in_words(room, outlook.turn)}</p>
   } else {
     <p class="alert danger" role="status">"No dryer is working."</p>
   }
 }
 
-fn hangs_on_an_owner(outlook: Outlook) -> Bool { outlook.turn.handover is :owner_must_empty }
+fn turn_in_words(room: Room, turn: Turn) -> Text {
+  (dryer, wait) = (room.dryers[turn.dryer].name, room.wait_before(turn))
+  if turn.starts <= room.now {
+    return if turn.handover is :empty { "{dryer} is free now." } else { "{dryer} has to be emptied first." }
+  }
+
+  timing: Text = if turn.load.washed_at <= room.now {
+    ""
+  } else if wait > 0s {
+    ", {time_left(wait)} after this wash ends"
+  } else {
+    ", when this wash ends"
+  }
+
+  proviso = if hangs_on_an_owner(turn) { ", if it's emptied on time" } else { "" }
+  "{dryer} should be free at {clock(turn.starts)}{timing}{proviso}."
+}
+
+fn hangs_on_an_owner(turn: Turn) -> Bool { turn.handover is :owner_must_empty }
 
 fn tone_of(outlook: Outlook) -> Literal {
   if outlook.wait > 0s { "warning" } else { "success" }
@@ -90,7 +114,7 @@ fn tone_of(outlook: Outlook) -> Literal {
 
 fn verdict_on(outlook: Outlook) -> Text {
   if outlook.wait > 0s { return "Not until {clock(outlook.turn.starts)}" }
-  if hangs_on_an_owner(outlook) { "Probably" } else { "Yes" }
+  if hangs_on_an_owner(outlook.turn) { "Probably" } else { "Yes" }
 }
 
 fn advice(room: Room, wash: NextWash, outlook: Outlook) -> Text {

@@ -23,7 +23,7 @@ view BoardScreen() at "/" in Shell {
       }
     </div>
   } else {
-    <Answer room={@shown.room}/>
+    <Answer shown={@shown}/>
     <Uncollected shown={@shown}/>
     <div class="columns machines">
       for kind in Kind.all { <MachineGroup kind={kind} shown={@shown}/> }
