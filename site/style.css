@@ -24,6 +24,10 @@
 
 .attention button:not(.ghost, [role=menuitem]) { border: 1px solid var(--border); background: var(--card) }
 
+/* The look cuts these short, but here they hold addresses and notes that have to be read whole. */
+.list small { white-space: normal; overflow-wrap: anywhere }
+
+.refusal { width: 100%; max-width: 28rem; margin-inline: auto; padding: 8vh 1rem 2rem }
 .sign-in { width: 100%; max-width: 24rem; margin-inline: auto }
 .signed-out { visibility: hidden }
 .sign-in-again { width: 26rem; border: 0; background: none; box-shadow: none }

@@ -48,7 +48,7 @@ export mutation set_aside(
   load.place = :aside(Aside { spot, mover_id: user.id, since: tx.now })
   load.cycle.ends = min(load.cycle.ends, tx.now)
   db.loads.put(seen.value.load_id, load)
-  tell_owner(edit db, edit tx, load, "took your load out of {machine}. Where it is: {spot}")
+  tell_owner(edit db, edit tx, load, "moved your load from {machine} to: {spot}")
 }
 
 export mutation dry(

@@ -53,7 +53,7 @@ test "an owner is told what others do to their load, and not what they do themse
       "Superintendent gave your load 1 minute to run.",
       "Your load in Dryer 2 has finished.",
       "Bo moved your load to Dryer 2, for 2 minutes.",
-      "Bo took your load out of Washer 1. Where it is: On the table",
+      "Bo moved your load from Washer 1 to: On the table",
       "Your load in Washer 1 has finished.",
     ]
   })

@@ -91,7 +91,11 @@ pub view ShortAnswer(room: Room, minutes: Minutes) {
 fn turn_in_words(room: Room, turn: Turn) -> Text {
   (dryer, wait) = (room.dryers[turn.dryer].name, room.wait_before(turn))
   if turn.starts <= room.now {
-    return if turn.handover is :empty { "{dryer} is free now." } else { "{dryer} has to be emptied first." }
+    return if turn.handover is :empty {
+      "{dryer} is free now."
+    } else {
+      "{dryer} has to be emptied first."
+    }
   }
 
   timing: Text = if turn.load.washed_at <= room.now {

@@ -19,7 +19,7 @@ const config = site.Config {}
 // This takes a screen's place if there's no such address, or if a query that the screen awaits is
 // refused.
 view ErrorPage(error: CallError) at else in Layout {
-  <main class="flow narrow">
+  <div class="stack refusal">
     // If a session has just ended, the layout is already offering a sign-in.
     if error.kind is :signed_out and not Server.session_ended {
       <SignInForm/>
@@ -29,17 +29,14 @@ view ErrorPage(error: CallError) at else in Layout {
       <h1>{error.message}</h1>
       <a href="/">"Go to the board"</a>
     }
-  </main>
+  </div>
 }
 
 view WaitingRoom(reason: Str) {
-  task live { await Server.follow_changes() }
-
   <div class="card stack sign-in">
     <Icon name={icons.door_closed} class="emblem"/>
     <h1>"You're on the list"</h1>
     <p>{reason}</p>
     <p class="muted">"The board will appear here as soon as they do."</p>
-    <button on.click={Server.sign_out("/")}>"Sign out"</button>
   </div>
 }
