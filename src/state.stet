@@ -6,6 +6,7 @@ import server/saved_state
 import server/store
 import ../share/laundry { Kind, MachineName, Minutes, Note, Problem, Spot, Terms }
 import ./roles { Role }
+import ./rules
 
 // A form shows the message that follows each `where`.
 pub type UserName = Text
@@ -45,18 +46,23 @@ pub TimerIndexes is store.Indexes<Text, Moment> {
 pub data Notice { at: Moment, text: Text }
 
 pub type State {
-  // By user id. Show these to others, and not email addresses.
+  // These are by user id. Someone who isn't in `wants_mail` does want it.
   pub names: store.Table<Text, UserName> = store.Table(),
-  pub apartments: store.Table<Text, Private<Text>> = store.Table(),  // by user id
-  pub wants_mail: store.Table<Text, Bool> = store.Table(),  // by user id, and true if missing
-  pub machines: store.Table<Text, Machine> = store.Table(),  // by id
-  pub reports: store.Table<(Text, Text), Problem> = store.Table(),  // by machine id and user id
-  pub loads: store.Table<Text, Load, store.InMemory, LoadIndexes> = store.Table(),  // by id
-  // by load id
+  pub apartments: store.Table<Text, Private<Text>> = store.Table(),
+  pub wants_mail: store.Table<Text, Bool> = store.Table(),
+  pub notices: store.Table<(Text, Text), Private<Notice>> = store.Table(),  // and then by id
+
+  // These are by machine id.
+  pub machines: store.Table<Text, Machine> = store.Table(),
+  pub reports: store.Table<(Text, Text), Problem> = store.Table(),  // and then by user id
+
+  // These are by load id.
+  pub loads: store.Table<Text, Load, store.InMemory, LoadIndexes> = store.Table(),
   pub timers: store.Table<Text, Moment, store.InMemory, TimerIndexes> = store.Table(),
-  pub nudges: store.Table<Text, Moment> = store.Table(),  // The latest for each load, by its id.
-  pub washes: store.Table<Moment, Int> = store.Table(),  // How many began in each quarter hour.
-  pub notices: store.Table<(Text, Text), Private<Notice>> = store.Table(),  // by user id and id
+  pub nudges: store.Table<Text, Moment> = store.Table(),
+
+  // How many washes began in each quarter of an hour.
+  pub washes: store.Table<Moment, Int> = store.Table(),
 }
 
 pub State is store.Tables
@@ -108,112 +114,53 @@ pub State is saved_state.Stored {
   staff_role = Role.superintendent.rank()  // The lowest rank for an export that takes `Staff`.
 
   // This runs after every change, whichever mutation, job or sign-up made it. If a rule is broken,
-  // nothing is saved. To add a rule, copy one of these, and test it in state.tests.
+  // nothing is saved. `proved require` shows that no change can break it.
   fn rules(before: State, after: State, edit tx: saved_state.Tx) {
-    // A new table won't compile until it's listed here. Give it a rule, or write `name: _`.
-    State {
-      names,
-      apartments,
-      wants_mail,
-      machines,
-      loads,
-      reports: _,
-      timers: _,
-      nudges: _,
-      washes: _,
-      notices: _,
-    } = after
-
-    is_superintendent = tx.role >= Role.superintendent.rank()
-
-    only_own_details = names.all_changes(before.names, (id, _, _) => id == tx.user_id)
-      and apartments.all_changes(before.apartments, (id, _, _) => id == tx.user_id)
-      and wants_mail.all_changes(before.wants_mail, (id, _, _) => id == tx.user_id)
     tx.guard_rule(
       "only the superintendent can set someone else's details",
-      only_own_details or is_superintendent,
+      rules.details_are_own(before, after, tx),
     )
 
-    machines_stay = machines.all_changes(before.machines, (_, _, _) => false)
     kept_machines = tx.keeps_rule(
       "only the superintendent can change the machines",
-      machines_stay or is_superintendent,
+      rules.machines_are_managed(before, after, tx),
     )
     proved require kept_machines
 
-    owners_stay = loads.all_changes(before.loads, (_, old_load, new_load) => {
-      load = new_load else return true
-      if old_load is some(previous) { return load.owner_id == previous.owner_id }
-      load.owner_id == tx.user_id and tx.role >= Role.resident.rank()
-    })
-
-    kept_owners = tx.keeps_rule("a load belongs to the resident who checked it in", owners_stay)
+    kept_owners = tx.keeps_rule(
+      "a load belongs to the resident who checked it in",
+      rules.owners_stay(before, after, tx),
+    )
     proved require kept_owners
-
-    moves_are_allowed = loads.all_changes(before.loads, (_, old_load, new_load) => {
-      previous = old_load else return true
-      previous.owner_id == tx.user_id
-        or is_superintendent
-        or is_neighborly(previous, new_load, tx.now)
-    })
 
     kept_moves = tx.keeps_rule(
       "only its owner or the superintendent can move a load, unless the owner gave permission",
-      moves_are_allowed,
+      rules.moves_are_allowed(before, after, tx),
     )
     proved require kept_moves
 
-    terms_stay = loads.all_changes(before.loads, (_, old_load, new_load) => {
-      (some(previous), some(load)) = (old_load, new_load) else return true
-      previous.owner_id == tx.user_id or load.terms == previous.terms
-    })
-
-    kept_terms = tx.keeps_rule("only its owner can give or take back permission", terms_stay)
+    kept_terms = tx.keeps_rule(
+      "only its owner can give or take back permission",
+      rules.terms_stay(before, after, tx),
+    )
     proved require kept_terms
 
-    machines_work = loads.all_new_values(
-      before.loads,
-      load => load.place,
-      place => {
-        :machine(id) = place else return true
-        machines.get(id) is some(machine) and machine.fault is none
-      },
+    kept_working = tx.keeps_rule(
+      "a load only goes into a machine that works",
+      rules.filled_machines_work(before, after),
     )
-
-    kept_working = tx.keeps_rule("a load only goes into a machine that works", machines_work)
     proved require kept_working
   }
 
   // These are also tested on all the rows that a new release starts with.
   fn invariants(before: State, after: State, edit checks: saved_state.Checks) {
-    State { machines, loads, .. } = after
-
-    is_alone = loads.all_new_values(
-      before.loads,
-      load => load.place,
-      place => {
-        :machine(id) = place else return true
-        after.load_count(id) <= 1
-      },
-    )
-
-    kept_alone = checks.keeps_rule("a machine holds one load", is_alone)
+    kept_alone = checks.keeps_rule("a machine holds one load", rules.loads_are_alone(before, after))
     proved require kept_alone
 
-    none_stranded = machines.all_changes(before.machines, (id, _, _) => {
-      machines.has(id) or after.load_count(id) == 0
-    })
-
-    kept_in_place = checks.keeps_rule("a machine with a load in it isn't removed", none_stranded)
+    kept_in_place = checks.keeps_rule(
+      "a machine with a load in it isn't removed",
+      rules.no_load_is_stranded(before, after),
+    )
     proved require kept_in_place
   }
-}
-
-// Whether a neighbor may make this change to a load. `new_load` is none if it's taken off the
-// board.
-fn is_neighborly(previous: Load, new_load: Load?, now: Moment) -> Bool {
-  load = new_load else return false
-  previous.terms.may_move
-    and previous.cycle.ends <= now
-    and (load.place is :aside(_) or previous.terms.dry_minutes is not none)
 }

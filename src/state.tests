@@ -90,6 +90,7 @@ test "only its owner or the superintendent can move a load, unless the owner gav
   expect is_allowed(each("ann", "sam"), db => move_to(edit db, "closed", place))
   expect not is_allowed("bo", db => move_to(edit db, "closed", place))
   expect is_allowed("bo", db => move_to(edit db, "open", place))
+  expect not is_allowed("mal", db => move_to(edit db, "open", place))
 }
 
 test "permission doesn't cover stopping a load, removing it, or drying one that's to be hung" {
