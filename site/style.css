@@ -29,6 +29,7 @@
 
 .refusal { width: 100%; max-width: 28rem; margin-inline: auto; padding: 8vh 1rem 2rem }
 .sign-in { width: 100%; max-width: 24rem; margin-inline: auto }
+.sign-in button { width: 100% }
 .signed-out { visibility: hidden }
 .sign-in-again { width: 26rem; border: 0; background: none; box-shadow: none }
 .sign-in-again[open] { display: grid; gap: 1rem }

@@ -312,6 +312,7 @@ test "each resident is told when their own wash will get a dryer" {
     expect tab.has_text(css(".yours"), "Dryer 1 should be free at 9:12 AM.")
     come_back_after(tab, 6m)
     expect tab.has_text(css(".yours"), "Dryer 1 has to be emptied first.")
+    expect tab.is_visible("Dryer 1, once emptied") and tab.texts(css(".unemptied")) == ["Full"]
     bo.send(Server.loads.collect(as_seen(bo, drying)))
     expect becomes_true(2s, () => tab.has_text(css(".yours"), "Dryer 1 is free now."))
   })

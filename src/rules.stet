@@ -28,7 +28,9 @@ pub fn owners_stay(before: State, after: State, tx: Tx) -> Bool {
 pub fn moves_are_allowed(before: State, after: State, tx: Tx) -> Bool {
   after.loads.all_changes(before.loads, (_, old_load, new_load) => {
     previous = old_load else return true
-    previous.owner_id == tx.user_id or is_by_superintendent(tx) or is_neighborly(previous, new_load, tx)
+    previous.owner_id == tx.user_id
+      or is_by_superintendent(tx)
+      or is_neighborly(previous, new_load, tx)
   })
 }
 
@@ -49,17 +51,25 @@ pub fn terms_stay(before: State, after: State, tx: Tx) -> Bool {
 }
 
 pub fn filled_machines_work(before: State, after: State) -> Bool {
-  after.loads.all_new_values(before.loads, load => load.place, place => {
-    :machine(id) = place else return true
-    after.machines.get(id) is some(machine) and machine.fault is none
-  })
+  after.loads.all_new_values(
+    before.loads,
+    load => load.place,
+    place => {
+      :machine(id) = place else return true
+      after.machines.get(id) is some(machine) and machine.fault is none
+    },
+  )
 }
 
 pub fn loads_are_alone(before: State, after: State) -> Bool {
-  after.loads.all_new_values(before.loads, load => load.place, place => {
-    :machine(id) = place else return true
-    after.loads.count_by(it => it.machine, id) <= 1
-  })
+  after.loads.all_new_values(
+    before.loads,
+    load => load.place,
+    place => {
+      :machine(id) = place else return true
+      after.loads.count_by(it => it.machine, id) <= 1
+    },
+  )
 }
 
 pub fn no_load_is_stranded(before: State, after: State) -> Bool {

@@ -67,12 +67,8 @@ view WetLoadReminders(dryer_id: Str, shown: Board) {
 
 // Permission starts out withheld, since it's the owner's to give.
 fn usual_terms(kind: Kind, shown: Board) -> Terms {
-  dryer = shown.machines.first_where(machine => machine.kind is :dryer)
-  Terms {
-    may_move: false,
-    dry_minutes: if kind is :washer { dryer?.usual_minutes } else { none },
-    note: "",
-  }
+  drying = shown.machines.first_where(machine => machine.kind is :dryer)?.usual_minutes
+  Terms { may_move: false, dry_minutes: if kind is :washer { drying } else { none }, note: "" }
 }
 
 pub view TermsFields(kind: Kind, edit terms: Draft<Terms>) {

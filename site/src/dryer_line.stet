@@ -101,7 +101,7 @@ view Track(dryer: Slot, turns: [Turn], span: Span, shown: Board) {
     } else if dryer.free_at > span.from {
       <Bar class="bar drying" span={span} from={span.from} to={dryer.free_at} label="In use"/>
     } else if dryer.handover is not :empty {
-      <span class="unemptied">"To be emptied"</span>
+      <span class="unemptied">"Full"</span>
     }
     for turn in turns key turn.load.id {
       load = load_for(turn, shown) else continue

@@ -40,17 +40,31 @@ view MachineTable(rows: List<ListedMachine>) {
     data_table.actions_column("Actions"),
   ]
   live table = data_table.table(rows, machine => machine.id, @columns, is_paged: false)
+  var editing_id: Text? = none
+  var marking_id: Text? = none
 
   <data_table.Table table={@table} label="Machines">
     view cell(machine, field) {
       match field {
         "kind" => "{machine.kind.label}"
         "condition" => <Condition machine={machine}/>
-        "actions" => <MachineMenu machine={machine}/>
+        "actions" => <MachineMenu
+          machine={machine}
+          on.change_details={@editing_id = machine.id}
+          on.mark={@marking_id = machine.id}
+        />
         else => "{@table.cell_text(machine, field)}"
       }
     }
   </data_table.Table>
+  for machine in rows {
+    if machine.id == @editing_id {
+      <EditMachineDialog machine={machine} on.close={@editing_id = none}/>
+    }
+    if machine.id == @marking_id {
+      <OutOfOrderDialog machine={machine} on.close={@marking_id = none}/>
+    }
+  }
 }
 
 view Condition(machine: ListedMachine) {
@@ -65,11 +79,9 @@ view Condition(machine: ListedMachine) {
   </div>
 }
 
-view MachineMenu(machine: ListedMachine) {
+view MachineMenu(machine: ListedMachine, on.change_details, on.mark) {
   live decision = calls.deciding_on(machine.details)
   live dismissal = calls.deciding_on(machine.problems)
-  var is_editing = false
-  var is_marking = false
 
   action remove() {
     skip if running
@@ -83,7 +95,7 @@ view MachineMenu(machine: ListedMachine) {
   <Menu class="ghost icon small" aria-label="Change {machine.details.name}">
     view label() { <Icon name={icons.ellipsis}/> }
     if machine.fault is none {
-      <MenuItem on.click={@is_marking = true}>"Mark out of order"</MenuItem>
+      <MenuItem on.click={on.mark()}>"Mark out of order"</MenuItem>
     } else {
       <MenuItem on.click={Server.machines.mark_working(machine.id)}>"Mark as working"</MenuItem>
     }
@@ -92,13 +104,7 @@ view MachineMenu(machine: ListedMachine) {
         "Dismiss the reports"
       </MenuItem>
     }
-    <MenuItem on.click={@is_editing = true}>"Edit"</MenuItem>
+    <MenuItem on.click={on.change_details()}>"Edit"</MenuItem>
     <MenuItem on.click={remove()}>"Remove"</MenuItem>
   </Menu>
-  if @is_editing {
-    <EditMachineDialog machine={machine} on.close={@is_editing = false}/>
-  }
-  if @is_marking {
-    <OutOfOrderDialog machine={machine} on.close={@is_marking = false}/>
-  }
 }
