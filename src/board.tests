@@ -189,6 +189,19 @@ test "a load doesn't go in another dryer when the chosen one is taken meanwhile"
   })
 }
 
+test "a dryer that's full or broken isn't offered" {
+  play(() => {
+    (room, ann) = (furnished(), resident("Ann"))
+    _ = start_load(ann, room.washers[0], 1)
+    _ = start_load(ann, room.dryers[0], 30)
+    room.admin.send(Server.machines.mark_out_of_order(room.dryers[1], ""))
+    wait(1m)
+    tab = ann.open_tab("/")
+    tab.click("Move to a dryer: Your load · Washer 1")
+    expect tab.is_visible("No dryer is empty right now.") and not tab.is_visible("Start the timer")
+  })
+}
+
 test "the superintendent clears a load, and a neighbor who was moving it is told" {
   play(() => {
     (room, ann, bo) = (furnished(), resident("Ann"), resident("Bo"))

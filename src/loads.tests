@@ -193,3 +193,23 @@ test "a load is dried only in a dryer that works, and only if its owner wants th
       and e.message == "Its owner doesn't want that load in a dryer."
   })
 }
+
+test "a new time corrects a run or begins another, but not in a machine that's out of order" {
+  play(() => {
+    (room, ann) = (furnished(), resident("Ann"))
+    id = start_load(ann, room.dryers[0], 30)
+    started = load_seen_by(ann, id).started
+    scenarios.wait(1m)
+    ann.send(Server.loads.retime(as_seen(ann, id), 1))
+    expect load_seen_by(ann, id).started == started
+
+    scenarios.wait(2m)
+    ann.send(Server.loads.retime(as_seen(ann, id), 10))
+    again = load_seen_by(ann, id)
+    expect again.stage is :running and again.ends - again.started == 10m
+
+    room.admin.send(Server.machines.mark_out_of_order(room.dryers[0], ""))
+    expect ann.send(Server.loads.retime(as_seen(ann, id), 10)) fails e
+      and e.message == "That machine is out of order."
+  })
+}
