@@ -25,3 +25,20 @@ The forecast:
 - Dryers are forecast in the order that washes finish.
 - A broken machine is skipped.
 - No dryer is promised to two loads at once, or before its present load ends, and no load is dried before it's washed.
+
+## Other rules that a user would notice
+- A cycle is from 1 to 240 minutes. Its owner or the superintendent can change the time left, or give a finished load another run.
+- Permission to move a load is off until its owner turns it on, at each check-in.
+- A finished load holds its machine until it's marked collected, set aside or moved to a dryer.
+- A load that's set aside stays on the board, with where it is and who put it there, until it's marked collected.
+- Of the finished loads, those that hold a machine come first, and then those that have waited longest.
+- The answer at the top is for the working washer that's free first, run for its usual minutes.
+- The forecast reserves nothing. Anyone may check in to an empty dryer, and is warned if wet loads are waiting.
+- Washes that finish at the same moment go in the order that they were checked in.
+- A wash that won't need a dryer isn't in the line. Nor is a load whose machine was marked out of order before it finished, while it's in that machine.
+- To run a load again in another machine of the same kind, its owner marks it collected and checks it in afresh.
+- An owner can be nudged once for each run, and isn't told by whom.
+- An owner is told when their load finishes, when someone else moves, retimes or clears it, and when its machine is marked out of order. The latest 30 notices are kept. Each is emailed too, unless they've turned that off or it's over two hours late.
+- A reported problem shows on the machine, without a name, until the superintendent dismisses it or marks the machine out of order. It doesn't change the forecast.
+- No two machines share a name, and a washer can't be turned into a dryer.
+- Quiet times counts the washes of the last four weeks, without names. Times are in the reader's own zone.
