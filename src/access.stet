@@ -13,6 +13,9 @@ pub check Viewer { pub readonly id: Text, pub readonly is_superintendent: Bool }
 
 pub fn viewer(user: User) -> Viewer {
   claim succeeds == (user.role >= Role.resident.rank())
+  claim if succeeds {
+    result.id == user.id and result.is_superintendent == (user.role >= Role.superintendent.rank())
+  }
 
   if user.role < Role.resident.rank() {
     fail calls.forbidden("The superintendent hasn't let you in yet.").with_code("waiting")
