@@ -18,7 +18,9 @@ Loads:
 - No load goes into a machine that's out of order, and a machine with a load in it can't be removed.
 - A load belongs to whoever checked it in, for good.
 - Only a load's owner or the superintendent can mark it moved, unless the owner gave permission.
-- Even with permission, a neighbor can't stop a running load, take a load off the board, or put one in a dryer when its owner didn't ask for one.
+- With permission, a neighbor can only take a finished load out of its machine and set it aside, or put a finished wash in a dryer. They can't stop a running load, run one again, change its time or take it off the board.
+- Nobody but its owner, not even the superintendent, puts a load in a dryer when its owner didn't ask for one.
+- A load that's set aside names whoever really did that, and when.
 - Only its owner can give or take back that permission.
 
 The forecast:

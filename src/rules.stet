@@ -40,7 +40,42 @@ fn is_neighborly(previous: Load, new_load: Load?, tx: Tx) -> Bool {
   tx.role >= Role.resident.rank()
     and previous.terms.may_move
     and previous.cycle.ends <= tx.now
-    and (load.place is :aside(_) or previous.terms.dry_minutes is not none)
+    and match load.place {
+      :aside(_) => previous.place is :machine(_) and load.cycle == previous.cycle
+      :machine(_) => load.place != previous.place  // `washes_go_on_to_dryers` says which.
+    }
+}
+
+pub fn washes_go_on_to_dryers(before: State, after: State, tx: Tx) -> Bool {
+  after.loads.all_changes(before.loads, (_, old_load, new_load) => {
+    (some(previous), some(load)) = (old_load, new_load) else return true
+    :machine(id) = load.place else return true
+    if load.place == previous.place { return true }
+    previous.cycle.kind is :washer
+      and after.machines.get(id)?.kind == :dryer
+      and load.cycle.started == tx.now
+      and (previous.owner_id == tx.user_id or previous.terms.dry_minutes is not none)
+  })
+}
+
+pub fn movers_are_named(before: State, after: State, tx: Tx) -> Bool {
+  after.loads.all_new_values(
+    before.loads,
+    load => load.place,
+    place => {
+      :aside(aside) = place else return true
+      aside.mover_id == tx.user_id and aside.since == tx.now
+    },
+  )
+}
+
+pub fn runs_are_possible(before: State, after: State, tx: Tx) -> Bool {
+  after.loads.all_changes(before.loads, (_, old_load, new_load) => {
+    load = new_load else return true
+    :machine(id) = load.place else return true
+    if old_load?.cycle == load.cycle { return true }
+    tx.now + 1m <= load.cycle.ends <= tx.now + 240m and after.machines.get(id)?.fault is none
+  })
 }
 
 pub fn terms_stay(before: State, after: State, tx: Tx) -> Bool {

@@ -67,7 +67,15 @@ pub type State {
 
 pub State is store.Tables
 
+// This goes by the load's own row, and not by the index.
+pub spec fn State.is_in(self, load_id: Text, machine_id: Str) -> Bool {
+  @loads.row(load_id) is some(load) and load.place is :machine(id) and id == machine_id
+}
+
 pub fn State.load_count(self, machine_id: Str) -> Int {
+  claim result >= 0
+  claim (result == 0) == every id: Text { not @is_in(id, machine_id) }
+
   @loads.count_by(it => it.machine, machine_id)
 }
 
@@ -138,6 +146,24 @@ pub State is saved_state.Stored {
       rules.moves_are_allowed(before, after, tx),
     )
     proved require kept_moves
+
+    kept_drying = tx.keeps_rule(
+      "a load only goes on from a wash to a dryer, and only if its owner wants that",
+      rules.washes_go_on_to_dryers(before, after, tx),
+    )
+    proved require kept_drying
+
+    kept_movers = tx.keeps_rule(
+      "a load that's set aside says who did that, and when",
+      rules.movers_are_named(before, after, tx),
+    )
+    proved require kept_movers
+
+    kept_runs = tx.keeps_rule(
+      "a run is given from 1 to 240 minutes, in a machine that works",
+      rules.runs_are_possible(before, after, tx),
+    )
+    proved require kept_runs
 
     kept_terms = tx.keeps_rule(
       "only its owner can give or take back permission",

@@ -10,25 +10,32 @@ fn wash(owner_id: Str, machine_id: Str, may_move: Bool = false) -> Load {
   }
 }
 
-// Ann has a load in three washers. She lets others move "open", and "wool", which is to be hung.
+fn new_wash(owner_id: Str, machine_id: Str) -> Load {
+  Load { ..wash(owner_id, machine_id), cycle: Cycle(:washer, washed, 30) }
+}
+
+// The loads are all Ann's. She lets others move any but "closed", and "wool" is to be hung.
 fn sample_state() -> State {
   var sample = State {}
-  for id in ["w1", "w2", "w3", "w4"] {
-    sample.machines.insert(id, Machine { name: "Washer", kind: :washer, usual_minutes: 30 })
-  }
-
+  washer = Machine { name: "Washer", kind: :washer, usual_minutes: 30 }
   dryer = Machine { name: "Dryer", kind: :dryer, usual_minutes: 45 }
-  sample.machines.insert("d1", dryer)
-  sample.machines.insert("broken", Machine {
-    ..dryer,
-    fault: Fault { note: "", since: Moment.epoch() },
-  })
+  fault = Fault { note: "", since: Moment.epoch() }
+  for id in ["w1", "w2", "w3", "w4"] { sample.machines.insert(id, washer) }
+  for id in ["d1", "d2"] { sample.machines.insert(id, dryer) }
+  sample.machines.insert("broken", Machine { ..dryer, fault })
+  sample.machines.insert("jammed", Machine { ..washer, fault })
 
+  open = wash("ann", "w2", may_move: true)
   sample.loads.insert("closed", wash("ann", "w1"))
-  sample.loads.insert("open", wash("ann", "w2", may_move: true))
+  sample.loads.insert("open", open)
   var wool = wash("ann", "w4", may_move: true)
   wool.terms.dry_minutes = none
   sample.loads.insert("wool", wool)
+  sample.loads.insert("stuck", Load { ..open, place: :machine("jammed") })
+  drying = Cycle(:dryer, Moment.epoch(), 30)
+  sample.loads.insert("dried", Load { ..open, place: :machine("d2"), cycle: drying })
+  basket = Aside { spot: "Basket", mover_id: "ann", since: washed }
+  sample.loads.insert("basket", Load { ..open, place: :aside(basket) })
   sample
 }
 
@@ -62,42 +69,104 @@ test "only the superintendent can change the machines" {
 }
 
 test "a machine holds one load" {
-  expect is_allowed("bo", db => db.loads.put("new", wash("bo", "w3")))
-  expect not is_allowed("bo", db => db.loads.put("new", wash("bo", "w1")))
+  expect is_allowed("bo", db => db.loads.put("new", new_wash("bo", "w3")))
+  expect not is_allowed("bo", db => db.loads.put("new", new_wash("bo", "w1")))
   expect not is_allowed("ann", db => db.loads.put("closed", wash("ann", "w2")))
+  expect not is_allowed("ann", db => run_in(edit db, "closed", "d2"))
 }
 
 test "a load goes only into a machine that's there and works, which then stays" {
-  machine_id = each("broken", "nowhere")
-  expect not is_allowed("bo", db => db.loads.put("new", wash("bo", machine_id)))
+  machine_id = each("broken", "jammed", "nowhere")
+  expect not is_allowed("bo", db => db.loads.put("new", new_wash("bo", machine_id)))
   expect not is_allowed("sam", db => db.machines.remove("w1"))
 }
 
 test "a load belongs to the resident who checked it in" {
-  expect not is_allowed(each("bo", "sam"), db => db.loads.put("new", wash("ann", "w3")))
-  expect not is_allowed("mal", db => db.loads.put("new", wash("mal", "w3")))
+  expect not is_allowed(each("bo", "sam"), db => db.loads.put("new", new_wash("ann", "w3")))
+  expect not is_allowed("mal", db => db.loads.put("new", new_wash("mal", "w3")))
   expect not is_allowed("sam", db => db.loads.put("closed", wash("sam", "w1")))
 }
 
-fn move_to(edit db: State, id: Str, place: Place) {
-  _ = db.loads.update(id, load => { load.place = place })
+fn change(edit db: State, id: Str, make_edit: fn(edit Load)) { _ = db.loads.update(id, make_edit) }
+
+// When the sample's washes finish, which is when `is_allowed` makes its change.
+const washed = Moment.epoch() + 30m
+
+fn put_aside(edit db: State, id: Str, mover_id: Str, since: Moment = washed) {
+  change(edit db, id, load => {
+    load.place = :aside(Aside { spot: "Table", mover_id, since })
+  })
 }
 
-const on_table = Place.aside(Aside { spot: "On the table", mover_id: "bo", since: Moment.epoch() })
+fn run_in(edit db: State, id: Str, machine_id: Str, from: Moment = washed) {
+  kind = db.machines.get(machine_id)?.kind else panic("it isn't in the sample")
+  change(edit db, id, load => {
+    load.place = :machine(machine_id)
+    load.cycle = Cycle(kind, from, 240)
+  })
+}
+
+fn may_move(user_id: Str, id: Str, to_dryer: Bool, elapsed: Duration = 30m) -> Bool {
+  now = Moment.epoch() + elapsed
+  is_allowed(user_id, elapsed: elapsed, db => {
+    if to_dryer { run_in(edit db, id, "d1", now) } else { put_aside(edit db, id, user_id, now) }
+  })
+}
 
 test "only its owner or the superintendent can move a load, unless the owner gave permission" {
-  place = each(on_table, Place.machine("d1"))
-  expect is_allowed(each("ann", "sam"), db => move_to(edit db, "closed", place))
-  expect not is_allowed("bo", db => move_to(edit db, "closed", place))
-  expect is_allowed("bo", db => move_to(edit db, "open", place))
-  expect not is_allowed("mal", db => move_to(edit db, "open", place))
+  to_dryer = each(false, true)
+  expect may_move(each("ann", "sam"), "closed", to_dryer)
+  expect not may_move("bo", "closed", to_dryer)
+  expect may_move("bo", "open", to_dryer)
+  expect not may_move("mal", "open", to_dryer)
 }
 
 test "permission doesn't cover stopping a load, removing it, or drying one that's to be hung" {
-  expect not is_allowed("bo", elapsed: 29m, db => move_to(edit db, "open", on_table))
+  expect not may_move("bo", "open", to_dryer: each(false, true), elapsed: 29m)
   expect not is_allowed("bo", db => db.loads.remove("open"))
-  expect is_allowed("bo", db => move_to(edit db, "wool", on_table))
-  expect not is_allowed("bo", db => move_to(edit db, "wool", :machine("d1")))
+  expect may_move("bo", "wool", to_dryer: false)
+  expect not may_move(each("bo", "sam"), "wool", to_dryer: true)
+  expect may_move("ann", "wool", to_dryer: true)
+}
+
+test "permission doesn't cover running a load again, or changing its time" {
+  expect is_allowed(each("ann", "sam"), db => run_in(edit db, "open", "w2"))
+  expect not is_allowed("bo", db => run_in(edit db, "open", "w2"))
+  expect not is_allowed("bo", db => run_in(edit db, "dried", "d2"))
+  expect not is_allowed("bo", db => {
+    put_aside(edit db, "open", "bo")
+    change(edit db, "open", load => { load.cycle.ends += 1h })
+  })
+}
+
+test "a neighbor can dry a load that's been set aside, but can't say that it's somewhere else" {
+  expect may_move("bo", "basket", to_dryer: true)
+  expect not may_move("bo", "basket", to_dryer: false)
+}
+
+test "the only machine that a load goes on to is a dryer, for a new run after its wash" {
+  user_id = each("ann", "bo", "sam")
+  expect not is_allowed(user_id, db => run_in(edit db, "open", "w3"))
+  expect not is_allowed(user_id, db => run_in(edit db, "dried", "d1"))
+  expect not is_allowed(user_id, db => run_in(edit db, "open", "d1", from: washed - 1m))
+}
+
+test "a load that's set aside says who did that, and when" {
+  user_id = each("ann", "bo", "sam")
+  expect is_allowed(user_id, db => put_aside(edit db, "open", user_id))
+  expect not is_allowed(user_id, db => put_aside(edit db, "open", "cy"))
+  expect not is_allowed(user_id, db => put_aside(edit db, "open", user_id, since: washed - 3h))
+}
+
+test "a run is given from 1 to 240 minutes" {
+  (left, is_in_range) = each((59s, false), (1m, true), (240m, true), (240m + 1s, false))
+  expect is_in_range
+    == is_allowed("ann", db => change(edit db, "open", load => { load.cycle.ends = washed + left }))
+}
+
+test "a load isn't run again in a machine that's out of order, but can be taken out" {
+  expect not is_allowed(each("ann", "sam"), db => run_in(edit db, "stuck", "jammed"))
+  expect may_move("ann", "stuck", to_dryer: each(false, true))
 }
 
 test "only its owner can give or take back permission" {
