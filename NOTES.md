@@ -11,6 +11,8 @@ Who may see and do what:
 - A visitor, or someone who has joined and hasn't been let in, sees nothing of the laundry room and changes nothing in it.
 - A resident sees the whole board, with the name of each load's owner, and can check in loads.
 - Only the superintendent lists, edits or removes machines, marks them out of order, and lets people in.
+- A washer is never turned into a dryer, or a dryer into a washer.
+- A report is made in your own name, and only the superintendent can clear it.
 - Nobody but you and the superintendent sees your apartment or your email address.
 
 Loads:
@@ -42,5 +44,5 @@ The forecast:
 - An owner can be nudged once for each run, and isn't told by whom.
 - An owner is told when their load finishes, when someone else moves, retimes or clears it, and when its machine is marked out of order. The latest 30 notices are kept. Each is emailed too, unless they've turned that off or it's over two hours late.
 - A reported problem shows on the machine, without a name, until the superintendent dismisses it or marks the machine out of order. It doesn't change the forecast.
-- No two machines share a name, and a washer can't be turned into a dryer.
+- No two machines share a name.
 - Quiet times counts the washes of the last four weeks, without names. Times are in the reader's own zone.

@@ -31,6 +31,4 @@ export mutation dismiss(_: Staff, edit db: State, machine_id: Text, seen: Seen<L
   clear(edit db, machine_id)
 }
 
-pub fn clear(edit db: State, machine_id: Str) {
-  for key in db.reports.all().under(machine_id).keys() { db.reports.remove(key) }
-}
+pub fn clear(edit db: State, machine_id: Str) { _ = db.reports.remove_range(:under(machine_id)) }

@@ -6,6 +6,21 @@ import ./state { Load, State }
 
 fn is_by_superintendent(tx: Tx) -> Bool { tx.role >= Role.superintendent.rank() }
 
+fn is_by_resident(tx: Tx) -> Bool { tx.role >= Role.resident.rank() }
+
+// A job has no user and no role, and the one that rings a timer removes it and adds a notice.
+pub fn room_is_for_residents(before: State, after: State, tx: Tx) -> Bool {
+  if is_by_resident(tx) { return true }
+  is_job = tx.user_id == ""
+  after.machines.all_changes(before.machines, (_, _, _) => false)
+    and after.loads.all_changes(before.loads, (_, _, _) => false)
+    and after.reports.all_changes(before.reports, (_, _, _) => false)
+    and after.nudges.all_changes(before.nudges, (_, _, _) => false)
+    and after.washes.all_changes(before.washes, (_, _, _) => false)
+    and after.timers.all_changes(before.timers, (_, _, timer) => is_job and timer is none)
+    and after.notices.all_changes(before.notices, (_, _, _) => is_job)
+}
+
 pub fn details_are_own(before: State, after: State, tx: Tx) -> Bool {
   is_by_superintendent(tx)
     or (after.names.all_changes(before.names, (id, _, _) => id == tx.user_id)
@@ -17,11 +32,36 @@ pub fn machines_are_managed(before: State, after: State, tx: Tx) -> Bool {
   is_by_superintendent(tx) or after.machines.all_changes(before.machines, (_, _, _) => false)
 }
 
+pub fn kinds_stay(before: State, after: State) -> Bool {
+  after.machines.all_changes(before.machines, (_, old_machine, new_machine) => {
+    (some(previous), some(machine)) = (old_machine, new_machine) else return true
+    machine.kind == previous.kind
+  })
+}
+
+pub fn reports_are_own(before: State, after: State, tx: Tx) -> Bool {
+  after.reports.all_changes(before.reports, (key, _, problem) => {
+    if problem is none { is_by_superintendent(tx) } else { key.1 == tx.user_id }
+  })
+}
+
+// A nudge is only forgotten along with its load, or its owner could be nudged all over again.
+pub fn nudges_are_fair(before: State, after: State, tx: Tx) -> Bool {
+  after.nudges.all_changes(before.nudges, (load_id, old_nudge, new_nudge) => {
+    load = after.loads.get(load_id) else return new_nudge is none
+    if old_nudge is some(earlier) and earlier >= load.cycle.ends { return false }
+    new_nudge == tx.now
+      and load.owner_id != tx.user_id
+      and load.place is :machine(_)
+      and load.cycle.ends <= tx.now
+  })
+}
+
 pub fn owners_stay(before: State, after: State, tx: Tx) -> Bool {
   after.loads.all_changes(before.loads, (_, old_load, new_load) => {
     load = new_load else return true
     if old_load is some(previous) { return load.owner_id == previous.owner_id }
-    load.owner_id == tx.user_id and tx.role >= Role.resident.rank()
+    load.owner_id == tx.user_id and is_by_resident(tx)
   })
 }
 
@@ -37,7 +77,7 @@ pub fn moves_are_allowed(before: State, after: State, tx: Tx) -> Bool {
 // `new_load` is none if the change takes the load off the board.
 fn is_neighborly(previous: Load, new_load: Load?, tx: Tx) -> Bool {
   load = new_load else return false
-  tx.role >= Role.resident.rank()
+  is_by_resident(tx)
     and previous.terms.may_move
     and previous.cycle.ends <= tx.now
     and match load.place {

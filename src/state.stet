@@ -124,16 +124,38 @@ pub State is saved_state.Stored {
   // This runs after every change, whichever mutation, job or sign-up made it. If a rule is broken,
   // nothing is saved. `proved require` shows that no change can break it.
   fn rules(before: State, after: State, edit tx: saved_state.Tx) {
-    tx.guard_rule(
+    kept_room = tx.keeps_rule(
+      "someone who hasn't been let in changes nothing in the room",
+      rules.room_is_for_residents(before, after, tx),
+    )
+    proved require kept_room
+
+    kept_details = tx.keeps_rule(
       "only the superintendent can set someone else's details",
       rules.details_are_own(before, after, tx),
     )
+    proved require kept_details
 
     kept_machines = tx.keeps_rule(
       "only the superintendent can change the machines",
       rules.machines_are_managed(before, after, tx),
     )
     proved require kept_machines
+
+    kept_kinds = tx.keeps_rule("a machine never changes its kind", rules.kinds_stay(before, after))
+    proved require kept_kinds
+
+    kept_reports = tx.keeps_rule(
+      "a report is made in one's own name, and only the superintendent can clear it",
+      rules.reports_are_own(before, after, tx),
+    )
+    proved require kept_reports
+
+    kept_nudges = tx.keeps_rule(
+      "a neighbor can nudge once for each run, when a finished load is holding a machine",
+      rules.nudges_are_fair(before, after, tx),
+    )
+    proved require kept_nudges
 
     kept_owners = tx.keeps_rule(
       "a load belongs to the resident who checked it in",

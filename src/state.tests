@@ -14,7 +14,8 @@ fn new_wash(owner_id: Str, machine_id: Str) -> Load {
   Load { ..wash(owner_id, machine_id), cycle: Cycle(:washer, washed, 30) }
 }
 
-// The loads are all Ann's. She lets others move any but "closed", and "wool" is to be hung.
+// Ann lets others move any of her loads but "closed", and "wool" is to be hung. Mal checked in
+// "left" before losing the role of resident.
 fn sample_state() -> State {
   var sample = State {}
   washer = Machine { name: "Washer", kind: :washer, usual_minutes: 30 }
@@ -36,13 +37,18 @@ fn sample_state() -> State {
   sample.loads.insert("dried", Load { ..open, place: :machine("d2"), cycle: drying })
   basket = Aside { spot: "Basket", mover_id: "ann", since: washed }
   sample.loads.insert("basket", Load { ..open, place: :aside(basket) })
+  sample.loads.insert("left", Load { ..open, owner_id: "mal", place: :aside(basket) })
+  sample.reports.insert(("d2", "ann"), "Squeaks")
+  sample.nudges.insert("wool", washed)
+  sample.nudges.insert("dried", Moment.epoch())
+  sample.timers.insert("open", washed)
   sample
 }
 
 table role_of(user_id: Str) -> Role {
-  "sam" => :superintendent
-  "mal" => :waiting
-  else  => :resident
+  "sam"       => :superintendent
+  "mal" or "" => :waiting  // A job or a visitor has no id.
+  else        => :resident
 }
 
 // Returns whether the rules let `user_id` make this edit, when the washes have had `elapsed` to
@@ -66,6 +72,20 @@ test "only the superintendent can set someone else's details" {
 test "only the superintendent can change the machines" {
   expect is_allowed("sam", db => db.machines.remove("w3"))
   expect not is_allowed("ann", db => db.machines.remove("w3"))
+}
+
+test "a washer can't be turned into a dryer, or a dryer into a washer" {
+  expect is_allowed("sam", db => {
+    _ = db.machines.update("w3", it => { it.name = "Big" })
+  })
+
+  expect not is_allowed("sam", db => {
+    _ = db.machines.update("w3", it => { it.kind = :dryer })
+  })
+
+  expect not is_allowed("sam", db => {
+    _ = db.machines.update("d1", it => { it.kind = :washer })
+  })
 }
 
 test "a machine holds one load" {
@@ -174,4 +194,44 @@ test "only its owner can give or take back permission" {
   expect is_allowed("ann", db => db.loads.put("closed", opened))
   expect not is_allowed(each("bo", "sam"), db => db.loads.put("closed", opened))
   expect not is_allowed("bo", db => db.loads.put("open", wash("ann", "w2")))
+}
+
+fn notify_ann(edit db: State) {
+  db.notices.put(("ann", "1"), Private("ann", Notice { at: washed, text: "Done" }))
+}
+
+test "someone who hasn't been let in changes nothing in the room" {
+  user_id = each("mal", "", "bo")
+  is_let_in = user_id == "bo"
+  expect is_allowed(user_id, db => db.reports.put(("d1", user_id), "Smokes")) == is_let_in
+  expect is_allowed(user_id, db => db.nudges.put("open", washed)) == is_let_in
+  expect is_allowed(user_id, db => db.washes.put(washed, 1)) == is_let_in
+  expect is_allowed(user_id, db => db.timers.put("closed", washed)) == is_let_in
+}
+
+test "someone who is no longer a resident can't even collect their own load" {
+  expect not is_allowed("mal", db => db.loads.remove("left"))
+  expect is_allowed("sam", db => db.loads.remove("left"))
+}
+
+test "a job can ring a timer, and a newcomer can't" {
+  expect is_allowed("", notify_ann) and is_allowed("", db => db.timers.remove("open"))
+  expect not is_allowed("mal", notify_ann) and not is_allowed("mal", db => db.timers.remove("open"))
+}
+
+test "a report is made in one's own name, and only the superintendent can clear it" {
+  expect is_allowed("ann", db => db.reports.put(("d2", "ann"), "Smokes"))
+  expect not is_allowed(each("bo", "sam"), db => db.reports.put(("d2", "ann"), "Smokes"))
+  expect is_allowed("sam", db => db.reports.remove(("d2", "ann")))
+  expect not is_allowed(each("ann", "bo"), db => db.reports.remove(("d2", "ann")))
+}
+
+test "a neighbor can nudge once for each run, when a finished load is holding a machine" {
+  (fair, unfair) = (each("closed", "dried"), each("wool", "basket", "gone"))
+  expect is_allowed("bo", db => db.nudges.put(fair, washed))
+  expect not is_allowed("bo", elapsed: 31m, db => db.nudges.put(unfair, washed + 1m))
+  expect not is_allowed("ann", db => db.nudges.put(fair, washed))
+  expect not is_allowed("bo", elapsed: 29m, db => db.nudges.put(fair, washed - 1m))
+  expect not is_allowed("bo", db => db.nudges.put(fair, washed - 1m))
+  expect not is_allowed("bo", db => db.nudges.remove("wool"))
 }
