@@ -17,6 +17,7 @@ Who may see and do what:
 
 Loads:
 - A machine holds one load, even when two residents claim it together.
+- A load is washed in a washer and dried in a dryer.
 - No load goes into a machine that's out of order, and a machine with a load in it can't be removed.
 - A load belongs to whoever checked it in, for good.
 - Only a load's owner or the superintendent can mark it moved, unless the owner gave permission.

@@ -152,3 +152,25 @@ pub fn no_load_is_stranded(before: State, after: State) -> Bool {
     after.machines.has(id) or after.loads.count_by(it => it.machine, id) == 0
   })
 }
+
+pub fn runs_suit_machines(before: State, after: State) -> Bool {
+  after.loads.all_new_values(
+    before.loads,
+    load => (load.place, load.cycle.kind),
+    ((place, kind)) => {
+      :machine(id) = place else return true
+      after.machines.get(id)?.kind == kind
+    },
+  )
+}
+
+pub fn all_loads_are_placed(db: State) -> Bool {
+  claim if result { db.is_valid() }
+
+  rows = db.loads.all().to_list()
+  rows.all(((load_id, load)) => {
+    :machine(id) = load.place else return true
+    db.machines.get(id)?.kind == load.cycle.kind
+      and rows.all(((other_id, other)) => other_id == load_id or other.place != load.place)
+  })
+}

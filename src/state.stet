@@ -72,6 +72,27 @@ pub spec fn State.is_in(self, load_id: Text, machine_id: Str) -> Bool {
   @loads.row(load_id) is some(load) and load.place is :machine(id) and id == machine_id
 }
 
+// What `invariants` keeps true of all the rows.
+pub spec fn State.is_valid(self) -> Bool {
+  @has_no_shared_machine() and @has_machine_for_each_load()
+}
+
+pub spec fn State.has_no_shared_machine(self) -> Bool {
+  every a: Text, b: Text {
+    if @loads.row(a) is some(load) and load.place is :machine(id) and @is_in(b, id) { a == b }
+  }
+}
+
+spec fn State.has_machine_for_each_load(self) -> Bool {
+  every load_id: Text {
+    if @loads.row(load_id) is some(load) and load.place is :machine(id) {
+      @machines.row(id) is some(machine) and machine.kind == load.cycle.kind
+    }
+  }
+}
+
+pub proof fn new_state_is_valid() { claim State {}.is_valid() }
+
 pub fn State.load_count(self, machine_id: Str) -> Int {
   claim result >= 0
   claim (result == 0) == every id: Text { not @is_in(id, machine_id) }
@@ -142,9 +163,6 @@ pub State is saved_state.Stored {
     )
     proved require kept_machines
 
-    kept_kinds = tx.keeps_rule("a machine never changes its kind", rules.kinds_stay(before, after))
-    proved require kept_kinds
-
     kept_reports = tx.keeps_rule(
       "a report is made in one's own name, and only the superintendent can clear it",
       rules.reports_are_own(before, after, tx),
@@ -210,5 +228,22 @@ pub State is saved_state.Stored {
       rules.no_load_is_stranded(before, after),
     )
     proved require kept_in_place
+
+    kept_kinds =
+      checks.keeps_rule("a machine never changes its kind", rules.kinds_stay(before, after))
+    proved require kept_kinds
+
+    kept_suited = checks.keeps_rule(
+      "a load is washed in a washer, and dried in a dryer",
+      rules.runs_suit_machines(before, after),
+    )
+    proved require kept_suited
+
+    // A start comes from an empty State, with rows that no proof has seen.
+    are_placed = before.loads.size() > 0 or rules.all_loads_are_placed(after)
+    checks.guard_rule("each stored load has a machine of its own", are_placed)
+
+    // The proof of a start can't tell that `have_passed` implies `are_placed`, so this names both.
+    proved require if before.is_valid() and are_placed and checks.have_passed() { after.is_valid() }
   }
 }

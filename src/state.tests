@@ -101,6 +101,13 @@ test "a load goes only into a machine that's there and works, which then stays" 
   expect not is_allowed("sam", db => db.machines.remove("w1"))
 }
 
+test "a load is washed in a washer, and dried in a dryer" {
+  expect not is_allowed("bo", db => db.loads.put("new", new_wash("bo", "d1")))
+  expect not is_allowed("ann", db => {
+    change(edit db, "open", load => { load.cycle = Cycle(:dryer, washed, 30) })
+  })
+}
+
 test "a load belongs to the resident who checked it in" {
   expect not is_allowed(each("bo", "sam"), db => db.loads.put("new", new_wash("ann", "w3")))
   expect not is_allowed("mal", db => db.loads.put("new", new_wash("mal", "w3")))
@@ -234,4 +241,11 @@ test "a neighbor can nudge once for each run, when a finished load is holding a 
   expect not is_allowed("bo", elapsed: 29m, db => db.nudges.put(fair, washed - 1m))
   expect not is_allowed("bo", db => db.nudges.put(fair, washed - 1m))
   expect not is_allowed("bo", db => db.nudges.remove("wool"))
+}
+
+test "stored rows are refused unless each load has a machine of its own, of the right kind" {
+  var db = sample_state()
+  machine_id = each("w3", "w1", "d1", "nowhere")
+  db.loads.put("new", wash("bo", machine_id))
+  expect rules.all_loads_are_placed(db) == (machine_id == "w3")
 }
