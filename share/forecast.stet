@@ -6,7 +6,7 @@ import ./laundry { Minutes }
 pub type Handover = empty | anyone_may_empty | owner_must_empty
 
 // A machine, as the forecast sees it.
-pub data Slot { name: Text, is_broken: Bool, free_at: Moment, handover: Handover }
+pub data Slot { id: Text, name: Text, is_broken: Bool, free_at: Moment, handover: Handover }
 
 pub data WetLoad { id: Text, washed_at: Moment, dry_minutes: Minutes, may_move: Bool }
 

@@ -9,7 +9,7 @@ pub fn slot(
   handover: Handover = :empty,
   is_broken: Bool = false,
 ) -> Slot {
-  Slot { name, is_broken, free_at: at(free_at), handover }
+  Slot { id: name, name, is_broken, free_at: at(free_at), handover }
 }
 
 pub fn wet(id: Str, washed_at: Int, dry_minutes: Minutes, may_move: Bool = true) -> WetLoad {

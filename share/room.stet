@@ -6,7 +6,7 @@ import ./laundry { Minutes }
 pub data Room { now: Moment, next_wash: NextWash?, dryers: List<Slot>, wet: List<WetLoad> }
 
 // The soonest wash that anyone could start.
-pub data NextWash { washer_id: Text, washer: Slot, starts: Moment, minutes: Minutes }
+pub data NextWash { washer: Slot, starts: Moment, minutes: Minutes }
 
 // What a wash that isn't on the board would meet. `ahead` counts the wet loads that go before it.
 pub data Outlook { turn: Turn, dryer: Text, wait: Duration, ahead: Int }

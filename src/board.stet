@@ -5,6 +5,8 @@ import ../share/room { Room }
 import ./access { Viewer }
 import ./account
 import ./loads { Position, position_of }
+import ./real_room
+import ./roles { Role }
 import ./state { Load, Machine, State }
 import ./survey { survey }
 
@@ -43,6 +45,9 @@ pub data ShownLoad {
 }
 
 export query current(user: User, now: Now, db: State) -> Board {
+  claim succeeds == (user.role >= Role.resident.rank())
+  claim if succeeds and db.is_valid() { real_room.is_true(db, result.room, now) }
+
   viewer = access.viewer(user)
   machines = access.machines(db, viewer).map(((id, machine)) => shown_machine(db, id, machine))
   shown = access.loads(db, viewer).map(((id, load)) => shown_load(db, viewer, now, id, load))

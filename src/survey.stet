@@ -2,48 +2,94 @@
 import ../share/forecast { Slot, WetLoad }
 import ../share/room { NextWash, Room }
 import ./access { Viewer }
+import ./real_room
 import ./state { Load, Machine, State }
+import ../share/laundry { Kind }
 
 // After this long, a load that was set aside has probably gone home without being marked collected.
 const place_in_line_lasts = 3h
 
 pub fn survey(db: State, viewer: Viewer, now: Moment) -> Room {
-  (machines, loads) = (access.machines(db, viewer), access.loads(db, viewer))
-  washers = machines.filter(((_, machine)) => machine.kind is :washer)
-  dryers = machines.filter(((_, machine)) => machine.kind is :dryer)
+  claim if db.is_valid() { real_room.is_true(db, result, now) }
+
   Room {
     now,
-    next_wash: next_wash(washers, loads, now),
-    dryers: dryers.map(((id, dryer)) => slot_for(id, dryer, loads, now)),
-    wet: loads.filter_map(((id, load)) => as_wet_load(db, id, load, now)),
+    next_wash: next_wash(db, viewer, now),
+    dryers: slots_of(db, viewer, :dryer, now),
+    wet: wet_loads(db, viewer, now),
   }
 }
 
-fn next_wash(washers: [(Text, Machine)], loads: [(Text, Load)], now: Moment) -> NextWash? {
-  slots = washers.map(((id, washer)) => slot_for(id, washer, loads, now))
-  chosen = try forecast.soonest(slots, now)
-  NextWash {
-    washer_id: washers[chosen].0,
-    washer: slots[chosen],
-    starts: max(now, slots[chosen].free_at),
-    minutes: washers[chosen].1.usual_minutes,
-  }
+fn next_wash(db: State, viewer: Viewer, now: Moment) -> NextWash? {
+  claim if db.is_valid() { real_room.is_the_next_wash(db, result, now) }
+
+  washers = slots_of(db, viewer, :washer, now)
+  washer = washers[try forecast.soonest(washers, now)]
+  saved = db.machines.get(washer.id) else panic("each slot is made from a saved machine")
+  NextWash { washer, starts: max(now, washer.free_at), minutes: saved.usual_minutes }
 }
 
-fn slot_for(id: Str, machine: Machine, loads: [(Text, Load)], now: Moment) -> Slot {
+fn slots_of(db: State, viewer: Viewer, kind: Kind, now: Moment) -> List<Slot> {
+  claim if db.is_valid() { real_room.has_the_machines(db, result, kind, now) }
+
+  machines = access.machines(db, viewer).filter(((_, machine)) => machine.kind == kind)
+  prove every j in 0..machines.size {
+    every i in 0..j { machines[i].0 != machines[j].0 }
+  }
+
+  prove every (id, machine) in machines { db.machines.row(id) == machine }
+  prove every id: Text {
+    if db.machines.row(id)?.kind == kind {
+      any i in 0..machines.size { machines[i].0 == id }
+    }
+  }
+
+  slots = machines.map(((id, machine)) => slot_for(db, id, machine, now))
+  prove every i in 0..slots.size { slots[i].id == machines[i].0 }
+  prove if db.is_valid() {
+    every slot in slots { real_room.has_its_load(db, slot, now) }
+  }
+
+  slots
+}
+
+fn slot_for(db: State, id: Str, machine: Machine, now: Moment) -> Slot {
+  claim if db.is_valid() { real_room.has_its_load(db, result, now) }
+
   empty = Slot {
+    id,
     name: machine.name,
     is_broken: machine.fault is not none,
     free_at: now,
     handover: :empty,
   }
 
-  (_, load) = loads.first_where(((_, it)) => it.place == :machine(id)) else return empty
+  load = db.loads.all_with_key(it => it.machine, id).values().first() else return empty
   Slot {
     ..empty,
     free_at: load.cycle.ends,
     handover: forecast.handover_after(:empty, load.terms.may_move),
   }
+}
+
+fn wet_loads(db: State, viewer: Viewer, now: Moment) -> List<WetLoad> {
+  claim real_room.has_the_line(db, result, now)
+
+  loads = access.loads(db, viewer)
+  var wet = List<WetLoad>()
+  for done, (id, load) in loads {
+    invariant every earlier in wet {
+      every i in done..loads.size { earlier.id != loads[i].0 }
+    }
+
+    invariant every j in 0..wet.size {
+      every i in 0..j { wet[i].id != wet[j].id }
+    }
+
+    if as_wet_load(db, id, load, now) is some(next) { wet.push(next) }
+  }
+
+  wet
 }
 
 // Returns none unless the load is in line for a dryer.

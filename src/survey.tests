@@ -74,3 +74,15 @@ test "the next wash is in the working washer that's free first" {
     expect next_washer(ann) is none
   })
 }
+
+test "washes that finish at the same moment go in the order that they were checked in" {
+  play(() => {
+    (room, ann) = (furnished(washers: 12), resident("Ann"))
+    ids = room.washers.reversed().map(washer => start_load(ann, washer, 30))
+
+    // Each request takes a moment, so the tie is made here.
+    var tied = ann.send(Server.board.current()).room
+    for edit load in tied.wet { load.washed_at = Moment.epoch() }
+    expect tied.turns().map(turn => turn.load.id) == ids
+  })
+}

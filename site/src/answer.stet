@@ -26,7 +26,7 @@ view NextWashAnswer(room: Room) {
       reason={advice(room, wash, outlook)}
     >
       if wash.washer.handover is :empty {
-        <button class="primary" on.click={prompts.open(:check_in(wash.washer_id))}>
+        <button class="primary" on.click={prompts.open(:check_in(wash.washer.id))}>
           "Start a wash"
         </button>
       }

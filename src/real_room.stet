@@ -1,0 +1,138 @@
+// What it means for a Room to be true of the saved machines and loads. These read the rows, and
+// share no code with survey.stet, so a mistake there can't hide here.
+import ../share/forecast { Slot, Turn, WetLoad }
+import ../share/laundry { Kind }
+import ../share/room { NextWash, Room }
+import ./state { Load, State }
+
+pub spec fn is_true(db: State, room: Room, now: Moment) -> Bool {
+  room.now == now
+    and has_the_machines(db, room.dryers, :dryer, now)
+    and has_the_line(db, room.wet, now)
+    and is_the_next_wash(db, room.next_wash, now)
+}
+
+// The brief's rule, in terms of what's saved: dryers are forecast in the order that washes finish,
+// skipping broken machines.
+pub proof fn forecast_follows_the_rows(db: State, room: Room, now: Moment) {
+  require is_true(db, room, now)
+
+  claim if room.turns() returns turns {
+    every turn in turns { fits_the_rows(db, turn, room.dryers[turn.dryer].id) }
+  }
+
+  claim if room.turns() returns turns {
+    every a in turns {
+      every b in turns {
+        if db.loads.row(a.load.id) is some(first)
+            and db.loads.row(b.load.id) is some(second)
+            and first.cycle.ends < second.cycle.ends {
+          a.starts <= b.starts
+        }
+      }
+    }
+  }
+
+  claim if room.turns() returns turns and any id: Text { works(db, id, :dryer) } {
+    has_the_line(db, turns.map(turn => turn.load), now)
+  }
+}
+
+spec fn fits_the_rows(db: State, turn: Turn, dryer_id: Text) -> Bool {
+  works(db, dryer_id, :dryer)
+    and db.loads.row(turn.load.id) is some(wash)
+    and wash.cycle.ends <= turn.starts
+    and every id: Text {
+      if db.loads.row(id) is some(drying) and db.is_in(id, dryer_id) {
+        drying.cycle.ends <= turn.starts
+      }
+    }
+}
+
+// Each saved machine of this kind is there once, and nothing else is.
+pub spec fn has_the_machines(db: State, slots: [Slot], kind: Kind, now: Moment) -> Bool {
+  every slot in slots { is_machine(db, slot, kind, now) }
+    and every id: Text {
+      if db.machines.row(id)?.kind == kind {
+        any slot in slots { slot.id == id }
+      }
+    }
+    and every j in 0..slots.size {
+      every i in 0..j { slots[i].id != slots[j].id }
+    }
+}
+
+// Each wash that's in line is there once, and nothing else is.
+pub spec fn has_the_line(db: State, wet: [WetLoad], now: Moment) -> Bool {
+  every load in wet { is_wash_in_line(db, load, now) }
+    and every id: Text {
+      if db.loads.row(id) is some(saved) and is_in_line(db, saved, now) {
+        any load in wet { load.id == id }
+      }
+    }
+    and every j in 0..wet.size {
+      every i in 0..j { wet[i].id != wet[j].id }
+    }
+}
+
+// It's in a washer that works, and any other that works has a load in it until then at least.
+pub spec fn is_the_next_wash(db: State, next: NextWash?, now: Moment) -> Bool {
+  wash = next else return every id: Text { not works(db, id, :washer) }
+  is_machine(db, wash.washer, :washer, now)
+    and not wash.washer.is_broken
+    and wash.starts == max(now, wash.washer.free_at)
+    and db.machines.row(wash.washer.id)?.usual_minutes == wash.minutes
+    and every id: Text {
+      if works(db, id, :washer) and wash.starts > now { is_busy_until(db, id, wash.starts) }
+    }
+}
+
+spec fn works(db: State, id: Text, kind: Kind) -> Bool {
+  db.machines.row(id) is some(machine) and machine.kind == kind and machine.fault is none
+}
+
+spec fn is_busy_until(db: State, machine_id: Text, until: Moment) -> Bool {
+  any id: Text {
+    db.loads.row(id) is some(load) and db.is_in(id, machine_id) and load.cycle.ends >= until
+  }
+}
+
+spec fn is_machine(db: State, slot: Slot, kind: Kind, now: Moment) -> Bool {
+  db.machines.row(slot.id) is some(machine)
+    and machine.kind == kind
+    and slot.name == machine.name
+    and slot.is_broken == (machine.fault is not none)
+    and has_its_load(db, slot, now)
+}
+
+// A full machine is busy until its load ends, and an empty one is free now.
+pub spec fn has_its_load(db: State, slot: Slot, now: Moment) -> Bool {
+  if every id: Text { not db.is_in(id, slot.id) } {
+    return slot.free_at == now and slot.handover is :empty
+  }
+
+  every id: Text {
+    if db.loads.row(id) is some(load) and db.is_in(id, slot.id) {
+      slot.free_at == load.cycle.ends
+        and slot.handover == if load.terms.may_move { :anyone_may_empty } else { :owner_must_empty }
+    }
+  }
+}
+
+spec fn is_wash_in_line(db: State, load: WetLoad, now: Moment) -> Bool {
+  db.loads.row(load.id) is some(saved)
+    and is_in_line(db, saved, now)
+    and load.washed_at == saved.cycle.ends
+    and saved.terms.dry_minutes == load.dry_minutes
+    and load.may_move == saved.terms.may_move
+}
+
+// A wash that wants a dryer is in line for three hours after it's set aside, or while it's in a
+// washer that wasn't marked out of order before it finished.
+spec fn is_in_line(db: State, load: Load, now: Moment) -> Bool {
+  load.cycle.kind is :washer and load.terms.dry_minutes is not none and match load.place {
+    :aside(aside) => now - aside.since < 3h
+    :machine(id) =>
+      not (db.machines.row(id)?.fault is some(fault) and fault.since < load.cycle.ends)
+  }
+}
