@@ -27,6 +27,7 @@ pub fn play(now: Moment, dryers: [Slot], wet: [WetLoad]) -> List<Turn> {
   claim nobody_is_overtaken(result)
   claim no_dryer_is_shared(result)
   claim no_dryer_stands_idle(result, now, dryers)
+  claim handovers_are_true(result, dryers)
 
   line = wet.sorted_by(load => load.washed_at)
   var turns = List<Turn>(), slots: List<Slot> = dryers
@@ -40,6 +41,8 @@ pub fn play(now: Moment, dryers: [Slot], wet: [WetLoad]) -> List<Turn> {
     invariant nobody_is_overtaken(turns)
     invariant no_dryer_is_shared(turns)
     invariant no_dryer_stands_idle(turns, now, dryers)
+    invariant handovers_are_true(turns, dryers)
+    invariant every d in 0..dryers.size { is_handover(slots[d].handover, dryers, d, turns, done) }
 
     ready = max(now, load.washed_at)
     dryer = soonest(slots, ready) else return []
@@ -86,7 +89,7 @@ pub table handover_after(before: Handover, may_move: Bool) -> Handover {
 // ## What `play` promises
 
 // A turn is in a dryer that works, after its present load and after the wash, and is long enough.
-spec fn is_possible(turn: Turn, now: Moment, dryers: [Slot]) -> Bool {
+pub spec fn is_possible(turn: Turn, now: Moment, dryers: [Slot]) -> Bool {
   turn.dryer < dryers.size
     and not dryers[turn.dryer].is_broken
     and turn.starts >= dryers[turn.dryer].free_at
@@ -95,7 +98,7 @@ spec fn is_possible(turn: Turn, now: Moment, dryers: [Slot]) -> Bool {
     and turn.ends == turn.starts + 1m * turn.load.dry_minutes
 }
 
-spec fn nobody_is_overtaken(turns: [Turn]) -> Bool {
+pub spec fn nobody_is_overtaken(turns: [Turn]) -> Bool {
   every j in 0..turns.size {
     every i in 0..j {
       turns[i].load.washed_at <= turns[j].load.washed_at and turns[i].starts <= turns[j].starts
@@ -103,7 +106,7 @@ spec fn nobody_is_overtaken(turns: [Turn]) -> Bool {
   }
 }
 
-spec fn no_dryer_is_shared(turns: [Turn]) -> Bool {
+pub spec fn no_dryer_is_shared(turns: [Turn]) -> Bool {
   every j in 0..turns.size {
     every i in 0..j {
       turns[i].dryer != turns[j].dryer or turns[i].ends <= turns[j].starts
@@ -126,6 +129,21 @@ spec fn is_no_sooner(slot: Slot, turn: Turn, now: Moment) -> Bool {
     or turn.starts <= now
     or turn.starts <= turn.load.washed_at
     or turn.starts <= slot.free_at
+}
+
+pub spec fn handovers_are_true(turns: [Turn], dryers: [Slot]) -> Bool {
+  every j in 0..turns.size {
+    is_handover(turns[j].handover, dryers, turns[j].dryer, turns, j)
+  }
+}
+
+// After the first `count` turns, dryer `d` is empty only if it has had no load. It needs an owner
+// if any load that it has had may not be moved.
+spec fn is_handover(handover: Handover, dryers: [Slot], d: Int, turns: [Turn], count: Int) -> Bool {
+  is_unused = dryers[d].handover is :empty and every i in 0..count { turns[i].dryer != d }
+  is_held = dryers[d].handover is :owner_must_empty
+    or any i in 0..count { turns[i].dryer == d and not turns[i].load.may_move }
+  (handover is :empty) == is_unused and (handover is :owner_must_empty) == is_held
 }
 
 // ## What its proof keeps track of

@@ -1,5 +1,5 @@
 // The facts that a forecast is made from, and the questions that the board asks of them.
-import ./forecast { Slot, Turn, WetLoad }
+import ./forecast { Handover, Slot, Turn, WetLoad }
 import ./laundry { Minutes }
 
 // `next_wash` is none if no washer works.
@@ -20,12 +20,45 @@ pub fn Room.wait_before(self, turn: Turn) -> Duration {
 
 // Returns none if no dryer works. The wash goes behind any that finish at the same moment.
 pub fn Room.outlook(self, starts: Moment, minutes: Minutes) -> Outlook? {
+  claim (result is none) == @dryers.all(dryer => dryer.is_broken)
+  claim if result is some(outlook) and @turns() returns turns {
+    @is_outlook(outlook, turns, starts + 1m * minutes)
+  }
+
+  @outlook_among(@turns(), starts + 1m * minutes)
+}
+
+fn Room.outlook_among(self, turns: [Turn], washed_at: Moment) -> Outlook? {
+  proved require @is_forecast(turns)
+  claim (result is none) == @dryers.all(dryer => dryer.is_broken)
+  claim if result is some(outlook) { @is_outlook(outlook, turns, washed_at) }
+
+  slots = List.filled_by(@dryers.size, dryer => @dryer_behind(turns, washed_at, dryer))
+  ready = max(@now, washed_at)
+  dryer = try forecast.soonest(slots, ready)
+  starts = max(ready, slots[dryer].free_at)
+
   // How long it dries makes no difference to when its own turn comes.
-  trial = WetLoad { id: "", washed_at: starts + 1m * minutes, dry_minutes: 1, may_move: false }
-  turns = forecast.play(@now, @dryers, @wet + [trial])
-  ahead = try turns.find_where(turn => turn.load.id == trial.id)
-  turn = turns[ahead]
-  Outlook { turn, dryer: @dryers[turn.dryer].name, wait: @wait_before(turn), ahead }
+  load = WetLoad { id: "", washed_at, dry_minutes: 1, may_move: false }
+  turn = Turn { load, dryer, starts, ends: starts + 1m, handover: slots[dryer].handover }
+  ahead = turns.count(other => other.load.washed_at <= washed_at)
+  Outlook { turn, dryer: @dryers[dryer].name, wait: @wait_before(turn), ahead }
+}
+
+// A dryer as it will be once the washes that finish by `washed_at` have had their turns.
+fn Room.dryer_behind(self, turns: [Turn], washed_at: Moment, dryer: Int) -> Slot {
+  proved require @is_forecast(turns) and 0 <= dryer < @dryers.size
+  claim result.is_broken == @dryers[dryer].is_broken
+  claim every at: Moment {
+    @is_free(dryer, at, turns, washed_at) == (not result.is_broken and result.free_at <= at)
+  }
+
+  claim result.handover == @handover_of(dryer, turns, washed_at)
+
+  last = turns.last_where(turn => turn.dryer == dryer and turn.load.washed_at <= washed_at)
+    else return @dryers[dryer]
+  handover = forecast.handover_after(last.handover, last.load.may_move)
+  Slot { ..@dryers[dryer], free_at: last.ends, handover }
 }
 
 // The first time, from `earliest` on, to start a wash that can go straight into a dryer. Putting it
@@ -34,4 +67,57 @@ pub fn Room.start_with_no_wait(self, earliest: Moment, minutes: Minutes) -> Mome
   var starts = earliest
   for _ in 0..=@wet.size { starts += (try @outlook(starts, minutes)).wait }
   starts
+}
+
+// ## What the answers promise
+// These are about a new wash that finishes at `washed_at`, and `turns` is the line on the board.
+
+// The wash gets a dryer that's free, and none is free any sooner.
+spec fn Room.is_outlook(self, outlook: Outlook, turns: [Turn], washed_at: Moment) -> Bool {
+  (turn, ready) = (outlook.turn, max(@now, washed_at))
+  turn.load.washed_at == washed_at
+    and turn.starts >= ready
+    and @is_free(turn.dryer, turn.starts, turns, washed_at)
+    and every dryer in 0..@dryers.size {
+      every at: Moment {
+        if ready <= at < turn.starts { not @is_free(dryer, at, turns, washed_at) }
+      }
+    }
+    and turn.handover == @handover_of(turn.dryer, turns, washed_at)
+    and outlook.dryer == @dryers[turn.dryer].name
+    and outlook.wait == turn.starts.round_down(1m) - ready.round_down(1m)
+    and outlook.ahead == turns.count(other => other.load.washed_at <= washed_at)
+}
+
+// The dryer works, and by `at` it's done with its present load and with each wash that's ahead.
+spec fn Room.is_free(self, dryer: Int, at: Moment, turns: [Turn], washed_at: Moment) -> Bool {
+  0 <= dryer < @dryers.size
+    and not @dryers[dryer].is_broken
+    and @dryers[dryer].free_at <= at
+    and every turn in turns {
+      if is_ahead_in(dryer, turn, washed_at) { turn.ends <= at }
+    }
+}
+
+spec fn Room.handover_of(self, dryer: Int, turns: [Turn], washed_at: Moment) -> Handover {
+  if @dryers[dryer].handover is :owner_must_empty or any turn in turns {
+    is_ahead_in(dryer, turn, washed_at) and not turn.load.may_move
+  } {
+    return :owner_must_empty
+  }
+
+  if any turn in turns { is_ahead_in(dryer, turn, washed_at) } { return :anyone_may_empty }
+  @dryers[dryer].handover
+}
+
+spec fn is_ahead_in(dryer: Int, turn: Turn, washed_at: Moment) -> Bool {
+  turn.dryer == dryer and turn.load.washed_at <= washed_at
+}
+
+// What the answers need of `forecast.play`.
+spec fn Room.is_forecast(self, turns: [Turn]) -> Bool {
+  every turn in turns { forecast.is_possible(turn, @now, @dryers) }
+    and forecast.nobody_is_overtaken(turns)
+    and forecast.no_dryer_is_shared(turns)
+    and forecast.handovers_are_true(turns, @dryers)
 }

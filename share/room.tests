@@ -41,3 +41,36 @@ test "a wash that's started when advised doesn't wait, and a minute sooner it do
   expect room.outlook(advised, minutes)?.wait == 0m
   expect advised == at(0) or room.outlook(advised - 1m, minutes)?.wait != 0m
 }
+
+// Times are in steps of 40 seconds, so that they often tie, or differ within one clock minute.
+data DrawnDryer { free_at: i8, handover: Handover, is_broken: Bool }
+data DrawnLoad { washed_at: i8, dry_minutes: Minutes, may_move: Bool }
+
+fn after_steps(steps: Int) -> Moment { at(0) + 40s * steps }
+
+fn drawn_room(dryers: [DrawnDryer], loads: [DrawnLoad]) -> Room {
+  Room {
+    now: at(0),
+    next_wash: none,
+    dryers: dryers.map(it => Slot {
+      ..slot("dryer", handover: it.handover, is_broken: it.is_broken),
+      free_at: after_steps(it.free_at),
+    }),
+    wet: loads.map(it => WetLoad {
+      ..wet("load", 0, it.dry_minutes, it.may_move),
+      washed_at: after_steps(it.washed_at),
+    }),
+  }
+}
+
+test "a wash that's checked in gets just the turn that it was told of" (
+  dryers: List<DrawnDryer>,
+  loads: List<DrawnLoad>,
+  minutes: Minutes,
+) {
+  var room = drawn_room(dryers, loads)
+  told = room.outlook(at(0), minutes).map(it => (it.ahead, it.turn))
+  room.wet.push(wet("", minutes, 1, may_move: false))
+  turns = room.turns()
+  expect told == turns.find_where(turn => turn.load.id == "").map(i => (Int(i), turns[i]))
+}
