@@ -1,7 +1,7 @@
 # Notes
 
 ## Open questions about the spec
-- **When is a dryer free if its finished load is still in it?** Nobody can know. The forecast counts it as free when its cycle ends, prefers a dryer that's empty or may be emptied, and says "Probably" in place of "Yes" if the answer hangs on an owner who has to come.
+- **When is a dryer free if its finished load is still in it?** Nobody can know. The forecast counts it as free when its cycle ends, prefers a dryer that's empty or may be emptied, and says "Probably" in place of "Yes" if an owner has to come and empty your dryer, or that of any wash ahead of yours, which could otherwise take yours. That errs toward "Probably", since a third dryer might still be free for you.
 - **Does permission cover a load that's still running?** We took the safer reading: a neighbor has to wait until its time is up.
 - **How long does a wet load keep its place in line?** For as long as it's in a washer, and for three hours after it's set aside. Otherwise a basket that went home unrecorded would hold up the forecast for good.
 - **Who counts as a resident?** Whoever the superintendent has invited or let in.
@@ -30,6 +30,7 @@ The forecast:
 - Dryers are forecast in the order that washes finish.
 - A broken machine is skipped.
 - No dryer is promised to two loads at once, or before its present load ends, and no load is dried before it's washed.
+- "Yes" never hangs on an owner coming to empty a dryer.
 
 ## Other rules that a user would notice
 - A cycle is from 1 to 240 minutes. Its owner or the superintendent can change the time left, or give a finished load another run.
@@ -38,6 +39,7 @@ The forecast:
 - A load that's set aside stays on the board, with where it is and who put it there, until it's marked collected.
 - Of the finished loads, those that hold a machine come first, and then those that have waited longest.
 - The answer at the top is for the working washer that's free first, run for its usual minutes.
+- A dryer that's free within the clock minute in which a wash ends counts as no wait.
 - The forecast reserves nothing. Anyone may check in to an empty dryer, and is warned if wet loads are waiting.
 - Washes that finish at the same moment go in the order that they were checked in.
 - A wash that won't need a dryer isn't in the line. Nor is a load whose machine was marked out of order before it finished, while it's in that machine.

@@ -66,6 +66,14 @@ pub fn soonest(slots: [Slot], ready: Moment) -> Size? {
     }
   }
 
+  claim if result is some(chosen) {
+    every slot in slots {
+      slot.is_broken
+        or slot.free_at > max(ready, slots[chosen].free_at)
+        or Int(slots[chosen].handover) <= Int(slot.handover)
+    }
+  }
+
   var best: Size? = none
   for i, slot in slots {
     if slot.is_broken { continue }

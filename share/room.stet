@@ -9,7 +9,10 @@ pub data Room { now: Moment, next_wash: NextWash?, dryers: List<Slot>, wet: List
 pub data NextWash { washer: Slot, starts: Moment, minutes: Minutes }
 
 // What a wash that isn't on the board would meet. `ahead` counts the wet loads that go before it.
-pub data Outlook { turn: Turn, dryer: Text, wait: Duration, ahead: Int }
+pub data Outlook { turn: Turn, dryer: Text, wait: Duration, ahead: Int, verdict: Verdict }
+
+// Whether a dryer will be free when that wash finishes.
+pub type Verdict = yes | probably | not_in_time
 
 pub fn Room.turns(self) -> List<Turn> { forecast.play(@now, @dryers, @wet) }
 
@@ -22,7 +25,18 @@ pub fn Room.wait_before(self, turn: Turn) -> Duration {
 pub fn Room.outlook(self, starts: Moment, minutes: Minutes) -> Outlook? {
   claim (result is none) == @dryers.all(dryer => dryer.is_broken)
   claim if result is some(outlook) and @turns() returns turns {
-    @is_outlook(outlook, turns, starts + 1m * minutes)
+    @is_outlook(outlook, turns, starts + 1m * minutes) and @has_its_verdict(outlook, turns)
+  }
+
+  // Nobody is left holding a wet load after a Yes: their dryer is done within a minute, and neither
+  // they nor anyone ahead of them, who would take it instead, has to wait for an owner to come.
+  claim if result is some(outlook) and outlook.verdict is :yes and @turns() returns turns {
+    washed_at = starts + 1m * minutes
+    outlook.turn.starts - max(@now, washed_at) < 1m
+      and outlook.turn.handover is not :owner_must_empty
+      and every turn in turns {
+        turn.load.washed_at > washed_at or turn.handover is not :owner_must_empty
+      }
   }
 
   @outlook_among(@turns(), starts + 1m * minutes)
@@ -32,6 +46,7 @@ fn Room.outlook_among(self, turns: [Turn], washed_at: Moment) -> Outlook? {
   proved require @is_forecast(turns)
   claim (result is none) == @dryers.all(dryer => dryer.is_broken)
   claim if result is some(outlook) { @is_outlook(outlook, turns, washed_at) }
+  claim if result is some(outlook) { @has_its_verdict(outlook, turns) }
 
   slots = List.filled_by(@dryers.size, dryer => @dryer_behind(turns, washed_at, dryer))
   ready = max(@now, washed_at)
@@ -42,7 +57,22 @@ fn Room.outlook_among(self, turns: [Turn], washed_at: Moment) -> Outlook? {
   load = WetLoad { id: "", washed_at, dry_minutes: 1, may_move: false }
   turn = Turn { load, dryer, starts, ends: starts + 1m, handover: slots[dryer].handover }
   ahead = turns.count(other => other.load.washed_at <= washed_at)
-  Outlook { turn, dryer: @dryers[dryer].name, wait: @wait_before(turn), ahead }
+  wait = @wait_before(turn)
+  hangs_on_an_owner = turn.handover is :owner_must_empty or is_held_up(turns, washed_at)
+  verdict = verdict_for(has_to_wait: wait > 0s, hangs_on_an_owner: hangs_on_an_owner)
+  Outlook { turn, dryer: @dryers[dryer].name, wait, ahead, verdict }
+}
+
+// Whether a wash that finishes by `washed_at` needs an owner to empty its dryer. If they stay away,
+// it will take the next dryer that's free, whoever that was forecast for.
+pub fn is_held_up(turns: [Turn], washed_at: Moment) -> Bool {
+  turns.any(turn => turn.load.washed_at <= washed_at and turn.handover is :owner_must_empty)
+}
+
+table verdict_for(has_to_wait: Bool, hangs_on_an_owner: Bool) -> Verdict {
+  true  | _     => :not_in_time
+  false | true  => :probably
+  false | false => :yes
 }
 
 // A dryer as it will be once the washes that finish by `washed_at` have had their turns.
@@ -87,6 +117,32 @@ spec fn Room.is_outlook(self, outlook: Outlook, turns: [Turn], washed_at: Moment
     and outlook.dryer == @dryers[turn.dryer].name
     and outlook.wait == turn.starts.round_down(1m) - ready.round_down(1m)
     and outlook.ahead == turns.count(other => other.load.washed_at <= washed_at)
+}
+
+// Probably means that an owner has to come, for a wash that's ahead or for every dryer that's free.
+spec fn Room.has_its_verdict(self, outlook: Outlook, turns: [Turn]) -> Bool {
+  washed_at = outlook.turn.load.washed_at
+  if not @has_dryer_in_time(turns, washed_at) { return outlook.verdict is :not_in_time }
+  is_sure = every turn in turns {
+    turn.load.washed_at > washed_at or turn.handover is not :owner_must_empty
+  }
+    and any dryer in 0..@dryers.size {
+      @is_free(dryer, outlook.turn.starts, turns, washed_at)
+        and @handover_of(dryer, turns, washed_at) is not :owner_must_empty
+    }
+
+  outlook.verdict == if is_sure { :yes } else { :probably }
+}
+
+// Some dryer is free before the clock's minute turns.
+spec fn Room.has_dryer_in_time(self, turns: [Turn], washed_at: Moment) -> Bool {
+  any dryer in 0..@dryers.size {
+    any at: Moment {
+      @is_free(dryer, at, turns, washed_at)
+        and at >= max(@now, washed_at)
+        and at.round_down(1m) == max(@now, washed_at).round_down(1m)
+    }
+  }
 }
 
 // The dryer works, and by `at` it's done with its present load and with each wash that's ahead.

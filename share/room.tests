@@ -74,3 +74,43 @@ test "a wash that's checked in gets just the turn that it was told of" (
   turns = room.turns()
   expect told == turns.find_where(turn => turn.load.id == "").map(i => (Int(i), turns[i]))
 }
+
+// Dryer A's load has finished, and B's will at minute 25. Ann is due to have A at minute 10.
+test "the answer is only Probably if a wash ahead would take your dryer when an owner stays away" {
+  (in_a, expected) =
+    each((Handover.anyone_may_empty, Verdict.yes), (Handover.owner_must_empty, Verdict.probably))
+  dryers: List<Slot> = [slot("A", -5, in_a), slot("B", 25, :anyone_may_empty)]
+  outlook = Room { ..busy_room(), dryers, wet: [wet("ann", 10, 45)] }.outlook(at(0), 30)
+  expect outlook?.dryer == "B" and outlook?.verdict == expected
+}
+
+// When a wash gets a dryer if no owner ever empties one, so that each load takes the first that it
+// may use. It's none if they're all blocked by then.
+fn start_if_owners_stay_away(room: Room, washed_at: Moment) -> Moment? {
+  usable = room.dryers.filter(it => not it.is_broken and it.handover is not :owner_must_empty)
+  var free_at = usable.map(dryer => max(room.now, dryer.free_at))
+  for load in room.wet.sorted_by(it => it.washed_at) {
+    if load.washed_at > washed_at { break }
+    starts = max(load.washed_at, free_at.remove(try free_at.find(try free_at.min())))
+    if load.may_move { free_at.push(starts + 1m * load.dry_minutes) }
+  }
+
+  max(washed_at, try free_at.min())
+}
+
+test "a Yes comes true even if no owner ever comes" (
+  dryers: List<DrawnDryer>,
+  loads: List<DrawnLoad>,
+) {
+  room = drawn_room(dryers, loads)
+  for minutes in 1..=240 by 7 {
+    if room.outlook(at(0), minutes)?.verdict != :yes { continue }
+    expect start_if_owners_stay_away(room, at(minutes)).map(minute_of) == minutes
+  }
+}
+
+test "the answer goes by the minute on the clock" {
+  (late_by, expected) = each((59s, Verdict.yes), (60s, Verdict.not_in_time))
+  dryer = Slot { ..slot("A", handover: :anyone_may_empty), free_at: at(30) + late_by }
+  expect Room { ..busy_room(), dryers: [dryer], wet: [] }.outlook(at(0), 30)?.verdict == expected
+}

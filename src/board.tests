@@ -244,6 +244,29 @@ test "the answer is Yes, and only Probably if an owner has to come" {
   })
 }
 
+test "the answer is Probably while a wash ahead is waiting for an owner to empty its dryer" {
+  play(() => {
+    (room, ann, bo) = (furnished(), resident("Ann"), resident("Bo"))
+    in_the_way = start_load(bo, room.dryers[0], 5)
+    _ = start_load(bo, room.dryers[1], 25, may_move: true)
+    _ = start_load(bo, room.washers[0], 10)
+    tab = ann.open_tab("/")
+    expect answer(tab) == [
+      "Probably",
+      "A wash ahead of yours may take Dryer 2, unless an owner empties another dryer.",
+    ]
+    tab.click("Start a wash")
+    expect tab.is_visible(
+      "Dryer 2 should be free at 9:30 AM, when this wash ends, if the others are emptied on time."
+    )
+
+    tab.click("Cancel")
+    bo.send(Server.loads.collect(as_seen(bo, in_the_way)))
+    wait(1s)
+    expect answer(tab) == ["Yes", "Dryer 2 will be done in time, and you may empty it."]
+  })
+}
+
 test "an empty dryer isn't promised when wet loads will reach it first" {
   play(() => {
     (room, ann, bo) = (furnished(), resident("Ann"), resident("Bo"))

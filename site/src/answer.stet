@@ -2,7 +2,7 @@
 import icons { Icon }
 import ../../share/forecast { Turn }
 import ../../share/laundry { Minutes }
-import ../../share/room { NextWash, Outlook, Room }
+import ../../share/room { NextWash, Outlook, Room, is_held_up }
 import ../../src/board { Board }
 import ./load_parts { title_of }
 import ./prompts
@@ -106,19 +106,28 @@ fn turn_in_words(room: Room, turn: Turn) -> Text {
     ", when this wash ends"
   }
 
-  proviso = if hangs_on_an_owner(turn) { ", if it's emptied on time" } else { "" }
-  "{dryer} should be free at {clock(turn.starts)}{timing}{proviso}."
+  "{dryer} should be free at {clock(turn.starts)}{timing}{proviso(room, turn)}."
 }
 
-fn hangs_on_an_owner(turn: Turn) -> Bool { turn.handover is :owner_must_empty }
+fn proviso(room: Room, turn: Turn) -> Text {
+  if turn.handover is :owner_must_empty { return ", if it's emptied on time" }
+  if is_held_up(room.turns(), turn.load.washed_at) {
+    ", if the others are emptied on time"
+  } else {
+    ""
+  }
+}
 
 fn tone_of(outlook: Outlook) -> Literal {
-  if outlook.wait > 0s { "warning" } else { "success" }
+  if outlook.verdict is :not_in_time { "warning" } else { "success" }
 }
 
 fn verdict_on(outlook: Outlook) -> Text {
-  if outlook.wait > 0s { return "Not until {clock(outlook.turn.starts)}" }
-  if hangs_on_an_owner(outlook.turn) { "Probably" } else { "Yes" }
+  match outlook.verdict {
+    :yes => "Yes"
+    :probably => "Probably"
+    :not_in_time => "Not until {clock(outlook.turn.starts)}"
+  }
 }
 
 fn advice(room: Room, wash: NextWash, outlook: Outlook) -> Text {
@@ -133,14 +142,17 @@ fn advice(room: Room, wash: NextWash, outlook: Outlook) -> Text {
 }
 
 fn dryer_advice(room: Room, wash: NextWash, outlook: Outlook) -> Text {
-  if outlook.wait > 0s and room.start_with_no_wait(wash.starts, wash.minutes) is some(later) {
+  if outlook.verdict is :not_in_time
+      and room.start_with_no_wait(wash.starts, wash.minutes) is some(later) {
     return "Start at {clock(later)} to skip the wait, if nobody starts before you."
   }
 
   match outlook.turn.handover {
-    :empty => "{outlook.dryer} is empty, and no wash ahead of yours needs it."
-    :anyone_may_empty => "{outlook.dryer} will be done in time, and you may empty it."
     :owner_must_empty =>
       "{outlook.dryer} will be done in time, but an owner has to come and empty it."
+    _ if outlook.verdict is :probably =>
+      "A wash ahead of yours may take {outlook.dryer}, unless an owner empties another dryer."
+    :empty => "{outlook.dryer} is empty, and no wash ahead of yours needs it."
+    :anyone_may_empty => "{outlook.dryer} will be done in time, and you may empty it."
   }
 }
