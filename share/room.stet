@@ -91,12 +91,48 @@ fn Room.dryer_behind(self, turns: [Turn], washed_at: Moment, dryer: Int) -> Slot
   Slot { ..@dryers[dryer], free_at: last.ends, handover }
 }
 
-// The first time, from `earliest` on, to start a wash that can go straight into a dryer. Putting it
-// off lets other washes finish first, which can put it off again, but only once for each of them.
+// The first time, from `earliest` on, to start a wash that can go straight into a dryer.
 pub fn Room.start_with_no_wait(self, earliest: Moment, minutes: Minutes) -> Moment? {
-  var starts = earliest
-  for _ in 0..=@wet.size { starts += (try @outlook(starts, minutes)).wait }
-  starts
+  claim (result is none) == @dryers.all(dryer => dryer.is_broken)
+  claim if result is some(advised)
+      and @is_in_range(earliest, advised, year_10000)
+      and @turns() returns turns {
+    advised >= earliest
+      and @has_dryer_in_time(turns, advised + 1m * minutes)
+      and @waits_if_sooner(turns, earliest + 1m * minutes, advised + 1m * minutes)
+  }
+
+  length = 1m * minutes
+  (try @finish_with_no_wait(@turns(), earliest + length)) - length
+}
+
+// Putting a wash off lets others finish first, which can put it off again, but only once for each
+// of them.
+fn Room.finish_with_no_wait(self, turns: [Turn], earliest: Moment) -> Moment? {
+  proved require @is_forecast(turns)
+  claim (result is none) == @dryers.all(dryer => dryer.is_broken)
+  claim if result is some(found) { found >= earliest }
+  claim if result is some(found) and @is_in_range(earliest, found, end_of_time) {
+    @has_dryer_in_time(turns, found) and @waits_if_sooner(turns, earliest, found)
+  }
+
+  var washed_at = earliest
+  for round in 0..turns.size + 1 {
+    invariant washed_at >= earliest
+    invariant round == 0 or not @dryers.all(dryer => dryer.is_broken)
+    invariant if @is_in_range(earliest, washed_at, end_of_time) {
+      is_whole_minutes(earliest, washed_at)
+        and @waits_if_sooner(turns, earliest, washed_at)
+        and (@has_dryer_in_time(turns, washed_at) or is_behind(round, turns, washed_at))
+    }
+
+    outlook = try @outlook_among(turns, washed_at)
+    later = washed_at + outlook.wait
+    proof @waiting_once(turns, outlook, washed_at, later)
+    washed_at = later
+  }
+
+  washed_at
 }
 
 // ## What the answers promise
@@ -176,4 +212,58 @@ spec fn Room.is_forecast(self, turns: [Turn]) -> Bool {
     and forecast.nobody_is_overtaken(turns)
     and forecast.no_dryer_is_shared(turns)
     and forecast.handovers_are_true(turns, @dryers)
+}
+
+// Sums of times are clamped near the year 20,000, so the advice is only proved up to 10,000.
+const year_10000 = Moment.from_seconds(253_402_300_800)
+const end_of_time = year_10000 + 24h
+
+spec fn Room.is_in_range(self, from: Moment, to: Moment, limit: Moment) -> Bool {
+  Moment.epoch() <= @now <= from and to < limit
+}
+
+// The wash would wait if it finished at `earliest`, or any whole minutes later, up to `until`.
+spec fn Room.waits_if_sooner(self, turns: [Turn], earliest: Moment, until: Moment) -> Bool {
+  every sooner: Moment {
+    if earliest <= sooner < until and is_whole_minutes(earliest, sooner) {
+      not @has_dryer_in_time(turns, sooner)
+    }
+  }
+}
+
+spec fn is_whole_minutes(from: Moment, to: Moment) -> Bool {
+  to - to.round_down(1m) == from - from.round_down(1m)
+}
+
+// ## What the proof of the advice needs
+
+spec fn is_behind(count: Int, turns: [Turn], washed_at: Moment) -> Bool {
+  count <= turns.size and every i in 0..count { turns[i].load.washed_at <= washed_at }
+}
+
+// Putting a wash off by its wait skips no better minute, and works unless another gets ahead.
+proof fn Room.waiting_once(
+  self,
+  turns: [Turn],
+  outlook: Outlook,
+  washed_at: Moment,
+  later: Moment,
+) {
+  require @is_outlook(outlook, turns, washed_at) and later == washed_at + outlook.wait
+
+  spec in_range = @is_in_range(washed_at, later, end_of_time)
+  claim later >= washed_at
+  claim if in_range {
+    is_whole_minutes(washed_at, later)
+      and later.round_down(1m) == outlook.turn.starts.round_down(1m)
+  }
+
+  claim if in_range { @waits_if_sooner(turns, washed_at, later) }
+  claim if in_range {
+    @has_dryer_in_time(turns, later)
+      or any turn in turns { washed_at < turn.load.washed_at <= later }
+  }
+
+  prove @is_free(outlook.turn.dryer, max(later, outlook.turn.starts), turns, later)
+    or any turn in turns { washed_at < turn.load.washed_at <= later }
 }
