@@ -22,10 +22,6 @@ test "each route keeps users apart" with scenarios {
     :shared("/_calls/reports/add"),
     :shared("/_calls/nudges/send"),
     :shared("/_calls/usage/recent"),
-    // For these the test picks a neighbor's load off the shared board, and is rightly refused.
-    // loads.tests has every kind of person try them.
-    :untested("POST /_calls/loads/collect"),
-    :untested("POST /_calls/loads/retime"),
   ])
 }
 
@@ -91,6 +87,7 @@ fn set_up_users(name: Str) -> Customer {
   admin.send(Server.people.invite("gone-{name}", "1A", "gone-{name}@example.com"))
   admin.send(Server.people.withdraw(id_of(admin, "gone-{name}")))
   do_laundry(admin, user, name)
+  leave_a_load(admin, user, name)
   Customer {
     people: [user],
     staff: [copy admin],  // They may see every user's data.
@@ -119,4 +116,17 @@ fn do_laundry(admin: TestClient, user: TestClient, name: Str) {
   user.send(Server.loads.collect(as_seen(user, id)))
   user.send(Server.reports.add(dryer, "Squeaks"))
   admin.send(Server.machines.remove(washer, Seen.of(details)))
+}
+
+// The test acts on the first load and the first machine that it's shown. So the second user's load
+// finishes before the first's, and an empty washer is listed before theirs.
+fn leave_a_load(admin: TestClient, user: TestClient, name: Str) {
+  washers = ["Empty", "Full"].map(state => {
+    admin.send(Server.machines.add(:washer, Details {
+      name: "{state} {name.size}",
+      usual_minutes: 30,
+    }))
+  })
+
+  _ = start_load(user, washers[1], if name == access_test.names[0] { 5 } else { 2 })
 }
