@@ -135,6 +135,7 @@ test "each person is offered just what they may do, and the server refuses the r
       attempt(caller, action, load, room.dryers[0])
     } else {
       expect attempt(caller, action, load, room.dryers[0]) fails e and e.kind is :forbidden
+      expect load_seen_by(room.admin, id) == load
     }
   })
 }

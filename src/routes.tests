@@ -1,0 +1,223 @@
+// Plays generated days on the real server and on a plain model of NOTES.md. The rules would hold of
+// a server that refused everything, or that saved something other than what was asked.
+import calls { Edit }
+import random
+import server/scenarios { TestClient, kill, start, wait }
+import ../share/laundry { Kind, Minutes, Terms }
+import ./account { joined }
+import ./board { ShownLoad, Stage }
+import ./loads { as_seen, load_seen_by, terms }
+import ./machines { furnished }
+import ./main { play }
+import ./people { resident }
+
+table Person | shown: Str {
+  ann        | "Ann"
+  bo         | "Bo"
+  admin      | "Superintendent"
+  newcomer   | "mal"
+}
+
+table Unit | shown: Str | kind: Kind {
+  washer_1 | "Washer 1" | :washer
+  washer_2 | "Washer 2" | :washer
+  dryer_1  | "Dryer 1"  | :dryer
+  dryer_2  | "Dryer 2"  | :dryer
+}
+
+// Times are in whole minutes. A load has either a `unit` or a `mover`.
+data PlainLoad {
+  id: Text,
+  owner: Person,
+  terms: Terms,
+  kind: Kind,
+  ends: Int,
+  unit: Unit?,
+  mover: Person? = none,
+  is_nudged: Bool = false,
+}
+
+data Day {
+  clients: List<TestClient>,
+  machine_ids: List<Text>,
+  now: Int = 0,
+  loads: List<PlainLoad> = [],
+  broken_since: Map<Unit, Int> = Map(),
+}
+
+fn Day.is_free(self, unit: Unit) -> Bool {
+  not @broken_since.has(unit) and @loads.all(load => load.unit != unit)
+}
+
+fn Day.stage_of(self, load: PlainLoad) -> Stage {
+  unit = load.unit else return :set_aside
+  if @broken_since.get(unit) is some(since) and since < load.ends { return :stuck }
+  if @now < load.ends { :running } else { :finished }
+}
+
+fn Day.check_in(edit self, who: Person, unit: Unit, minutes: Minutes, asked: Terms) {
+  call = Server.loads.check_in(@machine_ids[Int(unit)], minutes, asked)
+  if who is :newcomer or not @is_free(unit) {
+    expect @clients[Int(who)].post_call(call).status() == if who is :newcomer { 403 } else { 400 }
+    return
+  }
+
+  id = @clients[Int(who)].send(call)
+  @loads.push(PlainLoad {
+    id,
+    owner: who,
+    terms: asked,
+    kind: unit.kind,
+    ends: @now + minutes,
+    unit,
+  })
+}
+
+type Deed = collect | set_aside | dry(Unit, Minutes) | retime(Minutes) | change_terms(Terms) | nudge
+
+fn Day.status_for(self, who: Person, load: PlainLoad, deed: Deed) -> Int {
+  if who is :newcomer { return 403 }
+  (is_owner, has_finished) = (who == load.owner, load.ends <= @now)
+  is_in_charge = is_owner or who is :admin
+  may_move = is_in_charge or (load.terms.may_move and has_finished)
+  (is_permitted, is_possible) = match deed {
+    :collect => (is_in_charge, true)
+    :set_aside => (may_move and load.unit is not none, true)
+    :dry(unit, _) => (
+      may_move and load.kind is :washer and (is_owner or load.terms.dry_minutes is not none),
+      unit.kind is :dryer and @is_free(unit),
+    )
+    :retime(_) => (
+      is_in_charge and load.unit is not none,
+      load.unit is some(unit) and not @broken_since.has(unit),
+    )
+    :change_terms(_) => (is_owner, true)
+    :nudge => (true, not is_owner and has_finished and load.unit is not none and not load.is_nudged)
+  }
+
+  if not is_permitted { 403 } else if not is_possible { 400 } else { 200 }
+}
+
+fn Day.request(self, who: Person, id: Str, deed: Deed) -> Int {
+  (client, admin) = (@clients[Int(who)], @clients[Int(Person.admin)])
+  seen = as_seen(admin, id)
+  reply = match deed {
+    :collect => client.post_call(Server.loads.collect(seen))
+    :set_aside => client.post_call(Server.loads.set_aside(seen, "Table"))
+    :dry(unit, minutes) =>
+      client.post_call(Server.loads.dry(seen, @machine_ids[Int(unit)], minutes))
+    :retime(minutes) => client.post_call(Server.loads.retime(seen, minutes))
+    :change_terms(asked) =>
+      client.post_call(Server.loads.change_terms(id, Edit.of(load_seen_by(admin, id).terms, asked)))
+    :nudge => client.post_call(Server.nudges.send(id))
+  }
+
+  reply.status()
+}
+
+fn Day.attempt(edit self, who: Person, index: Int, deed: Deed) {
+  was = copy @loads[index]
+  status = @status_for(who, was, deed)
+  expect @request(who, was.id, deed) == status
+  if status != 200 { return }
+  match deed {
+    :collect => _ = @loads.remove(index)
+    :set_aside => @loads[index] = PlainLoad {
+      ..was,
+      unit: none,
+      mover: who,
+      ends: min(was.ends, @now),
+    }
+    :dry(unit, minutes) => @loads[index] = PlainLoad {
+      ..was,
+      unit,
+      mover: none,
+      kind: :dryer,
+      ends: @now + minutes,
+      is_nudged: false,
+    }
+    :retime(minutes) => @loads[index] = PlainLoad { ..was, ends: @now + minutes, is_nudged: false }
+    :change_terms(asked) => @loads[index].terms = asked
+    :nudge => @loads[index].is_nudged = true
+  }
+}
+
+fn Day.break_or_mend(edit self, unit: Unit) {
+  (admin, id) = (@clients[Int(Person.admin)], @machine_ids[Int(unit)])
+  if @broken_since.swap_remove(unit) is none {
+    admin.send(Server.machines.mark_out_of_order(id, ""))
+    @broken_since[unit] = @now
+  } else {
+    admin.send(Server.machines.mark_working(id))
+  }
+}
+
+fn Day.take_a_step(edit self, edit rng: random.Rng) {
+  (who, unit) = (Person.all[rng.below(4)], Unit.all[rng.below(4)])
+  minutes: Minutes = 1 + rng.below(3)
+  asked = terms(rng.below(3) > 0, if rng.below(3) > 0 { some(40 + minutes) } else { none })
+  deeds: List<Deed> = [
+    :collect,
+    :set_aside,
+    :dry(unit, minutes),
+    :retime(minutes),
+    :change_terms(asked),
+    :nudge,
+  ]
+  match rng.below(40) {
+    0 => {
+      kill()
+      start([])
+    }
+    1..=2 => @break_or_mend(unit)
+    3..=7 => {
+      wait(1m)
+      @now += 1
+    }
+    8..=29 if not @loads.is_empty() =>
+      @attempt(who, rng.below(@loads.size), deeds[rng.below(deeds.size)])
+    else => @check_in(who, unit, minutes, asked)
+  }
+}
+
+fn Day.compare(self, load: PlainLoad, shown: ShownLoad, now: Moment) {
+  expect (shown.owner, shown.terms, shown.kind) == (load.owner.shown, load.terms, load.kind)
+  expect shown.place == (load.unit?.shown else "Table") and shown.mover == load.mover?.shown
+  expect shown.stage == @stage_of(load)
+  expect shown.is_nudged == (load.is_nudged and load.unit is not none)
+
+  // The requests themselves take less than a minute in all.
+  expect (shown.ends - now).round_up(1m) == 1m * (load.ends - @now)
+}
+
+fn Day.compare_boards(self) {
+  shown = @clients[Int(Person.bo)].send(Server.board.current())
+  expect shown.loads.map(it => it.id).sorted() == @loads.map(it => it.id).sorted()
+  for load in @loads {
+    for twin in shown.loads.filter(it => it.id == load.id) { @compare(load, twin, shown.now) }
+  }
+
+  line = @loads.filter(load => {
+    load.kind is :washer and load.terms.dry_minutes is not none and @stage_of(load) is not :stuck
+  })
+
+  expect shown.room.wet.map(it => it.id) == line.map(it => it.id)
+}
+
+test "the server accepts, refuses and saves just what a plain model does" (seed: u64)
+    with scenarios {
+  set_time_limit(2m)
+  play(() => {
+    room = furnished(washers: 2, dryers: 2)
+    var rng = random.new(seed)
+    var day = Day {
+      clients: [resident("Ann"), resident("Bo"), room.admin, joined("mal")],
+      machine_ids: room.washers + room.dryers,
+    }
+
+    for _ in 0..80 {
+      day.take_a_step(edit rng)
+      day.compare_boards()
+    }
+  })
+}
