@@ -13,7 +13,7 @@ Who may see and do what:
 - Only the superintendent lists, edits or removes machines, marks them out of order, and lets people in.
 - A washer is never turned into a dryer, or a dryer into a washer.
 - A report is made in your own name, and only the superintendent can clear it.
-- Nobody but you and the superintendent sees your apartment or your email address.
+- Nobody but you and the superintendent sees your apartment or your email address, and nobody but you sees your notices.
 
 Loads:
 - A machine holds one load, even when two residents claim it together.

@@ -42,8 +42,12 @@ pub fn apartment(db: State, user: User, person_id: Str) -> Text? {
 // Gives the viewer's own notices with their ids, newest first. They'd tell anyone else their
 // habits.
 pub fn notices(db: State, viewer: Viewer) -> List<(Text, Notice)> {
+  claim every (id, _) in result { db.notices.row((viewer.id, id))?.owner == viewer.id }
+
   reader = private_rows.read_as(viewer.id)
   rows = db.notices.all().under(viewer.id).reversed().to_list()
+  prove every (key, stored) in rows { db.notices.row(key)?.owner == stored.owner }
+  prove every (key, _) in rows { key.0 == viewer.id }
   rows.filter_map(((key, stored)) => (key.1, copy try stored.read(reader)))
 }
 

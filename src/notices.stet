@@ -12,6 +12,11 @@ const kept_for_each_person = 30
 pub data ShownNotice { key id: Text, at: Moment, text: Text }
 
 export query mine(user: User, db: State) -> List<ShownNotice> {
+  claim succeeds == (user.role >= Role.resident.rank())
+  claim if succeeds {
+    every shown in result { db.notices.row((user.id, shown.id))?.owner == user.id }
+  }
+
   access.notices(db, access.viewer(user))
     .map(((id, it)) => ShownNotice { id, at: it.at, text: it.text })
 }

@@ -28,6 +28,15 @@ pub fn details_are_own(before: State, after: State, tx: Tx) -> Bool {
       and after.wants_mail.all_changes(before.wants_mail, (id, _, _) => id == tx.user_id))
 }
 
+// A row's owner decides who can read it, so one with the wrong owner would leak.
+pub fn private_rows_are_owned(before: State, after: State) -> Bool {
+  after.apartments.all_changes(before.apartments, (id, _, row) => row is none or row?.owner == id)
+    and after.notices.all_changes(
+      before.notices,
+      (key, _, row) => row is none or row?.owner == key.0,
+    )
+}
+
 pub fn machines_are_managed(before: State, after: State, tx: Tx) -> Bool {
   is_by_superintendent(tx) or after.machines.all_changes(before.machines, (_, _, _) => false)
 }

@@ -220,6 +220,12 @@ pub State is saved_state.Stored {
 
   // These are also tested on all the rows that a new release starts with.
   fn invariants(before: State, after: State, edit checks: saved_state.Checks) {
+    kept_private = checks.keeps_rule(
+      "an apartment or a notice is private to the person whose it is",
+      rules.private_rows_are_owned(before, after),
+    )
+    proved require kept_private
+
     kept_alone = checks.keeps_rule("a machine holds one load", rules.loads_are_alone(before, after))
     proved require kept_alone
 

@@ -69,6 +69,13 @@ test "only the superintendent can set someone else's details" {
   expect not is_allowed("bo", db => db.apartments.put("ann", Private("ann", "4B")))
 }
 
+test "an apartment or a notice is private to the person whose it is" {
+  owner = each("ann", "bo")
+  notice = Private(owner, Notice { at: washed, text: "Done" })
+  expect is_allowed("sam", db => db.apartments.put("ann", Private(owner, "4B"))) == (owner == "ann")
+  expect is_allowed("sam", db => db.notices.put(("ann", "1"), notice)) == (owner == "ann")
+}
+
 test "only the superintendent can change the machines" {
   expect is_allowed("sam", db => db.machines.remove("w3"))
   expect not is_allowed("ann", db => db.machines.remove("w3"))

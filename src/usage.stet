@@ -1,6 +1,7 @@
 // When washes get started, so that residents can choose a quiet time. It counts no one by name.
 import server/backend { Now, User }
 import ./access
+import ./roles { Role }
 import ./state { State }
 
 const kept_for = 24h * 28
@@ -11,6 +12,8 @@ const period = 15m
 pub data Tally { from: Moment, washes: Int }
 
 export query recent(user: User, now: Now, db: State) -> List<Tally> {
+  claim succeeds == (user.role >= Role.resident.rank())
+
   _ = access.viewer(user)
   db.washes.all().from(now - kept_for).map(row => Tally { from: row.key(), washes: row.value() })
 }
