@@ -47,6 +47,6 @@ The forecast:
 - To run a load again in another machine of the same kind, its owner marks it collected and checks it in afresh.
 - An owner can be nudged once for each run, and isn't told by whom.
 - An owner is told when their load finishes, when someone else moves, retimes or clears it, and when its machine is marked out of order. The latest 30 notices are kept. Each is emailed too, unless they've turned that off or it's over two hours late.
-- A reported problem shows on the machine, without a name, until the superintendent dismisses it or marks the machine out of order. It doesn't change the forecast.
+- A reported problem shows on the machine, without a name, until the superintendent dismisses it or marks the machine out of order. Several are in the order of their text, which says nothing of who made them. A report doesn't change the forecast.
 - No two machines share a name.
 - Quiet times counts the washes of the last four weeks, without names. Times are in the reader's own zone.

@@ -66,6 +66,48 @@ test "a neighbor can't tell the apartment of someone whose load is on the board"
   })
 }
 
+test "an owner can't tell who nudged them" with scenarios {
+  set_time_limit(5m)
+  two_worlds.run(play, worlds => {
+    (room, ann, bo) = (furnished(washers: 1, dryers: 1), resident("ann"), resident("bo"))
+    load_id = start_load(ann, room.washers[0], 1)
+    wait(1m)
+    _ = worlds.secretly_either(
+      owner: bo,
+      outsiders: [ann],
+      () => nudge(bo, load_id),
+      () => nudge(room.admin, load_id),
+    )
+
+    try_the_rest(ann, load_id)
+  })
+}
+
+// two_worlds needs the secret's owner to see a difference, and a nudge alone shows none to anyone.
+fn nudge(neighbor: TestClient, load_id: Str) -> scenarios.Reply {
+  neighbor.send(Server.account.set_wants_mail(false))
+  neighbor.post_call(Server.nudges.send(load_id))
+}
+
+// Ann joins between the other two, so an order that went by their accounts would tell her.
+test "a neighbor can't tell who reported a problem" with scenarios {
+  set_time_limit(5m)
+  two_worlds.run(play, worlds => {
+    room = furnished(washers: 1, dryers: 1)
+    (bo, ann, cy) = (resident("bo"), resident("ann"), resident("cy"))
+    ann.send(Server.reports.add(room.dryers[0], "Squeaks"))
+    reporting = Server.reports.add(room.dryers[0], "Smokes")
+    _ = worlds.secretly_either(
+      owner: room.admin,
+      outsiders: [ann],
+      () => bo.post_call(reporting),
+      () => cy.post_call(reporting),
+    )
+
+    try_the_rest(ann, "none")
+  })
+}
+
 // Makes the calls that two_worlds can't find arguments for.
 fn try_the_rest(outsider: TestClient, id: Str) {
   _ = outsider.post_call(Server.nudges.send(id))

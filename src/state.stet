@@ -121,8 +121,9 @@ pub fn State.is_nudged(self, load_id: Str, load: Load) -> Bool {
   load.place is :machine(_) and @nudges.get(load_id) is some(nudged) and nudged >= load.cycle.ends
 }
 
+// The rows are in the order of their reporters' ids, which would hint at who made each.
 pub fn State.problems_with(self, machine_id: Str) -> List<Text> {
-  @reports.all().under(machine_id).map(row => Text(row.value()))
+  @reports.all().under(machine_id).map(row => Text(row.value())).sorted()
 }
 
 pub const database = saved_state.Database<State>.new()
