@@ -87,6 +87,14 @@ pub fn load_refusal(viewer: Viewer, now: Moment, saved: Load, action: LoadAction
     (result is none) == (is_in_charge or is_permitted)
   }
 
+  claim if action is :dry and saved.cycle.kind is :washer {
+    is_wanted = saved.terms.dry_minutes is not none
+    (result is none) == (is_owner or (is_wanted and (is_in_charge or is_permitted)))
+  }
+
+  claim if action is :retime and saved.place is :machine(_) { (result is none) == is_in_charge }
+  claim if action is :change_terms { (result is none) == is_owner }
+
   // Nobody else, not even the superintendent, is told that they may shrink your sweaters.
   claim if action is :dry and result is none { is_owner or saved.terms.dry_minutes is not none }
 

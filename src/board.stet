@@ -47,6 +47,7 @@ pub data ShownLoad {
 export query current(user: User, now: Now, db: State) -> Board {
   claim succeeds == (user.role >= Role.resident.rank())
   claim if succeeds and db.is_valid() { real_room.is_true(db, result.room, now) }
+  claim if succeeds { real_room.has_the_loads(db, result.loads, now) }
 
   viewer = access.viewer(user)
   machines = access.machines(db, viewer).map(((id, machine)) => shown_machine(db, id, machine))

@@ -134,8 +134,8 @@ fn load_as_seen(
 // Changes take turns, so a machine that's free here is still free when the change is saved.
 fn free_machine(db: State, viewer: Viewer, id: Str) -> Machine {
   // The rules would hold if every load were refused, so this says exactly when one is accepted.
-  claim succeeds
-    == (db.machines.row(id) is some(wanted) and wanted.fault is none and db.load_count(id) == 0)
+  spec is_empty = every load_id: Text { not db.is_in(load_id, id) }
+  claim succeeds == (db.machines.row(id) is some(wanted) and wanted.fault is none and is_empty)
 
   machine = access.machine(db, viewer, id)
   if machine.fault is not none { fail calls.invalid("{machine.name} is out of order.") }

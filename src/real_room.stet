@@ -1,8 +1,9 @@
-// What it means for a Room to be true of the saved machines and loads. These read the rows, and
-// share no code with survey.stet, so a mistake there can't hide here.
+// What it means for the board to be true of the saved machines and loads. These read the rows, and
+// share no code with survey.stet or board.stet, so a mistake there can't hide here.
 import ../share/forecast { Slot, Turn, WetLoad }
 import ../share/laundry { Kind }
 import ../share/room { NextWash, Room }
+import ./board { ShownLoad, Stage }
 import ./state { Load, State }
 
 pub spec fn is_true(db: State, room: Room, now: Moment) -> Bool {
@@ -132,7 +133,32 @@ spec fn is_wash_in_line(db: State, load: WetLoad, now: Moment) -> Bool {
 spec fn is_in_line(db: State, load: Load, now: Moment) -> Bool {
   load.cycle.kind is :washer and load.terms.dry_minutes is not none and match load.place {
     :aside(aside) => now - aside.since < 3h
-    :machine(id) =>
-      not (db.machines.row(id)?.fault is some(fault) and fault.since < load.cycle.ends)
+    :machine(id) => not broke_before(db, id, load.cycle.ends)
   }
+}
+
+// Each saved load is on the board, and nothing else is. The page raises those that aren't running.
+pub spec fn has_the_loads(db: State, shown: [ShownLoad], now: Moment) -> Bool {
+  shown.size == db.loads.entries().size
+    and every load in shown { is_load(db, load, now) }
+    and every id: Text {
+      db.loads.row(id) is none or any load in shown { load.id == id }
+    }
+}
+
+spec fn is_load(db: State, load: ShownLoad, now: Moment) -> Bool {
+  saved = db.loads.row(load.id) else return false
+  load.ends == saved.cycle.ends and load.terms == saved.terms and match saved.place {
+    :aside(_) => load.machine_id is none and load.stage is :set_aside
+    :machine(id) => load.machine_id == id and load.stage == stage_in(db, id, load.ends, now)
+  }
+}
+
+spec fn stage_in(db: State, machine_id: Text, ends: Moment, now: Moment) -> Stage {
+  if broke_before(db, machine_id, ends) { return :stuck }
+  if ends <= now { :finished } else { :running }
+}
+
+spec fn broke_before(db: State, machine_id: Text, moment: Moment) -> Bool {
+  db.machines.row(machine_id)?.fault is some(fault) and fault.since < moment
 }
