@@ -6,6 +6,7 @@ import ./account { joined }
 import ./board { ShownLoad }
 import ./machines { Details, furnished }
 import ./main { play }
+import ./notices { told }
 import ./people { resident }
 
 with scenarios
@@ -178,6 +179,46 @@ test "of two wet loads that race for one dryer, the loser stays in its washer" {
 
     places = loads_seen_by(room.admin).map(load => load.place)
     expect places == ["Washer 1", "Dryer 1"] or places == ["Washer 2", "Dryer 1"]
+  })
+}
+
+test "a check-in that races with its machine's removal leaves no load without a machine" {
+  play(() => {
+    (room, ann) = (furnished(washers: 1, dryers: 0), resident("Ann"))
+    seen = Seen.of(Details { name: "Washer 1", usual_minutes: 30 })
+    statuses = simulate(only: [], () => tasks.map_index(2, i => {
+      if i == 0 {
+        return ann.post_call(Server.loads.check_in(room.washers[0], 30, terms())).status()
+      }
+
+      room.admin.post_call(Server.machines.remove(room.washers[0], seen)).status()
+    }))
+
+    shown = ann.send(Server.board.current())
+    expect shown.loads.size == shown.machines.size
+    expect statuses == if shown.loads.is_empty() { [404, 200] } else { [200, 400] }
+  })
+}
+
+test "of two neighbors who move one load together, one does, and its owner is told just that" {
+  play(() => {
+    (room, ann) = (furnished(washers: 1), resident("Ann"))
+    (names, id) = (["Bo", "Cy"], start_load(ann, room.washers[0], 1, may_move: true))
+    neighbors = names.map(name => resident(name))
+    scenarios.wait(2m)
+    seen = as_seen(ann, id)
+    simulate(only: [], () => {
+      replies =
+        tasks.map_index(2, i => neighbors[i].post_call(Server.loads.dry(seen, room.dryers[i], 45)))
+      expect replies.map(reply => reply.status()).sorted() == [200, 403]
+    })
+
+    place = load_seen_by(ann, id).place
+    mover = names[if place == "Dryer 1" { 0 } else { 1 }]
+    expect told(ann) == [
+      "{mover} moved your load to {place}, for 45 minutes.",
+      "Your load in Washer 1 has finished.",
+    ]
   })
 }
 

@@ -5,6 +5,7 @@ import ./machines { furnished }
 import ./main { play }
 import ./notices { told }
 import ./people { resident }
+import ./board
 
 with scenarios
 
@@ -45,5 +46,17 @@ test "a report isn't dismissed unread or by a resident, and a stranger can't mak
     expect told(room.admin).size == 1
     expect joined("mal").send(Server.reports.add(room.dryers[0], "Ha")) fails e
       and e.code == "waiting"
+  })
+}
+
+test "marking a machine out of order clears its own reports alone, and it takes no more" {
+  play(() => {
+    (room, ann) = (furnished(washers: 0), resident("Ann"))
+    for dryer in room.dryers { ann.send(Server.reports.add(dryer, "Squeaks")) }
+    room.admin.send(Server.reports.add(room.dryers[0], "Smokes"))
+    room.admin.send(Server.machines.mark_out_of_order(room.dryers[0], ""))
+    expect ann.send(Server.reports.add(room.dryers[0], "Still squeaks")) fails e
+      and e.message == "Dryer 1 is already marked out of order."
+    expect ann.send(Server.board.current()).machines.map(it => it.problems.size) == [0, 1]
   })
 }
