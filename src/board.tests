@@ -318,6 +318,32 @@ test "if no washer is free, the answer is for the next one" {
   })
 }
 
+test "a neighbor is told that they may empty the only washer, and sees its owner's note" {
+  play(() => {
+    (room, ann) = (furnished(washers: 1), resident("Ann"))
+    asked = Terms { may_move: true, dry_minutes: none, note: "Blue basket" }
+    _ = ann.send(Server.loads.check_in(room.washers[0], 1, asked))
+    wait(1m)
+    tab = resident("Bo").open_tab("/")
+    expect answer(tab)[1].starts_with("You'd have to empty Washer 1 first.")
+    expect uncollected(tab) == ["Ann's load · Washer 1 Washed just now “Blue basket”"]
+    tab.click("Set aside: Ann's load · Washer 1")
+    expect tab.texts(css("dialog .alert")) == ["“Blue basket”"]
+  })
+}
+
+test "if no dryer works, the line and the form for checking in both say so" {
+  play(() => {
+    (room, ann) = (furnished(dryers: 1), resident("Ann"))
+    _ = start_load(ann, room.washers[0], 10)
+    room.admin.send(Server.machines.mark_out_of_order(room.dryers[0], ""))
+    tab = ann.open_tab("/")
+    expect tab.is_visible("No dryer is working, so the wet loads have nowhere to go.")
+    tab.click("Check in to Washer 2")
+    expect tab.texts(css("dialog .alert")) == ["No dryer is working."]
+  })
+}
+
 test "someone who checks in to a dryer is reminded of the washes that are waiting" {
   play(() => {
     (room, ann, bo) = (furnished(), resident("Ann"), resident("Bo"))

@@ -75,6 +75,23 @@ test "no mail goes to someone who has turned it off, or has left" with test_tabs
   })
 }
 
+test "mail that's held up by an outage is sent afterward, unless it's over two hours late" {
+  play(() => {
+    (room, ann) = (furnished(), resident("Ann"))
+    (outage, expected) = each((100m, 1), (120m, 0))
+    _ = start_load(ann, room.washers[0], 1)
+    scenarios.set_peer("smtp", :down)
+    wait(2m)
+    kill()
+    wait(outage)
+    scenarios.set_peer("smtp", :ok, optional: true)
+    since = checkpoint()
+    start([])
+    wait(15m)
+    expect mail_count(since) == expected and told(ann).size == 1
+  })
+}
+
 test "only the latest thirty notices are kept" {
   play(() => {
     (room, ann) = (furnished(), resident("Ann"))
