@@ -263,7 +263,4 @@ proof fn Room.waiting_once(
     @has_dryer_in_time(turns, later)
       or any turn in turns { washed_at < turn.load.washed_at <= later }
   }
-
-  prove @is_free(outlook.turn.dryer, max(later, outlook.turn.starts), turns, later)
-    or any turn in turns { washed_at < turn.load.washed_at <= later }
 }

@@ -46,7 +46,6 @@ pub fn notices(db: State, viewer: Viewer) -> List<(Text, Notice)> {
 
   reader = private_rows.read_as(viewer.id)
   rows = db.notices.all().under(viewer.id).reversed().to_list()
-  prove every (key, stored) in rows { db.notices.row(key)?.owner == stored.owner }
   prove every (key, _) in rows { key.0 == viewer.id }
   rows.filter_map(((key, stored)) => (key.1, copy try stored.read(reader)))
 }

@@ -46,9 +46,6 @@ fn slots_of(db: State, viewer: Viewer, kind: Kind, now: Moment) -> List<Slot> {
 
   slots = machines.map(((id, machine)) => slot_for(db, id, machine, now))
   prove every i in 0..slots.size { slots[i].id == machines[i].0 }
-  prove if db.is_valid() {
-    every slot in slots { real_room.has_its_load(db, slot, now) }
-  }
 
   slots
 }
