@@ -123,7 +123,7 @@ const not_until_let_in =
 fn set_up_users(name: Str) -> Customer {
   (user, signed_out, admin) = (resident(name), resident("old-{name}"), signed_in("admin"))
   expect signed_out.post("/_calls/sign_out", "").status() == 204
-  newcomer = joined("new-{name}")
+  (newcomer, neighbor) = (joined("new-{name}"), resident("next-{name}"))
   (leaver, leaver_id) = invited("left-{name}", :superintendent)
   admin.send(Server.people.set_disabled(leaver_id, true))
   admin.send(Server.people.invite("gone-{name}", "1A", "gone-{name}@example.com"))
@@ -138,6 +138,8 @@ fn set_up_users(name: Str) -> Customer {
       (signed_out, "/_calls/account/me"),
       (newcomer, not_until_let_in),
       (leaver, not_until_let_in),
+      // The board shows everyone each load's id, so the test can't tell whose a load is by itself.
+      (neighbor, "/_calls/loads/* except /_calls/loads/check_in"),
     ],
   }
 }
