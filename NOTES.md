@@ -3,6 +3,7 @@
 ## Open questions about the spec
 - **When is a dryer free if its finished load is still in it?** Nobody can know. The forecast counts it as free when its cycle ends, prefers a dryer that's empty or may be emptied, and says "Probably" in place of "Yes" if an owner has to come and empty your dryer, or that of any wash ahead of yours, which could otherwise take yours. That errs toward "Probably", since a third dryer might still be free for you.
 - **Does permission cover a load that's still running?** We took the safer reading: a neighbor has to wait until its time is up.
+- **May someone else dry a load for longer than its owner asked?** For now they may. The form offers the owner's minutes, and the owner is told how many were entered.
 - **How long does a wet load keep its place in line?** For as long as it's in a washer, and for three hours after it's set aside. Otherwise a basket that went home unrecorded would hold up the forecast for good.
 - **Who counts as a resident?** Whoever the superintendent has invited or let in.
 
