@@ -1,10 +1,10 @@
 // Turns the saved machines and loads into the facts that the forecast plays forward.
 import ../share/forecast { Slot, WetLoad }
+import ../share/laundry { Kind }
 import ../share/room { NextWash, Room }
 import ./access { Viewer }
 import ./real_room
 import ./state { Load, Machine, State }
-import ../share/laundry { Kind }
 
 // After this long, a load that was set aside has probably gone home without being marked collected.
 const place_in_line_lasts = 3h
