@@ -255,3 +255,37 @@ test "a new time corrects a run or begins another, but not in a machine that's o
       and e.message == "That machine is out of order."
   })
 }
+
+test "a wash that a breakdown stopped isn't finished by waiting, or by mending its washer" {
+  play(() => {
+    (room, ann) = (furnished(), resident("Ann"))
+    id = start_load(ann, room.washers[0], 5)
+    room.admin.send(Server.machines.mark_out_of_order(room.washers[0], ""))
+    scenarios.wait(10m)
+    room.admin.send(Server.machines.mark_working(room.washers[0]))
+    expect load_seen_by(ann, id).stage is :stuck
+    expect ann.send(Server.board.current()).room.wet.is_empty()
+
+    ann.send(Server.loads.retime(as_seen(ann, id), 5))
+    scenarios.wait(6m)
+    expect load_seen_by(ann, id).stage is :finished
+    expect told(ann)[0] == "Your load in Washer 1 has finished."
+  })
+}
+
+test "a neighbor can't dry a wash that a breakdown stopped, even once it has been set aside" {
+  play(() => {
+    (room, ann, bo) = (furnished(), resident("Ann"), resident("Bo"))
+    id = start_load(ann, room.washers[0], 5, may_move: true)
+    room.admin.send(Server.machines.mark_out_of_order(room.washers[0], ""))
+    scenarios.wait(10m)
+    if each(false, true) {
+      room.admin.send(Server.loads.set_aside(as_seen(ann, id), "In the sink"))
+    }
+
+    drying = Server.loads.dry(as_seen(bo, id), room.dryers[0], 45)
+    expect bo.send(drying) fails e and e.message == "That load hasn't finished yet."
+    ann.send(drying)
+    expect load_seen_by(ann, id).stage is :running
+  })
+}
