@@ -114,8 +114,9 @@ pub spec fn has_its_load(db: State, slot: Slot, now: Moment) -> Bool {
 
   every id: Text {
     if db.loads.row(id) is some(load) and db.is_in(id, slot.id) {
+      may_empty = load.terms.may_move and not was_stopped(db, load)
       slot.free_at == load.cycle.ends
-        and slot.handover == if load.terms.may_move { :anyone_may_empty } else { :owner_must_empty }
+        and slot.handover == if may_empty { :anyone_may_empty } else { :owner_must_empty }
     }
   }
 }
@@ -133,7 +134,7 @@ spec fn is_wash_in_line(db: State, load: WetLoad, now: Moment) -> Bool {
 spec fn is_in_line(db: State, load: Load, now: Moment) -> Bool {
   load.cycle.kind is :washer and load.terms.dry_minutes is not none and match load.place {
     :aside(aside) => now - aside.since < 3h
-    :machine(id) => not broke_before(db, id, load.cycle.ends)
+    :machine(_) => not was_stopped(db, load)
   }
 }
 
@@ -150,15 +151,17 @@ spec fn is_load(db: State, load: ShownLoad, now: Moment) -> Bool {
   saved = db.loads.row(load.id) else return false
   load.ends == saved.cycle.ends and load.terms == saved.terms and match saved.place {
     :aside(_) => load.machine_id is none and load.stage is :set_aside
-    :machine(id) => load.machine_id == id and load.stage == stage_in(db, id, load.ends, now)
+    :machine(id) => load.machine_id == id and load.stage == stage_in_machine(db, saved, now)
   }
 }
 
-spec fn stage_in(db: State, machine_id: Text, ends: Moment, now: Moment) -> Stage {
-  if broke_before(db, machine_id, ends) { return :stuck }
-  if ends <= now { :finished } else { :running }
+spec fn stage_in_machine(db: State, load: Load, now: Moment) -> Stage {
+  if was_stopped(db, load) { return :stuck }
+  if load.cycle.ends <= now { :finished } else { :running }
 }
 
-spec fn broke_before(db: State, machine_id: Text, moment: Moment) -> Bool {
-  db.machines.row(machine_id)?.fault is some(fault) and fault.since < moment
+spec fn was_stopped(db: State, load: Load) -> Bool {
+  if load.cycle.had_breakdown { return true }
+  :machine(id) = load.place else return false
+  db.machines.row(id)?.fault is some(fault) and fault.since < load.cycle.ends
 }

@@ -35,6 +35,7 @@ data PlainLoad {
   unit: Unit?,
   mover: Person? = none,
   is_nudged: Bool = false,
+  is_stopped: Bool = false,
 }
 
 data Day {
@@ -42,16 +43,16 @@ data Day {
   machine_ids: List<Text>,
   now: Int = 0,
   loads: List<PlainLoad> = [],
-  broken_since: Map<Unit, Int> = Map(),
+  broken: Set<Unit> = Set(),
 }
 
 fn Day.is_free(self, unit: Unit) -> Bool {
-  not @broken_since.has(unit) and @loads.all(load => load.unit != unit)
+  not @broken.has(unit) and @loads.all(load => load.unit != unit)
 }
 
 fn Day.stage_of(self, load: PlainLoad) -> Stage {
-  unit = load.unit else return :set_aside
-  if @broken_since.get(unit) is some(since) and since < load.ends { return :stuck }
+  if load.unit is none { return :set_aside }
+  if load.is_stopped { return :stuck }
   if @now < load.ends { :running } else { :finished }
 }
 
@@ -79,7 +80,7 @@ fn Day.status_for(self, who: Person, load: PlainLoad, deed: Deed) -> Int {
   if who is :newcomer { return 403 }
   (is_owner, has_finished) = (who == load.owner, load.ends <= @now)
   is_in_charge = is_owner or who is :admin
-  may_move = is_in_charge or (load.terms.may_move and has_finished)
+  may_move = is_in_charge or (load.terms.may_move and has_finished and not load.is_stopped)
   (is_permitted, is_possible) = match deed {
     :collect => (is_in_charge, true)
     :set_aside => (may_move and load.unit is not none, true)
@@ -87,10 +88,8 @@ fn Day.status_for(self, who: Person, load: PlainLoad, deed: Deed) -> Int {
       may_move and load.kind is :washer and (is_owner or load.terms.dry_minutes is not none),
       unit.kind is :dryer and @is_free(unit),
     )
-    :retime(_) => (
-      is_in_charge and load.unit is not none,
-      load.unit is some(unit) and not @broken_since.has(unit),
-    )
+    :retime(_) =>
+      (is_in_charge and load.unit is not none, load.unit is some(unit) and not @broken.has(unit))
     :change_terms(_) => (is_owner, true)
     :nudge => (true, not is_owner and has_finished and load.unit is not none and not load.is_nudged)
   }
@@ -135,8 +134,14 @@ fn Day.attempt(edit self, who: Person, index: Int, deed: Deed) {
       kind: :dryer,
       ends: @now + minutes,
       is_nudged: false,
+      is_stopped: false,
     }
-    :retime(minutes) => @loads[index] = PlainLoad { ..was, ends: @now + minutes, is_nudged: false }
+    :retime(minutes) => @loads[index] = PlainLoad {
+      ..was,
+      ends: @now + minutes,
+      is_nudged: false,
+      is_stopped: false,
+    }
     :change_terms(asked) => @loads[index].terms = asked
     :nudge => @loads[index].is_nudged = true
   }
@@ -144,11 +149,16 @@ fn Day.attempt(edit self, who: Person, index: Int, deed: Deed) {
 
 fn Day.break_or_mend(edit self, unit: Unit) {
   (admin, id) = (@clients[Int(Person.admin)], @machine_ids[Int(unit)])
-  if @broken_since.swap_remove(unit) is none {
-    admin.send(Server.machines.mark_out_of_order(id, ""))
-    @broken_since[unit] = @now
-  } else {
+  if @broken.has(unit) {
     admin.send(Server.machines.mark_working(id))
+    @broken.swap_remove(unit)
+    return
+  }
+
+  admin.send(Server.machines.mark_out_of_order(id, ""))
+  @broken.add(unit)
+  for edit load in @loads {
+    if load.unit == unit and @now < load.ends { load.is_stopped = true }
   }
 }
 

@@ -2,7 +2,7 @@
 // with access.stet, so a mistake there can't hide here.
 import server/saved_state { Tx }
 import ./roles { Role }
-import ./state { Load, State }
+import ./state { Cycle, Load, State }
 
 fn is_by_superintendent(tx: Tx) -> Bool { tx.role >= Role.superintendent.rank() }
 
@@ -79,16 +79,17 @@ pub fn moves_are_allowed(before: State, after: State, tx: Tx) -> Bool {
     previous = old_load else return true
     previous.owner_id == tx.user_id
       or is_by_superintendent(tx)
-      or is_neighborly(previous, new_load, tx)
+      or is_neighborly(before, previous, new_load, tx)
   })
 }
 
 // `new_load` is none if the change takes the load off the board.
-fn is_neighborly(previous: Load, new_load: Load?, tx: Tx) -> Bool {
+fn is_neighborly(before: State, previous: Load, new_load: Load?, tx: Tx) -> Bool {
   load = new_load else return false
   is_by_resident(tx)
     and previous.terms.may_move
     and previous.cycle.ends <= tx.now
+    and not was_stopped(before, previous)
     and match load.place {
       :aside(_) => previous.place is :machine(_) and load.cycle == previous.cycle
       :machine(_) => load.place != previous.place  // `washes_go_on_to_dryers` says which.
@@ -122,9 +123,36 @@ pub fn runs_are_possible(before: State, after: State, tx: Tx) -> Bool {
   after.loads.all_changes(before.loads, (_, old_load, new_load) => {
     load = new_load else return true
     :machine(id) = load.place else return true
-    if old_load?.cycle == load.cycle { return true }
+    if old_load is some(previous) and is_same_run(previous.cycle, load.cycle) { return true }
     tx.now + 1m <= load.cycle.ends <= tx.now + 240m and after.machines.get(id)?.fault is none
   })
+}
+
+fn is_same_run(a: Cycle, b: Cycle) -> Bool {
+  a.kind == b.kind and a.started == b.started and a.ends == b.ends
+}
+
+// A change to either the load or its machine could lose the fact, so this looks at both.
+pub fn breakdowns_are_remembered(before: State, after: State, tx: Tx) -> Bool {
+  by_loads = after.loads.all_changes(before.loads, (_, old_load, new_load) => {
+    load = new_load else return true
+    previous = old_load else return not was_stopped(after, load)
+    is_run_again = not is_same_run(previous.cycle, load.cycle) and load.cycle.ends > tx.now
+    was_stopped(after, load) == (was_stopped(before, previous) and not is_run_again)
+  })
+
+  by_loads and after.machines.all_changes(before.machines, (machine_id, _, _) => {
+    before.loads.all_with_key(it => it.machine, machine_id).to_list().all(((id, previous)) => {
+      load = after.loads.get(id) else return true
+      load != previous or not was_stopped(before, previous) or was_stopped(after, load)
+    })
+  })
+}
+
+fn was_stopped(db: State, load: Load) -> Bool {
+  if load.cycle.had_breakdown { return true }
+  :machine(id) = load.place else return false
+  db.machines.get(id)?.fault is some(fault) and fault.since < load.cycle.ends
 }
 
 pub fn terms_stay(before: State, after: State, tx: Tx) -> Bool {

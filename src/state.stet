@@ -21,9 +21,12 @@ pub data Fault { note: Note, since: Moment }
 
 // A load is saved from when it's checked in until it's collected. `cycle` is its latest run.
 pub data Load { owner_id: Text, terms: Terms, cycle: Cycle, place: Place }
-pub data Cycle { kind: Kind, started: Moment, ends: Moment }
 pub type Place = machine(Text) | aside(Aside)
 pub data Aside { spot: Spot, mover_id: Text, since: Moment }
+
+// While a load is in the machine that broke down on it, that machine's fault shows as much.
+// `had_breakdown` remembers it after the machine is mended, or the load is taken out.
+pub data Cycle { kind: Kind, started: Moment, ends: Moment, had_breakdown: Bool = false }
 
 pub fn Cycle.new(kind: Kind, now: Moment, minutes: Minutes) -> Cycle {
   Cycle { kind, started: now, ends: now + 1m * minutes }
@@ -205,6 +208,12 @@ pub State is saved_state.Stored {
       rules.runs_are_possible(before, after, tx),
     )
     proved require kept_runs
+
+    kept_breakdowns = tx.keeps_rule(
+      "a load that a breakdown stopped stays unfinished until it's run again",
+      rules.breakdowns_are_remembered(before, after, tx),
+    )
+    proved require kept_breakdowns
 
     kept_terms = tx.keeps_rule(
       "only its owner can give or take back permission",

@@ -129,6 +129,7 @@ const washed = Moment.epoch() + 30m
 fn put_aside(edit db: State, id: Str, mover_id: Str, since: Moment = washed) {
   change(edit db, id, load => {
     load.place = :aside(Aside { spot: "Table", mover_id, since })
+    load.cycle.had_breakdown = id == "stuck"
   })
 }
 
@@ -201,6 +202,30 @@ test "a run is given from 1 to 240 minutes" {
 test "a load isn't run again in a machine that's out of order, but can be taken out" {
   expect not is_allowed(each("ann", "sam"), db => run_in(edit db, "stuck", "jammed"))
   expect may_move("ann", "stuck", to_dryer: each(false, true))
+}
+
+fn mend(edit db: State) {
+  _ = db.machines.update("jammed", it => { it.fault = none })
+}
+
+test "a load that a breakdown stopped stays unfinished, and no other is said to be" {
+  is_remembered = each(false, true)
+  expect is_remembered == is_allowed("sam", db => {
+    mend(edit db)
+    if is_remembered {
+      change(edit db, "stuck", load => { load.cycle.had_breakdown = true })
+    }
+  })
+
+  id = each("stuck", "open")
+  expect (is_remembered == (id == "stuck")) == is_allowed("sam", db => {
+    put_aside(edit db, id, "sam")
+    change(edit db, id, load => { load.cycle.had_breakdown = is_remembered })
+  })
+}
+
+test "permission doesn't cover a load that a breakdown stopped" {
+  expect not may_move("bo", "stuck", to_dryer: each(false, true))
 }
 
 test "only its owner can give or take back permission" {
