@@ -70,16 +70,22 @@ fn find_load(db: State, id: Str) -> Load {
 // Returns the load if the viewer may do `action` to it. Otherwise the page shows why they may not.
 pub fn load(db: State, viewer: Viewer, now: Moment, id: Str, action: LoadAction) -> Load {
   saved = find_load(db, id)
-  if load_refusal(viewer, now, saved, action) is some(reason) { fail calls.forbidden(reason) }
+  if load_refusal(db, viewer, now, saved, action) is some(reason) { fail calls.forbidden(reason) }
   saved
 }
 
 // Returns why the viewer may not do `action` to this load, or none if they may. The board asks this
 // too, so it offers only what the server would allow.
-pub fn load_refusal(viewer: Viewer, now: Moment, saved: Load, action: LoadAction) -> Str? {
+pub fn load_refusal(
+  db: State,
+  viewer: Viewer,
+  now: Moment,
+  saved: Load,
+  action: LoadAction,
+) -> Str? {
   spec is_owner = viewer.id == saved.owner_id
   spec is_in_charge = is_owner or viewer.is_superintendent
-  spec is_permitted = saved.terms.may_move and saved.cycle.ends <= now
+  spec is_permitted = saved.terms.may_move and saved.cycle.ends <= now and not db.was_stopped(saved)
   claim if result is none { is_in_charge or is_permitted }
   claim if action is :collect { (result is none) == is_in_charge }
   claim if action is :set_aside and saved.place is :machine(_) {
@@ -112,7 +118,8 @@ pub fn load_refusal(viewer: Viewer, now: Moment, saved: Load, action: LoadAction
   }
 
   if viewer.is_superintendent { return none }
-  neighbor_refusal(action, saved.terms.may_move, has_finished: saved.cycle.ends <= now)
+  has_finished = saved.cycle.ends <= now and not db.was_stopped(saved)
+  neighbor_refusal(action, saved.terms.may_move, has_finished)
 }
 
 table neighbor_refusal(action: LoadAction, may_move: Bool, has_finished: Bool) -> Str? {

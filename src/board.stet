@@ -35,6 +35,7 @@ pub data ShownLoad {
   started: Moment,
   ends: Moment,
   stage: Stage,
+  was_stopped: Bool,  // By a breakdown, though it may have been set aside since.
   machine_id: Text?,
   place: Text,   // Its machine's name, or the spot where it was set aside.
   mover: Text?,  // Who set it aside.
@@ -70,6 +71,7 @@ fn shown_load(db: State, viewer: Viewer, now: Moment, id: Str, load: Load) -> Sh
     started: load.cycle.started,
     ends: load.cycle.ends,
     stage: stage_of(db, load, now),
+    was_stopped: db.was_stopped(load),
     machine_id: if load.place is :machine(machine_id) { some(machine_id) } else { none },
     place: db.name_of_place(load.place),
     mover: if load.place is :aside(aside) {
@@ -79,7 +81,7 @@ fn shown_load(db: State, viewer: Viewer, now: Moment, id: Str, load: Load) -> Sh
     },
     position: position_of(db, id, load),
     actions: LoadAction.all.filter(
-      action => access.load_refusal(viewer, now, load, action) is none
+      action => access.load_refusal(db, viewer, now, load, action) is none
     ),
     may_nudge: access.nudge_refusal(db, viewer, now, id, load) is none,
     is_nudged: db.is_nudged(id, load),

@@ -126,6 +126,25 @@ test "finished loads rise above the machines, the longest wait first" {
   })
 }
 
+test "a load that a breakdown stopped says so after the repair, and after it's set aside" {
+  play(() => {
+    (room, ann, bo) = (furnished(dryers: 1), resident("Ann"), resident("Bo"))
+    id = start_load(ann, room.dryers[0], 5, may_move: true)
+    room.admin.send(Server.machines.mark_out_of_order(room.dryers[0], ""))
+    wait(10m)
+    room.admin.send(Server.machines.mark_working(room.dryers[0]))
+    tab = bo.open_tab("/")
+    expect tiles(tab)[3] == "Dryer 1 Stopped Ann's load" and not tab.is_visible("OK to move")
+    expect answer(tab)[0] == "Probably"
+
+    room.admin.send(Server.loads.set_aside(as_seen(ann, id), "Basket"))
+    wait(1s)
+    expect uncollected(tab) == [
+      "Ann's load · Basket The machine went out of order before it finished, and Superintendent moved it",
+    ]
+  })
+}
+
 test "a neighbor sets aside the load that they may move, and has no button for the other" {
   play(() => {
     (room, ann, bo) = (furnished(), resident("Ann"), resident("Bo"))

@@ -45,6 +45,7 @@ export mutation set_aside(
 ) {
   var load = load_as_seen(db, access.viewer(user), tx.now, seen, :set_aside)
   machine = db.name_of_place(load.place)
+  load.cycle.had_breakdown = db.was_stopped(load)
   load.place = :aside(Aside { spot, mover_id: user.id, since: tx.now })
   load.cycle.ends = min(load.cycle.ends, tx.now)
   db.loads.put(seen.value.load_id, load)

@@ -65,6 +65,11 @@ export mutation mark_out_of_order(staff: Staff, edit db: State, edit tx: Tx, id:
 
 export mutation mark_working(staff: Staff, edit db: State, id: Text) {
   saved = access.machine(db, access.superintendent(staff), id)
+  held = db.loads.all_with_key(it => it.machine, id).to_list()
+  if held.first() is some((load_id, load)) and db.was_stopped(load) {
+    _ = db.loads.update(load_id, it => { it.cycle.had_breakdown = true })
+  }
+
   db.machines.put(id, Machine { ..saved, fault: none })
 }
 

@@ -128,8 +128,8 @@ pub fn runs_are_possible(before: State, after: State, tx: Tx) -> Bool {
   })
 }
 
-fn is_same_run(a: Cycle, b: Cycle) -> Bool {
-  a.kind == b.kind and a.started == b.started and a.ends == b.ends
+fn is_same_run(previous: Cycle, cycle: Cycle) -> Bool {
+  cycle == previous or cycle == Cycle { ..previous, had_breakdown: true }
 }
 
 // A change to either the load or its machine could lose the fact, so this looks at both.
@@ -142,10 +142,11 @@ pub fn breakdowns_are_remembered(before: State, after: State, tx: Tx) -> Bool {
   })
 
   by_loads and after.machines.all_changes(before.machines, (machine_id, _, _) => {
-    before.loads.all_with_key(it => it.machine, machine_id).to_list().all(((id, previous)) => {
-      load = after.loads.get(id) else return true
-      load != previous or not was_stopped(before, previous) or was_stopped(after, load)
-    })
+    held = before.loads.all_with_key(it => it.machine, machine_id).to_list()
+    (id, previous) = held.first() else return true  // `loads_are_alone` rules out a second.
+    after.loads.get(id) != previous
+      or not was_stopped(before, previous)
+      or was_stopped(after, previous)
   })
 }
 

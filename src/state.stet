@@ -115,10 +115,13 @@ pub fn State.fault_at(self, place: Place) -> Fault? {
   @machines.get(id)?.fault
 }
 
-// A load is stuck if its machine was marked out of order before it finished.
-pub fn State.is_stuck(self, load: Load) -> Bool {
-  @fault_at(load.place) is some(fault) and fault.since < load.cycle.ends
+// Whether its machine was marked out of order before its latest run finished.
+pub fn State.was_stopped(self, load: Load) -> Bool {
+  load.cycle.had_breakdown
+    or (@fault_at(load.place) is some(fault) and fault.since < load.cycle.ends)
 }
+
+pub fn State.is_stuck(self, load: Load) -> Bool { load.place is :machine(_) and @was_stopped(load) }
 
 pub fn State.is_nudged(self, load_id: Str, load: Load) -> Bool {
   load.place is :machine(_) and @nudges.get(load_id) is some(nudged) and nudged >= load.cycle.ends

@@ -127,9 +127,10 @@ fn change(edit db: State, id: Str, make_edit: fn(edit Load)) { _ = db.loads.upda
 const washed = Moment.epoch() + 30m
 
 fn put_aside(edit db: State, id: Str, mover_id: Str, since: Moment = washed) {
+  was_stopped = db.loads.get(id) is some(saved) and db.was_stopped(saved)
   change(edit db, id, load => {
     load.place = :aside(Aside { spot: "Table", mover_id, since })
-    load.cycle.had_breakdown = id == "stuck"
+    load.cycle.had_breakdown = was_stopped
   })
 }
 

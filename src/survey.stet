@@ -65,7 +65,7 @@ fn slot_for(db: State, id: Str, machine: Machine, now: Moment) -> Slot {
   Slot {
     ..empty,
     free_at: load.cycle.ends,
-    handover: forecast.handover_after(:empty, load.terms.may_move),
+    handover: forecast.handover_after(:empty, load.terms.may_move and not db.is_stuck(load)),
   }
 }
 

@@ -11,7 +11,7 @@
 
 .is-free { --state: var(--good) }
 .is-running { --state: var(--primary-text) }
-.is-finished { --state: var(--waiting) }
+.is-finished, .is-stopped { --state: var(--waiting) }
 .is-broken { --state: var(--bad); border-style: dashed; background: none }
 .mine { border-color: var(--primary-text); box-shadow: 0 0 0 1px var(--primary-text) }
 

@@ -5,7 +5,7 @@ import ./load_parts { Permission, whose }
 import ./prompts
 import ./times { clock, time_left }
 
-type Look = free | running | finished | broken
+type Look = free | running | finished | stopped | broken
 
 pub view MachineTile(machine: ShownMachine, shown: Board) {
   live load = shown.loads.first_where(it => it.machine_id == machine.id)
@@ -20,6 +20,7 @@ pub view MachineTile(machine: ShownMachine, shown: Board) {
           :free => "Free"
           :running => "{time_left((@load?.ends else shown.now) - shown.now)} left"
           :finished => "Finished"
+          :stopped => "Stopped"
           :broken => "Out of order"
         }
       </p>
@@ -48,6 +49,7 @@ pub view MachineTile(machine: ShownMachine, shown: Board) {
 fn look_of(machine: ShownMachine, load: ShownLoad?) -> Look {
   if machine.fault is not none { return :broken }
   stage = load?.stage else return :free
+  if stage is :stuck { return :stopped }
   if stage is :running { :running } else { :finished }
 }
 

@@ -29,7 +29,7 @@ view UncollectedRow(load: ShownLoad, shown: Board) {
     </div>
     <div class="row">
       if load.is_nudged { <span class="badge danger">"Someone is waiting"</span> }
-      if load.stage is not :set_aside { <Permission load={load}/> }
+      if load.stage is :finished { <Permission load={load}/> }
       if load.may_nudge { <NudgeButton load={load}/> }
       <LoadButtons load={load}/>
     </div>
@@ -37,8 +37,13 @@ view UncollectedRow(load: ShownLoad, shown: Board) {
 }
 
 fn story(load: ShownLoad, now: Moment) -> Text {
-  if load.stage is :stuck { return "The machine went out of order before it finished" }
   verb = if load.kind is :washer { "Washed" } else { "Dried" }
-  ending: Text = "{verb} {time_ago(now - load.ends)}"
-  if load.mover is some(mover) { "{ending}, and moved by {mover}" } else { ending }
+  ending: Text = if load.was_stopped {
+    "The machine went out of order before it finished"
+  } else {
+    "{verb} {time_ago(now - load.ends)}"
+  }
+
+  mover = load.mover else return ending
+  if load.was_stopped { "{ending}, and {mover} moved it" } else { "{ending}, and moved by {mover}" }
 }
