@@ -289,3 +289,19 @@ test "a neighbor can't dry a wash that a breakdown stopped, even once it has bee
     expect load_seen_by(ann, id).stage is :running
   })
 }
+
+test "only its owner can dry a load for longer than they asked" {
+  play(() => {
+    (room, ann, bo) = (furnished(), resident("Ann"), resident("Bo"))
+    id = start_load(ann, room.washers[0], 1, may_move: true, dry_minutes: 10)
+    scenarios.wait(1m)
+    (seen, other) = (as_seen(ann, id), each(bo, room.admin))
+    expect other.send(Server.loads.dry(seen, room.dryers[0], 11)) fails e
+      and e.message == "Its owner asked for 10 minutes, so don't dry it for longer."
+
+    (mover, minutes) = each((other, 10), (ann, 240))
+    mover.send(Server.loads.dry(seen, room.dryers[0], minutes))
+    drying = load_seen_by(ann, id)
+    expect drying.ends - drying.started == 1m * minutes
+  })
+}
