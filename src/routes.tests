@@ -84,9 +84,11 @@ fn Day.status_for(self, who: Person, load: PlainLoad, deed: Deed) -> Int {
   (is_permitted, is_possible) = match deed {
     :collect => (is_in_charge, true)
     :set_aside => (may_move and load.unit is not none, true)
-    :dry(unit, _) => (
+    :dry(unit, minutes) => (
       may_move and load.kind is :washer and (is_owner or load.terms.dry_minutes is not none),
-      unit.kind is :dryer and @is_free(unit),
+      unit.kind is :dryer
+        and @is_free(unit)
+        and (is_owner or minutes <= (load.terms.dry_minutes else 0)),
     )
     :retime(_) =>
       (is_in_charge and load.unit is not none, load.unit is some(unit) and not @broken.has(unit))
@@ -165,7 +167,8 @@ fn Day.break_or_mend(edit self, unit: Unit) {
 fn Day.take_a_step(edit self, edit rng: random.Rng) {
   (who, unit) = (Person.all[rng.below(4)], Unit.all[rng.below(4)])
   minutes: Minutes = 1 + rng.below(3)
-  asked = terms(rng.below(3) > 0, if rng.below(3) > 0 { some(40 + minutes) } else { none })
+  dry_times: List<Minutes?> = [none, 1, 40 + minutes]
+  asked = terms(rng.below(3) > 0, dry_times[rng.below(3)])
   deeds: List<Deed> = [
     :collect,
     :set_aside,

@@ -101,10 +101,12 @@ pub fn washes_go_on_to_dryers(before: State, after: State, tx: Tx) -> Bool {
     (some(previous), some(load)) = (old_load, new_load) else return true
     :machine(id) = load.place else return true
     if load.place == previous.place { return true }
+    is_as_asked =
+      previous.terms.dry_minutes is some(asked) and load.cycle.ends <= tx.now + 1m * asked
     previous.cycle.kind is :washer
       and after.machines.get(id)?.kind == :dryer
       and load.cycle.started == tx.now
-      and (previous.owner_id == tx.user_id or previous.terms.dry_minutes is not none)
+      and (previous.owner_id == tx.user_id or is_as_asked)
   })
 }
 

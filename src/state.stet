@@ -195,7 +195,7 @@ pub State is saved_state.Stored {
     proved require kept_moves
 
     kept_drying = tx.keeps_rule(
-      "a load only goes on from a wash to a dryer, and only if its owner wants that",
+      "a load only goes on from a wash to a dryer, and for no longer than its owner wants",
       rules.washes_go_on_to_dryers(before, after, tx),
     )
     proved require kept_drying

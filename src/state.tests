@@ -134,11 +134,11 @@ fn put_aside(edit db: State, id: Str, mover_id: Str, since: Moment = washed) {
   })
 }
 
-fn run_in(edit db: State, id: Str, machine_id: Str, from: Moment = washed) {
+fn run_in(edit db: State, id: Str, machine_id: Str, from: Moment = washed, minutes: Minutes = 45) {
   kind = db.machines.get(machine_id)?.kind else panic("it isn't in the sample")
   change(edit db, id, load => {
     load.place = :machine(machine_id)
-    load.cycle = Cycle(kind, from, 240)
+    load.cycle = Cycle(kind, from, minutes)
   })
 }
 
@@ -163,6 +163,12 @@ test "permission doesn't cover stopping a load, removing it, or drying one that'
   expect may_move("bo", "wool", to_dryer: false)
   expect not may_move(each("bo", "sam"), "wool", to_dryer: true)
   expect may_move("ann", "wool", to_dryer: true)
+}
+
+test "only its owner can put a load in a dryer for longer than they asked" {
+  (user_id, minutes) = (each("ann", "bo", "sam"), each(1, 45, 46, 240))
+  expect is_allowed(user_id, db => run_in(edit db, "open", "d1", minutes: minutes))
+    == (user_id == "ann" or minutes <= 45)
 }
 
 test "permission doesn't cover running a load again, or changing its time" {
