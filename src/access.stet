@@ -4,7 +4,7 @@ import calls
 import extra/text_order
 import server/backend { Staff, User }
 import server/private_rows
-import ../share/laundry { LoadAction }
+import ../share/laundry { LoadAction, Minutes }
 import ./roles { Role }
 import ./state { Load, Machine, Notice, State }
 
@@ -127,6 +127,17 @@ table neighbor_refusal(action: LoadAction, may_move: Bool, has_finished: Bool) -
   :set_aside or :dry | true  | false => "That load hasn't finished yet."
   :set_aside or :dry | false | _     => "Its owner hasn't given permission to move that load."
   _                  | _     | _     => "Only its owner or the superintendent can do that."
+}
+
+// Too long in a dryer can ruin clothes, so only their owner may go past what they asked for.
+pub fn check_dry_minutes(viewer: Viewer, saved: Load, minutes: Minutes) {
+  if viewer.id == saved.owner_id { return }
+  if saved.terms.dry_minutes is some(asked) and minutes > asked {
+    fail calls.invalid(
+      "Its owner asked for {asked.with_noun("minute", "minutes")}, so don't dry it for longer.",
+      field: "minutes",
+    )
+  }
 }
 
 pub fn load_to_nudge(db: State, viewer: Viewer, now: Moment, id: Str) -> Load {

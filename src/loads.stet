@@ -62,6 +62,7 @@ export mutation dry(
 ) {
   viewer = access.viewer(user)
   var load = load_as_seen(db, viewer, tx.now, seen, :dry)
+  access.check_dry_minutes(viewer, load, minutes)
   dryer = free_machine(db, viewer, dryer_id)
   if dryer.kind is not :dryer { fail calls.invalid("{dryer.name} isn't a dryer.") }
   load.place = :machine(dryer_id)
