@@ -286,6 +286,16 @@ test "the answer is Probably while a wash ahead is waiting for an owner to empty
   })
 }
 
+test "the advice on when to start says if it hangs on an owner" {
+  play(() => {
+    (room, ann) = (furnished(dryers: 1), resident("Ann"))
+    (may_move, ending) = each((true, "."), (false, " and owners empty their dryers on time."))
+    _ = start_load(room.admin, room.dryers[0], 60, may_move: may_move)
+    expect answer(ann.open_tab("/"))[1]
+      == "Start at 9:30 AM to skip the wait, if nobody starts before you{ending}"
+  })
+}
+
 test "an empty dryer isn't promised when wet loads will reach it first" {
   play(() => {
     (room, ann, bo) = (furnished(), resident("Ann"), resident("Bo"))
