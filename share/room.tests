@@ -43,12 +43,12 @@ test "a wash that's started when advised doesn't wait, and a minute sooner it do
 }
 
 // Times are in steps of 40 seconds, so that they often tie, or differ within one clock minute.
-data DrawnDryer { free_at: i8, handover: Handover, is_broken: Bool }
-data DrawnLoad { washed_at: i8, dry_minutes: Minutes, may_move: Bool }
+pub data DrawnDryer { free_at: i8, handover: Handover, is_broken: Bool }
+pub data DrawnLoad { washed_at: i8, dry_minutes: Minutes, may_move: Bool }
 
 fn after_steps(steps: Int) -> Moment { at(0) + 40s * steps }
 
-fn drawn_room(dryers: [DrawnDryer], loads: [DrawnLoad]) -> Room {
+pub fn drawn_room(dryers: [DrawnDryer], loads: [DrawnLoad]) -> Room {
   Room {
     now: at(0),
     next_wash: none,
@@ -86,7 +86,7 @@ test "the answer is only Probably if a wash ahead would take your dryer when an 
 
 // When a wash gets a dryer if no owner ever empties one, so that each load takes the first that it
 // may use. It's none if they're all blocked by then.
-fn start_if_owners_stay_away(room: Room, washed_at: Moment) -> Moment? {
+pub fn start_if_owners_stay_away(room: Room, washed_at: Moment) -> Moment? {
   usable = room.dryers.filter(it => not it.is_broken and it.handover is not :owner_must_empty)
   var free_at = usable.map(dryer => max(room.now, dryer.free_at))
   for load in room.wet.sorted_by(it => it.washed_at) {
