@@ -34,7 +34,7 @@ The forecast:
 - A broken machine is skipped.
 - No dryer is promised to two loads at once, or before its present load ends, and no load is dried before it's washed.
 - "Yes" never hangs on an owner coming to empty a dryer.
-- A wash that's started when the board advises has no wait, if nothing else changes, and no earlier minute would do.
+- A wash that's started when the board advises has no wait, if nothing else changes, and no earlier minute would do. The advice says so if it hangs on an owner.
 
 ## Other rules that a user would notice
 - A cycle is from 1 to 240 minutes. Its owner or the superintendent can change the time left, or give a finished load another run.

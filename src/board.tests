@@ -303,8 +303,10 @@ test "an empty dryer isn't promised when wet loads will reach it first" {
     _ = start_load(bo, room.washers[1], 10, dry_minutes: 45)
     _ = start_load(bo, room.dryers[0], 40)
     tab = ann.open_tab("/")
-    expect answer(tab)
-      == ["Not until 9:55 AM", "Start at 9:25 AM to skip the wait, if nobody starts before you."]
+    expect answer(tab) == [
+      "Not until 9:55 AM",
+      "Start at 9:25 AM to skip the wait, if nobody starts before you and owners empty their dryers on time.",
+    ]
     expect tab.texts(css(".journey li"))
       == ["Washer 3 Now to 9:30 AM", "25 min wait 2 loads ahead", "Dryer 2 From 9:55 AM"]
     expect tab.texts(css(".turn > div")) == [
