@@ -92,6 +92,18 @@ test "mail that's held up by an outage is sent afterward, unless it's over two h
   })
 }
 
+test "no mail goes to someone who is no longer let in" {
+  play(() => {
+    (room, (ann, ann_id)) = (furnished(), invited("Ann"))
+    id = start_load(ann, room.washers[0], 30)
+    room.admin.send(Server.people.set_role(ann_id, :waiting))
+    since = checkpoint()
+    room.admin.send(Server.loads.set_aside(as_seen(room.admin, id), "In the office"))
+    wait(1m)
+    expect mail_count(since) == 0
+  })
+}
+
 test "only the latest thirty notices are kept" {
   play(() => {
     (room, ann) = (furnished(), resident("Ann"))
