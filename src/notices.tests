@@ -4,6 +4,8 @@ import ./loads { as_seen, start_load }
 import ./machines { furnished }
 import ./main { play }
 import ./people { invited, resident }
+import ./account
+import ./reports
 
 with scenarios
 
@@ -101,6 +103,40 @@ test "no mail goes to someone who is no longer let in" {
     room.admin.send(Server.loads.set_aside(as_seen(room.admin, id), "In the office"))
     wait(1m)
     expect mail_count(since) == 0
+  })
+}
+
+test "mail goes just to those who may read it and want it, as things stand when it's sent" {
+  set_time_limit(2m)
+  play(() => {
+    (room, (ann, ann_id)) = (furnished(washers: 1, dryers: 0), invited("Ann"))
+    _ = start_load(ann, room.washers[0], 1)
+    is_already_queued = each(true, false)
+    if is_already_queued {
+      scenarios.set_peer("smtp", :down)
+      wait(61s)
+    }
+
+    (wants_mail, is_disabled) = (each(false, true), each(false, true))
+    role = each(Role.resident, Role.waiting, Role.superintendent)
+    ann.send(Server.account.set_wants_mail(wants_mail))
+    room.admin.send(Server.people.set_role(ann_id, role))
+    room.admin.send(Server.people.set_disabled(ann_id, is_disabled))
+    may_read = ann.post_call(Server.notices.mine()).status() == 200
+
+    scenarios.set_peer("smtp", :ok, optional: true)
+    since = checkpoint()
+    wait(2m)
+    expect mail_count(since) == if may_read and wants_mail { 1 } else { 0 }
+  })
+}
+
+test "the first superintendent, who was never sent a code, is mailed a report" {
+  play(() => {
+    (room, ann, since) = (furnished(), resident("Ann"), checkpoint())
+    ann.send(Server.reports.add(room.dryers[0], "Smokes"))
+    wait(1m)
+    expect since.outgoing_calls("MAIL admin@example.com").size == 1
   })
 }
 
