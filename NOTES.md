@@ -49,7 +49,7 @@ The forecast:
 - A wash that won't need a dryer isn't in the line. Nor is a load whose machine was marked out of order before it finished, while it's in that machine.
 - To run a load again in another machine of the same kind, its owner marks it collected and checks it in afresh.
 - An owner can be nudged once for each run, when its time is up, and isn't told by whom.
-- An owner is told when their load finishes, when someone else moves, retimes or clears it, and when its machine is marked out of order. The latest 30 notices are kept. Each is emailed too, unless they've turned that off or it's over two hours late.
+- An owner is told when their load finishes, when someone else moves, retimes or clears it, and when its machine is marked out of order. The latest 30 notices are kept. Each is emailed too, unless by then they've turned that off or are no longer let in, or it's over two hours late.
 - A reported problem shows on the machine, without a name, until the superintendent dismisses it or marks the machine out of order. Several are in the order of their text, which says nothing of who made them. A report doesn't change the forecast.
 - No two machines share a name.
 - Quiet times counts the washes of the last four weeks, without names. Times are in the reader's own zone.

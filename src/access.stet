@@ -3,6 +3,7 @@
 import calls
 import extra/text_order
 import server/backend { Staff, User }
+import server/members { Member }
 import server/private_rows
 import ../share/laundry { LoadAction, Minutes }
 import ./roles { Role }
@@ -48,6 +49,13 @@ pub fn notices(db: State, viewer: Viewer) -> List<(Text, Notice)> {
   rows = db.notices.all().under(viewer.id).reversed().to_list()
   prove every (key, _) in rows { key.0 == viewer.id }
   rows.filter_map(((key, stored)) => (key.1, copy try stored.read(reader)))
+}
+
+// Mail repeats a person's notices, so it's only for someone who could read them on the page.
+pub fn gets_mail(db: State, member: Member) -> Bool {
+  member.role >= Role.resident.rank()
+    and not member.disabled
+    and db.wants_mail.get(member.id) != false
 }
 
 // Gives each machine with its id: the washers and then the dryers, each in the order of their

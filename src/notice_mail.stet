@@ -4,6 +4,7 @@ import json { Json }
 import smtp
 import server/jobs
 import server/mail
+import ./access
 import ./mail_settings
 import ./state { database }
 
@@ -26,6 +27,10 @@ pub fn send_letters() { Letters {}.run_calls(database, :one_peer, send) }
 fn send(job: jobs.Job<Letter>) {
   letter = job.value
   if Clock.now() - letter.written > worth_sending_for { return }
+
+  // They may have left, or turned mail off, while this waited.
+  member = database.members().by_name(letter.to) else return
+  if not access.gets_mail(database.state(), member) { return }
 
   // A server with no mail settings has said so as it started, and notices still show on the page.
   (mailer, site_url) = (mail_settings.mailer(), mail_settings.site_url()) catch _ { return }

@@ -27,7 +27,7 @@ pub fn tell(edit db: State, edit tx: Tx, person_id: Str, text: Str) {
   if keys.size > kept_for_each_person { db.notices.remove(keys[0]) }
 
   member = tx.members.get(person_id) else return
-  if member.disabled or db.wants_mail.get(person_id) == false { return }
+  if not access.gets_mail(db, member) { return }
   Letters {}.add(edit tx, person_id, Letter { to: member.name, text, written: tx.now })
 }
 
