@@ -305,3 +305,18 @@ test "only its owner can dry a load for longer than they asked" {
     expect drying.ends - drying.started == 1m * minutes
   })
 }
+
+test "a resident can fill every machine, but can't pile up loads without end" {
+  play(() => {
+    (room, ann, bo) = (furnished(washers: 21), resident("Ann"), resident("Bo"))
+    ids = (room.washers + room.dryers).map(machine_id => start_load(ann, machine_id, 30))
+    for id in ids[..21] { ann.send(Server.loads.set_aside(as_seen(ann, id), "Table")) }
+    ann.send(Server.loads.collect(as_seen(ann, ids[0])))
+    expect start_load(ann, room.washers[0], 30) fails e
+      and e.message == "You have 20 loads set aside. Mark some collected first."
+    _ = start_load(bo, room.washers[0], 30)
+
+    ann.send(Server.loads.collect(as_seen(ann, ids[1])))
+    _ = start_load(ann, room.washers[1], 30)
+  })
+}
