@@ -74,6 +74,14 @@ pub fn owners_stay(before: State, after: State, tx: Tx) -> Bool {
   })
 }
 
+pub fn loads_are_bounded(before: State, after: State) -> Bool {
+  after.loads.all_changes(before.loads, (_, old_load, new_load) => {
+    (none, some(load)) = (old_load, new_load) else return true
+    load.place is :machine(_)
+      and before.loads.count_by(it => it.aside_for, load.owner_id) < state.aside_limit
+  })
+}
+
 pub fn moves_are_allowed(before: State, after: State, tx: Tx) -> Bool {
   after.loads.all_changes(before.loads, (_, old_load, new_load) => {
     previous = old_load else return true

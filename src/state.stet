@@ -32,11 +32,17 @@ pub fn Cycle.new(kind: Kind, now: Moment, minutes: Minutes) -> Cycle {
   Cycle { kind, started: now, ends: now + 1m * minutes }
 }
 
-pub data LoadIndexes { machine: store.Index<Text> }
+// Every page is sent every load, so nobody with this many set aside can check in another.
+pub const aside_limit = 20
+
+pub data LoadIndexes { machine: store.Index<Text>, aside_for: store.Index<Text> }
 
 pub LoadIndexes is store.Indexes<Text, Load> {
   fn add_keys(edit self, _id: Text, load: Load) {
-    if load.place is :machine(machine_id) { @machine.add(machine_id) }
+    match load.place {
+      :machine(machine_id) => @machine.add(machine_id)
+      :aside(_) => @aside_for.add(load.owner_id)
+    }
   }
 }
 
@@ -187,6 +193,12 @@ pub State is saved_state.Stored {
       rules.owners_stay(before, after, tx),
     )
     proved require kept_owners
+
+    kept_bounded = tx.keeps_rule(
+      "a new load goes in a machine, and not while its owner has too many set aside",
+      rules.loads_are_bounded(before, after),
+    )
+    proved require kept_bounded
 
     kept_moves = tx.keeps_rule(
       "only its owner or the superintendent can move a load, unless the owner gave permission",

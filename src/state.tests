@@ -121,6 +121,12 @@ test "a load belongs to the resident who checked it in" {
   expect not is_allowed("sam", db => db.loads.put("closed", wash("sam", "w1")))
 }
 
+test "a new load can't begin set aside, where no machine would limit it" {
+  basket = Aside { spot: "Basket", mover_id: "bo", since: washed }
+  load = Load { ..new_wash("bo", "w3"), place: :aside(basket) }
+  expect not is_allowed("bo", db => db.loads.put("new", load))
+}
+
 fn change(edit db: State, id: Str, make_edit: fn(edit Load)) { _ = db.loads.update(id, make_edit) }
 
 // When the sample's washes finish, which is when `is_allowed` makes its change.
