@@ -40,7 +40,7 @@ The forecast:
 - A cycle is from 1 to 240 minutes. Its owner or the superintendent can change the time left, or give a finished load another run.
 - Permission to move a load is off until its owner turns it on, at each check-in.
 - A finished load holds its machine until it's marked collected, set aside or moved to a dryer.
-- A load that's set aside stays on the board, with where it is and who put it there, until it's marked collected.
+- A load that's set aside stays on the board, with where it is and who put it there, until it's marked collected. Someone who has 20 set aside can't check in another.
 - Of the finished loads, those that hold a machine come first, and then those that have waited longest.
 - The answer at the top is for the working washer that's free first, run for its usual minutes.
 - A dryer that's free within the clock minute in which a wash ends counts as no wait.

@@ -27,6 +27,11 @@ export mutation check_in(
   terms: Terms,
 ) -> Text {
   machine = free_machine(db, access.viewer(user), machine_id)
+  aside = db.loads.count_by(it => it.aside_for, user.id)
+  if aside >= state.aside_limit {
+    fail calls.invalid("You have {aside} loads set aside. Mark some collected first.")
+  }
+
   id = tx.new_id()
   cycle = Cycle(machine.kind, tx.now, minutes)
   db.loads.insert(id, Load { owner_id: user.id, terms, cycle, place: :machine(machine_id) })
