@@ -1,4 +1,4 @@
-import test_tabs { css }
+import test_tabs { BrowserTab, css }
 import server/scenarios { becomes_true }
 import ./account { joined }
 import ./machines { furnished }
@@ -58,5 +58,25 @@ test "marking a machine out of order clears its own reports alone, and it takes 
     expect ann.send(Server.reports.add(room.dryers[0], "Still squeaks")) fails e
       and e.message == "Dryer 1 is already marked out of order."
     expect ann.send(Server.board.current()).machines.map(it => it.problems.size) == [0, 1]
+  })
+}
+
+// Returns whether the page then says that the superintendent has been told.
+fn report_smoke(tab: BrowserTab) -> Bool {
+  tab.click("Report a problem")
+  tab.type("Which one?", "Dryer 1")
+  tab.type("What's wrong?", "Smokes")
+  tab.click("Send the report")
+  tab.is_visible("Thank you. The superintendent has been told.")
+}
+
+test "someone who changes their report learns that the superintendent isn't told again"
+    with test_tabs {
+  play(() => {
+    (room, ann) = (furnished(), resident("Ann"))
+    ann.send(Server.reports.add(room.dryers[0], "Squeaks"))
+    tab = ann.open_tab("/")
+    expect not report_smoke(tab)
+    expect tab.screen().contains("If it's urgent, tell the superintendent yourself.")
   })
 }
