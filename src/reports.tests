@@ -80,3 +80,18 @@ test "someone who changes their report learns that the superintendent isn't told
     expect tab.screen().contains("If it's urgent, tell the superintendent yourself.")
   })
 }
+
+test "the page says that the superintendent has been told just when they have" with test_tabs {
+  play(() => {
+    (room, ann, bo) = (furnished(washers: 0), resident("Ann"), resident("Bo"))
+    (dryer, earlier) = (room.dryers[each(0, 1)], each("Squeaks", "Smokes"))
+    each(ann, bo).send(Server.reports.add(dryer, earlier))
+    if each(false, true) {
+      room.admin.send(Server.reports.dismiss(dryer, Seen.of<List<Text>>([earlier])))
+    }
+
+    told_before = told(room.admin).size
+    says_so = report_smoke(ann.open_tab("/"))
+    expect says_so == (told(room.admin).size > told_before)
+  })
+}
