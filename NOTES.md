@@ -6,6 +6,7 @@
 - **Does a load carry on if its machine is marked out of order, and then as working?** No, since the board can't know how far it got. So after a mistaken mark, the superintendent has to enter its time left. It could instead carry on if the mark is undone within a minute or two.
 - **May someone else dry a load for longer than its owner asked?** We took the safer reading: not when they move it to a dryer, which will be awkward if the dryers only sell a fixed time. They may enter fewer minutes, which can leave it damp and out of the line. The superintendent can still lengthen any run afterward, since that's how a wrong time is corrected. The owner is told of each.
 - **How long does a wet load keep its place in line?** For as long as it's in a washer, and for three hours after it's set aside. Otherwise a basket that went home unrecorded would hold up the forecast for good.
+- **Should the superintendent be told when someone changes their report?** For now they aren't, so that one resident can't flood their mail. The new text replaces the old on the machine, and the page says to tell them if it's urgent.
 - **Who counts as a resident?** Whoever the superintendent has invited or let in.
 
 ## Rules that must always hold

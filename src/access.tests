@@ -95,7 +95,7 @@ test "a neighbor can't tell who reported a problem" with scenarios {
   two_worlds.run(play, worlds => {
     room = furnished(washers: 1, dryers: 1)
     (bo, ann, cy) = (resident("bo"), resident("ann"), resident("cy"))
-    ann.send(Server.reports.add(room.dryers[0], "Squeaks"))
+    _ = ann.send(Server.reports.add(room.dryers[0], "Squeaks"))
     reporting = Server.reports.add(room.dryers[0], "Smokes")
     _ = worlds.secretly_either(
       owner: room.admin,
@@ -158,7 +158,7 @@ fn do_laundry(admin: TestClient, user: TestClient, name: Str) {
   user.send(Server.loads.dry(as_seen(user, id), dryer, 45))
   admin.send(Server.loads.set_aside(as_seen(user, id), "In the basket of {name}"))
   user.send(Server.loads.collect(as_seen(user, id)))
-  user.send(Server.reports.add(dryer, "Squeaks"))
+  _ = user.send(Server.reports.add(dryer, "Squeaks"))
   admin.send(Server.machines.remove(washer, Seen.of(details)))
 }
 

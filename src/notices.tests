@@ -134,7 +134,7 @@ test "mail goes just to those who may read it and want it, as things stand when 
 test "the first superintendent, who was never sent a code, is mailed a report" {
   play(() => {
     (room, ann, since) = (furnished(), resident("Ann"), checkpoint())
-    ann.send(Server.reports.add(room.dryers[0], "Smokes"))
+    _ = ann.send(Server.reports.add(room.dryers[0], "Smokes"))
     wait(1m)
     expect since.outgoing_calls("MAIL admin@example.com").size == 1
   })

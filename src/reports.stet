@@ -8,19 +8,28 @@ import ./account
 import ./notices
 import ./state { State }
 
-// A second report from the same person replaces their first, and sends no more mail.
-export mutation add(user: User, edit db: State, edit tx: Tx, machine_id: Text, problem: Problem) {
+// Returns whether the superintendent was told. A second report from the same person replaces their
+// first, and sends no more mail.
+export mutation add(
+  user: User,
+  edit db: State,
+  edit tx: Tx,
+  machine_id: Text,
+  problem: Problem,
+) -> Bool {
   machine = access.machine(db, access.viewer(user), machine_id)
   if machine.fault is not none {
     fail calls.invalid("{machine.name} is already marked out of order.")
   }
 
-  if not db.reports.has((machine_id, user.id)) {
+  is_first = not db.reports.has((machine_id, user.id))
+  if is_first {
     news: Text = "{account.name_of(db, user.id)} reported a problem with {machine.name}: {problem}"
     notices.tell_superintendents(edit db, edit tx, news)
   }
 
   db.reports.put((machine_id, user.id), problem)
+  is_first
 }
 
 export mutation dismiss(_: Staff, edit db: State, machine_id: Text, seen: Seen<List<Text>>) {

@@ -38,10 +38,10 @@ test "a report warns neighbors until the superintendent deals with it" with test
 test "a report isn't dismissed unread or by a resident, and a stranger can't make one" {
   play(() => {
     (room, ann) = (furnished(), resident("Ann"))
-    ann.send(Server.reports.add(room.dryers[0], "Squeaks"))
+    _ = ann.send(Server.reports.add(room.dryers[0], "Squeaks"))
     dismissing = Server.reports.dismiss(room.dryers[0], Seen.of<List<Text>>(["Squeaks"]))
     expect ann.send(dismissing) fails e and e.kind is :forbidden
-    ann.send(Server.reports.add(room.dryers[0], "Smokes"))
+    _ = ann.send(Server.reports.add(room.dryers[0], "Smokes"))
     expect room.admin.send(dismissing) fails e and e.code == "changed_elsewhere"
     expect told(room.admin).size == 1
     expect joined("mal").send(Server.reports.add(room.dryers[0], "Ha")) fails e
@@ -52,8 +52,8 @@ test "a report isn't dismissed unread or by a resident, and a stranger can't mak
 test "marking a machine out of order clears its own reports alone, and it takes no more" {
   play(() => {
     (room, ann) = (furnished(washers: 0), resident("Ann"))
-    for dryer in room.dryers { ann.send(Server.reports.add(dryer, "Squeaks")) }
-    room.admin.send(Server.reports.add(room.dryers[0], "Smokes"))
+    for dryer in room.dryers { _ = ann.send(Server.reports.add(dryer, "Squeaks")) }
+    _ = room.admin.send(Server.reports.add(room.dryers[0], "Smokes"))
     room.admin.send(Server.machines.mark_out_of_order(room.dryers[0], ""))
     expect ann.send(Server.reports.add(room.dryers[0], "Still squeaks")) fails e
       and e.message == "Dryer 1 is already marked out of order."
@@ -74,7 +74,7 @@ test "someone who changes their report learns that the superintendent isn't told
     with test_tabs {
   play(() => {
     (room, ann) = (furnished(), resident("Ann"))
-    ann.send(Server.reports.add(room.dryers[0], "Squeaks"))
+    _ = ann.send(Server.reports.add(room.dryers[0], "Squeaks"))
     tab = ann.open_tab("/")
     expect not report_smoke(tab)
     expect tab.screen().contains("If it's urgent, tell the superintendent yourself.")
@@ -85,7 +85,7 @@ test "the page says that the superintendent has been told just when they have" w
   play(() => {
     (room, ann, bo) = (furnished(washers: 0), resident("Ann"), resident("Bo"))
     (dryer, earlier) = (room.dryers[each(0, 1)], each("Squeaks", "Smokes"))
-    each(ann, bo).send(Server.reports.add(dryer, earlier))
+    _ = each(ann, bo).send(Server.reports.add(dryer, earlier))
     if each(false, true) {
       room.admin.send(Server.reports.dismiss(dryer, Seen.of<List<Text>>([earlier])))
     }

@@ -9,8 +9,8 @@ pub view ReportDialog(machines: [ShownMachine], on.close) {
   <Dialog aria-label="Report a problem with a machine" on.close={on.close()}>
     <form
       on.submit={
-        await Server.reports.add(form)
-        toasts.show("Thank you. The superintendent has been told.", kind: :success)
+        was_told = await Server.reports.add(form)
+        toasts.show(thanks(was_told), kind: :success)
         on.close()
       }
     >
@@ -28,4 +28,9 @@ pub view ReportDialog(machines: [ShownMachine], on.close) {
       <FormButtons accept="Send the report" on.cancel={on.close()}/>
     </form>
   </Dialog>
+}
+
+table thanks(was_told: Bool) -> Str {
+  true  => "Thank you. The superintendent has been told."
+  false => "Your report has been updated. If it's urgent, tell the superintendent yourself."
 }
