@@ -410,3 +410,16 @@ test "each resident is told when their own wash will get a dryer" {
     expect becomes_true(2s, () => tab.has_text(css(".yours"), "Dryer 1 is free now."))
   })
 }
+
+// ## Long words
+
+test "a long word for where your load was put doesn't push the board off a phone" {
+  play(() => {
+    (room, ann) = (furnished(), resident("Ann"))
+    id = start_load(ann, room.washers[0], 1)
+    room.admin.send(Server.loads.set_aside(as_seen(ann, id), "W".repeat(60)))
+    tab = ann.open_tab("/")
+    tab.resize(390, 800)
+    expect not tab.overflows_horizontally(css("main"))
+  })
+}
