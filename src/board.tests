@@ -1,10 +1,13 @@
 // These scenes read the board as residents do. Each starts just after 9:00.
+import calls { Edit }
 import test_tabs { BrowserTab, css }
 import server/scenarios { becomes_true, kill, start, wait }
-import ./loads { as_seen, loads_seen_by, start_load }
-import ./machines { furnished }
+import ./account { Profile }
+import ./loads { as_seen, loads_seen_by, start_load, terms }
+import ./machines { Details, furnished }
 import ./main { play }
 import ./people { resident }
+import ./reports
 
 with scenarios, test_tabs
 
@@ -421,5 +424,35 @@ test "a long word for where your load was put doesn't push the board off a phone
     tab = ann.open_tab("/")
     tab.resize(390, 800)
     expect not tab.overflows_horizontally(css("main"))
+  })
+}
+
+test "the longest names and notes that are accepted fit on a phone" {
+  set_time_limit(2m)
+  play(() => {
+    (room, ann, bo) = (furnished(washers: 1), resident("Ann"), resident("Bo"))
+    was = bo.send(Server.account.profile())
+    _ = bo.send(Server.account.change_profile(Edit.of(was, Profile {
+      ..was,
+      name: "W".repeat(100),
+    })))
+
+    details = Details { name: "W".repeat(24), usual_minutes: 30 }
+    washer = room.admin.send(Server.machines.add(:washer, details))
+    _ = bo.send(Server.reports.add(washer, "W".repeat(120)))
+    room.admin.send(Server.machines.mark_out_of_order(room.dryers[1], "W".repeat(120)))
+    _ = bo.send(Server.loads.check_in(washer, 1, Terms { ..terms(true), note: "W".repeat(120) }))
+    id = start_load(ann, room.washers[0], 1, may_move: true)
+    wait(1m)
+    bo.send(Server.loads.set_aside(as_seen(bo, id), "W".repeat(60)))
+    room.admin.send(Server.machines.mark_out_of_order(room.washers[0], ""))
+
+    tab = ann.open_tab("/updates")
+    tab.resize(390, 800)
+    expect not tab.overflows_horizontally(css("main"))
+    tab.click("Board")
+    expect not tab.overflows_horizontally(css("main, .card"))
+    tab.click(css("button", text: "Set aside"))
+    expect not tab.overflows_horizontally(css("dialog"))
   })
 }
