@@ -27,6 +27,10 @@
 /* The look cuts these short, but here they hold addresses and notes that have to be read whole. */
 .list small { white-space: normal; overflow-wrap: anywhere }
 
+/* These quote names and notes, which may be one long word. */
+dialog { overflow-wrap: anywhere }
+dialog button.small { max-width: 100%; white-space: normal }
+
 .refusal { width: 100%; max-width: 28rem; margin-inline: auto; padding: 8vh 1rem 2rem }
 .sign-in { width: 100%; max-width: 24rem; margin-inline: auto }
 .sign-in button { width: 100% }

@@ -4,6 +4,7 @@
   align-items: center;
   gap: 1rem 2rem;
   padding: clamp(1rem, 3vw, 1.75rem);
+  overflow-wrap: anywhere;
   background: linear-gradient(120deg, color-mix(in srgb, var(--primary) 12%, var(--card)), var(--card));
 }
 
