@@ -123,7 +123,7 @@ pub spec fn no_dryer_is_shared(turns: [Turn]) -> Bool {
 }
 
 // While a load waits, each dryer that works is busy with its present load or with an earlier turn.
-spec fn no_dryer_stands_idle(turns: [Turn], now: Moment, dryers: [Slot]) -> Bool {
+pub spec fn no_dryer_stands_idle(turns: [Turn], now: Moment, dryers: [Slot]) -> Bool {
   every j in 0..turns.size {
     every d in 0..dryers.size {
       is_no_sooner(dryers[d], turns[j], now)

@@ -14,7 +14,12 @@ pub data Outlook { turn: Turn, dryer: Text, wait: Duration, ahead: Int, verdict:
 // Whether a dryer will be free when that wash finishes.
 pub type Verdict = yes | probably | not_in_time
 
-pub fn Room.turns(self) -> List<Turn> { forecast.play(@now, @dryers, @wet) }
+pub fn Room.turns(self) -> List<Turn> {
+  // The answers' claims are in terms of these turns, so they'd all hold of a line that ran late.
+  claim forecast.no_dryer_stands_idle(result, @now, @dryers)
+
+  forecast.play(@now, @dryers, @wet)
+}
 
 // This goes by the clock's minutes, so that it agrees with the two times that are shown beside it.
 pub fn Room.wait_before(self, turn: Turn) -> Duration {

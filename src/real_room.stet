@@ -149,6 +149,7 @@ pub spec fn has_the_loads(db: State, shown: [ShownLoad], now: Moment) -> Bool {
 
 spec fn is_load(db: State, load: ShownLoad, now: Moment) -> Bool {
   saved = db.loads.row(load.id) else return false
+  if load.owner != (db.names.row(saved.owner_id) else "") { return false }
   if load.was_stopped != was_stopped(db, saved) { return false }
   load.ends == saved.cycle.ends and load.terms == saved.terms and match saved.place {
     :aside(_) => load.machine_id is none and load.stage is :set_aside

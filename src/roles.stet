@@ -11,6 +11,9 @@ pub table Role.rank(self) -> Int {
   :superintendent => 5
 }
 
+// Every claim about who may do what goes by these ranks, and a new account has rank 0.
+claim 0 == Role.waiting.rank() and 0 < Role.resident.rank() < Role.superintendent.rank()
+
 pub fn with_rank(rank: Int) -> Role {
   Role.all.filter(role => role.rank() <= rank).max_by(role => role.rank()) else :waiting
 }

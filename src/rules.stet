@@ -213,9 +213,10 @@ pub fn runs_suit_machines(before: State, after: State) -> Bool {
 }
 
 pub fn all_loads_are_placed(db: State) -> Bool {
-  claim if result { db.is_valid() }
+  claim result == db.is_valid()
 
   rows = db.loads.all().to_list()
+  prove every (id, load) in rows { db.loads.row(id) == load }
   rows.all(((load_id, load)) => {
     :machine(id) = load.place else return true
     db.machines.get(id)?.kind == load.cycle.kind
