@@ -2,6 +2,8 @@
 
 ## Open questions about the spec
 - **When is a dryer free if its finished load is still in it?** Nobody can know. The forecast counts it as free when its cycle ends, prefers a dryer that's empty or may be emptied, and says "Probably" in place of "Yes" if an owner has to come and empty your dryer, or that of any wash ahead of yours, which could otherwise take yours. That errs toward "Probably", since a third dryer might still be free for you.
+- **When should the forecast give up on a load that nobody may move?** It never does. Dryers that have been full since yesterday still give "Probably", and the answer can be for a washer that's blocked in this way, though another will soon be usable. It could skip such a machine after an hour or so.
+- **May two people use the same name?** For now they may, and can change it at will. So a neighbor who moves your load can appear as "Superintendent", or as another neighbor. Names could be unique, or need the superintendent's approval.
 - **Does permission cover a load that's still running?** We took the safer reading: a neighbor has to wait until it has finished, and one that a breakdown stopped hasn't.
 - **Does a load carry on if its machine is marked out of order, and then as working?** No, since the board can't know how far it got. So after a mistaken mark, the superintendent has to enter its time left. It could instead carry on if the mark is undone within a minute or two.
 - **May someone else dry a load for longer than its owner asked?** We took the safer reading: not when they move it to a dryer, which will be awkward if the dryers only sell a fixed time. They may enter fewer minutes, which can leave it damp and out of the line. The superintendent can still lengthen any run afterward, since that's how a wrong time is corrected. The owner is told of each.
@@ -27,7 +29,7 @@ Loads:
 - With permission, a neighbor can only take a finished load out of its machine and set it aside, or put a finished wash in a dryer. They can't stop a running load, run one again, change its time or take it off the board.
 - Nobody but its owner, not even the superintendent, puts a load in a dryer when its owner didn't ask for one, or for longer than they asked.
 - A load that a breakdown stopped isn't finished until it's run again, even if its machine is mended or it's set aside.
-- A load that's set aside names whoever really did that, and when.
+- A load that's set aside records which account really did that, and when.
 - Only its owner can give or take back that permission.
 
 The forecast:
