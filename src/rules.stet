@@ -41,6 +41,14 @@ pub fn machines_are_managed(before: State, after: State, tx: Tx) -> Bool {
   is_by_superintendent(tx) or after.machines.all_changes(before.machines, (_, _, _) => false)
 }
 
+// Whether a breakdown stopped a load goes by this time.
+pub fn faults_are_dated(before: State, after: State, tx: Tx) -> Bool {
+  after.machines.all_changes(before.machines, (_, old_machine, new_machine) => {
+    fault = new_machine?.fault else return true
+    fault.since == (old_machine?.fault?.since else tx.now)
+  })
+}
+
 pub fn kinds_stay(before: State, after: State) -> Bool {
   after.machines.all_changes(before.machines, (_, old_machine, new_machine) => {
     (some(previous), some(machine)) = (old_machine, new_machine) else return true

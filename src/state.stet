@@ -176,6 +176,12 @@ pub State is saved_state.Stored {
     )
     proved require kept_machines
 
+    kept_faults = tx.keeps_rule(
+      "a machine is out of order from when it was first marked so",
+      rules.faults_are_dated(before, after, tx),
+    )
+    proved require kept_faults
+
     kept_reports = tx.keeps_rule(
       "a report is made in one's own name, and only the superintendent can clear it",
       rules.reports_are_own(before, after, tx),

@@ -81,6 +81,14 @@ test "only the superintendent can change the machines" {
   expect not is_allowed("ann", db => db.machines.remove("w3"))
 }
 
+test "a machine is out of order from when it was first marked so" {
+  (id, truth) = each(("w3", washed), ("broken", Moment.epoch()))
+  since = each(Moment.epoch(), washed, washed + 1m)
+  expect (since == truth) == is_allowed("sam", db => {
+    _ = db.machines.update(id, it => { it.fault = Fault { note: "Leaks", since } })
+  })
+}
+
 test "a washer can't be turned into a dryer, or a dryer into a washer" {
   expect is_allowed("sam", db => {
     _ = db.machines.update("w3", it => { it.name = "Big" })
