@@ -414,6 +414,24 @@ test "each resident is told when their own wash will get a dryer" {
   })
 }
 
+test "a wash that a breakdown stopped holds nobody up once it's set aside, and can still be dried" {
+  play(() => {
+    (room, ann) = (furnished(washers: 2, dryers: 1), resident("Ann"))
+    id = start_load(ann, room.washers[0], 30, may_move: true)
+    wait(2m)
+    room.admin.send(Server.machines.mark_out_of_order(room.washers[0], ""))
+    room.admin.send(Server.loads.set_aside(as_seen(ann, id), "Basket"))
+    tab = ann.open_tab("/")
+    expect answer(tab)[0] == "Yes" and tab.is_visible("0 loads ahead")
+    expect tab.is_visible("No wet loads are waiting for a dryer.")
+    expect tab.count(css(".turn, .yours")) == 0
+
+    tab.click("Move to a dryer: Your load · Basket")
+    tab.click("Start the timer")
+    expect tiles(tab)[2] == "Dryer 1 45 min left Your load, until 9:47 AM OK to move"
+  })
+}
+
 // ## Long words
 
 test "a long word for where your load was put doesn't push the board off a phone" {
