@@ -129,12 +129,13 @@ spec fn is_wash_in_line(db: State, load: WetLoad, now: Moment) -> Bool {
     and load.may_move == saved.terms.may_move
 }
 
-// A wash that wants a dryer is in line for three hours after it's set aside, or while it's in a
-// washer that wasn't marked out of order before it finished.
+// A wash that wants a dryer is in line while it's in a washer, and for three hours after it's set
+// aside. One that a breakdown stopped isn't, wherever it is.
 spec fn is_in_line(db: State, load: Load, now: Moment) -> Bool {
+  if was_stopped(db, load) { return false }
   load.cycle.kind is :washer and load.terms.dry_minutes is not none and match load.place {
     :aside(aside) => now - aside.since < 3h
-    :machine(_) => not was_stopped(db, load)
+    :machine(_) => true
   }
 }
 

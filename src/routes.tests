@@ -211,7 +211,7 @@ fn Day.compare_boards(self) {
   }
 
   line = @loads.filter(load => {
-    load.kind is :washer and load.terms.dry_minutes is not none and @stage_of(load) is not :stuck
+    load.kind is :washer and load.terms.dry_minutes is not none and not load.is_stopped
   })
 
   expect shown.room.wet.map(it => it.id) == line.map(it => it.id)
