@@ -35,6 +35,7 @@ Loads:
 The forecast:
 - Dryers are forecast in the order that washes finish.
 - A broken machine is skipped.
+- A wash that a breakdown stopped is never in line until it's run again, wherever it is.
 - No dryer is promised to two loads at once, or before its present load ends, and no load is dried before it's washed.
 - "Yes" never hangs on an owner coming to empty a dryer.
 - A wash that's started when the board advises has no wait, if nothing else changes, and no earlier minute would do. The advice says so if it hangs on an owner.
@@ -49,7 +50,7 @@ The forecast:
 - A dryer that's free within the clock minute in which a wash ends counts as no wait.
 - The forecast reserves nothing. Anyone may check in to an empty dryer, and is warned if wet loads are waiting.
 - Washes that finish at the same moment go in the order that they were checked in.
-- A wash that won't need a dryer isn't in the line. Nor is a load whose machine was marked out of order before it finished, while it's in that machine.
+- A wash that won't need a dryer isn't in the line.
 - To run a load again in another machine of the same kind, its owner marks it collected and checks it in afresh.
 - An owner can be nudged once for each run, when its time is up, and isn't told by whom.
 - An owner is told when their load finishes, when someone else moves, retimes or clears it, and when its machine is marked out of order. The latest 30 notices are kept. Each is emailed too, unless by then they've turned that off or are no longer let in, or it's over two hours late.

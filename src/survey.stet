@@ -91,7 +91,7 @@ fn wet_loads(db: State, viewer: Viewer, now: Moment) -> List<WetLoad> {
 
 // Returns none unless the load is in line for a dryer.
 fn as_wet_load(db: State, id: Str, load: Load, now: Moment) -> WetLoad? {
-  if load.cycle.kind is :dryer or db.is_stuck(load) { return none }
+  if load.cycle.kind is :dryer or db.was_stopped(load) { return none }
   if load.place is :aside(aside) and now - aside.since >= place_in_line_lasts { return none }
   dry_minutes = try load.terms.dry_minutes
   WetLoad { id, washed_at: load.cycle.ends, dry_minutes, may_move: load.terms.may_move }
