@@ -1,14 +1,15 @@
 # Notes
 
 ## Open questions about the spec
-- **When is a dryer free if its finished load is still in it?** Nobody can know. The forecast counts it as free when its cycle ends, prefers a dryer that's empty or may be emptied, and says "Probably" in place of "Yes" if an owner has to come and empty your dryer, or that of any wash ahead of yours, which could otherwise take yours. That errs toward "Probably", since a third dryer might still be free for you.
-- **When should the forecast give up on a load that nobody may move?** It never does. Dryers that have been full since yesterday still give "Probably", and the answer can be for a washer that's blocked in this way, though another will soon be usable. It could skip such a machine after an hour or so.
-- **May two people use the same name?** For now they may, and can change it at will. So a neighbor who moves your load can appear as "Superintendent", or as another neighbor. Names could be unique, or need the superintendent's approval.
-- **Does permission cover a load that's still running?** We took the safer reading: a neighbor has to wait until it has finished, and one that a breakdown stopped hasn't.
-- **Does a load carry on if its machine is marked out of order, and then as working?** No, since the board can't know how far it got. So after a mistaken mark, the superintendent has to enter its time left. It could instead carry on if the mark is undone within a minute or two.
-- **May someone else dry a load for longer than its owner asked?** We took the safer reading: not when they move it to a dryer, which will be awkward if the dryers only sell a fixed time. They may enter fewer minutes, which can leave it damp and out of the line. The superintendent can still lengthen any run afterward, since that's how a wrong time is corrected. The owner is told of each.
-- **How long does a wet load keep its place in line?** For as long as it's in a washer, and for three hours after it's set aside. Otherwise a basket that went home unrecorded would hold up the forecast for good.
-- **Should the superintendent be told when someone changes their report?** For now they aren't, so that one resident can't flood their mail. The new text replaces the old on the machine, and the page says to tell them if it's urgent.
+- **May a second superintendent rename themselves "Superintendent"?** Not while another has that name, since it's then a neighbor's too. They could be let off.
+
+### Settled by the owner
+- **When is a dryer free if its finished load is still in it?** When its cycle ends, unless it's blocked. The forecast prefers a dryer that's empty or may be emptied. It says "Probably" in place of "Yes" if an owner has to come and empty your dryer, or that of any wash ahead of yours, even when a third dryer might be free.
+- **Does permission cover a load that's still running?** No. A neighbor has to wait until it has finished, and one that a breakdown stopped hasn't.
+- **Does a load carry on if its machine is marked out of order, and then as working?** No. A mistaken mark isn't undone, and the time left is entered again.
+- **May someone else dry a load for longer than its owner asked?** No. The owner's minutes are the most that anyone else may start a dryer for. They may enter fewer, and the superintendent can still lengthen any run afterward, since that's how a wrong time is corrected. The owner is told of each.
+- **How long does a wet load keep its place in line?** For as long as it's in a washer, even a blocked one, and for three hours after it's set aside.
+- **Is the superintendent told when someone changes their report?** No. The new text replaces the old on the machine, and the page says to tell them if it's urgent.
 - **Who counts as a resident?** Whoever the superintendent has invited or let in.
 
 ## Rules that must always hold
@@ -18,6 +19,7 @@ Who may see and do what:
 - Only the superintendent lists, edits or removes machines, marks them out of order, and lets people in.
 - A washer is never turned into a dryer, or a dryer into a washer.
 - A report is made in your own name, and only the superintendent can clear it.
+- Once let in, nobody can rename themselves to the name of another person who's let in and not disabled, or to "Superintendent" unless they are one.
 - Nobody but you and the superintendent sees your apartment or your email address, and nobody but you sees your notices.
 
 Loads:
@@ -35,6 +37,8 @@ Loads:
 The forecast:
 - Dryers are forecast in the order that washes finish.
 - A broken machine is skipped.
+- No time on the board counts on a blocked machine. That's one that holds a load that a neighbor may not move, and whose time was up an hour or more ago. A load that a breakdown stopped counts from when it would have ended.
+- No load waits while a working dryer that isn't blocked stands idle.
 - A wash that a breakdown stopped is never in line until it's run again, wherever it is.
 - No dryer is promised to two loads at once, or before its present load ends, and no load is dried before it's washed.
 - "Yes" never hangs on an owner coming to empty a dryer.
@@ -46,7 +50,9 @@ The forecast:
 - A finished load holds its machine until it's marked collected, set aside or moved to a dryer.
 - A load that's set aside stays on the board, with where it is and who put it there, until it's marked collected. Someone who has 20 set aside can't check in another.
 - Of the finished loads, those that hold a machine come first, and then those that have waited longest.
-- The answer at the top is for the working washer that's free first, run for its usual minutes.
+- The answer at the top is for the washer that's free first, of those that work and aren't blocked, run for its usual minutes.
+- Whether a machine is blocked goes by the present moment, and is never forecast. Its tile and the chart say "Left over an hour", as well as "Out of order" if it's both.
+- If the answer has no time to give, it's the first of these that's true: "No washer is working", "No dryer is working", "Not until a washer is emptied" and "Not until a dryer is emptied".
 - A dryer that's free within the clock minute in which a wash ends counts as no wait.
 - The forecast reserves nothing. Anyone may check in to an empty dryer, and is warned if wet loads are waiting.
 - Washes that finish at the same moment go in the order that they were checked in.
@@ -56,4 +62,5 @@ The forecast:
 - An owner is told when their load finishes, when someone else moves, retimes or clears it, and when its machine is marked out of order. The latest 30 notices are kept. Each is emailed too, unless by then they've turned that off or are no longer let in, or it's over two hours late.
 - A reported problem shows on the machine, without a name, until the superintendent dismisses it or marks the machine out of order. Several are in the order of their text, which says nothing of who made them. A report doesn't change the forecast.
 - No two machines share a name.
+- People's names are compared without their capitals and spaces. Keeping your own, or changing only those, is never refused. Nor is a name that's given on joining, in an invitation or while waiting to be let in, so two people may share one.
 - Quiet times counts the washes of the last four weeks, without names. Times are in the reader's own zone.
