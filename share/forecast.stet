@@ -5,8 +5,16 @@ import ./laundry { Minutes }
 // What has to happen before the next load can go in a machine, from the surest to the least sure.
 pub type Handover = empty | anyone_may_empty | owner_must_empty
 
-// A machine, as the forecast sees it.
-pub data Slot { id: Text, name: Text, is_broken: Bool, free_at: Moment, handover: Handover }
+// A machine, as the forecast sees it. It's blocked if it now holds a load that a neighbor may not
+// move, and whose time was up an hour or more ago.
+pub data Slot {
+  id: Text,
+  name: Text,
+  is_broken: Bool,
+  is_blocked: Bool,
+  free_at: Moment,
+  handover: Handover,
+}
 
 pub data WetLoad { id: Text, washed_at: Moment, dry_minutes: Minutes, may_move: Bool }
 

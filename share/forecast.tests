@@ -8,8 +8,9 @@ pub fn slot(
   free_at: Int = 0,
   handover: Handover = :empty,
   is_broken: Bool = false,
+  is_blocked: Bool = false,
 ) -> Slot {
-  Slot { id: name, name, is_broken, free_at: at(free_at), handover }
+  Slot { id: name, name, is_broken, is_blocked, free_at: at(free_at), handover }
 }
 
 pub fn wet(id: Str, washed_at: Int, dry_minutes: Minutes, may_move: Bool = true) -> WetLoad {

@@ -3,7 +3,13 @@ import ./forecast { Handover, Slot, Turn, WetLoad }
 import ./laundry { Minutes }
 
 // `next_wash` is none if no washer works.
-pub data Room { now: Moment, next_wash: NextWash?, dryers: List<Slot>, wet: List<WetLoad> }
+pub data Room {
+  now: Moment,
+  next_wash: NextWash?,
+  washers: List<Slot>,
+  dryers: List<Slot>,
+  wet: List<WetLoad>,
+}
 
 // The soonest wash that anyone could start.
 pub data NextWash { washer: Slot, starts: Moment, minutes: Minutes }
@@ -13,6 +19,10 @@ pub data Outlook { turn: Turn, dryer: Text, wait: Duration, ahead: Int, verdict:
 
 // Whether a dryer will be free when that wash finishes.
 pub type Verdict = yes | probably | not_in_time
+
+pub fn Room.is_blocked(self, machine_id: Str) -> Bool {
+  (@washers + @dryers).any(slot => slot.id == machine_id and slot.is_blocked)
+}
 
 pub fn Room.turns(self) -> List<Turn> {
   // The answers' claims are in terms of these turns, so they'd all hold of a line that ran late.

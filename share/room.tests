@@ -3,7 +3,7 @@ import ./forecast { at, minute_of, slot, wet }
 // The one dryer is busy until minute 20. Ann then has it until 60, and Bo until 90.
 fn busy_room() -> Room {
   loads: List<WetLoad> = [wet("ann", 10, 40), wet("bo", 35, 30)]
-  Room { now: at(0), next_wash: none, dryers: [slot("A", 20)], wet: loads }
+  Room { now: at(0), next_wash: none, washers: [], dryers: [slot("A", 20)], wet: loads }
 }
 
 fn wait_and_ahead(minutes: Minutes) -> (Duration, Int)? {
@@ -52,6 +52,7 @@ pub fn drawn_room(dryers: [DrawnDryer], loads: [DrawnLoad]) -> Room {
   Room {
     now: at(0),
     next_wash: none,
+    washers: [],
     dryers: dryers.map(it => Slot {
       ..slot("dryer", handover: it.handover, is_broken: it.is_broken),
       free_at: after_steps(it.free_at),

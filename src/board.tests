@@ -432,6 +432,26 @@ test "a wash that a breakdown stopped holds nobody up once it's set aside, and c
   })
 }
 
+// ## Forgotten loads
+
+test "a blocked machine is marked on its tile and on the chart, and is out of order only if it is" {
+  play(() => {
+    (room, ann) = (furnished(washers: 2), resident("Ann"))
+    for id in [room.washers[0]] + room.dryers { _ = start_load(ann, id, 30, dry_minutes: none) }
+    _ = start_load(ann, room.washers[1], 30, may_move: true, dry_minutes: none)
+    wait(90m)
+    room.admin.send(Server.machines.mark_out_of_order(room.dryers[1], ""))
+    tab = resident("Bo").open_tab("/")
+    expect tiles(tab) == [
+      "Washer 1 Finished Left over an hour Ann's load",
+      "Washer 2 Finished Ann's load",
+      "Dryer 1 Finished Left over an hour Ann's load",
+      "Dryer 2 Out of order Left over an hour Ann's load",
+    ]
+    expect tab.texts(css(".track")) == ["Left over an hour", "Out of order Left over an hour"]
+  })
+}
+
 // ## Long words
 
 test "a long word for where your load was put doesn't push the board off a phone" {

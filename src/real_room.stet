@@ -8,6 +8,7 @@ import ./state { Load, State }
 
 pub spec fn is_true(db: State, room: Room, now: Moment) -> Bool {
   room.now == now
+    and has_the_machines(db, room.washers, :washer, now)
     and has_the_machines(db, room.dryers, :dryer, now)
     and has_the_line(db, room.wet, now)
     and is_the_next_wash(db, room.next_wash, now)
@@ -109,16 +110,22 @@ spec fn is_machine(db: State, slot: Slot, kind: Kind, now: Moment) -> Bool {
 // A full machine is busy until its load ends, and an empty one is free now.
 pub spec fn has_its_load(db: State, slot: Slot, now: Moment) -> Bool {
   if every id: Text { not db.is_in(id, slot.id) } {
-    return slot.free_at == now and slot.handover is :empty
+    return slot.free_at == now and slot.handover is :empty and not slot.is_blocked
   }
 
   every id: Text {
     if db.loads.row(id) is some(load) and db.is_in(id, slot.id) {
       may_empty = load.terms.may_move and not was_stopped(db, load)
       slot.free_at == load.cycle.ends
+        and slot.is_blocked == is_forgotten(db, load, now)
         and slot.handover == if may_empty { :anyone_may_empty } else { :owner_must_empty }
     }
   }
+}
+
+// Such a load blocks the machine that it's in.
+spec fn is_forgotten(db: State, load: Load, now: Moment) -> Bool {
+  now - load.cycle.ends >= 1h and (was_stopped(db, load) or not load.terms.may_move)
 }
 
 spec fn is_wash_in_line(db: State, load: WetLoad, now: Moment) -> Bool {

@@ -34,6 +34,7 @@ data PlainLoad {
   ends: Int,
   unit: Unit?,
   mover: Person? = none,
+  moved_at: Int = 0,
   is_nudged: Bool = false,
   is_stopped: Bool = false,
 }
@@ -48,6 +49,11 @@ data Day {
 
 fn Day.is_free(self, unit: Unit) -> Bool {
   not @broken.has(unit) and @loads.all(load => load.unit != unit)
+}
+
+fn Day.is_blocked(self, unit: Unit) -> Bool {
+  load = @loads.first_where(it => it.unit == unit) else return false
+  @now >= load.ends + 60 and (load.is_stopped or not load.terms.may_move)
 }
 
 fn Day.stage_of(self, load: PlainLoad) -> Stage {
@@ -127,6 +133,7 @@ fn Day.attempt(edit self, who: Person, index: Int, deed: Deed) {
       ..was,
       unit: none,
       mover: who,
+      moved_at: @now,
       ends: min(was.ends, @now),
     }
     :dry(unit, minutes) => @loads[index] = PlainLoad {
@@ -177,7 +184,7 @@ fn Day.take_a_step(edit self, edit rng: random.Rng) {
     :change_terms(asked),
     :nudge,
   ]
-  match rng.below(40) {
+  match rng.below(42) {
     0 => {
       kill()
       start([])
@@ -187,7 +194,11 @@ fn Day.take_a_step(edit self, edit rng: random.Rng) {
       wait(1m)
       @now += 1
     }
-    8..=29 if not @loads.is_empty() =>
+    8..=9 => {
+      wait(61m)  // The shortest runs have then been left for just an hour.
+      @now += 61
+    }
+    10..=31 if not @loads.is_empty() =>
       @attempt(who, rng.below(@loads.size), deeds[rng.below(deeds.size)])
     else => @check_in(who, unit, minutes, asked)
   }
@@ -211,10 +222,16 @@ fn Day.compare_boards(self) {
   }
 
   line = @loads.filter(load => {
-    load.kind is :washer and load.terms.dry_minutes is not none and not load.is_stopped
+    load.kind is :washer
+      and load.terms.dry_minutes is not none
+      and not load.is_stopped
+      and (load.unit is not none or @now < load.moved_at + 180)
   })
 
   expect shown.room.wet.map(it => it.id) == line.map(it => it.id)
+  for unit in Unit.all {
+    expect shown.room.is_blocked(@machine_ids[Int(unit)]) == @is_blocked(unit)
+  }
 }
 
 test "the server accepts, refuses and saves just what a plain model does" (seed: u64)

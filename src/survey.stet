@@ -9,21 +9,27 @@ import ./state { Load, Machine, State }
 // After this long, a load that was set aside has probably gone home without being marked collected.
 const place_in_line_lasts = 3h
 
+// After this long, the owner of a load that a neighbor may not move can't be counted on to come.
+const blocks_after = 1h
+
 pub fn survey(db: State, viewer: Viewer, now: Moment) -> Room {
   claim if db.is_valid() { real_room.is_true(db, result, now) }
 
+  washers = slots_of(db, viewer, :washer, now)
   Room {
     now,
-    next_wash: next_wash(db, viewer, now),
+    next_wash: next_wash(db, washers, now),
+    washers,
     dryers: slots_of(db, viewer, :dryer, now),
     wet: wet_loads(db, viewer, now),
   }
 }
 
-fn next_wash(db: State, viewer: Viewer, now: Moment) -> NextWash? {
-  claim if db.is_valid() { real_room.is_the_next_wash(db, result, now) }
+fn next_wash(db: State, washers: [Slot], now: Moment) -> NextWash? {
+  claim if real_room.has_the_machines(db, washers, :washer, now) {
+    real_room.is_the_next_wash(db, result, now)
+  }
 
-  washers = slots_of(db, viewer, :washer, now)
   washer = washers[try forecast.soonest(washers, now)]
   saved = db.machines.get(washer.id) else panic("each slot is made from a saved machine")
   NextWash { washer, starts: max(now, washer.free_at), minutes: saved.usual_minutes }
@@ -57,15 +63,18 @@ fn slot_for(db: State, id: Str, machine: Machine, now: Moment) -> Slot {
     id,
     name: machine.name,
     is_broken: machine.fault is not none,
+    is_blocked: false,
     free_at: now,
     handover: :empty,
   }
 
   load = db.loads.all_with_key(it => it.machine, id).values().first() else return empty
+  may_move = load.terms.may_move and not db.is_stuck(load)
   Slot {
     ..empty,
+    is_blocked: not may_move and now - load.cycle.ends >= blocks_after,
     free_at: load.cycle.ends,
-    handover: forecast.handover_after(:empty, load.terms.may_move and not db.is_stuck(load)),
+    handover: forecast.handover_after(:empty, may_move),
   }
 }
 

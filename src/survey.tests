@@ -1,5 +1,7 @@
+import calls { Edit }
 import server/scenarios { TestClient, wait }
-import ./loads { as_seen, load_seen_by, start_load }
+import ../share/laundry { LoadAction }
+import ./loads { as_seen, load_seen_by, start_load, terms }
 import ./machines { furnished }
 import ./main { play }
 import ./people { resident }
@@ -84,5 +86,45 @@ test "washes that finish at the same moment go in the order that they were check
     var tied = ann.send(Server.board.current()).room
     for edit load in tied.wet { load.washed_at = Moment.epoch() }
     expect tied.turns().map(turn => turn.load.id) == ids
+  })
+}
+
+fn is_blocked(viewer: TestClient, machine_id: Str) -> Bool {
+  viewer.send(Server.board.current()).room.is_blocked(machine_id)
+}
+
+test "a machine is blocked from an hour after its time is up, until anything is done to its load" {
+  play(() => {
+    (room, ann) = (furnished(), resident("Ann"))
+    id = start_load(ann, room.washers[0], 30)
+    wait(90m - 1s)
+    expect not is_blocked(ann, room.washers[0])
+    wait(1s)
+    expect is_blocked(ann, room.washers[0]) and line(ann) == ["Ann: Dryer 1 in 0"]
+
+    seen = as_seen(ann, id)
+    match LoadAction.all[each(0..LoadAction.all.size)] {
+      :collect => ann.send(Server.loads.collect(seen))
+      :set_aside => ann.send(Server.loads.set_aside(seen, "Basket"))
+      :dry => ann.send(Server.loads.dry(seen, room.dryers[0], 45))
+      :retime => ann.send(Server.loads.retime(seen, 5))
+      :change_terms =>
+        _ = ann.send(Server.loads.change_terms(id, Edit.of(terms(), terms(may_move: true))))
+    }
+
+    expect not is_blocked(ann, room.washers[0])
+  })
+}
+
+test "a stopped load blocks its machine despite permission, from when it would have ended" {
+  play(() => {
+    (room, ann) = (furnished(), resident("Ann"))
+    for dryer in room.dryers { _ = start_load(ann, dryer, 45, may_move: true) }
+    room.admin.send(Server.machines.mark_out_of_order(room.dryers[0], ""))
+    room.admin.send(Server.machines.mark_working(room.dryers[0]))
+    wait(104m)
+    expect not is_blocked(ann, room.dryers[0])
+    wait(1m)
+    expect is_blocked(ann, room.dryers[0]) and not is_blocked(ann, room.dryers[1])
   })
 }

@@ -7,6 +7,8 @@
   color: var(--muted-foreground);
 }
 
+/* A dryer can have two marks, which take a line each on a narrow phone. */
+.marks { display: flex; flex-wrap: wrap; align-content: center; height: 100%; line-height: 1.2 }
 .unemptied { color: var(--waiting) }
 
 /* A load that's drying now is solid, and one that's only forecast is outlined. */

@@ -96,8 +96,11 @@ view Chart(shown: Board, turns: [Turn]) {
 
 view Track(dryer: Slot, turns: [Turn], span: Span, shown: Board) {
   <div class="track" class.broken={dryer.is_broken}>
-    if dryer.is_broken {
-      "Out of order"
+    if dryer.is_broken or dryer.is_blocked {
+      <div class="marks">
+        if dryer.is_broken { <div>"Out of order"</div> }
+        if dryer.is_blocked { <div class="unemptied">"Left over an hour"</div> }
+      </div>
     } else if dryer.free_at > span.from {
       <Bar class="bar drying" span={span} from={span.from} to={dryer.free_at} label="In use"/>
     } else if dryer.handover is not :empty {

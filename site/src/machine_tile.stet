@@ -24,6 +24,9 @@ pub view MachineTile(machine: ShownMachine, shown: Board) {
           :broken => "Out of order"
         }
       </p>
+      if shown.room.is_blocked(machine.id) {
+        <span class="badge warning">"Left over an hour"</span>
+      }
       if machine.fault is some(note) and not note.is_blank() { <p class="muted">{note}</p> }
       for i, problem in machine.problems key i { <p class="warning">"Reported: {problem}"</p> }
       if @load is some(load) {
