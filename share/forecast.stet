@@ -16,6 +16,8 @@ pub data Slot {
   handover: Handover,
 }
 
+pub fn Slot.is_skipped(self) -> Bool { @is_broken or @is_blocked }
+
 pub data WetLoad { id: Text, washed_at: Moment, dry_minutes: Minutes, may_move: Bool }
 
 // A load's time in a dryer. `dryer` is a position in the list that was played.
@@ -24,8 +26,8 @@ pub data Turn { load: WetLoad, dryer: Size, starts: Moment, ends: Moment, handov
 // Gives each wet load a turn, in the order that the washes finish. Washes that finish together keep
 // the order that they were given in.
 pub fn play(now: Moment, dryers: [Slot], wet: [WetLoad]) -> List<Turn> {
-  // Every load gets one turn, unless no dryer works.
-  claim if dryers.all(dryer => dryer.is_broken) {
+  // Every load gets one turn, unless every dryer is skipped.
+  claim if dryers.all(dryer => dryer.is_skipped()) {
     result.is_empty()
   } else {
     is_permutation(result.map(turn => turn.load), wet)
@@ -64,19 +66,19 @@ pub fn play(now: Moment, dryers: [Slot], wet: [WetLoad]) -> List<Turn> {
   turns
 }
 
-// Finds the working machine that can first take a load that's ready at `ready`. Of several, it
-// chooses the one that's surest to be empty.
+// Finds the machine that can first take a load that's ready at `ready`. Of several, it chooses the
+// one that's surest to be empty.
 pub fn soonest(slots: [Slot], ready: Moment) -> Size? {
-  claim (result is none) == slots.all(slot => slot.is_broken)
+  claim (result is none) == slots.all(slot => slot.is_skipped())
   claim if result is some(chosen) {
-    chosen < slots.size and not slots[chosen].is_broken and every slot in slots {
-      slot.is_broken or slots[chosen].free_at <= max(ready, slot.free_at)
+    chosen < slots.size and not slots[chosen].is_skipped() and every slot in slots {
+      slot.is_skipped() or slots[chosen].free_at <= max(ready, slot.free_at)
     }
   }
 
   claim if result is some(chosen) {
     every slot in slots {
-      slot.is_broken
+      slot.is_skipped()
         or slot.free_at > max(ready, slots[chosen].free_at)
         or Int(slots[chosen].handover) <= Int(slot.handover)
     }
@@ -84,7 +86,7 @@ pub fn soonest(slots: [Slot], ready: Moment) -> Size? {
 
   var best: Size? = none
   for i, slot in slots {
-    if slot.is_broken { continue }
+    if slot.is_skipped() { continue }
     if best is some(leader) and rank(slots[leader], ready) <= rank(slot, ready) { continue }
     best = i
   }
@@ -104,10 +106,12 @@ pub table handover_after(before: Handover, may_move: Bool) -> Handover {
 
 // ## What `play` promises
 
-// A turn is in a dryer that works, after its present load and after the wash, and is long enough.
+// A turn is in a dryer that works and isn't blocked, after its present load and after the wash, and
+// is long enough.
 pub spec fn is_possible(turn: Turn, now: Moment, dryers: [Slot]) -> Bool {
   turn.dryer < dryers.size
     and not dryers[turn.dryer].is_broken
+    and not dryers[turn.dryer].is_blocked
     and turn.starts >= dryers[turn.dryer].free_at
     and turn.starts >= turn.load.washed_at
     and turn.starts >= now
@@ -130,7 +134,8 @@ pub spec fn no_dryer_is_shared(turns: [Turn]) -> Bool {
   }
 }
 
-// While a load waits, each dryer that works is busy with its present load or with an earlier turn.
+// While a load waits, each dryer that works and isn't blocked is busy with its present load or with
+// an earlier turn.
 pub spec fn no_dryer_stands_idle(turns: [Turn], now: Moment, dryers: [Slot]) -> Bool {
   every j in 0..turns.size {
     every d in 0..dryers.size {
@@ -142,6 +147,7 @@ pub spec fn no_dryer_stands_idle(turns: [Turn], now: Moment, dryers: [Slot]) -> 
 
 spec fn is_no_sooner(slot: Slot, turn: Turn, now: Moment) -> Bool {
   slot.is_broken
+    or slot.is_blocked
     or turn.starts <= now
     or turn.starts <= turn.load.washed_at
     or turn.starts <= slot.free_at
@@ -176,6 +182,7 @@ spec fn slots_follow(slots: [Slot], turns: [Turn], dryers: [Slot]) -> Bool {
     }
     and every d in 0..dryers.size {
       slots[d].is_broken == dryers[d].is_broken
+        and slots[d].is_blocked == dryers[d].is_blocked
         and slots[d].free_at >= dryers[d].free_at
         and (slots[d].free_at == dryers[d].free_at
           or any i in 0..turns.size { turns[i].dryer == d and turns[i].ends == slots[d].free_at })

@@ -44,6 +44,16 @@ test "a broken dryer is skipped, even if it's the only one that's empty" {
   expect played([], [wet("ann", 5, 30)]).is_empty()
 }
 
+test "a blocked dryer is skipped, even if its load ended first" {
+  blocked = slot("A", -60, :owner_must_empty, is_blocked: true)
+  expect played([blocked, slot("B", 40)], [wet("ann", 5, 30)]) == ["ann B 40-70"]
+  expect played([blocked], [wet("ann", 5, 30)]).is_empty()
+}
+
+test "a dryer isn't forecast to become blocked" {
+  expect played([slot("A", -59, :owner_must_empty)], [wet("ann", 90, 30)]) == ["ann A 90-120"]
+}
+
 test "of the dryers that are ready in time, the surest is chosen" {
   dryers = [slot("A", -30, :owner_must_empty), slot("B", -5, :anyone_may_empty), slot("C")]
   loads = [wet("ann", 1, 30), wet("bo", 2, 30), wet("cy", 3, 30)]
@@ -56,9 +66,11 @@ test "once a turn hangs on an owner, so do the turns behind it" {
     == [:empty, :anyone_may_empty, :owner_must_empty, :owner_must_empty]
 }
 
+type Condition = usable | broken | blocked
+
 // Watches the room a minute at a time, and returns when each load goes in a dryer.
-fn watched(dryers: [(i8, Bool)], loads: [(i8, Minutes)]) -> Map<Text, Int> {
-  var left = dryers.filter(((_, is_broken)) => not is_broken).map(((busy, _)) => Int(busy))
+fn watched(dryers: [(i8, Condition)], loads: [(i8, Minutes)]) -> Map<Text, Int> {
+  var left = dryers.filter(((_, condition)) => condition is :usable).map(((busy, _)) => Int(busy))
   var line = Deque<Int>(), starts = Map<Text, Int>(), minute = -128
   while starts.size < loads.size and not left.is_empty() {
     for i, load in loads {
@@ -82,10 +94,13 @@ fn watched(dryers: [(i8, Bool)], loads: [(i8, Minutes)]) -> Map<Text, Int> {
 }
 
 test "the forecast agrees with watching the room" (
-  dryers: List<(i8, Bool)>,
+  dryers: List<(i8, Condition)>,
   loads: List<(i8, Minutes)>,
 ) {
-  slots = dryers.map(((busy, is_broken)) => slot("", busy, is_broken: is_broken))
+  slots = dryers.map(((busy, condition)) => {
+    slot("", busy, is_broken: condition is :broken, is_blocked: condition is :blocked)
+  })
+
   turns = play(at(0), slots, List.filled_by(loads.size, i => wet("{i}", loads[i].0, loads[i].1)))
   expected = watched(dryers, loads)
   expect turns.size == expected.size

@@ -2,7 +2,7 @@
 import ./forecast { Handover, Slot, Turn, WetLoad }
 import ./laundry { Minutes }
 
-// `next_wash` is none if no washer works.
+// `next_wash` is none if every washer is broken or blocked.
 pub data Room {
   now: Moment,
   next_wash: NextWash?,
@@ -20,6 +20,19 @@ pub data Outlook { turn: Turn, dryer: Text, wait: Duration, ahead: Int, verdict:
 // Whether a dryer will be free when that wash finishes.
 pub type Verdict = yes | probably | not_in_time
 
+// Why there's no time to give for the next wash.
+pub type Obstacle = no_washer_works | no_dryer_works | washers_are_blocked | dryers_are_blocked
+
+pub fn Room.obstacle(self) -> Obstacle? {
+  if @washers.all(washer => washer.is_broken) { return :no_washer_works }
+  if not @has_working_dryer() { return :no_dryer_works }
+  if @washers.all(washer => washer.is_skipped()) { return :washers_are_blocked }
+  if @dryers.all(dryer => dryer.is_skipped()) { return :dryers_are_blocked }
+  none
+}
+
+pub fn Room.has_working_dryer(self) -> Bool { @dryers.any(dryer => not dryer.is_broken) }
+
 pub fn Room.is_blocked(self, machine_id: Str) -> Bool {
   (@washers + @dryers).any(slot => slot.id == machine_id and slot.is_blocked)
 }
@@ -36,9 +49,9 @@ pub fn Room.wait_before(self, turn: Turn) -> Duration {
   turn.starts.round_down(1m) - max(@now, turn.load.washed_at).round_down(1m)
 }
 
-// Returns none if no dryer works. The wash goes behind any that finish at the same moment.
+// Returns none if every dryer is skipped. The wash goes behind any that finish at the same moment.
 pub fn Room.outlook(self, starts: Moment, minutes: Minutes) -> Outlook? {
-  claim (result is none) == @dryers.all(dryer => dryer.is_broken)
+  claim (result is none) == @dryers.all(dryer => dryer.is_skipped())
   claim if result is some(outlook) and @turns() returns turns {
     @is_outlook(outlook, turns, starts + 1m * minutes) and @has_its_verdict(outlook, turns)
   }
@@ -59,7 +72,7 @@ pub fn Room.outlook(self, starts: Moment, minutes: Minutes) -> Outlook? {
 
 fn Room.outlook_among(self, turns: [Turn], washed_at: Moment) -> Outlook? {
   proved require @is_forecast(turns)
-  claim (result is none) == @dryers.all(dryer => dryer.is_broken)
+  claim (result is none) == @dryers.all(dryer => dryer.is_skipped())
   claim if result is some(outlook) { @is_outlook(outlook, turns, washed_at) }
   claim if result is some(outlook) { @has_its_verdict(outlook, turns) }
 
@@ -93,9 +106,9 @@ table verdict_for(has_to_wait: Bool, hangs_on_an_owner: Bool) -> Verdict {
 // A dryer as it will be once the washes that finish by `washed_at` have had their turns.
 fn Room.dryer_behind(self, turns: [Turn], washed_at: Moment, dryer: Int) -> Slot {
   proved require @is_forecast(turns) and 0 <= dryer < @dryers.size
-  claim result.is_broken == @dryers[dryer].is_broken
+  claim result.is_skipped() == @dryers[dryer].is_skipped()
   claim every at: Moment {
-    @is_free(dryer, at, turns, washed_at) == (not result.is_broken and result.free_at <= at)
+    @is_free(dryer, at, turns, washed_at) == (not result.is_skipped() and result.free_at <= at)
   }
 
   claim result.handover == @handover_of(dryer, turns, washed_at)
@@ -108,7 +121,7 @@ fn Room.dryer_behind(self, turns: [Turn], washed_at: Moment, dryer: Int) -> Slot
 
 // The first time, from `earliest` on, to start a wash that can go straight into a dryer.
 pub fn Room.start_with_no_wait(self, earliest: Moment, minutes: Minutes) -> Moment? {
-  claim (result is none) == @dryers.all(dryer => dryer.is_broken)
+  claim (result is none) == @dryers.all(dryer => dryer.is_skipped())
   claim if result is some(advised)
       and @is_in_range(earliest, advised, year_10000)
       and @turns() returns turns {
@@ -125,7 +138,7 @@ pub fn Room.start_with_no_wait(self, earliest: Moment, minutes: Minutes) -> Mome
 // of them.
 fn Room.finish_with_no_wait(self, turns: [Turn], earliest: Moment) -> Moment? {
   proved require @is_forecast(turns)
-  claim (result is none) == @dryers.all(dryer => dryer.is_broken)
+  claim (result is none) == @dryers.all(dryer => dryer.is_skipped())
   claim if result is some(found) { found >= earliest }
   claim if result is some(found) and @is_in_range(earliest, found, end_of_time) {
     @has_dryer_in_time(turns, found) and @waits_if_sooner(turns, earliest, found)
@@ -134,7 +147,7 @@ fn Room.finish_with_no_wait(self, turns: [Turn], earliest: Moment) -> Moment? {
   var washed_at = earliest
   for round in 0..turns.size + 1 {
     invariant washed_at >= earliest
-    invariant round == 0 or not @dryers.all(dryer => dryer.is_broken)
+    invariant round == 0 or not @dryers.all(dryer => dryer.is_skipped())
     invariant if @is_in_range(earliest, washed_at, end_of_time) {
       is_whole_minutes(earliest, washed_at)
         and @waits_if_sooner(turns, earliest, washed_at)
@@ -196,10 +209,12 @@ spec fn Room.has_dryer_in_time(self, turns: [Turn], washed_at: Moment) -> Bool {
   }
 }
 
-// The dryer works, and by `at` it's done with its present load and with each wash that's ahead.
+// The dryer works and isn't blocked, and by `at` it's done with its present load and with each wash
+// that's ahead.
 spec fn Room.is_free(self, dryer: Int, at: Moment, turns: [Turn], washed_at: Moment) -> Bool {
   0 <= dryer < @dryers.size
     and not @dryers[dryer].is_broken
+    and not @dryers[dryer].is_blocked
     and @dryers[dryer].free_at <= at
     and every turn in turns {
       if is_ahead_in(dryer, turn, washed_at) { turn.ends <= at }

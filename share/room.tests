@@ -55,6 +55,7 @@ pub fn drawn_room(dryers: [DrawnDryer], loads: [DrawnLoad]) -> Room {
     washers: [],
     dryers: dryers.map(it => Slot {
       ..slot("dryer", handover: it.handover, is_broken: it.is_broken),
+      is_blocked: it.handover is :owner_must_empty and after_steps(it.free_at) <= at(-60),
       free_at: after_steps(it.free_at),
     }),
     wet: loads.map(it => WetLoad {
@@ -86,7 +87,7 @@ test "the answer is only Probably if a wash ahead would take your dryer when an 
 }
 
 // When a wash gets a dryer if no owner ever empties one, so that each load takes the first that it
-// may use. It's none if they're all blocked by then.
+// may use. It's none if they all need an owner by then.
 pub fn start_if_owners_stay_away(room: Room, washed_at: Moment) -> Moment? {
   usable = room.dryers.filter(it => not it.is_broken and it.handover is not :owner_must_empty)
   var free_at = usable.map(dryer => max(room.now, dryer.free_at))

@@ -2,7 +2,7 @@
 // share no code with survey.stet or board.stet, so a mistake there can't hide here.
 import ../share/forecast { Slot, Turn, WetLoad }
 import ../share/laundry { Kind }
-import ../share/room { NextWash, Room }
+import ../share/room { NextWash, Obstacle, Room }
 import ./board { ShownLoad, Stage }
 import ./state { Load, State }
 
@@ -15,12 +15,12 @@ pub spec fn is_true(db: State, room: Room, now: Moment) -> Bool {
 }
 
 // The brief's rule, in terms of what's saved: dryers are forecast in the order that washes finish,
-// skipping broken machines.
+// skipping broken machines, and blocked ones too.
 pub proof fn forecast_follows_the_rows(db: State, room: Room, now: Moment) {
   require is_true(db, room, now)
 
   claim if room.turns() returns turns {
-    every turn in turns { fits_the_rows(db, turn, room.dryers[turn.dryer].id) }
+    every turn in turns { fits_the_rows(db, turn, room.dryers[turn.dryer].id, now) }
   }
 
   claim if room.turns() returns turns {
@@ -35,13 +35,33 @@ pub proof fn forecast_follows_the_rows(db: State, room: Room, now: Moment) {
     }
   }
 
-  claim if room.turns() returns turns and any id: Text { works(db, id, :dryer) } {
+  claim if room.turns() returns turns and any id: Text { is_usable(db, id, :dryer, now) } {
     has_the_line(db, turns.map(turn => turn.load), now)
   }
 }
 
-spec fn fits_the_rows(db: State, turn: Turn, dryer_id: Text) -> Bool {
-  works(db, dryer_id, :dryer)
+// The answer has either a time or the true reason that there's none, and never both.
+pub proof fn obstacle_follows_the_rows(db: State, room: Room, now: Moment) {
+  require is_true(db, room, now)
+
+  claim room.obstacle() == obstacle_in(db, now)
+  claim if room.next_wash is none { room.obstacle() is not none }
+  claim if room.next_wash is some(wash)
+      and room.outlook(wash.starts, wash.minutes) returns outlook {
+    (outlook is none) == (room.obstacle() is not none)
+  }
+}
+
+spec fn obstacle_in(db: State, now: Moment) -> Obstacle? {
+  if every id: Text { not works(db, id, :washer) } { return :no_washer_works }
+  if every id: Text { not works(db, id, :dryer) } { return :no_dryer_works }
+  if every id: Text { not is_usable(db, id, :washer, now) } { return :washers_are_blocked }
+  if every id: Text { not is_usable(db, id, :dryer, now) } { return :dryers_are_blocked }
+  none
+}
+
+spec fn fits_the_rows(db: State, turn: Turn, dryer_id: Text, now: Moment) -> Bool {
+  is_usable(db, dryer_id, :dryer, now)
     and db.loads.row(turn.load.id) is some(wash)
     and wash.cycle.ends <= turn.starts
     and every id: Text {
@@ -77,20 +97,30 @@ pub spec fn has_the_line(db: State, wet: [WetLoad], now: Moment) -> Bool {
     }
 }
 
-// It's in a washer that works, and any other that works has a load in it until then at least.
+// It's in a usable washer, and any other that's usable has a load in it until then at least.
 pub spec fn is_the_next_wash(db: State, next: NextWash?, now: Moment) -> Bool {
-  wash = next else return every id: Text { not works(db, id, :washer) }
+  wash = next else return every id: Text { not is_usable(db, id, :washer, now) }
   is_machine(db, wash.washer, :washer, now)
-    and not wash.washer.is_broken
+    and is_usable(db, wash.washer.id, :washer, now)
     and wash.starts == max(now, wash.washer.free_at)
     and db.machines.row(wash.washer.id)?.usual_minutes == wash.minutes
     and every id: Text {
-      if works(db, id, :washer) and wash.starts > now { is_busy_until(db, id, wash.starts) }
+      if is_usable(db, id, :washer, now) and wash.starts > now {
+        is_busy_until(db, id, wash.starts)
+      }
     }
 }
 
 spec fn works(db: State, id: Text, kind: Kind) -> Bool {
   db.machines.row(id) is some(machine) and machine.kind == kind and machine.fault is none
+}
+
+spec fn is_usable(db: State, machine_id: Text, kind: Kind, now: Moment) -> Bool {
+  works(db, machine_id, kind) and every id: Text {
+    if db.loads.row(id) is some(load) and db.is_in(id, machine_id) {
+      not is_forgotten(db, load, now)
+    }
+  }
 }
 
 spec fn is_busy_until(db: State, machine_id: Text, until: Moment) -> Bool {

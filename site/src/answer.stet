@@ -2,7 +2,7 @@
 import icons { Icon }
 import ../../share/forecast { Turn }
 import ../../share/laundry { Minutes }
-import ../../share/room { NextWash, Outlook, Room, is_held_up }
+import ../../share/room { NextWash, Obstacle, Outlook, Room, is_held_up }
 import ../../src/board { Board }
 import ./load_parts { title_of }
 import ./prompts
@@ -32,19 +32,22 @@ view NextWashAnswer(room: Room) {
       }
     </Verdict>
     <Journey wash={wash} outlook={outlook} now={room.now}/>
-  } else if room.next_wash is none {
-    <Verdict
-      tone="danger"
-      verdict="No washer is working"
-      reason="A wash can't be started for now."
-    />
-  } else {
-    <Verdict
-      tone="danger"
-      verdict="No dryer is working"
-      reason="You'd have to hang your wash to dry."
-    />
+  } else if room.obstacle() is some(obstacle) {
+    <Verdict tone="danger" verdict={headline_for(obstacle)} reason={reason_for(obstacle)}/>
   }
+}
+
+table headline_for(obstacle: Obstacle) -> Str {
+  :no_washer_works     => "No washer is working"
+  :no_dryer_works      => "No dryer is working"
+  :washers_are_blocked => "Not until a washer is emptied"
+  :dryers_are_blocked  => "Not until a dryer is emptied"
+}
+
+table reason_for(obstacle: Obstacle) -> Str {
+  :no_washer_works                            => "A wash can't be started for now."
+  :no_dryer_works                             => "You'd have to hang your wash to dry."
+  :washers_are_blocked or :dryers_are_blocked => "An owner or the superintendent has to empty one."
 }
 
 view Verdict(tone: Literal, verdict: Str, reason: Str, children: view()) {
@@ -83,6 +86,10 @@ view Journey(wash: NextWash, outlook: Outlook, now: Moment) {
 pub view ShortAnswer(room: Room, minutes: Minutes) {
   if room.outlook(room.now, minutes) is some(outlook) {
     <p class="alert {tone_of(outlook)}" role="status">{turn_in_words(room, outlook.turn)}</p>
+  } else if room.has_working_dryer() {
+    <p class="alert danger" role="status">
+      "A dryer has to be emptied first, by an owner or the superintendent."
+    </p>
   } else {
     <p class="alert danger" role="status">"No dryer is working."</p>
   }

@@ -29,8 +29,12 @@ pub view DryerLine(shown: Board) {
     <Chart shown={shown} turns={@turns}/>
     if shown.room.wet.is_empty() {
       <p class="muted">"No wet loads are waiting for a dryer."</p>
-    } else if @turns.is_empty() {
+    } else if not shown.room.has_working_dryer() {
       <p class="muted">"No dryer is working, so the wet loads have nowhere to go."</p>
+    } else if @turns.is_empty() {
+      <p class="muted">
+        "A dryer has to be emptied for the wet loads, by an owner or the superintendent."
+      </p>
     }
     <ol class="list">
       for i, turn in @turns key turn.load.id {
