@@ -3,11 +3,11 @@
 import calls
 import extra/text_order
 import server/backend { Staff, User }
-import server/members { Member }
+import server/members { Member, Members }
 import server/private_rows
 import ../share/laundry { LoadAction, Minutes }
 import ./roles { Role }
-import ./state { Load, Machine, Notice, State }
+import ./state { Load, Machine, Notice, State, name_key }
 
 // A caller who has been let in. Only this module can make one, so a query can't skip the check.
 pub check Viewer { pub readonly id: Text, pub readonly is_superintendent: Bool }
@@ -53,9 +53,24 @@ pub fn notices(db: State, viewer: Viewer) -> List<(Text, Notice)> {
 
 // Mail repeats a person's notices, so it's only for someone who could read them on the page.
 pub fn gets_mail(db: State, member: Member) -> Bool {
-  member.role >= Role.resident.rank()
-    and not member.disabled
-    and db.wants_mail.get(member.id) != false
+  is_let_in(member) and db.wants_mail.get(member.id) != false
+}
+
+fn is_let_in(member: Member) -> Bool { member.role >= Role.resident.rank() and not member.disabled }
+
+// A name is all that tells an owner who moved their load. Someone who's waiting may take any, since
+// a refusal would tell them who lives here.
+pub fn may_take_name(db: State, everyone: Members, user: User, name: Str) -> Bool {
+  claim if user.role < Role.resident.rank() { result }
+  claim if db.names.row(user.id) is some(own) and name_key(own) == name_key(name) { result }
+
+  if user.role < Role.resident.rank() { return true }
+  key = name_key(name)
+  if db.names.get(user.id) is some(own) and name_key(own) == key { return true }
+  if key == name_key("Superintendent") and not is_superintendent(user) { return false }
+  not db.names.all().to_list().any(((id, taken)) => {
+    name_key(taken) == key and everyone.get(id) is some(member) and is_let_in(member)
+  })
 }
 
 // Gives each machine with its id: the washers and then the dryers, each in the order of their

@@ -1,6 +1,6 @@
 // Joining, signing in, and a user's own account.
 import calls { Edit }
-import server/backend { Password, Session, User }
+import server/backend { Password, Session, Tx, User }
 import server/private_rows { Private }
 import ../share/joining { anyone_may_join }
 import ./access
@@ -15,6 +15,11 @@ pub fn name_of(db: State, user_id: Str) -> Text { db.names.get(user_id) else "" 
 pub fn save_details(edit db: State, user_id: Str, name: UserName, apartment: Str) {
   db.names.put(user_id, name)
   db.apartments.put(user_id, Private(user_id, Text(apartment)))
+}
+
+pub fn add_details(edit db: State, new_id: Str, name: UserName, apartment: Str) {
+  if db.names.has(new_id) { panic("a new account has no name yet") }
+  save_details(edit db, new_id, name, apartment)
 }
 
 pub data Me { name: Text, is_superintendent: Bool, wants_mail: Bool }
@@ -35,8 +40,17 @@ pub data Profile { name: UserName, apartment: Apartment }
 
 export query profile(user: User, db: State) -> Profile { profile_of(db, user) }
 
-export mutation change_profile(user: User, edit db: State, change: Edit<Profile>) -> Profile {
+export mutation change_profile(
+  user: User,
+  edit db: State,
+  edit tx: Tx,
+  change: Edit<Profile>,
+) -> Profile {
   changed = change.over(profile_of(db, user))
+  if not access.may_take_name(db, tx.members, user, changed.name) {
+    fail calls.invalid("That name is taken. Add an initial.", field: "name")
+  }
+
   save_details(edit db, user.id, changed.name, changed.apartment)
   changed
 }
@@ -66,7 +80,7 @@ export mutation join(
   if not anyone_may_join { fail calls.forbidden("You need an invitation to join.") }
   account_mail.check_can_send()
   backend.sign_up_with_code(edit session, email, password, code, database, (draft, user) => {
-    save_details(edit draft.state, user.id, name, apartment)
+    add_details(edit draft.state, user.id, name, apartment)
   })
 }
 

@@ -1,10 +1,11 @@
 // Scenes get their users from `joined`, `signed_in` and `join_by_form`, and from people.tests.
-import test_tabs { BrowserTab, open_tab }
+import tasks
+import test_tabs { BrowserTab, css, open_tab }
 import server/scenarios {
   Checkpoint, Reply, TestClient, anonymous, as_user, becomes_true, checkpoint, last_as_reply,
 }
 import ./main { play }
-import ./people { invited }
+import ./people { id_of, invited, resident }
 
 // `Server.FILE.NAME(…)` makes the call that the page would. A client's `send` sends it and returns
 // the result, or fails as it would on the page. `post_call` returns the whole reply.
@@ -16,7 +17,8 @@ pub fn joined(name: Str) -> TestClient {
 }
 
 fn post_join(name: Str, code: Text?) -> Reply {
-  anonymous().post_call(Server.account.join(name, "4B", "{name}@example.com", "a-password", code))
+  email: Text = "{name.lower_ascii()}@example.com"
+  anonymous().post_call(Server.account.join(name, "4B", email, "a-password", code))
 }
 
 // Returns the code in the newest mail to them, which starts with that or with a link that ends in
@@ -91,5 +93,108 @@ test "anyone can correct their own name and apartment" with scenarios, test_tabs
     tab.click("Save")
     expect admin.send(Server.people.list()).count(it => it.name == "Sam" and it.apartment == "9Z")
       == 1
+  })
+}
+
+// ## Names
+
+const taken = "That name is taken. Add an initial."
+
+// Returns whether the name was saved. If it's refused, the new apartment must be too.
+fn rename(person: TestClient, name: UserName) -> Bool {
+  was = person.send(Server.account.profile())
+  wanted = Profile { name, apartment: "{was.apartment}+" }
+  reply = person.post_call(Server.account.change_profile(Edit.of(was, wanted)))
+  is_saved = reply.status() == 200
+  expect is_saved or reply.contains(taken)
+  expect person.send(Server.account.profile()) == if is_saved { wanted } else { was }
+  is_saved
+}
+
+test "a resident can't take a neighbor's name, or pass for the superintendent" with scenarios {
+  play(() => {
+    (admin, _, bo) = (signed_in("admin"), resident("Ann"), resident("Bo"))
+    for name in ["Ann", " a NN ", "superintendent"] { expect not rename(bo, name) }
+    expect not rename(admin, "Ann") and rename(admin, "Pat")
+    for name in ["superintendent", "Super Intendent", "Pat"] { expect not rename(bo, name) }
+    expect rename(bo, "Ann B")
+  })
+}
+
+test "a superintendent may be called that, unless another is" with scenarios {
+  play(() => {
+    (second, _) = invited("Sam", :superintendent)
+    expect not rename(second, "Superintendent")
+    expect rename(signed_in("admin"), "Pat") and rename(second, "Superintendent")
+  })
+}
+
+test "a name that's taken is refused beside its field" with scenarios, test_tabs {
+  play(() => {
+    (_, tab) = (resident("Ann"), resident("Bo").open_tab("/account"))
+    tab.type("Name, which neighbors see", "Ann")
+    tab.click("Save")
+    expect tab.texts(css("form > div"))[0] == "Name, which neighbors see {taken}"
+    tab.type("Name, which neighbors see", "Ann B")
+    tab.click("Save")
+    expect tab.is_visible("Your details have been saved.") and not tab.is_visible(taken)
+  })
+}
+
+test "two people who came with one name can both keep it" with scenarios {
+  play(() => {
+    (admin, first) = (signed_in("admin"), resident("Annie"))
+    expect rename(first, "Ann")
+    second = if each(false, true) { resident("Ann") } else { joined("Ann") }
+    admin.send(Server.people.set_role(id_of(admin, "Ann"), :resident))
+    for ann in [first, second] { expect rename(ann, "Ann") and rename(ann, "A NN") }
+  })
+}
+
+test "someone who's waiting may take any name, and so learns none" with scenarios {
+  play(() => {
+    (_, newcomer) = (resident("Bo"), joined("mal"))
+    for name in ["Bo", "Superintendent", "Cy"] { expect rename(newcomer, name) }
+  })
+}
+
+test "a name is held by someone who's invited, but not by one who's waiting or disabled"
+    with scenarios {
+  play(() => {
+    (admin, bo, _) = (signed_in("admin"), resident("Bo"), joined("Mal"))
+    admin.send(Server.people.set_disabled(invited("Ann").1, true))
+    admin.send(Server.people.invite("Cy", "1A", "cy@example.com"))
+    expect rename(bo, "Mal") and rename(bo, "Ann") and not rename(bo, "Cy")
+  })
+}
+
+test "nobody gets a new name by joining again, or by inviting themselves" with scenarios {
+  play(() => {
+    (admin, _, bo) = (signed_in("admin"), resident("Ann"), resident("Bo"))
+    expect admin.send(Server.people.invite("Ann", "4B", "admin@example.com")) fails e
+      and e.code == "taken"
+    since = checkpoint()
+    _ = post_join("Bo", none)
+    code = mailed_code("Bo", since)
+    expect bo.send(Server.account.join("Ann", "4B", "bo@example.com", "a-password", code)) fails e
+      and e.kind is :invalid
+    expect admin.send(Server.people.list()).map(it => it.name) == ["Superintendent", "Ann", "Bo"]
+  })
+}
+
+test "of three residents who take a name together, exactly one gets it" with scenarios {
+  play(() => {
+    rivals = ["Ann", "Bo", "Cy"].map(name => resident(name))
+    renamings = rivals.map(rival => {
+      was = rival.send(Server.account.profile())
+      Server.account.change_profile(Edit.of(was, Profile { ..was, name: "Di" }))
+    })
+
+    simulate(only: [], () => {
+      replies = tasks.map_index(rivals.size, i => rivals[i].post_call(renamings[i]))
+      expect replies.map(reply => reply.status()).sorted() == [200, 400, 400]
+    })
+
+    expect signed_in("admin").send(Server.people.list()).count(it => it.name == "Di") == 1
   })
 }

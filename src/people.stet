@@ -22,7 +22,7 @@ pub fn add_first_superintendent() {
     database,
     Role.superintendent.rank(),
     (draft, admin) => {
-      account.save_details(edit draft.state, admin.id, "Superintendent", "Office")
+      account.add_details(edit draft.state, admin.id, "Superintendent", "Office")
     },
   )
 }
@@ -73,6 +73,7 @@ data Invitation { name: UserName, apartment: Apartment, email: Text }
 Invitation is backend.Change {
   fn save(self, staff: Staff, edit db: State, edit tx: Tx) {
     member = password_reset.invite(edit tx, @email, members.as_staff(staff), database)
+    if member.id == tx.user_id { panic("an address that's in use can't be invited") }
     members.set_role(edit tx, member.id, Role.resident.rank(), members.as_staff(staff), database)
     account.save_details(edit db, member.id, @name, @apartment)
   }

@@ -2,7 +2,7 @@
 // with access.stet, so a mistake there can't hide here.
 import server/saved_state { Tx }
 import ./roles { Role }
-import ./state { Cycle, Load, State }
+import ./state { Cycle, Load, State, name_key }
 
 fn is_by_superintendent(tx: Tx) -> Bool { tx.role >= Role.superintendent.rank() }
 
@@ -26,6 +26,19 @@ pub fn details_are_own(before: State, after: State, tx: Tx) -> Bool {
     or (after.names.all_changes(before.names, (id, _, _) => id == tx.user_id)
       and after.apartments.all_changes(before.apartments, (id, _, _) => id == tx.user_id)
       and after.wants_mail.all_changes(before.wants_mail, (id, _, _) => id == tx.user_id))
+}
+
+pub fn names_are_not_borrowed(before: State, after: State, tx: Tx) -> Bool {
+  after.names.all_changes(before.names, (id, old_name, new_name) => {
+    (some(previous), some(name)) = (old_name, new_name) else return true
+    key = name_key(name)
+    if id != tx.user_id or not is_by_resident(tx) or key == name_key(previous) { return true }
+    if key == name_key("Superintendent") and not is_by_superintendent(tx) { return false }
+    before.names.all().to_list().all(((other_id, other_name)) => {
+      other = tx.members.get(other_id) else return true
+      other.disabled or other.role < Role.resident.rank() or name_key(other_name) != key
+    })
+  })
 }
 
 // A row's owner decides who can read it, so one with the wrong owner would leak.

@@ -1,5 +1,6 @@
 // What the server saves, and the rules that it follows. Rows are held in memory, and each change is
 // synced to a log on disk before the reply is sent.
+import unicode
 import server/members
 import server/private_rows { Private }
 import server/saved_state
@@ -11,6 +12,9 @@ import ./rules
 // A form shows the message that follows each `where`.
 pub type UserName = Text
   where not it.is_blank() and it.char_count() <= 100, "Enter a name of up to 100 characters."
+
+// Two people's names count as the same if they differ only in capitals and spaces.
+pub fn name_key(name: Str) -> Text { unicode.name_key(unicode.words(name).join("")) }
 
 pub type Apartment = Text
   where not it.is_blank() and it.char_count() <= 20, "Enter an apartment, such as 4B."
@@ -169,6 +173,12 @@ pub State is saved_state.Stored {
       rules.details_are_own(before, after, tx),
     )
     proved require kept_details
+
+    kept_names = tx.keeps_rule(
+      "once let in, nobody takes a neighbor's name, or passes for the superintendent",
+      rules.names_are_not_borrowed(before, after, tx),
+    )
+    proved require kept_names
 
     kept_machines = tx.keeps_rule(
       "only the superintendent can change the machines",

@@ -38,6 +38,7 @@ fn sample_state() -> State {
   basket = Aside { spot: "Basket", mover_id: "ann", since: washed }
   sample.loads.insert("basket", Load { ..open, place: :aside(basket) })
   sample.loads.insert("left", Load { ..open, owner_id: "mal", place: :aside(basket) })
+  for id in ["bo", "mal", "sam"] { sample.names.insert(id, id) }
   sample.reports.insert(("d2", "ann"), "Squeaks")
   sample.nudges.insert("wool", washed)
   sample.nudges.insert("dried", Moment.epoch())
@@ -67,6 +68,33 @@ test "only the superintendent can set someone else's details" {
   expect not is_allowed("bo", db => db.names.put("ann", "Ann"))
   expect not is_allowed("bo", db => db.wants_mail.put("ann", false))
   expect not is_allowed("bo", db => db.apartments.put("ann", Private("ann", "4B")))
+}
+
+test name_key {
+  " a NN "         => "ann"
+  "Ann\u{a0}\tB\n" => "annb"
+  "ZOË"            => "zoë"
+  "Zoe\u{308}"     => "zoë"
+  "Ann B."         => "annb."
+}
+
+test "a resident can't rename themselves Superintendent" {
+  user_id = each("bo", "mal", "sam")
+  expect is_allowed(user_id, db => db.names.put(user_id, "Pat"))
+  expect is_allowed(user_id, db => db.names.put(user_id, "SUPER intendent")) == (user_id != "bo")
+}
+
+test "once let in, nobody can take the name of someone else who is" {
+  (role, anns_role) = (Role.all[each(0..3)], Role.all[each(0..3)])
+  var tx = saved_state.fake_tx("bo", washed, role.rank())
+  ann = members.add_account(edit tx, "ann@example.com", members.no_password(), database)
+  members.set_role(edit tx, ann.id, anns_role.rank(), members.allowed_by_app(), database)
+  var before = sample_state()
+  before.names.put(ann.id, "Ann")
+  var after = copy before
+  after.names.put("bo", " a NN ")
+  saved_state.run_rules(before, after, edit tx)
+  expect (tx.broken_rule is none) == (role is :waiting or anns_role is :waiting)
 }
 
 test "an apartment or a notice is private to the person whose it is" {
