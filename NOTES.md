@@ -2,6 +2,7 @@
 
 ## Open questions about the spec
 - **May a second superintendent rename themselves "Superintendent"?** Not while another has that name, since it's then a neighbor's too. They could be let off.
+- **Should letting someone in be refused if their name has just changed?** It isn't. Someone who renames themselves "Superintendent" a moment before they're let in keeps that name, and so does a superintendent who's made a resident. Nobody else can change it for them, though they can be disabled.
 
 ### Settled by the owner
 - **When is a dryer free if its finished load is still in it?** When its cycle ends, unless it's blocked. The forecast prefers a dryer that's empty or may be emptied. It says "Probably" in place of "Yes" if an owner has to come and empty your dryer, or that of any wash ahead of yours, even when a third dryer might be free.
