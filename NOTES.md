@@ -1,17 +1,19 @@
 # Notes
 
 ## Open questions about the spec
-- **May a second superintendent rename themselves "Superintendent"?** Not while another has that name, since it's then a neighbor's too. They could be let off.
-- **Should letting someone in be refused if their name has just changed?** It isn't. Someone who renames themselves "Superintendent" a moment before they're let in keeps that name, and so does a superintendent who's made a resident. Nobody else can change it for them, though they can be disabled.
+- **Should a hold say so if it's going to be cut short?** A wash that's set aside leaves the line after three hours, even in the middle of a hold. That hold is still announced for 10 minutes, and then ends early, with no missed turn and no notice.
+- **Should a hold that runs out during an outage count as a missed turn?** It does, though its owner couldn't have marked the load moved. They're told, and can rejoin.
 
 ### Settled by the owner
 - **When is a dryer free if its finished load is still in it?** When its cycle ends, unless it's blocked. The forecast prefers a dryer that's empty or may be emptied. It says "Probably" in place of "Yes" if an owner has to come and empty your dryer, or that of any wash ahead of yours, even when a third dryer might be free.
 - **Does permission cover a load that's still running?** No. A neighbor has to wait until it has finished, and one that a breakdown stopped hasn't.
 - **Does a load carry on if its machine is marked out of order, and then as working?** No. A mistaken mark isn't undone, and the time left is entered again.
 - **May someone else dry a load for longer than its owner asked?** No. The owner's minutes are the most that anyone else may start a dryer for. They may enter fewer, and the superintendent can still lengthen any run afterward, since that's how a wrong time is corrected. The owner is told of each.
-- **How long does a wet load keep its place in line?** For as long as it's in a washer, even a blocked one, and for three hours after it's set aside.
+- **How long does a wet load keep its place in line?** For as long as it's in a washer, even a blocked one, and for three hours after it's set aside, unless it misses its turn.
 - **Is the superintendent told when someone changes their report?** No. The new text replaces the old on the machine, and the page says to tell them if it's urgent.
 - **Who counts as a resident?** Whoever the superintendent has invited or let in.
+- **May a second superintendent rename themselves "Superintendent"?** Not while another has that name, since it's then a neighbor's too.
+- **Is letting someone in refused if their name has just changed?** No. Someone who renames themselves "Superintendent" a moment before they're let in keeps that name, and so does a superintendent who's made a resident. Nobody else can change it for them, though they can be disabled.
 
 ## Rules that must always hold
 Who may see and do what:
@@ -35,8 +37,15 @@ Loads:
 - A load that's set aside records which account really did that, and when.
 - Only its owner can give or take back that permission.
 
+Holds:
+- Whenever a working dryer is empty and not held, it's held for the first finished wash in line that has no hold.
+- No load goes into a dryer that's held for another, even when people act together.
+- A hold joins one empty, working dryer to one finished wash in line, for 10 minutes at most, and neither has a second hold.
+- No load takes a dryer that isn't held for it while a finished wash ahead of it in line has no hold. A load that isn't in line is behind them all.
+- A wash misses its turn only when its 10 minutes are up, or its owner or the superintendent passes. It's then out of the line until its owner rejoins, or it's run again. Rejoining takes nobody's hold.
+
 The forecast:
-- Dryers are forecast in the order that washes finish.
+- Held loads come first, each in its own dryer, from now. The rest are forecast in the order that washes finish.
 - A broken machine is skipped.
 - No time on the board counts on a blocked machine. That's one that holds a load that a neighbor may not move, and whose time was up an hour or more ago. A load that a breakdown stopped counts from when it would have ended.
 - No load waits while a working dryer that isn't blocked stands idle.
@@ -55,12 +64,16 @@ The forecast:
 - Whether a machine is blocked goes by the present moment, and is never forecast. Its tile and the chart say "Left over an hour", as well as "Out of order" if it's both.
 - If the answer has no time to give, it's the first of these that's true: "No washer is working", "No dryer is working", "Not until a washer is emptied" and "Not until a dryer is emptied".
 - A dryer that's free within the clock minute in which a wash ends counts as no wait.
-- The forecast reserves nothing. Anyone may check in to an empty dryer, and is warned if wet loads are waiting.
+- Of several empty dryers, the first on the board is held first. Holds begin and end with no page open, and one that begins late, after an outage, still gets 10 minutes.
+- A held load may also go in any empty, working dryer that isn't held, and so may one that missed its turn.
+- A hold ends with no missed turn if its load goes in a dryer, is run again or otherwise leaves the line, or if its dryer is marked out of order or removed. Setting the load aside keeps it.
+- A wash that rejoins goes back to its place by when it finished. That's refused if it would still be out of the line, and doesn't renew the three hours of one that's set aside.
+- The form for setting aside a working dryer's load says whom that dryer will then be held for. The form for checking in to a dryer reminds you of your own finished washes that want one.
 - Washes that finish at the same moment go in the order that they were checked in.
 - A wash that won't need a dryer isn't in the line.
 - To run a load again in another machine of the same kind, its owner marks it collected and checks it in afresh.
 - An owner can be nudged once for each run, when its time is up, and isn't told by whom.
-- An owner is told when their load finishes, when someone else moves, retimes or clears it, and when its machine is marked out of order. The latest 30 notices are kept. Each is emailed too, unless by then they've turned that off or are no longer let in, or it's over two hours late.
+- An owner is told when their load finishes, when someone else moves, retimes or clears it, and when its machine is marked out of order. They're also told when a dryer is held for it, when that hold runs out, when someone else passes, and when that dryer is marked out of order or removed. The latest 30 notices are kept. Each is emailed too, unless by then they've turned that off or are no longer let in, or it's over two hours late.
 - A reported problem shows on the machine, without a name, until the superintendent dismisses it or marks the machine out of order. Several are in the order of their text, which says nothing of who made them. A report doesn't change the forecast.
 - No two machines share a name.
 - People's names are compared without their capitals and spaces. Keeping your own, or changing only those, is never refused. Nor is a name that's given on joining, in an invitation or while waiting to be let in, so two people may share one.
