@@ -414,6 +414,20 @@ test "each resident is told when their own wash will get a dryer" {
   })
 }
 
+test "the chart shows both that a dryer is still full and whose wash is next" {
+  set_time_limit(2m)
+  play(() => {
+    (room, ann) = (furnished(dryers: 1), resident("Ann"))
+    _ = start_load(room.admin, room.dryers[0], 2, may_move: true)
+    _ = start_load(ann, room.washers[0], 1)
+    wait(3m)
+    tab = room.admin.open_tab("/")
+    expect tab.texts(css(".track")) == ["Full Ann"]
+    (full, bar) = (tab.bounding_box(css(".unemptied")), tab.bounding_box(css(".bar")))
+    expect full.y + full.height <= bar.y and bar.height >= full.height
+  })
+}
+
 test "a wash that a breakdown stopped holds nobody up once it's set aside, and can still be dried" {
   play(() => {
     (room, ann) = (furnished(washers: 2, dryers: 1), resident("Ann"))

@@ -24,6 +24,11 @@
   white-space: nowrap;
 }
 
+/* "Full" has a line of its own, where no forecast load can cover it. */
+.full { height: 3.75rem }
+.full .unemptied { display: block; line-height: 1.5rem }
+.full .bar { top: 1.5rem }
+
 .bar.drying { outline: 0; background: var(--primary); color: var(--primary-foreground) }
 .bar.mine { outline: 2px solid var(--primary-text); font-weight: 650 }
 

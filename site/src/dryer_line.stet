@@ -99,7 +99,10 @@ view Chart(shown: Board, turns: [Turn]) {
 }
 
 view Track(dryer: Slot, turns: [Turn], span: Span, shown: Board) {
-  <div class="track" class.broken={dryer.is_broken}>
+  live is_full =
+    not dryer.is_skipped() and dryer.free_at <= span.from and dryer.handover is not :empty
+
+  <div class="track" class.broken={dryer.is_broken} class.full={@is_full}>
     if dryer.is_broken or dryer.is_blocked {
       <div class="marks">
         if dryer.is_broken { <div>"Out of order"</div> }
@@ -107,7 +110,7 @@ view Track(dryer: Slot, turns: [Turn], span: Span, shown: Board) {
       </div>
     } else if dryer.free_at > span.from {
       <Bar class="bar drying" span={span} from={span.from} to={dryer.free_at} label="In use"/>
-    } else if dryer.handover is not :empty {
+    } else if @is_full {
       <span class="unemptied">"Full"</span>
     }
     for turn in turns key turn.load.id {
