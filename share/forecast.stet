@@ -6,7 +6,7 @@ import ./laundry { Minutes }
 pub type Handover = empty | anyone_may_empty | owner_must_empty
 
 // A machine, as the forecast sees it. It's blocked if it now holds a load that a neighbor may not
-// move, and whose time was up an hour or more ago.
+// move, and whose time was up an hour or more ago. Only an empty dryer is held for a wash.
 pub data Slot {
   id: Text,
   name: Text,
@@ -14,6 +14,7 @@ pub data Slot {
   is_blocked: Bool,
   free_at: Moment,
   handover: Handover,
+  held_for: WetLoad? = none,
 }
 
 pub fn Slot.is_skipped(self) -> Bool { @is_broken or @is_blocked }
@@ -21,18 +22,31 @@ pub fn Slot.is_skipped(self) -> Bool { @is_broken or @is_blocked }
 pub data WetLoad { id: Text, washed_at: Moment, dry_minutes: Minutes, may_move: Bool }
 
 // A load's time in a dryer. `dryer` is a position in the list that was played.
-pub data Turn { load: WetLoad, dryer: Size, starts: Moment, ends: Moment, handover: Handover }
+pub data Turn {
+  load: WetLoad,
+  dryer: Size,
+  starts: Moment,
+  ends: Moment,
+  handover: Handover,
+  is_held: Bool = false,
+}
 
-// Gives each wet load a turn, in the order that the washes finish. Washes that finish together keep
-// the order that they were given in.
+// Whether this turn comes before that of a new wash that finishes at `washed_at`.
+pub fn Turn.is_ahead_of(self, washed_at: Moment) -> Bool {
+  @is_held or @load.washed_at <= washed_at
+}
+
+// Held loads come first, each in its own dryer. `wet` has the rest, which follow in the order that
+// they finish. Washes that finish together keep the order that they were given in.
 pub fn play(now: Moment, dryers: [Slot], wet: [WetLoad]) -> List<Turn> {
   // Every load gets one turn, unless every dryer is skipped.
   claim if dryers.all(dryer => dryer.is_skipped()) {
     result.is_empty()
   } else {
-    is_permutation(result.map(turn => turn.load), wet)
+    is_permutation(result.filter(turn => not turn.is_held).map(turn => turn.load), wet)
   }
 
+  claim holds_are_kept(result, now, dryers)
   claim every turn in result { is_possible(turn, now, dryers) }
   claim nobody_is_overtaken(result)
   claim no_dryer_is_shared(result)
@@ -41,8 +55,16 @@ pub fn play(now: Moment, dryers: [Slot], wet: [WetLoad]) -> List<Turn> {
 
   line = wet.sorted_by(load => load.washed_at)
   var turns = List<Turn>(), slots: List<Slot> = dryers
+  for i, dryer in dryers {
+    load = dryer.held_for else continue
+    if not dryer.is_skipped() {
+      turns.push(take_turn(edit slots, i, load, now, is_held: true))
+    }
+  }
+
+  spec held = turns.size
   for done, load in line {
-    invariant turns.size == done and every i in 0..done { turns[i].load == line[i] }
+    invariant turns.size == held + done and every i in 0..done { turns[held + i].load == line[i] }
     invariant slots_follow(slots, turns, dryers)
     invariant every turn in turns {
       is_possible(turn, now, dryers) and was_soonest(turn, now, slots)
@@ -52,18 +74,30 @@ pub fn play(now: Moment, dryers: [Slot], wet: [WetLoad]) -> List<Turn> {
     invariant no_dryer_is_shared(turns)
     invariant no_dryer_stands_idle(turns, now, dryers)
     invariant handovers_are_true(turns, dryers)
-    invariant every d in 0..dryers.size { is_handover(slots[d].handover, dryers, d, turns, done) }
+    invariant every d in 0..dryers.size {
+      is_handover(slots[d].handover, dryers, d, turns, turns.size)
+    }
 
-    ready = max(now, load.washed_at)
-    dryer = soonest(slots, ready) else return []
-    starts = max(ready, slots[dryer].free_at)
-    ends = starts + 1m * load.dry_minutes
-    turns.push(Turn { load, dryer, starts, ends, handover: slots[dryer].handover })
-    slots[dryer].free_at = ends
-    slots[dryer].handover = handover_after(slots[dryer].handover, load.may_move)
+    dryer = soonest(slots, max(now, load.washed_at)) else return []
+    turns.push(take_turn(edit slots, dryer, load, now, is_held: false))
   }
 
   turns
+}
+
+fn take_turn(
+  edit slots: List<Slot>,
+  dryer: Size,
+  load: WetLoad,
+  now: Moment,
+  is_held: Bool,
+) -> Turn {
+  starts = max(max(now, load.washed_at), slots[dryer].free_at)
+  ends = starts + 1m * load.dry_minutes
+  turn = Turn { load, dryer, starts, ends, handover: slots[dryer].handover, is_held }
+  slots[dryer].free_at = ends
+  slots[dryer].handover = handover_after(slots[dryer].handover, load.may_move)
+  turn
 }
 
 // Finds the machine that can first take a load that's ready at `ready`. Of several, it chooses the
@@ -118,10 +152,36 @@ pub spec fn is_possible(turn: Turn, now: Moment, dryers: [Slot]) -> Bool {
     and turn.ends == turn.starts + 1m * turn.load.dry_minutes
 }
 
+// A dryer that's held goes to its load, with no wait for any other, and no other turn is called
+// held.
+pub spec fn holds_are_kept(turns: [Turn], now: Moment, dryers: [Slot]) -> Bool {
+  every turn in turns {
+    if turn.is_held { is_held_turn(turn, now, dryers) }
+  }
+    and every d in 0..dryers.size {
+      if dryers[d].held_for is not none and not dryers[d].is_broken and not dryers[d].is_blocked {
+        any turn in turns { turn.is_held and turn.dryer == d }
+      }
+    }
+    and every j in 0..turns.size {
+      every i in 0..j { not turns[j].is_held or turns[i].dryer != turns[j].dryer }
+    }
+}
+
+spec fn is_held_turn(turn: Turn, now: Moment, dryers: [Slot]) -> Bool {
+  turn.dryer < dryers.size
+    and dryers[turn.dryer].held_for == turn.load
+    and turn.starts == max(max(now, turn.load.washed_at), dryers[turn.dryer].free_at)
+}
+
+// Only a held load goes ahead of a wash that finishes earlier.
 pub spec fn nobody_is_overtaken(turns: [Turn]) -> Bool {
   every j in 0..turns.size {
     every i in 0..j {
-      turns[i].load.washed_at <= turns[j].load.washed_at and turns[i].starts <= turns[j].starts
+      turns[i].is_held
+        or (not turns[j].is_held
+          and turns[i].load.washed_at <= turns[j].load.washed_at
+          and turns[i].starts <= turns[j].starts)
     }
   }
 }
@@ -134,8 +194,8 @@ pub spec fn no_dryer_is_shared(turns: [Turn]) -> Bool {
   }
 }
 
-// While a load waits, each dryer that works and isn't blocked is busy with its present load or with
-// an earlier turn.
+// While a load with no hold waits, each dryer that works and isn't blocked is busy with its present
+// load or with an earlier turn.
 pub spec fn no_dryer_stands_idle(turns: [Turn], now: Moment, dryers: [Slot]) -> Bool {
   every j in 0..turns.size {
     every d in 0..dryers.size {
@@ -146,7 +206,8 @@ pub spec fn no_dryer_stands_idle(turns: [Turn], now: Moment, dryers: [Slot]) -> 
 }
 
 spec fn is_no_sooner(slot: Slot, turn: Turn, now: Moment) -> Bool {
-  slot.is_broken
+  turn.is_held
+    or slot.is_broken
     or slot.is_blocked
     or turn.starts <= now
     or turn.starts <= turn.load.washed_at

@@ -37,6 +37,15 @@ test "washes that finish together keep the order that they were given in" {
   expect played([slot("A")], [wet("bo", 5, 10), wet("ann", 5, 10)]) == ["bo A 5-15", "ann A 15-25"]
 }
 
+pub fn held(name: Str, load: WetLoad) -> Slot { Slot { ..slot(name), held_for: load } }
+
+test "a held load has its own dryer from now, even ahead of a wash that finished earlier" {
+  dryers: List<Slot> = [slot("A", 20), held("B", wet("bo", -5, 45))]
+  expect played(dryers, [wet("cy", 10, 30), wet("ann", -10, 30)])
+    == ["bo B 0-45", "ann A 20-50", "cy B 45-75"]
+  expect played([slot("A"), held("B", wet("bo", -5, 45))], []) == ["bo B 0-45"]
+}
+
 test "a broken dryer is skipped, even if it's the only one that's empty" {
   broken = slot("A", is_broken: true)
   expect played([broken, slot("B", 40)], [wet("ann", 5, 30)]) == ["ann B 40-70"]
@@ -68,9 +77,11 @@ test "once a turn hangs on an owner, so do the turns behind it" {
 
 type Condition = usable | broken | blocked
 
-// Watches the room a minute at a time, and returns when each load goes in a dryer.
-fn watched(dryers: [(i8, Condition)], loads: [(i8, Minutes)]) -> Map<Text, Int> {
+// Watches the room a minute at a time, and returns when each load goes in a dryer. `holds` has the
+// minutes of each held load, which goes in a further dryer at once.
+fn watched(dryers: [(i8, Condition)], holds: [Minutes], loads: [(i8, Minutes)]) -> Map<Text, Int> {
   var left = dryers.filter(((_, condition)) => condition is :usable).map(((busy, _)) => Int(busy))
+  for minutes in holds { left.push(minutes) }
   var line = Deque<Int>(), starts = Map<Text, Int>(), minute = -128
   while starts.size < loads.size and not left.is_empty() {
     for i, load in loads {
@@ -95,14 +106,17 @@ fn watched(dryers: [(i8, Condition)], loads: [(i8, Minutes)]) -> Map<Text, Int> 
 
 test "the forecast agrees with watching the room" (
   dryers: List<(i8, Condition)>,
+  holds: List<Minutes>,
   loads: List<(i8, Minutes)>,
 ) {
-  slots = dryers.map(((busy, condition)) => {
+  var slots = dryers.map(((busy, condition)) => {
     slot("", busy, is_broken: condition is :broken, is_blocked: condition is :blocked)
   })
 
+  for minutes in holds { slots.push(held("", wet("held", -1, minutes))) }
   turns = play(at(0), slots, List.filled_by(loads.size, i => wet("{i}", loads[i].0, loads[i].1)))
-  expected = watched(dryers, loads)
-  expect turns.size == expected.size
-  for turn in turns { expect expected.get(turn.load.id) == minute_of(turn.starts) }
+  expected = watched(dryers, holds, loads)
+  expect turns.size == holds.size + expected.size
+  for turn in turns[..holds.size] { expect turn.load.id == "held" and turn.starts == at(0) }
+  for turn in turns[holds.size..] { expect expected.get(turn.load.id) == minute_of(turn.starts) }
 }

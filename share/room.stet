@@ -2,7 +2,8 @@
 import ./forecast { Handover, Slot, Turn, WetLoad }
 import ./laundry { Minutes }
 
-// `next_wash` is none if every washer is broken or blocked.
+// `next_wash` is none if every washer is broken or blocked. A wash that's in line is in `wet`,
+// unless one of the dryers is held for it.
 pub data Room {
   now: Moment,
   next_wash: NextWash?,
@@ -40,6 +41,7 @@ pub fn Room.is_blocked(self, machine_id: Str) -> Bool {
 pub fn Room.turns(self) -> List<Turn> {
   // The answers' claims are in terms of these turns, so they'd all hold of a line that ran late.
   claim forecast.no_dryer_stands_idle(result, @now, @dryers)
+  claim forecast.holds_are_kept(result, @now, @dryers)
 
   forecast.play(@now, @dryers, @wet)
 }
@@ -63,7 +65,7 @@ pub fn Room.outlook(self, starts: Moment, minutes: Minutes) -> Outlook? {
     outlook.turn.starts - max(@now, washed_at) < 1m
       and outlook.turn.handover is not :owner_must_empty
       and every turn in turns {
-        turn.load.washed_at > washed_at or turn.handover is not :owner_must_empty
+        not is_ahead(turn, washed_at) or turn.handover is not :owner_must_empty
       }
   }
 
@@ -84,7 +86,7 @@ fn Room.outlook_among(self, turns: [Turn], washed_at: Moment) -> Outlook? {
   // How long it dries makes no difference to when its own turn comes.
   load = WetLoad { id: "", washed_at, dry_minutes: 1, may_move: false }
   turn = Turn { load, dryer, starts, ends: starts + 1m, handover: slots[dryer].handover }
-  ahead = turns.count(other => other.load.washed_at <= washed_at)
+  ahead = turns.count(other => other.is_ahead_of(washed_at))
   wait = @wait_before(turn)
   hangs_on_an_owner = turn.handover is :owner_must_empty or is_held_up(turns, washed_at)
   verdict = verdict_for(has_to_wait: wait > 0s, hangs_on_an_owner: hangs_on_an_owner)
@@ -94,7 +96,7 @@ fn Room.outlook_among(self, turns: [Turn], washed_at: Moment) -> Outlook? {
 // Whether a wash that finishes by `washed_at` needs an owner to empty its dryer. If they stay away,
 // it will take the next dryer that's free, whoever that was forecast for.
 pub fn is_held_up(turns: [Turn], washed_at: Moment) -> Bool {
-  turns.any(turn => turn.load.washed_at <= washed_at and turn.handover is :owner_must_empty)
+  turns.any(turn => turn.is_ahead_of(washed_at) and turn.handover is :owner_must_empty)
 }
 
 table verdict_for(has_to_wait: Bool, hangs_on_an_owner: Bool) -> Verdict {
@@ -103,7 +105,8 @@ table verdict_for(has_to_wait: Bool, hangs_on_an_owner: Bool) -> Verdict {
   false | false => :yes
 }
 
-// A dryer as it will be once the washes that finish by `washed_at` have had their turns.
+// A dryer as it will be once held loads, and washes that finish by `washed_at`, have had their
+// turns.
 fn Room.dryer_behind(self, turns: [Turn], washed_at: Moment, dryer: Int) -> Slot {
   proved require @is_forecast(turns) and 0 <= dryer < @dryers.size
   claim result.is_skipped() == @dryers[dryer].is_skipped()
@@ -113,7 +116,7 @@ fn Room.dryer_behind(self, turns: [Turn], washed_at: Moment, dryer: Int) -> Slot
 
   claim result.handover == @handover_of(dryer, turns, washed_at)
 
-  last = turns.last_where(turn => turn.dryer == dryer and turn.load.washed_at <= washed_at)
+  last = turns.last_where(turn => turn.dryer == dryer and turn.is_ahead_of(washed_at))
     else return @dryers[dryer]
   handover = forecast.handover_after(last.handover, last.load.may_move)
   Slot { ..@dryers[dryer], free_at: last.ends, handover }
@@ -180,7 +183,7 @@ spec fn Room.is_outlook(self, outlook: Outlook, turns: [Turn], washed_at: Moment
     and turn.handover == @handover_of(turn.dryer, turns, washed_at)
     and outlook.dryer == @dryers[turn.dryer].name
     and outlook.wait == turn.starts.round_down(1m) - ready.round_down(1m)
-    and outlook.ahead == turns.count(other => other.load.washed_at <= washed_at)
+    and outlook.ahead == turns.count(other => is_ahead(other, washed_at))
 }
 
 // Probably means that an owner has to come, for a wash that's ahead or for every dryer that's free.
@@ -188,7 +191,7 @@ spec fn Room.has_its_verdict(self, outlook: Outlook, turns: [Turn]) -> Bool {
   washed_at = outlook.turn.load.washed_at
   if not @has_dryer_in_time(turns, washed_at) { return outlook.verdict is :not_in_time }
   is_sure = every turn in turns {
-    turn.load.washed_at > washed_at or turn.handover is not :owner_must_empty
+    not is_ahead(turn, washed_at) or turn.handover is not :owner_must_empty
   }
     and any dryer in 0..@dryers.size {
       @is_free(dryer, outlook.turn.starts, turns, washed_at)
@@ -233,7 +236,11 @@ spec fn Room.handover_of(self, dryer: Int, turns: [Turn], washed_at: Moment) -> 
 }
 
 spec fn is_ahead_in(dryer: Int, turn: Turn, washed_at: Moment) -> Bool {
-  turn.dryer == dryer and turn.load.washed_at <= washed_at
+  turn.dryer == dryer and is_ahead(turn, washed_at)
+}
+
+spec fn is_ahead(turn: Turn, washed_at: Moment) -> Bool {
+  turn.is_held or turn.load.washed_at <= washed_at
 }
 
 // What the answers need of `forecast.play`.
@@ -268,7 +275,7 @@ spec fn is_whole_minutes(from: Moment, to: Moment) -> Bool {
 // ## What the proof of the advice needs
 
 spec fn is_behind(count: Int, turns: [Turn], washed_at: Moment) -> Bool {
-  count <= turns.size and every i in 0..count { turns[i].load.washed_at <= washed_at }
+  count <= turns.size and every i in 0..count { is_ahead(turns[i], washed_at) }
 }
 
 // Putting a wash off by its wait skips no better minute, and works unless another gets ahead.
@@ -290,7 +297,8 @@ proof fn Room.waiting_once(
 
   claim if in_range { @waits_if_sooner(turns, washed_at, later) }
   claim if in_range {
-    @has_dryer_in_time(turns, later)
-      or any turn in turns { washed_at < turn.load.washed_at <= later }
+    @has_dryer_in_time(turns, later) or any turn in turns {
+      not turn.is_held and washed_at < turn.load.washed_at <= later
+    }
   }
 }

@@ -1,4 +1,4 @@
-import ./forecast { at, minute_of, slot, wet }
+import ./forecast { at, held, minute_of, slot, wet }
 
 // The one dryer is busy until minute 20. Ann then has it until 60, and Bo until 90.
 fn busy_room() -> Room {
@@ -16,6 +16,14 @@ test "a new wash joins the line where it finishes, and behind one that finishes 
   expect wait_and_ahead(30) == some((30m, 1))
   expect wait_and_ahead(40) == some((50m, 2))
   expect wait_and_ahead(90) == some((0m, 2))
+}
+
+test "a held load is ahead of a new wash, which may need its owner to come" {
+  (may_move, expected) = each((true, Verdict.yes), (false, Verdict.probably))
+  room = Room { ..busy_room(), dryers: [held("A", wet("ann", -5, 45, may_move))], wet: [] }
+  expect room.outlook(at(0), 30).map(it => (it.wait, it.ahead)) == some((15m, 1))
+  expect room.start_with_no_wait(at(0), 30) == at(15)
+  expect room.outlook(at(15), 30)?.verdict == expected
 }
 
 test "the time to start allows for a wash that gets ahead meanwhile" {
@@ -43,7 +51,7 @@ test "a wash that's started when advised doesn't wait, and a minute sooner it do
 }
 
 // Times are in steps of 40 seconds, so that they often tie, or differ within one clock minute.
-pub data DrawnDryer { free_at: i8, handover: Handover, is_broken: Bool }
+pub data DrawnDryer { free_at: i8, handover: Handover, is_broken: Bool, held_for: DrawnLoad? }
 pub data DrawnLoad { washed_at: i8, dry_minutes: Minutes, may_move: Bool }
 
 fn after_steps(steps: Int) -> Moment { at(0) + 40s * steps }
@@ -53,15 +61,24 @@ pub fn drawn_room(dryers: [DrawnDryer], loads: [DrawnLoad]) -> Room {
     now: at(0),
     next_wash: none,
     washers: [],
-    dryers: dryers.map(it => Slot {
-      ..slot("dryer", handover: it.handover, is_broken: it.is_broken),
-      is_blocked: it.handover is :owner_must_empty and after_steps(it.free_at) <= at(-60),
-      free_at: after_steps(it.free_at),
-    }),
-    wet: loads.map(it => WetLoad {
-      ..wet("load", 0, it.dry_minutes, it.may_move),
-      washed_at: after_steps(it.washed_at),
-    }),
+    dryers: dryers.map(drawn_slot),
+    wet: loads.map(drawn_load),
+  }
+}
+
+fn drawn_slot(drawn: DrawnDryer) -> Slot {
+  if drawn.held_for is some(load) and load.washed_at <= 0 { return held("dryer", drawn_load(load)) }
+  Slot {
+    ..slot("dryer", handover: drawn.handover, is_broken: drawn.is_broken),
+    is_blocked: drawn.handover is :owner_must_empty and after_steps(drawn.free_at) <= at(-60),
+    free_at: after_steps(drawn.free_at),
+  }
+}
+
+fn drawn_load(drawn: DrawnLoad) -> WetLoad {
+  WetLoad {
+    ..wet("load", 0, drawn.dry_minutes, drawn.may_move),
+    washed_at: after_steps(drawn.washed_at),
   }
 }
 
@@ -90,7 +107,14 @@ test "the answer is only Probably if a wash ahead would take your dryer when an 
 // may use. It's none if they all need an owner by then.
 pub fn start_if_owners_stay_away(room: Room, washed_at: Moment) -> Moment? {
   usable = room.dryers.filter(it => not it.is_broken and it.handover is not :owner_must_empty)
-  var free_at = usable.map(dryer => max(room.now, dryer.free_at))
+  var free_at = List<Moment>()
+  for dryer in usable {
+    match dryer.held_for {
+      none => free_at.push(max(room.now, dryer.free_at))
+      some(load) => if load.may_move { free_at.push(room.now + 1m * load.dry_minutes) }
+    }
+  }
+
   for load in room.wet.sorted_by(it => it.washed_at) {
     if load.washed_at > washed_at { break }
     starts = max(load.washed_at, free_at.remove(try free_at.find(try free_at.min())))
