@@ -1,13 +1,12 @@
 // Who may see and do what. Queries and mutations ask these functions, and don't test the user
 // themselves.
 import calls
-import extra/text_order
 import server/backend { Staff, User }
 import server/members { Member, Members }
 import server/private_rows
 import ../share/laundry { LoadAction, Minutes }
 import ./roles { Role }
-import ./state { Load, Machine, Notice, State, name_key }
+import ./state { Load, Machine, Notice, State, board_order, name_key }
 
 // A caller who has been let in. Only this module can make one, so a query can't skip the check.
 pub check Viewer { pub readonly id: Text, pub readonly is_superintendent: Bool }
@@ -73,11 +72,9 @@ pub fn may_take_name(db: State, everyone: Members, user: User, name: Str) -> Boo
   })
 }
 
-// Gives each machine with its id: the washers and then the dryers, each in the order of their
-// names.
+// Gives each machine with its id.
 pub fn machines(db: State, _viewer: Viewer) -> List<(Text, Machine)> {
-  rows = db.machines.all().to_list()
-  rows.sorted_by(((_, it)) => (Int(it.kind), text_order.sort_key(it.name)))
+  db.machines.all().to_list().sorted_by(((_, it)) => board_order(it))
 }
 
 pub fn machine(db: State, _viewer: Viewer, id: Str) -> Machine {

@@ -4,6 +4,7 @@ import ../share/laundry { Kind, LoadAction, Minutes, Terms }
 import ../share/room { Room }
 import ./access { Viewer }
 import ./account
+import ./holds { ShownHold, shown_hold }
 import ./loads { Position, position_of }
 import ./real_room
 import ./roles { Role }
@@ -43,6 +44,8 @@ pub data ShownLoad {
   actions: List<LoadAction>,  // What the viewer may do to it.
   may_nudge: Bool,
   is_nudged: Bool,
+  hold: ShownHold?,
+  has_missed_turn: Bool,
 }
 
 export query current(user: User, now: Now, db: State) -> Board {
@@ -85,6 +88,8 @@ fn shown_load(db: State, viewer: Viewer, now: Moment, id: Str, load: Load) -> Sh
     ),
     may_nudge: access.nudge_refusal(db, viewer, now, id, load) is none,
     is_nudged: db.is_nudged(id, load),
+    hold: db.holds.get(id).map(hold => shown_hold(id, hold)),
+    has_missed_turn: db.missed_turns.has(id),
   }
 }
 

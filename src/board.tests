@@ -201,7 +201,7 @@ test "a load doesn't go in another dryer when the chosen one is taken meanwhile"
   play(() => {
     (room, ann) = (furnished(), resident("Ann"))
     _ = start_load(ann, room.washers[0], 1)
-    wait(1m)
+    wait(12m)  // It has missed its turn, so no dryer is held for it.
     tab = ann.open_tab("/")
     tab.click("Move to a dryer: Your load · Washer 1")
     _ = start_load(room.admin, room.dryers[0], 45)
@@ -378,20 +378,21 @@ test "if no dryer works, the line and the form for checking in both say so" {
   })
 }
 
-test "someone who checks in to a dryer is reminded of the washes that are waiting" {
+test "someone who checks in to a dryer is reminded of their own finished wash" {
   play(() => {
-    (room, ann, bo) = (furnished(), resident("Ann"), resident("Bo"))
+    (room, ann, bo) = (furnished(dryers: 3), resident("Ann"), resident("Bo"))
     _ = start_load(ann, room.washers[0], 1)
     _ = start_load(bo, room.washers[1], 2)
-    _ = start_load(bo, room.washers[2], 30)
-    wait(2m)
+    _ = start_load(ann, room.washers[2], 30)
+    wait(each(3m, 13m))  // It has a hold, or has missed its turn.
     tab = ann.open_tab("/")
-    tab.click("Check in to Dryer 2")
-    expect tab.is_visible("Neighbors have 1 wet load already waiting for a dryer.")
+    tab.click("Check in to Dryer 3")
+    expect tab.texts(css("dialog .alert"))
+      == ["Your load · Washer 1 is waiting for a dryer. Move that one instead"]
     tab.click("Move that one instead")
     tab.click("Start the timer")
     expect tiles(tab)[0] == "Washer 1 Free"
-      and tiles(tab)[4].starts_with("Dryer 2 45 min left Your load")
+      and tiles(tab)[5].starts_with("Dryer 3 45 min left Your load")
   })
 }
 

@@ -1,9 +1,10 @@
 // Checking a load in, and all that happens to it until it's collected.
 import calls { Edit, Seen }
-import server/backend { Now, Tx, User }
+import server/backend { Tx, User }
 import ../share/laundry { LoadAction, Minutes, Spot, Terms }
 import ./access { Viewer }
 import ./account
+import ./holds
 import ./notices
 import ./state { Aside, Cycle, Load, Machine, State }
 import ./usage
@@ -26,7 +27,9 @@ export mutation check_in(
   minutes: Minutes,
   terms: Terms,
 ) -> Text {
-  machine = free_machine(db, access.viewer(user), machine_id)
+  viewer = access.viewer(user)
+  holds.settle(edit db, edit tx)
+  machine = free_machine(db, viewer, machine_id, none)
   aside = db.loads.count_by(it => it.aside_for, user.id)
   if aside >= state.aside_limit {
     fail calls.invalid("You have {aside} loads set aside. Mark some collected first.")
@@ -37,6 +40,7 @@ export mutation check_in(
   db.loads.insert(id, Load { owner_id: user.id, terms, cycle, place: :machine(machine_id) })
   db.timers.put(id, cycle.ends)
   if machine.kind is :washer { usage.count_wash(edit db, tx.now) }
+  holds.settle(edit db, edit tx)
   id
 }
 
@@ -55,6 +59,7 @@ export mutation set_aside(
   load.cycle.ends = min(load.cycle.ends, tx.now)
   db.loads.put(seen.value.load_id, load)
   tell_owner(edit db, edit tx, load, "moved your load from {machine} to: {spot}")
+  holds.settle(edit db, edit tx)
 }
 
 export mutation dry(
@@ -68,19 +73,23 @@ export mutation dry(
   viewer = access.viewer(user)
   var load = load_as_seen(db, viewer, tx.now, seen, :dry)
   access.check_dry_minutes(viewer, load, minutes)
-  dryer = free_machine(db, viewer, dryer_id)
+  holds.settle(edit db, edit tx)
+  dryer = free_machine(db, viewer, dryer_id, seen.value.load_id)
   if dryer.kind is not :dryer { fail calls.invalid("{dryer.name} isn't a dryer.") }
   load.place = :machine(dryer_id)
   load.cycle = Cycle(:dryer, tx.now, minutes)
   save_running(edit db, seen.value.load_id, load)
   tell_owner(edit db, edit tx, load, "moved your load to {dryer.name}, for {in_words(minutes)}.")
+  holds.settle(edit db, edit tx)
 }
 
 export mutation collect(user: User, edit db: State, edit tx: Tx, seen: Seen<Position>) {
   load = load_as_seen(db, access.viewer(user), tx.now, seen, :collect)
   db.loads.remove(seen.value.load_id)
   db.nudges.remove(seen.value.load_id)
+  db.missed_turns.remove(seen.value.load_id)
   tell_owner(edit db, edit tx, load, "marked your load as collected.")
+  holds.settle(edit db, edit tx)
 }
 
 // Corrects the time that a load has left, or gives a finished one another run.
@@ -97,24 +106,27 @@ export mutation retime(
   load.cycle = Cycle { ..Cycle(load.cycle.kind, tx.now, minutes), started }
   save_running(edit db, seen.value.load_id, load)
   tell_owner(edit db, edit tx, load, "gave your load {in_words(minutes)} to run.")
+  holds.settle(edit db, edit tx)
 }
 
 export mutation change_terms(
   user: User,
-  now: Now,
   edit db: State,
+  edit tx: Tx,
   id: Text,
   change: Edit<Terms>,
 ) -> Terms {
-  var load = access.load(db, access.viewer(user), now, id, :change_terms)
+  var load = access.load(db, access.viewer(user), tx.now, id, :change_terms)
   load.terms = change.over(load.terms)
   db.loads.put(id, load)
+  holds.settle(edit db, edit tx)
   load.terms
 }
 
 fn save_running(edit db: State, id: Str, load: Load) {
   db.loads.put(id, load)
   db.timers.put(id, load.cycle.ends)
+  db.missed_turns.remove(id)
 }
 
 // `deed` follows the name of whoever is making this change.
@@ -139,15 +151,27 @@ fn load_as_seen(
 }
 
 // Changes take turns, so a machine that's free here is still free when the change is saved.
-fn free_machine(db: State, viewer: Viewer, id: Str) -> Machine {
+// `load_id` is none for a load that's being checked in.
+fn free_machine(db: State, viewer: Viewer, id: Str, load_id: Text?) -> Machine {
   // The rules would hold if every load were refused, so this says exactly when one is accepted.
-  spec is_empty = every load_id: Text { not db.is_in(load_id, id) }
-  claim succeeds == (db.machines.row(id) is some(wanted) and wanted.fault is none and is_empty)
+  spec is_empty = every other: Text { not db.is_in(other, id) }
+  spec is_held_for_another = any other: Text {
+    db.holds.row(other)?.dryer_id == id and load_id != other
+  }
+
+  spec works = db.machines.row(id) is some(wanted) and wanted.fault is none
+  claim succeeds == (works and is_empty and not is_held_for_another)
 
   machine = access.machine(db, viewer, id)
   if machine.fault is not none { fail calls.invalid("{machine.name} is out of order.") }
   if db.load_count(id) > 0 {
     fail calls.invalid("{machine.name} already has a load in it. Choose another machine.")
+  }
+
+  for (held_id, _) in db.holds.all_with_key(it => it.dryer, id).to_list() {
+    if load_id == held_id { continue }
+    owner = account.name_of(db, db.owner_of_held(held_id))
+    fail calls.invalid("{machine.name} is held for {owner}'s load.")
   }
 
   machine

@@ -131,6 +131,7 @@ test "each person is offered just what they may do, and the server refuses the r
       expect load_seen_by(caller, id).actions.map(it => it.name).join(" ") == expected
     }
 
+    scenarios.wait(500ms)  // for its timer to ring, which begins a hold
     (action, load) = (LoadAction.all[each(0..LoadAction.all.size)], load_seen_by(room.admin, id))
     if expected.contains(action.name) {
       attempt(caller, action, load, room.dryers[0])
@@ -217,6 +218,7 @@ test "of two neighbors who move one load together, one does, and its owner is to
     mover = names[if place == "Dryer 1" { 0 } else { 1 }]
     expect told(ann) == [
       "{mover} moved your load to {place}, for 45 minutes.",
+      "Dryer 1 is held for your load for 10 minutes.",
       "Your load in Washer 1 has finished.",
     ]
   })
@@ -269,7 +271,8 @@ test "a wash that a breakdown stopped isn't finished by waiting, or by mending i
     ann.send(Server.loads.retime(as_seen(ann, id), 5))
     scenarios.wait(6m)
     expect load_seen_by(ann, id).stage is :finished
-    expect told(ann)[0] == "Your load in Washer 1 has finished."
+    expect told(ann)[..2]
+      == ["Dryer 1 is held for your load for 10 minutes.", "Your load in Washer 1 has finished."]
   })
 }
 

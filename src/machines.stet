@@ -5,6 +5,7 @@ import unicode
 import server/backend { Staff, Tx }
 import ../share/laundry { Kind, MachineName, Minutes, Note }
 import ./access
+import ./holds
 import ./notices
 import ./reports
 import ./state { Fault, Machine, State }
@@ -40,20 +41,29 @@ export mutation add(_: Staff, edit db: State, edit tx: Tx, kind: Kind, details: 
   id = tx.new_id()
   check_name_is_free(db, details.name, id)
   db.machines.insert(id, Machine { name: details.name, kind, usual_minutes: details.usual_minutes })
+  holds.settle(edit db, edit tx)
   id
 }
 
-export mutation update(staff: Staff, edit db: State, id: Text, change: Edit<Details>) -> Details {
+export mutation update(
+  staff: Staff,
+  edit db: State,
+  edit tx: Tx,
+  id: Text,
+  change: Edit<Details>,
+) -> Details {
   saved = access.machine(db, access.superintendent(staff), id)
   details = change.over(details_of(saved))
   check_name_is_free(db, details.name, id)
   db.machines.put(id, Machine { ..saved, name: details.name, usual_minutes: details.usual_minutes })
+  holds.settle(edit db, edit tx)
   details
 }
 
 export mutation mark_out_of_order(staff: Staff, edit db: State, edit tx: Tx, id: Text, note: Note) {
   saved = access.machine(db, access.superintendent(staff), id)
   fault = Fault { note, since: saved.fault?.since else tx.now }
+  holds.tell_of_loss(edit db, edit tx, id, "was marked out of order")
   db.machines.put(id, Machine { ..saved, fault })
   reports.clear(edit db, id)
   if saved.fault is none
@@ -61,9 +71,11 @@ export mutation mark_out_of_order(staff: Staff, edit db: State, edit tx: Tx, id:
     news: Text = "{saved.name} was marked out of order with your load in it."
     notices.tell(edit db, edit tx, load.owner_id, news)
   }
+
+  holds.settle(edit db, edit tx)
 }
 
-export mutation mark_working(staff: Staff, edit db: State, id: Text) {
+export mutation mark_working(staff: Staff, edit db: State, edit tx: Tx, id: Text) {
   saved = access.machine(db, access.superintendent(staff), id)
   held = db.loads.all_with_key(it => it.machine, id).to_list()
   if held.first() is some((load_id, load)) and db.was_stopped(load) {
@@ -71,17 +83,20 @@ export mutation mark_working(staff: Staff, edit db: State, id: Text) {
   }
 
   db.machines.put(id, Machine { ..saved, fault: none })
+  holds.settle(edit db, edit tx)
 }
 
-export mutation remove(staff: Staff, edit db: State, id: Text, seen: Seen<Details>) {
+export mutation remove(staff: Staff, edit db: State, edit tx: Tx, id: Text, seen: Seen<Details>) {
   saved = access.machine(db, access.superintendent(staff), id)
   seen.check_unchanged(details_of(saved))
   if db.load_count(id) > 0 {
     fail calls.invalid("{saved.name} has a load in it. Move that first.")
   }
 
+  holds.tell_of_loss(edit db, edit tx, id, "was removed")
   db.machines.remove(id)
   reports.clear(edit db, id)
+  holds.settle(edit db, edit tx)
 }
 
 // Residents tell machines apart by name alone.

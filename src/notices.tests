@@ -18,7 +18,7 @@ fn mail_count(since: Checkpoint) -> Int { since.outgoing_calls("MAIL ann@example
 test "an owner is told once that their load has finished, even across a restart" {
   play(() => {
     (room, ann, bo) = (furnished(), resident("Ann"), resident("Bo"))
-    id = start_load(ann, room.washers[0], 5)
+    id = start_load(ann, room.washers[0], 5, dry_minutes: none)
     ann.send(Server.loads.retime(as_seen(ann, id), 10))
     since = checkpoint()
     wait(9m)
@@ -38,7 +38,7 @@ test "an owner is told what others do to their load, and not what they do themse
     with test_tabs {
   play(() => {
     (room, ann, bo) = (furnished(), resident("Ann"), resident("Bo"))
-    own = start_load(ann, room.washers[1], 1)
+    own = start_load(ann, room.washers[1], 1, dry_minutes: none)
     ann.send(Server.loads.set_aside(as_seen(ann, own), "In my basket"))
     id = start_load(ann, room.washers[0], 1, may_move: true)
     wait(2m)
@@ -56,6 +56,7 @@ test "an owner is told what others do to their load, and not what they do themse
       "Your load in Dryer 2 has finished.",
       "Bo moved your load to Dryer 2, for 2 minutes.",
       "Bo moved your load from Washer 1 to: On the table",
+      "Dryer 1 is held for your load for 10 minutes.",
       "Your load in Washer 1 has finished.",
     ]
   })
@@ -81,7 +82,7 @@ test "mail that's held up by an outage is sent afterward, unless it's over two h
   play(() => {
     (room, ann) = (furnished(), resident("Ann"))
     (outage, expected) = each((100m, 1), (120m, 0))
-    _ = start_load(ann, room.washers[0], 1)
+    _ = start_load(ann, room.washers[0], 1, dry_minutes: none)
     scenarios.set_peer("smtp", :down)
     wait(2m)
     kill()

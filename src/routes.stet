@@ -4,6 +4,7 @@ import server/http
 import ./account
 import ./account_mail
 import ./board
+import ./holds
 import ./loads
 import ./machines
 import ./notice_mail
@@ -39,6 +40,7 @@ pub fn add(edit router: backend.Router) {
   router.background(() => account_mail.send_codes(database))
   router.background(() => account_mail.send_links(database))
   router.background(() => timers.ring_when_due())
+  router.background(() => holds.end_when_due())
   router.background(() => notice_mail.send_letters())
 }
 

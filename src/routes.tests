@@ -25,7 +25,10 @@ table Unit | shown: Str | kind: Kind {
   dryer_2  | "Dryer 2"  | :dryer
 }
 
-// Times are in whole minutes. A load has either a `unit` or a `mover`.
+// Times are in ticks. Each step takes one, which orders what happens within a minute.
+const minute = 100
+
+// A load has either a `unit` or a `mover`.
 data PlainLoad {
   id: Text,
   owner: Person,
@@ -37,6 +40,9 @@ data PlainLoad {
   moved_at: Int = 0,
   is_nudged: Bool = false,
   is_stopped: Bool = false,
+  held: Unit? = none,
+  held_until: Int = 0,
+  has_missed: Bool = false,
 }
 
 data Day {
@@ -51,9 +57,55 @@ fn Day.is_free(self, unit: Unit) -> Bool {
   not @broken.has(unit) and @loads.all(load => load.unit != unit)
 }
 
+fn Day.is_held(self, unit: Unit) -> Bool { @loads.any(load => load.held == unit) }
+
+fn Day.could_be_in_line(self, load: PlainLoad) -> Bool {
+  load.kind is :washer
+    and load.terms.dry_minutes is not none
+    and not load.is_stopped
+    and (load.unit is not none or @now < load.moved_at + 180 * minute)
+}
+
+fn Day.is_in_line(self, load: PlainLoad) -> Bool { @could_be_in_line(load) and not load.has_missed }
+
+fn Day.is_waiting(self, load: PlainLoad) -> Bool { @is_in_line(load) and load.ends <= @now }
+
+fn Day.keep_the_line(edit self) {
+  for i in 0..@loads.size {
+    load = copy @loads[i]
+    dryer = load.held else continue
+    if not @is_waiting(load) or not @is_free(dryer) {
+      @loads[i].held = none
+    } else if @now >= load.held_until {
+      @loads[i] = PlainLoad { ..load, held: none, has_missed: true }
+    }
+  }
+
+  for dryer in [Unit.dryer_1, Unit.dryer_2] {
+    if not @is_free(dryer) or @is_held(dryer) { continue }
+    line = @loads.filter(load => @is_waiting(load) and load.held is none)
+    first = copy (line.min_by(load => load.ends) else return)
+    for edit load in @loads {
+      if load.id == first.id {
+        load = PlainLoad { ..first, held: dryer, held_until: @now + 10 * minute }
+      }
+    }
+  }
+}
+
+fn Day.let_pass(edit self, minutes: Int) {
+  wait(1m * minutes)
+  end = @now + minutes * minute
+  while @now < end {
+    events = @loads.flat_map(it => [it.ends, it.held_until, it.moved_at + 180 * minute])
+    @now = events.filter(time => @now < time < end).min() else end
+    @keep_the_line()
+  }
+}
+
 fn Day.is_blocked(self, unit: Unit) -> Bool {
   load = @loads.first_where(it => it.unit == unit) else return false
-  @now >= load.ends + 60 and (load.is_stopped or not load.terms.may_move)
+  @now >= load.ends + 60 * minute and (load.is_stopped or not load.terms.may_move)
 }
 
 fn Day.stage_of(self, load: PlainLoad) -> Stage {
@@ -64,7 +116,7 @@ fn Day.stage_of(self, load: PlainLoad) -> Stage {
 
 fn Day.check_in(edit self, who: Person, unit: Unit, minutes: Minutes, asked: Terms) {
   call = Server.loads.check_in(@machine_ids[Int(unit)], minutes, asked)
-  if who is :newcomer or not @is_free(unit) {
+  if who is :newcomer or not @is_free(unit) or @is_held(unit) {
     expect @clients[Int(who)].post_call(call).status() == if who is :newcomer { 403 } else { 400 }
     return
   }
@@ -75,7 +127,7 @@ fn Day.check_in(edit self, who: Person, unit: Unit, minutes: Minutes, asked: Ter
     owner: who,
     terms: asked,
     kind: unit.kind,
-    ends: @now + minutes,
+    ends: @now + minutes * minute,
     unit,
   })
 }
@@ -94,6 +146,7 @@ fn Day.status_for(self, who: Person, load: PlainLoad, deed: Deed) -> Int {
       may_move and load.kind is :washer and (is_owner or load.terms.dry_minutes is not none),
       unit.kind is :dryer
         and @is_free(unit)
+        and (load.held == unit or not @is_held(unit))
         and (is_owner or minutes <= (load.terms.dry_minutes else 0)),
     )
     :retime(_) =>
@@ -141,13 +194,15 @@ fn Day.attempt(edit self, who: Person, index: Int, deed: Deed) {
       unit,
       mover: none,
       kind: :dryer,
-      ends: @now + minutes,
+      ends: @now + minutes * minute,
+      has_missed: false,
       is_nudged: false,
       is_stopped: false,
     }
     :retime(minutes) => @loads[index] = PlainLoad {
       ..was,
-      ends: @now + minutes,
+      ends: @now + minutes * minute,
+      has_missed: false,
       is_nudged: false,
       is_stopped: false,
     }
@@ -172,6 +227,8 @@ fn Day.break_or_mend(edit self, unit: Unit) {
 }
 
 fn Day.take_a_step(edit self, edit rng: random.Rng) {
+  wait(200ms)  // so that the timers of different steps ring apart
+  @now += 1
   (who, unit) = (Person.all[rng.below(4)], Unit.all[rng.below(4)])
   minutes: Minutes = 1 + rng.below(3)
   dry_times: List<Minutes?> = [none, 1, 40 + minutes]
@@ -184,24 +241,21 @@ fn Day.take_a_step(edit self, edit rng: random.Rng) {
     :change_terms(asked),
     :nudge,
   ]
-  match rng.below(42) {
+  match rng.below(44) {
     0 => {
       kill()
       start([])
     }
     1..=2 => @break_or_mend(unit)
-    3..=7 => {
-      wait(1m)
-      @now += 1
-    }
-    8..=9 => {
-      wait(61m)  // The shortest runs have then been left for just an hour.
-      @now += 61
-    }
-    10..=31 if not @loads.is_empty() =>
+    3..=7 => @let_pass(1)
+    8..=9 => @let_pass(61)  // The shortest runs have then been left for just an hour.
+    10..=11 => @let_pass(9)
+    12..=33 if not @loads.is_empty() =>
       @attempt(who, rng.below(@loads.size), deeds[rng.below(deeds.size)])
     else => @check_in(who, unit, minutes, asked)
   }
+
+  @keep_the_line()
 }
 
 fn Day.compare(self, load: PlainLoad, shown: ShownLoad, now: Moment) {
@@ -209,9 +263,14 @@ fn Day.compare(self, load: PlainLoad, shown: ShownLoad, now: Moment) {
   expect shown.place == (load.unit?.shown else "Table") and shown.mover == load.mover?.shown
   expect shown.stage == @stage_of(load)
   expect shown.is_nudged == (load.is_nudged and load.unit is not none)
+  expect shown.has_missed_turn == load.has_missed
+  expect shown.hold?.dryer_id == load.held.map(unit => copy @machine_ids[Int(unit)])
 
   // The requests themselves take less than a minute in all.
-  expect (shown.ends - now).round_up(1m) == 1m * (load.ends - @now)
+  expect (shown.ends - now).round_up(1m) == 1m * (load.ends - @now).ceil_div(minute)
+  if shown.hold is some(hold) {
+    expect (hold.until - now).round_up(1m) == 1m * (load.held_until - @now).ceil_div(minute)
+  }
 }
 
 fn Day.compare_boards(self) {
@@ -221,14 +280,10 @@ fn Day.compare_boards(self) {
     for twin in shown.loads.filter(it => it.id == load.id) { @compare(load, twin, shown.now) }
   }
 
-  line = @loads.filter(load => {
-    load.kind is :washer
-      and load.terms.dry_minutes is not none
-      and not load.is_stopped
-      and (load.unit is not none or @now < load.moved_at + 180)
-  })
-
+  line = @loads.filter(load => @is_in_line(load) and load.held is none)
   expect shown.room.wet.map(it => it.id) == line.map(it => it.id)
+  expect shown.room.dryers.map(it => it.held_for?.id)
+    == [Unit.dryer_1, Unit.dryer_2].map(dryer => @loads.first_where(it => it.held == dryer)?.id)
   for unit in Unit.all {
     expect shown.room.is_blocked(@machine_ids[Int(unit)]) == @is_blocked(unit)
   }

@@ -8,7 +8,7 @@ fn is_by_superintendent(tx: Tx) -> Bool { tx.role >= Role.superintendent.rank() 
 
 fn is_by_resident(tx: Tx) -> Bool { tx.role >= Role.resident.rank() }
 
-// A job has no user and no role, and the one that rings a timer removes it and adds a notice.
+// A job has no user and no role, and it rings timers, keeps the line and adds notices.
 pub fn room_is_for_residents(before: State, after: State, tx: Tx) -> Bool {
   if is_by_resident(tx) { return true }
   is_job = tx.user_id == ""
@@ -19,6 +19,8 @@ pub fn room_is_for_residents(before: State, after: State, tx: Tx) -> Bool {
     and after.washes.all_changes(before.washes, (_, _, _) => false)
     and after.timers.all_changes(before.timers, (_, _, timer) => is_job and timer is none)
     and after.notices.all_changes(before.notices, (_, _, _) => is_job)
+    and after.holds.all_changes(before.holds, (_, _, _) => is_job)
+    and after.missed_turns.all_changes(before.missed_turns, (_, _, _) => is_job)
 }
 
 pub fn details_are_own(before: State, after: State, tx: Tx) -> Bool {

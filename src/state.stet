@@ -1,6 +1,7 @@
 // What the server saves, and the rules that it follows. Rows are held in memory, and each change is
 // synced to a log on disk before the reply is sent.
 import unicode
+import extra/text_order
 import server/members
 import server/private_rows { Private }
 import server/saved_state
@@ -23,6 +24,11 @@ pub type Apartment = Text
 pub data Machine { name: MachineName, kind: Kind, usual_minutes: Minutes, fault: Fault? = none }
 pub data Fault { note: Note, since: Moment }
 
+// The board has the washers and then the dryers, each in the order of their names.
+pub fn board_order(machine: Machine) -> (Int, Text) {
+  (Int(machine.kind), text_order.sort_key(machine.name))
+}
+
 // A load is saved from when it's checked in until it's collected. `cycle` is its latest run.
 pub data Load { owner_id: Text, terms: Terms, cycle: Cycle, place: Place }
 pub type Place = machine(Text) | aside(Aside)
@@ -34,6 +40,12 @@ pub data Cycle { kind: Kind, started: Moment, ends: Moment, had_breakdown: Bool 
 
 pub fn Cycle.new(kind: Kind, now: Moment, minutes: Minutes) -> Cycle {
   Cycle { kind, started: now, ends: now + 1m * minutes }
+}
+
+// Three hours after it's set aside, a load has probably gone home without being marked collected.
+pub fn Load.place_lapses(self) -> Moment? {
+  :aside(aside) = @place else return none
+  aside.since + 3h
 }
 
 // Every page is sent every load, so nobody with this many set aside can check in another.
@@ -56,6 +68,19 @@ pub TimerIndexes is store.Indexes<Text, Moment> {
   fn add_keys(edit self, _load_id: Text, ends: Moment) { @rings.add(ends) }
 }
 
+// A dryer that's kept for a finished wash. `until` is when its ten minutes are up. It `ends` sooner
+// than that if the wash is set aside, and its place in line lapses first.
+pub data Hold { dryer_id: Text, until: Moment, ends: Moment }
+
+pub data HoldIndexes { dryer: store.Index<Text>, ends: store.Due }
+
+pub HoldIndexes is store.Indexes<Text, Hold> {
+  fn add_keys(edit self, _load_id: Text, hold: Hold) {
+    @dryer.add(hold.dryer_id)
+    @ends.add(hold.ends)
+  }
+}
+
 pub data Notice { at: Moment, text: Text }
 
 pub type State {
@@ -73,6 +98,8 @@ pub type State {
   pub loads: store.Table<Text, Load, store.InMemory, LoadIndexes> = store.Table(),
   pub timers: store.Table<Text, Moment, store.InMemory, TimerIndexes> = store.Table(),
   pub nudges: store.Table<Text, Moment> = store.Table(),
+  pub holds: store.Table<Text, Hold, store.InMemory, HoldIndexes> = store.Table(),
+  pub missed_turns: store.Table<Text, Moment> = store.Table(),
 
   // How many washes began in each quarter of an hour.
   pub washes: store.Table<Moment, Int> = store.Table(),
@@ -135,6 +162,40 @@ pub fn State.is_stuck(self, load: Load) -> Bool { load.place is :machine(_) and 
 
 pub fn State.is_nudged(self, load_id: Str, load: Load) -> Bool {
   load.place is :machine(_) and @nudges.get(load_id) is some(nudged) and nudged >= load.cycle.ends
+}
+
+// Whether a load is in line for a dryer, or would be if it hadn't missed its turn.
+pub fn State.belongs_in_line(self, load: Load, now: Moment) -> Bool {
+  if load.place_lapses() is some(lapses) and now >= lapses { return false }
+  load.cycle.kind is :washer and load.terms.dry_minutes is not none and not @was_stopped(load)
+}
+
+pub fn State.is_in_line(self, load_id: Str, load: Load, now: Moment) -> Bool {
+  @belongs_in_line(load, now) and not @missed_turns.has(load_id)
+}
+
+pub fn State.is_waiting(self, load_id: Str, load: Load, now: Moment) -> Bool {
+  load.cycle.ends <= now and @is_in_line(load_id, load, now)
+}
+
+// Whether this is a dryer that works, and has no load in it.
+pub fn State.is_empty_dryer(self, id: Str) -> Bool {
+  machine = @machines.get(id) else return false
+  machine.kind is :dryer and machine.fault is none and @load_count(id) == 0
+}
+
+// Gives a dryer's hold, with the id of the load that it's for.
+pub fn State.hold_on(self, dryer_id: Str) -> (Text, Hold)? {
+  @holds.all_with_key(it => it.dryer, dryer_id).to_list().first()
+}
+
+pub fn State.is_in_force(self, load_id: Str, hold: Hold, now: Moment) -> Bool {
+  load = @loads.get(load_id) else return false
+  now < hold.until and @is_waiting(load_id, load, now) and @is_empty_dryer(hold.dryer_id)
+}
+
+pub fn State.owner_of_held(self, load_id: Str) -> Text {
+  @loads.get(load_id)?.owner_id else panic("a hold ends when its load is collected")
 }
 
 // The rows are in the order of their reporters' ids, which would hint at who made each.

@@ -6,9 +6,6 @@ import ./access { Viewer }
 import ./real_room
 import ./state { Load, Machine, State }
 
-// After this long, a load that was set aside has probably gone home without being marked collected.
-const place_in_line_lasts = 3h
-
 // After this long, the owner of a load that a neighbor may not move can't be counted on to come.
 const blocks_after = 1h
 
@@ -66,6 +63,7 @@ fn slot_for(db: State, id: Str, machine: Machine, now: Moment) -> Slot {
     is_blocked: false,
     free_at: now,
     handover: :empty,
+    held_for: held_load(db, id, now),
   }
 
   load = db.loads.all_with_key(it => it.machine, id).values().first() else return empty
@@ -76,6 +74,11 @@ fn slot_for(db: State, id: Str, machine: Machine, now: Moment) -> Slot {
     free_at: load.cycle.ends,
     handover: forecast.handover_after(:empty, may_move),
   }
+}
+
+fn held_load(db: State, dryer_id: Str, now: Moment) -> WetLoad? {
+  (id, _) = try db.hold_on(dryer_id)
+  as_wet_load(db, id, try db.loads.get(id), now)
 }
 
 fn wet_loads(db: State, viewer: Viewer, now: Moment) -> List<WetLoad> {
@@ -92,6 +95,7 @@ fn wet_loads(db: State, viewer: Viewer, now: Moment) -> List<WetLoad> {
       every i in 0..j { wet[i].id != wet[j].id }
     }
 
+    if db.holds.has(id) { continue }
     if as_wet_load(db, id, load, now) is some(next) { wet.push(next) }
   }
 
@@ -100,8 +104,7 @@ fn wet_loads(db: State, viewer: Viewer, now: Moment) -> List<WetLoad> {
 
 // Returns none unless the load is in line for a dryer.
 fn as_wet_load(db: State, id: Str, load: Load, now: Moment) -> WetLoad? {
-  if load.cycle.kind is :dryer or db.was_stopped(load) { return none }
-  if load.place is :aside(aside) and now - aside.since >= place_in_line_lasts { return none }
+  if not db.is_in_line(id, load, now) { return none }
   dry_minutes = try load.terms.dry_minutes
   WetLoad { id, washed_at: load.cycle.ends, dry_minutes, may_move: load.terms.may_move }
 }

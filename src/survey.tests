@@ -53,10 +53,11 @@ test "a wash that finished before its washer broke is still in line" {
 
 test "a wet load that's set aside keeps its place in line for three hours" {
   play(() => {
-    (room, ann) = (furnished(), resident("Ann"))
+    (room, ann) = (furnished(dryers: 1), resident("Ann"))
+    _ = start_load(ann, room.dryers[0], 1, may_move: true)  // so that its turn never comes
     id = start_load(ann, room.washers[0], 30)
     ann.send(Server.loads.set_aside(as_seen(ann, id), "In my basket"))
-    expect line(ann) == ["Ann: Dryer 1 in 0"]
+    expect line(ann) == ["Ann: Dryer 1 in 1"]
     wait(179m)
     expect line(ann) == ["Ann: Dryer 1 in 0"]
     wait(1m)
@@ -95,13 +96,15 @@ fn is_blocked(viewer: TestClient, machine_id: Str) -> Bool {
 
 test "a machine is blocked from an hour after its time is up, until anything is done to its load" {
   play(() => {
-    (room, ann) = (furnished(), resident("Ann"))
+    (room, ann) = (furnished(dryers: 1), resident("Ann"))
+    drying = start_load(ann, room.dryers[0], 1, may_move: true)  // so that its turn doesn't come
     id = start_load(ann, room.washers[0], 30)
     wait(90m - 1s)
     expect not is_blocked(ann, room.washers[0])
     wait(1s)
     expect is_blocked(ann, room.washers[0]) and line(ann) == ["Ann: Dryer 1 in 0"]
 
+    ann.send(Server.loads.collect(as_seen(ann, drying)))
     seen = as_seen(ann, id)
     match LoadAction.all[each(0..LoadAction.all.size)] {
       :collect => ann.send(Server.loads.collect(seen))

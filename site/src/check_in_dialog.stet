@@ -2,7 +2,7 @@
 import editing { Draft }
 import widgets/dialog { Dialog }
 import ../../share/laundry { Kind, Minutes, Terms }
-import ../../src/board { Board, ShownMachine }
+import ../../src/board { Board, ShownLoad, ShownMachine }
 import ../../src/loads
 import ./answer { ShortAnswer }
 import ./layout { Field, FormButtons }
@@ -44,11 +44,10 @@ pub view CheckInDialog(machine: ShownMachine, shown: Board, on.close) {
 // Checking in your own wash as a new load would leave it holding its washer and its place in line.
 view WetLoadReminders(dryer_id: Str, shown: Board) {
   live washed = shown.loads.filter(
-    load => load.ends <= shown.now and shown.room.wet.any(it => it.id == load.id)
+    load => load.is_mine and load.ends <= shown.now and wants_a_dryer(load, shown)
   )
-  live others = @washed.count(load => not load.is_mine)
 
-  for load in @washed if load.is_mine {
+  for load in @washed {
     <p class="alert">
       <span>
         "{title_of(load)} is waiting for a dryer. "
@@ -58,11 +57,12 @@ view WetLoadReminders(dryer_id: Str, shown: Board) {
       </span>
     </p>
   }
-  if @others > 0 {
-    <p class="alert warning">
-      "Neighbors have {@others.with_noun("wet load", "wet loads")} already waiting for a dryer."
-    </p>
-  }
+}
+
+fn wants_a_dryer(load: ShownLoad, shown: Board) -> Bool {
+  load.hold is not none
+    or (load.has_missed_turn and load.terms.dry_minutes is not none)
+    or shown.room.wet.any(it => it.id == load.id)
 }
 
 // Permission starts out withheld, since it's the owner's to give.

@@ -1,0 +1,88 @@
+// Keeps the line, by holding each empty dryer for the finished wash that's next.
+import server/backend { Tx }
+import server/jobs
+import server/rules { no_caller }
+import ./notices
+import ./state { Hold, Load, Machine, State, board_order, database }
+
+const minutes_held = 10
+
+pub data ShownHold { load_id: Text, dryer_id: Text, until: Moment }
+
+pub fn shown_hold(load_id: Str, hold: Hold) -> ShownHold {
+  ShownHold { load_id, dryer_id: hold.dryer_id, until: hold.until }
+}
+
+// Brings the holds up to date. Each change to a load or a machine ends with this. The timers' jobs
+// can run late, so a change that fills a machine begins with it too.
+pub fn settle(edit db: State, edit tx: Tx) {
+  end_holds(edit db, edit tx)
+  begin_holds(edit db, edit tx)
+}
+
+pub fn end_when_due() {
+  jobs.when_due(database, db => db.holds.times(it => it.ends), ring)
+}
+
+fn ring(edit db: State, edit tx: Tx, _load_id: Str) { settle(edit db, edit tx) }
+
+// A release that had no holds may have left a wash waiting beside an empty dryer, with no timer.
+pub fn settle_at_start() {
+  database.change(no_caller(), (db, tx) => settle(edit db, edit tx)) catch e {
+    Log.line("couldn't bring the holds up to date, so the next change will: {e}")
+  }
+}
+
+fn end_holds(edit db: State, edit tx: Tx) {
+  for (load_id, hold) in db.holds.all().to_list() {
+    if db.is_in_force(load_id, hold, tx.now) { continue }
+    db.holds.remove(load_id)
+
+    // After an outage, this goes by how things stood when the time ran out.
+    load = db.loads.get(load_id) else continue
+    if hold.until <= tx.now and db.is_waiting(load_id, load, hold.until) {
+      db.missed_turns.put(load_id, hold.until)
+      news = "Your load missed its turn for a dryer, and has left the line. You can rejoin it."
+      notices.tell(edit db, edit tx, load.owner_id, news)
+    }
+  }
+}
+
+fn begin_holds(edit db: State, edit tx: Tx) {
+  (washes, dryers) = (washes_with_no_hold(db, tx.now), free_dryers(db))
+  for i in 0..min(washes.size, dryers.size) {
+    ((load_id, load), (dryer_id, dryer)) = (washes[i], dryers[i])
+    db.holds.put(load_id, new_hold(dryer_id, load, tx.now))
+    news: Text = "{dryer.name} is held for your load for {minutes_held} minutes."
+    notices.tell(edit db, edit tx, load.owner_id, news)
+  }
+}
+
+// The ids are in the order of check-in, which the sort keeps for washes that finished together.
+fn washes_with_no_hold(db: State, now: Moment) -> List<(Text, Load)> {
+  db.loads.all()
+    .to_list()
+    .filter(((id, load)) => db.is_waiting(id, load, now) and not db.holds.has(id))
+    .sorted_by(((_, load)) => load.cycle.ends)
+}
+
+fn free_dryers(db: State) -> List<(Text, Machine)> {
+  db.machines.all()
+    .to_list()
+    .filter(((id, _)) => db.is_empty_dryer(id) and db.hold_on(id) is none)
+    .sorted_by(((_, dryer)) => board_order(dryer))
+}
+
+fn new_hold(dryer_id: Str, load: Load, now: Moment) -> Hold {
+  until = now + 1m * minutes_held
+  Hold { dryer_id, until, ends: min(until, load.place_lapses() else until) }
+}
+
+// Call this before a dryer is taken out of use. `fate` follows its name.
+pub fn tell_of_loss(edit db: State, edit tx: Tx, dryer_id: Str, fate: Str) {
+  (load_id, hold) = db.hold_on(dryer_id) else return
+  if not db.is_in_force(load_id, hold, tx.now) { return }
+  dryer = db.name_of_place(:machine(dryer_id))
+  news: Text = "{dryer} {fate}, so your hold has ended. Your load keeps its place in line."
+  notices.tell(edit db, edit tx, db.owner_of_held(load_id), news)
+}

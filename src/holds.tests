@@ -1,0 +1,297 @@
+// These scenes call the server directly. board.tests has what the page shows of holds.
+import calls { Edit, Seen }
+import tasks
+import server/saved_state
+import server/scenarios { TestClient, checkpoint, kill, last_as_reply, start, wait }
+import ./loads { as_seen, load_seen_by, start_load, terms }
+import ./machines { Details, furnished }
+import ./main { play }
+import ./notices { told }
+import ./people { resident }
+import ./state { Cycle }
+import ./board
+
+with scenarios
+
+// A wash is named by its load's id.
+pub data Morning {
+  admin: TestClient,
+  ann: TestClient,
+  bo: TestClient,
+  cy: TestClient,
+  washers: List<Text>,
+  dryer: Text,
+  anns: Text,
+  bos: Text,
+  cys: Text,
+}
+
+// At 9:00 Cy starts the only dryer for 40 minutes, Ann a wash for 30, and Bo one for 35.
+pub fn morning(may_move_cys: Bool = false) -> Morning {
+  (room, ann, bo, cy) = (furnished(dryers: 1), resident("Ann"), resident("Bo"), resident("Cy"))
+  cys = start_load(cy, room.dryers[0], 40, may_move: may_move_cys)
+  (anns, bos) = (start_load(ann, room.washers[0], 30), start_load(bo, room.washers[1], 35))
+  (admin, washers, dryer) = (room.admin, room.washers, room.dryers[0])
+  Morning { admin, ann, bo, cy, washers, dryer, anns, bos, cys }
+}
+
+pub fn Morning.collect_cys(self) { @cy.send(Server.loads.collect(as_seen(@cy, @cys))) }
+
+// Cy has just collected, so the dryer is held for Ann.
+pub fn morning_at_9_42() -> Morning {
+  day = morning()
+  wait(42m)
+  day.collect_cys()
+  day
+}
+
+fn clock(moment: Moment) -> Text { "{moment}"[11..16] }
+
+// Each load in line, with its dryer, and either when its hold ends or when its turn is.
+fn line(viewer: TestClient) -> List<Text> {
+  shown = viewer.send(Server.board.current())
+  shown.room.turns().map(turn => {
+    load = shown.loads.first_where(it => it.id == turn.load.id) else panic("it's on the board")
+    dryer = shown.room.dryers[turn.dryer].name
+    hold = load.hold else return "{load.owner}: {dryer} at {clock(turn.starts)}"
+    "{load.owner}: {dryer} held until {clock(hold.until)}"
+  })
+}
+
+fn missed(viewer: TestClient) -> List<Text> {
+  viewer.send(Server.board.current()).loads.filter(it => it.has_missed_turn).map(it => it.owner)
+}
+
+fn move_in(mover: TestClient, load_id: Str, dryer_id: Str) {
+  mover.send(Server.loads.dry(as_seen(mover, load_id), dryer_id, 45))
+}
+
+const is_held = "Dryer 1 is held for your load for 10 minutes."
+
+const has_missed =
+  "Your load missed its turn for a dryer, and has left the line. You can rejoin it."
+
+const held_for_ann = "Dryer 1 is held for Ann's load."
+
+test "an emptied dryer is held for the first finished wash, whose owner is told and mailed once" {
+  play(() => {
+    day = morning()
+    wait(41m)
+    expect line(day.bo) == ["Ann: Dryer 1 at 09:41", "Bo: Dryer 1 at 10:26"]
+    wait(1m)
+    since = checkpoint()
+    day.collect_cys()
+    expect line(day.bo) == ["Ann: Dryer 1 held until 09:52", "Bo: Dryer 1 at 10:27"]
+
+    wait(9m)
+    expect since.outgoing_calls("MAIL ann@example.com").size == 1
+    expect last_as_reply(since.outgoing_calls("MAIL ann@example.com")).contains(is_held)
+    move_in(day.ann, day.anns, day.dryer)
+    wait(20m)
+    expect told(day.ann) == [is_held, "Your load in Washer 1 has finished."]
+    expect missed(day.bo).is_empty() and line(day.bo) == ["Bo: Dryer 1 at 10:36"]
+  })
+}
+
+test "a held dryer takes no other load, even the superintendent's or its owner's" {
+  play(() => {
+    day = morning_at_9_42()
+    other = start_load(day.ann, day.washers[2], 1)
+    wait(1m)
+    for person in [day.ann, day.bo, day.admin] {
+      expect start_load(person, day.dryer, 45) fails e and e.message == held_for_ann
+    }
+
+    for (mover, id) in [(day.bo, day.bos), (day.admin, day.bos), (day.ann, other)] {
+      expect move_in(mover, id, day.dryer) fails e and e.message == held_for_ann
+    }
+
+    expect move_in(day.bo, day.anns, day.dryer) fails e and e.kind is :forbidden
+    move_in(day.admin, day.anns, day.dryer)
+  })
+}
+
+test "if nobody comes, each wash misses its turn, and a restart makes no difference" {
+  play(() => {
+    day = morning_at_9_42()
+    wait(3m)
+    if each(false, true) {
+      kill()
+      start([])
+    }
+
+    wait(7m - 2s)
+    expect missed(day.cy).is_empty()
+    wait(3s)
+    expect missed(day.cy) == ["Ann"] and line(day.cy) == ["Bo: Dryer 1 held until 10:02"]
+    expect told(day.ann)[..2] == [has_missed, is_held] and told(day.bo)[0] == is_held
+    expect move_in(day.ann, day.anns, day.dryer) fails e
+      and e.message == "Dryer 1 is held for Bo's load."
+
+    wait(10m)
+    expect missed(day.cy) == ["Ann", "Bo"] and line(day.cy).is_empty()
+    move_in(day.ann, day.anns, day.dryer)
+    expect missed(day.cy) == ["Bo"] and told(day.ann).size == 3
+  })
+}
+
+test "a hold that begins late, after an outage, still gets ten minutes" {
+  play(() => {
+    day = morning_at_9_42()
+    kill()
+    wait(48m)
+    start([])
+    expect missed(day.cy) == ["Ann"] and line(day.cy) == ["Bo: Dryer 1 held until 10:40"]
+  })
+}
+
+test "a wash whose dryer is marked out of order or removed keeps its place, and is told" {
+  play(() => {
+    day = morning_at_9_42()
+    details = Details { name: "Dryer 1", usual_minutes: 45 }
+    fate = each("marked out of order", "removed")
+    wait(3m)
+    if fate == "removed" {
+      day.admin.send(Server.machines.remove(day.dryer, Seen.of(details)))
+    } else {
+      day.admin.send(Server.machines.mark_out_of_order(day.dryer, ""))
+    }
+
+    wait(15m)
+    expect told(day.ann)[0]
+      == "Dryer 1 was {fate}, so your hold has ended. Your load keeps its place in line."
+    expect missed(day.cy).is_empty() and load_seen_by(day.cy, day.anns).hold is none
+    if fate == "removed" {
+      _ = day.admin.send(Server.machines.add(:dryer, details))
+    } else {
+      day.admin.send(Server.machines.mark_working(day.dryer))
+    }
+
+    expect line(day.cy) == ["Ann: Dryer 1 held until 10:10", "Bo: Dryer 1 at 10:45"]
+  })
+}
+
+test "a hold outlasts setting its load aside, and ends if that leaves the line or is run again" {
+  play(() => {
+    day = morning_at_9_42()
+    wait(2m)
+    seen = as_seen(day.ann, day.anns)
+    bos_hold: Text = "Bo: Dryer 1 held until 09:54"
+    match each("set aside", "collect", "hang", "run again") {
+      "set aside" => {
+        day.ann.send(Server.loads.set_aside(seen, "Basket"))
+        expect line(day.cy) == ["Ann: Dryer 1 held until 09:52", "Bo: Dryer 1 at 10:29"]
+      }
+      "collect" => {
+        day.ann.send(Server.loads.collect(seen))
+        expect line(day.cy) == [bos_hold]
+      }
+      "hang" => {
+        hanging = Edit.of(terms(), terms(dry_minutes: none))
+        _ = day.ann.send(Server.loads.change_terms(day.anns, hanging))
+        expect line(day.cy) == [bos_hold]
+      }
+      else => {
+        day.ann.send(Server.loads.retime(seen, 20))
+        expect line(day.cy) == [bos_hold, "Ann: Dryer 1 at 10:29"]
+      }
+    }
+
+    expect missed(day.cy).is_empty() and told(day.ann)[0] == is_held
+  })
+}
+
+test "a hold ends with no missed turn when a set-aside wash's three hours are up" {
+  play(() => {
+    day = morning()
+    wait(30m)
+    day.ann.send(Server.loads.set_aside(as_seen(day.ann, day.anns), "Basket"))
+    wait(175m)
+    day.collect_cys()
+    expect line(day.cy)[0] == "Ann: Dryer 1 held until 12:35"
+    (outage, until) = each((false, "12:40"), (true, "12:55"))
+    if outage {
+      kill()
+      wait(20m)
+      start([])
+    } else {
+      wait(5m + 1s)
+    }
+
+    expect line(day.cy) == ["Bo: Dryer 1 held until {until}"] and missed(day.cy).is_empty()
+  })
+}
+
+test "the first empty dryer is held once a wash ends, which may still go in another" {
+  play(() => {
+    (room, ann, bo) = (furnished(), resident("Ann"), resident("Bo"))
+    id = start_load(ann, room.washers[0], 30, may_move: true)
+    wait(29m)
+    expect line(bo) == ["Ann: Dryer 1 at 09:30"]
+    wait(1m + 1s)
+    expect line(bo) == ["Ann: Dryer 1 held until 09:40"]
+    expect told(ann) == [is_held, "Your load in Washer 1 has finished."]
+
+    wait(2m)
+    move_in(bo, id, room.dryers[1])
+    _ = start_load(bo, room.dryers[0], 45)
+    expect missed(bo).is_empty()
+  })
+}
+
+test "the first dryer is the one that's first on the board, and not the oldest" {
+  play(() => {
+    (room, ann) = (furnished(dryers: 0), resident("Ann"))
+    names: List<Text> = ["Dryer 10", "Dryer 9"]
+    for name in names {
+      _ = room.admin.send(Server.machines.add(:dryer, Details { name, usual_minutes: 45 }))
+    }
+
+    _ = start_load(ann, room.washers[0], 1)
+    wait(2m)
+    expect line(ann) == ["Ann: Dryer 9 held until 09:11"]
+  })
+}
+
+test "a later wash that races for a dryer as it's emptied is refused in either order" {
+  play(() => {
+    day = morning()
+    wait(42m)
+    moving = Server.loads.dry(as_seen(day.bo, day.bos), day.dryer, 45)
+    collecting = Server.loads.collect(as_seen(day.cy, day.cys))
+    statuses = simulate(only: [], () => tasks.map_index(2, i => {
+      if i == 0 { day.bo.post_call(moving).status() } else { day.cy.post_call(collecting).status() }
+    }))
+
+    expect statuses == [400, 200] and line(day.cy)[0] == "Ann: Dryer 1 held until 09:52"
+  })
+}
+
+test "a check-in that races with a wash's timer only gets the dryer before that wash ends" {
+  play(() => {
+    (room, ann, bo) = (furnished(dryers: 1), resident("Ann"), resident("Bo"))
+    id = start_load(ann, room.washers[0], 1)
+    shown = ann.send(Server.board.current())
+    wait(shown.loads[0].ends - shown.now + 1ms * (each(0..8) - 4))
+    reply =
+      simulate(only: [], () => bo.post_call(Server.loads.check_in(room.dryers[0], 9, terms())))
+    wait(1s)
+    match ann.send(Server.board.current()).loads {
+      [wash, drying] => expect drying.started < wash.ends and wash.hold is none
+      else => expect reply.contains(held_for_ann) and load_seen_by(ann, id).hold is not none
+    }
+  })
+}
+
+// Rows like these, with no timer to ring, are what a release that had no holds leaves.
+test "of washes that finished together, the first to be checked in gets the hold" {
+  var db = State {}, tx = saved_state.fake_tx("", Moment.epoch() + 24h, 0)
+  db.machines.insert("dryer", Machine { name: "Dryer 1", kind: :dryer, usual_minutes: 45 })
+  for (id, minutes) in [("1", 31), ("2", 30), ("3", 30)] {
+    cycle = Cycle(:washer, Moment.epoch(), minutes)
+    db.loads.insert(id, Load { owner_id: "ann", terms: terms(), cycle, place: :machine(id) })
+  }
+
+  settle(edit db, edit tx)
+  expect db.holds.all().keys() == ["2"] and db.holds.get("2")?.until == tx.now + 10m
+}
