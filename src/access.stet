@@ -6,7 +6,7 @@ import server/members { Member, Members }
 import server/private_rows
 import ../share/laundry { LoadAction, Minutes }
 import ./roles { Role }
-import ./state { Load, Machine, Notice, State, board_order, name_key }
+import ./state { Hold, Load, Machine, Notice, State, board_order, name_key }
 
 // A caller who has been let in. Only this module can make one, so a query can't skip the check.
 pub check Viewer { pub readonly id: Text, pub readonly is_superintendent: Bool }
@@ -171,5 +171,45 @@ pub fn nudge_refusal(db: State, viewer: Viewer, now: Moment, id: Str, saved: Loa
   if saved.place is :aside(_) { return "That load is already out of its machine." }
   if now < saved.cycle.ends { return "That load hasn't finished yet." }
   if db.is_nudged(id, saved) { return "Its owner has already been nudged." }
+  none
+}
+
+// Returns a load's hold, if the viewer may give it up. One whose time is up may not have been
+// removed yet.
+pub fn hold_to_pass(db: State, viewer: Viewer, now: Moment, id: Str) -> Hold {
+  claim succeeds
+    == (db.loads.row(id) is some(load)
+      and (load.owner_id == viewer.id or viewer.is_superintendent)
+      and db.holds.row(id) is some(held)
+      and db.is_in_force(id, held, now))
+
+  if not may_pass(viewer, find_load(db, id)) {
+    fail calls.forbidden("Only its owner or the superintendent can do that.")
+  }
+
+  if db.holds.get(id) is some(hold) and db.is_in_force(id, hold, now) { return hold }
+  fail calls.invalid("No dryer is being held for that load.")
+}
+
+pub fn may_pass(viewer: Viewer, saved: Load) -> Bool {
+  saved.owner_id == viewer.id or viewer.is_superintendent
+}
+
+pub fn check_may_rejoin(db: State, viewer: Viewer, now: Moment, id: Str) {
+  claim succeeds
+    == (db.loads.row(id) is some(load)
+      and load.owner_id == viewer.id
+      and db.missed_turns.row(id) is not none
+      and db.belongs_in_line(load, now))
+
+  saved = find_load(db, id)
+  reason = rejoin_refusal(db, viewer, now, id, saved) else return
+  fail if saved.owner_id == viewer.id { calls.invalid(reason) } else { calls.forbidden(reason) }
+}
+
+pub fn rejoin_refusal(db: State, viewer: Viewer, now: Moment, id: Str, saved: Load) -> Str? {
+  if saved.owner_id != viewer.id { return "Only its owner can do that." }
+  if not db.missed_turns.has(id) { return "That load hasn't missed a turn." }
+  if not db.belongs_in_line(saved, now) { return "That load no longer has a place in line." }
   none
 }

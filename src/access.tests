@@ -3,6 +3,7 @@ import server/access_test { Customer }
 import server/scenarios { TestClient, anonymous, wait }
 import server/two_worlds
 import ./account { Profile, joined, signed_in }
+import ./holds { pass_for }
 import ./loads { as_seen, start_load, terms }
 import ./machines { Details, furnished }
 import ./main { play }
@@ -111,6 +112,7 @@ test "a neighbor can't tell who reported a problem" with scenarios {
 // Makes the calls that two_worlds can't find arguments for.
 fn try_the_rest(outsider: TestClient, id: Str) {
   _ = outsider.post_call(Server.nudges.send(id))
+  _ = outsider.post_call(Server.holds.rejoin(id))
   _ = outsider.post_call(Server.reports.dismiss(id, Seen.of(List<Text>())))
 }
 
@@ -140,6 +142,7 @@ fn set_up_users(name: Str) -> Customer {
       (leaver, not_until_let_in),
       // The board shows everyone each load's id, so the test can't tell whose a load is by itself.
       (neighbor, "/_calls/loads/* except /_calls/loads/check_in"),
+      (neighbor, "/_calls/holds/*"),
     ],
   }
 }
@@ -152,8 +155,10 @@ fn do_laundry(admin: TestClient, user: TestClient, name: Str) {
   id = start_load(user, washer, 30)
   _ = user.send(Server.loads.change_terms(id, Edit.of(terms(), terms(dry_minutes: 20))))
   user.send(Server.loads.retime(as_seen(user, id), 1))
-  wait(1m)
+  wait(61s)  // for its timer to ring
   admin.send(Server.nudges.send(id))
+  pass_for(user, id)
+  user.send(Server.holds.rejoin(id))
   user.send(Server.loads.set_aside(as_seen(user, id), "On the table"))
   user.send(Server.loads.dry(as_seen(user, id), dryer, 45))
   admin.send(Server.loads.set_aside(as_seen(user, id), "In the basket of {name}"))

@@ -45,7 +45,9 @@ pub data ShownLoad {
   may_nudge: Bool,
   is_nudged: Bool,
   hold: ShownHold?,
+  may_pass: Bool,
   has_missed_turn: Bool,
+  may_rejoin: Bool,
 }
 
 export query current(user: User, now: Now, db: State) -> Board {
@@ -89,7 +91,9 @@ fn shown_load(db: State, viewer: Viewer, now: Moment, id: Str, load: Load) -> Sh
     may_nudge: access.nudge_refusal(db, viewer, now, id, load) is none,
     is_nudged: db.is_nudged(id, load),
     hold: db.holds.get(id).map(hold => shown_hold(id, hold)),
+    may_pass: db.holds.has(id) and access.may_pass(viewer, load),
     has_missed_turn: db.missed_turns.has(id),
+    may_rejoin: access.rejoin_refusal(db, viewer, now, id, load) is none,
   }
 }
 

@@ -1,16 +1,47 @@
 // Keeps the line, by holding each empty dryer for the finished wash that's next.
-import server/backend { Tx }
+import calls { Seen }
+import server/backend { Tx, User }
 import server/jobs
 import server/rules { no_caller }
+import ./access
+import ./account
 import ./notices
 import ./state { Hold, Load, Machine, State, board_order, database }
 
 const minutes_held = 10
 
+const missed_its_turn =
+  "Your load missed its turn for a dryer, and has left the line. You can rejoin it."
+
+// The page passes this back, so that a screen that's out of date can't give up a later hold.
 pub data ShownHold { load_id: Text, dryer_id: Text, until: Moment }
 
 pub fn shown_hold(load_id: Str, hold: Hold) -> ShownHold {
   ShownHold { load_id, dryer_id: hold.dryer_id, until: hold.until }
+}
+
+export mutation pass(user: User, edit db: State, edit tx: Tx, seen: Seen<ShownHold>) {
+  load_id = seen.value.load_id
+  hold = access.hold_to_pass(db, access.viewer(user), tx.now, load_id)
+  seen.check_unchanged(
+    shown_hold(load_id, hold),
+    message: "That hold has ended, and another has begun. Have another look.",
+  )
+
+  db.missed_turns.put(load_id, tx.now)
+  owner_id = db.owner_of_held(load_id)
+  if owner_id != user.id {
+    news: Text = "{account.name_of(db, user.id)} passed for you. {missed_its_turn}"
+    notices.tell(edit db, edit tx, owner_id, news)
+  }
+
+  settle(edit db, edit tx)
+}
+
+export mutation rejoin(user: User, edit db: State, edit tx: Tx, load_id: Text) {
+  access.check_may_rejoin(db, access.viewer(user), tx.now, load_id)
+  db.missed_turns.remove(load_id)
+  settle(edit db, edit tx)
 }
 
 // Brings the holds up to date. Each change to a load or a machine ends with this. The timers' jobs
@@ -42,8 +73,7 @@ fn end_holds(edit db: State, edit tx: Tx) {
     load = db.loads.get(load_id) else continue
     if hold.until <= tx.now and db.is_waiting(load_id, load, hold.until) {
       db.missed_turns.put(load_id, hold.until)
-      news = "Your load missed its turn for a dryer, and has left the line. You can rejoin it."
-      notices.tell(edit db, edit tx, load.owner_id, news)
+      notices.tell(edit db, edit tx, load.owner_id, missed_its_turn)
     }
   }
 }

@@ -66,6 +66,14 @@ fn move_in(mover: TestClient, load_id: Str, dryer_id: Str) {
   mover.send(Server.loads.dry(as_seen(mover, load_id), dryer_id, 45))
 }
 
+fn hold_as_seen(viewer: TestClient, load_id: Str) -> Seen<ShownHold> {
+  Seen.of(load_seen_by(viewer, load_id).hold else panic("it has no hold"))
+}
+
+pub fn pass_for(person: TestClient, load_id: Str) {
+  person.send(Server.holds.pass(hold_as_seen(person, load_id)))
+}
+
 const is_held = "Dryer 1 is held for your load for 10 minutes."
 
 const has_missed =
@@ -142,6 +150,84 @@ test "a hold that begins late, after an outage, still gets ten minutes" {
     wait(48m)
     start([])
     expect missed(day.cy) == ["Ann"] and line(day.cy) == ["Bo: Dryer 1 held until 10:40"]
+  })
+}
+
+test "an owner passes and rejoins, which takes nobody's hold" {
+  play(() => {
+    day = morning_at_9_42()
+    wait(2m)
+    expect pass_for(day.bo, day.anns) fails e and e.kind is :forbidden
+    pass_for(day.ann, day.anns)
+    expect missed(day.cy) == ["Ann"] and line(day.cy) == ["Bo: Dryer 1 held until 09:54"]
+    expect told(day.ann)[0] == is_held
+
+    wait(1m)
+    expect day.admin.send(Server.holds.rejoin(day.anns)) fails e and e.kind is :forbidden
+    day.ann.send(Server.holds.rejoin(day.anns))
+    expect line(day.cy) == ["Bo: Dryer 1 held until 09:54", "Ann: Dryer 1 at 10:30"]
+    expect missed(day.cy).is_empty()
+
+    wait(9m + 1s)
+    expect missed(day.cy) == ["Bo"] and line(day.cy) == ["Ann: Dryer 1 held until 10:04"]
+  })
+}
+
+test "an owner is told if the superintendent passes, and running the wash again puts it back" {
+  play(() => {
+    day = morning_at_9_42()
+    pass_for(day.admin, day.anns)
+    expect told(day.ann)[..2] == ["Superintendent passed for you. {has_missed}", is_held]
+    day.ann.send(Server.loads.retime(as_seen(day.ann, day.anns), 5))
+    expect line(day.cy) == ["Bo: Dryer 1 held until 09:52", "Ann: Dryer 1 at 10:27"]
+    expect missed(day.cy).is_empty()
+  })
+}
+
+test "a wash that rejoins goes ahead of one that finished later and is still waiting" {
+  play(() => {
+    day = morning_at_9_42()
+    _ = start_load(day.cy, day.washers[2], 1)
+    pass_for(day.ann, day.anns)
+    wait(2m)
+    day.ann.send(Server.holds.rejoin(day.anns))
+    pass_for(day.bo, day.bos)
+    expect line(day.cy) == ["Ann: Dryer 1 held until 09:54", "Cy: Dryer 1 at 10:29"]
+  })
+}
+
+test "a screen that shows an old hold can't give up a new one" {
+  play(() => {
+    day = morning_at_9_42()
+    passing = Server.holds.pass(hold_as_seen(day.admin, day.anns))
+    wait(21m)
+    expect day.admin.send(passing) fails e and e.message == "No dryer is being held for that load."
+    day.ann.send(Server.holds.rejoin(day.anns))
+    expect day.admin.send(passing) fails e and e.message.starts_with("That hold has ended")
+    expect line(day.cy) == ["Ann: Dryer 1 held until 10:13"]
+  })
+}
+
+test "rejoining doesn't renew a set-aside wash's three hours, and is refused after them" {
+  play(() => {
+    day = morning_at_9_42()
+    rejoining = Server.holds.rejoin(day.anns)
+    expect day.ann.send(rejoining) fails e and e.message == "That load hasn't missed a turn."
+    day.ann.send(Server.loads.set_aside(as_seen(day.ann, day.anns), "Basket"))
+    pass_for(day.ann, day.anns)
+    move_in(day.bo, day.bos, day.dryer)
+    wait(179m)
+    if each(false, true) {
+      day.ann.send(rejoining)
+      expect day.ann.send(Server.board.current()).room.wet.size == 1
+      wait(1m)
+    } else {
+      wait(1m)
+      expect day.ann.send(rejoining) fails e
+        and e.message == "That load no longer has a place in line."
+    }
+
+    expect day.ann.send(Server.board.current()).room.wet.is_empty()
   })
 }
 
@@ -264,6 +350,29 @@ test "a later wash that races for a dryer as it's emptied is refused in either o
     }))
 
     expect statuses == [400, 200] and line(day.cy)[0] == "Ann: Dryer 1 held until 09:52"
+  })
+}
+
+test "a move that races with a pass either takes the dryer, or leaves it held for the next" {
+  play(() => {
+    day = morning_at_9_42()
+    moving = Server.loads.dry(as_seen(day.ann, day.anns), day.dryer, 45)
+    passing = Server.holds.pass(hold_as_seen(day.admin, day.anns))
+    statuses = simulate(only: [], () => tasks.map_index(2, i => {
+      if i == 0 {
+        day.ann.post_call(moving).status()
+      } else {
+        day.admin.post_call(passing).status()
+      }
+    }))
+
+    if load_seen_by(day.cy, day.anns).place == "Dryer 1" {
+      expect statuses == [200, 400] and missed(day.cy).is_empty()
+      expect line(day.cy) == ["Bo: Dryer 1 at 10:27"]
+    } else {
+      expect statuses == [400, 200] and missed(day.cy) == ["Ann"]
+      expect line(day.cy) == ["Bo: Dryer 1 held until 09:52"]
+    }
   })
 }
 

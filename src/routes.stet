@@ -28,6 +28,7 @@ pub fn config() -> http.Config {
 pub fn add(edit router: backend.Router) {
   account.add_routes(edit router)
   board.add_routes(edit router)
+  holds.add_routes(edit router)
   loads.add_routes(edit router)
   machines.add_routes(edit router)
   notices.add_routes(edit router)

@@ -1,11 +1,12 @@
 // Plays generated days on the real server and on a plain model of NOTES.md. The rules would hold of
 // a server that refused everything, or that saved something other than what was asked.
-import calls { Edit }
+import calls { Edit, Seen }
 import random
 import server/scenarios { TestClient, kill, start, wait }
 import ../share/laundry { Kind, Minutes, Terms }
 import ./account { joined }
 import ./board { ShownLoad, Stage }
+import ./holds { ShownHold }
 import ./loads { as_seen, load_seen_by, terms }
 import ./machines { furnished }
 import ./main { play }
@@ -132,7 +133,15 @@ fn Day.check_in(edit self, who: Person, unit: Unit, minutes: Minutes, asked: Ter
   })
 }
 
-type Deed = collect | set_aside | dry(Unit, Minutes) | retime(Minutes) | change_terms(Terms) | nudge
+type Deed =
+  | collect
+  | set_aside
+  | dry(Unit, Minutes)
+  | retime(Minutes)
+  | change_terms(Terms)
+  | nudge
+  | pass
+  | rejoin
 
 fn Day.status_for(self, who: Person, load: PlainLoad, deed: Deed) -> Int {
   if who is :newcomer { return 403 }
@@ -153,6 +162,8 @@ fn Day.status_for(self, who: Person, load: PlainLoad, deed: Deed) -> Int {
       (is_in_charge and load.unit is not none, load.unit is some(unit) and not @broken.has(unit))
     :change_terms(_) => (is_owner, true)
     :nudge => (true, not is_owner and has_finished and load.unit is not none and not load.is_nudged)
+    :pass => (is_in_charge, load.held is not none)
+    :rejoin => (is_owner, load.has_missed and @could_be_in_line(load))
   }
 
   if not is_permitted { 403 } else if not is_possible { 400 } else { 200 }
@@ -170,6 +181,11 @@ fn Day.request(self, who: Person, id: Str, deed: Deed) -> Int {
     :change_terms(asked) =>
       client.post_call(Server.loads.change_terms(id, Edit.of(load_seen_by(admin, id).terms, asked)))
     :nudge => client.post_call(Server.nudges.send(id))
+    :pass => {
+      made_up = ShownHold { load_id: id, dryer_id: "", until: Moment.epoch() }
+      client.post_call(Server.holds.pass(Seen.of(load_seen_by(admin, id).hold else made_up)))
+    }
+    :rejoin => client.post_call(Server.holds.rejoin(id))
   }
 
   reply.status()
@@ -208,6 +224,8 @@ fn Day.attempt(edit self, who: Person, index: Int, deed: Deed) {
     }
     :change_terms(asked) => @loads[index].terms = asked
     :nudge => @loads[index].is_nudged = true
+    :pass => @loads[index] = PlainLoad { ..was, held: none, has_missed: true }
+    :rejoin => @loads[index].has_missed = false
   }
 }
 
@@ -240,6 +258,8 @@ fn Day.take_a_step(edit self, edit rng: random.Rng) {
     :retime(minutes),
     :change_terms(asked),
     :nudge,
+    :pass,
+    :rejoin,
   ]
   match rng.below(44) {
     0 => {
@@ -264,6 +284,8 @@ fn Day.compare(self, load: PlainLoad, shown: ShownLoad, now: Moment) {
   expect shown.stage == @stage_of(load)
   expect shown.is_nudged == (load.is_nudged and load.unit is not none)
   expect shown.has_missed_turn == load.has_missed
+  expect shown.may_pass == (@status_for(:bo, load, :pass) == 200)
+  expect shown.may_rejoin == (@status_for(:bo, load, :rejoin) == 200)
   expect shown.hold?.dryer_id == load.held.map(unit => copy @machine_ids[Int(unit)])
 
   // The requests themselves take less than a minute in all.

@@ -60,9 +60,7 @@ view WetLoadReminders(dryer_id: Str, shown: Board) {
 }
 
 fn wants_a_dryer(load: ShownLoad, shown: Board) -> Bool {
-  load.hold is not none
-    or (load.has_missed_turn and load.terms.dry_minutes is not none)
-    or shown.room.wet.any(it => it.id == load.id)
+  load.hold is not none or load.may_rejoin or shown.room.wet.any(it => it.id == load.id)
 }
 
 // Permission starts out withheld, since it's the owner's to give.
