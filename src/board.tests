@@ -3,6 +3,7 @@ import calls { Edit }
 import test_tabs { BrowserTab, css }
 import server/scenarios { becomes_true, kill, start, wait }
 import ./account { Profile }
+import ./holds { morning, morning_at_9_42 }
 import ./loads { as_seen, loads_seen_by, start_load, terms }
 import ./machines { Details, furnished }
 import ./main { play }
@@ -411,7 +412,7 @@ test "each resident is told when their own wash will get a dryer" {
     expect tab.has_text(css(".yours"), "Dryer 1 has to be emptied first.")
     expect tab.is_visible("Dryer 1, once emptied") and tab.texts(css(".unemptied")) == ["Full"]
     bo.send(Server.loads.collect(as_seen(bo, drying)))
-    expect becomes_true(2s, () => tab.has_text(css(".yours"), "Dryer 1 is free now."))
+    expect becomes_true(2s, () => tab.has_text(css(".yours"), "Held for you until 9:22 AM"))
   })
 }
 
@@ -560,6 +561,161 @@ test "with every machine blocked, the answer puts broken ones first, and washers
   })
 }
 
+// ## Holds
+
+fn turns(tab: BrowserTab) -> List<Text> { tab.texts(css(".turn .when")) }
+
+test "a hold shows on its dryer, in the line and in its owner's answer, who moves her wash in" {
+  play(() => {
+    day = morning()
+    wait(41m)
+    (ann, bo) = (day.ann.open_tab("/"), day.bo.open_tab("/"))
+    expect not ann.screen().contains("Held for") and not ann.screen().contains("reserve")
+    wait(1m)
+    day.collect_cys()
+    wait(3s)
+    expect tiles(bo)[3] == "Dryer 1 Held for Ann until 9:52 AM"
+    expect tiles(ann)[3] == "Dryer 1 Held for you until 9:52 AM"
+    expect turns(bo)
+      == ["Dryer 1 now Held for Ann until 9:52 AM", "Dryer 1 at 10:27 AM 45 min wait"]
+    expect turns(ann)[0] == "Dryer 1 now Held for you until 9:52 AM"
+    expect bo.texts(css(".track")) == ["Ann You"]
+    expect answer(bo)[0] == "Not until 11:12 AM" and answer(bo)[1].starts_with("Start at 10:42 AM")
+    expect bo.texts(css(".yours"))
+      == ["Your load · Washer 2: Dryer 1 should be free at 10:27 AM, if it's emptied on time."]
+    expect ann.texts(css(".yours"))
+      == ["Your load · Washer 1: Dryer 1 is empty. Held for you until 9:52 AM Move to a dryer Pass"]
+
+    expect not ann.is_visible("Check in to Dryer 1") and not bo.is_visible("Check in to Dryer 1")
+    expect bo.count(css("button", text: "Pass")) == 0
+    bo.click("Start a wash")
+    expect bo.has_text(css("dialog .alert"), "Dryer 1 should be free at 11:12 AM")
+    bo.click("Cancel")
+    bo.click("Move to a dryer: Your load · Washer 2")
+    expect bo.is_visible("Every empty dryer is held for another load.")
+    expect bo.count(css("dialog input")) == 0
+
+    ann.click(css(".yours button", text: "Move to a dryer"))
+    ann.click("Start the timer")
+    expect tiles(ann)[3].starts_with("Dryer 1 45 min left Your load")
+    expect not ann.screen().contains("Held for")
+  })
+}
+
+test "washes that miss their turns are marked, and leave the forecast" {
+  play(() => {
+    day = morning_at_9_42()
+    wait(10m + 1s)
+    tab = day.ann.open_tab("/")
+    expect tab.texts(css(".uncollected"))[0].contains("Missed its turn")
+    expect tab.count(css(".badge", text: "Missed its turn")) == 1 and tab.count(css(".yours")) == 0
+    expect turns(tab) == ["Dryer 1 now Held for Bo until 10:02 AM"]
+    expect answer(tab)[0] == "Not until 10:37 AM" and tab.is_visible("1 load ahead")
+    expect not tab.is_visible("No wet loads are waiting for a dryer.")
+
+    come_back_after(tab, 10m)
+    expect tiles(tab)[3] == "Dryer 1 Free" and answer(tab)[0] == "Yes"
+    expect tab.is_visible("No wet loads are waiting for a dryer.")
+    tab.click("Move to a dryer: Your load · Washer 1")
+    tab.click("Start the timer")
+    expect tiles(tab)[3].starts_with("Dryer 1 45 min left Your load")
+  })
+}
+
+test "an owner passes and rejoins, and the superintendent can only pass" {
+  play(() => {
+    day = morning_at_9_42()
+    wait(2m)
+    (ann, office) = (day.ann.open_tab("/"), day.admin.open_tab("/"))
+    ann.click("Pass")
+    expect tiles(ann)[3] == "Dryer 1 Held for Bo until 9:54 AM"
+    wait(1m)
+    expect office.is_visible("Missed its turn") and not office.screen().contains("Rejoin")
+
+    ann.click("Rejoin the line: Your load · Washer 1")
+    expect turns(ann)
+      == ["Dryer 1 now Held for Bo until 9:54 AM", "Dryer 1 at 10:30 AM 45 min wait"]
+    office.click("Pass: Bo's load · Washer 2")
+    expect tiles(office)[3] == "Dryer 1 Held for Ann until 9:55 AM"
+  })
+}
+
+test "the form for drying chooses a load's held dryer, and leaves out another's" {
+  play(() => {
+    (room, ann, bo) = (furnished(dryers: 3), resident("Ann"), resident("Bo"))
+    first = start_load(bo, room.dryers[0], 5)
+    _ = start_load(bo, room.washers[0], 1)
+    _ = start_load(ann, room.washers[1], 2)
+    wait(3m)
+    bo.send(Server.loads.collect(as_seen(bo, first)))
+    tab = ann.open_tab("/")
+    tab.click("Move to a dryer: Your load · Washer 2")
+    expect tab.texts(css("[role=radiogroup] label")) == ["Dryer 1", "Dryer 3"]
+    tab.click("Start the timer")
+    expect tiles(tab)[5].starts_with("Dryer 3 45 min left Your load")
+  })
+}
+
+test "a form for drying that's already open chooses the dryer once it's held" {
+  play(() => {
+    day = morning()
+    wait(42m)
+    tab = day.ann.open_tab("/")
+    tab.click("Move to a dryer: Your load · Washer 1")
+    day.collect_cys()
+    wait(3s)
+    tab.click("Start the timer")
+    expect tiles(tab)[3].starts_with("Dryer 1 45 min left Your load")
+  })
+}
+
+test "a form for checking in that's already open says when its dryer becomes held" {
+  play(() => {
+    (room, ann, bo) = (furnished(), resident("Ann"), resident("Bo"))
+    _ = start_load(ann, room.washers[0], 1)
+    _ = start_load(bo, room.washers[1], 1)
+    tab = bo.open_tab("/")
+    tab.click("Check in to Dryer 1")
+    wait(63s)
+    expect tab.texts(css("dialog .alert")) == ["Held for Ann until 9:11 AM"]
+    tab.click("Start the timer")
+    expect tab.is_visible("Dryer 1 is held for Ann's load.")
+  })
+}
+
+test "someone who sets aside a dryer's load is warned of whose turn is next" {
+  play(() => {
+    day = morning(may_move_cys: true)
+    wait(41m)
+    (ann, bo) = (day.ann.open_tab("/"), day.bo.open_tab("/"))
+    expect bo.texts(css(".track")) == ["Full Ann You"]
+    ann.click("Set aside: Cy's load · Dryer 1")
+    expect ann.texts(css("dialog .alert")) == ["Dryer 1 will then be held for you."]
+    bo.click("Set aside: Cy's load · Dryer 1")
+    expect bo.texts(css("dialog .alert")) == ["Dryer 1 will then be held for Ann."]
+    bo.click("On the folding table")
+    bo.click("Mark it moved")
+    expect tiles(bo)[3] == "Dryer 1 Held for Ann until 9:51 AM"
+  })
+}
+
+test "there's no such warning for a washer or a broken dryer, or while the next wash is running" {
+  play(() => {
+    (room, ann, bo) = (furnished(dryers: 1), resident("Ann"), resident("Bo"))
+    (minutes, place) = each((30, "Dryer 1"), (1, "Washer 1"), (1, "Dryer 1"))
+    _ = start_load(ann, room.dryers[0], 1, may_move: true)
+    _ = start_load(ann, room.washers[0], minutes, may_move: true)
+    wait(2m)
+    if (minutes, place) == (1, "Dryer 1") {
+      room.admin.send(Server.machines.mark_out_of_order(room.dryers[0], ""))
+    }
+
+    tab = bo.open_tab("/")
+    tab.click("Set aside: Ann's load · {place}")
+    expect tab.is_visible("Mark it moved") and tab.count(css("dialog .alert")) == 0
+  })
+}
+
 // ## Long words
 
 test "a long word for where your load was put doesn't push the board off a phone" {
@@ -600,5 +756,18 @@ test "the longest names and notes that are accepted fit on a phone" {
     expect not tab.overflows_horizontally(css("main, .card"))
     tab.click(css("button", text: "Set aside"))
     expect not tab.overflows_horizontally(css("dialog"))
+  })
+}
+
+test "a hold for someone with the longest name fits on a phone" {
+  set_time_limit(2m)
+  play(() => {
+    day = morning_at_9_42()
+    was = day.ann.send(Server.account.profile())
+    renaming = Edit.of(was, Profile { ..was, name: "W".repeat(100) })
+    _ = day.ann.send(Server.account.change_profile(renaming))
+    tab = day.admin.open_tab("/")
+    tab.resize(390, 800)
+    expect not tab.overflows_horizontally(css("main, .card, .tile, .turn, .when, .when small"))
   })
 }

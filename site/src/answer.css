@@ -14,6 +14,7 @@ h1 { font-size: 1.0625rem; letter-spacing: 0 }
 h1, p { margin: 0 }
 .verdict { font-size: clamp(2rem, 5vw, 3rem); font-weight: 750; letter-spacing: -0.03em; line-height: 1.1 }
 .yours { flex-basis: 100%; padding-top: 1rem; border-top: 1px solid color-mix(in srgb, var(--primary) 25%, transparent) }
+.hold { flex: 1 1 16rem; max-width: none }
 
 .journey { display: grid; flex: 1 1 22rem; grid-template-columns: repeat(3, minmax(0, 1fr)); margin: 0; padding: 0; list-style: none }
 .journey li { position: relative; display: grid; align-content: start; justify-items: center; margin: 0; padding-inline: 0.25rem; text-align: center }

@@ -3,8 +3,9 @@ import icons { Icon }
 import ../../share/forecast { Turn }
 import ../../share/laundry { Minutes }
 import ../../share/room { NextWash, Obstacle, Outlook, Room, is_held_up }
-import ../../src/board { Board }
-import ./load_parts { title_of }
+import ../../src/board { Board, ShownLoad }
+import ./load_buttons { PassButton }
+import ./load_parts { HeldFor, title_of }
 import ./prompts
 import ./times { clock, time_left }
 
@@ -13,8 +14,30 @@ pub view Answer(shown: Board) {
     <NextWashAnswer room={shown.room}/>
     for turn in shown.room.turns() key turn.load.id {
       load = shown.loads.first_where(it => it.is_mine and it.id == turn.load.id) else continue
-      <p class="yours"><strong>"{title_of(load)}: "</strong> {turn_in_words(shown.room, turn)}</p>
+      if turn.is_held {
+        <YourHold load={load} dryer={shown.room.dryers[turn.dryer].name}/>
+      } else {
+        <p class="yours"><strong>"{title_of(load)}: "</strong> {turn_in_words(shown.room, turn)}</p>
+      }
     }
+  </div>
+}
+
+view YourHold(load: ShownLoad, dryer: Str) {
+  hold = load.hold else return
+
+  <div class="yours row" role="group" aria-label={title_of(load)}>
+    <p class="hold">
+      <strong>"{title_of(load)}: "</strong>
+      "{dryer} is empty. "
+      <strong><HeldFor load={load}/></strong>
+    </p>
+    <div class="row">
+      <button class="primary" on.click={prompts.open(:load(load.id, :dry, hold.dryer_id))}>
+        "Move to a dryer"
+      </button>
+      <PassButton hold={hold}/>
+    </div>
   </div>
 }
 

@@ -6,7 +6,7 @@ import ../../src/board { Board, ShownLoad, ShownMachine }
 import ../../src/loads
 import ./answer { ShortAnswer }
 import ./layout { Field, FormButtons }
-import ./load_parts { title_of }
+import ./load_parts { HeldFor, holder_of, title_of }
 import ./prompts
 
 pub view CheckInDialog(machine: ShownMachine, shown: Board, on.close) {
@@ -47,7 +47,11 @@ view WetLoadReminders(dryer_id: Str, shown: Board) {
     load => load.is_mine and load.ends <= shown.now and wants_a_dryer(load, shown)
   )
 
-  for load in @washed {
+  // A hold may have begun since this form was opened.
+  live holder = holder_of(dryer_id, shown)
+
+  if @holder is some(holder) { <p class="alert warning"><HeldFor load={holder}/></p> }
+  for load in @washed if (@holder?.id else load.id) == load.id {
     <p class="alert">
       <span>
         "{title_of(load)} is waiting for a dryer. "

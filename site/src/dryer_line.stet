@@ -1,7 +1,7 @@
 // The wet loads played forward through the dryers, as a chart and as a list.
 import ../../share/forecast { Slot, Turn }
 import ../../src/board { Board, ShownLoad }
-import ./load_parts { title_of }
+import ./load_parts { HeldFor, title_of }
 import ./times { clock, time_left }
 
 // The stretch of time that the chart covers.
@@ -24,10 +24,13 @@ pub view DryerLine(shown: Board) {
   <section>
     <hgroup>
       <h2>"The line for the dryers"</h2>
-      <p>"In the order that washes finish. It's a forecast, and doesn't reserve a dryer."</p>
+      <p>
+        "An empty dryer is held for 10 minutes for the first finished wash in line. "
+        "The rest is a forecast, in the order that washes finish."
+      </p>
     </hgroup>
     <Chart shown={shown} turns={@turns}/>
-    if shown.room.wet.is_empty() {
+    if shown.room.wet.is_empty() and @turns.is_empty() {
       <p class="muted">"No wet loads are waiting for a dryer."</p>
     } else if not shown.room.has_working_dryer() {
       <p class="muted">"No dryer is working, so the wet loads have nowhere to go."</p>
@@ -71,6 +74,7 @@ view TurnRow(number: Int, turn: Turn, load: ShownLoad, shown: Board) {
           "{@dryer.name}, once emptied"
         }
       </strong>
+      if turn.is_held { <small><HeldFor load={load}/></small> }
       if @wait > 0s { <small>"{time_left(@wait)} wait"</small> }
     </div>
   </li>

@@ -5,6 +5,7 @@ import widgets/menus { Menu, MenuItem }
 import widgets/toasts
 import ../../share/laundry { LoadAction }
 import ../../src/board { ShownLoad }
+import ../../src/holds { ShownHold }
 import ../../src/loads
 import ../../src/nudges
 import ./load_parts { title_of }
@@ -66,5 +67,20 @@ pub view NudgeButton(load: ShownLoad) {
   >
     <Icon name={icons.bell_ring}/>
     "Nudge"
+  </button>
+}
+
+pub view PassButton(hold: ShownHold, ...button) {
+  live decision = calls.deciding_on(hold)
+
+  <button on.click={await Server.holds.pass(@decision.seen)} ...>"Pass"</button>
+}
+
+pub view RejoinButton(load: ShownLoad) {
+  <button
+    aria-label="Rejoin the line: {title_of(load)}"
+    on.click={await Server.holds.rejoin(load.id)}
+  >
+    "Rejoin the line"
   </button>
 }

@@ -7,7 +7,7 @@ import ../../src/board { Board, ShownLoad }
 import ../../src/loads
 import ./check_in_dialog { TermsFields }
 import ./layout { Field, FormButtons }
-import ./load_parts { title_of }
+import ./load_parts { holder_of, title_of, whom }
 
 pub view LoadDialog(load: ShownLoad, wanted: LoadAction, dryer_id: Text?, shown: Board, on.close) {
   <Dialog aria-label={title_of(load)} on.close={on.close()}>
@@ -21,7 +21,7 @@ pub view LoadDialog(load: ShownLoad, wanted: LoadAction, dryer_id: Text?, shown:
       }
       match wanted {
         :collect => <CollectForm load={load} on.close={on.close()}/>
-        :set_aside => <SetAsideForm load={load} on.close={on.close()}/>
+        :set_aside => <SetAsideForm load={load} shown={shown} on.close={on.close()}/>
         :dry => <DryForm load={load} first_choice={dryer_id} shown={shown} on.close={on.close()}/>
         :retime => <RetimeForm load={load} on.close={on.close()}/>
         :change_terms => <TermsForm load={load} on.close={on.close()}/>
@@ -51,7 +51,14 @@ view CollectForm(load: ShownLoad, on.close) {
   </form>
 }
 
-view SetAsideForm(load: ShownLoad, on.close) {
+// The wash that a load's dryer would be held for, if that load were taken out now.
+fn next_after(load: ShownLoad, shown: Board) -> ShownLoad? {
+  if not shown.room.dryers.any(it => load.machine_id == it.id and not it.is_broken) { return none }
+  first = try shown.room.wet.min_by(it => it.washed_at)
+  shown.loads.first_where(it => it.id == first.id and it.ends <= shown.now)
+}
+
+view SetAsideForm(load: ShownLoad, shown: Board, on.close) {
   live decision = calls.deciding_on(load.position)
   var spot = ""
 
@@ -61,6 +68,9 @@ view SetAsideForm(load: ShownLoad, on.close) {
       on.close()
     }
   >
+    if next_after(load, shown) is some(next) {
+      <p class="alert warning">"{load.place} will then be held for {whom(next)}."</p>
+    }
     <Field label="Where is it now?" name="spot" value={edit @spot} required autocomplete="off"/>
     <div class="row">
       usual_spots: List<Text> = ["In its basket", "On the folding table", "On top of {load.place}"]
@@ -74,14 +84,23 @@ view SetAsideForm(load: ShownLoad, on.close) {
 
 view DryForm(load: ShownLoad, first_choice: Text?, shown: Board, on.close) {
   live decision = calls.deciding_on(load.position)
-  live free = shown.machines.filter(machine => {
+  live empty = shown.machines.filter(machine => {
     machine.kind is :dryer
       and machine.fault is none
       and shown.loads.all(it => it.machine_id != machine.id)
   })
 
+  live free = @empty.filter(dryer => (holder_of(dryer.id, shown)?.id else load.id) == load.id)
+  live held_id = load.hold?.dryer_id
+
   // The choice stays put if that dryer is taken meanwhile, so the load is never saved in another.
-  var dryer_id: Text = first_choice else @free.first()?.id else ""
+  var dryer_id: Text = first_choice else @held_id else @free.first()?.id else ""
+
+  task choose_held_dryer {
+    restart on @held_id
+
+    if @dryer_id.is_empty() and @held_id is some(id) { @dryer_id = id }
+  }
 
   <form
     on.submit={
@@ -89,7 +108,11 @@ view DryForm(load: ShownLoad, first_choice: Text?, shown: Board, on.close) {
       on.close()
     }
   >
-    if @free.is_empty() { <p class="alert warning">"No dryer is empty right now."</p> }
+    if @empty.is_empty() {
+      <p class="alert warning">"No dryer is empty right now."</p>
+    } else if @free.is_empty() {
+      <p class="alert warning">"Every empty dryer is held for another load."</p>
+    }
     <div class="row" role="radiogroup" aria-label="Dryer">
       for dryer in shown.machines if dryer.id == @dryer_id or @free.has(dryer) {
         <label>

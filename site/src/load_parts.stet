@@ -1,11 +1,25 @@
 // The ways that the board describes a load.
-import ../../src/board { ShownLoad }
+import ../../src/board { Board, ShownLoad }
+import ./times { clock }
 
 pub fn whose(load: ShownLoad) -> Text {
   if load.is_mine { "Your" } else { "{load.owner}'s" }
 }
 
+pub fn whom(load: ShownLoad) -> Text {
+  if load.is_mine { "you" } else { load.owner }
+}
+
 pub fn title_of(load: ShownLoad) -> Text { "{whose(load)} load · {load.place}" }
+
+// The load that a dryer is held for.
+pub fn holder_of(dryer_id: Str, shown: Board) -> ShownLoad? {
+  shown.loads.first_where(load => load.hold?.dryer_id == dryer_id)
+}
+
+pub view HeldFor(load: ShownLoad) {
+  if load.hold is some(hold) { "Held for {whom(load)} until {clock(hold.until)}" }
+}
 
 pub view Permission(load: ShownLoad) {
   if load.terms.may_move {

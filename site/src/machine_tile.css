@@ -10,7 +10,7 @@
 }
 
 .is-free { --state: var(--good) }
-.is-running { --state: var(--primary-text) }
+.is-running, .is-held { --state: var(--primary-text) }
 .is-finished, .is-stopped { --state: var(--waiting) }
 .is-broken { --state: var(--bad); border-style: dashed; background: none }
 .mine { border-color: var(--primary-text); box-shadow: 0 0 0 1px var(--primary-text) }
@@ -25,7 +25,7 @@ svg { flex: none; width: 3.75rem; margin-inline: 0.25rem 0.75rem }
 .door { fill: color-mix(in srgb, var(--state) 10%, transparent); stroke: var(--border); stroke-width: 4 }
 .ring { fill: none; stroke: var(--state); stroke-width: 4 }
 .clothes { fill: var(--state); opacity: 0.55; transform-origin: 28px 39px }
-.is-free .clothes, .is-broken .clothes, .is-broken .ring { display: none }
+.is-free .clothes, .is-held .clothes, .is-broken .clothes, .is-broken .ring { display: none }
 .is-broken svg { opacity: 0.55 }
 
 @media (prefers-reduced-motion: no-preference) {

@@ -1,23 +1,25 @@
 // One machine on the board, with the load that's in it.
 import ../../src/board { Board, ShownLoad, ShownMachine }
 import ./load_buttons { LoadButtons }
-import ./load_parts { Permission, whose }
+import ./load_parts { HeldFor, Permission, holder_of, whose }
 import ./prompts
 import ./times { clock, time_left }
 
-type Look = free | running | finished | stopped | broken
+type Look = free | held | running | finished | stopped | broken
 
 pub view MachineTile(machine: ShownMachine, shown: Board) {
   live load = shown.loads.first_where(it => it.machine_id == machine.id)
-  live look = look_of(machine, @load)
+  live holder = holder_of(machine.id, shown)
+  live look = if @holder is none { look_of(machine, @load) } else { Look.held }
 
-  <li class="tile is-{@look.name}" class.mine={@load?.is_mine == true}>
+  <li class="tile is-{@look.name}" class.mine={@load?.is_mine == true or @holder?.is_mine == true}>
     <Drawing percent={if @load is some(load) { percent_done(load, shown.now) } else { 0 }}/>
     <div class="about">
       <h3>{machine.name}</h3>
       <p class="state">
         match @look {
           :free => "Free"
+          :held => if @holder is some(holder) { <HeldFor load={holder}/> }
           :running => "{time_left((@load?.ends else shown.now) - shown.now)} left"
           :finished => "Finished"
           :stopped => "Stopped"

@@ -1,6 +1,6 @@
 // The finished loads that nobody has collected.
 import ../../src/board { Board, ShownLoad }
-import ./load_buttons { LoadButtons, NudgeButton }
+import ./load_buttons { LoadButtons, NudgeButton, PassButton, RejoinButton }
 import ./load_parts { Permission, title_of }
 import ./times { time_ago }
 
@@ -29,8 +29,15 @@ view UncollectedRow(load: ShownLoad, shown: Board) {
     </div>
     <div class="row">
       if load.is_nudged { <span class="badge danger">"Someone is waiting"</span> }
+      if load.has_missed_turn { <span class="badge warning">"Missed its turn"</span> }
       if load.stage is :finished { <Permission load={load}/> }
       if load.may_nudge { <NudgeButton load={load}/> }
+      if load.may_rejoin { <RejoinButton load={load}/> }
+
+      // An owner's own hold is in the answer's panel.
+      if load.may_pass and not load.is_mine and load.hold is some(hold) {
+        <PassButton hold={hold} aria-label="Pass: {title_of(load)}"/>
+      }
       <LoadButtons load={load}/>
     </div>
   </li>
