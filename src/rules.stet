@@ -4,7 +4,7 @@ import server/saved_state { Tx }
 import ./roles { Role }
 import ./state { Cycle, Load, State, name_key }
 
-fn is_by_superintendent(tx: Tx) -> Bool { tx.role >= Role.superintendent.rank() }
+pub fn is_by_superintendent(tx: Tx) -> Bool { tx.role >= Role.superintendent.rank() }
 
 fn is_by_resident(tx: Tx) -> Bool { tx.role >= Role.resident.rank() }
 
@@ -183,7 +183,7 @@ pub fn breakdowns_are_remembered(before: State, after: State, tx: Tx) -> Bool {
   })
 }
 
-fn was_stopped(db: State, load: Load) -> Bool {
+pub fn was_stopped(db: State, load: Load) -> Bool {
   if load.cycle.had_breakdown { return true }
   :machine(id) = load.place else return false
   db.machines.get(id)?.fault is some(fault) and fault.since < load.cycle.ends
@@ -236,7 +236,7 @@ pub fn runs_suit_machines(before: State, after: State) -> Bool {
 }
 
 pub fn all_loads_are_placed(db: State) -> Bool {
-  claim result == db.is_valid()
+  claim result == db.are_loads_placed()
 
   rows = db.loads.all().to_list()
   prove every (id, load) in rows { db.loads.row(id) == load }

@@ -7,6 +7,7 @@ import server/private_rows { Private }
 import server/saved_state
 import server/store
 import ../share/laundry { Kind, MachineName, Minutes, Note, Problem, Spot, Terms }
+import ./line_rules
 import ./roles { Role }
 import ./rules
 
@@ -113,7 +114,9 @@ pub spec fn State.is_in(self, load_id: Text, machine_id: Str) -> Bool {
 }
 
 // What `invariants` keeps true of all the rows.
-pub spec fn State.is_valid(self) -> Bool {
+pub spec fn State.is_valid(self) -> Bool { @are_loads_placed() and @has_a_dryer_for_each_hold() }
+
+pub spec fn State.are_loads_placed(self) -> Bool {
   @has_no_shared_machine() and @has_machine_for_each_load()
 }
 
@@ -128,6 +131,26 @@ spec fn State.has_machine_for_each_load(self) -> Bool {
     if @loads.row(load_id) is some(load) and load.place is :machine(id) {
       @machines.row(id) is some(machine) and machine.kind == load.cycle.kind
     }
+  }
+}
+
+// Each hold is on an empty dryer that works, and has no other.
+pub spec fn State.has_a_dryer_for_each_hold(self) -> Bool {
+  every load_id: Text {
+    if @holds.row(load_id) is some(hold) { @is_ready(hold.dryer_id) }
+  } and @has_no_shared_hold()
+}
+
+spec fn State.is_ready(self, dryer_id: Text) -> Bool {
+  @machines.row(dryer_id) is some(dryer)
+    and dryer.kind is :dryer
+    and dryer.fault is none
+    and every id: Text { not @is_in(id, dryer_id) }
+}
+
+pub spec fn State.has_no_shared_hold(self) -> Bool {
+  every a: Text, b: Text {
+    if @holds.row(a) is some(hold) and @holds.row(b)?.dryer_id == hold.dryer_id { a == b }
   }
 }
 
@@ -318,6 +341,36 @@ pub State is saved_state.Stored {
       rules.filled_machines_work(before, after),
     )
     proved require kept_working
+
+    kept_held = tx.keeps_rule(
+      "no load goes into a dryer that's held for another",
+      line_rules.held_dryers_take_no_other_load(before, after, tx),
+    )
+    proved require kept_held
+
+    kept_order = tx.keeps_rule(
+      "no load takes a dryer while a finished wash ahead of it has no hold",
+      line_rules.nobody_jumps_the_line(before, after, tx),
+    )
+    proved require kept_order
+
+    kept_line = tx.keeps_rule(
+      "each empty dryer is held for the first finished wash in line, and for no other load",
+      line_rules.the_line_is_kept(before, after, tx),
+    )
+    proved require kept_line
+
+    kept_holds = tx.keeps_rule(
+      "a hold lasts ten minutes, unless its wash or its dryer drops out",
+      line_rules.holds_last_ten_minutes(before, after, tx),
+    )
+    proved require kept_holds
+
+    kept_turns = tx.keeps_rule(
+      "a turn is only missed by running out or passing, and only its owner can rejoin",
+      line_rules.turns_are_missed_fairly(before, after, tx),
+    )
+    proved require kept_turns
   }
 
   // These are also tested on all the rows that a new release starts with.
@@ -347,11 +400,17 @@ pub State is saved_state.Stored {
     )
     proved require kept_suited
 
+    are_ready = line_rules.held_dryers_are_ready(after)
+    checks.guard_rule("a dryer that's held is empty and working, and has one hold", are_ready)
+    proved require if before.is_valid() and before.loads.size() > 0 { are_ready }
+
     // A start comes from an empty State, with rows that no proof has seen.
     are_placed = before.loads.size() > 0 or rules.all_loads_are_placed(after)
     checks.guard_rule("each stored load has a machine of its own", are_placed)
 
-    // The proof of a start can't tell that `have_passed` implies `are_placed`, so this names both.
-    proved require if before.is_valid() and are_placed and checks.have_passed() { after.is_valid() }
+    // The proof of a start can't tell that `have_passed` implies those two, so this names them.
+    proved require if before.is_valid() and are_ready and are_placed and checks.have_passed() {
+      after.is_valid()
+    }
   }
 }

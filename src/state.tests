@@ -15,7 +15,7 @@ fn new_wash(owner_id: Str, machine_id: Str) -> Load {
 }
 
 // Ann lets others move any of her loads but "closed", and "wool" is to be hung. Mal checked in
-// "left" before losing the role of resident.
+// "left" before losing the role of resident. Each has missed its turn, so nobody is in line.
 fn sample_state() -> State {
   var sample = State {}
   washer = Machine { name: "Washer", kind: :washer, usual_minutes: 30 }
@@ -43,6 +43,7 @@ fn sample_state() -> State {
   sample.nudges.insert("wool", washed)
   sample.nudges.insert("dried", Moment.epoch())
   sample.timers.insert("open", washed)
+  for id in sample.loads.all().keys() { sample.missed_turns.insert(id, washed) }
   sample
 }
 
@@ -55,12 +56,20 @@ table role_of(user_id: Str) -> Role {
 // Returns whether the rules let `user_id` make this edit, when the washes have had `elapsed` to
 // run.
 fn is_allowed(user_id: Str, elapsed: Duration = 30m, make_edit: fn(edit State)) -> Bool {
-  before = sample_state()
+  rule_broken_by(user_id, sample_state(), elapsed, make_edit) is none
+}
+
+fn rule_broken_by(
+  user_id: Str,
+  before: State,
+  elapsed: Duration,
+  make_edit: fn(edit State),
+) -> Text? {
   var after = copy before
   var tx = saved_state.fake_tx(user_id, Moment.epoch() + elapsed, role_of(user_id).rank())
   make_edit(edit after)
   saved_state.run_rules(before, after, edit tx)
-  tx.broken_rule is none
+  tx.broken_rule.map(rule => "{rule}")
 }
 
 test "only the superintendent can set someone else's details" {
@@ -329,4 +338,113 @@ test "stored rows are refused unless each load has a machine of its own, of the 
   machine_id = each("w3", "w1", "d1", "nowhere")
   db.loads.put("new", wash("bo", machine_id))
   expect rules.all_loads_are_placed(db) == (machine_id == "w3")
+}
+
+// ## Holds
+
+fn hold_from(start: Moment, dryer_id: Str = "d1") -> Hold {
+  Hold { dryer_id, until: start + 10m, ends: start + 10m }
+}
+
+// "closed", "open" and "basket" are in line, in that order. Only "d1" is empty, and it's been held
+// for "closed" since the washes ended.
+fn sample_line() -> State {
+  var sample = sample_state()
+  for (id, early) in [("closed", 2m), ("open", 1m), ("basket", 0m)] {
+    sample.missed_turns.remove(id)
+    change(edit sample, id, load => { load.cycle.ends = washed - early })
+  }
+
+  sample.holds.insert("closed", hold_from(washed))
+  sample
+}
+
+// Gives the first rule that this edit breaks, or "", when that hold is `minutes` old.
+fn broken_in_line(user_id: Str, minutes: Int = 1, make_edit: fn(edit State)) -> Text {
+  rule_broken_by(user_id, sample_line(), 30m + 1m * minutes, make_edit) else ""
+}
+
+fn miss(edit db: State, next: Str, minutes: Int = 1) {
+  db.holds.remove("closed")
+  db.missed_turns.put("closed", washed + 1m * minutes)
+  db.holds.put(next, hold_from(washed + 1m * minutes))
+}
+
+test "no load goes into a dryer that's held for another" {
+  id = each("closed", "open", "wool")
+  broken = broken_in_line("ann", db => {
+    run_in(edit db, id, "d1", washed + 1m)
+    db.holds.remove("closed")
+  })
+
+  expect broken
+    == if id == "closed" { "" } else { "no load goes into a dryer that's held for another" }
+}
+
+test "no load takes a dryer while a finished wash ahead of it has no hold" {
+  var before = sample_line()
+  before.holds.remove("closed")
+  id = each("closed", "open", "wool", "new")
+  broken = rule_broken_by("ann", before, 30m, db => {
+    if id == "new" { db.loads.put(id, new_wash("ann", "w3")) }
+    run_in(edit db, id, "d1")
+  })
+
+  expect if id == "closed" { broken is none } else { (broken else "").starts_with("no load takes") }
+}
+
+test "an empty dryer is held for the first finished wash in line, and for no other load" {
+  next = each("open", "basket", "wool", "stuck", "dried", "gone")
+  broken = broken_in_line("ann", db => miss(edit db, next))
+  expect if next == "open" { broken == "" } else { broken.starts_with("each empty dryer is held") }
+  expect broken_in_line("ann", db => db.loads.remove("dried")).starts_with("each empty dryer")
+}
+
+test "a hold doesn't outlast its time, its load or its dryer" {
+  is_stale = "each empty dryer is held for the first finished wash in line, and for no other load"
+  expect broken_in_line("", minutes: 9, db => db.timers.remove("open")) == ""
+  expect broken_in_line("", minutes: 10, db => db.timers.remove("open")) == is_stale
+  expect broken_in_line("ann", db => db.loads.remove("closed")) == is_stale
+  expect broken_in_line("ann", db => run_in(edit db, "closed", "w1", washed + 1m)) == is_stale
+  expect broken_in_line("sam", db => db.machines.remove("d1")) == is_stale
+}
+
+test "a dryer has one hold" {
+  expect broken_in_line("ann", db => db.holds.put("open", hold_from(washed + 1m)))
+    == "a dryer that's held is empty and working, and has one hold"
+}
+
+test "a hold is for ten minutes, and isn't renewed or taken away" {
+  expect broken_in_line("sam", db => db.holds.put("closed", hold_from(washed + 1m)))
+    .starts_with("a hold lasts")
+  expect broken_in_line("sam", db => {
+    miss(edit db, "open")
+    db.holds.put("open", hold_from(washed + each(0m, 2m)))
+  }).starts_with("a hold lasts")
+
+  var before = sample_line()
+  miss(edit before, "open")
+  broken = rule_broken_by("ann", before, 32m, db => {
+    db.missed_turns.remove("closed")
+    db.holds.remove("open")
+    db.holds.put("closed", hold_from(washed + 2m))
+  })
+
+  expect (broken else "").starts_with("a hold lasts")
+}
+
+test "a turn is only missed when it runs out, or its owner or the superintendent passes" {
+  (user_id, minutes) = (each("ann", "sam", "bo", "", "mal"), each(9, 10))
+  is_fair = user_id is "ann" | "sam" or (minutes == 10 and user_id != "mal")
+  expect (broken_in_line(user_id, minutes: minutes, db => miss(edit db, "open", minutes)) == "")
+    == is_fair
+  expect broken_in_line(user_id, db => db.missed_turns.put("open", washed)) != ""
+}
+
+test "only its owner can put a wash back in line, without running it again" {
+  var before = sample_line()
+  miss(edit before, "open")
+  user_id = each("ann", "sam", "bo", "")
+  broken = rule_broken_by(user_id, before, 32m, db => db.missed_turns.remove("closed"))
+  expect (broken is none) == (user_id == "ann")
 }

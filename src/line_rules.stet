@@ -1,0 +1,121 @@
+// What each rule about holds in state.stet asks of a change. These look only at the rows, and share
+// no code with holds.stet, so a mistake there can't hide here.
+import server/saved_state { Tx }
+import ./rules { is_by_superintendent, was_stopped }
+import ./state { Hold, Load, State }
+
+pub fn held_dryers_take_no_other_load(before: State, after: State, tx: Tx) -> Bool {
+  after.loads.all_changes(before.loads, (id, old_load, new_load) => {
+    dryer_id = dryer_entered(old_load, new_load) else return true
+    before.holds
+      .all_with_key(it => it.dryer, dryer_id)
+      .to_list()
+      .all(((held_id, hold)) => held_id == id or not is_in_force(before, held_id, hold, tx.now))
+  })
+}
+
+pub fn nobody_jumps_the_line(before: State, after: State, tx: Tx) -> Bool {
+  after.loads.all_changes(before.loads, (id, old_load, new_load) => {
+    dryer_id = dryer_entered(old_load, new_load) else return true
+    if before.holds.get(id) is some(hold)
+        and hold.dryer_id == dryer_id
+        and is_in_force(before, id, hold, tx.now) {
+      return true
+    }
+
+    first = first_with_no_hold(after, tx.now) else return true
+    is_waiting(before, id, tx.now) and old_load is some(wash) and wash.cycle.ends <= first
+  })
+}
+
+// The time of each hold is only tested when the room changes. A job makes that happen when it's up.
+pub fn the_line_is_kept(before: State, after: State, tx: Tx) -> Bool {
+  if is_room_unchanged(before, after) { return true }
+  if not after.holds.all().to_list().all(((id, hold)) => is_in_force(after, id, hold, tx.now)) {
+    return false
+  }
+
+  first = first_with_no_hold(after, tx.now) else return true
+  after.machines.all().keys().all(id => not is_empty_dryer(after, id) or hold_count(after, id) > 0)
+    and after.holds.all_changes(before.holds, (id, _, hold) => {
+      hold is none or (after.loads.get(id) is some(wash) and wash.cycle.ends <= first)
+    })
+}
+
+// While the reasons for a hold last, nobody can end it, move it or lengthen it.
+pub fn holds_last_ten_minutes(before: State, after: State, tx: Tx) -> Bool {
+  after.holds.all_changes(before.holds, (id, old_hold, new_hold) => {
+    if old_hold is some(hold)
+        and is_in_force(before, id, hold, tx.now)
+        and is_in_force(after, id, hold, tx.now) {
+      return false
+    }
+
+    hold = new_hold else return true
+    hold.until == tx.now + 10m and hold.ends <= hold.until
+  })
+}
+
+pub fn turns_are_missed_fairly(before: State, after: State, tx: Tx) -> Bool {
+  after.missed_turns.all_changes(before.missed_turns, (id, _, missed) => {
+    load = after.loads.get(id) else return missed is none
+    is_owner = load.owner_id == tx.user_id
+    if missed is none { return is_owner or load.cycle.ends > tx.now }
+    hold = before.holds.get(id) else return false
+    hold.until <= tx.now or is_owner or is_by_superintendent(tx)
+  })
+}
+
+// A wash can't have two, since its id is the key.
+pub fn held_dryers_are_ready(db: State) -> Bool {
+  claim result == db.has_a_dryer_for_each_hold()
+
+  db.holds.all()
+    .to_list()
+    .all(((_, hold)) => is_empty_dryer(db, hold.dryer_id) and hold_count(db, hold.dryer_id) == 1)
+}
+
+fn is_room_unchanged(before: State, after: State) -> Bool {
+  after.machines.all_changes(before.machines, (_, _, _) => false)
+    and after.loads.all_changes(before.loads, (_, _, _) => false)
+    and after.timers.all_changes(before.timers, (_, _, _) => false)
+    and after.holds.all_changes(before.holds, (_, _, _) => false)
+    and after.missed_turns.all_changes(before.missed_turns, (_, _, _) => false)
+}
+
+// The dryer that a change puts this load in, whether it's checked in or moved.
+fn dryer_entered(old_load: Load?, new_load: Load?) -> Text? {
+  load = try new_load
+  :machine(id) = load.place else return none
+  if load.cycle.kind is :dryer and old_load?.place != load.place { id } else { none }
+}
+
+// When the first of the waiting washes that have no hold finished.
+fn first_with_no_hold(db: State, now: Moment) -> Moment? {
+  db.loads.all()
+    .to_list()
+    .filter(((id, _)) => is_waiting(db, id, now) and not db.holds.has(id))
+    .map(((_, load)) => load.cycle.ends)
+    .min()
+}
+
+fn is_in_force(db: State, load_id: Str, hold: Hold, now: Moment) -> Bool {
+  now < hold.until and is_waiting(db, load_id, now) and is_empty_dryer(db, hold.dryer_id)
+}
+
+// Whether this is a finished wash that's in line.
+fn is_waiting(db: State, id: Str, now: Moment) -> Bool {
+  load = db.loads.get(id) else return false
+  if db.missed_turns.has(id) or was_stopped(db, load) { return false }
+  if load.place is :aside(aside) and now >= aside.since + 3h { return false }
+  load.cycle.kind is :washer and load.terms.dry_minutes is not none and load.cycle.ends <= now
+}
+
+fn is_empty_dryer(db: State, id: Str) -> Bool {
+  db.machines.get(id) is some(machine)
+    and machine.kind is :dryer
+    and machine.fault is none
+    and db.loads.count_by(it => it.machine, id) == 0
+}
+
+fn hold_count(db: State, dryer_id: Str) -> Int { db.holds.count_by(it => it.dryer, dryer_id) }
