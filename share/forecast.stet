@@ -56,6 +56,18 @@ pub fn play(now: Moment, dryers: [Slot], wet: [WetLoad]) -> List<Turn> {
   line = wet.sorted_by(load => load.washed_at)
   var turns = List<Turn>(), slots: List<Slot> = dryers
   for i, dryer in dryers {
+    invariant slots_follow(slots, turns, dryers)
+    invariant every d in i..dryers.size { slots[d] == dryers[d] }
+    invariant every turn in turns {
+      turn.is_held and turn.dryer < i and is_possible(turn, now, dryers)
+    }
+
+    invariant holds_are_kept(turns, now, dryers[..i])
+    invariant handovers_are_true(turns, dryers)
+    invariant every d in 0..dryers.size {
+      is_handover(slots[d].handover, dryers, d, turns, turns.size)
+    }
+
     load = dryer.held_for else continue
     if not dryer.is_skipped() {
       turns.push(take_turn(edit slots, i, load, now, is_held: true))
@@ -70,6 +82,8 @@ pub fn play(now: Moment, dryers: [Slot], wet: [WetLoad]) -> List<Turn> {
       is_possible(turn, now, dryers) and was_soonest(turn, now, slots)
     }
 
+    invariant every i in 0..turns.size { turns[i].is_held == (i < held) }
+    invariant holds_are_kept(turns, now, dryers)
     invariant nobody_is_overtaken(turns)
     invariant no_dryer_is_shared(turns)
     invariant no_dryer_stands_idle(turns, now, dryers)
@@ -82,6 +96,12 @@ pub fn play(now: Moment, dryers: [Slot], wet: [WetLoad]) -> List<Turn> {
     turns.push(take_turn(edit slots, dryer, load, now, is_held: false))
   }
 
+  proof filter_join(turns[..held], turns[held..], turn => not turn.is_held)
+  proof filter_none(turns[..held], turn => not turn.is_held)
+  proof filter_all(turns[held..], turn => not turn.is_held)
+  prove identical(turns, turns[..held] + turns[held..])
+  prove identical(turns.filter(turn => not turn.is_held), turns[held..])
+  prove identical(turns[held..].map(turn => turn.load), line)
   turns
 }
 

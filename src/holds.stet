@@ -6,6 +6,7 @@ import server/rules { no_caller }
 import ./access
 import ./account
 import ./notices
+import ./real_line
 import ./state { Hold, Load, Machine, State, board_order, database }
 
 const minutes_held = 10
@@ -47,6 +48,14 @@ export mutation rejoin(user: User, edit db: State, edit tx: Tx, load_id: Text) {
 // Brings the holds up to date. Each change to a load or a machine ends with this. The timers' jobs
 // can run late, so a change that fills a machine begins with it too.
 pub fn settle(edit db: State, edit tx: Tx) {
+  claim real_line.notices_are_private(old db, db)
+  claim real_line.turns_have_run_out(old db, db, tx.now)
+  claim real_line.holds_carry_on(old db, db, tx.now)
+  claim real_line.all_holds_are_in_force(db, tx.now)
+  claim real_line.new_holds_are_fair(old db, db, tx.now)
+  claim real_line.leaves_no_dryer_idle(db, tx.now)
+  claim if (old db).has_no_shared_hold() { db.has_no_shared_hold() }
+
   end_holds(edit db, edit tx)
   begin_holds(edit db, edit tx)
 }
@@ -65,7 +74,24 @@ pub fn settle_at_start() {
 }
 
 fn end_holds(edit db: State, edit tx: Tx) {
-  for (load_id, hold) in db.holds.all().to_list() {
+  claim real_line.notices_are_private(old db, db)
+  claim real_line.turns_have_run_out(old db, db, tx.now)
+  claim every id: Text { real_line.stays_if_in_force(old db, db, id, tx.now) }
+
+  holds = db.holds.all().to_list()
+  for done, (load_id, hold) in holds {
+    invariant every i in done..holds.size { real_line.is_untouched(old db, db, holds[i].0) }
+    invariant every id: Text {
+      if (old db).holds.row(id) is none { real_line.is_untouched(old db, db, id) }
+    }
+
+    invariant every i in 0..done {
+      real_line.stays_if_in_force(old db, db, holds[i].0, tx.now)
+        and real_line.misses_if_run_out(old db, db, holds[i].0, tx.now)
+    }
+
+    prove (old db).holds.row(load_id) == hold
+    prove every i in 0..holds.size { i == done or holds[i].0 != load_id }
     if db.is_in_force(load_id, hold, tx.now) { continue }
     db.holds.remove(load_id)
 
@@ -79,8 +105,37 @@ fn end_holds(edit db: State, edit tx: Tx) {
 }
 
 fn begin_holds(edit db: State, edit tx: Tx) {
+  claim real_line.notices_are_private(old db, db)
+  claim every id: Text {
+    if (old db).holds.row(id) is some(hold) { db.holds.row(id) == hold }
+  }
+
+  claim every id: Text {
+    if (old db).holds.row(id) is none and db.holds.row(id) is some(hold) {
+      real_line.is_in_force(db, id, hold, tx.now)
+        and real_line.is_new_and_first(db, id, hold, tx.now)
+    }
+  }
+
+  claim real_line.leaves_no_dryer_idle(db, tx.now)
+  claim if (old db).has_no_shared_hold() { db.has_no_shared_hold() }
+
   (washes, dryers) = (washes_with_no_hold(db, tx.now), free_dryers(db))
   for i in 0..min(washes.size, dryers.size) {
+    invariant every id: Text {
+      if (old db).holds.row(id) is some(hold) { db.holds.row(id) == hold }
+    }
+
+    invariant every j in 0..i {
+      db.holds.row(washes[j].0) is some(hold)
+        and hold.dryer_id == dryers[j].0
+        and hold.ends <= hold.until == tx.now + 10m
+    }
+
+    invariant every id: Text {
+      db.holds.row(id) == (old db).holds.row(id) or any j in 0..i { washes[j].0 == id }
+    }
+
     ((load_id, load), (dryer_id, dryer)) = (washes[i], dryers[i])
     db.holds.put(load_id, new_hold(dryer_id, load, tx.now))
     news: Text = "{dryer.name} is held for your load for {minutes_held} minutes."
@@ -90,22 +145,60 @@ fn begin_holds(edit db: State, edit tx: Tx) {
 
 // The ids are in the order of check-in, which the sort keeps for washes that finished together.
 fn washes_with_no_hold(db: State, now: Moment) -> List<(Text, Load)> {
-  db.loads.all()
-    .to_list()
-    .filter(((id, load)) => db.is_waiting(id, load, now) and not db.holds.has(id))
-    .sorted_by(((_, load)) => load.cycle.ends)
+  claim every (id, load) in result {
+    db.loads.row(id) == load and real_line.needs_hold(db, id, now)
+  }
+
+  claim every id: Text {
+    if real_line.needs_hold(db, id, now) {
+      any i in 0..result.size { result[i].0 == id }
+    }
+  }
+
+  claim every j in 0..result.size {
+    every i in 0..j {
+      result[i].0 != result[j].0 and result[i].1.cycle.ends <= result[j].1.cycle.ends
+    }
+  }
+
+  loads = db.loads.all().to_list()
+  prove every (id, load) in loads { db.loads.row(id) == load }
+  waiting = loads.filter(((id, load)) => db.is_waiting(id, load, now) and not db.holds.has(id))
+  prove every id: Text {
+    if real_line.needs_hold(db, id, now) {
+      any i in 0..waiting.size { waiting[i].0 == id }
+    }
+  }
+
+  prove every j in 0..waiting.size {
+    every i in 0..j { waiting[i].0 != waiting[j].0 }
+  }
+
+  waiting.sorted_by(((_, load)) => load.cycle.ends)
 }
 
 fn free_dryers(db: State) -> List<(Text, Machine)> {
+  claim every (id, _) in result { real_line.is_free_dryer(db, id) }
+  claim every id: Text {
+    if real_line.is_free_dryer(db, id) {
+      any i in 0..result.size { result[i].0 == id }
+    }
+  }
+
+  claim every j in 0..result.size {
+    every i in 0..j { result[i].0 != result[j].0 }
+  }
+
   db.machines.all()
     .to_list()
-    .filter(((id, _)) => db.is_empty_dryer(id) and db.hold_on(id) is none)
+    .filter(((id, _)) => db.is_empty_dryer(id) and db.hold_count(id) == 0)
     .sorted_by(((_, dryer)) => board_order(dryer))
 }
 
 fn new_hold(dryer_id: Str, load: Load, now: Moment) -> Hold {
   until = now + 1m * minutes_held
-  Hold { dryer_id, until, ends: min(until, load.place_lapses() else until) }
+  :aside(aside) = load.place else return Hold { dryer_id, until, ends: until }
+  Hold { dryer_id, until, ends: min(until, aside.since + state.place_in_line_lasts) }
 }
 
 // Call this before a dryer is taken out of use. `fate` follows its name.

@@ -1,15 +1,14 @@
-// What each rule about holds in state.stet asks of a change. These look only at the rows, and share
-// no code with holds.stet, so a mistake there can't hide here.
+// What each rule about holds in state.stet asks of a change. These share only proved lookups with
+// holds.stet, so a mistake there can't hide here.
 import server/saved_state { Tx }
+import ./real_line
 import ./rules { is_by_superintendent, was_stopped }
 import ./state { Hold, Load, State }
 
 pub fn held_dryers_take_no_other_load(before: State, after: State, tx: Tx) -> Bool {
   after.loads.all_changes(before.loads, (id, old_load, new_load) => {
     dryer_id = dryer_entered(old_load, new_load) else return true
-    before.holds
-      .all_with_key(it => it.dryer, dryer_id)
-      .to_list()
+    before.holds_on(dryer_id)
       .all(((held_id, hold)) => held_id == id or not is_in_force(before, held_id, hold, tx.now))
   })
 }
@@ -31,15 +30,11 @@ pub fn nobody_jumps_the_line(before: State, after: State, tx: Tx) -> Bool {
 // The time of each hold is only tested when the room changes. A job makes that happen when it's up.
 pub fn the_line_is_kept(before: State, after: State, tx: Tx) -> Bool {
   if is_room_unchanged(before, after) { return true }
-  if not after.holds.all().to_list().all(((id, hold)) => is_in_force(after, id, hold, tx.now)) {
-    return false
-  }
-
+  if not all_holds_are_in_force(after, tx.now) { return false }
   first = first_with_no_hold(after, tx.now) else return true
-  after.machines.all().keys().all(id => not is_empty_dryer(after, id) or hold_count(after, id) > 0)
-    and after.holds.all_changes(before.holds, (id, _, hold) => {
-      hold is none or (after.loads.get(id) is some(wash) and wash.cycle.ends <= first)
-    })
+  not has_free_dryer(after) and after.holds.all_changes(before.holds, (id, _, hold) => {
+    hold is none or (after.loads.get(id) is some(wash) and wash.cycle.ends <= first)
+  })
 }
 
 // While the reasons for a hold last, nobody can end it, move it or lengthen it.
@@ -70,9 +65,17 @@ pub fn turns_are_missed_fairly(before: State, after: State, tx: Tx) -> Bool {
 pub fn held_dryers_are_ready(db: State) -> Bool {
   claim result == db.has_a_dryer_for_each_hold()
 
-  db.holds.all()
-    .to_list()
-    .all(((_, hold)) => is_empty_dryer(db, hold.dryer_id) and hold_count(db, hold.dryer_id) == 1)
+  rows = db.holds.all().to_list()
+  prove every (id, hold) in rows { db.holds.row(id) == hold }
+  rows.all(
+    ((id, hold)) => is_empty_dryer(db, hold.dryer_id) and is_only_hold(db, id, hold.dryer_id)
+  )
+}
+
+fn is_only_hold(db: State, load_id: Str, dryer_id: Str) -> Bool {
+  claim result == every id: Text { db.holds.row(id)?.dryer_id != dryer_id or id == load_id }
+
+  db.holds_on(dryer_id).all(((id, _)) => id == load_id)
 }
 
 fn is_room_unchanged(before: State, after: State) -> Bool {
@@ -81,6 +84,18 @@ fn is_room_unchanged(before: State, after: State) -> Bool {
     and after.timers.all_changes(before.timers, (_, _, _) => false)
     and after.holds.all_changes(before.holds, (_, _, _) => false)
     and after.missed_turns.all_changes(before.missed_turns, (_, _, _) => false)
+}
+
+fn all_holds_are_in_force(db: State, now: Moment) -> Bool {
+  claim result == real_line.all_holds_are_in_force(db, now)
+
+  db.holds.all().to_list().all(((id, hold)) => is_in_force(db, id, hold, now))
+}
+
+fn has_free_dryer(db: State) -> Bool {
+  claim result == any id: Text { real_line.is_free_dryer(db, id) }
+
+  db.machines.all().to_list().any(((id, _)) => is_empty_dryer(db, id) and db.hold_count(id) == 0)
 }
 
 // The dryer that a change puts this load in, whether it's checked in or moved.
@@ -92,6 +107,18 @@ fn dryer_entered(old_load: Load?, new_load: Load?) -> Text? {
 
 // When the first of the waiting washes that have no hold finished.
 fn first_with_no_hold(db: State, now: Moment) -> Moment? {
+  claim every id: Text {
+    if real_line.needs_hold(db, id, now) and db.loads.row(id) is some(load) {
+      result is some(first) and first <= load.cycle.ends
+    }
+  }
+
+  claim if result is some(first) {
+    any id: Text {
+      real_line.needs_hold(db, id, now) and db.loads.row(id)?.cycle.ends == first
+    }
+  }
+
   db.loads.all()
     .to_list()
     .filter(((id, _)) => is_waiting(db, id, now) and not db.holds.has(id))
@@ -107,15 +134,15 @@ fn is_in_force(db: State, load_id: Str, hold: Hold, now: Moment) -> Bool {
 fn is_waiting(db: State, id: Str, now: Moment) -> Bool {
   load = db.loads.get(id) else return false
   if db.missed_turns.has(id) or was_stopped(db, load) { return false }
-  if load.place is :aside(aside) and now >= aside.since + 3h { return false }
+  if load.place is :aside(aside) and now - aside.since >= 3h { return false }
   load.cycle.kind is :washer and load.terms.dry_minutes is not none and load.cycle.ends <= now
 }
 
 fn is_empty_dryer(db: State, id: Str) -> Bool {
+  claim result == db.is_ready(id)
+
   db.machines.get(id) is some(machine)
     and machine.kind is :dryer
     and machine.fault is none
-    and db.loads.count_by(it => it.machine, id) == 0
+    and db.load_count(id) == 0
 }
-
-fn hold_count(db: State, dryer_id: Str) -> Int { db.holds.count_by(it => it.dryer, dryer_id) }

@@ -168,8 +168,7 @@ fn free_machine(db: State, viewer: Viewer, id: Str, load_id: Text?) -> Machine {
     fail calls.invalid("{machine.name} already has a load in it. Choose another machine.")
   }
 
-  for (held_id, _) in db.holds.all_with_key(it => it.dryer, id).to_list() {
-    if load_id == held_id { continue }
+  if db.holds_on(id).first_where(((other, _)) => load_id != other) is some((held_id, _)) {
     owner = account.name_of(db, db.owner_of_held(held_id))
     fail calls.invalid("{machine.name} is held for {owner}'s load.")
   }

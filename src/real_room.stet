@@ -14,10 +14,28 @@ pub spec fn is_true(db: State, room: Room, now: Moment) -> Bool {
     and is_the_next_wash(db, room.next_wash, now)
 }
 
-// The brief's rule, in terms of what's saved: dryers are forecast in the order that washes finish,
-// skipping broken machines, and blocked ones too.
+// The brief's rule, in terms of what's saved: held loads come first, and then dryers are forecast
+// in the order that washes finish, skipping broken machines, and blocked ones too.
 pub proof fn forecast_follows_the_rows(db: State, room: Room, now: Moment) {
-  require is_true(db, room, now)
+  require is_true(db, room, now) and db.is_valid()
+
+  claim if room.turns() returns turns {
+    every id: Text {
+      if db.holds.row(id) is some(hold)
+          and db.loads.row(id) is some(wash)
+          and is_in_line(db, id, wash, now) {
+        any turn in turns {
+          turn.load.id == id
+            and room.dryers[turn.dryer].id == hold.dryer_id
+            and turn.starts == max(now, wash.cycle.ends)
+        }
+      }
+    }
+  }
+
+  claim if room.turns() returns turns {
+    every turn in turns { turn.is_held == (db.holds.row(turn.load.id) is not none) }
+  }
 
   claim if room.turns() returns turns {
     every turn in turns { fits_the_rows(db, turn, room.dryers[turn.dryer].id, now) }
@@ -28,6 +46,8 @@ pub proof fn forecast_follows_the_rows(db: State, room: Room, now: Moment) {
       every b in turns {
         if db.loads.row(a.load.id) is some(first)
             and db.loads.row(b.load.id) is some(second)
+            and not a.is_held
+            and not b.is_held
             and first.cycle.ends < second.cycle.ends {
           a.starts <= b.starts
         }
@@ -36,7 +56,15 @@ pub proof fn forecast_follows_the_rows(db: State, room: Room, now: Moment) {
   }
 
   claim if room.turns() returns turns and any id: Text { is_usable(db, id, :dryer, now) } {
-    has_the_line(db, turns.map(turn => turn.load), now)
+    has_the_line(db, turns.filter(turn => not turn.is_held).map(turn => turn.load), now)
+  }
+
+  prove if room.turns() returns turns {
+    every turn in turns { is_wash_in_line(db, turn.load, now) }
+  }
+
+  prove if room.turns() returns turns {
+    every turn in turns { is_usable(db, room.dryers[turn.dryer].id, :dryer, now) }
   }
 }
 
@@ -84,11 +112,15 @@ pub spec fn has_the_machines(db: State, slots: [Slot], kind: Kind, now: Moment) 
     }
 }
 
-// Each wash that's in line is there once, and nothing else is.
+// Each wash that's in line and has no hold is there once, and nothing else is.
 pub spec fn has_the_line(db: State, wet: [WetLoad], now: Moment) -> Bool {
-  every load in wet { is_wash_in_line(db, load, now) }
+  every load in wet {
+    is_wash_in_line(db, load, now) and db.holds.row(load.id) is none
+  }
     and every id: Text {
-      if db.loads.row(id) is some(saved) and is_in_line(db, saved, now) {
+      if db.loads.row(id) is some(saved)
+          and is_in_line(db, id, saved, now)
+          and db.holds.row(id) is none {
         any load in wet { load.id == id }
       }
     }
@@ -135,6 +167,20 @@ spec fn is_machine(db: State, slot: Slot, kind: Kind, now: Moment) -> Bool {
     and slot.name == machine.name
     and slot.is_broken == (machine.fault is not none)
     and has_its_load(db, slot, now)
+    and is_held_for(db, slot.id, slot.held_for, now)
+}
+
+// A wash whose place in line has just lapsed isn't forecast, though its hold may still be saved.
+pub spec fn is_held_for(db: State, dryer_id: Str, held: WetLoad?, now: Moment) -> Bool {
+  if held is some(load) {
+    return is_wash_in_line(db, load, now) and db.holds.row(load.id)?.dryer_id == dryer_id
+  }
+
+  every id: Text {
+    if db.holds.row(id)?.dryer_id == dryer_id and db.loads.row(id) is some(saved) {
+      not is_in_line(db, id, saved, now)
+    }
+  }
 }
 
 // A full machine is busy until its load ends, and an empty one is free now.
@@ -160,16 +206,16 @@ spec fn is_forgotten(db: State, load: Load, now: Moment) -> Bool {
 
 spec fn is_wash_in_line(db: State, load: WetLoad, now: Moment) -> Bool {
   db.loads.row(load.id) is some(saved)
-    and is_in_line(db, saved, now)
+    and is_in_line(db, load.id, saved, now)
     and load.washed_at == saved.cycle.ends
     and saved.terms.dry_minutes == load.dry_minutes
     and load.may_move == saved.terms.may_move
 }
 
 // A wash that wants a dryer is in line while it's in a washer, and for three hours after it's set
-// aside. One that a breakdown stopped isn't, wherever it is.
-spec fn is_in_line(db: State, load: Load, now: Moment) -> Bool {
-  if was_stopped(db, load) { return false }
+// aside. One that a breakdown stopped isn't, wherever it is, and nor is one that missed its turn.
+pub spec fn is_in_line(db: State, id: Text, load: Load, now: Moment) -> Bool {
+  if was_stopped(db, load) or db.missed_turns.row(id) is not none { return false }
   load.cycle.kind is :washer and load.terms.dry_minutes is not none and match load.place {
     :aside(aside) => now - aside.since < 3h
     :machine(_) => true
@@ -189,6 +235,9 @@ spec fn is_load(db: State, load: ShownLoad, now: Moment) -> Bool {
   saved = db.loads.row(load.id) else return false
   if load.owner != (db.names.row(saved.owner_id) else "") { return false }
   if load.was_stopped != was_stopped(db, saved) { return false }
+  if load.has_missed_turn != (db.missed_turns.row(load.id) is not none) { return false }
+  hold = db.holds.row(load.id)
+  if load.hold?.dryer_id != hold?.dryer_id or load.hold?.until != hold?.until { return false }
   load.ends == saved.cycle.ends and load.terms == saved.terms and match saved.place {
     :aside(_) => load.machine_id is none and load.stage is :set_aside
     :machine(id) => load.machine_id == id and load.stage == stage_in_machine(db, saved, now)

@@ -43,11 +43,8 @@ pub fn Cycle.new(kind: Kind, now: Moment, minutes: Minutes) -> Cycle {
   Cycle { kind, started: now, ends: now + 1m * minutes }
 }
 
-// Three hours after it's set aside, a load has probably gone home without being marked collected.
-pub fn Load.place_lapses(self) -> Moment? {
-  :aside(aside) = @place else return none
-  aside.since + 3h
-}
+// After this long, a load that was set aside has probably gone home without being marked collected.
+pub const place_in_line_lasts = 3h
 
 // Every page is sent every load, so nobody with this many set aside can check in another.
 pub const aside_limit = 20
@@ -141,11 +138,17 @@ pub spec fn State.has_a_dryer_for_each_hold(self) -> Bool {
   } and @has_no_shared_hold()
 }
 
-spec fn State.is_ready(self, dryer_id: Text) -> Bool {
+pub spec fn State.is_ready(self, dryer_id: Str) -> Bool {
   @machines.row(dryer_id) is some(dryer)
     and dryer.kind is :dryer
     and dryer.fault is none
     and every id: Text { not @is_in(id, dryer_id) }
+}
+
+pub spec fn State.is_held(self, dryer_id: Str) -> Bool {
+  any load_id: Text {
+    @holds.row(load_id) is some(hold) and hold.dryer_id == dryer_id
+  }
 }
 
 pub spec fn State.has_no_shared_hold(self) -> Bool {
@@ -189,7 +192,7 @@ pub fn State.is_nudged(self, load_id: Str, load: Load) -> Bool {
 
 // Whether a load is in line for a dryer, or would be if it hadn't missed its turn.
 pub fn State.belongs_in_line(self, load: Load, now: Moment) -> Bool {
-  if load.place_lapses() is some(lapses) and now >= lapses { return false }
+  if load.place is :aside(aside) and now - aside.since >= place_in_line_lasts { return false }
   load.cycle.kind is :washer and load.terms.dry_minutes is not none and not @was_stopped(load)
 }
 
@@ -203,13 +206,36 @@ pub fn State.is_waiting(self, load_id: Str, load: Load, now: Moment) -> Bool {
 
 // Whether this is a dryer that works, and has no load in it.
 pub fn State.is_empty_dryer(self, id: Str) -> Bool {
+  claim result == @is_ready(id)
+
   machine = @machines.get(id) else return false
   machine.kind is :dryer and machine.fault is none and @load_count(id) == 0
 }
 
+pub fn State.hold_count(self, dryer_id: Str) -> Int {
+  claim result >= 0
+  claim (result > 0) == @is_held(dryer_id)
+
+  @holds.count_by(it => it.dryer, dryer_id)
+}
+
 // Gives a dryer's hold, with the id of the load that it's for.
 pub fn State.hold_on(self, dryer_id: Str) -> (Text, Hold)? {
-  @holds.all_with_key(it => it.dryer, dryer_id).to_list().first()
+  claim (result is not none) == @is_held(dryer_id)
+  claim if result is some((id, hold)) { @holds.row(id) == hold and hold.dryer_id == dryer_id }
+
+  @holds_on(dryer_id).first()
+}
+
+pub fn State.holds_on(self, dryer_id: Str) -> List<(Text, Hold)> {
+  claim every (id, hold) in result { @holds.row(id) == hold and hold.dryer_id == dryer_id }
+  claim every id: Text {
+    if @holds.row(id)?.dryer_id == dryer_id {
+      any i in 0..result.size { result[i].0 == id }
+    }
+  }
+
+  @holds.all_with_key(it => it.dryer, dryer_id).to_list()
 }
 
 pub fn State.is_in_force(self, load_id: Str, hold: Hold, now: Moment) -> Bool {
@@ -371,6 +397,11 @@ pub State is saved_state.Stored {
       line_rules.turns_are_missed_fairly(before, after, tx),
     )
     proved require kept_turns
+
+    // No change sets off the guard on held dryers in `invariants`.
+    if not tx.skips_proof {
+      proved require if before.is_valid() { after.has_a_dryer_for_each_hold() }
+    }
   }
 
   // These are also tested on all the rows that a new release starts with.
@@ -402,7 +433,6 @@ pub State is saved_state.Stored {
 
     are_ready = line_rules.held_dryers_are_ready(after)
     checks.guard_rule("a dryer that's held is empty and working, and has one hold", are_ready)
-    proved require if before.is_valid() and before.loads.size() > 0 { are_ready }
 
     // A start comes from an empty State, with rows that no proof has seen.
     are_placed = before.loads.size() > 0 or rules.all_loads_are_placed(after)

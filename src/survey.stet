@@ -55,6 +55,7 @@ fn slots_of(db: State, viewer: Viewer, kind: Kind, now: Moment) -> List<Slot> {
 
 fn slot_for(db: State, id: Str, machine: Machine, now: Moment) -> Slot {
   claim if db.is_valid() { real_room.has_its_load(db, result, now) }
+  claim if db.is_valid() { real_room.is_held_for(db, id, result.held_for, now) }
 
   empty = Slot {
     id,
@@ -77,6 +78,8 @@ fn slot_for(db: State, id: Str, machine: Machine, now: Moment) -> Slot {
 }
 
 fn held_load(db: State, dryer_id: Str, now: Moment) -> WetLoad? {
+  claim if db.is_valid() { real_room.is_held_for(db, dryer_id, result, now) }
+
   (id, _) = try db.hold_on(dryer_id)
   as_wet_load(db, id, try db.loads.get(id), now)
 }
@@ -93,6 +96,13 @@ fn wet_loads(db: State, viewer: Viewer, now: Moment) -> List<WetLoad> {
 
     invariant every j in 0..wet.size {
       every i in 0..j { wet[i].id != wet[j].id }
+    }
+
+    invariant every i in 0..done {
+      if real_room.is_in_line(db, loads[i].0, loads[i].1, now)
+          and db.holds.row(loads[i].0) is none {
+        any listed in wet { listed.id == loads[i].0 }
+      }
     }
 
     if db.holds.has(id) { continue }
