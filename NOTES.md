@@ -48,7 +48,7 @@ The forecast:
 - Held loads come first, each in its own dryer, from now. The rest are forecast in the order that washes finish.
 - A broken machine is skipped.
 - No time on the board counts on a blocked machine. That's one that holds a load that a neighbor may not move, and whose time was up an hour or more ago. A load that a breakdown stopped counts from when it would have ended.
-- No load waits while a working dryer that isn't blocked stands idle.
+- No load waits while a working dryer that isn't blocked stands idle. A held dryer counts as in use.
 - A wash that a breakdown stopped is never in line until it's run again, wherever it is.
 - No dryer is promised to two loads at once, or before its present load ends, and no load is dried before it's washed.
 - "Yes" never hangs on an owner coming to empty a dryer.
