@@ -1,8 +1,8 @@
 # Notes
 
 ## Open questions about the spec
-- **Should a hold say so if it's going to be cut short?** A wash that's set aside leaves the line after three hours, even in the middle of a hold. That hold is still announced for 10 minutes, and then ends early, with no missed turn and no notice.
-- **Should a hold that runs out during an outage count as a missed turn?** It does, though its owner couldn't have marked the load moved. They're told, and can rejoin.
+- **May a load be corrected to a dryer that's held for another?** Not for now. The ticket offers every empty, working machine, but no load goes into a dryer that's held for another, and a hold can't be moved. So that dryer isn't offered, and is refused, even if the load is really in it. The hold could instead go to the dryer that the correction empties.
+- **Is a load still stopped if it's corrected out of the machine that broke down?** Yes, though it may never have been in that machine. A stopped load isn't finished until it's run again, and a correction changes nothing but the machine. Its owner can enter the time left, which may change its place in line.
 
 ### Settled by the owner
 - **When is a dryer free if its finished load is still in it?** When its cycle ends, unless it's blocked. The forecast prefers a dryer that's empty or may be emptied. It says "Probably" in place of "Yes" if an owner has to come and empty your dryer, or that of any wash ahead of yours, even when a third dryer might be free.
@@ -14,6 +14,8 @@
 - **Who counts as a resident?** Whoever the superintendent has invited or let in.
 - **May a second superintendent rename themselves "Superintendent"?** Not while another has that name, since it's then a neighbor's too.
 - **Is letting someone in refused if their name has just changed?** No. Someone who renames themselves "Superintendent" a moment before they're let in keeps that name, and so does a superintendent who's made a resident. Nobody else can change it for them, though they can be disabled.
+- **Does a hold say so if it's going to be cut short?** Yes. If a set-aside wash's three hours will end first, its hold shows that end, and its notice gives the real minutes, rounded up. It then ends with no missed turn and no further notice.
+- **Does a hold that runs out during an outage count as a missed turn?** Yes. Its owner is told, and can rejoin.
 
 ## Rules that must always hold
 Who may see and do what:
@@ -33,9 +35,11 @@ Loads:
 - Only a load's owner or the superintendent can mark it moved, unless the owner gave permission.
 - With permission, a neighbor can only take a finished load out of its machine and set it aside, or put a finished wash in a dryer. They can't stop a running load, run one again, change its time or take it off the board.
 - Nobody but its owner, not even the superintendent, puts a load in a dryer when its owner didn't ask for one, or for longer than they asked.
-- A load that a breakdown stopped isn't finished until it's run again, even if its machine is mended or it's set aside.
+- A load that a breakdown stopped isn't finished until it's run again, even if its machine is mended or corrected, or it's set aside.
 - A load that's set aside records which account really did that, and when.
 - Only its owner can give or take back that permission.
+- Only a load's owner can correct its machine.
+- A correction changes nothing about a load but the machine that it's in.
 
 Holds:
 - Whenever a working dryer is empty and not held, it's held for the first finished wash in line that has no hold.
@@ -71,6 +75,7 @@ The forecast:
 - The form for setting aside a working dryer's load says whom that dryer will then be held for. The form for checking in to a dryer reminds you of your own finished washes that want one.
 - Washes that finish at the same moment go in the order that they were checked in.
 - A wash that won't need a dryer isn't in the line.
+- "Wrong machine" corrects a load that's in a machine, whether it's running, finished or stopped. It offers the other empty, working machines of that kind that aren't held, in the board's order, and any other is refused with the reason. The load keeps its hold, its missed turn and its nudge. It isn't a new run, isn't counted again in quiet times, and nobody is told.
 - To run a load again in another machine of the same kind, its owner marks it collected and checks it in afresh.
 - An owner can be nudged once for each run, when its time is up, and isn't told by whom.
 - An owner is told when their load finishes, when someone else moves, retimes or clears it, and when its machine is marked out of order. They're also told when a dryer is held for it, when that hold runs out, when someone else passes, and when that dryer is marked out of order or removed. The latest 30 notices are kept. Each is emailed too, unless by then they've turned that off or are no longer let in, or it's over two hours late.
