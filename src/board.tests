@@ -7,6 +7,7 @@ import ./holds { morning, morning_at_9_42 }
 import ./loads { as_seen, loads_seen_by, start_load, terms }
 import ./machines { Details, furnished }
 import ./main { play }
+import ./notices { told }
 import ./people { resident }
 import ./reports
 
@@ -619,6 +620,29 @@ test "washes that miss their turns are marked, and leave the forecast" {
     tab.click("Move to a dryer: Your load · Washer 1")
     tab.click("Start the timer")
     expect tiles(tab)[3].starts_with("Dryer 1 45 min left Your load")
+  })
+}
+
+test "a hold that will be cut short shows its real end, and then ends with no more said" {
+  play(() => {
+    (room, ann, cy) = (furnished(), resident("Ann"), resident("Cy"))
+    room.admin.send(Server.machines.mark_out_of_order(room.dryers[1], ""))
+    (anns, cys) = (start_load(ann, room.washers[0], 30), start_load(cy, room.dryers[0], 240))
+    wait(31m)
+    ann.send(Server.loads.set_aside(as_seen(ann, anns), "Basket"))
+    wait(176m)
+    cy.send(Server.loads.collect(as_seen(cy, cys)))
+    tab = ann.open_tab("/")
+    expect tiles(tab)[3] == "Dryer 1 Held for you until 12:31 PM"
+    expect turns(tab) == ["Dryer 1 now Held for you until 12:31 PM"]
+    expect tab.has_text(css(".yours"), "Held for you until 12:31 PM")
+
+    come_back_after(tab, 4m)
+    expect tiles(tab)[3] == "Dryer 1 Free"
+    come_back_after(tab, 10m)
+    expect not tab.is_visible("Missed its turn")
+    expect told(ann)
+      == ["Dryer 1 is held for your load for 4 minutes.", "Your load in Washer 1 has finished."]
   })
 }
 

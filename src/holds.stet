@@ -14,11 +14,12 @@ const minutes_held = 10
 const missed_its_turn =
   "Your load missed its turn for a dryer, and has left the line. You can rejoin it."
 
-// The page passes this back, so that a screen that's out of date can't give up a later hold.
-pub data ShownHold { load_id: Text, dryer_id: Text, until: Moment }
+// The page passes this back, so that a screen that's out of date can't give up a later hold. It
+// shows `ends`, and `until` tells apart two holds that are cut short at the same moment.
+pub data ShownHold { load_id: Text, dryer_id: Text, until: Moment, ends: Moment }
 
 pub fn shown_hold(load_id: Str, hold: Hold) -> ShownHold {
-  ShownHold { load_id, dryer_id: hold.dryer_id, until: hold.until }
+  ShownHold { load_id, dryer_id: hold.dryer_id, until: hold.until, ends: hold.ends }
 }
 
 export mutation pass(user: User, edit db: State, edit tx: Tx, seen: Seen<ShownHold>) {
@@ -137,8 +138,10 @@ fn begin_holds(edit db: State, edit tx: Tx) {
     }
 
     ((load_id, load), (dryer_id, dryer)) = (washes[i], dryers[i])
-    db.holds.put(load_id, new_hold(dryer_id, load, tx.now))
-    news: Text = "{dryer.name} is held for your load for {minutes_held} minutes."
+    hold = new_hold(dryer_id, load, tx.now)
+    db.holds.put(load_id, hold)
+    minutes = (hold.ends - tx.now).round_up(1m) / 1m
+    news: Text = "{dryer.name} is held for your load for {minutes.with_noun("minute", "minutes")}."
     notices.tell(edit db, edit tx, load.owner_id, news)
   }
 }

@@ -54,7 +54,7 @@ fn line(viewer: TestClient) -> List<Text> {
     load = shown.loads.first_where(it => it.id == turn.load.id) else panic("it's on the board")
     dryer = shown.room.dryers[turn.dryer].name
     hold = load.hold else return "{load.owner}: {dryer} at {clock(turn.starts)}"
-    "{load.owner}: {dryer} held until {clock(hold.until)}"
+    "{load.owner}: {dryer} held until {clock(hold.ends)}"
   })
 }
 
@@ -294,7 +294,7 @@ test "a hold ends with no missed turn when a set-aside wash's three hours are up
     day.ann.send(Server.loads.set_aside(as_seen(day.ann, day.anns), "Basket"))
     wait(175m)
     day.collect_cys()
-    expect line(day.cy)[0] == "Ann: Dryer 1 held until 12:35"
+    expect line(day.cy)[0] == "Ann: Dryer 1 held until 12:30"
     (outage, until) = each((false, "12:40"), (true, "12:55"))
     if outage {
       kill()
@@ -305,6 +305,38 @@ test "a hold ends with no missed turn when a set-aside wash's three hours are up
     }
 
     expect line(day.cy) == ["Bo: Dryer 1 held until {until}"] and missed(day.cy).is_empty()
+  })
+}
+
+// Cy has just collected, with `left` to go of the three hours of the wash that Ann set aside at
+// 9:30.
+fn morning_cut_short(left: Duration) -> Morning {
+  day = morning()
+  day.bo.send(Server.loads.collect(as_seen(day.bo, day.bos)))
+  wait(30m)
+  day.ann.send(Server.loads.set_aside(as_seen(day.ann, day.anns), "Basket"))
+  wait(3h - left)
+  day.collect_cys()
+  day
+}
+
+test "a hold that will be cut short is announced with its real minutes, rounded up" {
+  play(() => {
+    (left, length) =
+      each((20s, "1 minute"), (61s, "2 minutes"), (9m, "9 minutes"), (11m, "10 minutes"))
+    expect told(morning_cut_short(left).ann)[0] == "Dryer 1 is held for your load for {length}."
+  })
+}
+
+test "a screen that shows an old hold can't give up a new one that's cut short at the same time" {
+  play(() => {
+    day = morning_cut_short(4m)
+    passing = Server.holds.pass(hold_as_seen(day.admin, day.anns))
+    pass_for(day.ann, day.anns)
+    wait(1m)
+    day.ann.send(Server.holds.rejoin(day.anns))
+    expect day.admin.send(passing) fails e and e.message.starts_with("That hold has ended")
+    expect line(day.cy) == ["Ann: Dryer 1 held until 12:30"]
   })
 }
 

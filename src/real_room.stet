@@ -238,6 +238,7 @@ spec fn is_load(db: State, load: ShownLoad, now: Moment) -> Bool {
   if load.has_missed_turn != (db.missed_turns.row(load.id) is not none) { return false }
   hold = db.holds.row(load.id)
   if load.hold?.dryer_id != hold?.dryer_id or load.hold?.until != hold?.until { return false }
+  if load.hold?.ends != hold?.ends { return false }
   load.ends == saved.cycle.ends and load.terms == saved.terms and match saved.place {
     :aside(_) => load.machine_id is none and load.stage is :set_aside
     :machine(id) => load.machine_id == id and load.stage == stage_in_machine(db, saved, now)

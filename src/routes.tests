@@ -182,7 +182,7 @@ fn Day.request(self, who: Person, id: Str, deed: Deed) -> Int {
       client.post_call(Server.loads.change_terms(id, Edit.of(load_seen_by(admin, id).terms, asked)))
     :nudge => client.post_call(Server.nudges.send(id))
     :pass => {
-      made_up = ShownHold { load_id: id, dryer_id: "", until: Moment.epoch() }
+      made_up = ShownHold { load_id: id, dryer_id: "", until: Moment.epoch(), ends: Moment.epoch() }
       client.post_call(Server.holds.pass(Seen.of(load_seen_by(admin, id).hold else made_up)))
     }
     :rejoin => client.post_call(Server.holds.rejoin(id))
@@ -292,6 +292,9 @@ fn Day.compare(self, load: PlainLoad, shown: ShownLoad, now: Moment) {
   expect (shown.ends - now).round_up(1m) == 1m * (load.ends - @now).ceil_div(minute)
   if shown.hold is some(hold) {
     expect (hold.until - now).round_up(1m) == 1m * (load.held_until - @now).ceil_div(minute)
+    lapses = if load.unit is none { load.moved_at + 180 * minute } else { load.held_until }
+    expect (hold.ends - now).round_up(1m)
+      == 1m * (min(load.held_until, lapses) - @now).ceil_div(minute)
   }
 }
 

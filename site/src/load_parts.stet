@@ -18,7 +18,7 @@ pub fn holder_of(dryer_id: Str, shown: Board) -> ShownLoad? {
 }
 
 pub view HeldFor(load: ShownLoad) {
-  if load.hold is some(hold) { "Held for {whom(load)} until {clock(hold.until)}" }
+  if load.hold is some(hold) { "Held for {whom(load)} until {clock(hold.ends)}" }
 }
 
 pub view Permission(load: ShownLoad) {
