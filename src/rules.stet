@@ -123,7 +123,7 @@ fn is_neighborly(before: State, previous: Load, new_load: Load?, tx: Tx) -> Bool
     and not was_stopped(before, previous)
     and match load.place {
       :aside(_) => previous.place is :machine(_) and load.cycle == previous.cycle
-      :machine(_) => load.place != previous.place  // `washes_go_on_to_dryers` says which.
+      :machine(_) => load.place != previous.place  // The next two rules say which.
     }
 }
 
@@ -131,7 +131,7 @@ pub fn washes_go_on_to_dryers(before: State, after: State, tx: Tx) -> Bool {
   after.loads.all_changes(before.loads, (_, old_load, new_load) => {
     (some(previous), some(load)) = (old_load, new_load) else return true
     :machine(id) = load.place else return true
-    if load.place == previous.place { return true }
+    if load.place == previous.place or is_correction(previous, load) { return true }
     is_as_asked =
       previous.terms.dry_minutes is some(asked) and load.cycle.ends <= tx.now + 1m * asked
     previous.cycle.kind is :washer
@@ -139,6 +139,36 @@ pub fn washes_go_on_to_dryers(before: State, after: State, tx: Tx) -> Bool {
       and load.cycle.started == tx.now
       and (previous.owner_id == tx.user_id or is_as_asked)
   })
+}
+
+pub fn corrections_are_by_owners(before: State, after: State, tx: Tx) -> Bool {
+  after.loads.all_changes(before.loads, (_, old_load, new_load) => {
+    (some(previous), some(load)) = (old_load, new_load) else return true
+    not is_correction(previous, load) or previous.owner_id == tx.user_id
+  })
+}
+
+// Whether a load was stopped can hang on its machine's fault, so it takes that fact along. Its hold
+// is covered by `holds_last_ten_minutes`, and may run out just as it's corrected.
+pub fn corrections_change_only_the_machine(before: State, after: State, tx: Tx) -> Bool {
+  after.loads.all_changes(before.loads, (id, old_load, new_load) => {
+    (some(previous), some(load)) = (old_load, new_load) else return true
+    if not is_correction(previous, load) { return true }
+    cycle = Cycle { ..previous.cycle, had_breakdown: was_stopped(before, previous) }
+    has_run_out = before.holds.get(id) is some(hold) and hold.until <= tx.now
+    load == Load { ..previous, cycle, place: load.place }
+      and after.timers.get(id) == before.timers.get(id)
+      and after.nudges.get(id) == before.nudges.get(id)
+      and (after.missed_turns.get(id) == before.missed_turns.get(id)
+        or (has_run_out and after.missed_turns.has(id)))
+      and after.washes.all_changes(before.washes, (_, _, _) => false)
+  })
+}
+
+// Whether a load has gone from one machine to another of the same kind.
+fn is_correction(previous: Load, load: Load) -> Bool {
+  (:machine(from), :machine(to)) = (previous.place, load.place) else return false
+  from != to and load.cycle.kind == previous.cycle.kind
 }
 
 pub fn movers_are_named(before: State, after: State, tx: Tx) -> Bool {

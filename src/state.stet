@@ -333,10 +333,22 @@ pub State is saved_state.Stored {
     proved require kept_moves
 
     kept_drying = tx.keeps_rule(
-      "a load only goes on from a wash to a dryer, and for no longer than its owner wants",
+      "unless it's corrected, a load only goes on to a dryer, for no longer than its owner wants",
       rules.washes_go_on_to_dryers(before, after, tx),
     )
     proved require kept_drying
+
+    kept_correctors = tx.keeps_rule(
+      "only a load's owner can correct its machine",
+      rules.corrections_are_by_owners(before, after, tx),
+    )
+    proved require kept_correctors
+
+    kept_corrections = tx.keeps_rule(
+      "a correction changes nothing about a load but the machine that it's in",
+      rules.corrections_change_only_the_machine(before, after, tx),
+    )
+    proved require kept_corrections
 
     kept_movers = tx.keeps_rule(
       "a load that's set aside says who did that, and when",

@@ -237,7 +237,7 @@ test "a neighbor can dry a load that's been set aside, but can't say that it's s
   expect not may_move("bo", "basket", to_dryer: false)
 }
 
-test "the only machine that a load goes on to is a dryer, for a new run after its wash" {
+test "the only machine that a load goes on to for a new run is a dryer, after its wash" {
   user_id = each("ann", "bo", "sam")
   expect not is_allowed(user_id, db => run_in(edit db, "open", "w3"))
   expect not is_allowed(user_id, db => run_in(edit db, "dried", "d1"))
@@ -447,4 +447,67 @@ test "only its owner can put a wash back in line, without running it again" {
   user_id = each("ann", "sam", "bo", "")
   broken = rule_broken_by(user_id, before, 32m, db => db.missed_turns.remove("closed"))
   expect (broken is none) == (user_id == "ann")
+}
+
+// ## Corrections
+
+const changes_more = "a correction changes nothing about a load but the machine that it's in"
+
+fn correct(edit db: State, id: Str, machine_id: Str) {
+  change(edit db, id, load => { load.place = :machine(machine_id) })
+}
+
+test "only a load's owner can correct its machine, even if she gave permission" {
+  (id, machine_id) = each(("open", "w3"), ("dried", "d1"))
+  user_id = each("ann", "bo", "sam")
+  broken = rule_broken_by(user_id, sample_state(), 30m, db => correct(edit db, id, machine_id))
+  expect (broken else "")
+    == if user_id == "ann" { "" } else { "only a load's owner can correct its machine" }
+}
+
+test "a correction changes nothing about a load but the machine that it's in" {
+  broken = rule_broken_by("ann", sample_state(), 30m, db => {
+    correct(edit db, "open", "w3")
+    match each("start", "end", "details", "timer", "missed turn", "count") {
+      "start" => change(edit db, "open", load => { load.cycle.started += 1m })
+      "end" => change(edit db, "open", load => { load.cycle.ends += 1m })
+      "details" => change(edit db, "open", load => { load.terms.may_move = false })
+      "timer" => db.timers.remove("open")
+      "missed turn" => db.missed_turns.remove("open")
+      else => db.washes.put(washed, 1)
+    }
+  })
+
+  expect broken == changes_more
+}
+
+test "a load that a breakdown stopped is still stopped once it's corrected, and no other is" {
+  (id, is_marked) = (each("stuck", "open"), each(false, true))
+  expect (is_marked == (id == "stuck")) == is_allowed("ann", db => {
+    correct(edit db, id, "w3")
+    change(edit db, id, load => { load.cycle.had_breakdown = is_marked })
+  })
+}
+
+test "a correction is to an empty, working machine of the same kind, and not from a basket" {
+  (id, machine_id) = each(("open", "w1"), ("open", "d1"), ("dried", "broken"), ("basket", "w3"))
+  expect not is_allowed("ann", db => correct(edit db, id, machine_id))
+}
+
+test "a corrected wash keeps its hold, unless that has run out" {
+  expect broken_in_line("ann", db => correct(edit db, "closed", "w3")) == ""
+  (minutes, expected) = each((9, changes_more), (10, ""))
+  expect expected == broken_in_line("ann", minutes: minutes, db => {
+    correct(edit db, "closed", "w3")
+    miss(edit db, "open", minutes)
+  })
+}
+
+test "a load isn't corrected to a dryer that's held, even if the hold would get the other" {
+  broken = broken_in_line("ann", db => {
+    correct(edit db, "dried", "d1")
+    db.holds.put("closed", hold_from(washed + 1m, "d2"))
+  })
+
+  expect broken == "no load goes into a dryer that's held for another"
 }
