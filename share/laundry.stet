@@ -26,4 +26,4 @@ pub type Spot = Text
 pub data Terms { may_move: Bool, dry_minutes: Minutes?, note: Note }
 
 // What can be done to a load that has been checked in. The first three mark it moved.
-pub type LoadAction = collect | set_aside | dry | retime | change_terms
+pub type LoadAction = collect | set_aside | dry | retime | change_terms | correct_machine

@@ -119,11 +119,14 @@ pub fn load_refusal(
 
   claim if action is :retime and saved.place is :machine(_) { (result is none) == is_in_charge }
   claim if action is :change_terms { (result is none) == is_owner }
+  claim if action is :correct_machine {
+    (result is none) == (is_owner and saved.place is :machine(_))
+  }
 
   // Nobody else, not even the superintendent, is told that they may shrink your sweaters.
   claim if action is :dry and result is none { is_owner or saved.terms.dry_minutes is not none }
 
-  if action is :set_aside | :retime and saved.place is :aside(_) {
+  if action is :set_aside | :retime | :correct_machine and saved.place is :aside(_) {
     return "That load is already out of its machine."
   }
 
@@ -132,7 +135,7 @@ pub fn load_refusal(
   }
 
   if viewer.id == saved.owner_id { return none }
-  if action is :change_terms { return "Only its owner can change that." }
+  if action is :change_terms | :correct_machine { return "Only its owner can change that." }
   if action is :dry and saved.terms.dry_minutes is none {
     return "Its owner doesn't want that load in a dryer."
   }

@@ -152,7 +152,11 @@ fn do_laundry(admin: TestClient, user: TestClient, name: Str) {
   details = Details { name: "Washer {name.size}", usual_minutes: 30 }
   washer = admin.send(Server.machines.add(:washer, details))
   dryer = admin.send(Server.machines.add(:dryer, Details { ..details, name: "Dryer {name.size}" }))
-  id = start_load(user, washer, 30)
+  spare = Details { ..details, name: "Spare {name.size}" }
+  wrong = admin.send(Server.machines.add(:washer, spare))
+  id = start_load(user, wrong, 30)
+  user.send(Server.loads.correct_machine(as_seen(user, id), washer))
+  admin.send(Server.machines.remove(wrong, Seen.of(spare)))
   _ = user.send(Server.loads.change_terms(id, Edit.of(terms(), terms(dry_minutes: 20))))
   user.send(Server.loads.retime(as_seen(user, id), 1))
   wait(61s)  // for its timer to ring

@@ -4,12 +4,13 @@ import test_tabs { BrowserTab, css }
 import server/scenarios { becomes_true, kill, start, wait }
 import ./account { Profile }
 import ./holds { morning, morning_at_9_42 }
-import ./loads { as_seen, loads_seen_by, start_load, terms }
+import ./loads { as_seen, correct, loads_seen_by, start_load, terms }
 import ./machines { Details, furnished }
 import ./main { play }
 import ./notices { told }
 import ./people { resident }
 import ./reports
+import ./usage
 
 with scenarios, test_tabs
 
@@ -737,6 +738,106 @@ test "there's no such warning for a washer or a broken dryer, or while the next 
     tab = bo.open_tab("/")
     tab.click("Set aside: Ann's load · {place}")
     expect tab.is_visible("Mark it moved") and tab.count(css("dialog .alert")) == 0
+  })
+}
+
+// ## Wrong machine
+
+fn open_correction(tab: BrowserTab, place: Str) {
+  tab.click("More: Your load · {place}")
+  tab.click("Wrong machine")
+}
+
+fn choices(tab: BrowserTab) -> List<Text> { tab.texts(css("[role=radiogroup] label")) }
+
+test "an owner corrects her washer, and keeps her timer and her turn, even through a restart" {
+  play(() => {
+    (room, ann) = (furnished(), resident("Ann"))
+    _ = start_load(ann, room.washers[0], 30)
+    wait(5m)
+    tab = ann.open_tab("/")
+    open_correction(tab, "Washer 1")
+    expect choices(tab) == ["Washer 2", "Washer 3"]
+    tab.click("Washer 2")
+    tab.click("Correct it")
+    expect tab.count(css("dialog")) == 0 and told(ann).is_empty()
+    expect tiles(tab)[..2]
+      == ["Washer 1 Free", "Washer 2 25 min left Your load, until 9:30 AM Please don't move"]
+
+    come_back_after(tab, 5m)
+    if each(false, true) {
+      kill()
+      start([])
+      tab.reload()
+    }
+
+    expect tiles(tab)[..2]
+      == ["Washer 1 Free", "Washer 2 20 min left Your load, until 9:30 AM Please don't move"]
+    expect turns(tab) == ["Dryer 1 at 9:30 AM"]
+    come_back_after(tab, 20m)
+    expect told(ann)
+      == ["Dryer 1 is held for your load for 10 minutes.", "Your load in Washer 2 has finished."]
+    expect ann.send(Server.usage.recent()).map(it => it.washes) == [1]
+  })
+}
+
+test "the form says so if no other washer is free, and offers one once it is" {
+  play(() => {
+    (room, ann, bo) = (furnished(), resident("Ann"), resident("Bo"))
+    _ = start_load(ann, room.washers[0], 30)
+    bos = start_load(bo, room.washers[1], 30)
+    room.admin.send(Server.machines.mark_out_of_order(room.washers[2], ""))
+    wait(5m)
+    tab = ann.open_tab("/")
+    open_correction(tab, "Washer 1")
+    expect tab.texts(css("dialog .alert")) == ["No other washer is free."]
+    expect choices(tab).is_empty() and not tab.is_visible("Correct it")
+
+    bo.send(Server.loads.collect(as_seen(bo, bos)))
+    wait(3s)
+    expect choices(tab) == ["Washer 2"] and tab.count(css("dialog .alert")) == 0
+    tab.click("Washer 2")
+    tab.click("Correct it")
+    expect tiles(tab)[1].starts_with("Washer 2 25 min left Your load")
+  })
+}
+
+test "neither a neighbor with permission nor the superintendent is offered Wrong machine" {
+  play(() => {
+    (room, ann, bo) = (furnished(), resident("Ann"), resident("Bo"))
+    _ = start_load(ann, room.washers[0], 30, may_move: true)
+    wait(31m)
+    tab = each(bo, room.admin).open_tab("/")
+    tab.click("More: Ann's load · Washer 1")
+    expect tab.is_visible("Move to a dryer") and not tab.is_visible("Wrong machine")
+  })
+}
+
+test "an owner corrects his dryer" {
+  play(() => {
+    (room, cy) = (furnished(), resident("Cy"))
+    _ = start_load(cy, room.dryers[0], 40)
+    wait(10m)
+    tab = cy.open_tab("/")
+    open_correction(tab, "Dryer 1")
+    expect choices(tab) == ["Dryer 2"]
+    tab.click("Correct it")
+    expect tiles(tab)[3..]
+      == ["Dryer 1 Free", "Dryer 2 30 min left Your load, until 9:40 AM Please don't move"]
+  })
+}
+
+test "a dryer that's held isn't offered for a correction, and is refused" {
+  play(() => {
+    (room, ann, cy) = (furnished(), resident("Ann"), resident("Cy"))
+    _ = start_load(ann, room.washers[0], 30)
+    id = start_load(cy, room.dryers[0], 40)
+    wait(31m)
+    tab = cy.open_tab("/")
+    open_correction(tab, "Dryer 1")
+    expect tab.is_visible("No other dryer is free.") and choices(tab).is_empty()
+    expect correct(cy, id, room.dryers[1]) fails e
+      and e.message == "Dryer 2 is held for Ann's load."
   })
 }
 

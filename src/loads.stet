@@ -123,6 +123,34 @@ export mutation change_terms(
   load.terms
 }
 
+// For a load that was checked in to the wrong machine. This only corrects the record, so its timer
+// and its place in line are left alone.
+export mutation correct_machine(
+  user: User,
+  edit db: State,
+  edit tx: Tx,
+  seen: Seen<Position>,
+  machine_id: Text,
+) {
+  viewer = access.viewer(user)
+  var load = load_as_seen(db, viewer, tx.now, seen, :correct_machine)
+  machine = access.machine(db, viewer, machine_id)
+  if machine.kind != load.cycle.kind {
+    fail calls.invalid("{machine.name} isn't a {load.cycle.kind.name}.")
+  }
+
+  if load.place == :machine(machine_id) {
+    fail calls.invalid("Your load is already in {machine.name}.")
+  }
+
+  holds.settle(edit db, edit tx)
+  _ = free_machine(db, viewer, machine_id, seen.value.load_id)
+  load.cycle.had_breakdown = db.was_stopped(load)
+  load.place = :machine(machine_id)
+  db.loads.put(seen.value.load_id, load)
+  holds.settle(edit db, edit tx)
+}
+
 fn save_running(edit db: State, id: Str, load: Load) {
   db.loads.put(id, load)
   db.timers.put(id, load.cycle.ends)

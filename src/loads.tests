@@ -4,7 +4,7 @@ import server/scenarios { TestClient, anonymous }
 import ../share/laundry { LoadAction }
 import ./account { joined }
 import ./board { ShownLoad }
-import ./machines { Details, furnished }
+import ./machines { Details, TestRoom, furnished }
 import ./main { play }
 import ./notices { told }
 import ./people { resident }
@@ -98,20 +98,21 @@ test "a stranger can't see the board or check a load in" {
   })
 }
 
-fn attempt(caller: TestClient, action: LoadAction, load: ShownLoad, dryer_id: Str) {
+fn attempt(caller: TestClient, action: LoadAction, load: ShownLoad, room: TestRoom) {
   seen = Seen.of(load.position)
   match action {
     :collect => caller.send(Server.loads.collect(seen))
     :set_aside => caller.send(Server.loads.set_aside(seen, "On the table"))
-    :dry => caller.send(Server.loads.dry(seen, dryer_id, 45))
+    :dry => caller.send(Server.loads.dry(seen, room.dryers[0], 45))
     :retime => caller.send(Server.loads.retime(seen, 5))
     :change_terms =>
       _ = caller.send(Server.loads.change_terms(load.id, Edit.of(load.terms, terms())))
+    :correct_machine => caller.send(Server.loads.correct_machine(seen, room.washers[1]))
   }
 }
 
 table expected_actions(caller: Str, may_move: Bool, has_finished: Bool) -> Str {
-  "owner"    | _    | _    => "collect set_aside dry retime change_terms"
+  "owner"    | _    | _    => "collect set_aside dry retime change_terms correct_machine"
   "admin"    | _    | _    => "collect set_aside dry retime"
   "neighbor" | true | true => "set_aside dry"
   _          | _    | _    => ""
@@ -134,9 +135,9 @@ test "each person is offered just what they may do, and the server refuses the r
     scenarios.wait(500ms)  // for its timer to ring, which begins a hold
     (action, load) = (LoadAction.all[each(0..LoadAction.all.size)], load_seen_by(room.admin, id))
     if expected.contains(action.name) {
-      attempt(caller, action, load, room.dryers[0])
+      attempt(caller, action, load, room)
     } else {
-      expect attempt(caller, action, load, room.dryers[0]) fails e and e.kind is :forbidden
+      expect attempt(caller, action, load, room) fails e and e.kind is :forbidden
       expect load_seen_by(room.admin, id) == load
     }
   })
@@ -321,5 +322,53 @@ test "a resident can fill every machine, but can't pile up loads without end" {
 
     ann.send(Server.loads.collect(as_seen(ann, ids[1])))
     _ = start_load(ann, room.washers[1], 30)
+  })
+}
+
+// ## Wrong machine
+
+pub fn correct(person: TestClient, load_id: Str, machine_id: Str) {
+  person.send(Server.loads.correct_machine(as_seen(person, load_id), machine_id))
+}
+
+test "a correction to any but an empty, working machine of the same kind is refused, with why" {
+  play(() => {
+    (room, ann, bo) = (furnished(), resident("Ann"), resident("Bo"))
+    id = start_load(ann, room.washers[0], 30)
+    _ = start_load(bo, room.washers[1], 30)
+    room.admin.send(Server.machines.mark_out_of_order(room.washers[2], ""))
+    scenarios.wait(5m)
+    before = loads_seen_by(ann)
+    refusals: List<(Text, Text)> = [
+      (room.washers[0], "Your load is already in Washer 1."),
+      (room.washers[1], "Washer 2 already has a load in it. Choose another machine."),
+      (room.washers[2], "Washer 3 is out of order."),
+      (room.dryers[0], "Dryer 1 isn't a washer."),
+      ("nowhere", "That machine has been removed."),
+    ]
+    for (machine_id, reason) in refusals {
+      expect correct(ann, id, machine_id) fails e and e.message == reason
+    }
+
+    expect loads_seen_by(ann) == before
+    drying = start_load(ann, room.dryers[0], 45)
+    room.admin.send(Server.machines.mark_working(room.washers[2]))
+    expect correct(ann, drying, room.washers[2]) fails e and e.message == "Washer 3 isn't a dryer."
+  })
+}
+
+test "only its owner can correct a load's machine, and only while it's in one" {
+  play(() => {
+    (room, ann, bo) = (furnished(), resident("Ann"), resident("Bo"))
+    id = start_load(ann, room.washers[0], 30, may_move: true)
+    scenarios.wait(31m)
+    for other in [bo, room.admin] {
+      expect correct(other, id, room.washers[1]) fails e
+        and e.message == "Only its owner can change that."
+    }
+
+    ann.send(Server.loads.set_aside(as_seen(ann, id), "Basket"))
+    expect correct(ann, id, room.washers[1]) fails e
+      and e.message == "That load is already out of its machine."
   })
 }

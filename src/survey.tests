@@ -113,6 +113,7 @@ test "a machine is blocked from an hour after its time is up, until anything is 
       :retime => ann.send(Server.loads.retime(seen, 5))
       :change_terms =>
         _ = ann.send(Server.loads.change_terms(id, Edit.of(terms(), terms(may_move: true))))
+      :correct_machine => ann.send(Server.loads.correct_machine(seen, room.washers[1]))
     }
 
     expect not is_blocked(ann, room.washers[0])

@@ -55,6 +55,7 @@ table label_of(choice: LoadAction) -> Str {
   :dry          => "Move to a dryer"
   :retime       => "Change the time"
   :change_terms => "Change the details"
+  :correct_machine => "Wrong machine"
 }
 
 pub view NudgeButton(load: ShownLoad) {

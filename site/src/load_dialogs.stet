@@ -2,8 +2,8 @@
 import calls
 import editing { Draft }
 import widgets/dialog { Dialog }
-import ../../share/laundry { LoadAction }
-import ../../src/board { Board, ShownLoad }
+import ../../share/laundry { Kind, LoadAction }
+import ../../src/board { Board, ShownLoad, ShownMachine }
 import ../../src/loads
 import ./check_in_dialog { TermsFields }
 import ./layout { Field, FormButtons }
@@ -25,6 +25,7 @@ pub view LoadDialog(load: ShownLoad, wanted: LoadAction, dryer_id: Text?, shown:
         :dry => <DryForm load={load} first_choice={dryer_id} shown={shown} on.close={on.close()}/>
         :retime => <RetimeForm load={load} on.close={on.close()}/>
         :change_terms => <TermsForm load={load} on.close={on.close()}/>
+        :correct_machine => <CorrectionForm load={load} shown={shown} on.close={on.close()}/>
       }
     </div>
   </Dialog>
@@ -36,6 +37,7 @@ table heading(wanted: LoadAction) -> Str {
   :dry          => "Move it to a dryer"
   :retime       => "Change the time left"
   :change_terms => "Change the details"
+  :correct_machine => "Which machine is it really in?"
 }
 
 view CollectForm(load: ShownLoad, on.close) {
@@ -82,18 +84,32 @@ view SetAsideForm(load: ShownLoad, shown: Board, on.close) {
   </form>
 }
 
-view DryForm(load: ShownLoad, first_choice: Text?, shown: Board, on.close) {
-  live decision = calls.deciding_on(load.position)
-  live empty = shown.machines.filter(machine => {
-    machine.kind is :dryer
+// The working machines of this kind that have no load, in the board's order.
+fn empty_machines(kind: Kind, shown: Board) -> List<ShownMachine> {
+  shown.machines.filter(machine => {
+    machine.kind == kind
       and machine.fault is none
       and shown.loads.all(it => it.machine_id != machine.id)
   })
+}
 
+// The choice stays put if that machine is taken meanwhile, so a load is never saved in another.
+view MachineChoice(kind: Kind, free: [ShownMachine], shown: Board, edit chosen_id: Text) {
+  <div class="row" role="radiogroup" aria-label={kind.label}>
+    for machine in shown.machines if machine.id == @chosen_id or free.has(machine) {
+      <label>
+        <input type="radio" checked={machine.id == @chosen_id} on.change={@chosen_id = machine.id}/>
+        {machine.name}
+      </label>
+    }
+  </div>
+}
+
+view DryForm(load: ShownLoad, first_choice: Text?, shown: Board, on.close) {
+  live decision = calls.deciding_on(load.position)
+  live empty = empty_machines(:dryer, shown)
   live free = @empty.filter(dryer => (holder_of(dryer.id, shown)?.id else load.id) == load.id)
   live held_id = load.hold?.dryer_id
-
-  // The choice stays put if that dryer is taken meanwhile, so the load is never saved in another.
   var dryer_id: Text = first_choice else @held_id else @free.first()?.id else ""
 
   task choose_held_dryer {
@@ -113,14 +129,7 @@ view DryForm(load: ShownLoad, first_choice: Text?, shown: Board, on.close) {
     } else if @free.is_empty() {
       <p class="alert warning">"Every empty dryer is held for another load."</p>
     }
-    <div class="row" role="radiogroup" aria-label="Dryer">
-      for dryer in shown.machines if dryer.id == @dryer_id or @free.has(dryer) {
-        <label>
-          <input type="radio" checked={dryer.id == @dryer_id} on.change={@dryer_id = dryer.id}/>
-          {dryer.name}
-        </label>
-      }
-    </div>
+    <MachineChoice kind={:dryer} free={@free} shown={shown} chosen_id={edit @dryer_id}/>
     if @dryer_id.is_empty() {
       <footer><button type="button" on.click={on.close()}>"Cancel"</button></footer>
     } else {
@@ -163,5 +172,26 @@ view TermsForm(load: ShownLoad, on.close) {
   >
     <TermsFields kind={load.kind} terms={edit @terms}/>
     <FormButtons accept="Save" on.cancel={on.close()}/>
+  </form>
+}
+
+view CorrectionForm(load: ShownLoad, shown: Board, on.close) {
+  live decision = calls.deciding_on(load.position)
+  live free = empty_machines(load.kind, shown).filter(it => holder_of(it.id, shown) is none)
+  var machine_id: Text = @free.first()?.id else ""
+
+  <form
+    on.submit={
+      await Server.loads.correct_machine(@decision.seen, @machine_id)
+      on.close()
+    }
+  >
+    if @free.is_empty() { <p class="alert warning">"No other {load.kind.name} is free."</p> }
+    <MachineChoice kind={load.kind} free={@free} shown={shown} chosen_id={edit @machine_id}/>
+    if @machine_id.is_empty() {
+      <footer><button type="button" on.click={on.close()}>"Cancel"</button></footer>
+    } else {
+      <FormButtons accept="Correct it" on.cancel={on.close()}/>
+    }
   </form>
 }
