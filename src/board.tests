@@ -8,6 +8,7 @@ import ./loads { as_seen, correct, loads_seen_by, start_load, terms }
 import ./machines { Details, furnished }
 import ./main { play }
 import ./notices { told }
+import ./nudges
 import ./people { resident }
 import ./reports
 import ./usage
@@ -824,6 +825,45 @@ test "an owner corrects his dryer" {
     tab.click("Correct it")
     expect tiles(tab)[3..]
       == ["Dryer 1 Free", "Dryer 2 30 min left Your load, until 9:40 AM Please don't move"]
+  })
+}
+
+test "a forgotten load is still forgotten once it's corrected, and isn't announced or nudged again" {
+  play(() => {
+    (room, ann, bo) = (furnished(), resident("Ann"), resident("Bo"))
+    id = start_load(ann, room.washers[0], 30, dry_minutes: none)
+    wait(35m)
+    bo.send(Server.nudges.send(id))
+    wait(1h)
+    tab = ann.open_tab("/")
+    open_correction(tab, "Washer 1")
+    tab.click("Washer 3")
+    tab.click("Correct it")
+    come_back_after(tab, 1m)
+    expect tiles(tab)[..3]
+      == ["Washer 1 Free", "Washer 2 Free", "Washer 3 Finished Left over an hour Your load"]
+    expect told(ann) == [
+      "A neighbor is waiting for Washer 1. Could you collect your load?",
+      "Your load in Washer 1 has finished.",
+    ]
+    expect bo.send(Server.nudges.send(id)) fails e
+      and e.message == "Its owner has already been nudged."
+  })
+}
+
+test "a load isn't corrected to another washer when the chosen one is taken meanwhile" {
+  play(() => {
+    (room, ann, bo) = (furnished(), resident("Ann"), resident("Bo"))
+    _ = start_load(ann, room.washers[0], 30)
+    tab = ann.open_tab("/")
+    open_correction(tab, "Washer 1")
+    _ = start_load(bo, room.washers[1], 30)
+    wait(3s)
+    tab.click("Correct it")
+    expect tab.is_visible("Washer 2 already has a load in it. Choose another machine.")
+    tab.click("Washer 3")
+    tab.click("Correct it")
+    expect tiles(tab)[2].starts_with("Washer 3 30 min left Your load")
   })
 }
 

@@ -3,7 +3,7 @@ import calls { Edit, Seen }
 import tasks
 import server/saved_state
 import server/scenarios { TestClient, checkpoint, kill, last_as_reply, start, wait }
-import ./loads { as_seen, load_seen_by, start_load, terms }
+import ./loads { as_seen, correct, load_seen_by, start_load, terms }
 import ./machines { Details, furnished }
 import ./main { play }
 import ./notices { told }
@@ -284,6 +284,19 @@ test "a hold outlasts setting its load aside, and ends if that leaves the line o
     }
 
     expect missed(day.cy).is_empty() and told(day.ann)[0] == is_held
+  })
+}
+
+test "correcting its washer keeps a wash's hold, or its missed turn, and tells nobody" {
+  play(() => {
+    day = morning_at_9_42()
+    (minutes, expected_line, expected_missed) =
+      each((2, "Ann: Dryer 1 held until 09:52", ""), (12, "Bo: Dryer 1 held until 10:02", "Ann"))
+    wait(1m * minutes)
+    notices_before = (told(day.ann), told(day.bo))
+    correct(day.ann, day.anns, day.washers[2])
+    expect line(day.cy)[0] == expected_line and missed(day.cy).join("") == expected_missed
+    expect (told(day.ann), told(day.bo)) == notices_before
   })
 }
 

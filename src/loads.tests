@@ -372,3 +372,50 @@ test "only its owner can correct a load's machine, and only while it's in one" {
       and e.message == "That load is already out of its machine."
   })
 }
+
+test "a load that a breakdown stopped is still stopped once it's corrected, until it's run again" {
+  play(() => {
+    (room, ann) = (furnished(), resident("Ann"))
+    id = start_load(ann, room.washers[0], 30)
+    room.admin.send(Server.machines.mark_out_of_order(room.washers[0], ""))
+    correct(ann, id, room.washers[1])
+    scenarios.wait(31m)
+    expect load_seen_by(ann, id).stage is :stuck and load_seen_by(ann, id).place == "Washer 2"
+    expect told(ann) == ["Washer 1 was marked out of order with your load in it."]
+
+    ann.send(Server.loads.retime(as_seen(ann, id), 5))
+    expect load_seen_by(ann, id).stage is :running
+  })
+}
+
+test "a corrected load isn't cleared from a screen that shows it in its first machine" {
+  play(() => {
+    (room, ann) = (furnished(), resident("Ann"))
+    id = start_load(ann, room.washers[0], 30)
+    seen = as_seen(room.admin, id)
+    correct(ann, id, room.washers[1])
+    expect room.admin.send(Server.loads.collect(seen)) fails e and e.message == has_changed
+    expect ann.send(Server.loads.correct_machine(seen, room.washers[2])) fails e
+      and e.message == has_changed
+  })
+}
+
+test "of a correction and a check-in that race for one washer, just one succeeds" {
+  play(() => {
+    (room, ann, bo) = (furnished(), resident("Ann"), resident("Bo"))
+    id = start_load(ann, room.washers[0], 30)
+    scenarios.wait(5m)
+    correcting = Server.loads.correct_machine(as_seen(ann, id), room.washers[1])
+    checking_in = Server.loads.check_in(room.washers[1], 30, terms())
+    statuses = simulate(only: [], () => tasks.map_index(2, i => {
+      if i == 0 { ann.post_call(correcting).status() } else { bo.post_call(checking_in).status() }
+    }))
+
+    places = loads_seen_by(ann).map(load => "{load.owner}: {load.place}")
+    if statuses == [200, 400] {
+      expect places == ["Ann: Washer 2"]
+    } else {
+      expect statuses == [400, 200] and places == ["Ann: Washer 1", "Bo: Washer 2"]
+    }
+  })
+}

@@ -139,6 +139,7 @@ type Deed =
   | dry(Unit, Minutes)
   | retime(Minutes)
   | change_terms(Terms)
+  | correct_machine(Unit)
   | nudge
   | pass
   | rejoin
@@ -161,6 +162,10 @@ fn Day.status_for(self, who: Person, load: PlainLoad, deed: Deed) -> Int {
     :retime(_) =>
       (is_in_charge and load.unit is not none, load.unit is some(unit) and not @broken.has(unit))
     :change_terms(_) => (is_owner, true)
+    :correct_machine(unit) => (
+      is_owner and load.unit is not none,
+      unit.kind == load.kind and @is_free(unit) and not @is_held(unit),
+    )
     :nudge => (true, not is_owner and has_finished and load.unit is not none and not load.is_nudged)
     :pass => (is_in_charge, load.held is not none)
     :rejoin => (is_owner, load.has_missed and @could_be_in_line(load))
@@ -180,6 +185,8 @@ fn Day.request(self, who: Person, id: Str, deed: Deed) -> Int {
     :retime(minutes) => client.post_call(Server.loads.retime(seen, minutes))
     :change_terms(asked) =>
       client.post_call(Server.loads.change_terms(id, Edit.of(load_seen_by(admin, id).terms, asked)))
+    :correct_machine(unit) =>
+      client.post_call(Server.loads.correct_machine(seen, @machine_ids[Int(unit)]))
     :nudge => client.post_call(Server.nudges.send(id))
     :pass => {
       made_up = ShownHold { load_id: id, dryer_id: "", until: Moment.epoch(), ends: Moment.epoch() }
@@ -223,6 +230,7 @@ fn Day.attempt(edit self, who: Person, index: Int, deed: Deed) {
       is_stopped: false,
     }
     :change_terms(asked) => @loads[index].terms = asked
+    :correct_machine(unit) => @loads[index].unit = unit
     :nudge => @loads[index].is_nudged = true
     :pass => @loads[index] = PlainLoad { ..was, held: none, has_missed: true }
     :rejoin => @loads[index].has_missed = false
@@ -257,6 +265,7 @@ fn Day.take_a_step(edit self, edit rng: random.Rng) {
     :dry(unit, minutes),
     :retime(minutes),
     :change_terms(asked),
+    :correct_machine(unit),
     :nudge,
     :pass,
     :rejoin,
