@@ -130,7 +130,8 @@ fn begin_holds(edit db: State, edit tx: Tx) {
     invariant every j in 0..i {
       db.holds.row(washes[j].0) is some(hold)
         and hold.dryer_id == dryers[j].0
-        and hold.ends <= hold.until == tx.now + 10m
+        and hold.until == tx.now + 10m
+        and real_line.has_its_real_end(db, washes[j].0, hold)
     }
 
     invariant every id: Text {

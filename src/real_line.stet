@@ -63,13 +63,19 @@ pub spec fn new_holds_are_fair(before: State, after: State, now: Moment) -> Bool
 }
 
 pub spec fn is_new_and_first(db: State, id: Text, hold: Hold, now: Moment) -> Bool {
-  hold.ends <= hold.until == now + 10m and every other: Text {
+  hold.until == now + 10m and has_its_real_end(db, id, hold) and every other: Text {
     if db.loads.row(id) is some(first)
         and db.loads.row(other) is some(later)
         and needs_hold(db, other, now) {
       first.cycle.ends <= later.cycle.ends
     }
   }
+}
+
+// A hold is only cut short by the three hours of a wash that's set aside.
+pub spec fn has_its_real_end(db: State, id: Text, hold: Hold) -> Bool {
+  some(:aside(aside)) = db.loads.row(id)?.place else return hold.ends == hold.until
+  hold.ends == min(hold.until, aside.since + 3h)
 }
 
 pub spec fn notices_are_private(before: State, after: State) -> Bool {

@@ -433,6 +433,18 @@ test "a hold is for ten minutes, and isn't renewed or taken away" {
   expect (broken else "").starts_with("a hold lasts")
 }
 
+test "a hold ends early just when its wash's three hours do" {
+  (lapses_in, ends_in) = (each(4m, 20m), each(3m, 4m, 10m))
+  var before = sample_line()
+  put_aside(edit before, "open", "ann", since: washed + lapses_in - 3h)
+  broken = rule_broken_by("ann", before, 30m, db => {
+    miss(edit db, "open", 0)
+    db.holds.put("open", Hold { ..hold_from(washed), ends: washed + ends_in })
+  })
+
+  expect (broken is none) == (ends_in == min(lapses_in, 10m))
+}
+
 test "a turn is only missed when it runs out, or its owner or the superintendent passes" {
   (user_id, minutes) = (each("ann", "sam", "bo", "", "mal"), each(9, 10))
   is_fair = user_id is "ann" | "sam" or (minutes == 10 and user_id != "mal")
