@@ -47,8 +47,9 @@ pub fn holds_last_ten_minutes(before: State, after: State, tx: Tx) -> Bool {
     }
 
     hold = new_hold else return true
-    some(:aside(aside)) = after.loads.get(id)?.place else return hold.ends == hold.until == tx.now + 10m
-    hold.until == tx.now + 10m and hold.ends == min(hold.until, aside.since + 3h)
+    if hold.until != tx.now + 10m { return false }
+    some(:aside(aside)) = after.loads.get(id)?.place else return hold.ends == hold.until
+    hold.ends == min(hold.until, aside.since + 3h)
   })
 }
 

@@ -50,11 +50,11 @@ fn likely_actions(load: ShownLoad) -> List<LoadAction> {
 }
 
 table label_of(choice: LoadAction) -> Str {
-  :collect      => "Mark collected"
-  :set_aside    => "Set aside"
-  :dry          => "Move to a dryer"
-  :retime       => "Change the time"
-  :change_terms => "Change the details"
+  :collect         => "Mark collected"
+  :set_aside       => "Set aside"
+  :dry             => "Move to a dryer"
+  :retime          => "Change the time"
+  :change_terms    => "Change the details"
   :correct_machine => "Wrong machine"
 }
 

@@ -32,11 +32,11 @@ pub view LoadDialog(load: ShownLoad, wanted: LoadAction, dryer_id: Text?, shown:
 }
 
 table heading(wanted: LoadAction) -> Str {
-  :collect      => "Has it left the laundry room?"
-  :set_aside    => "Set it aside"
-  :dry          => "Move it to a dryer"
-  :retime       => "Change the time left"
-  :change_terms => "Change the details"
+  :collect         => "Has it left the laundry room?"
+  :set_aside       => "Set it aside"
+  :dry             => "Move it to a dryer"
+  :retime          => "Change the time left"
+  :change_terms    => "Change the details"
   :correct_machine => "Which machine is it really in?"
 }
 
@@ -186,7 +186,9 @@ view CorrectionForm(load: ShownLoad, shown: Board, on.close) {
       on.close()
     }
   >
-    if @free.is_empty() { <p class="alert warning">"No other {load.kind.name} is free."</p> }
+    if @free.is_empty() {
+      <p class="alert warning">"No other {load.kind.name} is free."</p>
+    }
     <MachineChoice kind={load.kind} free={@free} shown={shown} chosen_id={edit @machine_id}/>
     if @machine_id.is_empty() {
       <footer><button type="button" on.click={on.close()}>"Cancel"</button></footer>
