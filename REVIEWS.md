@@ -33,3 +33,37 @@ README.md or NOTES.md allows each of these. I saw each happen, and each could hu
 4. **Mail about a hold is still sent after the hold has ended.** With mail down from 9:00 to 10:30, Ann's last email said "Dryer 1 is held for your load for 10 minutes." That hold had ended at 9:40, and the email about her missed turn came before it. Should it be dropped, or give the hold's end?
 5. **A resident can pass for the superintendent.** Ann added an invisible character (U+200B) to "Superintendent", took that name, and set Bo's load aside. The board and his notice both said that Superintendent had moved it. Should invisible characters be ignored in names?
 6. **Two loads that are each recorded in the other's machine can't be corrected unless a third is free.** The correction is refused with "Washer 2 already has a load in it." Should two owners be able to swap?
+
+## 2027-01-08, a second look, of 6f06066
+The code is the same as above, so this looked elsewhere, and doesn't repeat those findings. I found three more bugs. None loses a load, or lets anyone see or change what isn't theirs.
+
+**Tried**
+- In scenes, with the real page and server: the advice at different seconds of a minute; inviting twice, joining while invited, and demoting or disabling someone whose page is open; a second person signing in over an open form; a report on a machine that breaks down meanwhile; minutes such as "1:30" and "٣٠"; four odd time zones; ten minutes offline; and a 17-hour outage.
+- On the built server: a relay that defers or refuses one resident's mail, which held up nobody else's; ADMIN_EMAIL set to a new, a resident's, a newcomer's and an invited address; an upgrade from ede5508, which kept the loads and began a hold; and going back to that release, a second server on the same folder, a missing folder and a journal cut short, none of which started serving.
+- In Chromium, at a phone's size: the board, People and Quiet times; double taps; and a tap just after someone else's change had moved the rows, which was dropped with a notice.
+
+### Bugs, worst first
+**1. A wash that's started in the advised minute can wait 45 minutes.**
+- Input: there's one dryer, and washers usually take 30 minutes. Cy starts the dryer at 9:00:00 for 45 minutes, and Ann starts a 45-minute wash at 9:00:25 that wants 45 to dry. Both give permission. Bo reads the board from 9:05, and checks in a 30-minute wash at 9:15:40. Nobody else checks in.
+- Right answer: a time that works throughout the minute that's shown, or a warning that it may not. NOTES.md says that a wash that's started when the board advises has no wait, and the page shows no seconds.
+- What it did: the advice went back and forth while nothing changed. It was "Start at 9:15 AM to skip the wait, if nobody starts before you." at 9:05:05, "Start at 10:00 AM" at 9:05:35, and "Start at 9:15 AM" again at 9:06:05. At 9:15:40, Bo's form said "Dryer 1 should be free at 10:30 AM, 45 min after this wash ends.", and the dryer was later held for Ann. Starting at 9:15:10 gave him no wait. README.md calls this rule proved, but the claim is about the exact moment, and not the minute that's shown.
+
+**2. Sending an invitation again takes away the superintendent's role, with no warning.**
+- Input: the superintendent invites Di, and chooses "Make superintendent" before she has accepted. Di loses the mail, so he invites her again, which is what the sign-in screens tell her to ask for. She follows the new link.
+- Right answer: Di is still a superintendent, or he's told that she no longer is. He only meant to send a new link, and without the second invitation she does keep the role.
+- What it did: Di was a resident, and was refused the list of machines. Her row in People read just "Invited" before the promotion, after it and after the second invitation, so it showed neither change.
+
+**3. Searching People doesn't go by the Role that's shown.**
+- Input: Ann is disabled, Bo is a resident and Di is invited. The superintendent searches for "Disabled", "Invited" and "Resident".
+- Right answer: Ann, Di and Bo in turn, since those are the words in their Role column.
+- What it did: the first two searches found nobody, and "Resident" found all three.
+
+### For the owner to decide
+I saw each of these happen. README.md or NOTES.md allows it, or doesn't clearly rule it out.
+1. **A stopped load is forecast as if it were still running.** Ann starts the only dryer at 9:00 for 120 minutes. It's marked out of order at 9:05, and as working at 9:10. Its tile says "Stopped", but the chart says "In use", and Bo reads "Not until 11:00 AM", when nothing will happen. He can't nudge her ("That load hasn't finished yet."), and she isn't told that it's mended. Should it count as a dryer that its owner has to empty now?
+2. **A wash that's taken out halfway counts as washed.** Five minutes into Ann's 30-minute wash, the superintendent sets it aside, and then marks the leaking washer out of order. The board says "Washed just now", and a dryer is held for it. With her permission, Bo can dry it unrinsed. Had he marked the washer first, it would have been stopped. Should a wash that someone else cuts short be stopped too?
+3. **A load that has been in a dryer can't be moved to another.** Dryer 1 is marked out of order a minute into Ann's run, and Dryer 2 is free. She has no "Move to a dryer", and the call is refused with "That load has already gone in a dryer." The same happens after Bo, with permission, dries her wash for 1 minute and sets it aside as "Dried". Checking it in afresh puts it behind every finished wash in line. Should a load that's still wet keep its place?
+4. **"Yes" doesn't say that the washer hangs on its owner.** Of two washers, one ends at 9:30 with no permission, and the other at 9:35 with it. At 9:10 Bo reads "Yes. No washer is free until 9:30 AM.", with a wash from 9:30 to 10:00. Nothing in the answer says that he can't start then unless its owner comes. Should it?
+5. **A disabled resident is treated as if she could still come.** Ann is disabled while her wash runs, with no permission. The only dryer is held for her for 10 minutes while Bo waits. When he nudges her, he reads "Ann has been told that someone is waiting.", though she can't sign in and got no mail. Should her load leave the line, and the superintendent be told?
+6. **"Mark collected" takes one tap, and can't be undone.** Ann has several finished loads, and taps it twice, 0.7 seconds apart. The next row had moved under her finger, so two loads left the board, and a full washer read "Free". Two such taps on "Let in" let in two people. A gap of 0.2 seconds counted once. Should there be an Undo?
+7. **The two-hour limit on mail doesn't cover an outage of the server.** Ann's wash ends at 9:30 AM, and the server is down from 9:00 AM to 2:00 AM. She's then sent three emails: that a dryer is held, that her wash "has finished", and that she has missed her turn. Should lateness count from when the wash ended?
