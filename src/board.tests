@@ -3,7 +3,7 @@ import calls { Edit }
 import test_tabs { BrowserTab, css }
 import server/scenarios { becomes_true, kill, start, wait }
 import ./account { Profile }
-import ./holds { morning, morning_at_9_42 }
+import ./holds { mix_up, morning, morning_at_9_42 }
 import ./loads { as_seen, correct, loads_seen_by, start_load, terms }
 import ./machines { Details, furnished }
 import ./main { play }
@@ -867,17 +867,36 @@ test "a load isn't corrected to another washer when the chosen one is taken mean
   })
 }
 
-test "a dryer that's held isn't offered for a correction, and is refused" {
+test "a held dryer is offered for a correction, and its hold moves to the one that's emptied" {
   play(() => {
-    (room, ann, cy) = (furnished(), resident("Ann"), resident("Cy"))
-    _ = start_load(ann, room.washers[0], 30)
-    id = start_load(cy, room.dryers[0], 40)
-    wait(31m)
-    tab = cy.open_tab("/")
+    day = mix_up()
+    wait(33m)
+    tab = day.cy.open_tab("/")
+    open_correction(tab, "Dryer 1")
+    expect choices(tab) == ["Dryer 2"]
+    tab.click("Correct it")
+    expect tiles(tab)[3..] == [
+      "Dryer 1 Held for Ann until 9:40 AM",
+      "Dryer 2 27 min left Your load, until 10:00 AM Please don't move",
+    ]
+    expect turns(tab)
+      == ["Dryer 1 now Held for Ann until 9:40 AM", "Dryer 2 at 10:00 AM 27 min wait"]
+  })
+}
+
+test "a held dryer isn't offered for a correction from one that's out of order, and is refused" {
+  play(() => {
+    day = mix_up()
+    wait(32m)
+    day.admin.send(Server.machines.mark_out_of_order(day.dryers[0], ""))
+    wait(1m)
+    tab = day.cy.open_tab("/")
     open_correction(tab, "Dryer 1")
     expect tab.is_visible("No other dryer is free.") and choices(tab).is_empty()
-    expect correct(cy, id, room.dryers[1]) fails e
-      and e.message == "Dryer 2 is held for Ann's load."
+    is_held = "Dryer 2 is held for Ann's load."
+    expect correct(day.cy, day.cys, day.dryers[1]) fails e and e.message == is_held
+    expect start_load(day.cy, day.dryers[1], 45) fails e and e.message == is_held
+    expect tiles(day.bo.open_tab("/"))[4] == "Dryer 2 Held for Ann until 9:40 AM"
   })
 }
 

@@ -449,3 +449,78 @@ test "of washes that finished together, the first to be checked in gets the hold
   settle(edit db, edit tx)
   expect db.holds.all().keys() == ["2"] and db.holds.get("2")?.until == tx.now + 10m
 }
+
+// ## A held dryer that's really full
+
+pub data MixUp {
+  admin: TestClient,
+  ann: TestClient,
+  bo: TestClient,
+  cy: TestClient,
+  dryers: List<Text>,
+  anns: Text,
+  cys: Text,
+}
+
+// At 9:00 Cy checks in to Dryer 1 for 60 minutes, though his load is in Dryer 2. Ann starts a wash
+// for 30, and Bo one for 31.
+pub fn mix_up() -> MixUp {
+  (room, ann, bo, cy) = (furnished(), resident("Ann"), resident("Bo"), resident("Cy"))
+  (cys, anns) = (start_load(cy, room.dryers[0], 60), start_load(ann, room.washers[0], 30))
+  _ = start_load(bo, room.washers[1], 31)
+  MixUp { admin: room.admin, ann, bo, cy, dryers: room.dryers, anns, cys }
+}
+
+const has_moved = "Your hold has moved from Dryer 2 to Dryer 1. It ends at the same time."
+
+test "a correction to a held dryer moves the hold, which keeps its end through a restart" {
+  play(() => {
+    day = mix_up()
+    wait(33m)
+    correct(day.cy, day.cys, day.dryers[1])
+    wait(2m)
+    if each(false, true) {
+      kill()
+      start([])
+    }
+
+    expect line(day.cy) == ["Ann: Dryer 1 held until 09:40", "Bo: Dryer 2 at 10:00"]
+    expect told(day.ann) == [
+      has_moved,
+      "Dryer 2 is held for your load for 10 minutes.",
+      "Your load in Washer 1 has finished.",
+    ]
+    expect told(day.bo) == ["Your load in Washer 2 has finished."] and told(day.cy).is_empty()
+
+    wait(5m - 2s)
+    expect missed(day.cy).is_empty()
+    wait(3s)
+    expect missed(day.cy) == ["Ann"] and line(day.cy) == ["Bo: Dryer 1 held until 09:50"]
+  })
+}
+
+test "of a move and a correction that race for a held dryer, just one succeeds" {
+  play(() => {
+    day = mix_up()
+    wait(33m)
+    moving = Server.loads.dry(as_seen(day.ann, day.anns), day.dryers[1], 45)
+    correcting = Server.loads.correct_machine(as_seen(day.cy, day.cys), day.dryers[1])
+    lead = each(-1s, 0s, 1s)
+    statuses = simulate(only: [], () => tasks.map_index(2, i => {
+      wait(max(0s, if i == 0 { lead } else { -lead }))
+      if i == 0 {
+        day.ann.post_call(moving).status()
+      } else {
+        day.cy.post_call(correcting).status()
+      }
+    }))
+
+    places = [day.anns, day.cys].map(id => load_seen_by(day.bo, id).place)
+    if statuses == [200, 400] {
+      expect lead <= 0s and places == ["Dryer 2", "Dryer 1"]
+    } else {
+      expect lead >= 0s and statuses == [400, 200] and places == ["Washer 1", "Dryer 2"]
+      expect line(day.bo)[0] == "Ann: Dryer 1 held until 09:40"
+    }
+  })
+}
