@@ -900,6 +900,46 @@ test "a held dryer isn't offered for a correction from one that's out of order, 
   })
 }
 
+// Cy's load is recorded in Dryer 1. Ann's finished washes hold as many empty dryers as they can.
+test "an owner can name any empty, working dryer, unless that would cost someone a hold" {
+  set_time_limit(2m)
+  play(() => {
+    (room, ann, cy) = (furnished(dryers: 3), resident("Ann"), resident("Cy"))
+    id = start_load(cy, room.dryers[0], 60)
+    (is_first_broken, second) = (each(false, true), each("empty", "full", "broken"))
+    if is_first_broken {
+      room.admin.send(Server.machines.mark_out_of_order(room.dryers[0], ""))
+    }
+
+    if second == "broken" {
+      room.admin.send(Server.machines.mark_out_of_order(room.dryers[1], ""))
+    }
+
+    if second == "full" { _ = start_load(ann, room.dryers[1], 60) }
+    for i in 0..each(0, 1, 3) { _ = start_load(ann, room.washers[i], 1 + i) }
+    wait(5m)
+
+    (holds, notices) = (loads_seen_by(ann).filter_map(it => it.hold), told(ann))
+    allowed = [1, 2].filter(i => {
+      is_held = holds.any(it => it.dryer_id == room.dryers[i])
+      (i == 2 or second == "empty") and not (is_held and is_first_broken)
+    })
+
+    tab = cy.open_tab("/")
+    open_correction(tab, "Dryer 1")
+    expect choices(tab) == allowed.map(i => "Dryer {i + 1}")
+
+    chosen = each(1, 2)
+    correcting = Server.loads.correct_machine(as_seen(cy, id), room.dryers[chosen])
+    expect cy.post_call(correcting).status() == if allowed.has(chosen) { 200 } else { 400 }
+    moved = holds.count(it => allowed.has(chosen) and it.dryer_id == room.dryers[chosen])
+    kept = loads_seen_by(ann).filter_map(it => it.hold)
+    expect kept.map(it => (it.load_id, it.ends)) == holds.map(it => (it.load_id, it.ends))
+    expect kept.filter(it => not holds.has(it)).map(it => it.dryer_id) == room.dryers[..moved]
+    expect told(ann)[moved..] == notices
+  })
+}
+
 // ## Long words
 
 test "a long word for where your load was put doesn't push the board off a phone" {

@@ -164,7 +164,9 @@ fn Day.status_for(self, who: Person, load: PlainLoad, deed: Deed) -> Int {
     :change_terms(_) => (is_owner, true)
     :correct_machine(unit) => (
       is_owner and load.unit is not none,
-      unit.kind == load.kind and @is_free(unit) and not @is_held(unit),
+      unit.kind == load.kind
+        and @is_free(unit)
+        and (not @is_held(unit) or (load.unit is some(recorded) and not @broken.has(recorded))),
     )
     :nudge => (true, not is_owner and has_finished and load.unit is not none and not load.is_nudged)
     :pass => (is_in_charge, load.held is not none)
@@ -230,7 +232,12 @@ fn Day.attempt(edit self, who: Person, index: Int, deed: Deed) {
       is_stopped: false,
     }
     :change_terms(asked) => @loads[index].terms = asked
-    :correct_machine(unit) => @loads[index].unit = unit
+    :correct_machine(unit) => {
+      @loads[index].unit = unit
+      for edit load in @loads {
+        if load.held == unit { load.held = was.unit }
+      }
+    }
     :nudge => @loads[index].is_nudged = true
     :pass => @loads[index] = PlainLoad { ..was, held: none, has_missed: true }
     :rejoin => @loads[index].has_missed = false
@@ -270,7 +277,7 @@ fn Day.take_a_step(edit self, edit rng: random.Rng) {
     :pass,
     :rejoin,
   ]
-  match rng.below(44) {
+  match rng.below(50) {
     0 => {
       kill()
       start([])
@@ -281,6 +288,12 @@ fn Day.take_a_step(edit self, edit rng: random.Rng) {
     10..=11 => @let_pass(9)
     12..=33 if not @loads.is_empty() =>
       @attempt(who, rng.below(@loads.size), deeds[rng.below(deeds.size)])
+
+    // By chance alone, a correction would almost never meet a held dryer.
+    34..=39 if @loads.find_where(it => it.kind is :dryer and it.unit is not none) is some(i) => {
+      other: Unit = if @loads[i].unit == :dryer_1 { :dryer_2 } else { :dryer_1 }
+      @attempt(copy @loads[i].owner, i, :correct_machine(other))
+    }
     else => @check_in(who, unit, minutes, asked)
   }
 
