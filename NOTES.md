@@ -1,8 +1,7 @@
 # Notes
 
 ## Open questions about the spec
-- **May a load be corrected to a dryer that's held for another?** Not for now. The ticket offers every empty, working machine, but no load goes into a dryer that's held for another, and a hold can't be moved. So that dryer isn't offered, and is refused, even if the load is really in it. The hold could instead go to the dryer that the correction empties.
-- **Is a load still stopped if it's corrected out of the machine that broke down?** Yes, though it may never have been in that machine. A stopped load isn't finished until it's run again, and a correction changes nothing but the machine. Its owner can enter the time left, which may change its place in line.
+There are none.
 
 ### Settled by the owner
 - **When is a dryer free if its finished load is still in it?** When its cycle ends, unless it's blocked. The forecast prefers a dryer that's empty or may be emptied. It says "Probably" in place of "Yes" if an owner has to come and empty your dryer, or that of any wash ahead of yours, even when a third dryer might be free.
@@ -16,6 +15,8 @@
 - **Is letting someone in refused if their name has just changed?** No. Someone who renames themselves "Superintendent" a moment before they're let in keeps that name, and so does a superintendent who's made a resident. Nobody else can change it for them, though they can be disabled.
 - **Does a hold say so if it's going to be cut short?** Yes. If a set-aside wash's three hours will end first, its hold shows that end, and its notice gives the real minutes, rounded up. It then ends with no missed turn and no further notice.
 - **Does a hold that runs out during an outage count as a missed turn?** Yes. Its owner is told, and can rejoin.
+- **May a load be corrected to a dryer that's held?** Yes, if the dryer that it's recorded in works. The hold moves to that one.
+- **Is a load still stopped if it's corrected out of the machine that broke down?** Yes, though it may never have been in that machine. Its owner can enter the time left, which may change its place in line.
 
 ## Rules that must always hold
 Who may see and do what:
@@ -40,12 +41,14 @@ Loads:
 - Only its owner can give or take back that permission.
 - Only a load's owner can correct its machine.
 - A correction changes nothing about a load but the machine that it's in.
+- A correction never costs anyone a hold, or changes when one ends.
 
 Holds:
 - Whenever a working dryer is empty and not held, it's held for the first finished wash in line that has no hold.
 - No load goes into a dryer that's held for another, even when people act together.
 - A hold joins one empty, working dryer to one finished wash in line, for 10 minutes at most, and neither has a second hold.
 - No load takes a dryer that isn't held for it while a finished wash ahead of it in line has no hold. A load that isn't in line is behind them all.
+- The only exception to those two rules about who may take a dryer is a correction from a working dryer to a held one. The hold moves to the dryer that's emptied, in the same step. That's the only way that a hold moves.
 - A wash misses its turn only when its 10 minutes are up, or its owner or the superintendent passes. It's then out of the line until its owner rejoins, or it's run again. Rejoining takes nobody's hold.
 
 The forecast:
@@ -75,10 +78,11 @@ The forecast:
 - The form for setting aside a working dryer's load says whom that dryer will then be held for. The form for checking in to a dryer reminds you of your own finished washes that want one.
 - Washes that finish at the same moment go in the order that they were checked in.
 - A wash that won't need a dryer isn't in the line.
-- "Wrong machine" corrects a load that's in a machine, whether it's running, finished or stopped. It offers the other empty, working machines of that kind that aren't held, in the board's order, and any other is refused with the reason. The load keeps its hold, its missed turn and its nudge. It isn't a new run, isn't counted again in quiet times, and nobody is told.
+- "Wrong machine" corrects a load that's in a machine, whether it's running, finished or stopped. It offers the other empty, working machines of that kind, in the board's order, but no held dryer if its own is out of order. Any other is refused with the reason. The load keeps its hold, its missed turn and its nudge. It isn't a new run, and isn't counted again in quiet times. Nobody is told, except the owner of a hold that moves, even if she made the correction.
+- "Pass" is refused from a screen that still shows a hold on the dryer that it has moved from.
 - To run a load again in another machine of the same kind, its owner marks it collected and checks it in afresh.
 - An owner can be nudged once for each run, when its time is up, and isn't told by whom.
-- An owner is told when their load finishes, when someone else moves, retimes or clears it, and when its machine is marked out of order. They're also told when a dryer is held for it, when that hold runs out, when someone else passes, and when that dryer is marked out of order or removed. The latest 30 notices are kept. Each is emailed too, unless by then they've turned that off or are no longer let in, or it's over two hours late.
+- An owner is told when their load finishes, when someone else moves, retimes or clears it, and when its machine is marked out of order. They're also told when a dryer is held for it, when that hold moves or runs out, when someone else passes, and when that dryer is marked out of order or removed. The latest 30 notices are kept. Each is emailed too, unless by then they've turned that off or are no longer let in, or it's over two hours late.
 - A reported problem shows on the machine, without a name, until the superintendent dismisses it or marks the machine out of order. Several are in the order of their text, which says nothing of who made them. A report doesn't change the forecast.
 - No two machines share a name.
 - People's names are compared without their capitals and spaces. Keeping your own, or changing only those, is never refused. Nor is a name that's given on joining, in an invitation or while waiting to be let in, so two people may share one.

@@ -25,10 +25,13 @@ pub fn shown_hold(load_id: Str, hold: Hold) -> ShownHold {
 export mutation pass(user: User, edit db: State, edit tx: Tx, seen: Seen<ShownHold>) {
   load_id = seen.value.load_id
   hold = access.hold_to_pass(db, access.viewer(user), tx.now, load_id)
-  seen.check_unchanged(
-    shown_hold(load_id, hold),
-    message: "That hold has ended, and another has begun. Have another look.",
-  )
+  change = if seen.value.until == hold.until {
+    "That hold has moved to another dryer."
+  } else {
+    "That hold has ended, and another has begun."
+  }
+
+  seen.check_unchanged(shown_hold(load_id, hold), message: "{change} Have another look.")
 
   db.missed_turns.put(load_id, tx.now)
   owner_id = db.owner_of_held(load_id)
@@ -203,6 +206,15 @@ fn new_hold(dryer_id: Str, load: Load, now: Moment) -> Hold {
   until = now + 1m * minutes_held
   :aside(aside) = load.place else return Hold { dryer_id, until, ends: until }
   Hold { dryer_id, until, ends: min(until, aside.since + state.place_in_line_lasts) }
+}
+
+// Moves any hold on one dryer to another, which the same change has to empty.
+pub fn move_hold(edit db: State, edit tx: Tx, from_id: Str, to_id: Str) {
+  (load_id, hold) = db.hold_on(from_id) else return
+  db.holds.put(load_id, Hold { ..hold, dryer_id: to_id })
+  (from, to) = (db.name_of_place(:machine(from_id)), db.name_of_place(:machine(to_id)))
+  news: Text = "Your hold has moved from {from} to {to}. It ends at the same time."
+  notices.tell(edit db, edit tx, db.owner_of_held(load_id), news)
 }
 
 // Call this before a dryer is taken out of use. `fate` follows its name.

@@ -457,6 +457,7 @@ pub data MixUp {
   ann: TestClient,
   bo: TestClient,
   cy: TestClient,
+  washers: List<Text>,
   dryers: List<Text>,
   anns: Text,
   cys: Text,
@@ -468,7 +469,7 @@ pub fn mix_up() -> MixUp {
   (room, ann, bo, cy) = (furnished(), resident("Ann"), resident("Bo"), resident("Cy"))
   (cys, anns) = (start_load(cy, room.dryers[0], 60), start_load(ann, room.washers[0], 30))
   _ = start_load(bo, room.washers[1], 31)
-  MixUp { admin: room.admin, ann, bo, cy, dryers: room.dryers, anns, cys }
+  MixUp { admin: room.admin, ann, bo, cy, washers: room.washers, dryers: room.dryers, anns, cys }
 }
 
 const has_moved = "Your hold has moved from Dryer 2 to Dryer 1. It ends at the same time."
@@ -522,5 +523,57 @@ test "of a move and a correction that race for a held dryer, just one succeeds" 
       expect lead >= 0s and statuses == [400, 200] and places == ["Washer 1", "Dryer 2"]
       expect line(day.bo)[0] == "Ann: Dryer 1 held until 09:40"
     }
+  })
+}
+
+test "a hold that moves keeps its place ahead of a wash that has rejoined" {
+  play(() => {
+    day = mix_up()
+    wait(32m)
+    pass_for(day.ann, day.anns)
+    day.ann.send(Server.holds.rejoin(day.anns))
+    wait(1m)
+    correct(day.cy, day.cys, day.dryers[1])
+    expect line(day.cy) == ["Bo: Dryer 1 held until 09:42", "Ann: Dryer 2 at 10:00"]
+  })
+}
+
+test "a hold that will be cut short still is once it has moved, and is told even to its mover" {
+  play(() => {
+    (room, ann) = (furnished(), resident("Ann"))
+    ids = room.dryers.map(dryer => start_load(ann, dryer, 240))
+    ann.send(Server.loads.set_aside(as_seen(ann, start_load(ann, room.washers[0], 30)), "Basket"))
+    wait(176m)
+    ann.send(Server.loads.collect(as_seen(ann, ids[1])))
+    correct(ann, ids[0], room.dryers[1])
+    expect line(ann) == ["Ann: Dryer 1 held until 12:00"] and told(ann)[0] == has_moved
+  })
+}
+
+test "a correction is accepted just as a hold begins or runs out, before its timer has rung" {
+  play(() => {
+    day = mix_up()
+    _ = start_load(day.cy, day.washers[2], 30)
+    correcting = Server.loads.correct_machine(as_seen(day.cy, day.cys), day.dryers[1])
+    (minutes, expected) =
+      each((0, "Ann: Dryer 1 held until 09:40"), (10, "Cy: Dryer 1 held until 09:50"))
+    shown = day.bo.send(Server.board.current())
+    wait(shown.loads[0].ends + 1m * minutes - shown.now + 1ms * (each(0..8) - 4))
+    day.cy.send(correcting)
+    wait(1s)
+    expect line(day.bo)[0] == expected
+  })
+}
+
+test "a screen that shows a hold on its first dryer can't give it up, and says that it has moved" {
+  play(() => {
+    day = mix_up()
+    wait(33m)
+    passing = Server.holds.pass(hold_as_seen(day.ann, day.anns))
+    correct(day.cy, day.cys, day.dryers[1])
+    expect day.ann.send(passing) fails e
+      and e.message == "That hold has moved to another dryer. Have another look."
+    pass_for(day.ann, day.anns)
+    expect line(day.cy) == ["Bo: Dryer 1 held until 09:43"]
   })
 }

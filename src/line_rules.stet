@@ -2,14 +2,17 @@
 // holds.stet, so a mistake there can't hide here.
 import server/saved_state { Tx }
 import ./real_line
-import ./rules { is_by_superintendent, was_stopped }
+import ./rules { is_by_superintendent, is_correction, was_stopped }
 import ./state { Hold, Load, State }
 
 pub fn held_dryers_take_no_other_load(before: State, after: State, tx: Tx) -> Bool {
   after.loads.all_changes(before.loads, (id, old_load, new_load) => {
     dryer_id = dryer_entered(old_load, new_load) else return true
-    before.holds_on(dryer_id)
-      .all(((held_id, hold)) => held_id == id or not is_in_force(before, held_id, hold, tx.now))
+    before.holds_on(dryer_id).all(((held_id, hold)) => {
+      held_id == id
+        or not is_in_force(before, held_id, hold, tx.now)
+        or has_traded_dryers(before, after, held_id)
+    })
   })
 }
 
@@ -22,6 +25,9 @@ pub fn nobody_jumps_the_line(before: State, after: State, tx: Tx) -> Bool {
       return true
     }
 
+    // A correction takes nothing from the line if the dryer that it empties is then held.
+    if old_load?.place is some(:machine(left_id)) and after.hold_count(left_id) > 0 { return true }
+
     first = first_with_no_hold(after, tx.now) else return true
     is_waiting(before, id, tx.now) and old_load is some(wash) and wash.cycle.ends <= first
   })
@@ -33,13 +39,17 @@ pub fn the_line_is_kept(before: State, after: State, tx: Tx) -> Bool {
   if not all_holds_are_in_force(after, tx.now) { return false }
   first = first_with_no_hold(after, tx.now) else return true
   not has_free_dryer(after) and after.holds.all_changes(before.holds, (id, _, hold) => {
-    hold is none or (after.loads.get(id) is some(wash) and wash.cycle.ends <= first)
+    hold is none
+      or has_traded_dryers(before, after, id)
+      or (after.loads.get(id) is some(wash) and wash.cycle.ends <= first)
   })
 }
 
-// While the reasons for a hold last, nobody can end it, move it or lengthen it.
+// While the reasons for a hold last, nobody can end it or lengthen it, and only a correction moves
+// it.
 pub fn holds_last_ten_minutes(before: State, after: State, tx: Tx) -> Bool {
   after.holds.all_changes(before.holds, (id, old_hold, new_hold) => {
+    if has_traded_dryers(before, after, id) { return true }
     if old_hold is some(hold)
         and is_in_force(before, id, hold, tx.now)
         and is_in_force(after, id, hold, tx.now) {
@@ -50,6 +60,19 @@ pub fn holds_last_ten_minutes(before: State, after: State, tx: Tx) -> Bool {
     if hold.until != tx.now + 10m { return false }
     some(:aside(aside)) = after.loads.get(id)?.place else return hold.ends == hold.until
     hold.ends == min(hold.until, aside.since + 3h)
+  })
+}
+
+pub fn corrections_cost_no_hold(before: State, after: State, tx: Tx) -> Bool {
+  has_no_correction = after.loads.all_changes(before.loads, (_, old_load, new_load) => {
+    (some(previous), some(load)) = (old_load, new_load) else return true
+    not is_correction(previous, load)
+  })
+
+  has_no_correction or after.holds.all_changes(before.holds, (id, old_hold, new_hold) => {
+    hold = old_hold else return true
+    not is_in_force(before, id, hold, tx.now)
+      or (new_hold?.until == hold.until and new_hold?.ends == hold.ends)
   })
 }
 
@@ -98,6 +121,16 @@ fn has_free_dryer(db: State) -> Bool {
   claim result == any id: Text { real_line.is_free_dryer(db, id) }
 
   db.machines.all().to_list().any(((id, _)) => is_empty_dryer(db, id) and db.hold_count(id) == 0)
+}
+
+// Whether a wash's hold has changed only its dryer, with a load that went the opposite way.
+fn has_traded_dryers(before: State, after: State, wash_id: Str) -> Bool {
+  (some(hold), some(moved)) =
+    (before.holds.get(wash_id), after.holds.get(wash_id)) else return false
+  moved == Hold { ..hold, dryer_id: moved.dryer_id }
+    and not after.loads.all_changes(before.loads, (_, old_load, new_load) => {
+      old_load?.place != :machine(moved.dryer_id) or new_load?.place != :machine(hold.dryer_id)
+    })
 }
 
 // The dryer that a change puts this load in, whether it's checked in or moved.

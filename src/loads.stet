@@ -124,7 +124,7 @@ export mutation change_terms(
 }
 
 // For a load that was checked in to the wrong machine. This only corrects the record, so its timer
-// and its place in line are left alone.
+// and its place in line are left alone. If it's really in a held dryer, the hold gets the other.
 export mutation correct_machine(
   user: User,
   edit db: State,
@@ -144,11 +144,25 @@ export mutation correct_machine(
   }
 
   holds.settle(edit db, edit tx)
+  if load.place is :machine(recorded_id) and can_take_a_hold(db, recorded_id, seen.value.load_id) {
+    holds.move_hold(edit db, edit tx, machine_id, recorded_id)
+  }
+
   _ = free_machine(db, viewer, machine_id, seen.value.load_id)
   load.cycle.had_breakdown = db.was_stopped(load)
   load.place = :machine(machine_id)
   db.loads.put(seen.value.load_id, load)
   holds.settle(edit db, edit tx)
+}
+
+// Whether this is a dryer that works, and will be empty once that load is out of it.
+fn can_take_a_hold(db: State, id: Str, load_id: Str) -> Bool {
+  spec works = db.machines.row(id) is some(dryer) and dryer.kind is :dryer and dryer.fault is none
+  claim result == (works and every other: Text { other == load_id or not db.is_in(other, id) })
+
+  machine = db.machines.get(id) else return false
+  inside = db.loads.all_with_key(it => it.machine, id).to_list()
+  machine.kind is :dryer and machine.fault is none and inside.all(((other, _)) => other == load_id)
 }
 
 fn save_running(edit db: State, id: Str, load: Load) {

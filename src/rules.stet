@@ -149,7 +149,7 @@ pub fn corrections_are_by_owners(before: State, after: State, tx: Tx) -> Bool {
 }
 
 // Whether a load was stopped can hang on its machine's fault, so it takes that fact along. Its hold
-// is covered by `holds_last_ten_minutes`, and may run out just as it's corrected.
+// is covered by `corrections_cost_no_hold`, and may run out just as it's corrected.
 pub fn corrections_change_only_the_machine(before: State, after: State, tx: Tx) -> Bool {
   after.loads.all_changes(before.loads, (id, old_load, new_load) => {
     (some(previous), some(load)) = (old_load, new_load) else return true
@@ -166,7 +166,7 @@ pub fn corrections_change_only_the_machine(before: State, after: State, tx: Tx) 
 }
 
 // Whether a load has gone from one machine to another of the same kind.
-fn is_correction(previous: Load, load: Load) -> Bool {
+pub fn is_correction(previous: Load, load: Load) -> Bool {
   (:machine(from), :machine(to)) = (previous.place, load.place) else return false
   from != to and load.cycle.kind == previous.cycle.kind
 }

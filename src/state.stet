@@ -404,6 +404,12 @@ pub State is saved_state.Stored {
     )
     proved require kept_holds
 
+    kept_through_corrections = tx.keeps_rule(
+      "a correction never costs anyone a hold, or changes when one ends",
+      line_rules.corrections_cost_no_hold(before, after, tx),
+    )
+    proved require kept_through_corrections
+
     kept_turns = tx.keeps_rule(
       "a turn is only missed by running out or passing, and only its owner can rejoin",
       line_rules.turns_are_missed_fairly(before, after, tx),

@@ -515,11 +515,47 @@ test "a corrected wash keeps its hold, unless that has run out" {
   })
 }
 
-test "a load isn't corrected to a dryer that's held, even if the hold would get the other" {
+test "a load is only corrected to a held dryer if the hold gets the other, and keeps its end" {
+  moved = hold_from(washed, "d2")
+  hold: Hold? =
+    each(some(moved), none, hold_from(washed + 1m, "d2"), Hold { ..moved, ends: washed + 9m })
   broken = broken_in_line("ann", db => {
     correct(edit db, "dried", "d1")
-    db.holds.put("closed", hold_from(washed + 1m, "d2"))
+    db.holds.remove("closed")
+    if hold is some(kept) { db.holds.put("closed", kept) }
   })
 
-  expect broken == "no load goes into a dryer that's held for another"
+  expect broken
+    == if hold == moved { "" } else { "no load goes into a dryer that's held for another" }
+}
+
+test "a hold moves only to the dryer that a correction empties, and only if that works" {
+  var before = sample_line()
+  before.machines.insert("d3", Machine { name: "Dryer", kind: :dryer, usual_minutes: 45 })
+  before.holds.put("open", hold_from(washed, "d3"))
+  expect (rule_broken_by("ann", before, 31m, db => {
+    db.holds.put("closed", hold_from(washed, "d3"))
+    db.holds.put("open", hold_from(washed, "d1"))
+  }) else "").starts_with("a hold lasts")
+
+  expect rule_broken_by("ann", before, 31m, db => {
+    correct(edit db, "dried", "d1")
+    db.holds.put("closed", hold_from(washed, "d3"))
+    db.holds.put("open", hold_from(washed, "d2"))
+  }) == "no load goes into a dryer that's held for another"
+
+  _ = before.machines.update("d2", it => { it.fault = Fault { note: "", since: washed } })
+  expect rule_broken_by("ann", before, 31m, db => {
+    correct(edit db, "dried", "d1")
+    db.holds.put("closed", hold_from(washed, "d2"))
+  }) is not none
+}
+
+test "a change that corrects a load can't also end a hold, even in a way that's otherwise fair" {
+  broken = broken_in_line("ann", db => {
+    correct(edit db, "wool", "w3")
+    miss(edit db, "open")
+  })
+
+  expect broken == "a correction never costs anyone a hold, or changes when one ends"
 }

@@ -177,7 +177,11 @@ view TermsForm(load: ShownLoad, on.close) {
 
 view CorrectionForm(load: ShownLoad, shown: Board, on.close) {
   live decision = calls.deciding_on(load.position)
-  live free = empty_machines(load.kind, shown).filter(it => holder_of(it.id, shown) is none)
+
+  // A hold would move to the dryer that the load is recorded in, so that one has to work.
+  live can_take_a_hold = shown.machines.any(it => load.machine_id == it.id and it.fault is none)
+  live free = empty_machines(load.kind, shown)
+    .filter(it => @can_take_a_hold or holder_of(it.id, shown) is none)
   var machine_id: Text = @free.first()?.id else ""
 
   <form
