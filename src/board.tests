@@ -1,7 +1,7 @@
 // These scenes read the board as residents do. Each starts just after 9:00.
 import calls { Edit }
 import test_tabs { BrowserTab, css }
-import server/scenarios { becomes_true, kill, start, wait }
+import server/scenarios { TestClient, becomes_true, kill, start, wait }
 import ./account { Profile }
 import ./holds { mix_up, morning, morning_at_9_42 }
 import ./loads { as_seen, correct, loads_seen_by, start_load, terms }
@@ -300,6 +300,37 @@ test "the advice on when to start says if it hangs on an owner" {
     _ = start_load(room.admin, room.dryers[0], 60, may_move: may_move)
     expect answer(ann.open_tab("/"))[1]
       == "Start at 9:30 AM to skip the wait, if nobody starts before you{ending}"
+  })
+}
+
+// Waits until that long after 9:00:00.
+fn wait_until(time: Duration, viewer: TestClient) {
+  now = viewer.send(Server.board.current()).now
+  wait(now.round_down(24h) + 9h + time - now)
+}
+
+test "the advice is the same at every second, and a wash at either end of its minute has no wait" {
+  play(() => {
+    (room, ann, bo, cy) = (furnished(dryers: 1), resident("Ann"), resident("Bo"), resident("Cy"))
+    (ann_starts, advised, minute) = each((25s, "10:00 AM", 60m), (65s, "9:15 AM", 15m))
+    _ = start_load(cy, room.dryers[0], 45, may_move: true)
+    wait_until(ann_starts, ann)
+    _ = start_load(ann, room.washers[0], 45, may_move: true)
+    for time in [5m + 5s, 5m + 35s, 6m + 5s] {
+      wait_until(time, bo)
+      tab = bo.open_tab("/")
+      expect answer(tab) == [
+        "Not until 9:45 AM",
+        "Start at {advised} to skip the wait, if nobody starts before you.",
+      ]
+      tab.close()
+    }
+
+    if minute > 15m { return }  // Nobody is here to move Ann's wash on time.
+    wait_until(minute + each(0s, 59s), bo)
+    _ = start_load(bo, room.washers[1], 30)
+    expect bo.open_tab("/").texts(css(".yours"))
+      == ["Your load · Washer 2: Dryer 1 should be free at 9:45 AM, when this wash ends."]
   })
 }
 
