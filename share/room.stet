@@ -133,6 +133,17 @@ pub fn Room.start_with_no_wait(self, earliest: Moment, minutes: Minutes) -> Mome
       and @waits_if_sooner(turns, earliest + 1m * minutes, advised + 1m * minutes)
   }
 
+  // The page shows no seconds, so the whole of that minute has to do, and no earlier one would.
+  claim if result is some(advised)
+      and @is_in_range(earliest, advised, year_10000)
+      and @turns() returns turns {
+    @never_waits_in(turns, advised + 1m * minutes) and every sooner: Moment {
+      if earliest <= sooner < advised.round_down(1m) {
+        not @never_waits_in(turns, sooner + 1m * minutes)
+      }
+    }
+  }
+
   length = 1m * minutes
   (try @finish_with_no_wait(@turns(), earliest + length)) - length
 }
@@ -209,6 +220,13 @@ spec fn Room.has_dryer_in_time(self, turns: [Turn], washed_at: Moment) -> Bool {
         and at >= max(@now, washed_at)
         and at.round_down(1m) == max(@now, washed_at).round_down(1m)
     }
+  }
+}
+
+// The wash has a dryer in time, whenever in this clock minute it finishes.
+spec fn Room.never_waits_in(self, turns: [Turn], minute: Moment) -> Bool {
+  every washed_at: Moment {
+    if washed_at.round_down(1m) == minute.round_down(1m) { @has_dryer_in_time(turns, washed_at) }
   }
 }
 
