@@ -59,7 +59,7 @@ The forecast:
 - A wash that a breakdown stopped is never in line until it's run again, wherever it is.
 - No dryer is promised to two loads at once, or before its present load ends, and no load is dried before it's washed.
 - "Yes" never hangs on an owner coming to empty a dryer.
-- A wash that's started when the board advises has no wait, if nothing else changes, and no earlier minute would do. The advice says so if it hangs on an owner.
+- A wash that's started at any second of the advised minute has no wait, if nothing else changes, and that's true of no earlier minute. The advice mentions owners if it hangs on one at any second of that minute.
 
 ## Other rules that a user would notice
 - A cycle is from 1 to 240 minutes. Its owner or the superintendent can change the time left, or give a finished load another run.
@@ -70,6 +70,7 @@ The forecast:
 - The answer at the top is for the washer that's free first, of those that work and aren't blocked, run for its usual minutes.
 - Whether a machine is blocked goes by the present moment, and is never forecast. Its tile and the chart say "Left over an hour", as well as "Out of order" if it's both.
 - If the answer has no time to give, it's the first of these that's true: "No washer is working", "No dryer is working", "Not until a washer is emptied" and "Not until a dryer is emptied".
+- The verdict and the check-in form go by the exact moment, and the advice by whole clock minutes.
 - A dryer that's free within the clock minute in which a wash ends counts as no wait.
 - Of several empty dryers, the first on the board is held first. Holds begin and end with no page open, and one that begins late, after an outage, still gets 10 minutes.
 - A held load may also go in any empty, working dryer that isn't held, and so may one that missed its turn.

@@ -122,30 +122,58 @@ fn Room.dryer_behind(self, turns: [Turn], washed_at: Moment, dryer: Int) -> Slot
   Slot { ..@dryers[dryer], free_at: last.ends, handover }
 }
 
-// The first time, from `earliest` on, to start a wash that can go straight into a dryer.
+// The first clock minute, from that of `earliest` on, in which a wash can go straight into a dryer
+// whenever it's started. The page shows no seconds, so an exact moment would mislead.
 pub fn Room.start_with_no_wait(self, earliest: Moment, minutes: Minutes) -> Moment? {
   claim (result is none) == @dryers.all(dryer => dryer.is_skipped())
   claim if result is some(advised)
       and @is_in_range(earliest, advised, year_10000)
       and @turns() returns turns {
-    advised >= earliest
-      and @has_dryer_in_time(turns, advised + 1m * minutes)
-      and @waits_if_sooner(turns, earliest + 1m * minutes, advised + 1m * minutes)
+    advised == advised.round_down(1m)
+      and advised >= earliest.round_down(1m)
+      and @never_waits_in(turns, advised + 1m * minutes)
+      and every sooner: Moment {
+        if earliest.round_down(1m) <= sooner < advised {
+          not @never_waits_in(turns, sooner + 1m * minutes)
+        }
+      }
   }
 
-  // The page shows no seconds, so the whole of that minute has to do, and no earlier one would.
-  claim if result is some(advised)
-      and @is_in_range(earliest, advised, year_10000)
-      and @turns() returns turns {
-    @never_waits_in(turns, advised + 1m * minutes) and every sooner: Moment {
-      if earliest <= sooner < advised.round_down(1m) {
-        not @never_waits_in(turns, sooner + 1m * minutes)
+  // The last wash of a minute has the most ahead of it, so if it doesn't wait, none does.
+  length = 1m * minutes
+  last = last_moment_of(earliest) + length
+  turns = @turns()
+  found = try @finish_with_no_wait(turns, last)
+  advised = found.round_down(1m) - length
+  proof @last_moments_decide(turns, earliest, minutes, last, found, advised)
+  advised
+}
+
+fn last_moment_of(minute: Moment) -> Moment { minute.round_down(1m) + (1m - 1us) }
+
+// Whether the verdict is Yes for a wash that's started at any moment in this clock minute.
+pub fn Room.is_yes_throughout(self, minute: Moment, minutes: Minutes) -> Bool {
+  claim if @is_in_range(minute, minute, year_10000) and @turns() returns turns {
+    result == every washed_at: Moment {
+      if washed_at.round_down(1m) == minute.round_down(1m) + 1m * minutes {
+        @is_sure(turns, washed_at)
       }
     }
   }
 
-  length = 1m * minutes
-  (try @finish_with_no_wait(@turns(), earliest + length)) - length
+  // A later moment can only be worse than the minute's first if another wash has got ahead.
+  (turns, first) = (@turns(), minute.round_down(1m) + 1m * minutes)
+  proof @only_washes_unsettle(turns, first)
+  @is_yes(turns, first) and turns.all(turn => {
+    turn.load.washed_at.round_down(1m) != first or @is_yes(turns, turn.load.washed_at)
+  })
+}
+
+fn Room.is_yes(self, turns: [Turn], washed_at: Moment) -> Bool {
+  proved require @is_forecast(turns)
+  claim if @is_in_range(washed_at, washed_at, end_of_time) { result == @is_sure(turns, washed_at) }
+
+  @outlook_among(turns, washed_at)?.verdict == :yes
 }
 
 // Putting a wash off lets others finish first, which can put it off again, but only once for each
@@ -155,7 +183,9 @@ fn Room.finish_with_no_wait(self, turns: [Turn], earliest: Moment) -> Moment? {
   claim (result is none) == @dryers.all(dryer => dryer.is_skipped())
   claim if result is some(found) { found >= earliest }
   claim if result is some(found) and @is_in_range(earliest, found, end_of_time) {
-    @has_dryer_in_time(turns, found) and @waits_if_sooner(turns, earliest, found)
+    is_whole_minutes(earliest, found)
+      and @has_dryer_in_time(turns, found)
+      and @waits_if_sooner(turns, earliest, found)
   }
 
   var washed_at = earliest
@@ -210,6 +240,26 @@ spec fn Room.has_its_verdict(self, outlook: Outlook, turns: [Turn]) -> Bool {
     }
 
   outlook.verdict == if is_sure { :yes } else { :probably }
+}
+
+// No wash ahead needs an owner, and nor does one of the dryers that are free first, which is in
+// time.
+spec fn Room.is_sure(self, turns: [Turn], washed_at: Moment) -> Bool {
+  ready = max(@now, washed_at)
+  every turn in turns {
+    not is_ahead(turn, washed_at) or turn.handover is not :owner_must_empty
+  }
+    and any dryer in 0..@dryers.size {
+      @handover_of(dryer, turns, washed_at) is not :owner_must_empty
+        and @is_free(dryer, last_moment_of(ready), turns, washed_at)
+        and every other in 0..@dryers.size {
+          every at: Moment {
+            if at >= ready and @is_free(other, at, turns, washed_at) {
+              @is_free(dryer, at, turns, washed_at)
+            }
+          }
+        }
+    }
 }
 
 // Some dryer is free before the clock's minute turns.
@@ -319,4 +369,86 @@ proof fn Room.waiting_once(
       not turn.is_held and washed_at < turn.load.washed_at <= later
     }
   }
+}
+
+// What `finish_with_no_wait` finds of each minute's last moment is true of the whole minute.
+proof fn Room.last_moments_decide(
+  self,
+  turns: [Turn],
+  earliest: Moment,
+  minutes: Minutes,
+  last: Moment,
+  found: Moment,
+  advised: Moment,
+) {
+  require last == last_moment_of(earliest) + 1m * minutes and found >= last
+  require advised == found.round_down(1m) - 1m * minutes
+  require if @is_in_range(last, found, end_of_time) {
+    is_whole_minutes(last, found)
+      and @has_dryer_in_time(turns, found)
+      and @waits_if_sooner(turns, last, found)
+  }
+
+  spec in_range = @is_in_range(earliest, advised, year_10000)
+  claim if in_range { @never_waits_in(turns, advised + 1m * minutes) }
+  claim every sooner: Moment {
+    if in_range and earliest.round_down(1m) <= sooner < advised {
+      not @never_waits_in(turns, sooner + 1m * minutes)
+    }
+  }
+
+  if not in_range { return }
+  prove @is_in_range(last, found, end_of_time)
+  prove found == last_moment_of(found) and found.round_down(1m) == advised + 1m * minutes
+  prove @now <= found.round_down(1m)
+  prove any dryer in 0..@dryers.size { @is_free(dryer, found, turns, found) }
+  prove every washed_at: Moment {
+    if washed_at.round_down(1m) == found.round_down(1m) {
+      any dryer in 0..@dryers.size { @is_free(dryer, found, turns, washed_at) }
+    }
+  }
+
+  prove every sooner: Moment {
+    if earliest.round_down(1m) <= sooner < advised {
+      worst = last_moment_of(sooner + 1m * minutes)
+      last <= worst < found
+        and is_whole_minutes(last, worst)
+        and worst.round_down(1m) == (sooner + 1m * minutes).round_down(1m)
+        and not @has_dryer_in_time(turns, worst)
+    }
+  }
+}
+
+// A minute is sure throughout if it is at its first moment, and whenever a wash finishes in it.
+proof fn Room.only_washes_unsettle(self, turns: [Turn], first: Moment) {
+  spec is_sure_at_each = @is_in_range(first, first, end_of_time)
+    and first == first.round_down(1m)
+    and @is_sure(turns, first)
+    and every turn in turns {
+      if turn.load.washed_at.round_down(1m) == first { @is_sure(turns, turn.load.washed_at) }
+    }
+
+  claim every washed_at: Moment {
+    if is_sure_at_each and washed_at.round_down(1m) == first { @is_sure(turns, washed_at) }
+  }
+
+  prove every washed_at: Moment {
+    if is_sure_at_each and washed_at.round_down(1m) == first { @is_sure(turns, washed_at) }
+  } by {
+    if is_sure_at_each and washed_at.round_down(1m) == first {
+      latest = turns.map(turn => turn.load.washed_at).filter(it => first <= it <= washed_at).max()
+        else first
+      prove first <= latest <= washed_at and latest.round_down(1m) == first
+      prove @is_sure(turns, latest)
+      prove every turn in turns { is_ahead(turn, latest) == is_ahead(turn, washed_at) }
+      @stays_sure(turns, latest, washed_at)
+    }
+  }
+}
+
+proof fn Room.stays_sure(self, turns: [Turn], from: Moment, to: Moment) {
+  require @now <= from <= to and from.round_down(1m) == to.round_down(1m)
+  require every turn in turns { is_ahead(turn, from) == is_ahead(turn, to) }
+  require @is_sure(turns, from)
+  claim @is_sure(turns, to)
 }

@@ -30,6 +30,13 @@ test "the time to start allows for a wash that gets ahead meanwhile" {
   expect busy_room().start_with_no_wait(at(0), 30).map(minute_of) == 60
 }
 
+test "the advice skips a minute in whose last moment another wash gets ahead" {
+  (washed_at, expected) = each((at(46) - 1us, 60), (at(46), 15))
+  ahead = WetLoad { ..wet("ann", 0, 45), washed_at }
+  room = Room { ..busy_room(), now: at(5) + each(0s, 35s), dryers: [slot("A", 45)], wet: [ahead] }
+  expect room.start_with_no_wait(room.now, 30) == at(expected)
+}
+
 test "there's no outlook if no dryer works" {
   room = Room { ..busy_room(), dryers: [slot("A", is_broken: true)] }
   expect room.outlook(at(0), 30) is none and room.start_with_no_wait(at(0), 30) is none

@@ -174,7 +174,7 @@ fn advice(room: Room, wash: NextWash, outlook: Outlook) -> Text {
 fn dryer_advice(room: Room, wash: NextWash, outlook: Outlook) -> Text {
   if outlook.verdict is :not_in_time
       and room.start_with_no_wait(wash.starts, wash.minutes) is some(later) {
-    is_sure = room.outlook(later, wash.minutes)?.verdict == :yes
+    is_sure = room.is_yes_throughout(later, wash.minutes)
     about_owners = if is_sure { "" } else { " and owners empty their dryers on time" }
     return "Start at {clock(later)} to skip the wait, if nobody starts before you{about_owners}."
   }
