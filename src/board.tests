@@ -482,6 +482,52 @@ test "a wash that a breakdown stopped holds nobody up once it's set aside, and c
   })
 }
 
+// At 9:00 Cy starts the only dryer, with permission, and Ann a wash, which she sets aside at 9:31.
+// It's now 12:00. Returns Ann, Bo and Cy.
+fn noon_with_a_wash_set_aside(cys_minutes: Int) -> (TestClient, TestClient, TestClient) {
+  (room, ann, bo, cy) = (furnished(dryers: 1), resident("Ann"), resident("Bo"), resident("Cy"))
+  _ = start_load(cy, room.dryers[0], cys_minutes, may_move: true)
+  id = start_load(ann, room.washers[0], 30)
+  wait(31m)
+  ann.send(Server.loads.set_aside(as_seen(ann, id), "Basket"))
+  wait(149m)
+  (ann, bo, cy)
+}
+
+test "a wash that will have left the line gets no turn, and holds nobody up" {
+  play(() => {
+    (ann, bo, _) = noon_with_a_wash_set_aside(240)
+    expect ann.open_tab("/").texts(css(".yours"))
+      == ["Your load · Basket: No dryer is expected before it leaves the line at 12:31 PM."]
+    tab = bo.open_tab("/")
+    expect answer(tab)
+      == ["Not until 1:00 PM", "Start at 12:30 PM to skip the wait, if nobody starts before you."]
+    expect tab.is_visible("0 loads ahead") and tab.count(css(".turn, .yours")) == 0
+    expect tab.texts(css("section > p"))
+      == ["The wet loads are likely to leave the line before a dryer is free."]
+    come_back_after(tab, 30m)
+    expect answer(tab)[0] == "Yes"
+  })
+}
+
+test "a wash with no turn is still in line, and gets a dryer that's emptied early" {
+  play(() => {
+    (ann, _, cy) = noon_with_a_wash_set_aside(240)
+    wait(27m)
+    cy.send(Server.loads.collect(as_seen(cy, loads_seen_by(cy)[1].id)))
+    expect ann.open_tab("/").texts(css(".yours"))
+      == ["Your load · Basket: Dryer 1 is empty. Held for you until 12:31 PM Move to a dryer Pass"]
+  })
+}
+
+test "a set-aside wash keeps a turn that begins in its last minute" {
+  play(() => {
+    (ann, _, _) = noon_with_a_wash_set_aside(210)
+    expect ann.open_tab("/").texts(css(".yours"))
+      == ["Your load · Basket: Dryer 1 should be free at 12:30 PM."]
+  })
+}
+
 // ## Forgotten loads
 
 test "a blocked machine is marked on its tile and on the chart, and is out of order only if it is" {
