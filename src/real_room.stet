@@ -41,6 +41,16 @@ pub proof fn forecast_follows_the_rows(db: State, room: Room, now: Moment) {
     every turn in turns { fits_the_rows(db, turn, room.dryers[turn.dryer].id, now) }
   }
 
+  // Nobody is told of a turn that they'll no longer be in line for. A wash that's still running is
+  // in a washer, where it keeps its place.
+  claim if room.turns() returns turns {
+    every turn in turns {
+      if db.loads.row(turn.load.id) is some(wash) and wash.cycle.ends <= now {
+        is_in_line(db, turn.load.id, wash, turn.starts)
+      }
+    }
+  }
+
   claim if room.turns() returns turns {
     every a in turns {
       every b in turns {
