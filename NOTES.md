@@ -55,6 +55,7 @@ The forecast:
 - Held loads come first, each in its own dryer, from now. The rest are forecast in the order that washes finish.
 - A broken machine is skipped.
 - No time on the board counts on a blocked machine. That's one that holds a load that a neighbor may not move, and whose time was up an hour or more ago. A load that a breakdown stopped counts from when it would have ended.
+- The forecast gives no wash a turn that begins once it will have left the line.
 - No load waits while a working dryer that isn't blocked stands idle. A held dryer counts as in use.
 - A wash that a breakdown stopped is never in line until it's run again, wherever it is.
 - No dryer is promised to two loads at once, or before its present load ends, and no load is dried before it's washed.
@@ -79,6 +80,7 @@ The forecast:
 - The form for setting aside a working dryer's load says whom that dryer will then be held for. The form for checking in to a dryer reminds you of your own finished washes that want one.
 - Washes that finish at the same moment go in the order that they were checked in.
 - A wash that won't need a dryer isn't in the line.
+- A set-aside wash gets no turn that would begin at or after the end of its three hours. Those behind it move up, it isn't ahead of a new wash, and it's left off the chart and its list. Its owner reads "No dryer is expected before it leaves the line at 12:31 PM.", unless every dryer is broken or blocked, when no wash has a forecast. It's still in line until then, and gets a hold if a dryer is emptied early.
 - "Wrong machine" corrects a load that's in a machine, whether it's running, finished or stopped. It offers the other empty, working machines of that kind, in the board's order, but no held dryer if its own is out of order. Any other is refused with the reason. The load keeps its hold, its missed turn and its nudge. It isn't a new run, and isn't counted again in quiet times. Nobody is told, except the owner of a hold that moves, even if she made the correction.
 - "Pass" is refused from a screen that still shows a hold on the dryer that it has moved from.
 - To run a load again in another machine of the same kind, its owner marks it collected and checks it in afresh.

@@ -19,7 +19,14 @@ pub data Slot {
 
 pub fn Slot.is_skipped(self) -> Bool { @is_broken or @is_blocked }
 
-pub data WetLoad { id: Text, washed_at: Moment, dry_minutes: Minutes, may_move: Bool }
+// A wash that's set aside leaves the line at `leaves_at`, and any other keeps its place.
+pub data WetLoad {
+  id: Text,
+  washed_at: Moment,
+  dry_minutes: Minutes,
+  may_move: Bool,
+  leaves_at: Moment? = none,
+}
 
 // A load's time in a dryer. `dryer` is a position in the list that was played.
 pub data Turn {
@@ -37,13 +44,21 @@ pub fn Turn.is_ahead_of(self, washed_at: Moment) -> Bool {
 }
 
 // Held loads come first, each in its own dryer. `wet` has the rest, which follow in the order that
-// they finish. Washes that finish together keep the order that they were given in.
+// they finish. Washes that finish together keep the order that they were given in. One that will
+// have left the line when a dryer is free for it gets no turn.
 pub fn play(now: Moment, dryers: [Slot], wet: [WetLoad]) -> List<Turn> {
-  // Every load gets one turn, unless every dryer is skipped.
+  // Unless every dryer is skipped, each load either gets one turn or leaves the line first.
   claim if dryers.all(dryer => dryer.is_skipped()) {
     result.is_empty()
   } else {
-    is_permutation(result.filter(turn => not turn.is_held).map(turn => turn.load), wet)
+    any left_out: List<WetLoad> {
+      is_permutation(unheld_loads(result) + left_out, wet)
+        and every load in left_out { leaves_first(load, result, now, dryers) }
+    }
+  }
+
+  claim every turn in result {
+    turn.is_held or (wet.has(turn.load) and is_before_leaving(turn))
   }
 
   claim holds_are_kept(result, now, dryers)
@@ -75,8 +90,24 @@ pub fn play(now: Moment, dryers: [Slot], wet: [WetLoad]) -> List<Turn> {
   }
 
   spec held = turns.size
+  spec var served = List<WetLoad>(), left_out = List<WetLoad>()
   for done, load in line {
-    invariant turns.size == held + done and every i in 0..done { turns[held + i].load == line[i] }
+    invariant turns.size == held + served.size
+      and every i in 0..served.size { turns[held + i].load == served[i] }
+    invariant every it: WetLoad {
+      served.count_of(it) + left_out.count_of(it) == line[..done].count_of(it)
+    }
+
+    invariant every it in left_out { leaves_first(it, turns, now, dryers) }
+    invariant every turn in turns {
+      turn.is_held or (wet.has(turn.load) and is_before_leaving(turn))
+    }
+
+    invariant every turn in turns {
+      every i in done..line.size { turn.is_held or turn.load.washed_at <= line[i].washed_at }
+    }
+
+    invariant done == 0 or not dryers.all(dryer => dryer.is_skipped())
     invariant slots_follow(slots, turns, dryers)
     invariant every turn in turns {
       is_possible(turn, now, dryers) and was_soonest(turn, now, slots)
@@ -92,8 +123,15 @@ pub fn play(now: Moment, dryers: [Slot], wet: [WetLoad]) -> List<Turn> {
       is_handover(slots[d].handover, dryers, d, turns, turns.size)
     }
 
-    dryer = soonest(slots, max(now, load.washed_at)) else return []
+    ready = max(now, load.washed_at)
+    dryer = soonest(slots, ready) else return []
+    if load.leaves_at is some(leaves_at) and leaves_at <= max(ready, slots[dryer].free_at) {
+      spec left_out += [load]
+      continue
+    }
+
     turns.push(take_turn(edit slots, dryer, load, now, is_held: false))
+    spec served += [load]
   }
 
   proof filter_join(turns[..held], turns[held..], turn => not turn.is_held)
@@ -101,7 +139,8 @@ pub fn play(now: Moment, dryers: [Slot], wet: [WetLoad]) -> List<Turn> {
   proof filter_all(turns[held..], turn => not turn.is_held)
   prove identical(turns, turns[..held] + turns[held..])
   prove identical(turns.filter(turn => not turn.is_held), turns[held..])
-  prove identical(turns[held..].map(turn => turn.load), line)
+  prove identical(turns[held..].map(turn => turn.load), served)
+  prove is_permutation(unheld_loads(turns) + left_out, wet)
   turns
 }
 
@@ -159,6 +198,31 @@ pub table handover_after(before: Handover, may_move: Bool) -> Handover {
 }
 
 // ## What `play` promises
+
+pub spec fn unheld_loads(turns: [Turn]) -> [WetLoad] {
+  turns.filter(turn => not turn.is_held).map(turn => turn.load)
+}
+
+spec fn is_before_leaving(turn: Turn) -> Bool {
+  leaves_at = turn.load.leaves_at else return true
+  turn.starts < leaves_at
+}
+
+// Until this load leaves the line, each dryer that works and isn't blocked is busy with its present
+// load, or with a turn that's ahead of it.
+pub spec fn leaves_first(load: WetLoad, turns: [Turn], now: Moment, dryers: [Slot]) -> Bool {
+  leaves_at = load.leaves_at else return false
+  leaves_at <= max(now, load.washed_at) or every d in 0..dryers.size {
+    dryers[d].is_broken
+      or dryers[d].is_blocked
+      or leaves_at <= dryers[d].free_at
+      or any turn in turns {
+        turn.dryer == d
+          and (turn.is_held or turn.load.washed_at <= load.washed_at)
+          and leaves_at <= turn.ends
+      }
+  }
+}
 
 // A turn is in a dryer that works and isn't blocked, after its present load and after the wash, and
 // is long enough.

@@ -75,22 +75,43 @@ test "once a turn hangs on an owner, so do the turns behind it" {
     == [:empty, :anyone_may_empty, :owner_must_empty, :owner_must_empty]
 }
 
+test "a wash gets no turn from the moment that it leaves the line, and those behind it move up" {
+  (leaves_at, expected) = each((at(60) + 1us, "ann A 60-105, bo A 105-135"), (at(60), "bo A 60-90"))
+  loads: List<WetLoad> = [WetLoad { ..wet("ann", -10, 45), leaves_at }, wet("bo", 5, 30)]
+  expect played([slot("A", 60)], loads).join(", ") == expected
+}
+
+test "a wash that moves up can get a turn that it would otherwise have left too soon for" {
+  loads = [("ann", 50), ("bo", 70), ("cy", 70)].map(((id, leaves_at)) => {
+    WetLoad { ..wet(id, -10, 45), leaves_at: at(leaves_at) }
+  })
+
+  expect played([slot("A", 60)], loads) == ["bo A 60-105"]
+}
+
 type Condition = usable | broken | blocked
 
 // Watches the room a minute at a time, and returns when each load goes in a dryer. `holds` has the
-// minutes of each held load, which goes in a further dryer at once.
-fn watched(dryers: [(i8, Condition)], holds: [Minutes], loads: [(i8, Minutes)]) -> Map<Text, Int> {
+// minutes of each held load, which goes in a further dryer at once. Each load has when it's washed,
+// its minutes, and when it leaves the line.
+fn watched(
+  dryers: [(i8, Condition)],
+  holds: [Minutes],
+  loads: [(i8, Minutes, u8?)],
+) -> Map<Text, Int> {
   var left = dryers.filter(((_, condition)) => condition is :usable).map(((busy, _)) => Int(busy))
   for minutes in holds { left.push(minutes) }
-  var line = Deque<Int>(), starts = Map<Text, Int>(), minute = -128
-  while starts.size < loads.size and not left.is_empty() {
+  var line = List<Int>(), starts = Map<Text, Int>(), minute = -128
+  while (minute < 128 or not line.is_empty()) and not left.is_empty() {
     for i, load in loads {
-      if load.0 == minute { line.push_back(i) }
+      if load.0 == minute { line.push(i) }
     }
 
+    line.retain(i => not (loads[i].2 is some(leaves) and leaves <= minute))
     for edit busy in left {
       if minute < 0 { break }
-      if busy <= 0 and line.pop_front() is some(next) {
+      if busy <= 0 and not line.is_empty() {
+        next = line.remove(0)
         starts["{next}"] = minute
         busy = loads[next].1
       }
@@ -107,14 +128,18 @@ fn watched(dryers: [(i8, Condition)], holds: [Minutes], loads: [(i8, Minutes)]) 
 test "the forecast agrees with watching the room" (
   dryers: List<(i8, Condition)>,
   holds: List<Minutes>,
-  loads: List<(i8, Minutes)>,
+  loads: List<(i8, Minutes, u8?)>,
 ) {
   var slots = dryers.map(((busy, condition)) => {
     slot("", busy, is_broken: condition is :broken, is_blocked: condition is :blocked)
   })
 
   for minutes in holds { slots.push(held("", wet("held", -1, minutes))) }
-  turns = play(at(0), slots, List.filled_by(loads.size, i => wet("{i}", loads[i].0, loads[i].1)))
+  washes = List.filled_by(loads.size, i => {
+    WetLoad { ..wet("{i}", loads[i].0, loads[i].1), leaves_at: loads[i].2.map(it => at(it)) }
+  })
+
+  turns = play(at(0), slots, washes)
   expected = watched(dryers, holds, loads)
   expect turns.size == holds.size + expected.size
   for turn in turns[..holds.size] { expect turn.load.id == "held" and turn.starts == at(0) }

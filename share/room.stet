@@ -28,11 +28,13 @@ pub fn Room.obstacle(self) -> Obstacle? {
   if @washers.all(washer => washer.is_broken) { return :no_washer_works }
   if not @has_working_dryer() { return :no_dryer_works }
   if @washers.all(washer => washer.is_skipped()) { return :washers_are_blocked }
-  if @dryers.all(dryer => dryer.is_skipped()) { return :dryers_are_blocked }
+  if not @has_usable_dryer() { return :dryers_are_blocked }
   none
 }
 
 pub fn Room.has_working_dryer(self) -> Bool { @dryers.any(dryer => not dryer.is_broken) }
+
+pub fn Room.has_usable_dryer(self) -> Bool { @dryers.any(dryer => not dryer.is_skipped()) }
 
 pub fn Room.is_blocked(self, machine_id: Str) -> Bool {
   (@washers + @dryers).any(slot => slot.id == machine_id and slot.is_blocked)

@@ -59,7 +59,7 @@ test "a wash that's started when advised doesn't wait, and a minute sooner it do
 
 // Times are in steps of 40 seconds, so that they often tie, or differ within one clock minute.
 pub data DrawnDryer { free_at: i8, handover: Handover, is_broken: Bool, held_for: DrawnLoad? }
-pub data DrawnLoad { washed_at: i8, dry_minutes: Minutes, may_move: Bool }
+pub data DrawnLoad { washed_at: i8, dry_minutes: Minutes, may_move: Bool, leaves_in: u8? }
 
 fn after_steps(steps: Int) -> Moment { at(0) + 40s * steps }
 
@@ -86,6 +86,7 @@ fn drawn_load(drawn: DrawnLoad) -> WetLoad {
   WetLoad {
     ..wet("load", 0, drawn.dry_minutes, drawn.may_move),
     washed_at: after_steps(drawn.washed_at),
+    leaves_at: drawn.leaves_in.map(steps => after_steps(1 + Int(steps))),
   }
 }
 
@@ -124,7 +125,10 @@ pub fn start_if_owners_stay_away(room: Room, washed_at: Moment) -> Moment? {
 
   for load in room.wet.sorted_by(it => it.washed_at) {
     if load.washed_at > washed_at { break }
-    starts = max(load.washed_at, free_at.remove(try free_at.find(try free_at.min())))
+    first = try free_at.min()
+    starts = max(load.washed_at, first)
+    if load.leaves_at is some(leaves_at) and leaves_at <= starts { continue }
+    _ = free_at.remove(try free_at.find(first))
     if load.may_move { free_at.push(starts + 1m * load.dry_minutes) }
   }
 

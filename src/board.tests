@@ -2,7 +2,7 @@
 import calls { Edit }
 import test_tabs { BrowserTab, css }
 import server/scenarios { TestClient, becomes_true, kill, start, wait }
-import ./account { Profile }
+import ./account { Profile, signed_in }
 import ./holds { mix_up, morning, morning_at_9_42 }
 import ./loads { as_seen, correct, loads_seen_by, start_load, terms }
 import ./machines { Details, furnished }
@@ -517,6 +517,24 @@ test "a wash with no turn is still in line, and gets a dryer that's emptied earl
     cy.send(Server.loads.collect(as_seen(cy, loads_seen_by(cy)[1].id)))
     expect ann.open_tab("/").texts(css(".yours"))
       == ["Your load · Basket: Dryer 1 is empty. Held for you until 12:31 PM Move to a dryer Pass"]
+  })
+}
+
+test "an owner's washes are in the line's order, and have no forecast if no dryer can be used" {
+  play(() => {
+    (ann, _, _) = noon_with_a_wash_set_aside(240)
+    machines = ann.send(Server.board.current()).machines
+    _ = start_load(ann, machines[0].id, 30)
+    tab = ann.open_tab("/")
+    expect tab.texts(css(".yours")) == [
+      "Your load · Basket: No dryer is expected before it leaves the line at 12:31 PM.",
+      "Your load · Washer 1: Dryer 1 should be free at 1:00 PM, 30 min after this wash ends.",
+    ]
+    expect turns(tab) == ["Dryer 1 at 1:00 PM 30 min wait"] and tab.count(css("section > p")) == 0
+
+    signed_in("admin").send(Server.machines.mark_out_of_order(machines[3].id, ""))
+    wait(1s)
+    expect answer(tab)[0] == "No dryer is working" and tab.count(css(".yours")) == 0
   })
 }
 

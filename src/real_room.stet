@@ -66,7 +66,14 @@ pub proof fn forecast_follows_the_rows(db: State, room: Room, now: Moment) {
   }
 
   claim if room.turns() returns turns and any id: Text { is_usable(db, id, :dryer, now) } {
-    has_the_line(db, turns.filter(turn => not turn.is_held).map(turn => turn.load), now)
+    any left_out: List<WetLoad> {
+      has_the_line(db, forecast.unheld_loads(turns) + left_out, now)
+        and every load in left_out { forecast.leaves_first(load, turns, now, room.dryers) }
+    }
+  }
+
+  prove every line: List<WetLoad> {
+    if is_permutation(line, room.wet) { has_the_line(db, line, now) }
   }
 
   prove if room.turns() returns turns {
@@ -220,6 +227,10 @@ spec fn is_wash_in_line(db: State, load: WetLoad, now: Moment) -> Bool {
     and load.washed_at == saved.cycle.ends
     and saved.terms.dry_minutes == load.dry_minutes
     and load.may_move == saved.terms.may_move
+    and match saved.place {
+      :aside(aside) => load.leaves_at == aside.since + 3h
+      :machine(_) => load.leaves_at is none
+    }
 }
 
 // A wash that wants a dryer is in line while it's in a washer, and for three hours after it's set

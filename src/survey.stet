@@ -116,5 +116,11 @@ fn wet_loads(db: State, viewer: Viewer, now: Moment) -> List<WetLoad> {
 fn as_wet_load(db: State, id: Str, load: Load, now: Moment) -> WetLoad? {
   if not db.is_in_line(id, load, now) { return none }
   dry_minutes = try load.terms.dry_minutes
-  WetLoad { id, washed_at: load.cycle.ends, dry_minutes, may_move: load.terms.may_move }
+  leaves_at = if load.place is :aside(aside) {
+    some(aside.since + state.place_in_line_lasts)
+  } else {
+    none
+  }
+
+  WetLoad { id, washed_at: load.cycle.ends, dry_minutes, may_move: load.terms.may_move, leaves_at }
 }

@@ -1,6 +1,6 @@
 // The answer to the question in the app's name.
 import icons { Icon }
-import ../../share/forecast { Turn }
+import ../../share/forecast { Turn, WetLoad }
 import ../../share/laundry { Minutes }
 import ../../share/room { NextWash, Obstacle, Outlook, Room, is_held_up }
 import ../../src/board { Board, ShownLoad }
@@ -10,17 +10,34 @@ import ./prompts
 import ./times { clock, time_left }
 
 pub view Answer(shown: Board) {
+  live turns = shown.room.turns()
+
   <div class="card answer">
     <NextWashAnswer room={shown.room}/>
-    for turn in shown.room.turns() key turn.load.id {
-      load = shown.loads.first_where(it => it.is_mine and it.id == turn.load.id) else continue
-      if turn.is_held {
-        <YourHold load={load} dryer={shown.room.dryers[turn.dryer].name}/>
-      } else {
-        <p class="yours"><strong>"{title_of(load)}: "</strong> {turn_in_words(shown.room, turn)}</p>
-      }
+    for turn in @turns if turn.is_held key turn.load.id {
+      load = your_load(turn.load.id, shown) else continue
+      <YourHold load={load} dryer={shown.room.dryers[turn.dryer].name}/>
+    }
+    for wash in shown.room.wet.sorted_by(it => it.washed_at) key wash.id {
+      load = your_load(wash.id, shown) else continue
+      words = prospect_in_words(shown.room, @turns, wash) else continue
+      <p class="yours"><strong>"{title_of(load)}: "</strong> {words}</p>
     }
   </div>
+}
+
+fn your_load(id: Str, shown: Board) -> ShownLoad? {
+  shown.loads.first_where(it => it.is_mine and it.id == id)
+}
+
+// With no usable dryer there's no forecast, and the answer says why.
+fn prospect_in_words(room: Room, turns: [Turn], wash: WetLoad) -> Text? {
+  if turns.first_where(it => it.load.id == wash.id) is some(turn) {
+    return turn_in_words(room, turn)
+  }
+
+  if not room.has_usable_dryer() { return none }
+  "No dryer is expected before it leaves the line at {clock(try wash.leaves_at)}."
 }
 
 view YourHold(load: ShownLoad, dryer: Str) {

@@ -1,6 +1,6 @@
 // Whatever the page promises, with no word of emptying, has to come true if no owner ever comes.
 import messages
-import ../../share/forecast { Slot, WetLoad, at, minute_of, slot, wet }
+import ../../share/forecast { Slot, at, minute_of, slot, wet }
 import ../../share/room { DrawnDryer, DrawnLoad, drawn_room, start_if_owners_stay_away }
 
 fn seconds_of(minute: Moment) -> List<Moment> {

@@ -34,10 +34,12 @@ pub view DryerLine(shown: Board) {
       <p class="muted">"No wet loads are waiting for a dryer."</p>
     } else if not shown.room.has_working_dryer() {
       <p class="muted">"No dryer is working, so the wet loads have nowhere to go."</p>
-    } else if @turns.is_empty() {
+    } else if not shown.room.has_usable_dryer() {
       <p class="muted">
         "A dryer has to be emptied for the wet loads, by an owner or the superintendent."
       </p>
+    } else if @turns.is_empty() {
+      <p class="muted">"The wet loads are likely to leave the line before a dryer is free."</p>
     }
     <ol class="list">
       for i, turn in @turns key turn.load.id {
