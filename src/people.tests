@@ -1,6 +1,7 @@
-import test_tabs { css, open_tab }
-import server/scenarios { TestClient, anonymous, becomes_true, checkpoint }
+import test_tabs { BrowserTab, css, open_tab }
+import server/scenarios { TestClient, anonymous, becomes_true, checkpoint, wait }
 import ./account { join_by_form, joined, mailed_code, signed_in }
+import ./machines
 import ./main { play }
 import ./people
 import ./reset
@@ -72,6 +73,42 @@ test "the superintendent invites someone, promotes, demotes and disables them"
     office.click("Change ann@example.com")
     office.click("Disable")
     expect ann.send(Server.people.list()) fails e and e.kind is :signed_out
+  })
+}
+
+fn invite_di(admin: TestClient) {
+  admin.send(Server.people.invite("Di", "2C", "di@example.com"))
+}
+
+// Di's is the first row, since it's sorted by name.
+fn standing(office: BrowserTab) -> Text {
+  office.reload()
+  copy office.texts(css("tbody td"))[3]
+}
+
+test "a repeated invitation keeps its role, unless the first was withdrawn"
+    with scenarios, test_tabs {
+  play(() => {
+    admin = signed_in("admin")
+    office = admin.open_tab("/people")
+    invite_di(admin)
+    expect standing(office) == "Invited"
+    office.click("Change di@example.com")
+    office.click("Make superintendent")
+    office.click("OK")
+    promoted = standing(office)
+
+    is_withdrawn = each(false, true)
+    if is_withdrawn { admin.send(Server.people.withdraw(id_of(admin, "Di"))) }
+    wait(1m)
+    since = checkpoint()
+    invite_di(admin)
+    invited_again = standing(office)
+    anonymous().send(Server.reset.set_password(mailed_code("Di", since), "a-password"))
+    status = signed_in("di").post_call(Server.machines.list()).status()
+    expect status == if is_withdrawn { 403 } else { 200 }
+    expect promoted == "Invited as superintendent"
+    expect invited_again == if is_withdrawn { "Invited" } else { promoted }
   })
 }
 
