@@ -112,6 +112,44 @@ test "a repeated invitation keeps its role, unless the first was withdrawn"
   })
 }
 
+type Step = invite_again | promote | demote | disable_and_enable | withdraw_and_invite
+
+test "whatever is done to an invitation, it has the role that was last chosen, and says so"
+    with scenarios, test_tabs {
+  play(() => {
+    admin = signed_in("admin")
+    invite_di(admin)
+    var chosen = Role.resident
+    for _ in 0..2 {
+      id = id_of(admin, "Di")
+      match Step.all[each(0..Step.all.size)] {
+        :invite_again => invite_di(admin)
+        :promote => {
+          admin.send(Server.people.set_role(id, :superintendent))
+          chosen = :superintendent
+        }
+        :demote => {
+          admin.send(Server.people.set_role(id, :resident))
+          chosen = :resident
+        }
+        :disable_and_enable => for is_disabled in [true, false] {
+          admin.send(Server.people.set_disabled(id, is_disabled))
+        }
+        :withdraw_and_invite => {
+          admin.send(Server.people.withdraw(id))
+          invite_di(admin)
+          chosen = :resident
+        }
+      }
+    }
+
+    expect admin.send(Server.people.list()).filter(it => it.is_invited).map(it => it.role)
+      == [chosen]
+    expect standing(admin.open_tab("/people"))
+      == if chosen is :superintendent { "Invited as superintendent" } else { "Invited" }
+  })
+}
+
 test "nobody else can invite, let in or disable anyone, even themselves" with scenarios {
   play(() => {
     (ann, mal) = (resident("ann"), joined("mal"))
