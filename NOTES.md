@@ -88,5 +88,6 @@ The forecast:
 - An owner is told when their load finishes, when someone else moves, retimes or clears it, and when its machine is marked out of order. They're also told when a dryer is held for it, when that hold moves or runs out, when someone else passes, and when that dryer is marked out of order or removed. The latest 30 notices are kept. Each is emailed too, unless by then they've turned that off or are no longer let in, or it's over two hours late.
 - A reported problem shows on the machine, without a name, until the superintendent dismisses it or marks the machine out of order. Several are in the order of their text, which says nothing of who made them. A report doesn't change the forecast.
 - No two machines share a name.
+- Inviting someone again sends a new link and keeps their role, and a withdrawn invitation's role goes with it. In People, an invited superintendent's row says "Invited as superintendent".
 - People's names are compared without their capitals and spaces. Keeping your own, or changing only those, is never refused. Nor is a name that's given on joining, in an invitation or while waiting to be let in, so two people may share one.
 - Quiet times counts the washes of the last four weeks, without names. Times are in the reader's own zone.

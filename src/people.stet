@@ -56,8 +56,8 @@ export query list(staff: Staff) -> List<Person> {
 }
 
 // Adds a resident, and mails them a link. Until they've used it, inviting them again sends a new
-// one. Checking the mail settings needs a port, which a transaction can't use. So this returns
-// `After`, and Invitation's `save` is the transaction.
+// one, and keeps their role. Checking the mail settings needs a port, which a transaction can't
+// use. So this returns `After`, and Invitation's `save` is the transaction.
 export mutation invite(
   _: Staff,
   name: UserName,
@@ -74,7 +74,10 @@ Invitation is backend.Change {
   fn save(self, staff: Staff, edit db: State, edit tx: Tx) {
     member = password_reset.invite(edit tx, @email, members.as_staff(staff), database)
     if member.id == tx.user_id { panic("an address that's in use can't be invited") }
-    members.set_role(edit tx, member.id, Role.resident.rank(), members.as_staff(staff), database)
+    if member.role < Role.resident.rank() {
+      members.set_role(edit tx, member.id, Role.resident.rank(), members.as_staff(staff), database)
+    }
+
     account.save_details(edit db, member.id, @name, @apartment)
   }
 }

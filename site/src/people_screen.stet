@@ -76,7 +76,9 @@ view Standing(person: Person) {
   if person.is_disabled {
     <span class="badge danger">"Disabled"</span>
   } else if person.is_invited {
-    <span class="badge">"Invited"</span>
+    <span class="badge">
+      if person.role is :superintendent { "Invited as superintendent" } else { "Invited" }
+    </span>
   } else if person.role is :superintendent {
     <span class="badge primary">"Superintendent"</span>
   } else {
