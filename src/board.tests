@@ -2,7 +2,7 @@
 import calls { Edit }
 import test_tabs { BrowserTab, css }
 import server/scenarios { TestClient, becomes_true, kill, start, wait }
-import ./account { Profile, signed_in }
+import ./account { Profile, UserName, signed_in }
 import ./holds { mix_up, morning, morning_at_9_42 }
 import ./loads { as_seen, correct, loads_seen_by, start_load, terms }
 import ./machines { Details, furnished }
@@ -1032,6 +1032,28 @@ test "an owner can name any empty, working dryer, unless that would cost someone
     expect kept.map(it => (it.load_id, it.ends)) == holds.map(it => (it.load_id, it.ends))
     expect kept.filter(it => not holds.has(it)).map(it => it.dryer_id) == room.dryers[..moved]
     expect told(ann)[moved..] == notices
+  })
+}
+
+// ## A neighbor called You
+
+fn rename(person: TestClient, name: UserName) {
+  was = person.send(Server.account.profile())
+  _ = person.send(Server.account.change_profile(Edit.of(was, Profile { ..was, name })))
+}
+
+test "a neighbor called You isn't mistaken for the reader" {
+  play(() => {
+    (room, ann, bo) = (furnished(dryers: 1), resident("Ann"), resident("Bo"))
+    rename(ann, "You")
+    _ = start_load(ann, room.washers[0], 30)
+    _ = start_load(bo, room.washers[1], 31)
+    wait(32m)
+    tab = bo.open_tab("/")
+    expect tiles(tab)[3] == "Dryer 1 Held for You (a neighbor) until 9:40 AM"
+    expect turns(tab)[0] == "Dryer 1 now Held for You (a neighbor) until 9:40 AM"
+    expect tab.texts(css(".bar")) == ["You (a neighbor)", "You"]
+    expect tiles(ann.open_tab("/"))[3] == "Dryer 1 Held for you until 9:40 AM"
   })
 }
 
