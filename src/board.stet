@@ -8,7 +8,7 @@ import ./holds { ShownHold, shown_hold }
 import ./loads { Position, position_of }
 import ./real_room
 import ./roles { Role }
-import ./state { Load, Machine, State }
+import ./state { Load, Machine, State, name_key }
 import ./survey { survey }
 
 // `now` is the server's time, so that a phone whose clock is wrong still counts down correctly.
@@ -30,6 +30,7 @@ pub type Stage = running | finished | stuck | set_aside
 pub data ShownLoad {
   key id: Text,
   owner: Text,
+  is_owner_named_you: Bool,  // Names are compared here, to spare the page Unicode's tables.
   is_mine: Bool,
   terms: Terms,
   kind: Kind,
@@ -67,9 +68,11 @@ fn shown_machine(db: State, id: Str, machine: Machine) -> ShownMachine {
 }
 
 fn shown_load(db: State, viewer: Viewer, now: Moment, id: Str, load: Load) -> ShownLoad {
+  owner = account.name_of(db, load.owner_id)
   ShownLoad {
     id,
-    owner: account.name_of(db, load.owner_id),
+    owner,
+    is_owner_named_you: name_key(owner) == name_key("You"),
     is_mine: load.owner_id == viewer.id,
     terms: load.terms,
     kind: load.cycle.kind,

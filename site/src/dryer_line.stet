@@ -1,7 +1,7 @@
 // The wet loads played forward through the dryers, as a chart and as a list.
 import ../../share/forecast { Slot, Turn }
 import ../../src/board { Board, ShownLoad }
-import ./load_parts { HeldFor, title_of }
+import ./load_parts { HeldFor, title_of, whom }
 import ./times { clock, time_left }
 
 // The stretch of time that the chart covers.
@@ -121,7 +121,7 @@ view Track(dryer: Slot, turns: [Turn], span: Span, shown: Board) {
     }
     for turn in turns key turn.load.id {
       load = load_for(turn, shown) else continue
-      label = if load.is_mine { "You" } else { load.owner }
+      label = whom(load, reader: "You")
       <Bar
         class="bar"
         class.mine={load.is_mine}

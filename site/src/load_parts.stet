@@ -6,8 +6,10 @@ pub fn whose(load: ShownLoad) -> Text {
   if load.is_mine { "Your" } else { "{load.owner}'s" }
 }
 
-pub fn whom(load: ShownLoad) -> Text {
-  if load.is_mine { "you" } else { load.owner }
+// `reader` is the page's word for whoever is reading it.
+pub fn whom(load: ShownLoad, reader: Str = "you") -> Text {
+  if load.is_mine { return reader }
+  if load.is_owner_named_you { "{load.owner} (a neighbor)" } else { load.owner }
 }
 
 pub fn title_of(load: ShownLoad) -> Text { "{whose(load)} load · {load.place}" }
