@@ -165,7 +165,7 @@ pub fn Room.is_yes_throughout(self, minute: Moment, minutes: Minutes) -> Bool {
 
   // A later moment can only be worse than the minute's first if another wash has got ahead.
   (turns, first) = (@turns(), minute.round_down(1m) + 1m * minutes)
-  proof @only_washes_unsettle(turns, first)
+  proof @sure_between_washes(turns, first)
   @is_yes(turns, first) and turns.all(turn => {
     turn.load.washed_at.round_down(1m) != first or @is_yes(turns, turn.load.washed_at)
   })
@@ -400,15 +400,6 @@ proof fn Room.last_moments_decide(
   }
 
   if not in_range { return }
-  prove @is_in_range(last, found, end_of_time)
-  prove found == last_moment_of(found) and found.round_down(1m) == advised + 1m * minutes
-  prove @now <= found.round_down(1m)
-  prove any dryer in 0..@dryers.size { @is_free(dryer, found, turns, found) }
-  prove every washed_at: Moment {
-    if washed_at.round_down(1m) == found.round_down(1m) {
-      any dryer in 0..@dryers.size { @is_free(dryer, found, turns, washed_at) }
-    }
-  }
 
   prove every sooner: Moment {
     if earliest.round_down(1m) <= sooner < advised {
@@ -422,7 +413,7 @@ proof fn Room.last_moments_decide(
 }
 
 // A minute is sure throughout if it is at its first moment, and whenever a wash finishes in it.
-proof fn Room.only_washes_unsettle(self, turns: [Turn], first: Moment) {
+proof fn Room.sure_between_washes(self, turns: [Turn], first: Moment) {
   spec is_sure_at_each = @is_in_range(first, first, end_of_time)
     and first == first.round_down(1m)
     and @is_sure(turns, first)
@@ -434,20 +425,22 @@ proof fn Room.only_washes_unsettle(self, turns: [Turn], first: Moment) {
     if is_sure_at_each and washed_at.round_down(1m) == first { @is_sure(turns, washed_at) }
   }
 
+  if not is_sure_at_each { return }
   prove every washed_at: Moment {
-    if is_sure_at_each and washed_at.round_down(1m) == first { @is_sure(turns, washed_at) }
+    if washed_at.round_down(1m) == first { @is_sure(turns, washed_at) }
   } by {
-    if is_sure_at_each and washed_at.round_down(1m) == first {
-      latest = turns.map(turn => turn.load.washed_at).filter(it => first <= it <= washed_at).max()
-        else first
-      prove first <= latest <= washed_at and latest.round_down(1m) == first
-      prove @is_sure(turns, latest)
+    if washed_at.round_down(1m) == first {
+      finished = turns.map(turn => turn.load.washed_at).filter(it => first <= it <= washed_at)
+      latest = finished.max() else first
+
+      // The same washes are ahead as when the latest of them finished, which was sure.
       prove every turn in turns { is_ahead(turn, latest) == is_ahead(turn, washed_at) }
       @stays_sure(turns, latest, washed_at)
     }
   }
 }
 
+// Within a minute, and with the same washes ahead, finishing later only frees more dryers.
 proof fn Room.stays_sure(self, turns: [Turn], from: Moment, to: Moment) {
   require @now <= from <= to and from.round_down(1m) == to.round_down(1m)
   require every turn in turns { is_ahead(turn, from) == is_ahead(turn, to) }

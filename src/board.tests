@@ -1106,12 +1106,7 @@ test "the longest names and notes that are accepted fit on a phone" {
   set_time_limit(2m)
   play(() => {
     (room, ann, bo) = (furnished(washers: 1), resident("Ann"), resident("Bo"))
-    was = bo.send(Server.account.profile())
-    _ = bo.send(Server.account.change_profile(Edit.of(was, Profile {
-      ..was,
-      name: "W".repeat(100),
-    })))
-
+    rename(bo, "W".repeat(100))
     details = Details { name: "W".repeat(24), usual_minutes: 30 }
     washer = room.admin.send(Server.machines.add(:washer, details))
     _ = bo.send(Server.reports.add(washer, "W".repeat(120)))
@@ -1136,9 +1131,7 @@ test "a hold for someone with the longest name fits on a phone" {
   set_time_limit(2m)
   play(() => {
     day = morning_at_9_42()
-    was = day.ann.send(Server.account.profile())
-    renaming = Edit.of(was, Profile { ..was, name: "W".repeat(100) })
-    _ = day.ann.send(Server.account.change_profile(renaming))
+    rename(day.ann, "W".repeat(100))
     tab = day.admin.open_tab("/")
     tab.resize(390, 800)
     expect not tab.overflows_horizontally(css("main, .card, .tile, .turn, .when, .when small"))
