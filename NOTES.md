@@ -1,7 +1,7 @@
 # Notes
 
 ## Open questions about the spec
-- **Should a neighbor called "You" be marked in other places too?** Not for now. She's marked only where the page would call the reader "you". Elsewhere it names everyone, so "moved by You" and the notice "You moved your load…" aren't marked, though they could be misread.
+None.
 
 ### Settled by the owner
 - **When is a dryer free if its finished load is still in it?** When its cycle ends, unless it's blocked. The forecast prefers a dryer that's empty or may be emptied. It says "Probably" in place of "Yes" if an owner has to come and empty your dryer, or that of any wash ahead of yours, even when a third dryer might be free.
@@ -90,5 +90,5 @@ The forecast:
 - No two machines share a name.
 - Inviting someone again sends a new link and keeps their role, and a withdrawn invitation's role goes with it. In People, an invited superintendent's row says "Invited as superintendent".
 - People's names are compared without their capitals and spaces. Keeping your own, or changing only those, is never refused. Nor is a name that's given on joining, in an invitation or while waiting to be let in, so two people may share one.
-- Wherever the page would call the reader "you" or "You", a neighbor of that name, compared in that way, has " (a neighbor)" after it.
+- Wherever the page would call the reader "you" or "You", a neighbor of that name, compared in that way, has " (a neighbor)" after it. She isn't marked anywhere else, such as in a notice or after "moved by".
 - Quiet times counts the washes of the last four weeks, without names. Times are in the reader's own zone.
