@@ -2,13 +2,16 @@ import calls { Edit, Seen }
 import server/access_test { Customer }
 import server/scenarios { TestClient, anonymous, wait }
 import server/two_worlds
-import ./account { Profile, joined, signed_in }
-import ./holds { pass_for }
-import ./loads { as_seen, start_load, terms }
-import ./machines { Details, furnished }
+import ./account { Profile }
+import ./helpers {
+  as_seen, furnished, id_of, invited, joined, pass_for, resident, signed_in, start_load, terms,
+}
+import ./holds
+import ./loads
+import ./machines { Details }
 import ./main { play }
 import ./nudges
-import ./people { id_of, invited, resident }
+import ./people
 import ./reports
 
 // This fails if a user can see or change what's another's, or use what's only for the

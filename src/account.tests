@@ -1,63 +1,13 @@
-// Scenes get their users from `joined`, `signed_in` and `join_by_form`, and from people.tests.
 import tasks
 import test_tabs { BrowserTab, css, open_tab }
 import server/scenarios {
   Checkpoint, Reply, TestClient, anonymous, as_user, becomes_true, checkpoint, last_as_reply,
 }
+import ./helpers {
+  id_of, invited, joined, mailed_code, post_join, resident, sign_in_by_form, signed_in,
+}
 import ./main { play }
-import ./people { id_of, invited, resident }
-
-// `Server.FILE.NAME(…)` makes the call that the page would. A client's `send` sends it and returns
-// the result, or fails as it would on the page. `post_call` returns the whole reply.
-pub fn joined(name: Str) -> TestClient {
-  if not anyone_may_join { return invited(name).0 }
-  since = checkpoint()
-  _ = post_join(name, none)
-  as_user(name).with_login(post_join(name, mailed_code(name, since)))
-}
-
-fn post_join(name: Str, code: Text?) -> Reply {
-  email: Text = "{name.lower_ascii()}@example.com"
-  anonymous().post_call(Server.account.join(name, "4B", email, "a-password", code))
-}
-
-// Returns the code in the newest mail to them, which starts with that or with a link that ends in
-// it.
-pub fn mailed_code(name: Str, since: Checkpoint) -> Text {
-  to_them: Text = "MAIL {name.lower_ascii()}@example.com"
-  expect becomes_true(20s, () => not since.outgoing_calls(to_them).is_empty())
-  line = copy last_as_reply(since.outgoing_calls(to_them)).body.lines()[0]
-  Text(line.cut('#').1 else line)
-}
-
-// The settings in `play` add a superintendent, who is `signed_in("admin")`.
-pub fn signed_in(name: Str) -> TestClient {
-  signing_in = Server.account.sign_in("{name}@example.com", "a-password")
-  as_user(name).with_login(anonymous().post_call(signing_in))
-}
-
-pub fn join_by_form(tab: BrowserTab, name: Str) {
-  if not anyone_may_join {
-    _ = invited(name)
-    return sign_in_by_form(tab, name, "a-password")
-  }
-
-  tab.click("Create an account")
-  tab.type("Email", "{name}@example.com")
-  tab.type("Name", name)
-  tab.type("Apartment", "4B")
-  tab.type("Password", "a-password")
-  since = checkpoint()
-  tab.click("Join")
-  tab.type("Code", mailed_code(name, since))
-  tab.click("Join")
-}
-
-pub fn sign_in_by_form(tab: BrowserTab, name: Str, password: Str) {
-  tab.type("Email", "{name}@example.com")
-  tab.type("Password", password)
-  tab.click("Sign in")
-}
+import ./people
 
 test "signing in takes the right password, which its owner can change" with scenarios, test_tabs {
   play(() => {
@@ -101,7 +51,7 @@ test "anyone can correct their own name and apartment" with scenarios, test_tabs
 const taken = "That name is taken. Add an initial."
 
 // Returns whether the name was saved. If it's refused, the new apartment must be too.
-fn rename(person: TestClient, name: UserName) -> Bool {
+fn try_renaming(person: TestClient, name: UserName) -> Bool {
   was = person.send(Server.account.profile())
   wanted = Profile { name, apartment: "{was.apartment}+" }
   reply = person.post_call(Server.account.change_profile(Edit.of(was, wanted)))
@@ -114,18 +64,18 @@ fn rename(person: TestClient, name: UserName) -> Bool {
 test "a resident can't take a neighbor's name, or pass for the superintendent" with scenarios {
   play(() => {
     (admin, _, bo) = (signed_in("admin"), resident("Ann"), resident("Bo"))
-    for name in ["Ann", " a NN ", "superintendent"] { expect not rename(bo, name) }
-    expect not rename(admin, "Ann") and rename(admin, "Pat")
-    for name in ["superintendent", "Super Intendent", "Pat"] { expect not rename(bo, name) }
-    expect rename(bo, "Ann B")
+    for name in ["Ann", " a NN ", "superintendent"] { expect not try_renaming(bo, name) }
+    expect not try_renaming(admin, "Ann") and try_renaming(admin, "Pat")
+    for name in ["superintendent", "Super Intendent", "Pat"] { expect not try_renaming(bo, name) }
+    expect try_renaming(bo, "Ann B")
   })
 }
 
 test "a superintendent may be called that, unless another is" with scenarios {
   play(() => {
     (second, _) = invited("Sam", :superintendent)
-    expect not rename(second, "Superintendent")
-    expect rename(signed_in("admin"), "Pat") and rename(second, "Superintendent")
+    expect not try_renaming(second, "Superintendent")
+    expect try_renaming(signed_in("admin"), "Pat") and try_renaming(second, "Superintendent")
   })
 }
 
@@ -144,17 +94,19 @@ test "a name that's taken is refused beside its field" with scenarios, test_tabs
 test "two people who came with one name can both keep it" with scenarios {
   play(() => {
     (admin, first) = (signed_in("admin"), resident("Annie"))
-    expect rename(first, "Ann")
+    expect try_renaming(first, "Ann")
     second = if each(false, true) { resident("Ann") } else { joined("Ann") }
     admin.send(Server.people.set_role(id_of(admin, "Ann"), :resident))
-    for ann in [first, second] { expect rename(ann, "Ann") and rename(ann, "A NN") }
+    for ann in [first, second] {
+      expect try_renaming(ann, "Ann") and try_renaming(ann, "A NN")
+    }
   })
 }
 
 test "someone who's waiting may take any name, and so learns none" with scenarios {
   play(() => {
     (_, newcomer) = (resident("Bo"), joined("mal"))
-    for name in ["Bo", "Superintendent", "Cy"] { expect rename(newcomer, name) }
+    for name in ["Bo", "Superintendent", "Cy"] { expect try_renaming(newcomer, name) }
   })
 }
 
@@ -164,7 +116,7 @@ test "a name is held by someone who's invited, but not by one who's waiting or d
     (admin, bo, _) = (signed_in("admin"), resident("Bo"), joined("Mal"))
     admin.send(Server.people.set_disabled(invited("Ann").1, true))
     admin.send(Server.people.invite("Cy", "1A", "cy@example.com"))
-    expect rename(bo, "Mal") and rename(bo, "Ann") and not rename(bo, "Cy")
+    expect try_renaming(bo, "Mal") and try_renaming(bo, "Ann") and not try_renaming(bo, "Cy")
   })
 }
 

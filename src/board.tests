@@ -2,14 +2,14 @@
 import calls { Edit }
 import test_tabs { BrowserTab, css }
 import server/scenarios { TestClient, becomes_true, kill, start, wait }
-import ./account { Profile, UserName, signed_in }
-import ./holds { mix_up, morning, morning_at_9_42 }
-import ./loads { as_seen, correct, loads_seen_by, start_load, terms }
-import ./machines { Details, furnished }
+import ./helpers {
+  as_seen, correct, furnished, loads_seen_by, mix_up, morning, morning_at_9_42, rename, resident,
+  signed_in, start_load, terms, told,
+}
+import ./loads
+import ./machines { Details }
 import ./main { play }
-import ./notices { told }
 import ./nudges
-import ./people { resident }
 import ./reports
 import ./usage
 
@@ -1036,11 +1036,6 @@ test "an owner can name any empty, working dryer, unless that would cost someone
 }
 
 // ## A neighbor called You
-
-fn rename(person: TestClient, name: UserName) {
-  was = person.send(Server.account.profile())
-  _ = person.send(Server.account.change_profile(Edit.of(was, Profile { ..was, name })))
-}
 
 test "a neighbor called You isn't mistaken for the reader" {
   play(() => {

@@ -3,47 +3,17 @@ import calls { Edit, Seen }
 import tasks
 import server/saved_state
 import server/scenarios { TestClient, checkpoint, kill, last_as_reply, start, wait }
-import ./loads { as_seen, correct, load_seen_by, start_load, terms }
-import ./machines { Details, furnished }
-import ./main { play }
-import ./notices { told }
-import ./people { resident }
-import ./state { Cycle }
 import ./board
+import ./helpers {
+  Morning, as_seen, correct, furnished, hold_as_seen, load_seen_by, mix_up, morning,
+  morning_at_9_42, pass_for, resident, start_load, terms, told,
+}
+import ./loads
+import ./machines { Details }
+import ./main { play }
+import ./state { Cycle }
 
 with scenarios
-
-// A wash is named by its load's id.
-pub data Morning {
-  admin: TestClient,
-  ann: TestClient,
-  bo: TestClient,
-  cy: TestClient,
-  washers: List<Text>,
-  dryer: Text,
-  anns: Text,
-  bos: Text,
-  cys: Text,
-}
-
-// At 9:00 Cy starts the only dryer for 40 minutes, Ann a wash for 30, and Bo one for 35.
-pub fn morning(may_move_cys: Bool = false) -> Morning {
-  (room, ann, bo, cy) = (furnished(dryers: 1), resident("Ann"), resident("Bo"), resident("Cy"))
-  cys = start_load(cy, room.dryers[0], 40, may_move: may_move_cys)
-  (anns, bos) = (start_load(ann, room.washers[0], 30), start_load(bo, room.washers[1], 35))
-  (admin, washers, dryer) = (room.admin, room.washers, room.dryers[0])
-  Morning { admin, ann, bo, cy, washers, dryer, anns, bos, cys }
-}
-
-pub fn Morning.collect_cys(self) { @cy.send(Server.loads.collect(as_seen(@cy, @cys))) }
-
-// Cy has just collected, so the dryer is held for Ann.
-pub fn morning_at_9_42() -> Morning {
-  day = morning()
-  wait(42m)
-  day.collect_cys()
-  day
-}
 
 fn clock(moment: Moment) -> Text { "{moment}"[11..16] }
 
@@ -64,14 +34,6 @@ fn missed(viewer: TestClient) -> List<Text> {
 
 fn move_in(mover: TestClient, load_id: Str, dryer_id: Str) {
   mover.send(Server.loads.dry(as_seen(mover, load_id), dryer_id, 45))
-}
-
-fn hold_as_seen(viewer: TestClient, load_id: Str) -> Seen<ShownHold> {
-  Seen.of(load_seen_by(viewer, load_id).hold else panic("it has no hold"))
-}
-
-pub fn pass_for(person: TestClient, load_id: Str) {
-  person.send(Server.holds.pass(hold_as_seen(person, load_id)))
 }
 
 const is_held = "Dryer 1 is held for your load for 10 minutes."
@@ -451,26 +413,6 @@ test "of washes that finished together, the first to be checked in gets the hold
 }
 
 // ## A held dryer that's really full
-
-pub data MixUp {
-  admin: TestClient,
-  ann: TestClient,
-  bo: TestClient,
-  cy: TestClient,
-  washers: List<Text>,
-  dryers: List<Text>,
-  anns: Text,
-  cys: Text,
-}
-
-// At 9:00 Cy checks in to Dryer 1 for 60 minutes, though his load is in Dryer 2. Ann starts a wash
-// for 30, and Bo one for 31.
-pub fn mix_up() -> MixUp {
-  (room, ann, bo, cy) = (furnished(), resident("Ann"), resident("Bo"), resident("Cy"))
-  (cys, anns) = (start_load(cy, room.dryers[0], 60), start_load(ann, room.washers[0], 30))
-  _ = start_load(bo, room.washers[1], 31)
-  MixUp { admin: room.admin, ann, bo, cy, washers: room.washers, dryers: room.dryers, anns, cys }
-}
 
 const has_moved = "Your hold has moved from Dryer 2 to Dryer 1. It ends at the same time."
 

@@ -2,42 +2,15 @@
 import tasks
 import server/scenarios { TestClient, anonymous }
 import ../share/laundry { LoadAction }
-import ./account { joined }
 import ./board { ShownLoad }
-import ./machines { Details, TestRoom, furnished }
+import ./helpers {
+  TestRoom, as_seen, correct, furnished, joined, load_seen_by, loads_seen_by, resident, start_load,
+  terms, told,
+}
+import ./machines { Details }
 import ./main { play }
-import ./notices { told }
-import ./people { resident }
 
 with scenarios
-
-pub fn terms(may_move: Bool = false, dry_minutes: Minutes? = 45) -> Terms {
-  Terms { may_move, dry_minutes, note: "" }
-}
-
-// Checks a load in, and returns its id.
-pub fn start_load(
-  owner: TestClient,
-  machine_id: Str,
-  minutes: Minutes,
-  may_move: Bool = false,
-  dry_minutes: Minutes? = 45,
-) -> Text {
-  owner.send(Server.loads.check_in(machine_id, minutes, terms(may_move, dry_minutes)))
-}
-
-pub fn loads_seen_by(viewer: TestClient) -> List<ShownLoad> {
-  viewer.send(Server.board.current()).loads
-}
-
-pub fn load_seen_by(viewer: TestClient, id: Str) -> ShownLoad {
-  copy (loads_seen_by(viewer).first_where(load => load.id == id)
-    else panic("it's not on the board"))
-}
-
-pub fn as_seen(viewer: TestClient, id: Str) -> Seen<Position> {
-  Seen.of(load_seen_by(viewer, id).position)
-}
 
 test "of four residents who claim a machine together, exactly one gets it" {
   play(() => {
@@ -326,10 +299,6 @@ test "a resident can fill every machine, but can't pile up loads without end" {
 }
 
 // ## Wrong machine
-
-pub fn correct(person: TestClient, load_id: Str, machine_id: Str) {
-  person.send(Server.loads.correct_machine(as_seen(person, load_id), machine_id))
-}
 
 test "a correction to any but an empty, working machine of the same kind is refused, with why" {
   play(() => {

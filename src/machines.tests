@@ -1,28 +1,9 @@
 import test_tabs { BrowserTab, css, role }
 import server/scenarios { TestClient }
-import ./account { signed_in }
+import ./helpers { furnished, resident, signed_in }
 import ./main { play }
-import ./people { resident }
 
 with scenarios
-
-// The room that most scenes are set in. Washers take 30 minutes, and dryers 45.
-pub data TestRoom { admin: TestClient, washers: List<Text>, dryers: List<Text> }
-
-pub fn furnished(washers: Int = 3, dryers: Int = 2) -> TestRoom {
-  var room = TestRoom { admin: signed_in("admin"), washers: [], dryers: [] }
-  for number in 1..=washers {
-    details = Details { name: "Washer {number}", usual_minutes: 30 }
-    room.washers.push(room.admin.send(Server.machines.add(:washer, details)))
-  }
-
-  for number in 1..=dryers {
-    details = Details { name: "Dryer {number}", usual_minutes: 45 }
-    room.dryers.push(room.admin.send(Server.machines.add(:dryer, details)))
-  }
-
-  room
-}
 
 fn cells(tab: BrowserTab) -> List<Text> { tab.texts(css("tbody td")).filter(it => it != "") }
 

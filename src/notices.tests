@@ -1,17 +1,14 @@
 import test_tabs { css }
 import server/scenarios { Checkpoint, TestClient, checkpoint, kill, last_as_reply, start, wait }
-import ./loads { as_seen, start_load }
-import ./machines { furnished }
-import ./main { play }
-import ./people { invited, resident }
 import ./account
+import ./helpers { as_seen, furnished, invited, resident, start_load, told }
+import ./loads
+import ./machines
+import ./main { play }
+import ./people
 import ./reports
 
 with scenarios
-
-pub fn told(person: TestClient) -> List<Text> {
-  person.send(Server.notices.mine()).map(it => it.text)
-}
 
 fn mail_count(since: Checkpoint) -> Int { since.outgoing_calls("MAIL ann@example.com").size }
 

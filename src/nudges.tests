@@ -1,11 +1,8 @@
 import test_tabs
 import server/scenarios { wait }
-import ./account { joined }
-import ./loads { as_seen, start_load }
-import ./machines { furnished }
+import ./helpers { as_seen, furnished, joined, resident, start_load, told }
+import ./loads
 import ./main { play }
-import ./notices { told }
-import ./people { resident }
 
 with scenarios
 

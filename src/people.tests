@@ -1,29 +1,12 @@
 import test_tabs { BrowserTab, css, open_tab }
 import server/scenarios { TestClient, anonymous, becomes_true, checkpoint, wait }
-import ./account { join_by_form, joined, mailed_code, signed_in }
+import ./account
+import ./helpers { id_of, invited, join_by_form, joined, mailed_code, resident, signed_in }
 import ./machines
 import ./main { play }
 import ./people
 import ./reset
 import ./roles { Role }
-
-pub fn resident(name: Str) -> TestClient { invited(name).0 }
-
-// Returns someone whom the superintendent has invited, and their account's id.
-pub fn invited(name: Str, role: Role = :resident) -> (TestClient, Text) {
-  (admin, since) = (signed_in("admin"), checkpoint())
-  admin.send(Server.people.invite(name, "4B", "{name.lower_ascii()}@example.com"))
-  anonymous().send(Server.reset.set_password(mailed_code(name, since), "a-password"))
-  id = id_of(admin, name)
-  if role is not :resident { admin.send(Server.people.set_role(id, role)) }
-  (signed_in(name), id)
-}
-
-pub fn id_of(staff: TestClient, name: Str) -> Text {
-  everyone = staff.send(Server.people.list())
-  copy (everyone.first_where(it => it.email == "{name.lower_ascii()}@example.com")
-    else panic("not listed")).id
-}
 
 test "a newcomer sees the board only once they've been let in" with scenarios, test_tabs {
   play(() => {

@@ -1,11 +1,9 @@
 import test_tabs { BrowserTab, css }
 import server/scenarios { becomes_true }
-import ./account { joined }
-import ./machines { furnished }
-import ./main { play }
-import ./notices { told }
-import ./people { resident }
 import ./board
+import ./helpers { furnished, joined, resident, told }
+import ./machines
+import ./main { play }
 
 with scenarios
 

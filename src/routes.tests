@@ -4,13 +4,12 @@ import calls { Edit, Seen }
 import random
 import server/scenarios { TestClient, kill, start, wait }
 import ../share/laundry { Kind, Minutes, Terms }
-import ./account { joined }
 import ./board { ShownLoad, Stage }
+import ./helpers { as_seen, furnished, joined, load_seen_by, resident, terms }
 import ./holds { ShownHold }
-import ./loads { as_seen, load_seen_by, terms }
-import ./machines { furnished }
+import ./loads
+import ./machines
 import ./main { play }
-import ./people { resident }
 
 table Person | shown: Str {
   ann        | "Ann"

@@ -1,11 +1,11 @@
 import calls { Edit }
 import server/scenarios { TestClient, wait }
 import ../share/laundry { LoadAction }
-import ./loads { as_seen, load_seen_by, start_load, terms }
-import ./machines { furnished }
-import ./main { play }
-import ./people { resident }
 import ./board
+import ./helpers { as_seen, furnished, load_seen_by, resident, start_load, terms }
+import ./loads
+import ./machines
+import ./main { play }
 
 with scenarios
 

@@ -1,10 +1,7 @@
 import test_tabs { css }
 import server/scenarios { wait }
-import ./account { sign_in_by_form, signed_in }
-import ./loads { start_load }
-import ./machines { furnished }
+import ./helpers { furnished, resident, sign_in_by_form, signed_in, start_load }
 import ./main { play }
-import ./people { resident }
 
 with scenarios
 
