@@ -3,7 +3,8 @@
 //
 // `Server.FILE.NAME(…)` makes the call that the page would. A client's `send` sends it and returns
 // the result, or fails as it would on the page. `post_call` returns the whole reply.
-import calls { Edit, Seen }
+import calls { Edit, ExportCall, Seen }
+import tasks
 import test_tabs { BrowserTab }
 import server/scenarios {
   Checkpoint, Reply, TestClient, anonymous, as_user, becomes_true, checkpoint, last_as_reply, wait,
@@ -159,6 +160,25 @@ pub fn hold_as_seen(viewer: TestClient, load_id: Str) -> Seen<ShownHold> {
 
 pub fn pass_for(person: TestClient, load_id: Str) {
   person.send(Server.holds.pass(hold_as_seen(person, load_id)))
+}
+
+// ## Races
+
+// Two people each make a call, in an order that the simulation varies. Returns their replies'
+// statuses. The first call is sent `delay` after the second, or before it if that's negative.
+pub fn race<A: Owned, B: Owned>(
+  first: TestClient,
+  first_call: ExportCall<A>,
+  second: TestClient,
+  second_call: ExportCall<B>,
+  delay: Duration = 0s,
+) -> List<Int> {
+  simulate(only: [], () => tasks.map_index(2, i => {
+    lag = if i == 0 { delay } else { -delay }
+    if lag > 0s { wait(lag) }
+    reply = if i == 0 { first.post_call(first_call) } else { second.post_call(second_call) }
+    reply.status()
+  }))
 }
 
 // ## Mornings that several scenes begin with

@@ -1,12 +1,11 @@
 // These scenes call the server directly. board.tests has what the page shows of holds.
 import calls { Edit, Seen }
-import tasks
 import server/saved_state
 import server/scenarios { TestClient, checkpoint, kill, last_as_reply, start, wait }
 import ./board
 import ./helpers {
   Morning, as_seen, correct, furnished, hold_as_seen, load_seen_by, mix_up, morning,
-  morning_at_9_42, pass_for, resident, start_load, terms, told,
+  morning_at_9_42, pass_for, race, resident, start_load, terms, told,
 }
 import ./loads
 import ./machines { Details }
@@ -352,10 +351,7 @@ test "a later wash that races for a dryer as it's emptied is refused in either o
     wait(42m)
     moving = Server.loads.dry(as_seen(day.bo, day.bos), day.dryer, 45)
     collecting = Server.loads.collect(as_seen(day.cy, day.cys))
-    statuses = simulate(only: [], () => tasks.map_index(2, i => {
-      if i == 0 { day.bo.post_call(moving).status() } else { day.cy.post_call(collecting).status() }
-    }))
-
+    statuses = race(day.bo, moving, day.cy, collecting)
     expect statuses == [400, 200] and line(day.cy)[0] == "Ann: Dryer 1 held until 09:52"
   })
 }
@@ -365,14 +361,7 @@ test "a move that races with a pass either takes the dryer, or leaves it held fo
     day = morning_at_9_42()
     moving = Server.loads.dry(as_seen(day.ann, day.anns), day.dryer, 45)
     passing = Server.holds.pass(hold_as_seen(day.admin, day.anns))
-    statuses = simulate(only: [], () => tasks.map_index(2, i => {
-      if i == 0 {
-        day.ann.post_call(moving).status()
-      } else {
-        day.admin.post_call(passing).status()
-      }
-    }))
-
+    statuses = race(day.ann, moving, day.admin, passing)
     if load_seen_by(day.cy, day.anns).place == "Dryer 1" {
       expect statuses == [200, 400] and missed(day.cy).is_empty()
       expect line(day.cy) == ["Bo: Dryer 1 at 10:27"]
@@ -448,21 +437,13 @@ test "of a move and a correction that race for a held dryer, just one succeeds" 
     wait(33m)
     moving = Server.loads.dry(as_seen(day.ann, day.anns), day.dryers[1], 45)
     correcting = Server.loads.correct_machine(as_seen(day.cy, day.cys), day.dryers[1])
-    lead = each(-1s, 0s, 1s)
-    statuses = simulate(only: [], () => tasks.map_index(2, i => {
-      wait(max(0s, if i == 0 { lead } else { -lead }))
-      if i == 0 {
-        day.ann.post_call(moving).status()
-      } else {
-        day.cy.post_call(correcting).status()
-      }
-    }))
-
+    delay = each(-1s, 0s, 1s)
+    statuses = race(day.ann, moving, day.cy, correcting, delay: delay)
     places = [day.anns, day.cys].map(id => load_seen_by(day.bo, id).place)
     if statuses == [200, 400] {
-      expect lead <= 0s and places == ["Dryer 2", "Dryer 1"]
+      expect delay <= 0s and places == ["Dryer 2", "Dryer 1"]
     } else {
-      expect lead >= 0s and statuses == [400, 200] and places == ["Washer 1", "Dryer 2"]
+      expect delay >= 0s and statuses == [400, 200] and places == ["Washer 1", "Dryer 2"]
       expect line(day.bo)[0] == "Ann: Dryer 1 held until 09:40"
     }
   })

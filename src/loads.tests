@@ -4,8 +4,8 @@ import server/scenarios { TestClient, anonymous }
 import ../share/laundry { LoadAction }
 import ./board { ShownLoad }
 import ./helpers {
-  TestRoom, as_seen, correct, furnished, joined, load_seen_by, loads_seen_by, resident, start_load,
-  terms, told,
+  TestRoom, as_seen, correct, furnished, joined, load_seen_by, loads_seen_by, race, resident,
+  start_load, terms, told,
 }
 import ./machines { Details }
 import ./main { play }
@@ -147,11 +147,7 @@ test "of two wet loads that race for one dryer, the loser stays in its washer" {
       Server.loads.dry(as_seen(owners[i], id), room.dryers[0], 45)
     })
 
-    simulate(only: [], () => {
-      replies = tasks.map_index(2, i => owners[i].post_call(moves[i]))
-      expect replies.count(reply => reply.status() == 200) == 1
-    })
-
+    expect race(owners[0], moves[0], owners[1], moves[1]).sorted() == [200, 400]
     places = loads_seen_by(room.admin).map(load => load.place)
     expect places == ["Washer 1", "Dryer 1"] or places == ["Washer 2", "Dryer 1"]
   })
@@ -161,14 +157,8 @@ test "a check-in that races with its machine's removal leaves no load without a 
   play(() => {
     (room, ann) = (furnished(washers: 1, dryers: 0), resident("Ann"))
     seen = Seen.of(Details { name: "Washer 1", usual_minutes: 30 })
-    statuses = simulate(only: [], () => tasks.map_index(2, i => {
-      if i == 0 {
-        return ann.post_call(Server.loads.check_in(room.washers[0], 30, terms())).status()
-      }
-
-      room.admin.post_call(Server.machines.remove(room.washers[0], seen)).status()
-    }))
-
+    checking_in = Server.loads.check_in(room.washers[0], 30, terms())
+    statuses = race(ann, checking_in, room.admin, Server.machines.remove(room.washers[0], seen))
     shown = ann.send(Server.board.current())
     expect shown.loads.size == shown.machines.size
     expect statuses == if shown.loads.is_empty() { [404, 200] } else { [200, 400] }
@@ -182,11 +172,8 @@ test "of two neighbors who move one load together, one does, and its owner is to
     neighbors = names.map(name => resident(name))
     scenarios.wait(2m)
     seen = as_seen(ann, id)
-    simulate(only: [], () => {
-      replies =
-        tasks.map_index(2, i => neighbors[i].post_call(Server.loads.dry(seen, room.dryers[i], 45)))
-      expect replies.map(reply => reply.status()).sorted() == [200, 403]
-    })
+    moves = room.dryers.map(dryer => Server.loads.dry(seen, dryer, 45))
+    expect race(neighbors[0], moves[0], neighbors[1], moves[1]).sorted() == [200, 403]
 
     place = load_seen_by(ann, id).place
     mover = names[if place == "Dryer 1" { 0 } else { 1 }]
@@ -376,10 +363,7 @@ test "of a correction and a check-in that race for one washer, just one succeeds
     scenarios.wait(5m)
     correcting = Server.loads.correct_machine(as_seen(ann, id), room.washers[1])
     checking_in = Server.loads.check_in(room.washers[1], 30, terms())
-    statuses = simulate(only: [], () => tasks.map_index(2, i => {
-      if i == 0 { ann.post_call(correcting).status() } else { bo.post_call(checking_in).status() }
-    }))
-
+    statuses = race(ann, correcting, bo, checking_in)
     places = loads_seen_by(ann).map(load => "{load.owner}: {load.place}")
     if statuses == [200, 400] {
       expect places == ["Ann: Washer 2"]
