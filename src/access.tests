@@ -4,7 +4,8 @@ import server/scenarios { TestClient, anonymous, wait }
 import server/two_worlds
 import ./account { Profile }
 import ./helpers {
-  as_seen, furnished, id_of, invited, joined, pass_for, resident, signed_in, start_load, terms,
+  as_seen, collect, furnished, id_of, invited, joined, pass_for, resident, set_aside, signed_in,
+  start_load, terms,
 }
 import ./holds
 import ./loads
@@ -166,10 +167,10 @@ fn do_laundry(admin: TestClient, user: TestClient, name: Str) {
   admin.send(Server.nudges.send(id))
   pass_for(user, id)
   user.send(Server.holds.rejoin(id))
-  user.send(Server.loads.set_aside(as_seen(user, id), "On the table"))
+  set_aside(user, id, "On the table")
   user.send(Server.loads.dry(as_seen(user, id), dryer, 45))
-  admin.send(Server.loads.set_aside(as_seen(user, id), "In the basket of {name}"))
-  user.send(Server.loads.collect(as_seen(user, id)))
+  set_aside(admin, id, "In the basket of {name}")
+  collect(user, id)
   _ = user.send(Server.reports.add(dryer, "Squeaks"))
   admin.send(Server.machines.remove(washer, Seen.of(details)))
 }

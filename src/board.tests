@@ -3,8 +3,8 @@ import calls { Edit }
 import test_tabs { BrowserTab, css }
 import server/scenarios { TestClient, becomes_true, kill, start, wait }
 import ./helpers {
-  as_seen, correct, furnished, loads_seen_by, mix_up, morning, morning_at_9_42, rename, resident,
-  signed_in, start_load, terms, told,
+  Morning, as_seen, collect, correct, furnished, loads_seen_by, mix_up, morning, morning_at_9_42,
+  rename, resident, set_aside, start_load, terms, told,
 }
 import ./loads
 import ./machines { Details }
@@ -144,7 +144,7 @@ test "a load that a breakdown stopped says so after the repair, and after it's s
     expect tiles(tab)[3] == "Dryer 1 Stopped Ann's load" and not tab.is_visible("OK to move")
     expect answer(tab)[0] == "Probably"
 
-    room.admin.send(Server.loads.set_aside(as_seen(ann, id), "Basket"))
+    set_aside(room.admin, id)
     wait(1s)
     expect uncollected(tab) == [
       "Ann's load · Basket The machine went out of order before it finished, and Superintendent moved it",
@@ -287,7 +287,7 @@ test "the answer is Probably while a wash ahead is waiting for an owner to empty
     )
 
     tab.click("Cancel")
-    bo.send(Server.loads.collect(as_seen(bo, in_the_way)))
+    collect(bo, in_the_way)
     wait(1s)
     expect answer(tab) == ["Yes", "Dryer 2 will be done in time, and you may empty it."]
   })
@@ -445,7 +445,7 @@ test "each resident is told when their own wash will get a dryer" {
     come_back_after(tab, 6m)
     expect tab.has_text(css(".yours"), "Dryer 1 has to be emptied first.")
     expect tab.is_visible("Dryer 1, once emptied") and tab.texts(css(".unemptied")) == ["Full"]
-    bo.send(Server.loads.collect(as_seen(bo, drying)))
+    collect(bo, drying)
     expect becomes_true(2s, () => tab.has_text(css(".yours"), "Held for you until 9:22 AM"))
   })
 }
@@ -470,7 +470,7 @@ test "a wash that a breakdown stopped holds nobody up once it's set aside, and c
     id = start_load(ann, room.washers[0], 30, may_move: true)
     wait(2m)
     room.admin.send(Server.machines.mark_out_of_order(room.washers[0], ""))
-    room.admin.send(Server.loads.set_aside(as_seen(ann, id), "Basket"))
+    set_aside(room.admin, id)
     tab = ann.open_tab("/")
     expect answer(tab)[0] == "Yes" and tab.is_visible("0 loads ahead")
     expect tab.is_visible("No wet loads are waiting for a dryer.")
@@ -482,24 +482,19 @@ test "a wash that a breakdown stopped holds nobody up once it's set aside, and c
   })
 }
 
-// At 9:00 Cy starts the only dryer, with permission, and Ann a wash, which she sets aside at 9:31.
-// It's now 12:00. Returns Ann, Bo and Cy.
-fn noon_with_a_wash_set_aside(cys_minutes: Int) -> (TestClient, TestClient, TestClient) {
-  (room, ann, bo, cy) = (furnished(dryers: 1), resident("Ann"), resident("Bo"), resident("Cy"))
-  _ = start_load(cy, room.dryers[0], cys_minutes, may_move: true)
-  id = start_load(ann, room.washers[0], 30)
-  wait(31m)
-  ann.send(Server.loads.set_aside(as_seen(ann, id), "Basket"))
-  wait(149m)
-  (ann, bo, cy)
+// Cy has the only dryer, with permission. Ann set her wash aside at 9:31, and it's now 12:00.
+fn noon_with_a_wash_set_aside(cys_minutes: Minutes) -> Morning {
+  day = morning(cys_minutes: cys_minutes, may_move_cys: true, bos_minutes: none)
+  day.leave_anns_aside(after: 31m, left: 31m)
+  day
 }
 
 test "a wash that will have left the line gets no turn, and holds nobody up" {
   play(() => {
-    (ann, bo, _) = noon_with_a_wash_set_aside(240)
-    expect ann.open_tab("/").texts(css(".yours"))
+    day = noon_with_a_wash_set_aside(240)
+    expect day.ann.open_tab("/").texts(css(".yours"))
       == ["Your load · Basket: No dryer is expected before it leaves the line at 12:31 PM."]
-    tab = bo.open_tab("/")
+    tab = day.bo.open_tab("/")
     expect answer(tab)
       == ["Not until 1:00 PM", "Start at 12:30 PM to skip the wait, if nobody starts before you."]
     expect tab.is_visible("0 loads ahead") and tab.count(css(".turn, .yours")) == 0
@@ -512,27 +507,26 @@ test "a wash that will have left the line gets no turn, and holds nobody up" {
 
 test "a wash with no turn is still in line, and gets a dryer that's emptied early" {
   play(() => {
-    (ann, _, cy) = noon_with_a_wash_set_aside(240)
+    day = noon_with_a_wash_set_aside(240)
     wait(27m)
-    cy.send(Server.loads.collect(as_seen(cy, loads_seen_by(cy)[1].id)))
-    expect ann.open_tab("/").texts(css(".yours"))
+    day.collect_cys()
+    expect day.ann.open_tab("/").texts(css(".yours"))
       == ["Your load · Basket: Dryer 1 is empty. Held for you until 12:31 PM Move to a dryer Pass"]
   })
 }
 
 test "an owner's washes are in the line's order, and have no forecast if no dryer can be used" {
   play(() => {
-    (ann, _, _) = noon_with_a_wash_set_aside(240)
-    machines = ann.send(Server.board.current()).machines
-    _ = start_load(ann, machines[0].id, 30)
-    tab = ann.open_tab("/")
+    day = noon_with_a_wash_set_aside(240)
+    _ = start_load(day.ann, day.washers[0], 30)
+    tab = day.ann.open_tab("/")
     expect tab.texts(css(".yours")) == [
       "Your load · Basket: No dryer is expected before it leaves the line at 12:31 PM.",
       "Your load · Washer 1: Dryer 1 should be free at 1:00 PM, 30 min after this wash ends.",
     ]
     expect turns(tab) == ["Dryer 1 at 1:00 PM 30 min wait"] and tab.count(css("section > p")) == 0
 
-    signed_in("admin").send(Server.machines.mark_out_of_order(machines[3].id, ""))
+    day.admin.send(Server.machines.mark_out_of_order(day.dryers[0], ""))
     wait(1s)
     expect answer(tab)[0] == "No dryer is working" and tab.count(css(".yours")) == 0
   })
@@ -540,8 +534,8 @@ test "an owner's washes are in the line's order, and have no forecast if no drye
 
 test "a set-aside wash keeps a turn that begins in its last minute" {
   play(() => {
-    (ann, _, _) = noon_with_a_wash_set_aside(210)
-    expect ann.open_tab("/").texts(css(".yours"))
+    day = noon_with_a_wash_set_aside(210)
+    expect day.ann.open_tab("/").texts(css(".yours"))
       == ["Your load · Basket: Dryer 1 should be free at 12:30 PM."]
   })
 }
@@ -584,8 +578,7 @@ test "the forecast gives up on a dryer after an hour, until its load is moved or
     expect answer(tab)
       == ["Not until 11:30 AM", "Start at 11:00 AM to skip the wait, if nobody starts before you."]
     expect journey(tab)[1..] == ["15 min wait 0 loads ahead", "Dryer 2 From 11:30 AM"]
-    expect bo.send(Server.loads.set_aside(as_seen(bo, id), "Floor")) fails e
-      and e.kind is :forbidden
+    expect set_aside(bo, id, "Floor") fails e and e.kind is :forbidden
 
     _ = ann.send(Server.loads.change_terms(id, Edit.of(terms(), terms(may_move: true))))
     wait(1s)
@@ -593,7 +586,7 @@ test "the forecast gives up on a dryer after an hour, until its load is moved or
     _ = ann.send(Server.loads.change_terms(id, Edit.of(terms(may_move: true), terms())))
     wait(1s)
     expect answer(tab)[0] == "Not until 11:30 AM"
-    room.admin.send(Server.loads.set_aside(as_seen(ann, id), "Basket"))
+    set_aside(room.admin, id)
     wait(1s)
     expect answer(tab)[0] == "Yes" and not tab.is_visible("Left over an hour")
   })
@@ -722,14 +715,11 @@ test "washes that miss their turns are marked, and leave the forecast" {
 
 test "a hold that will be cut short shows its real end, and then ends with no more said" {
   play(() => {
-    (room, ann, cy) = (furnished(), resident("Ann"), resident("Cy"))
-    room.admin.send(Server.machines.mark_out_of_order(room.dryers[1], ""))
-    (anns, cys) = (start_load(ann, room.washers[0], 30), start_load(cy, room.dryers[0], 240))
-    wait(31m)
-    ann.send(Server.loads.set_aside(as_seen(ann, anns), "Basket"))
-    wait(176m)
-    cy.send(Server.loads.collect(as_seen(cy, cys)))
-    tab = ann.open_tab("/")
+    day = morning(dryers: 2, cys_minutes: 240, bos_minutes: none)
+    day.admin.send(Server.machines.mark_out_of_order(day.dryers[1], ""))
+    day.leave_anns_aside(after: 31m, left: 4m)
+    day.collect_cys()
+    tab = day.ann.open_tab("/")
     expect tiles(tab)[3] == "Dryer 1 Held for you until 12:31 PM"
     expect turns(tab) == ["Dryer 1 now Held for you until 12:31 PM"]
     expect tab.has_text(css(".yours"), "Held for you until 12:31 PM")
@@ -738,7 +728,7 @@ test "a hold that will be cut short shows its real end, and then ends with no mo
     expect tiles(tab)[3] == "Dryer 1 Free"
     come_back_after(tab, 10m)
     expect not tab.is_visible("Missed its turn")
-    expect told(ann)
+    expect told(day.ann)
       == ["Dryer 1 is held for your load for 4 minutes.", "Your load in Washer 1 has finished."]
   })
 }
@@ -768,7 +758,7 @@ test "the form for drying chooses a load's held dryer, and leaves out another's"
     _ = start_load(bo, room.washers[0], 1)
     _ = start_load(ann, room.washers[1], 2)
     wait(3m)
-    bo.send(Server.loads.collect(as_seen(bo, first)))
+    collect(bo, first)
     tab = ann.open_tab("/")
     tab.click("Move to a dryer: Your load · Washer 2")
     expect tab.texts(css("[role=radiogroup] label")) == ["Dryer 1", "Dryer 3"]
@@ -889,7 +879,7 @@ test "the form says so if no other washer is free, and offers one once it is" {
     expect tab.texts(css("dialog .alert")) == ["No other washer is free."]
     expect choices(tab).is_empty() and not tab.is_visible("Correct it")
 
-    bo.send(Server.loads.collect(as_seen(bo, bos)))
+    collect(bo, bos)
     wait(3s)
     expect choices(tab) == ["Washer 2"] and tab.count(css("dialog .alert")) == 0
     tab.click("Washer 2")
@@ -1090,7 +1080,7 @@ test "a long word for where your load was put doesn't push the board off a phone
   play(() => {
     (room, ann) = (furnished(), resident("Ann"))
     id = start_load(ann, room.washers[0], 1)
-    room.admin.send(Server.loads.set_aside(as_seen(ann, id), "W".repeat(60)))
+    set_aside(room.admin, id, "W".repeat(60))
     tab = ann.open_tab("/")
     tab.resize(390, 800)
     expect not tab.overflows_horizontally(css("main"))
@@ -1109,7 +1099,7 @@ test "the longest names and notes that are accepted fit on a phone" {
     _ = bo.send(Server.loads.check_in(washer, 1, Terms { ..terms(true), note: "W".repeat(120) }))
     id = start_load(ann, room.washers[0], 1, may_move: true)
     wait(1m)
-    bo.send(Server.loads.set_aside(as_seen(bo, id), "W".repeat(60)))
+    set_aside(bo, id, "W".repeat(60))
     room.admin.send(Server.machines.mark_out_of_order(room.washers[0], ""))
 
     tab = ann.open_tab("/updates")

@@ -10,7 +10,7 @@ import server/scenarios {
   Checkpoint, Reply, TestClient, anonymous, as_user, becomes_true, checkpoint, last_as_reply, wait,
 }
 import ../share/joining { anyone_may_join }
-import ../share/laundry { Minutes, Terms }
+import ../share/laundry { Minutes, Spot, Terms }
 import ./account { Profile, UserName }
 import ./board { ShownLoad }
 import ./holds { ShownHold }
@@ -150,6 +150,14 @@ pub fn as_seen(viewer: TestClient, id: Str) -> Seen<Position> {
   Seen.of(load_seen_by(viewer, id).position)
 }
 
+pub fn collect(person: TestClient, load_id: Str) {
+  person.send(Server.loads.collect(as_seen(person, load_id)))
+}
+
+pub fn set_aside(person: TestClient, load_id: Str, spot: Spot = "Basket") {
+  person.send(Server.loads.set_aside(as_seen(person, load_id), spot))
+}
+
 pub fn correct(person: TestClient, load_id: Str, machine_id: Str) {
   person.send(Server.loads.correct_machine(as_seen(person, load_id), machine_id))
 }
@@ -183,39 +191,8 @@ pub fn race<A: Owned, B: Owned>(
 
 // ## Mornings that several scenes begin with
 
-// A wash is named by its load's id.
+// `anns`, `bos` and `cys` are the ids of their loads.
 pub data Morning {
-  admin: TestClient,
-  ann: TestClient,
-  bo: TestClient,
-  cy: TestClient,
-  washers: List<Text>,
-  dryer: Text,
-  anns: Text,
-  bos: Text,
-  cys: Text,
-}
-
-// At 9:00 Cy starts the only dryer for 40 minutes, Ann a wash for 30, and Bo one for 35.
-pub fn morning(may_move_cys: Bool = false) -> Morning {
-  (room, ann, bo, cy) = (furnished(dryers: 1), resident("Ann"), resident("Bo"), resident("Cy"))
-  cys = start_load(cy, room.dryers[0], 40, may_move: may_move_cys)
-  (anns, bos) = (start_load(ann, room.washers[0], 30), start_load(bo, room.washers[1], 35))
-  (admin, washers, dryer) = (room.admin, room.washers, room.dryers[0])
-  Morning { admin, ann, bo, cy, washers, dryer, anns, bos, cys }
-}
-
-pub fn Morning.collect_cys(self) { @cy.send(Server.loads.collect(as_seen(@cy, @cys))) }
-
-// Cy has just collected, so the dryer is held for Ann.
-pub fn morning_at_9_42() -> Morning {
-  day = morning()
-  wait(42m)
-  day.collect_cys()
-  day
-}
-
-pub data MixUp {
   admin: TestClient,
   ann: TestClient,
   bo: TestClient,
@@ -223,14 +200,43 @@ pub data MixUp {
   washers: List<Text>,
   dryers: List<Text>,
   anns: Text,
+  bos: Text,
   cys: Text,
 }
 
-// At 9:00 Cy checks in to Dryer 1 for 60 minutes, though his load is in Dryer 2. Ann starts a wash
-// for 30, and Bo one for 31.
-pub fn mix_up() -> MixUp {
-  (room, ann, bo, cy) = (furnished(), resident("Ann"), resident("Bo"), resident("Cy"))
-  (cys, anns) = (start_load(cy, room.dryers[0], 60), start_load(ann, room.washers[0], 30))
-  _ = start_load(bo, room.washers[1], 31)
-  MixUp { admin: room.admin, ann, bo, cy, washers: room.washers, dryers: room.dryers, anns, cys }
+// At 9:00 Cy checks in to Dryer 1, Ann to Washer 1 for 30 minutes, and Bo to Washer 2. If
+// `bos_minutes` is none, Bo has no load, and `bos` is empty.
+pub fn morning(
+  dryers: Int = 1,
+  cys_minutes: Minutes = 40,
+  may_move_cys: Bool = false,
+  bos_minutes: Minutes? = 35,
+) -> Morning {
+  (room, ann, bo, cy) = (furnished(dryers: dryers), resident("Ann"), resident("Bo"), resident("Cy"))
+  cys = start_load(cy, room.dryers[0], cys_minutes, may_move: may_move_cys)
+  anns = start_load(ann, room.washers[0], 30)
+  bos = bos_minutes.map(minutes => start_load(bo, room.washers[1], minutes)) else ""
+  (admin, washers) = (room.admin, room.washers)
+  Morning { admin, ann, bo, cy, washers, dryers: room.dryers, anns, bos, cys }
+}
+
+pub fn Morning.collect_cys(self) { collect(@cy, @cys) }
+
+// Cy has just collected, so the only dryer is held for Ann.
+pub fn morning_at_9_42() -> Morning {
+  day = morning()
+  wait(42m)
+  day.collect_cys()
+  day
+}
+
+// Cy's load is recorded in Dryer 1 until 10:00, though it's really in Dryer 2.
+pub fn mix_up() -> Morning { morning(dryers: 2, cys_minutes: 60, bos_minutes: 31) }
+
+// Ann sets her wash aside that long `after` 9:00, and time passes until it has `left` to go of its
+// three hours in line.
+pub fn Morning.leave_anns_aside(self, after: Duration, left: Duration) {
+  wait(after)
+  set_aside(@ann, @anns)
+  wait(3h - left)
 }

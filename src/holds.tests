@@ -4,8 +4,8 @@ import server/saved_state
 import server/scenarios { TestClient, checkpoint, kill, last_as_reply, start, wait }
 import ./board
 import ./helpers {
-  Morning, as_seen, correct, furnished, hold_as_seen, load_seen_by, mix_up, morning,
-  morning_at_9_42, pass_for, race, resident, start_load, terms, told,
+  Morning, as_seen, collect, correct, furnished, hold_as_seen, load_seen_by, mix_up, morning,
+  morning_at_9_42, pass_for, race, resident, set_aside, start_load, terms, told,
 }
 import ./loads
 import ./machines { Details }
@@ -55,7 +55,7 @@ test "an emptied dryer is held for the first finished wash, whose owner is told 
     wait(9m)
     expect since.outgoing_calls("MAIL ann@example.com").size == 1
     expect last_as_reply(since.outgoing_calls("MAIL ann@example.com")).contains(is_held)
-    move_in(day.ann, day.anns, day.dryer)
+    move_in(day.ann, day.anns, day.dryers[0])
     wait(20m)
     expect told(day.ann) == [is_held, "Your load in Washer 1 has finished."]
     expect missed(day.bo).is_empty() and line(day.bo) == ["Bo: Dryer 1 at 10:36"]
@@ -68,15 +68,15 @@ test "a held dryer takes no other load, even the superintendent's or its owner's
     other = start_load(day.ann, day.washers[2], 1)
     wait(1m)
     for person in [day.ann, day.bo, day.admin] {
-      expect start_load(person, day.dryer, 45) fails e and e.message == held_for_ann
+      expect start_load(person, day.dryers[0], 45) fails e and e.message == held_for_ann
     }
 
     for (mover, id) in [(day.bo, day.bos), (day.admin, day.bos), (day.ann, other)] {
-      expect move_in(mover, id, day.dryer) fails e and e.message == held_for_ann
+      expect move_in(mover, id, day.dryers[0]) fails e and e.message == held_for_ann
     }
 
-    expect move_in(day.bo, day.anns, day.dryer) fails e and e.kind is :forbidden
-    move_in(day.admin, day.anns, day.dryer)
+    expect move_in(day.bo, day.anns, day.dryers[0]) fails e and e.kind is :forbidden
+    move_in(day.admin, day.anns, day.dryers[0])
   })
 }
 
@@ -94,12 +94,12 @@ test "if nobody comes, each wash misses its turn, and a restart makes no differe
     wait(3s)
     expect missed(day.cy) == ["Ann"] and line(day.cy) == ["Bo: Dryer 1 held until 10:02"]
     expect told(day.ann)[..2] == [has_missed, is_held] and told(day.bo)[0] == is_held
-    expect move_in(day.ann, day.anns, day.dryer) fails e
+    expect move_in(day.ann, day.anns, day.dryers[0]) fails e
       and e.message == "Dryer 1 is held for Bo's load."
 
     wait(10m)
     expect missed(day.cy) == ["Ann", "Bo"] and line(day.cy).is_empty()
-    move_in(day.ann, day.anns, day.dryer)
+    move_in(day.ann, day.anns, day.dryers[0])
     expect missed(day.cy) == ["Bo"] and told(day.ann).size == 3
   })
 }
@@ -174,9 +174,9 @@ test "rejoining doesn't renew a set-aside wash's three hours, and is refused aft
     day = morning_at_9_42()
     rejoining = Server.holds.rejoin(day.anns)
     expect day.ann.send(rejoining) fails e and e.message == "That load hasn't missed a turn."
-    day.ann.send(Server.loads.set_aside(as_seen(day.ann, day.anns), "Basket"))
+    set_aside(day.ann, day.anns)
     pass_for(day.ann, day.anns)
-    move_in(day.bo, day.bos, day.dryer)
+    move_in(day.bo, day.bos, day.dryers[0])
     wait(179m)
     if each(false, true) {
       day.ann.send(rejoining)
@@ -199,9 +199,9 @@ test "a wash whose dryer is marked out of order or removed keeps its place, and 
     fate = each("marked out of order", "removed")
     wait(3m)
     if fate == "removed" {
-      day.admin.send(Server.machines.remove(day.dryer, Seen.of(details)))
+      day.admin.send(Server.machines.remove(day.dryers[0], Seen.of(details)))
     } else {
-      day.admin.send(Server.machines.mark_out_of_order(day.dryer, ""))
+      day.admin.send(Server.machines.mark_out_of_order(day.dryers[0], ""))
     }
 
     wait(15m)
@@ -211,7 +211,7 @@ test "a wash whose dryer is marked out of order or removed keeps its place, and 
     if fate == "removed" {
       _ = day.admin.send(Server.machines.add(:dryer, details))
     } else {
-      day.admin.send(Server.machines.mark_working(day.dryer))
+      day.admin.send(Server.machines.mark_working(day.dryers[0]))
     }
 
     expect line(day.cy) == ["Ann: Dryer 1 held until 10:10", "Bo: Dryer 1 at 10:45"]
@@ -264,9 +264,7 @@ test "correcting its washer keeps a wash's hold, or its missed turn, and tells n
 test "a hold ends with no missed turn when a set-aside wash's three hours are up" {
   play(() => {
     day = morning()
-    wait(30m)
-    day.ann.send(Server.loads.set_aside(as_seen(day.ann, day.anns), "Basket"))
-    wait(175m)
+    day.leave_anns_aside(after: 30m, left: 5m)
     day.collect_cys()
     expect line(day.cy)[0] == "Ann: Dryer 1 held until 12:30"
     (outage, until) = each((false, "12:40"), (true, "12:55"))
@@ -285,11 +283,8 @@ test "a hold ends with no missed turn when a set-aside wash's three hours are up
 // Cy has just collected, with `left` to go of the three hours of the wash that Ann set aside at
 // 9:30.
 fn morning_cut_short(left: Duration) -> Morning {
-  day = morning()
-  day.bo.send(Server.loads.collect(as_seen(day.bo, day.bos)))
-  wait(30m)
-  day.ann.send(Server.loads.set_aside(as_seen(day.ann, day.anns), "Basket"))
-  wait(3h - left)
+  day = morning(bos_minutes: none)
+  day.leave_anns_aside(after: 30m, left: left)
   day.collect_cys()
   day
 }
@@ -349,7 +344,7 @@ test "a later wash that races for a dryer as it's emptied is refused in either o
   play(() => {
     day = morning()
     wait(42m)
-    moving = Server.loads.dry(as_seen(day.bo, day.bos), day.dryer, 45)
+    moving = Server.loads.dry(as_seen(day.bo, day.bos), day.dryers[0], 45)
     collecting = Server.loads.collect(as_seen(day.cy, day.cys))
     statuses = race(day.bo, moving, day.cy, collecting)
     expect statuses == [400, 200] and line(day.cy)[0] == "Ann: Dryer 1 held until 09:52"
@@ -359,7 +354,7 @@ test "a later wash that races for a dryer as it's emptied is refused in either o
 test "a move that races with a pass either takes the dryer, or leaves it held for the next" {
   play(() => {
     day = morning_at_9_42()
-    moving = Server.loads.dry(as_seen(day.ann, day.anns), day.dryer, 45)
+    moving = Server.loads.dry(as_seen(day.ann, day.anns), day.dryers[0], 45)
     passing = Server.holds.pass(hold_as_seen(day.admin, day.anns))
     statuses = race(day.ann, moving, day.admin, passing)
     if load_seen_by(day.cy, day.anns).place == "Dryer 1" {
@@ -465,9 +460,9 @@ test "a hold that will be cut short still is once it has moved, and is told even
   play(() => {
     (room, ann) = (furnished(), resident("Ann"))
     ids = room.dryers.map(dryer => start_load(ann, dryer, 240))
-    ann.send(Server.loads.set_aside(as_seen(ann, start_load(ann, room.washers[0], 30)), "Basket"))
+    set_aside(ann, start_load(ann, room.washers[0], 30))
     wait(176m)
-    ann.send(Server.loads.collect(as_seen(ann, ids[1])))
+    collect(ann, ids[1])
     correct(ann, ids[0], room.dryers[1])
     expect line(ann) == ["Ann: Dryer 1 held until 12:00"] and told(ann)[0] == has_moved
   })

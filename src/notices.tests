@@ -1,7 +1,7 @@
 import test_tabs { css }
 import server/scenarios { Checkpoint, TestClient, checkpoint, kill, last_as_reply, start, wait }
 import ./account
-import ./helpers { as_seen, furnished, invited, resident, start_load, told }
+import ./helpers { as_seen, collect, furnished, invited, resident, set_aside, start_load, told }
 import ./loads
 import ./machines
 import ./main { play }
@@ -36,16 +36,16 @@ test "an owner is told what others do to their load, and not what they do themse
   play(() => {
     (room, ann, bo) = (furnished(), resident("Ann"), resident("Bo"))
     own = start_load(ann, room.washers[1], 1, dry_minutes: none)
-    ann.send(Server.loads.set_aside(as_seen(ann, own), "In my basket"))
+    set_aside(ann, own, "In my basket")
     id = start_load(ann, room.washers[0], 1, may_move: true)
     wait(2m)
-    bo.send(Server.loads.set_aside(as_seen(bo, id), "On the table"))
+    set_aside(bo, id, "On the table")
     bo.send(Server.loads.dry(as_seen(bo, id), room.dryers[1], 2))
     wait(3m)
     room.admin.send(Server.loads.retime(as_seen(bo, id), 1))
     room.admin.send(Server.machines.mark_out_of_order(room.dryers[1], ""))
     wait(2m)
-    room.admin.send(Server.loads.collect(as_seen(bo, id)))
+    collect(room.admin, id)
     expect ann.open_tab("/updates").texts(css("li p")) == [
       "Superintendent marked your load as collected.",
       "Dryer 2 was marked out of order with your load in it.",
@@ -98,7 +98,7 @@ test "no mail goes to someone who is no longer let in" {
     id = start_load(ann, room.washers[0], 30)
     room.admin.send(Server.people.set_role(ann_id, :waiting))
     since = checkpoint()
-    room.admin.send(Server.loads.set_aside(as_seen(room.admin, id), "In the office"))
+    set_aside(room.admin, id, "In the office")
     wait(1m)
     expect mail_count(since) == 0
   })

@@ -1,6 +1,6 @@
 import test_tabs
 import server/scenarios { wait }
-import ./helpers { as_seen, furnished, joined, resident, start_load, told }
+import ./helpers { as_seen, furnished, joined, resident, set_aside, start_load, told }
 import ./loads
 import ./main { play }
 
@@ -35,7 +35,7 @@ test "only a neighbor can nudge, and only about a finished load that's holding a
     wait(1m)
     expect ann.send(nudging) fails e and e.message == "That's your own load."
     expect joined("mal").send(nudging) fails e and e.code == "waiting"
-    ann.send(Server.loads.set_aside(as_seen(ann, id), "On the table"))
+    set_aside(ann, id, "On the table")
     expect bo.send(nudging) fails e and e.message == "That load is already out of its machine."
   })
 }

@@ -2,7 +2,9 @@ import calls { Edit }
 import server/scenarios { TestClient, wait }
 import ../share/laundry { LoadAction }
 import ./board
-import ./helpers { as_seen, furnished, load_seen_by, resident, start_load, terms }
+import ./helpers {
+  as_seen, collect, furnished, load_seen_by, resident, set_aside, start_load, terms,
+}
 import ./loads
 import ./machines
 import ./main { play }
@@ -12,7 +14,7 @@ with scenarios
 fn minutes_away(moment: Moment, room: Room) -> Int { (moment - room.now).round_up(1m) / 1m }
 
 // Each load in line for a dryer, with how many minutes away its turn is.
-fn line(viewer: TestClient) -> List<Text> {
+fn minutes_to_turns(viewer: TestClient) -> List<Text> {
   room = viewer.send(Server.board.current()).room
   room.turns().map(turn => {
     owner = load_seen_by(viewer, turn.load.id).owner
@@ -32,12 +34,12 @@ test "the line has the washes that want a dryer, and skips broken machines" {
     _ = start_load(bo, room.washers[1], 10, dry_minutes: 50)
     _ = start_load(bo, room.washers[2], 5, dry_minutes: none)
     _ = start_load(ann, room.dryers[0], 40)
-    expect line(ann) == ["Bo: Dryer 2 in 10", "Ann: Dryer 1 in 40"]
+    expect minutes_to_turns(ann) == ["Bo: Dryer 2 in 10", "Ann: Dryer 1 in 40"]
 
     room.admin.send(Server.machines.mark_out_of_order(room.dryers[1], ""))
-    expect line(ann) == ["Bo: Dryer 1 in 40", "Ann: Dryer 1 in 90"]
+    expect minutes_to_turns(ann) == ["Bo: Dryer 1 in 40", "Ann: Dryer 1 in 90"]
     room.admin.send(Server.machines.mark_out_of_order(room.washers[1], ""))
-    expect line(ann) == ["Ann: Dryer 1 in 40"]
+    expect minutes_to_turns(ann) == ["Ann: Dryer 1 in 40"]
   })
 }
 
@@ -47,7 +49,7 @@ test "a wash that finished before its washer broke is still in line" {
     _ = start_load(ann, room.washers[0], 1)
     wait(2m)
     room.admin.send(Server.machines.mark_out_of_order(room.washers[0], ""))
-    expect line(ann) == ["Ann: Dryer 1 in 0"]
+    expect minutes_to_turns(ann) == ["Ann: Dryer 1 in 0"]
   })
 }
 
@@ -56,12 +58,12 @@ test "a wet load that's set aside keeps its place in line for three hours" {
     (room, ann) = (furnished(dryers: 1), resident("Ann"))
     _ = start_load(ann, room.dryers[0], 1, may_move: true)  // so that its turn never comes
     id = start_load(ann, room.washers[0], 30)
-    ann.send(Server.loads.set_aside(as_seen(ann, id), "In my basket"))
-    expect line(ann) == ["Ann: Dryer 1 in 1"]
+    set_aside(ann, id, "In my basket")
+    expect minutes_to_turns(ann) == ["Ann: Dryer 1 in 1"]
     wait(179m)
-    expect line(ann) == ["Ann: Dryer 1 in 0"]
+    expect minutes_to_turns(ann) == ["Ann: Dryer 1 in 0"]
     wait(1m)
-    expect line(ann).is_empty() and load_seen_by(ann, id).stage is :set_aside
+    expect minutes_to_turns(ann).is_empty() and load_seen_by(ann, id).stage is :set_aside
   })
 }
 
@@ -102,9 +104,9 @@ test "a machine is blocked from an hour after its time is up, until anything is 
     wait(90m - 1s)
     expect not is_blocked(ann, room.washers[0])
     wait(1s)
-    expect is_blocked(ann, room.washers[0]) and line(ann) == ["Ann: Dryer 1 in 0"]
+    expect is_blocked(ann, room.washers[0]) and minutes_to_turns(ann) == ["Ann: Dryer 1 in 0"]
 
-    ann.send(Server.loads.collect(as_seen(ann, drying)))
+    collect(ann, drying)
     seen = as_seen(ann, id)
     match LoadAction.all[each(0..LoadAction.all.size)] {
       :collect => ann.send(Server.loads.collect(seen))
