@@ -5,7 +5,7 @@
 // the result, or fails as it would on the page. `post_call` returns the whole reply.
 import calls { Edit, ExportCall, Seen }
 import tasks
-import test_tabs { BrowserTab }
+import test_tabs { BrowserTab, css }
 import server/scenarios {
   Checkpoint, Reply, TestClient, anonymous, as_user, becomes_true, checkpoint, last_as_reply, wait,
 }
@@ -169,6 +169,28 @@ pub fn hold_as_seen(viewer: TestClient, load_id: Str) -> Seen<ShownHold> {
 pub fn pass_for(person: TestClient, load_id: Str) {
   person.send(Server.holds.pass(hold_as_seen(person, load_id)))
 }
+
+// ## Reading the board
+
+// Lets time pass with the tab in the background, where it doesn't ask for news every two seconds.
+pub fn come_back_after(tab: BrowserTab, time: Duration) {
+  tab.hide()
+  wait(time)
+  tab.show()
+  wait(1s)
+}
+
+pub fn tiles(tab: BrowserTab) -> List<Text> { tab.texts(css(".tile .about")) }
+
+pub fn uncollected(tab: BrowserTab) -> List<Text> { tab.texts(css(".uncollected .about")) }
+
+pub fn answer(tab: BrowserTab) -> List<Text> { tab.texts(css(".verdict, .reason")) }
+
+pub fn journey(tab: BrowserTab) -> List<Text> { tab.texts(css(".journey li")) }
+
+pub fn turns(tab: BrowserTab) -> List<Text> { tab.texts(css(".turn .when")) }
+
+pub fn choices(tab: BrowserTab) -> List<Text> { tab.texts(css("[role=radiogroup] label")) }
 
 // ## Races
 

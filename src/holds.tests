@@ -1,4 +1,4 @@
-// These scenes call the server directly. board.tests has what the page shows of holds.
+// These scenes call the server directly. scenes/held_dryers.tests has what the page shows of holds.
 import calls { Edit, Seen }
 import server/saved_state
 import server/scenarios { TestClient, checkpoint, kill, last_as_reply, start, wait }

@@ -1,4 +1,4 @@
-// Scenes run the real main on a simulated network, disk and clock. board.tests has examples.
+// Scenes run the real main on a simulated network, disk and clock. scenes/ has examples.
 import server/scenarios
 import ./helpers { furnished, joined, resident, start_load }  // so that stet eval has them
 
