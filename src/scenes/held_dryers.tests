@@ -1,11 +1,12 @@
 // What the page shows of holds. holds.tests has what the server does with them.
+import calls { Edit }
 import test_tabs { css }
 import server/scenarios { wait }
 import ../helpers {
   answer, choices, collect, come_back_after, furnished, morning, morning_at_9_42, resident,
   start_load, tiles, told, turns,
 }
-import ../machines
+import ../machines { Details }
 import ../main { play }
 
 with scenarios, test_tabs
@@ -178,5 +179,40 @@ test "there's no such warning for a washer or a broken dryer, or while the next 
     tab = bo.open_tab("/")
     tab.click("Set aside: Ann's load · {place}")
     expect tab.is_visible("Mark it moved") and tab.count(css("dialog .alert")) == 0
+  })
+}
+
+test "a wash whose held dryer breaks doesn't take a later wash's hold, and is next after it" {
+  play(() => {
+    (room, ann, bo) = (furnished(), resident("Ann"), resident("Bo"))
+    _ = start_load(ann, room.washers[0], 30)
+    _ = start_load(bo, room.washers[1], 31, may_move: true)
+    wait(33m)
+    room.admin.send(Server.machines.mark_out_of_order(room.dryers[0], ""))
+    tab = ann.open_tab("/")
+    expect tiles(tab)[4] == "Dryer 2 Held for Bo until 9:41 AM"
+    expect tab.texts(css(".yours")) == ["Your load · Washer 1: Dryer 2 should be free at 10:18 AM."]
+
+    wait(9m)
+    expect tiles(bo.open_tab("/"))[4] == "Dryer 2 Held for Ann until 9:51 AM"
+  })
+}
+
+test "a held dryer that's renamed keeps its hold, which an open page can still pass" {
+  play(() => {
+    (room, ann) = (furnished(dryers: 1), resident("Ann"))
+    _ = start_load(ann, room.washers[0], 30)
+    wait(31m)
+    tab = ann.open_tab("/")
+    wait(1m)
+    (notices, was) = (told(ann), Details { name: "Dryer 1", usual_minutes: 45 })
+    renaming = Edit.of(was, Details { ..was, name: "Big dryer" })
+    _ = room.admin.send(Server.machines.update(room.dryers[0], renaming))
+    wait(3s)
+    expect tab.has_text(css(".yours"), "Big dryer is empty. Held for you until 9:40 AM")
+    expect told(ann) == notices
+
+    tab.click("Pass")
+    expect tiles(tab)[3] == "Big dryer Free"
   })
 }

@@ -165,3 +165,17 @@ test "a neighbor is told that they may empty the only washer, and sees its owner
     expect tab.texts(css("dialog .alert")) == ["“Blue basket”"]
   })
 }
+
+test "if no washer is free and the dryer is busy, the answer gives both times, and no button" {
+  play(() => {
+    (room, ann, cy) = (furnished(dryers: 1), resident("Ann"), resident("Cy"))
+    _ = start_load(cy, room.dryers[0], 60, may_move: true)
+    for i, washer in room.washers { _ = start_load(ann, washer, 15 + 5 * i, dry_minutes: none) }
+    tab = resident("Bo").open_tab("/")
+    expect answer(tab) == [
+      "Not until 10:00 AM",
+      "No washer is free until 9:15 AM. Start at 9:30 AM to skip the wait, if nobody starts before you.",
+    ]
+    expect not tab.is_visible("Start a wash")
+  })
+}

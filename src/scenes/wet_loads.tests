@@ -3,9 +3,10 @@ import test_tabs { css }
 import server/scenarios { becomes_true, wait }
 import ../../share/laundry { Minutes }
 import ../helpers {
-  Morning, answer, collect, come_back_after, furnished, morning, resident, set_aside, start_load,
-  tiles, turns,
+  Morning, answer, as_seen, collect, come_back_after, furnished, morning, resident, set_aside,
+  start_load, tiles, told, turns,
 }
+import ../loads
 import ../machines
 import ../main { play }
 
@@ -129,5 +130,36 @@ test "a set-aside wash keeps a turn that begins in its last minute" {
     day = noon_with_a_wash_set_aside(210)
     expect day.ann.open_tab("/").texts(css(".yours"))
       == ["Your load · Basket: Dryer 1 should be free at 12:30 PM."]
+  })
+}
+
+test "a wash with no turn gets one if the dryer's time is cut, and is then ahead of a new wash" {
+  play(() => {
+    day = noon_with_a_wash_set_aside(240)
+    tab = day.ann.open_tab("/")
+    expect tab.texts(css(".yours"))
+      == ["Your load · Basket: No dryer is expected before it leaves the line at 12:31 PM."]
+
+    day.cy.send(Server.loads.retime(as_seen(day.cy, day.cys), 20))
+    wait(3s)
+    expect tab.texts(css(".yours")) == ["Your load · Basket: Dryer 1 should be free at 12:20 PM."]
+    expect answer(day.bo.open_tab("/")) == [
+      "Not until 1:05 PM",
+      "Start at 12:35 PM to skip the wait, if nobody starts before you and owners empty their dryers on time.",
+    ]
+  })
+}
+
+test "a finished load can be run again while a wash waits for its dryer, whose turn is put off" {
+  play(() => {
+    day = morning(may_move_cys: true, bos_minutes: none)
+    wait(42m)
+    tab = day.ann.open_tab("/")
+    expect tab.texts(css(".yours")) == ["Your load · Washer 1: Dryer 1 has to be emptied first."]
+
+    day.cy.send(Server.loads.retime(as_seen(day.cy, day.cys), 20))
+    wait(3s)
+    expect tab.texts(css(".yours")) == ["Your load · Washer 1: Dryer 1 should be free at 10:02 AM."]
+    expect told(day.ann) == ["Your load in Washer 1 has finished."]
   })
 }

@@ -2,8 +2,8 @@
 import test_tabs { BrowserTab, css }
 import server/scenarios { kill, start, wait }
 import ../helpers {
-  as_seen, choices, collect, come_back_after, correct, furnished, loads_seen_by, mix_up, resident,
-  start_load, tiles, told, turns,
+  as_seen, choices, collect, come_back_after, correct, furnished, loads_seen_by, mix_up, morning,
+  resident, start_load, tiles, told, turns,
 }
 import ../loads
 import ../machines
@@ -204,5 +204,41 @@ test "an owner can name any empty, working dryer, unless that would cost someone
     expect kept.map(it => (it.load_id, it.ends)) == holds.map(it => (it.load_id, it.ends))
     expect kept.filter(it => not holds.has(it)).map(it => it.dryer_id) == room.dryers[..moved]
     expect told(ann)[moved..] == notices
+  })
+}
+
+test "a hold moves back when a correction is undone, and its owner is told of both moves" {
+  play(() => {
+    day = morning(dryers: 2, cys_minutes: 60, bos_minutes: none)
+    wait(33m)
+    correct(day.cy, day.cys, day.dryers[1])
+    wait(2m)
+    correct(day.cy, day.cys, day.dryers[0])
+    expect tiles(day.bo.open_tab("/"))[3..] == [
+      "Dryer 1 25 min left Cy's load, until 10:00 AM Please don't move",
+      "Dryer 2 Held for Ann until 9:40 AM",
+    ]
+    expect told(day.ann)[..2] == [
+      "Your hold has moved from Dryer 1 to Dryer 2. It ends at the same time.",
+      "Your hold has moved from Dryer 2 to Dryer 1. It ends at the same time.",
+    ]
+  })
+}
+
+test "a stopped load that's corrected out of a mended dryer stays stopped, and moves the hold" {
+  play(() => {
+    day = morning(dryers: 2, cys_minutes: 60, bos_minutes: none)
+    wait(5m)
+    day.admin.send(Server.machines.mark_out_of_order(day.dryers[0], ""))
+    wait(5m)
+    day.admin.send(Server.machines.mark_working(day.dryers[0]))
+    wait(23m)
+    correct(day.cy, day.cys, day.dryers[1])
+    tab = day.bo.open_tab("/")
+    expect tiles(tab)[3..] == ["Dryer 1 Held for Ann until 9:40 AM", "Dryer 2 Stopped Cy's load"]
+
+    come_back_after(tab, 30m)
+    expect tiles(tab)[4] == "Dryer 2 Stopped Cy's load"
+    expect told(day.cy) == ["Dryer 1 was marked out of order with your load in it."]
   })
 }
