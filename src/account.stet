@@ -2,7 +2,6 @@
 import calls { Edit }
 import server/backend { Password, Session, Tx, User }
 import server/private_rows { Private }
-import ../share/joining { anyone_may_join }
 import ./access
 import ./account_mail
 import ./state { database, State }
@@ -77,7 +76,6 @@ export mutation join(
 ) by anyone {
   safe to repeat
 
-  if not anyone_may_join { fail calls.forbidden("You need an invitation to join.") }
   account_mail.check_can_send()
   backend.sign_up_with_code(edit session, email, password, code, database, (draft, user) => {
     add_details(edit draft.state, user.id, name, apartment)

@@ -9,7 +9,6 @@ import test_tabs { BrowserTab, css }
 import server/scenarios {
   Checkpoint, Reply, TestClient, anonymous, as_user, becomes_true, checkpoint, last_as_reply, wait,
 }
-import ../share/joining { anyone_may_join }
 import ../share/laundry { Minutes, Spot, Terms }
 import ./account { Profile, UserName }
 import ./board { ShownLoad }
@@ -49,7 +48,6 @@ pub fn id_of(staff: TestClient, name: Str) -> Text {
 
 // Returns someone who has joined, and is waiting to be let in.
 pub fn joined(name: Str) -> TestClient {
-  if not anyone_may_join { return invited(name).0 }
   since = checkpoint()
   _ = post_join(name, none)
   as_user(name).with_login(post_join(name, mailed_code(name, since)))
@@ -70,11 +68,6 @@ pub fn mailed_code(name: Str, since: Checkpoint) -> Text {
 }
 
 pub fn join_by_form(tab: BrowserTab, name: Str) {
-  if not anyone_may_join {
-    _ = invited(name)
-    return sign_in_by_form(tab, name, "a-password")
-  }
-
   tab.click("Create an account")
   tab.type("Email", "{name}@example.com")
   tab.type("Name", name)
