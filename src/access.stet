@@ -5,8 +5,9 @@ import server/backend { Staff, User }
 import server/members { Member, Members }
 import server/private_rows
 import ../share/laundry { LoadAction, Minutes }
+import ./naming { board_order, name_key }
 import ./roles { Role }
-import ./state { Hold, Load, Machine, Notice, State, board_order, name_key }
+import ./state { Hold, Load, Machine, Notice, State }
 
 // A caller who has been let in. Only this module can make one, so a query can't skip the check.
 pub check Viewer { pub readonly id: Text, pub readonly is_superintendent: Bool }

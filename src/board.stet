@@ -6,9 +6,10 @@ import ./access { Viewer }
 import ./account
 import ./holds { ShownHold, shown_hold }
 import ./loads { Position, position_of }
+import ./naming { name_key }
 import ./real_room
 import ./roles { Role }
-import ./state { Load, Machine, State, name_key }
+import ./state { Load, Machine, State }
 import ./survey { survey }
 
 // `now` is the server's time, so that a phone whose clock is wrong still counts down correctly.

@@ -5,9 +5,10 @@ import server/jobs
 import server/rules { no_caller }
 import ./access
 import ./account
+import ./naming { board_order }
 import ./notices
 import ./real_line
-import ./state { Hold, Load, Machine, State, board_order, database }
+import ./state { Hold, Load, Machine, State, database }
 
 const minutes_held = 10
 

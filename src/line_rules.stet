@@ -1,5 +1,5 @@
-// What each rule about holds in state.stet asks of a change. These share only proved lookups with
-// holds.stet, so a mistake there can't hide here.
+// What each rule about holds in state/guards.stet asks of a change. These share only proved lookups
+// with holds.stet, so a mistake there can't hide here.
 import server/saved_state { Tx }
 import ./real_line
 import ./rules { is_by_superintendent, is_correction, was_stopped }

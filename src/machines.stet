@@ -1,11 +1,11 @@
 // The superintendent's list of machines.
 import calls { Edit, Seen }
 import fields
-import unicode
 import server/backend { Staff, Tx }
 import ../share/laundry { Kind, MachineName, Minutes, Note }
 import ./access
 import ./holds
+import ./naming { machine_key }
 import ./notices
 import ./reports
 import ./state { Fault, Machine, State }
@@ -102,7 +102,7 @@ export mutation remove(staff: Staff, edit db: State, edit tx: Tx, id: Text, seen
 // Residents tell machines apart by name alone.
 fn check_name_is_free(db: State, name: Str, own_id: Str) {
   for row in db.machines.all() {
-    if row.key() != own_id and unicode.name_key(row.value().name) == unicode.name_key(name) {
+    if row.key() != own_id and machine_key(row.value().name) == machine_key(name) {
       fail calls.invalid("Another machine has that name.", field: "name")
     }
   }

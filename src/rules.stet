@@ -1,8 +1,9 @@
-// What each rule in state.stet asks of a change. These look only at the rows, and share no code
-// with access.stet, so a mistake there can't hide here.
+// What each rule in state/guards.stet asks of a change. These look only at the rows, and share no
+// code with access.stet, so a mistake there can't hide here.
 import server/saved_state { Tx }
+import ./naming { name_key }
 import ./roles { Role }
-import ./state { Cycle, Load, State, name_key }
+import ./state { Cycle, Load, State }
 
 pub fn is_by_superintendent(tx: Tx) -> Bool { tx.role >= Role.superintendent.rank() }
 

@@ -79,14 +79,6 @@ test "only the superintendent can set someone else's details" {
   expect not is_allowed("bo", db => db.apartments.put("ann", Private("ann", "4B")))
 }
 
-test name_key {
-  " a NN "         => "ann"
-  "Ann\u{a0}\tB\n" => "annb"
-  "ZOË"            => "zoë"
-  "Zoe\u{308}"     => "zoë"
-  "Ann B."         => "annb."
-}
-
 test "a resident can't rename themselves Superintendent" {
   user_id = each("bo", "mal", "sam")
   expect is_allowed(user_id, db => db.names.put(user_id, "Pat"))
