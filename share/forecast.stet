@@ -191,7 +191,7 @@ fn rank(slot: Slot, ready: Moment) -> (Moment, Int) {
   (max(ready, slot.free_at), Int(slot.handover))
 }
 
-// An owner who has to come holds up every later turn in that machine too.
+// An owner who has to come delays every later turn in that machine too.
 pub table handover_after(before: Handover, may_move: Bool) -> Handover {
   :empty or :anyone_may_empty | true => :anyone_may_empty
   _                           | _    => :owner_must_empty
@@ -308,9 +308,9 @@ pub spec fn handovers_are_true(turns: [Turn], dryers: [Slot]) -> Bool {
 // if any load that it has had may not be moved.
 spec fn is_handover(handover: Handover, dryers: [Slot], d: Int, turns: [Turn], count: Int) -> Bool {
   is_unused = dryers[d].handover is :empty and every i in 0..count { turns[i].dryer != d }
-  is_held = dryers[d].handover is :owner_must_empty
+  needs_owner = dryers[d].handover is :owner_must_empty
     or any i in 0..count { turns[i].dryer == d and not turns[i].load.may_move }
-  (handover is :empty) == is_unused and (handover is :owner_must_empty) == is_held
+  (handover is :empty) == is_unused and (handover is :owner_must_empty) == needs_owner
 }
 
 // ## What its proof keeps track of

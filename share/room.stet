@@ -90,14 +90,14 @@ fn Room.outlook_among(self, turns: [Turn], washed_at: Moment) -> Outlook? {
   turn = Turn { load, dryer, starts, ends: starts + 1m, handover: slots[dryer].handover }
   ahead = turns.count(other => other.is_ahead_of(washed_at))
   wait = @wait_before(turn)
-  hangs_on_an_owner = turn.handover is :owner_must_empty or is_held_up(turns, washed_at)
+  hangs_on_an_owner = turn.handover is :owner_must_empty or needs_owner_ahead(turns, washed_at)
   verdict = verdict_for(has_to_wait: wait > 0s, hangs_on_an_owner: hangs_on_an_owner)
   Outlook { turn, dryer: @dryers[dryer].name, wait, ahead, verdict }
 }
 
 // Whether a wash that finishes by `washed_at` needs an owner to empty its dryer. If they stay away,
 // it will take the next dryer that's free, whoever that was forecast for.
-pub fn is_held_up(turns: [Turn], washed_at: Moment) -> Bool {
+pub fn needs_owner_ahead(turns: [Turn], washed_at: Moment) -> Bool {
   turns.any(turn => turn.is_ahead_of(washed_at) and turn.handover is :owner_must_empty)
 }
 

@@ -26,6 +26,7 @@ pub data ShownMachine {
   problems: List<Text>,
 }
 
+// A load that a breakdown stopped is `stuck` for as long as it's in a machine.
 pub type Stage = running | finished | stuck | set_aside
 
 pub data ShownLoad {
@@ -103,6 +104,6 @@ fn shown_load(db: State, viewer: Viewer, now: Moment, id: Str, load: Load) -> Sh
 
 fn stage_of(db: State, load: Load, now: Moment) -> Stage {
   if load.place is :aside(_) { return :set_aside }
-  if db.is_stuck(load) { return :stuck }
+  if db.was_stopped(load) { return :stuck }
   if now < load.cycle.ends { :running } else { :finished }
 }

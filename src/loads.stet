@@ -54,7 +54,7 @@ export mutation set_aside(
 ) {
   var load = load_as_seen(db, access.viewer(user), tx.now, seen, :set_aside)
   machine = db.name_of_place(load.place)
-  load.cycle.had_breakdown = db.was_stopped(load)
+  load = db.remembering_breakdown(load)
   load.place = :aside(Aside { spot, mover_id: user.id, since: tx.now })
   load.cycle.ends = min(load.cycle.ends, tx.now)
   db.loads.put(seen.value.load_id, load)
@@ -149,7 +149,7 @@ export mutation correct_machine(
   }
 
   _ = free_machine(db, viewer, machine_id, seen.value.load_id)
-  load.cycle.had_breakdown = db.was_stopped(load)
+  load = db.remembering_breakdown(load)
   load.place = :machine(machine_id)
   db.loads.put(seen.value.load_id, load)
   holds.settle(edit db, edit tx)

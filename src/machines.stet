@@ -66,8 +66,7 @@ export mutation mark_out_of_order(staff: Staff, edit db: State, edit tx: Tx, id:
   holds.tell_of_loss(edit db, edit tx, id, "was marked out of order")
   db.machines.put(id, Machine { ..saved, fault })
   reports.clear(edit db, id)
-  if saved.fault is none
-      and db.loads.all_with_key(it => it.machine, id).values().first() is some(load) {
+  if saved.fault is none and db.load_in(id) is some((_, load)) {
     news: Text = "{saved.name} was marked out of order with your load in it."
     notices.tell(edit db, edit tx, load.owner_id, news)
   }
@@ -77,9 +76,8 @@ export mutation mark_out_of_order(staff: Staff, edit db: State, edit tx: Tx, id:
 
 export mutation mark_working(staff: Staff, edit db: State, edit tx: Tx, id: Text) {
   saved = access.machine(db, access.superintendent(staff), id)
-  held = db.loads.all_with_key(it => it.machine, id).to_list()
-  if held.first() is some((load_id, load)) and db.was_stopped(load) {
-    _ = db.loads.update(load_id, it => { it.cycle.had_breakdown = true })
+  if db.load_in(id) is some((load_id, load)) and db.was_stopped(load) {
+    db.loads.put(load_id, db.remembering_breakdown(load))
   }
 
   db.machines.put(id, Machine { ..saved, fault: none })

@@ -206,8 +206,8 @@ pub fn breakdowns_are_remembered(before: State, after: State, tx: Tx) -> Bool {
   })
 
   by_loads and after.machines.all_changes(before.machines, (machine_id, _, _) => {
-    held = before.loads.all_with_key(it => it.machine, machine_id).to_list()
-    (id, previous) = held.first() else return true  // `loads_are_alone` rules out a second.
+    inside = before.loads.all_with_key(it => it.machine, machine_id).to_list()
+    (id, previous) = inside.first() else return true  // `loads_are_alone` rules out a second.
     after.loads.get(id) != previous
       or not was_stopped(before, previous)
       or was_stopped(after, previous)

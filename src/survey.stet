@@ -67,8 +67,8 @@ fn slot_for(db: State, id: Str, machine: Machine, now: Moment) -> Slot {
     held_for: held_load(db, id, now),
   }
 
-  load = db.loads.all_with_key(it => it.machine, id).values().first() else return empty
-  may_move = load.terms.may_move and not db.is_stuck(load)
+  (_, load) = db.load_in(id) else return empty
+  may_move = load.terms.may_move and not db.was_stopped(load)
   Slot {
     ..empty,
     is_blocked: not may_move and now - load.cycle.ends >= blocks_after,

@@ -17,7 +17,7 @@ fn ring(edit db: State, edit tx: Tx, load_id: Str) {
 
 fn tell_owner(edit db: State, edit tx: Tx, load_id: Str) {
   load = db.loads.get(load_id) else return
-  if load.place is :aside(_) or db.is_stuck(load) { return }
+  if load.place is :aside(_) or db.was_stopped(load) { return }
   notices.tell(
     edit db,
     edit tx,

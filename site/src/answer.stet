@@ -2,7 +2,7 @@
 import icons { Icon }
 import ../../share/forecast { Turn, WetLoad }
 import ../../share/laundry { Minutes }
-import ../../share/room { NextWash, Obstacle, Outlook, Room, is_held_up }
+import ../../share/room { NextWash, Obstacle, Outlook, Room, needs_owner_ahead }
 import ../../src/board { Board, ShownLoad }
 import ./load_buttons { PassButton }
 import ./load_parts { HeldFor, title_of }
@@ -158,7 +158,7 @@ fn turn_in_words(room: Room, turn: Turn) -> Text {
 
 fn proviso(room: Room, turn: Turn) -> Text {
   if turn.handover is :owner_must_empty { return ", if it's emptied on time" }
-  if is_held_up(room.turns(), turn.load.washed_at) {
+  if needs_owner_ahead(room.turns(), turn.load.washed_at) {
     ", if the others are emptied on time"
   } else {
     ""
