@@ -209,9 +209,14 @@ fn new_hold(dryer_id: Str, load: Load, now: Moment) -> Hold {
   Hold { dryer_id, until, ends: min(until, aside.since + state.place_in_line_lasts) }
 }
 
-// Moves any hold on one dryer to another, which the same change has to empty.
+// Moves any hold on the dryer that a correction has just filled to the one that it has emptied.
 pub fn move_hold(edit db: State, edit tx: Tx, from_id: Str, to_id: Str) {
   (load_id, hold) = db.hold_on(from_id) else return
+
+  // The store's invariants ensure both, but the rules are proved from any rows at all.
+  if not db.is_empty_dryer(to_id) { panic("a dryer holds one load, which has just left it") }
+  if db.holds_on(from_id).size > 1 { panic("a dryer has one hold") }
+
   db.holds.put(load_id, Hold { ..hold, dryer_id: to_id })
   (from, to) = (db.name_of_place(:machine(from_id)), db.name_of_place(:machine(to_id)))
   news: Text = "Your hold has moved from {from} to {to}. It ends at the same time."

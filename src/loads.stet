@@ -1,7 +1,7 @@
 // Checking a load in, and all that happens to it until it's collected.
 import calls { Edit, Seen }
 import server/backend { Tx, User }
-import ../share/laundry { LoadAction, Minutes, Spot, Terms }
+import ../share/laundry { Kind, LoadAction, Minutes, Spot, Terms }
 import ./access { Viewer }
 import ./account
 import ./holds
@@ -134,35 +134,35 @@ export mutation correct_machine(
 ) {
   viewer = access.viewer(user)
   var load = load_as_seen(db, viewer, tx.now, seen, :correct_machine)
-  machine = access.machine(db, viewer, machine_id)
-  if machine.kind != load.cycle.kind {
-    fail calls.invalid("{machine.name} isn't a {load.cycle.kind.name}.")
-  }
-
-  if load.place == :machine(machine_id) {
-    fail calls.invalid("Your load is already in {machine.name}.")
-  }
-
+  :machine(recorded_id) = copy load.place else panic("only a load in a machine can be corrected")
   holds.settle(edit db, edit tx)
-  if load.place is :machine(recorded_id) and can_take_a_hold(db, recorded_id, seen.value.load_id) {
-    holds.move_hold(edit db, edit tx, machine_id, recorded_id)
-  }
+  check_correction(db, viewer, recorded_id, load.cycle.kind, machine_id)
 
-  _ = free_machine(db, viewer, machine_id, seen.value.load_id)
   load = db.remembering_breakdown(load)
   load.place = :machine(machine_id)
   db.loads.put(seen.value.load_id, load)
+  holds.move_hold(edit db, edit tx, from_id: machine_id, to_id: recorded_id)
   holds.settle(edit db, edit tx)
 }
 
-// Whether this is a dryer that works, and will be empty once that load is out of it.
-fn can_take_a_hold(db: State, id: Str, load_id: Str) -> Bool {
-  spec works = db.machines.row(id) is some(dryer) and dryer.kind is :dryer and dryer.fault is none
-  claim result == (works and every other: Text { other == load_id or not db.is_in(other, id) })
+// Refuses a correction unless a load of this kind, which is recorded in one machine, may be in the
+// other.
+fn check_correction(db: State, viewer: Viewer, recorded_id: Str, kind: Kind, real_id: Str) {
+  spec works = db.machines.row(real_id) is some(real) and real.kind == kind and real.fault is none
+  spec is_empty = every id: Text { not db.is_in(id, real_id) }
+  spec costs_a_hold = db.is_held(real_id) and db.machines.row(recorded_id)?.fault is not none
+  claim succeeds == (real_id != recorded_id and works and is_empty and not costs_a_hold)
 
-  machine = db.machines.get(id) else return false
-  inside = db.loads.all_with_key(it => it.machine, id).to_list()
-  machine.kind is :dryer and machine.fault is none and inside.all(((other, _)) => other == load_id)
+  machine = access.machine(db, viewer, real_id)
+  if machine.kind != kind { fail calls.invalid("{machine.name} isn't a {kind.name}.") }
+  if real_id == recorded_id {
+    fail calls.invalid("Your load is already in {machine.name}.")
+  }
+
+  check_works_and_is_empty(db, real_id, machine)
+
+  // A hold can't move to a dryer that's out of order.
+  if db.fault_at(:machine(recorded_id)) is not none { check_not_held(db, real_id, machine, none) }
 }
 
 fn save_running(edit db: State, id: Str, load: Load) {
@@ -205,15 +205,21 @@ fn free_machine(db: State, viewer: Viewer, id: Str, load_id: Text?) -> Machine {
   claim succeeds == (works and is_empty and not is_held_for_another)
 
   machine = access.machine(db, viewer, id)
+  check_works_and_is_empty(db, id, machine)
+  check_not_held(db, id, machine, load_id)
+  machine
+}
+
+fn check_works_and_is_empty(db: State, id: Str, machine: Machine) {
   if machine.fault is not none { fail calls.invalid("{machine.name} is out of order.") }
   if db.load_count(id) > 0 {
     fail calls.invalid("{machine.name} already has a load in it. Choose another machine.")
   }
+}
 
-  if db.holds_on(id).first_where(((other, _)) => load_id != other) is some((held_id, _)) {
-    owner = account.name_of(db, db.owner_of_held(held_id))
-    fail calls.invalid("{machine.name} is held for {owner}'s load.")
-  }
-
-  machine
+// A hold for `load_id` doesn't count.
+fn check_not_held(db: State, id: Str, machine: Machine, load_id: Text?) {
+  (held_id, _) = db.holds_on(id).first_where(((other, _)) => load_id != other) else return
+  owner = account.name_of(db, db.owner_of_held(held_id))
+  fail calls.invalid("{machine.name} is held for {owner}'s load.")
 }
