@@ -211,6 +211,16 @@ fn new_hold(dryer_id: Str, load: Load, now: Moment) -> Hold {
 
 // Moves any hold on the dryer that a correction has just filled to the one that it has emptied.
 pub fn move_hold(edit db: State, edit tx: Tx, from_id: Str, to_id: Str) {
+  claim real_line.notices_are_private(old db, db)
+  claim if (old db).is_held(from_id) { db.is_ready(to_id) }
+  claim every id: Text {
+    if (old db).holds.row(id) is some(hold) and hold.dryer_id == from_id {
+      db.holds.row(id) == Hold { ..hold, dryer_id: to_id }
+    } else {
+      db.holds.row(id) == (old db).holds.row(id)
+    }
+  }
+
   (load_id, hold) = db.hold_on(from_id) else return
 
   // The store's invariants ensure both, but the rules are proved from any rows at all.

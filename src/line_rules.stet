@@ -5,13 +5,44 @@ import ./real_line
 import ./rules { is_by_superintendent, is_correction, was_stopped }
 import ./state { Hold, Load, State }
 
-pub fn held_dryers_take_no_other_load(before: State, after: State, tx: Tx) -> Bool {
+// ## The exception for corrections
+// A correction only puts the record right, so it may take a dryer that the line is owed, if the
+// dryer that it empties is then held in its place. The rules below call that a trade.
+
+// Whether a load's change is a trade. This doesn't ask for a hold on the dryer that it fills, since
+// the same change may both begin that hold and move it, if a timer is late.
+fn is_trade(after: State, old_load: Load?, new_load: Load?) -> Bool {
+  (emptied_id, _) = corrected_machines(old_load, new_load) else return false
+  after.hold_count(emptied_id) > 0
+}
+
+// Whether a trade has moved this wash's hold, and changed nothing else about it.
+fn was_traded(before: State, after: State, wash_id: Str) -> Bool {
+  (some(hold), some(moved)) =
+    (before.holds.get(wash_id), after.holds.get(wash_id)) else return false
+  moved == Hold { ..hold, dryer_id: moved.dryer_id }
+    and not after.loads.all_changes(before.loads, (_, old_load, new_load) => {
+      (emptied_id, filled_id) = corrected_machines(old_load, new_load) else return true
+      emptied_id != moved.dryer_id or filled_id != hold.dryer_id
+    })
+}
+
+// The machines that a correction empties and fills, or none if this change isn't one.
+fn corrected_machines(old_load: Load?, new_load: Load?) -> (Text, Text)? {
+  (previous, load) = (try old_load, try new_load)
+  (:machine(emptied_id), :machine(filled_id)) = (previous.place, load.place) else return none
+  if is_correction(previous, load) { (emptied_id, filled_id) } else { none }
+}
+
+// ## The rules
+
+pub fn holds_are_honored(before: State, after: State, tx: Tx) -> Bool {
   after.loads.all_changes(before.loads, (id, old_load, new_load) => {
     dryer_id = dryer_entered(old_load, new_load) else return true
     before.holds_on(dryer_id).all(((held_id, hold)) => {
       held_id == id
         or not is_in_force(before, held_id, hold, tx.now)
-        or has_traded_dryers(before, after, held_id)
+        or was_traded(before, after, held_id)
     })
   })
 }
@@ -25,9 +56,7 @@ pub fn nobody_jumps_the_line(before: State, after: State, tx: Tx) -> Bool {
       return true
     }
 
-    // A correction takes nothing from the line if the dryer that it empties is then held.
-    if old_load?.place is some(:machine(left_id)) and after.hold_count(left_id) > 0 { return true }
-
+    if is_trade(after, old_load, new_load) { return true }
     first = first_with_no_hold(after, tx.now) else return true
     is_waiting(before, id, tx.now) and old_load is some(wash) and wash.cycle.ends <= first
   })
@@ -40,16 +69,15 @@ pub fn the_line_is_kept(before: State, after: State, tx: Tx) -> Bool {
   first = first_with_no_hold(after, tx.now) else return true
   not has_free_dryer(after) and after.holds.all_changes(before.holds, (id, _, hold) => {
     hold is none
-      or has_traded_dryers(before, after, id)
+      or was_traded(before, after, id)
       or (after.loads.get(id) is some(wash) and wash.cycle.ends <= first)
   })
 }
 
-// While the reasons for a hold last, nobody can end it or lengthen it, and only a correction moves
-// it.
+// While the reasons for a hold last, nobody can end it or lengthen it, and only a trade moves it.
 pub fn holds_last_ten_minutes(before: State, after: State, tx: Tx) -> Bool {
   after.holds.all_changes(before.holds, (id, old_hold, new_hold) => {
-    if has_traded_dryers(before, after, id) { return true }
+    if was_traded(before, after, id) { return true }
     if old_hold is some(hold)
         and is_in_force(before, id, hold, tx.now)
         and is_in_force(after, id, hold, tx.now) {
@@ -65,8 +93,7 @@ pub fn holds_last_ten_minutes(before: State, after: State, tx: Tx) -> Bool {
 
 pub fn corrections_cost_no_hold(before: State, after: State, tx: Tx) -> Bool {
   has_no_correction = after.loads.all_changes(before.loads, (_, old_load, new_load) => {
-    (some(previous), some(load)) = (old_load, new_load) else return true
-    not is_correction(previous, load)
+    corrected_machines(old_load, new_load) is none
   })
 
   has_no_correction or after.holds.all_changes(before.holds, (id, old_hold, new_hold) => {
@@ -97,6 +124,8 @@ pub fn held_dryers_are_ready(db: State) -> Bool {
   )
 }
 
+// ## What the rules look up
+
 fn is_only_hold(db: State, load_id: Str, dryer_id: Str) -> Bool {
   claim result == every id: Text { db.holds.row(id)?.dryer_id != dryer_id or id == load_id }
 
@@ -121,16 +150,6 @@ fn has_free_dryer(db: State) -> Bool {
   claim result == any id: Text { real_line.is_free_dryer(db, id) }
 
   db.machines.all().to_list().any(((id, _)) => is_empty_dryer(db, id) and db.hold_count(id) == 0)
-}
-
-// Whether a wash's hold has changed only its dryer, with a load that went the opposite way.
-fn has_traded_dryers(before: State, after: State, wash_id: Str) -> Bool {
-  (some(hold), some(moved)) =
-    (before.holds.get(wash_id), after.holds.get(wash_id)) else return false
-  moved == Hold { ..hold, dryer_id: moved.dryer_id }
-    and not after.loads.all_changes(before.loads, (_, old_load, new_load) => {
-      old_load?.place != :machine(moved.dryer_id) or new_load?.place != :machine(hold.dryer_id)
-    })
 }
 
 // The dryer that a change puts this load in, whether it's checked in or moved.

@@ -119,25 +119,25 @@ pub State is saved_state.Stored {
     proved require kept_working
 
     kept_held = tx.keeps_rule(
-      "no load goes into a dryer that's held for another",
-      line_rules.held_dryers_take_no_other_load(before, after, tx),
+      "no load goes into a dryer that's held for another, unless a correction moves that hold",
+      line_rules.holds_are_honored(before, after, tx),
     )
     proved require kept_held
 
     kept_order = tx.keeps_rule(
-      "no load takes a dryer while a finished wash ahead of it has no hold",
+      "no load takes a dryer ahead of a wash with no hold, unless a correction leaves one held",
       line_rules.nobody_jumps_the_line(before, after, tx),
     )
     proved require kept_order
 
     kept_line = tx.keeps_rule(
-      "each empty dryer is held for the first finished wash in line, and for no other load",
+      "each empty dryer is held for the first wash waiting, unless a correction moves a hold to it",
       line_rules.the_line_is_kept(before, after, tx),
     )
     proved require kept_line
 
     kept_holds = tx.keeps_rule(
-      "a hold lasts ten minutes, unless its wash or its dryer drops out",
+      "a hold lasts ten minutes unless its wash or dryer drops out, and only a correction moves it",
       line_rules.holds_last_ten_minutes(before, after, tx),
     )
     proved require kept_holds

@@ -362,6 +362,9 @@ fn miss(edit db: State, next: Str, minutes: Int = 1) {
   db.holds.put(next, hold_from(washed + 1m * minutes))
 }
 
+const takes_a_held_dryer =
+  "no load goes into a dryer that's held for another, unless a correction moves that hold"
+
 test "no load goes into a dryer that's held for another" {
   id = each("closed", "open", "wool")
   broken = broken_in_line("ann", db => {
@@ -369,8 +372,7 @@ test "no load goes into a dryer that's held for another" {
     db.holds.remove("closed")
   })
 
-  expect broken
-    == if id == "closed" { "" } else { "no load goes into a dryer that's held for another" }
+  expect broken == if id == "closed" { "" } else { takes_a_held_dryer }
 }
 
 test "no load takes a dryer while a finished wash ahead of it has no hold" {
@@ -393,7 +395,8 @@ test "an empty dryer is held for the first finished wash in line, and for no oth
 }
 
 test "a hold doesn't outlast its time, its load or its dryer" {
-  is_stale = "each empty dryer is held for the first finished wash in line, and for no other load"
+  is_stale =
+    "each empty dryer is held for the first wash waiting, unless a correction moves a hold to it"
   expect broken_in_line("", minutes: 9, db => db.timers.remove("open")) == ""
   expect broken_in_line("", minutes: 10, db => db.timers.remove("open")) == is_stale
   expect broken_in_line("ann", db => db.loads.remove("closed")) == is_stale
@@ -517,8 +520,7 @@ test "a load is only corrected to a held dryer if the hold gets the other, and k
     if hold is some(kept) { db.holds.put("closed", kept) }
   })
 
-  expect broken
-    == if hold == moved { "" } else { "no load goes into a dryer that's held for another" }
+  expect broken == if hold == moved { "" } else { takes_a_held_dryer }
 }
 
 test "a hold moves only to the dryer that a correction empties, and only if that works" {
@@ -534,13 +536,28 @@ test "a hold moves only to the dryer that a correction empties, and only if that
     correct(edit db, "dried", "d1")
     db.holds.put("closed", hold_from(washed, "d3"))
     db.holds.put("open", hold_from(washed, "d2"))
-  }) == "no load goes into a dryer that's held for another"
+  }) == takes_a_held_dryer
 
   _ = before.machines.update("d2", it => { it.fault = Fault { note: "", since: washed } })
   expect rule_broken_by("ann", before, 31m, db => {
     correct(edit db, "dried", "d1")
     db.holds.put("closed", hold_from(washed, "d2"))
   }) is not none
+}
+
+// No hold has begun yet, as when a timer is late.
+test "a load only takes a dryer ahead of the line by a correction that leaves its own held" {
+  var before = sample_line()
+  before.holds.remove("closed")
+  (id, left_id, is_left_held) =
+    each(("dried", "d2", true), ("dried", "d2", false), ("wool", "w4", true))
+  broken = rule_broken_by("ann", before, 30m, db => {
+    if id == "dried" { correct(edit db, id, "d1") } else { run_in(edit db, id, "d1") }
+    if is_left_held { db.holds.put("closed", hold_from(washed, left_id)) }
+  })
+
+  is_trade = id == "dried" and is_left_held
+  expect if is_trade { broken is none } else { (broken else "").starts_with("no load takes") }
 }
 
 test "a change that corrects a load can't also end a hold, even in a way that's otherwise fair" {
