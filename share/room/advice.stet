@@ -1,9 +1,13 @@
 // The advice for a wash that would have to wait. Each function is followed by what its proof needs.
 part of room
 
-// Sums of times are clamped near the year 20,000, so the advice is only proved up to 10,000.
-const year_10000 = Moment.from_seconds(253_402_300_800)
-const end_of_time = year_10000 + 24h
+// Sums of times are clamped near the year 20,000, so the advice is only proved for a wash that
+// starts before the year 10,000.
+const start_limit = Moment.from_seconds(253_402_300_800)
+
+// The helpers go by when that wash finishes, which can be 240 minutes after the end of the advised
+// minute. So their claims need a later limit, and a day is more than enough.
+const finish_limit = start_limit + 24h
 
 spec fn Room.is_in_range(self, from: Moment, to: Moment, limit: Moment) -> Bool {
   Moment.epoch() <= @now <= from and to < limit
@@ -16,7 +20,7 @@ spec fn Room.is_in_range(self, from: Moment, to: Moment, limit: Moment) -> Bool 
 pub fn Room.start_with_no_wait(self, earliest: Moment, minutes: Minutes) -> Moment? {
   claim (result is none) == @dryers.all(dryer => dryer.is_skipped())
   claim if result is some(advised)
-      and @is_in_range(earliest, advised, year_10000)
+      and @is_in_range(earliest, advised, start_limit)
       and @turns() returns turns {
     advised == advised.round_down(1m)
       and advised >= earliest.round_down(1m)
@@ -59,13 +63,13 @@ proof fn Room.last_moments_decide(
 ) {
   require last == last_moment_of(earliest) + 1m * minutes and found >= last
   require advised == found.round_down(1m) - 1m * minutes
-  require if @is_in_range(last, found, end_of_time) {
+  require if @is_in_range(last, found, finish_limit) {
     is_whole_minutes(last, found)
       and @has_dryer_in_time(turns, found)
       and @waits_if_sooner(turns, last, found)
   }
 
-  spec in_range = @is_in_range(earliest, advised, year_10000)
+  spec in_range = @is_in_range(earliest, advised, start_limit)
   claim if in_range { @never_waits_in(turns, advised + 1m * minutes) }
   claim every sooner: Moment {
     if in_range and earliest.round_down(1m) <= sooner < advised {
@@ -92,7 +96,7 @@ fn Room.finish_with_no_wait(self, turns: [Turn], earliest: Moment) -> Moment? {
   proved require @is_forecast(turns)
   claim (result is none) == @dryers.all(dryer => dryer.is_skipped())
   claim if result is some(found) { found >= earliest }
-  claim if result is some(found) and @is_in_range(earliest, found, end_of_time) {
+  claim if result is some(found) and @is_in_range(earliest, found, finish_limit) {
     is_whole_minutes(earliest, found)
       and @has_dryer_in_time(turns, found)
       and @waits_if_sooner(turns, earliest, found)
@@ -102,7 +106,7 @@ fn Room.finish_with_no_wait(self, turns: [Turn], earliest: Moment) -> Moment? {
   for round in 0..turns.size + 1 {
     invariant washed_at >= earliest
     invariant round == 0 or not @dryers.all(dryer => dryer.is_skipped())
-    invariant if @is_in_range(earliest, washed_at, end_of_time) {
+    invariant if @is_in_range(earliest, washed_at, finish_limit) {
       is_whole_minutes(earliest, washed_at)
         and @waits_if_sooner(turns, earliest, washed_at)
         and (@has_dryer_in_time(turns, washed_at) or is_behind(round, turns, washed_at))
@@ -144,7 +148,7 @@ proof fn Room.waiting_once(
 ) {
   require @is_outlook(outlook, turns, washed_at) and later == washed_at + outlook.wait
 
-  spec in_range = @is_in_range(washed_at, later, end_of_time)
+  spec in_range = @is_in_range(washed_at, later, finish_limit)
   claim later >= washed_at
   claim if in_range {
     is_whole_minutes(washed_at, later)
@@ -163,7 +167,7 @@ proof fn Room.waiting_once(
 
 // Whether the verdict is Yes for a wash that's started at any moment in this clock minute.
 pub fn Room.is_yes_throughout(self, minute: Moment, minutes: Minutes) -> Bool {
-  claim if @is_in_range(minute, minute, year_10000) and @turns() returns turns {
+  claim if @is_in_range(minute, minute, start_limit) and @turns() returns turns {
     result == every washed_at: Moment {
       if washed_at.round_down(1m) == minute.round_down(1m) + 1m * minutes {
         @is_sure(turns, washed_at)
@@ -181,14 +185,14 @@ pub fn Room.is_yes_throughout(self, minute: Moment, minutes: Minutes) -> Bool {
 
 fn Room.is_yes(self, turns: [Turn], washed_at: Moment) -> Bool {
   proved require @is_forecast(turns)
-  claim if @is_in_range(washed_at, washed_at, end_of_time) { result == @is_sure(turns, washed_at) }
+  claim result == @is_sure(turns, washed_at)
 
   @outlook_among(turns, washed_at)?.verdict == :yes
 }
 
 // A minute is sure throughout if it is at its first moment, and whenever a wash finishes in it.
 proof fn Room.sure_between_washes(self, turns: [Turn], first: Moment) {
-  spec is_sure_at_each = @is_in_range(first, first, end_of_time)
+  spec is_sure_at_each = @is_in_range(first, first, finish_limit)
     and first == first.round_down(1m)
     and @is_sure(turns, first)
     and every turn in turns {

@@ -102,35 +102,31 @@ spec fn Room.is_outlook(self, outlook: Outlook, turns: [Turn], washed_at: Moment
 spec fn Room.has_its_verdict(self, outlook: Outlook, turns: [Turn]) -> Bool {
   washed_at = outlook.turn.load.washed_at
   if not @has_dryer_in_time(turns, washed_at) { return outlook.verdict is :not_in_time }
-  is_sure = every turn in turns {
-    not is_ahead(turn, washed_at) or turn.handover is not :owner_must_empty
-  }
-    and any dryer in 0..@dryers.size {
-      @is_free(dryer, outlook.turn.starts, turns, washed_at)
-        and @handover_of(dryer, turns, washed_at) is not :owner_must_empty
-    }
-
-  outlook.verdict == if is_sure { :yes } else { :probably }
+  outlook.verdict == if @is_sure(turns, washed_at) { :yes } else { :probably }
 }
 
-// No wash ahead needs an owner, and nor does one of the dryers that are free first, which is in
-// time.
+// What Yes means, for both the verdict and the advice: a dryer is free in time, no wash ahead needs
+// an owner, and nor does one of the dryers that are free first.
 spec fn Room.is_sure(self, turns: [Turn], washed_at: Moment) -> Bool {
-  ready = max(@now, washed_at)
-  every turn in turns {
-    not is_ahead(turn, washed_at) or turn.handover is not :owner_must_empty
-  }
+  @has_dryer_in_time(turns, washed_at)
+    and every turn in turns {
+      not is_ahead(turn, washed_at) or turn.handover is not :owner_must_empty
+    }
     and any dryer in 0..@dryers.size {
       @handover_of(dryer, turns, washed_at) is not :owner_must_empty
-        and @is_free(dryer, last_moment_of(ready), turns, washed_at)
-        and every other in 0..@dryers.size {
-          every at: Moment {
-            if at >= ready and @is_free(other, at, turns, washed_at) {
-              @is_free(dryer, at, turns, washed_at)
-            }
-          }
-        }
+        and @is_free_first(dryer, turns, washed_at)
     }
+}
+
+// Once the wash is ready, this dryer is free whenever any is.
+spec fn Room.is_free_first(self, dryer: Int, turns: [Turn], washed_at: Moment) -> Bool {
+  every other in 0..@dryers.size {
+    every at: Moment {
+      if at >= max(@now, washed_at) and @is_free(other, at, turns, washed_at) {
+        @is_free(dryer, at, turns, washed_at)
+      }
+    }
+  }
 }
 
 // Some dryer is free before the clock's minute turns.
