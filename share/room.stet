@@ -21,17 +21,27 @@ pub data NextWash { washer: Slot, starts: Moment, minutes: Minutes }
 // Why there's no time to give for the next wash.
 pub type Obstacle = no_washer_works | no_dryer_works | washers_are_blocked | dryers_are_blocked
 
-pub fn Room.obstacle(self) -> Obstacle? {
-  if @washers.all(washer => washer.is_broken) { return :no_washer_works }
-  if not @has_working_dryer() { return :no_dryer_works }
-  if @washers.all(washer => washer.is_skipped()) { return :washers_are_blocked }
-  if not @has_usable_dryer() { return :dryers_are_blocked }
-  none
+pub fn Room.obstacle(self) -> Obstacle? { obstacle_for(shortage_of(@washers), @dryer_shortage()) }
+
+table obstacle_for(washers: Shortage?, dryers: Shortage?) -> Obstacle? {
+  some(:none_works) | _                 => :no_washer_works
+  _                 | some(:none_works) => :no_dryer_works
+  some(:blocked)    | _                 => :washers_are_blocked
+  none              | some(:blocked)    => :dryers_are_blocked
+  none              | none              => none
 }
 
-pub fn Room.has_working_dryer(self) -> Bool { @dryers.any(dryer => not dryer.is_broken) }
+// Why no machine of one kind can be counted on. It's `blocked` if all those that work are.
+pub type Shortage = none_works | blocked
 
-pub fn Room.has_usable_dryer(self) -> Bool { @dryers.any(dryer => not dryer.is_skipped()) }
+// Why no wash has a forecast, or none if there's a dryer to make one with.
+pub fn Room.dryer_shortage(self) -> Shortage? { shortage_of(@dryers) }
+
+fn shortage_of(slots: [Slot]) -> Shortage? {
+  if slots.all(slot => slot.is_broken) { return :none_works }
+  if slots.all(slot => slot.is_skipped()) { return :blocked }
+  none
+}
 
 pub fn Room.is_blocked(self, machine_id: Str) -> Bool {
   (@washers + @dryers).any(slot => slot.id == machine_id and slot.is_blocked)

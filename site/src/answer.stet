@@ -2,32 +2,29 @@
 import icons { Icon }
 import ../../share/forecast { Turn, WetLoad }
 import ../../share/laundry { Minutes }
-import ../../share/room { NextWash, Obstacle, Outlook, Room, needs_owner_ahead }
+import ../../share/room { NextWash, Obstacle, Outlook, Room, Shortage, needs_owner_ahead }
 import ../../src/board { Board, ShownLoad }
 import ./load_buttons { PassButton }
-import ./load_parts { HeldFor, title_of }
+import ./load_parts { HeldFor, find_load, title_of }
 import ./prompts
 import ./times { clock, time_left }
 
 pub view Answer(shown: Board) {
   live turns = shown.room.turns()
+  live yours = shown.loads.filter(load => load.is_mine)
 
   <div class="card answer">
     <NextWashAnswer room={shown.room}/>
     for turn in @turns if turn.is_held key turn.load.id {
-      load = your_load(turn.load.id, shown) else continue
+      load = find_load(turn.load.id, @yours) else continue
       <YourHold load={load} dryer={shown.room.dryers[turn.dryer].name}/>
     }
     for wash in shown.room.wet.sorted_by(it => it.washed_at) key wash.id {
-      load = your_load(wash.id, shown) else continue
+      load = find_load(wash.id, @yours) else continue
       words = prospect_in_words(shown.room, @turns, wash) else continue
       <p class="yours"><strong>"{title_of(load)}: "</strong> {words}</p>
     }
   </div>
-}
-
-fn your_load(id: Str, shown: Board) -> ShownLoad? {
-  shown.loads.first_where(it => it.is_mine and it.id == id)
 }
 
 // With no usable dryer there's no forecast, and the answer says why.
@@ -36,7 +33,7 @@ fn prospect_in_words(room: Room, turns: [Turn], wash: WetLoad) -> Text? {
     return turn_in_words(room, turn)
   }
 
-  if not room.has_usable_dryer() { return none }
+  if room.dryer_shortage() is not none { return none }
   "No dryer is expected before it leaves the line at {clock(try wash.leaves_at)}."
 }
 
@@ -126,13 +123,14 @@ view Journey(wash: NextWash, outlook: Outlook, now: Moment) {
 pub view ShortAnswer(room: Room, minutes: Minutes) {
   if room.outlook(room.now, minutes) is some(outlook) {
     <p class="alert {tone_of(outlook)}" role="status">{turn_in_words(room, outlook.turn)}</p>
-  } else if room.has_working_dryer() {
-    <p class="alert danger" role="status">
-      "A dryer has to be emptied first, by an owner or the superintendent."
-    </p>
-  } else {
-    <p class="alert danger" role="status">"No dryer is working."</p>
+  } else if room.dryer_shortage() is some(shortage) {
+    <p class="alert danger" role="status">{shortage_in_words(shortage)}</p>
   }
+}
+
+table shortage_in_words(shortage: Shortage) -> Str {
+  :none_works => "No dryer is working."
+  :blocked    => "A dryer has to be emptied first, by an owner or the superintendent."
 }
 
 fn turn_in_words(room: Room, turn: Turn) -> Text {

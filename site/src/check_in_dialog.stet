@@ -6,7 +6,7 @@ import ../../src/board { Board, ShownLoad, ShownMachine }
 import ../../src/loads
 import ./answer { ShortAnswer }
 import ./layout { Field, FormButtons }
-import ./load_parts { HeldFor, holder_of, title_of }
+import ./load_parts { HeldFor, holder_of, is_held_for_another, title_of }
 import ./prompts
 
 pub view CheckInDialog(machine: ShownMachine, shown: Board, on.close) {
@@ -48,10 +48,10 @@ view WetLoadReminders(dryer_id: Str, shown: Board) {
   )
 
   // A hold may have begun since this form was opened.
-  live holder = holder_of(dryer_id, shown)
-
-  if @holder is some(holder) { <p class="alert warning"><HeldFor load={holder}/></p> }
-  for load in @washed if (@holder?.id else load.id) == load.id {
+  if holder_of(dryer_id, shown) is some(holder) {
+    <p class="alert warning"><HeldFor load={holder}/></p>
+  }
+  for load in @washed if not is_held_for_another(dryer_id, load, shown) {
     <p class="alert">
       <span>
         "{title_of(load)} is waiting for a dryer. "

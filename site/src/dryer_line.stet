@@ -1,7 +1,8 @@
 // The wet loads played forward through the dryers, as a chart and as a list.
 import ../../share/forecast { Slot, Turn }
+import ../../share/room { Shortage }
 import ../../src/board { Board, ShownLoad }
-import ./load_parts { HeldFor, title_of, whom }
+import ./load_parts { HeldFor, find_load, title_of, whom }
 import ./times { clock, time_left }
 
 // The stretch of time that the chart covers.
@@ -32,26 +33,23 @@ pub view DryerLine(shown: Board) {
     <Chart shown={shown} turns={@turns}/>
     if shown.room.wet.is_empty() and @turns.is_empty() {
       <p class="muted">"No wet loads are waiting for a dryer."</p>
-    } else if not shown.room.has_working_dryer() {
-      <p class="muted">"No dryer is working, so the wet loads have nowhere to go."</p>
-    } else if not shown.room.has_usable_dryer() {
-      <p class="muted">
-        "A dryer has to be emptied for the wet loads, by an owner or the superintendent."
-      </p>
+    } else if shown.room.dryer_shortage() is some(shortage) {
+      <p class="muted">{shortage_in_words(shortage)}</p>
     } else if @turns.is_empty() {
       <p class="muted">"The wet loads are likely to leave the line before a dryer is free."</p>
     }
     <ol class="list">
       for i, turn in @turns key turn.load.id {
-        load = load_for(turn, shown) else continue
+        load = find_load(turn.load.id, shown.loads) else continue
         <TurnRow number={i + 1} turn={turn} load={load} shown={shown}/>
       }
     </ol>
   </section>
 }
 
-fn load_for(turn: Turn, shown: Board) -> ShownLoad? {
-  shown.loads.first_where(load => load.id == turn.load.id)
+table shortage_in_words(shortage: Shortage) -> Str {
+  :none_works => "No dryer is working, so the wet loads have nowhere to go."
+  :blocked    => "A dryer has to be emptied for the wet loads, by an owner or the superintendent."
 }
 
 view TurnRow(number: Int, turn: Turn, load: ShownLoad, shown: Board) {
@@ -120,7 +118,7 @@ view Track(dryer: Slot, turns: [Turn], span: Span, shown: Board) {
       <span class="unemptied">"Full"</span>
     }
     for turn in turns key turn.load.id {
-      load = load_for(turn, shown) else continue
+      load = find_load(turn.load.id, shown.loads) else continue
       label = whom(load, reader: "You")
       <Bar
         class="bar"

@@ -7,7 +7,7 @@ import ../../src/board { Board, ShownLoad, ShownMachine }
 import ../../src/loads
 import ./check_in_dialog { TermsFields }
 import ./layout { Field, FormButtons }
-import ./load_parts { holder_of, title_of, whom }
+import ./load_parts { find_load, holder_of, is_held_for_another, title_of, whom }
 
 pub view LoadDialog(load: ShownLoad, wanted: LoadAction, dryer_id: Text?, shown: Board, on.close) {
   <Dialog aria-label={title_of(load)} on.close={on.close()}>
@@ -57,7 +57,7 @@ view CollectForm(load: ShownLoad, on.close) {
 fn next_after(load: ShownLoad, shown: Board) -> ShownLoad? {
   if not shown.room.dryers.any(it => load.machine_id == it.id and not it.is_broken) { return none }
   first = try shown.room.wet.min_by(it => it.washed_at)
-  shown.loads.first_where(it => it.id == first.id and it.ends <= shown.now)
+  if first.washed_at <= shown.now { find_load(first.id, shown.loads) } else { none }
 }
 
 view SetAsideForm(load: ShownLoad, shown: Board, on.close) {
@@ -108,7 +108,7 @@ view MachineChoice(kind: Kind, free: [ShownMachine], shown: Board, edit chosen_i
 view DryForm(load: ShownLoad, first_choice: Text?, shown: Board, on.close) {
   live decision = calls.deciding_on(load.position)
   live empty = empty_machines(:dryer, shown)
-  live free = @empty.filter(dryer => (holder_of(dryer.id, shown)?.id else load.id) == load.id)
+  live free = @empty.filter(dryer => not is_held_for_another(dryer.id, load, shown))
   live held_id = load.hold?.dryer_id
   var dryer_id: Text = first_choice else @held_id else @free.first()?.id else ""
 

@@ -1,6 +1,18 @@
-// The ways that the board describes a load.
+// The ways that the board finds and describes a load.
 import ../../src/board { Board, ShownLoad }
 import ./times { clock }
+
+pub fn find_load(id: Str, loads: [ShownLoad]) -> ShownLoad? { loads.first_where(it => it.id == id) }
+
+// The load that a dryer is held for.
+pub fn holder_of(dryer_id: Str, shown: Board) -> ShownLoad? {
+  shown.loads.first_where(load => load.hold?.dryer_id == dryer_id)
+}
+
+// A load may go in a dryer that's held for it, or for nobody.
+pub fn is_held_for_another(dryer_id: Str, load: ShownLoad, shown: Board) -> Bool {
+  holder_of(dryer_id, shown) is some(holder) and holder.id != load.id
+}
 
 pub fn whose(load: ShownLoad) -> Text {
   if load.is_mine { "Your" } else { "{load.owner}'s" }
@@ -13,11 +25,6 @@ pub fn whom(load: ShownLoad, reader: Str = "you") -> Text {
 }
 
 pub fn title_of(load: ShownLoad) -> Text { "{whose(load)} load · {load.place}" }
-
-// The load that a dryer is held for.
-pub fn holder_of(dryer_id: Str, shown: Board) -> ShownLoad? {
-  shown.loads.first_where(load => load.hold?.dryer_id == dryer_id)
-}
 
 pub view HeldFor(load: ShownLoad) {
   if load.hold is some(hold) { "Held for {whom(load)} until {clock(hold.ends)}" }

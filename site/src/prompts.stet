@@ -5,6 +5,7 @@ import ../../share/laundry { LoadAction }
 import ../../src/board { Board }
 import ./check_in_dialog { CheckInDialog }
 import ./load_dialogs { LoadDialog }
+import ./load_parts { find_load }
 import ./report_dialog { ReportDialog }
 
 // `dryer_id` is for someone who has already chosen the dryer to move a load to.
@@ -27,8 +28,7 @@ pub view OpenPrompt(shown: Board) {
     } else {
       <Gone reason="That machine has been removed."/>
     }
-    some(:load(id, wanted, dryer_id)) => if shown.loads.first_where(it => it.id == id)
-        is some(load) {
+    some(:load(id, wanted, dryer_id)) => if find_load(id, shown.loads) is some(load) {
       <LoadDialog
         key={id}
         load={load}
