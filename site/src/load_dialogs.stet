@@ -93,8 +93,19 @@ fn empty_machines(kind: Kind, shown: Board) -> List<ShownMachine> {
   })
 }
 
-// The choice stays put if that machine is taken meanwhile, so a load is never saved in another.
-view MachineChoice(kind: Kind, free: [ShownMachine], shown: Board, edit chosen_id: Text) {
+// The body of a form that puts a load in one of the `free` machines, or says `if_none`. `children`
+// are the rest of the form, which waits until one is chosen. The choice stays put if that machine
+// is taken meanwhile, so a load is never saved in another.
+view MachineChoice(
+  kind: Kind,
+  free: [ShownMachine],
+  if_none: Str,
+  shown: Board,
+  edit chosen_id: Text,
+  children: view(),
+  on.cancel,
+) {
+  if free.is_empty() { <p class="alert warning">{if_none}</p> }
   <div class="row" role="radiogroup" aria-label={kind.label}>
     for machine in shown.machines if machine.id == @chosen_id or free.has(machine) {
       <label>
@@ -103,12 +114,23 @@ view MachineChoice(kind: Kind, free: [ShownMachine], shown: Board, edit chosen_i
       </label>
     }
   </div>
+  if @chosen_id.is_empty() {
+    <footer><button type="button" on.click={on.cancel()}>"Cancel"</button></footer>
+  } else {
+    children()
+  }
 }
 
 view DryForm(load: ShownLoad, first_choice: Text?, shown: Board, on.close) {
   live decision = calls.deciding_on(load.position)
   live empty = empty_machines(:dryer, shown)
   live free = @empty.filter(dryer => not is_held_for_another(dryer.id, load, shown))
+  live why_none = if @empty.is_empty() {
+    "No dryer is empty right now."
+  } else {
+    "Every empty dryer is held for another load."
+  }
+
   live held_id = load.hold?.dryer_id
   var dryer_id: Text = first_choice else @held_id else @free.first()?.id else ""
 
@@ -124,15 +146,14 @@ view DryForm(load: ShownLoad, first_choice: Text?, shown: Board, on.close) {
       on.close()
     }
   >
-    if @empty.is_empty() {
-      <p class="alert warning">"No dryer is empty right now."</p>
-    } else if @free.is_empty() {
-      <p class="alert warning">"Every empty dryer is held for another load."</p>
-    }
-    <MachineChoice kind={:dryer} free={@free} shown={shown} chosen_id={edit @dryer_id}/>
-    if @dryer_id.is_empty() {
-      <footer><button type="button" on.click={on.close()}>"Cancel"</button></footer>
-    } else {
+    <MachineChoice
+      kind={:dryer}
+      free={@free}
+      if_none={@why_none}
+      shown={shown}
+      chosen_id={edit @dryer_id}
+      on.cancel={on.close()}
+    >
       <Field
         label="Minutes on the dryer"
         name="minutes"
@@ -141,7 +162,7 @@ view DryForm(load: ShownLoad, first_choice: Text?, shown: Board, on.close) {
         required
       />
       <FormButtons accept="Start the timer" on.cancel={on.close()}/>
-    }
+    </MachineChoice>
   </form>
 }
 
@@ -190,14 +211,15 @@ view CorrectionForm(load: ShownLoad, shown: Board, on.close) {
       on.close()
     }
   >
-    if @free.is_empty() {
-      <p class="alert warning">"No other {load.kind.name} is free."</p>
-    }
-    <MachineChoice kind={load.kind} free={@free} shown={shown} chosen_id={edit @machine_id}/>
-    if @machine_id.is_empty() {
-      <footer><button type="button" on.click={on.close()}>"Cancel"</button></footer>
-    } else {
+    <MachineChoice
+      kind={load.kind}
+      free={@free}
+      if_none="No other {load.kind.name} is free."
+      shown={shown}
+      chosen_id={edit @machine_id}
+      on.cancel={on.close()}
+    >
       <FormButtons accept="Correct it" on.cancel={on.close()}/>
-    }
+    </MachineChoice>
   </form>
 }
