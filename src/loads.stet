@@ -135,8 +135,9 @@ export mutation correct_machine(
   viewer = access.viewer(user)
   var load = load_as_seen(db, viewer, tx.now, seen, :correct_machine)
   :machine(recorded_id) = copy load.place else panic("only a load in a machine can be corrected")
-  holds.settle(edit db, edit tx)
   check_correction(db, viewer, recorded_id, load.cycle.kind, machine_id)
+  holds.settle(edit db, edit tx)
+  check_hold_can_move(db, from_id: machine_id, to_id: recorded_id)
 
   load = db.remembering_breakdown(load)
   load.place = :machine(machine_id)
@@ -145,13 +146,11 @@ export mutation correct_machine(
   holds.settle(edit db, edit tx)
 }
 
-// Refuses a correction unless a load of this kind, which is recorded in one machine, may be in the
-// other.
+// A load can only really be in another machine of its kind, which works and has no load.
 fn check_correction(db: State, viewer: Viewer, recorded_id: Str, kind: Kind, real_id: Str) {
   spec works = db.machines.row(real_id) is some(real) and real.kind == kind and real.fault is none
   spec is_empty = every id: Text { not db.is_in(id, real_id) }
-  spec costs_a_hold = db.is_held(real_id) and db.machines.row(recorded_id)?.fault is not none
-  claim succeeds == (real_id != recorded_id and works and is_empty and not costs_a_hold)
+  claim succeeds == (real_id != recorded_id and works and is_empty)
 
   machine = access.machine(db, viewer, real_id)
   if machine.kind != kind { fail calls.invalid("{machine.name} isn't a {kind.name}.") }
@@ -160,9 +159,13 @@ fn check_correction(db: State, viewer: Viewer, recorded_id: Str, kind: Kind, rea
   }
 
   check_works_and_is_empty(db, real_id, machine)
+}
 
-  // A hold can't move to a dryer that's out of order.
-  if db.fault_at(:machine(recorded_id)) is not none { check_not_held(db, real_id, machine, none) }
+// A hold can't move to a dryer that's out of order.
+fn check_hold_can_move(db: State, from_id: Str, to_id: Str) {
+  claim fails == (db.is_held(from_id) and db.machines.row(to_id)?.fault is not none)
+
+  if db.fault_at(:machine(to_id)) is not none { check_not_held(db, from_id, none) }
 }
 
 fn save_running(edit db: State, id: Str, load: Load) {
@@ -206,7 +209,7 @@ fn free_machine(db: State, viewer: Viewer, id: Str, load_id: Text?) -> Machine {
 
   machine = access.machine(db, viewer, id)
   check_works_and_is_empty(db, id, machine)
-  check_not_held(db, id, machine, load_id)
+  check_not_held(db, id, load_id)
   machine
 }
 
@@ -218,8 +221,8 @@ fn check_works_and_is_empty(db: State, id: Str, machine: Machine) {
 }
 
 // A hold for `load_id` doesn't count.
-fn check_not_held(db: State, id: Str, machine: Machine, load_id: Text?) {
+fn check_not_held(db: State, id: Str, load_id: Text?) {
   (held_id, _) = db.holds_on(id).first_where(((other, _)) => load_id != other) else return
   owner = account.name_of(db, db.owner_of_held(held_id))
-  fail calls.invalid("{machine.name} is held for {owner}'s load.")
+  fail calls.invalid("{db.name_of_place(:machine(id))} is held for {owner}'s load.")
 }
